@@ -1,0 +1,20 @@
+// The tables.
+import server/db
+import server/idempotency_sql
+
+pub type Migrations {}
+
+// At startup the server runs any of these that it hasn't run before. To change a table, add a step
+// at the end, and never edit one that has run.
+pub Migrations is db.Schema {
+  steps = [
+    // Another app has another id, so neither starts on the other's database. Only change it if you
+    // copy this project to begin a new app.
+    db.app_id("a6d5d96a9138dd98"),
+    idempotency_sql.create_table,
+    db.step(
+      "create_building",
+      "create table building (id bigserial primary key, name text not null unique)",
+    ),
+  ]
+}
