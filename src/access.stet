@@ -1,30 +1,45 @@
 // Who is calling, and which rows they may reach. A statement takes each table from one of these
 // functions, and the library adds the building's condition, so a handler can't forget it.
 
+import error
+import json { Json }
 import keys
-import sql
+import sql { Row }
 import server/auth
-import server/http { Staff }
-import server/tables
+import server/db { Tx }
+import server/http { MaybeStaff, Staff }
+import server/owned
+import server/tables { Admits }
+import server/verbs
 
 // ## Signing in
 
 // The installer is the server's only staff.
 pub const installer_role = 1
 
-// The installer's token is a setting.
+data TokenOwner is Row { id: Int }
+
+// The installer's token is a setting. Every other is stored, as its hash.
 pub fn sign_in(request: http.SignInRequest, installer_token: keys.Key) -> auth.SignIn<Text> {
   proof = auth.verify_key("INSTALLER_TOKEN", request.bearer(), installer_token) catch e {
     return auth.key_unavailable(e)
   }
 
-  auth.by_proof_lookup(proof, _ => :found("installer", installer_role))
+  if proof is not none {
+    return auth.by_proof_lookup(proof, _ => :found("installer", installer_role))
+  }
+
+  auth.by_hash(request.bearer(), hash => {
+    owner = People.whole().find_by_token<TokenOwner>("token_hash", hash) else return :unknown
+    :found("{owner.id}", 0)
+  })
 }
 
 // ## Tables
 
 pub type Building {}
 pub Building is auth.TenantKind { name = "building" }
+type Tenant = owned.TenantOf<Building>
 
 pub type Buildings {}
 
@@ -34,6 +49,64 @@ Buildings is tables.OfTenant {
   tenant_column = "id"
 }
 
+pub type Apartments {}
+
+Apartments is tables.OfTenant {
+  Tenant = Building
+  name = "apartment"
+  tenant_column = "building_id"
+}
+
+pub type Role = caretaker | resident
+pub Role is Json, Row
+
+// Only a resident has an apartment.
+data Membership is Row { role: Role, apartment_id: Int? }
+
+pub type People {}
+
+People is tables.OfTenant {
+  Tenant = Building
+  name = "person"
+  tenant_column = "building_id"
+}
+
+People is tables.Admits {
+  Row = Membership
+  member_column = "id"
+}
+
 pub fn all_buildings(installer: Staff<Text>) -> sql.Writable<Buildings, sql.Everyone> {
   Buildings.whole().for_staff(installer)
 }
+
+// The installer looks after every building, and anyone else belongs to one.
+pub fn visible_buildings(user: MaybeStaff<Text>) -> sql.Rows<Buildings> {
+  if user.staff is some(installer) { return all_buildings(installer).read_only() }
+  Buildings.readable_in(People.tenants_of(user.caller.owner()))
+}
+
+// ## Callers
+// Each is admitted to the building in the request's path. To an outsider, that doesn't exist.
+
+pub data InBuilding { building: Int }
+
+fn open_as_installer(installer: Staff<Text>, edit tx: Tx, building_id: Int) -> Tenant {
+  id = error.found(
+    tx.one<Int>("select id from {all_buildings(installer)} where id = {building_id}")
+  )
+  owned.any_tenant<Building>("{id}")
+}
+
+// The installer, who sets a building up.
+pub check Installer { building: Tenant }
+
+pub Installer is verbs.Caller<Text> {
+  checks = ["installer"]
+  fn admit(take by: Staff<Text>, given: InBuilding, edit tx: Tx) -> Installer {
+    Installer { building: open_as_installer(by, edit tx, given.building) }
+  }
+}
+
+pub fn Installer.apartments(self) -> sql.Writable<Apartments> { Apartments.writable(@building) }
+pub fn Installer.people(self) -> sql.Writable<People> { People.writable(@building) }

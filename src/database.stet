@@ -16,5 +16,26 @@ pub Migrations is db.Schema {
       "create_building",
       "create table building (id bigserial primary key, name text not null unique)",
     ),
+    db.step(
+      "create_apartment_and_person",
+      """
+        create table apartment (
+          id bigserial primary key,
+          building_id bigint not null references building,
+          name text not null,
+          unique (building_id, id),
+          unique (building_id, name));
+        create table person (
+          id bigserial primary key,
+          building_id bigint not null references building,
+          name text not null,
+          role text not null check (role in ('caretaker', 'resident')),
+          apartment_id bigint,
+          token_hash bytea unique,
+          foreign key (building_id, apartment_id) references apartment (building_id, id),
+          check ((role = 'resident') = (apartment_id is not null)));
+        create index person_by_building on person (building_id, id)
+        """,
+    ),
   ]
 }
