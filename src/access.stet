@@ -76,6 +76,30 @@ People is tables.Admits {
   member_column = "id"
 }
 
+pub type Sections {}
+
+Sections is tables.OfTenant {
+  Tenant = Building
+  name = "section"
+  tenant_column = "building_id"
+}
+
+pub type Tanks {}
+
+Tanks is tables.OfTenant {
+  Tenant = Building
+  name = "tank"
+  tenant_column = "building_id"
+}
+
+pub type Pipes {}
+
+Pipes is tables.OfTenant {
+  Tenant = Building
+  name = "pipe"
+  tenant_column = "building_id"
+}
+
 pub fn all_buildings(installer: Staff<Text>) -> sql.Writable<Buildings, sql.Everyone> {
   Buildings.whole().for_staff(installer)
 }
@@ -85,6 +109,14 @@ pub fn visible_buildings(user: MaybeStaff<Text>) -> sql.Rows<Buildings> {
   if user.staff is some(installer) { return all_buildings(installer).read_only() }
   Buildings.readable_in(People.tenants_of(user.caller.owner()))
 }
+
+// All that's known of one building's water, to read.
+pub type Records { building: Tenant }
+
+pub fn Records.apartments(self) -> sql.Rows<Apartments> { Apartments.readable(@building) }
+pub fn Records.sections(self) -> sql.Rows<Sections> { Sections.readable(@building) }
+pub fn Records.tanks(self) -> sql.Rows<Tanks> { Tanks.readable(@building) }
+pub fn Records.pipes(self) -> sql.Rows<Pipes> { Pipes.readable(@building) }
 
 // ## Callers
 // Each is admitted to the building in the request's path. To an outsider, that doesn't exist.
@@ -110,3 +142,24 @@ pub Installer is verbs.Caller<Text> {
 
 pub fn Installer.apartments(self) -> sql.Writable<Apartments> { Apartments.writable(@building) }
 pub fn Installer.people(self) -> sql.Writable<People> { People.writable(@building) }
+pub fn Installer.sections(self) -> sql.Writable<Sections> { Sections.writable(@building) }
+pub fn Installer.tanks(self) -> sql.Writable<Tanks> { Tanks.writable(@building) }
+pub fn Installer.pipes(self) -> sql.Writable<Pipes> { Pipes.writable(@building) }
+
+// A caretaker of the building, or the installer, who may do all that they do.
+pub check Caretaker { building: Tenant }
+
+pub Caretaker is verbs.Caller<Text> {
+  checks = ["member", "not a resident"]
+  fn admit(take by: MaybeStaff<Text>, given: InBuilding, edit tx: Tx) -> Caretaker {
+    if by.staff is some(installer) {
+      return Caretaker { building: open_as_installer(installer, edit tx, given.building) }
+    }
+
+    (building, membership) = People.admit_in(edit tx, by.caller.owner(), "{given.building}")
+    if membership.role is not :caretaker { fail error.forbidden() }
+    Caretaker { building }
+  }
+}
+
+pub fn Caretaker.records(self) -> Records { Records { building: @building } }

@@ -37,5 +37,40 @@ pub Migrations is db.Schema {
         create index person_by_building on person (building_id, id)
         """,
     ),
+    db.step(
+      "create_plumbing",
+      """
+        create table section (
+          id bigserial primary key,
+          building_id bigint not null references building,
+          name text not null,
+          unique (building_id, id),
+          unique (building_id, name));
+        create table tank (
+          id bigserial primary key,
+          building_id bigint not null references building,
+          name text not null,
+          section_id bigint not null,
+          capacity_liters bigint not null check (capacity_liters > 0),
+          tolerance_liters bigint not null check (tolerance_liters >= 0),
+          unique (building_id, id),
+          unique (building_id, name),
+          foreign key (building_id, section_id) references section (building_id, id));
+        create table pipe (
+          id bigserial primary key,
+          building_id bigint not null references building,
+          name text not null,
+          from_section_id bigint,
+          to_section_id bigint,
+          to_apartment_id bigint,
+          unique (building_id, id),
+          unique (building_id, name),
+          foreign key (building_id, from_section_id) references section (building_id, id),
+          foreign key (building_id, to_section_id) references section (building_id, id),
+          foreign key (building_id, to_apartment_id) references apartment (building_id, id),
+          check (from_section_id is distinct from to_section_id),
+          check (to_section_id is null or to_apartment_id is null))
+        """,
+    ),
   ]
 }

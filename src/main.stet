@@ -11,9 +11,11 @@ import server/http
 import ./access
 import ./buildings
 import ./database
+import ./layout
 
 fn add_routes(edit router: http.Router<Text>) {
   buildings.add_routes(edit router)
+  layout.add_routes(edit router)
   router.health("/healthz", () => true)
 }
 

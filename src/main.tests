@@ -82,3 +82,97 @@ test "a resident lives in one of the building's own apartments" {
     expect installer().delete("{durango}/apartments/{apartment}").status() == 409
   })
 }
+
+// ## Plumbing
+
+// The mains fill a cistern, and a pump lifts its water to a rooftop tank, which feeds two
+// apartments and a garden tap. The fields that are Text are paths.
+data Site {
+  path: Text,
+  caretaker: TestClient,
+  residents: List<TestClient>,
+  cistern: Text,
+  roof_tank: Text,
+  mains: Text,
+  pump: Text,
+  apartment_pipes: List<Text>,
+  garden: Text,
+}
+
+fn add_tank(building: Str, name: Str, section_id: Int, capacity: Int, tolerance: Int) -> Text {
+  body = json.object()
+    .put("name", name)
+    .put("section_id", section_id)
+    .put("capacity_liters", capacity)
+    .put("tolerance_liters", tolerance)
+    .finish()
+  "{building}/tanks/{add(installer(), "{building}/tanks", body)}"
+}
+
+fn add_pipe(building: Str, name: Str, from: Int?, to: Int?, apartment: Int? = none) -> Text {
+  body = json.object()
+    .put("name", name)
+    .put("from_section_id", from)
+    .put("to_section_id", to)
+    .put("to_apartment_id", apartment)
+    .finish()
+  "{building}/pipes/{add(installer(), "{building}/pipes", body)}"
+}
+
+fn add_site(name: Str = "Durango 12") -> Site {
+  path = add_building(name)
+  basement = add(installer(), "{path}/sections", named("{name} cistern"))
+  roof = add(installer(), "{path}/sections", named("{name} roof"))
+  apartments = [101, 102].map(n => add(installer(), "{path}/apartments", named("{name} {n}")))
+  Site {
+    caretaker: add_person(path, "{name} caretaker"),
+    residents: apartments.map(id => add_person(path, "{name} resident {id}", id)),
+    cistern: add_tank(path, "{name} cistern", basement, 20_000, 200),
+    roof_tank: add_tank(path, "{name} roof tank", roof, 2_500, 50),
+    mains: add_pipe(path, "{name} mains", none, basement),
+    pump: add_pipe(path, "{name} pump", basement, roof),
+    apartment_pipes: apartments.map(id => add_pipe(path, "{name} pipe {id}", roof, none, id)),
+    garden: add_pipe(path, "{name} garden", roof, none),
+    path,
+  }
+}
+
+test "the installer lays out the plumbing, a caretaker sees it, and a resident doesn't" {
+  with_server(() => {
+    site = add_site()
+    expect site.caretaker.get(site.path).int_at("pipes.size") == 5
+    expect site.caretaker.get(site.path).int_at("tanks.1.capacity_liters") == 2_500
+    expect site.residents[0].get(site.path).status() == 403
+    expect site.caretaker.get(add_building("Sonora 80")).status() == 404
+
+    expect site.caretaker.delete(site.garden).status() == 403
+    expect installer().delete(site.garden).status() == 204
+    expect installer().delete(site.roof_tank).status() == 204
+    expect installer().delete("{site.path}/sections/2").status() == 409
+    expect installer().get(site.path).int_at("pipes.size") == 4
+  })
+}
+
+test "a pipe has two different ends, at least one of which is a section of its building" {
+  with_server(() => {
+    pipes = "{add_site().path}/pipes"
+    for body in [
+      `{"name":"a","to_apartment_id":1}`,
+      `{"name":"a","from_section_id":1,"to_section_id":1}`,
+      `{"name":"a","from_section_id":1,"to_section_id":2,"to_apartment_id":1}`,
+    ] {
+      expect installer().post(pipes, body).status() == 400
+    }
+
+    sonora = add_building("Sonora 80")
+    expect installer().post("{sonora}/pipes", `{"name":"a","to_section_id":1}`).status() == 409
+  })
+}
+
+test "a building has a quota of sections" {
+  with_server(() => {
+    sections = "{add_building("Durango 12")}/sections"
+    for n in 0..50 { _ = add(installer(), sections, named("Riser {n}")) }
+    expect installer().post(sections, named("One more")).text_at("code") == "over_quota"
+  })
+}

@@ -1,0 +1,100 @@
+// The routes by which the installer lays out a building's plumbing.
+import json { Json }
+import server/db { Tx }
+import server/http { Created }
+import server/verbs { Verbs }
+import ./access { Caretaker, Installer, Records }
+import ./api { Added, Name }
+import ./plumbing { Apartment, Liters, Pipe, Plumbing, Section, Tank }
+
+const max_sections = 50
+const max_tanks = 50
+const max_pipes = 500
+
+// A foreign key refuses to remove a part while an entry or another part refers to it.
+pub fn add_routes(edit router: http.Router<Text>) {
+  router.query("GET /buildings/:building", show_plumbing)
+  router.change("POST /buildings/:building/sections", add_section)
+  router.change("DELETE /buildings/:building/sections/:id", remove_section)
+  router.change("POST /buildings/:building/tanks", add_tank)
+  router.change("DELETE /buildings/:building/tanks/:id", remove_tank)
+  router.change("POST /buildings/:building/pipes", add_pipe)
+  router.change("DELETE /buildings/:building/pipes/:id", remove_pipe)
+}
+
+pub fn load(edit tx: Tx, records: Records) -> Plumbing {
+  Plumbing {
+    sections: tx.all<Section>("select * from {records.sections()} order by id"),
+    tanks: tx.all<Tank>("select * from {records.tanks()} order by id"),
+    pipes: tx.all<Pipe>("select * from {records.pipes()} order by id"),
+    apartments: tx.all<Apartment>("select * from {records.apartments()} order by id"),
+  }
+}
+
+fn show_plumbing(caretaker: Caretaker, edit tx: Tx) -> Plumbing {
+  load(edit tx, caretaker.records())
+}
+
+data NewSection is Json { name: Name }
+
+fn add_section(installer: Installer, edit tx: Tx, new: NewSection) -> Created<Added> {
+  sections = installer.sections()
+  api.check_room(edit tx, "select count(*) from {sections}", max_sections)
+  api.insert(edit tx, "insert into {sections} (name) values ({new.name}) returning id")
+}
+
+fn remove_section(installer: Installer, edit tx: Tx, id: Int) {
+  tx.must_change("delete from {installer.sections()} where id = {id}")
+}
+
+type Capacity = Liters where it >= 1
+
+data NewTank is Json {
+  name: Name,
+  section_id: Int,
+  capacity_liters: Capacity,
+  tolerance_liters: Liters,
+}
+
+fn add_tank(installer: Installer, edit tx: Tx, new: NewTank) -> Created<Added> {
+  tanks = installer.tanks()
+  api.check_room(edit tx, "select count(*) from {tanks}", max_tanks)
+  api.insert(edit tx, """
+    insert into {tanks} (name, section_id, capacity_liters, tolerance_liters)
+    values ({new.name}, {new.section_id}, {new.capacity_liters}, {new.tolerance_liters})
+    returning id
+    """)
+}
+
+fn remove_tank(installer: Installer, edit tx: Tx, id: Int) {
+  tx.must_change("delete from {installer.tanks()} where id = {id}")
+}
+
+data NewPipe is Json {
+  name: Name,
+  from_section_id: Int?,
+  to_section_id: Int?,
+  to_apartment_id: Int?,
+}
+
+fn add_pipe(installer: Installer, edit tx: Tx, new: NewPipe) -> Created<Added> {
+  if new.to_section_id is not none and new.to_apartment_id is not none {
+    fail api.invalid("to_apartment_id", "can't be given along with to_section_id")
+  }
+
+  if new.from_section_id == new.to_section_id {
+    fail api.invalid("to_section_id", "a pipe has to enter or leave a section")
+  }
+
+  pipes = installer.pipes()
+  api.check_room(edit tx, "select count(*) from {pipes}", max_pipes)
+  api.insert(edit tx, """
+    insert into {pipes} (name, from_section_id, to_section_id, to_apartment_id)
+    values ({new.name}, {new.from_section_id}, {new.to_section_id}, {new.to_apartment_id})
+    returning id
+    """)
+}
+
+fn remove_pipe(installer: Installer, edit tx: Tx, id: Int) {
+  tx.must_change("delete from {installer.pipes()} where id = {id}")
+}
