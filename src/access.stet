@@ -100,6 +100,22 @@ Pipes is tables.OfTenant {
   tenant_column = "building_id"
 }
 
+pub type Levels {}
+
+Levels is tables.OfTenant {
+  Tenant = Building
+  name = "level"
+  tenant_column = "building_id"
+}
+
+pub type Deliveries {}
+
+Deliveries is tables.OfTenant {
+  Tenant = Building
+  name = "delivery"
+  tenant_column = "building_id"
+}
+
 pub fn all_buildings(installer: Staff<Text>) -> sql.Writable<Buildings, sql.Everyone> {
   Buildings.whole().for_staff(installer)
 }
@@ -117,6 +133,8 @@ pub fn Records.apartments(self) -> sql.Rows<Apartments> { Apartments.readable(@b
 pub fn Records.sections(self) -> sql.Rows<Sections> { Sections.readable(@building) }
 pub fn Records.tanks(self) -> sql.Rows<Tanks> { Tanks.readable(@building) }
 pub fn Records.pipes(self) -> sql.Rows<Pipes> { Pipes.readable(@building) }
+pub fn Records.levels(self) -> sql.Rows<Levels> { Levels.readable(@building) }
+pub fn Records.deliveries(self) -> sql.Rows<Deliveries> { Deliveries.readable(@building) }
 
 // ## Callers
 // Each is admitted to the building in the request's path. To an outsider, that doesn't exist.
@@ -163,3 +181,5 @@ pub Caretaker is verbs.Caller<Text> {
 }
 
 pub fn Caretaker.records(self) -> Records { Records { building: @building } }
+pub fn Caretaker.levels(self) -> sql.Writable<Levels> { Levels.writable(@building) }
+pub fn Caretaker.deliveries(self) -> sql.Writable<Deliveries> { Deliveries.writable(@building) }

@@ -6,6 +6,10 @@ import server/db { Tx }
 import server/http { Created }
 import server/owned
 import server/row
+import ./spans { Span }
+
+pub const max_entries_a_month = 100     // for each tank or pipe
+pub const max_deliveries_a_month = 300  // for each building
 
 pub type Name = Text where 1 <= it.char_count() <= 100
 
@@ -33,4 +37,17 @@ pub fn check_room(edit tx: Tx, count: sql.Statement<Int>, quota: Int) {
 
 pub fn invalid(field: Str, reason: error.Sentence) -> error.Error {
   error.with_field(error.bad_request(reason), field)
+}
+
+// Reads an entry's `at`. It may end later today, and a phone's clock may run a little fast.
+pub fn entry_time(text: Str) -> Span {
+  at = spans.parse(text) else fail invalid("at", "must be a day, an RFC 3339 time, or time/time")
+  now = Clock.now()
+  if at.earliest > now + 10m or at.latest > now + 25h { fail invalid("at", "is in the future") }
+  at
+}
+
+// The calendar month that an entry belongs to.
+pub fn month_of(at: Span) -> Span {
+  spans.month(spans.date_at(at.earliest).year_month()) else panic("an entry's year is in range")
 }

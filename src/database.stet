@@ -72,5 +72,32 @@ pub Migrations is db.Schema {
           check (to_section_id is null or to_apartment_id is null))
         """,
     ),
+    db.step(
+      "create_level_and_delivery",
+      """
+        create table level (
+          id bigserial primary key,
+          building_id bigint not null references building,
+          tank_id bigint not null,
+          earliest timestamptz not null,
+          latest timestamptz not null check (latest >= earliest),
+          liters bigint not null check (liters >= 0),
+          unique (building_id, tank_id, earliest, latest),
+          foreign key (building_id, tank_id) references tank (building_id, id));
+        create table delivery (
+          id bigserial primary key,
+          building_id bigint not null references building,
+          tank_id bigint not null,
+          earliest timestamptz not null,
+          latest timestamptz not null check (latest >= earliest),
+          liters bigint not null check (liters > 0),
+          tolerance_percent numeric(3, 1) not null check (tolerance_percent between 0 and 50),
+          bill numeric(10, 2) not null check (bill >= 0),
+          receipt text,
+          unique (building_id, receipt),
+          foreign key (building_id, tank_id) references tank (building_id, id));
+        create index delivery_by_time on delivery (building_id, earliest)
+        """,
+    ),
   ]
 }

@@ -12,10 +12,12 @@ import ./access
 import ./buildings
 import ./database
 import ./layout
+import ./tank_entries
 
 fn add_routes(edit router: http.Router<Text>) {
   buildings.add_routes(edit router)
   layout.add_routes(edit router)
+  tank_entries.add_routes(edit router)
   router.health("/healthz", () => true)
 }
 

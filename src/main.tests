@@ -2,8 +2,9 @@
 // clock starts on 2027-03-01.
 import json
 import keys { FakeKeys }
+import tasks
 import server/db { Schema }
-import server/scenarios { TestClient, anonymous, as_user }
+import server/scenarios { Reply, TestClient, anonymous, as_user }
 import server/test_db
 
 with scenarios
@@ -174,5 +175,74 @@ test "a building has a quota of sections" {
     sections = "{add_building("Durango 12")}/sections"
     for n in 0..50 { _ = add(installer(), sections, named("Riser {n}")) }
     expect installer().post(sections, named("One more")).text_at("code") == "over_quota"
+  })
+}
+
+// ## Levels and deliveries
+
+fn entry(at: Str, liters: Int) -> Text {
+  json.object().put("at", at).put("liters", liters).finish()
+}
+
+fn Site.level(self, tank: Str, at: Str, liters: Int) -> Reply {
+  @caretaker.post("{tank}/levels", entry(at, liters))
+}
+
+fn Site.deliver(self, at: Str, liters: Int, bill: Str) -> Reply {
+  @caretaker.post("{@cistern}/deliveries", "\{\"at\":\"{at}\",\"liters\":{liters},\"bill\":{bill}}")
+}
+
+test "a caretaker enters levels in any order, and takes a wrong one back" {
+  with_server(() => {
+    site = add_site()
+    expect site.level(site.cistern, "2027-03-01", 9_000).status() == 201
+    id = site.level(site.cistern, "2027-02-03T08:30:00-06:00", 20_000).int_at("id")
+    levels = site.caretaker.get("{site.cistern}/levels")
+    expect levels.int_at("items.0.liters") == 9_000
+    expect levels.text_at("items.1.at.earliest") == "2027-02-03T14:30:00.000Z"
+
+    expect site.residents[0].delete("{site.path}/levels/{id}").status() == 403
+    expect site.caretaker.delete("{site.path}/levels/{id}").status() == 204
+    expect site.caretaker.get("{site.cistern}/levels").int_at("items.size") == 1
+    expect installer().delete(site.cistern).status() == 409
+  })
+}
+
+test "a level is refused if it's over the brim, in the future or entered twice" {
+  with_server(() => {
+    site = add_site()
+    expect site.level(site.cistern, "2027-02-03", 20_001).text_at("field") == "liters"
+    expect site.level(site.cistern, "2027-03-02", 100).text_at("field") == "at"
+    expect site.level(site.cistern, "yesterday", 100).text_at("field") == "at"
+    expect site.level(site.cistern, "2027-02-03", 100).status() == 201
+    expect site.level(site.cistern, "2027-02-03", 200).status() == 409
+  })
+}
+
+test "a truck's bill is whole centavos, and its receipt is entered once" {
+  with_server(() => {
+    site = add_site()
+    expect site.deliver("2027-02-03", 10_000, "1800.005").status() == 400
+    expect site.deliver("2027-02-03", 10_000, "-1").status() == 400
+    expect site.deliver("2027-02-03", 0, "1800").status() == 400
+
+    path = "{site.cistern}/deliveries"
+    body = `{"at":"2027-02-03","liters":10000,"bill":1800.50,"receipt":"A-17"}`
+    clients = [site.caretaker, installer()]
+    expect tasks.map_index(2, i => clients[i].post(path, body).status()).sorted() == [201, 409]
+    listed = site.caretaker.get(path)
+    expect listed.json_at("items.0.bill") == "1800.50"
+    expect site.caretaker.delete("{site.path}/deliveries/{listed.int_at("items.0.id")}").status()
+      == 204
+  })
+}
+
+test "a retry doesn't enter a truck twice, even if a reply is lost" {
+  with_server(() => {
+    var site = add_site()
+    site.caretaker = site.caretaker.with_header("idempotency-key", "k")
+    _ = simulate(only: [:lost_reply], () => site.deliver("2027-02-03", 10_000, "1800"))
+    expect site.deliver("2027-02-03", 10_000, "1800").status() == 201
+    expect site.caretaker.get("{site.cistern}/deliveries").int_at("items.size") == 1
   })
 }

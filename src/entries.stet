@@ -1,0 +1,31 @@
+// What caretakers write down.
+import json { Json }
+import sql { Row }
+import ./plumbing { Liters }
+import ./spans { Span }
+
+pub type Percent = Decimal(1)
+
+// How far a measured amount may be from the true one, as a part of the true one.
+pub type Tolerance = Percent where 0 <= it <= 50
+
+// What a household meter may be off by at a low flow.
+pub const usual_tolerance: Tolerance = 5
+
+pub type Pesos = Decimal(2)
+pub type Bill = Pesos where 0 <= it <= 10_000_000
+
+pub data Level { id: Int, tank_id: Int, at: Span, liters: Liters }
+pub Level is Json, Row
+
+pub data Delivery {
+  id: Int,
+  tank_id: Int,
+  at: Span,
+  liters: Liters,
+  tolerance_percent: Tolerance,
+  bill: Bill,
+  receipt: Text?,
+}
+
+pub Delivery is Json, Row

@@ -1,0 +1,95 @@
+// The routes by which caretakers enter tank levels and truck deliveries.
+import error
+import json { Json }
+import server/db { Page, Tx }
+import server/http { Created }
+import server/verbs { Verbs }
+import ./access { Caretaker }
+import ./api { Added, Name, Paging }
+import ./entries { Bill, Delivery, Level, Tolerance }
+import ./plumbing { Liters, Tank }
+
+pub fn add_routes(edit router: http.Router<Text>) {
+  router.query("GET /buildings/:building/tanks/:id/levels", list_levels)
+  router.change("POST /buildings/:building/tanks/:id/levels", add_level)
+  router.change("DELETE /buildings/:building/levels/:id", remove_level)
+  router.query("GET /buildings/:building/tanks/:id/deliveries", list_deliveries)
+  router.change("POST /buildings/:building/tanks/:id/deliveries", add_delivery)
+  router.change("DELETE /buildings/:building/deliveries/:id", remove_delivery)
+}
+
+fn find_tank(caretaker: Caretaker, edit tx: Tx, id: Int) -> Tank {
+  error.found(tx.find<Tank>(caretaker.records().tanks(), id))
+}
+
+fn list_levels(caretaker: Caretaker, edit tx: Tx, id: Int, paging: Paging) -> Page<Level> {
+  tank = find_tank(caretaker, edit tx, id)
+  levels = caretaker.records().levels().where("tank_id = {tank.id}")
+  tx.page<Level>(levels, "earliest desc, id desc", paging.page())
+}
+
+data NewLevel is Json { at: Text, liters: Liters }
+
+fn add_level(caretaker: Caretaker, edit tx: Tx, id: Int, new: NewLevel) -> Created<Added> {
+  tank = find_tank(caretaker, edit tx, id)
+  at = api.entry_time(new.at)
+  if new.liters > tank.capacity_liters { fail api.invalid("liters", "is more than the tank holds") }
+
+  (levels, month) = (caretaker.levels(), api.month_of(at))
+  api.check_room(
+    edit tx,
+    """
+      select count(*) from {levels}
+      where tank_id = {tank.id} and earliest >= {month.earliest} and earliest < {month.latest}
+      """,
+    api.max_entries_a_month,
+  )
+  api.insert(edit tx, """
+    insert into {levels} (tank_id, earliest, latest, liters)
+    values ({tank.id}, {at.earliest}, {at.latest}, {new.liters}) returning id
+    """)
+}
+
+fn remove_level(caretaker: Caretaker, edit tx: Tx, id: Int) {
+  tx.must_change("delete from {caretaker.levels()} where id = {id}")
+}
+
+fn list_deliveries(caretaker: Caretaker, edit tx: Tx, id: Int, paging: Paging) -> Page<Delivery> {
+  tank = find_tank(caretaker, edit tx, id)
+  deliveries = caretaker.records().deliveries().where("tank_id = {tank.id}")
+  tx.page<Delivery>(deliveries, "earliest desc, id desc", paging.page())
+}
+
+data NewDelivery is Json {
+  at: Text,
+  liters: Liters,
+  tolerance_percent: Tolerance = entries.usual_tolerance,
+  bill: Bill,
+  receipt: Name?,
+}
+
+// A unique key refuses a receipt that the building has already entered.
+fn add_delivery(caretaker: Caretaker, edit tx: Tx, id: Int, new: NewDelivery) -> Created<Added> {
+  tank = find_tank(caretaker, edit tx, id)
+  at = api.entry_time(new.at)
+  if new.liters == 0 { fail api.invalid("liters", "must be at least 1") }
+
+  (deliveries, month) = (caretaker.deliveries(), api.month_of(at))
+  api.check_room(
+    edit tx,
+    """
+      select count(*) from {deliveries} where earliest >= {month.earliest} and earliest < {month.latest}
+      """,
+    api.max_deliveries_a_month,
+  )
+  api.insert(edit tx, """
+    insert into {deliveries} (tank_id, earliest, latest, liters, tolerance_percent, bill, receipt)
+    values ({tank.id}, {at.earliest}, {at.latest}, {new.liters}, {new.tolerance_percent},
+      {new.bill}, {new.receipt})
+    returning id
+    """)
+}
+
+fn remove_delivery(caretaker: Caretaker, edit tx: Tx, id: Int) {
+  tx.must_change("delete from {caretaker.deliveries()} where id = {id}")
+}
