@@ -116,6 +116,14 @@ Deliveries is tables.OfTenant {
   tenant_column = "building_id"
 }
 
+pub type Readings {}
+
+Readings is tables.OfTenant {
+  Tenant = Building
+  name = "reading"
+  tenant_column = "building_id"
+}
+
 pub fn all_buildings(installer: Staff<Text>) -> sql.Writable<Buildings, sql.Everyone> {
   Buildings.whole().for_staff(installer)
 }
@@ -135,6 +143,7 @@ pub fn Records.tanks(self) -> sql.Rows<Tanks> { Tanks.readable(@building) }
 pub fn Records.pipes(self) -> sql.Rows<Pipes> { Pipes.readable(@building) }
 pub fn Records.levels(self) -> sql.Rows<Levels> { Levels.readable(@building) }
 pub fn Records.deliveries(self) -> sql.Rows<Deliveries> { Deliveries.readable(@building) }
+pub fn Records.readings(self) -> sql.Rows<Readings> { Readings.readable(@building) }
 
 // ## Callers
 // Each is admitted to the building in the request's path. To an outsider, that doesn't exist.
@@ -183,3 +192,4 @@ pub Caretaker is verbs.Caller<Text> {
 pub fn Caretaker.records(self) -> Records { Records { building: @building } }
 pub fn Caretaker.levels(self) -> sql.Writable<Levels> { Levels.writable(@building) }
 pub fn Caretaker.deliveries(self) -> sql.Writable<Deliveries> { Deliveries.writable(@building) }
+pub fn Caretaker.readings(self) -> sql.Writable<Readings> { Readings.writable(@building) }

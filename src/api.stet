@@ -30,9 +30,11 @@ pub fn insert(edit tx: Tx, statement: sql.Statement<sql.Returning<Added>>) -> Cr
 
 // Fails with 409 if the rows that `count` counts have used up their quota.
 pub fn check_room(edit tx: Tx, count: sql.Statement<Int>, quota: Int) {
-  if row.required(tx.one<Int>(count)) >= quota {
-    fail error.conflict("There's no room for another of these.", code: "over_quota")
-  }
+  if row.required(tx.one<Int>(count)) >= quota { fail over_quota() }
+}
+
+pub fn over_quota() -> error.Error {
+  error.conflict("There's no room for another of these.", code: "over_quota")
 }
 
 pub fn invalid(field: Str, reason: error.Sentence) -> error.Error {

@@ -99,5 +99,27 @@ pub Migrations is db.Schema {
         create index delivery_by_time on delivery (building_id, earliest)
         """,
     ),
+    db.step(
+      "create_reading",
+      """
+        create table reading (
+          id bigserial primary key,
+          building_id bigint not null references building,
+          pipe_id bigint not null,
+          earliest timestamptz not null,
+          latest timestamptz not null check (latest >= earliest),
+          liters bigint not null check (liters >= 0),
+          serial text,
+          rolls_over_at_liters bigint check (rolls_over_at_liters > liters),
+          resolution_liters bigint check (resolution_liters > 0),
+          tolerance_percent numeric(3, 1) check (tolerance_percent between 0 and 50),
+          old_meter_liters bigint check (old_meter_liters >= 0),
+          foreign key (building_id, pipe_id) references pipe (building_id, id),
+          check (num_nulls(serial, rolls_over_at_liters, resolution_liters, tolerance_percent) in (0, 4)),
+          check (serial is not null or old_meter_liters is null));
+        create index reading_by_time on reading (building_id, pipe_id, earliest);
+        create index reading_with_fitting on reading (building_id) where serial is not null
+        """,
+    ),
   ]
 }

@@ -12,12 +12,14 @@ import ./access
 import ./buildings
 import ./database
 import ./layout
+import ./pipe_entries
 import ./tank_entries
 
 fn add_routes(edit router: http.Router<Text>) {
   buildings.add_routes(edit router)
   layout.add_routes(edit router)
   tank_entries.add_routes(edit router)
+  pipe_entries.add_routes(edit router)
   router.health("/healthz", () => true)
 }
 

@@ -246,3 +246,82 @@ test "a retry doesn't enter a truck twice, even if a reply is lost" {
     expect site.caretaker.get("{site.cistern}/deliveries").int_at("items.size") == 1
   })
 }
+
+// ## Meters
+
+// The meter is good to 2%, and its dial holds 10,000 cubic meters.
+fn fitting(at: Str, liters: Int, old_liters: Int? = none) -> Text {
+  meter = json.object()
+    .put("serial", "M-1")
+    .put("rolls_over_at_liters", 10_000_000)
+    .put("resolution_liters", 1)
+    .put("tolerance_percent", 2)
+  json.object()
+    .put("at", at)
+    .put("liters", liters)
+    .object("fitting", json.object().object("meter", meter).put("old_meter_liters", old_liters))
+    .finish()
+}
+
+fn Site.fit(self, pipe: Str, at: Str, liters: Int, old_liters: Int? = none) -> Int {
+  add(@caretaker, "{pipe}/readings", fitting(at, liters, old_liters))
+}
+
+fn Site.read(self, pipe: Str, at: Str, liters: Int) -> Reply {
+  @caretaker.post("{pipe}/readings", entry(at, liters))
+}
+
+test "a lower reading is refused unless the dial rolled over or the meter was replaced" {
+  with_server(() => {
+    site = add_site()
+    expect site.read(site.mains, "2027-01-01", 5).text_at("code") == "no_meter"
+    _ = site.fit(site.mains, "2027-01-01", 9_990_000)
+    expect site.read(site.mains, "2027-01-01", 9_990_001).text_at("code") == "order_unknown"
+    expect site.read(site.mains, "2027-01-10", 10_000_000).text_at("code") == "beyond_dial"
+    expect site.read(site.mains, "2027-01-10", 4_000).text_at("code") == "runs_backward"
+
+    rolled = `{"at":"2027-01-10","liters":4000,"rolled_over":true}`
+    expect site.caretaker.post("{site.mains}/readings", rolled).status() == 201
+    _ = site.fit(site.mains, "2027-01-20", 0, old_liters: 9_000)
+    expect site.read(site.mains, "2027-01-30", 700).status() == 201
+
+    listed = site.caretaker.get("{site.mains}/readings?limit=2")
+    expect listed.int_at("items.1.fitting.old_meter_liters") == 9_000
+    rest = site.caretaker.get("{site.mains}/readings?after={listed.text_at("next")}")
+    expect rest.int_at("items.0.liters") == 4_000
+  })
+}
+
+test "a reading can be corrected or taken back, if the rest still make sense" {
+  with_server(() => {
+    site = add_site()
+    first = "{site.path}/readings/{site.fit(site.mains, "2027-01-01", 5_000)}"
+    slip = "{site.path}/readings/{site.read(site.mains, "2027-01-05", 60_000).int_at("id")}"
+    expect site.read(site.mains, "2027-01-10", 7_000).status() == 409
+    expect site.caretaker.put(slip, entry("2027-01-05", 600)).text_at("code") == "runs_backward"
+    expect site.caretaker.put(slip, entry("2027-01-05", 6_000)).status() == 204
+    expect site.read(site.mains, "2027-01-10", 7_000).status() == 201
+
+    second = "{site.path}/readings/{site.fit(site.mains, "2027-01-20", 0)}"
+    _ = site.read(site.mains, "2027-01-30", 700)
+    expect site.caretaker.delete(second).text_at("code") == "runs_backward"
+    expect site.caretaker.delete(first).text_at("code") == "no_meter"
+    expect site.caretaker.put(first, fitting("2026-12-31", 4_000)).status() == 204
+    expect site.caretaker.delete(slip).status() == 204
+    expect site.caretaker.get("{site.mains}/readings").int_at("items.3.liters") == 4_000
+  })
+}
+
+test "two readings that are entered at once can't make a meter run backward together" {
+  with_server(() => {
+    site = add_site()
+    _ = site.fit(site.mains, "2027-01-01", 0)
+    bodies = [entry("2027-01-10", 900), entry("2027-01-20", 800)]
+    clients = [site.caretaker, installer()]
+    statuses = simulate(only: [], () => {
+      tasks.map_index(2, i => clients[i].post("{site.mains}/readings", bodies[i]).status())
+    })
+
+    expect statuses.sorted() == [201, 409]
+  })
+}

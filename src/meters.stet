@@ -6,12 +6,13 @@ import ./spans { Span }
 // What a dial shows, in liters. This is room for eight digits of cubic meters.
 pub type Dial = Int where 0 <= it <= 100_000_000_000
 pub type DialStep = Dial where it >= 1
+pub type Serial = Text where 1 <= it.char_count() <= 100
 
 pub data Meter {
-  serial: Text,
+  serial: Serial,
   rolls_over_at_liters: DialStep,  // The dial shows 0 again in place of this.
   resolution_liters: DialStep,     // It's 1000 if only whole cubic meters are written down.
-  tolerance_percent: Tolerance,
+  tolerance_percent: Tolerance = entries.usual_tolerance,
 }
 
 // A meter was put on the pipe. The one that it replaced may have been lost or unreadable.
@@ -38,7 +39,7 @@ pub type Run {
   }
 
 // Why a pipe's readings can't all be right.
-pub type Fault = no_meter | beyond_dial | order_unknown
+pub type Fault = no_meter | beyond_dial | order_unknown | runs_backward
 
 // Returns how far the dial turned, taking it that it made less than a whole turn.
 fn advance(from: Dial, to: Dial, rolls_over_at: DialStep) -> Int {
@@ -100,4 +101,11 @@ fn History.end_run(edit self, at: Span, final_dial: Dial?) {
 }
 
 // How many times a dial showed less than it had before.
-pub fn History.rollovers(self) -> Int { @runs.sum(run => run.rollovers) }
+fn History.rollovers(self) -> Int { @runs.sum(run => run.rollovers) }
+
+// A reading that's lower than the one before is far more often a slip than a rollover, and would
+// count as nearly a whole dial of water. So a change may only add a rollover if it says so.
+pub fn check_change(before: [Reading], after: [Reading], rolled_over: Bool) {
+  allowed = history(before).rollovers() + if rolled_over { 1 } else { 0 }
+  if history(after).rollovers() > allowed { fail Fault.runs_backward }
+}

@@ -30,3 +30,19 @@ test "readings that can't be right are refused" {
   expect history([fitted(day(0), 1), shown(hour(12), 2)]) fails :order_unknown
   expect history([fitted(hour(0), 1), fitted(hour(0), 2)]) fails :order_unknown
 }
+
+test "a late entry has to fit between its neighbors, even across a rollover" {
+  (first, last) = (fitted(day(0), 99_000), shown(day(9), 500))
+  expect check_change([first], [first, last], false) fails :runs_backward
+  expect check_change([first], [first, last], true) succeeds
+  expect check_change(
+    [first, last],
+    [first, shown(day(5), each(99_000, 99_900, 0, 500)), last],
+    false,
+  ) succeeds
+  expect check_change(
+    [first, last],
+    [first, shown(day(5), each(501, 9_900)), last],
+    false,
+  ) fails :runs_backward
+}

@@ -15,6 +15,8 @@ pub fn Span.is_instant(self) -> Bool { @earliest == @latest }
 // Returns true if the order is certain. It isn't for two entries at the very same instant.
 pub fn Span.is_before(self, other: Span) -> Bool { @latest <= other.earliest and self != other }
 
+pub fn Span.has(self, at: Moment) -> Bool { @earliest <= at < @latest }
+
 pub fn Span.middle(self) -> Moment { @earliest + (@latest - @earliest) / 2 }
 
 // ## The calendar, which is Mexico City's

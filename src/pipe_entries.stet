@@ -1,0 +1,147 @@
+// The routes by which caretakers enter meter readings, and fit or replace meters.
+import error
+import json { Json }
+import sql { Row }
+import server/db { Page, Tx }
+import server/http { Created }
+import server/verbs { Verbs }
+import ./access { Caretaker }
+import ./api { Added, Paging }
+import ./entries { Tolerance }
+import ./meters { Dial, DialStep, Fault, Fitting, Meter, Reading, Serial }
+import ./plumbing { Pipe }
+import ./spans { Span }
+
+const max_meters_a_pipe = 20
+
+pub fn add_routes(edit router: http.Router<Text>) {
+  router.query("GET /buildings/:building/pipes/:id/readings", list_readings)
+  router.change("POST /buildings/:building/pipes/:id/readings", add_reading)
+  router.change("PUT /buildings/:building/readings/:id", correct_reading)
+  router.change("DELETE /buildings/:building/readings/:id", remove_reading)
+}
+
+// A reading's columns. Those of a fitting are null unless a meter was fitted then.
+data Columns is Row {
+  pipe_id: Int,
+  at: Span,
+  liters: Dial,
+  serial: Serial?,
+  rolls_over_at_liters: DialStep?,
+  resolution_liters: DialStep?,
+  tolerance_percent: Tolerance?,
+  old_meter_liters: Dial?,
+}
+
+data Stored is Row { id: Int, columns: Columns }
+
+fn Columns.fitting(self) -> Fitting? {
+  meter = Meter {
+    serial: try @serial,
+    rolls_over_at_liters: try @rolls_over_at_liters,
+    resolution_liters: try @resolution_liters,
+    tolerance_percent: try @tolerance_percent,
+  }
+
+  Fitting { meter, old_meter_liters: @old_meter_liters }
+}
+
+fn Stored.reading(self) -> Reading {
+  Reading { id: @id, at: @columns.at, liters: @columns.liters, fitting: @columns.fitting() }
+}
+
+data Readings is Json { items: List<Reading>, next: Text? }
+
+fn list_readings(caretaker: Caretaker, edit tx: Tx, id: Int, paging: Paging) -> Readings {
+  pipe = error.found(tx.find<Pipe>(caretaker.records().pipes(), id))
+  rows = caretaker.records().readings().where("pipe_id = {pipe.id}")
+  page = tx.page<Stored>(rows, "earliest desc, id desc", paging.page())
+  Readings { items: page.items.map(row => row.reading()), next: page.next }
+}
+
+data NewReading is Json { at: Text, liters: Dial, fitting: Fitting?, rolled_over: Bool = false }
+
+fn NewReading.columns(self, pipe_id: Int) -> Columns {
+  Columns {
+    pipe_id,
+    at: api.entry_time(@at),
+    liters: @liters,
+    serial: @fitting?.meter.serial,
+    rolls_over_at_liters: @fitting?.meter.rolls_over_at_liters,
+    resolution_liters: @fitting?.meter.resolution_liters,
+    tolerance_percent: @fitting?.meter.tolerance_percent,
+    old_meter_liters: @fitting?.old_meter_liters,
+  }
+}
+
+fn add_reading(caretaker: Caretaker, edit tx: Tx, id: Int, new: NewReading) -> Created<Added> {
+  pipe = error.found(tx.find<Pipe>(caretaker.records().pipes(), id))
+  row = new.columns(pipe.id)
+  check_change(caretaker, edit tx, pipe.id, none, Stored { id: 0, columns: row }, new.rolled_over)
+  api.insert(edit tx, """
+    insert into {caretaker.readings()} (pipe_id, earliest, latest, liters, serial,
+      rolls_over_at_liters, resolution_liters, tolerance_percent, old_meter_liters)
+    values ({row.pipe_id}, {row.at.earliest}, {row.at.latest}, {row.liters}, {row.serial},
+      {row.rolls_over_at_liters}, {row.resolution_liters}, {row.tolerance_percent},
+      {row.old_meter_liters})
+    returning id
+    """)
+}
+
+fn correct_reading(caretaker: Caretaker, edit tx: Tx, id: Int, new: NewReading) {
+  before = error.found(tx.find<Stored>(caretaker.readings(), id))
+  after = Stored { id, columns: new.columns(before.columns.pipe_id) }
+  check_change(caretaker, edit tx, before.columns.pipe_id, id, after, new.rolled_over)
+  tx.save(caretaker.readings(), before, after)
+}
+
+fn remove_reading(caretaker: Caretaker, edit tx: Tx, id: Int) {
+  removed = error.found(tx.find<Stored>(caretaker.readings(), id))
+  check_change(caretaker, edit tx, removed.columns.pipe_id, id, none, rolled_over: false)
+  tx.delete(caretaker.readings(), removed)
+}
+
+// Every change to a pipe's readings comes through here, so the stored ones always have a history.
+fn check_change(
+  caretaker: Caretaker,
+  edit tx: Tx,
+  pipe_id: Int,
+  removed_id: Int?,
+  added: Stored?,
+  rolled_over: Bool,
+) {
+  before = tx.all<Stored>(
+    "select * from {caretaker.readings()} where pipe_id = {pipe_id} order by earliest, latest"
+  ).map(row => row.reading())
+
+  var after = before.filter(reading => some(reading.id) != removed_id)
+  if added is some(row) {
+    after.push(row.reading())
+    after.sort_by(reading => (reading.at.earliest, reading.at.latest))
+    check_quotas(after, api.month_of(row.columns.at))
+  }
+
+  meters.check_change(before, after, rolled_over) catch fault { fail refusal(fault) }
+}
+
+fn check_quotas(readings: [Reading], month: Span) {
+  if readings.count(reading => month.has(reading.at.earliest)) > api.max_entries_a_month
+      or readings.count(reading => reading.fitting is not none) > max_meters_a_pipe {
+    fail api.over_quota()
+  }
+}
+
+fn refusal(fault: Fault) -> error.Error {
+  match fault {
+    :no_meter => error.conflict("That leaves a reading with no meter fitted before it.", "no_meter")
+    :beyond_dial => error.conflict("That's more than the meter's dial can show.", "beyond_dial")
+    :order_unknown => error.conflict(
+      "The pipe has another reading then. Give times that put them in order.",
+      "order_unknown",
+    )
+    :runs_backward => error.conflict(
+      "The meter would run backward. If its dial passed zero, send rolled_over.",
+      "runs_backward",
+    )
+  }
+}
