@@ -1,0 +1,81 @@
+// The least and most water that could have passed through a pipe, between two moments that may
+// themselves be uncertain. Nothing is assumed about how evenly it ran between two readings.
+import ./amounts { Flow, no_flow }
+import ./meters { History, Run }
+import ./spans { Span }
+
+// Returns what passed through a pipe from some moment in `start` to some moment in `end`.
+pub fn through_pipe(history: History, start: Span, end: Span) -> Flow {
+  var total = no_flow
+  for run in history.runs { total = total.plus(through_meter(run, start, end)) }
+  if is_metered(history, start, end) { total } else { Flow { least: total.least, most: none } }
+}
+
+// Returns true if readings account for the pipe all the way from `start` to `end`.
+pub fn is_metered(history: History, start: Span, end: Span) -> Bool {
+  first = history.runs.first() else return false
+  last = history.runs.last() else return false
+  first.marks[0].at.latest <= start.earliest
+    and end.latest <= last.last().at.earliest
+    and history.gaps.all(gap => gap.latest <= start.earliest or end.latest <= gap.earliest)
+}
+
+// Counts only what passed between the meter's first reading and its last. The least comes from the
+// readings that were surely taken inside the window, and the most from those that surely enclose
+// it.
+fn through_meter(run: Run, start: Span, end: Span) -> Flow {
+  // However the water really ran, it's within the result.
+  claim every truth: List<Int> {
+    every at_start: Int {
+      every at_end: Int {
+        if fits_readings(run, truth)
+            and fits_time(run, truth, start, at_start)
+            and fits_time(run, truth, end, at_end)
+            and at_start <= at_end {
+          result.allows(at_end - at_start)
+        }
+      }
+    }
+  }
+
+  marks = run.marks
+  first_inside = marks.partition_point(mark => mark.at.earliest < start.latest)
+  last_inside = marks.partition_point(mark => mark.at.latest <= end.earliest) - 1
+  last_before = marks.partition_point(mark => mark.at.latest <= start.earliest) - 1
+  first_after = marks.partition_point(mark => mark.at.earliest < end.latest)
+
+  inner = between(run, first_inside, last_inside)
+  outer = between(run, max(last_before, 0), min(first_after, marks.size - 1))
+  Flow { least: inner.least, most: outer.most }
+}
+
+fn between(run: Run, first: Int, last: Int) -> Flow {
+  if last <= first { return no_flow }
+  counted = run.marks[last].total - run.marks[first].total
+  amounts.measured(counted, run.meter.resolution_liters, run.meter.tolerance_percent)
+}
+
+// `truth` has the milliliters that had really gone through the meter at each of its readings.
+spec fn fits_readings(run: Run, truth: [Int]) -> Bool {
+  truth.size == run.marks.size and every i in 0..truth.size {
+    every j in i..truth.size {
+      amounts.could_show(
+        run.marks[j].total - run.marks[i].total,
+        run.meter.resolution_liters,
+        run.meter.tolerance_percent,
+        truth[j] - truth[i],
+      )
+    }
+  }
+}
+
+// Whether `so_far` could be what had gone through the meter at some moment in `at`.
+spec fn fits_time(run: Run, truth: [Int], at: Span, so_far: Int) -> Bool {
+  truth.size == run.marks.size
+    and truth.size > 0
+    and truth[0] <= so_far <= truth[truth.size - 1]
+    and every i in 0..truth.size {
+      (run.marks[i].at.latest > at.earliest or truth[i] <= so_far)
+        and (run.marks[i].at.earliest < at.latest or so_far <= truth[i])
+    }
+}

@@ -1,0 +1,57 @@
+import ./samples { day, fitted, hour, meter, shown }
+
+fn flow(least: Int, most: Int?) -> Flow { Flow { least, most } }
+
+// The sample meter is exact, but each difference of two readings may be a liter off.
+fn daily() -> History {
+  meters.history([
+    fitted(hour(0), 0),
+    shown(hour(24), 100),
+    shown(hour(48), 300),
+    shown(hour(72), 600),
+  ])
+}
+
+test "readings inside the window give the least, and those around it the most" {
+  expect through_pipe(daily(), hour(24), hour(48)) == flow(199, 201)
+  expect through_pipe(daily(), hour(12), hour(60)) == flow(199, 601)
+  expect through_pipe(daily(), hour(30), hour(40)) == flow(0, 201)
+  expect through_pipe(daily(), day(0), day(2)) == flow(199, 601)
+}
+
+test "there's no most before the first reading, after the last, or with no meter" {
+  expect through_pipe(daily(), hour(-1), hour(48)) == flow(299, none)
+  expect through_pipe(daily(), hour(24), hour(73)) == flow(499, none)
+  expect through_pipe(meters.history([]), hour(0), hour(1)) == flow(0, none)
+}
+
+test "a reading that has only its day may have been taken at either end of it" {
+  history =
+    meters.history([fitted(day(0), 0), shown(day(1), 100), shown(day(2), 300), shown(day(3), 600)])
+  expect through_pipe(history, hour(36), hour(60)) == flow(0, 601)
+  expect through_pipe(history, hour(24), hour(72)) == flow(199, 601)
+}
+
+test "each meter of a pipe has its own tolerance and resolution" {
+  history = meters.history([
+    fitted(hour(0), 95_000, meter(tolerance: 10, resolution: 1_000)),
+    fitted(hour(24), 7, meter(tolerance: 2), old_liters: 5_000),
+    shown(hour(48), 1_007),
+  ])
+
+  expect through_pipe(history, hour(0), hour(24)) == flow(8_181, 12_223)
+  expect through_pipe(history, hour(24), hour(48)) == flow(979, 1_022)
+  expect through_pipe(history, hour(0), hour(48)) == flow(9_160, 13_245)
+}
+
+test "any amount may have passed after a lost meter's last reading" {
+  history = meters.history([
+    fitted(hour(0), 0),
+    shown(hour(24), 100),
+    fitted(hour(48), 0),
+    shown(hour(72), 50),
+  ])
+  expect through_pipe(history, hour(0), hour(72)) == flow(148, none)
+  expect through_pipe(history, hour(0), hour(24)) == flow(99, 101)
+  expect through_pipe(history, hour(48), hour(72)) == flow(49, 51)
+}
