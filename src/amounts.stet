@@ -17,12 +17,15 @@ pub Flow is Json { writes_null = true }
 pub const no_flow = Flow { least: 0, most: 0 }
 
 pub spec fn Flow.allows(self, milliliters: Int) -> Bool {
-  @least * 1000 <= milliliters and if @most is some(most) { milliliters <= most * 1000 } else { true }
+  @least * 1000 <= milliliters
+    and if @most is some(most) { milliliters <= most * 1000 } else { true }
 }
 
 pub fn Flow.plus(self, other: Flow) -> Flow {
   claim every a: Int {
-    every b: Int { if @allows(a) and other.allows(b) { result.allows(a + b) } }
+    every b: Int {
+      if @allows(a) and other.allows(b) { result.allows(a + b) }
+    }
   }
 
   Flow { least: @least + other.least, most: add_if_known(@most, other.most) }
@@ -44,6 +47,7 @@ pub fn measured(shown: Int, slack: Int, tolerance: Tolerance) -> Flow {
   claim every milliliters: Int {
     if could_show(shown, slack, tolerance, milliliters) { result.allows(milliliters) }
   }
+
   // It's no wider than it has to be, but for rounding to liters.
   claim (result.least + 1) * (1000 + tolerance.units) > (shown - slack) * 1000
   claim result.most is some(most) and (most - 1) * (1000 - tolerance.units) < (shown + slack) * 1000

@@ -1,8 +1,19 @@
-// The least and most water that could have passed through a pipe, between two moments that may
-// themselves be uncertain. Nothing is assumed about how evenly it ran between two readings.
+// The least and most water that could have come by truck or through a pipe, between two moments
+// that may themselves be uncertain. Nothing is assumed about how evenly it ran between two
+// readings.
 import ./amounts { Flow, no_flow }
+import ./entries { Delivery }
 import ./meters { History, Run }
 import ./spans { Span }
+
+// A truck that may have come on either side of an edge, or was unloading then, counts for anything
+// from nothing to its whole load.
+pub fn by_truck(delivery: Delivery, start: Span, end: Span) -> Flow {
+  if delivery.at.is_before(start) or end.is_before(delivery.at) { return no_flow }
+  load = amounts.measured(delivery.liters, 0, delivery.tolerance_percent)
+  is_inside = start.is_before(delivery.at) and delivery.at.is_before(end)
+  if is_inside { load } else { Flow { least: 0, most: load.most } }
+}
 
 // Returns what passed through a pipe from some moment in `start` to some moment in `end`.
 pub fn through_pipe(history: History, start: Span, end: Span) -> Flow {

@@ -1,4 +1,4 @@
-import ./samples { day, fitted, hour, meter, shown }
+import ./samples { day, fitted, hour, meter, shown, truck }
 
 fn flow(least: Int, most: Int?) -> Flow { Flow { least, most } }
 
@@ -54,4 +54,11 @@ test "any amount may have passed after a lost meter's last reading" {
   expect through_pipe(history, hour(0), hour(72)) == flow(148, none)
   expect through_pipe(history, hour(0), hour(24)) == flow(99, 101)
   expect through_pipe(history, hour(48), hour(72)) == flow(49, 51)
+}
+
+test "a truck counts in full only if it surely came inside the window" {
+  expect by_truck(truck(day(1), 500), day(0), day(2)) == flow(500, 500)
+  expect by_truck(truck(each(day(0), hour(60)), 500), day(0), day(2)) == flow(0, 500)
+  expect by_truck(truck(each(hour(1), hour(9)), 500), hour(1), hour(9)) == flow(0, 500)
+  expect by_truck(truck(each(hour(0), day(1)), 500), hour(1), hour(9)) == flow(0, 0)
 }

@@ -1,6 +1,8 @@
 // Entries for the tests. They count time in hours or days from the start of 2027.
 import ./meters { Dial, DialStep, Fitting, Meter, Reading }
-import ./entries { Tolerance }
+import ./entries { Delivery, Level, Tolerance }
+import ./logbook { Logbook }
+import ./plumbing { Apartment, Liters, Pipe, Plumbing, Section, Tank }
 import ./spans { Span }
 
 pub fn hour(n: Int) -> Span { spans.instant(Moment.from_seconds(1_798_783_200) + 1h * n) }
@@ -31,4 +33,64 @@ pub fn fitted(
   old_liters: Dial? = none,
 ) -> Reading {
   Reading { id: 0, at, liters, fitting: Fitting { meter: new, old_meter_liters: old_liters } }
+}
+
+// The sample building: the mains fill a cistern, and a pump lifts its water to a rooftop tank,
+// which feeds two apartments and a garden tap. A section and its tank have the same id.
+pub const cistern = 1
+pub const roof = 2
+
+// The positions of its pipes, which are also their ids.
+pub const mains = 0
+pub const pump = 1
+pub const first_apartment = 2
+pub const second_apartment = 3
+pub const garden = 4
+
+fn pipe(id: Int, from_section_id: Int?, to_section_id: Int?, to_apartment_id: Int? = none) -> Pipe {
+  Pipe { id, name: "pipe {id}", from_section_id, to_section_id, to_apartment_id }
+}
+
+fn tank(id: Int, capacity_liters: Liters, tolerance_liters: Liters) -> Tank {
+  Tank { id, name: "tank {id}", section_id: id, capacity_liters, tolerance_liters }
+}
+
+// Returns its logbook for January, with no entries.
+pub fn building() -> Logbook {
+  plumbing = Plumbing {
+    sections: [Section { id: cistern, name: "cistern" }, Section { id: roof, name: "roof" }],
+    tanks: [tank(cistern, 20_000, 200), tank(roof, 2_500, 50)],
+    pipes: [
+      pipe(mains, none, cistern),
+      pipe(pump, cistern, roof),
+      pipe(first_apartment, roof, none, 101),
+      pipe(second_apartment, roof, none, 102),
+      pipe(garden, roof, none),
+    ],
+    apartments: [Apartment { id: 101, name: "101" }, Apartment { id: 102, name: "102" }],
+  }
+
+  Logbook {
+    period: Span { earliest: day(0).earliest, latest: day(30).latest },
+    histories: plumbing.pipes.map(_ => meters.history([])),
+    plumbing,
+    levels: [],
+    deliveries: [],
+  }
+}
+
+// Gives a pipe a meter that reads 0 as the period starts, and then these amounts.
+pub fn set_readings(edit book: Logbook, pipe_at: Int, readings: [(Span, Dial)]) {
+  first: List<Reading> = [fitted(hour(0), 0, meter(rolls_over_at: 10_000_000))]
+  book.histories[pipe_at] =
+    meters.history(first + readings.map(((at, liters)) => shown(at, liters)))
+}
+
+pub fn level(tank_id: Int, at: Span, liters: Liters) -> Level {
+  Level { id: 0, tank_id, at, liters }
+}
+
+// Its load is exact.
+pub fn truck(at: Span, liters: Liters) -> Delivery {
+  Delivery { id: 0, tank_id: cistern, at, liters, tolerance_percent: 0, bill: 1_000, receipt: none }
 }

@@ -1,0 +1,96 @@
+// A zone is one or more sections that are balanced together. Pipes within it don't count.
+import ./amounts { Flow, Range, no_flow }
+import ./balance { Balance }
+import ./entries { Delivery, Level }
+import ./logbook { Logbook }
+import ./passed
+import ./plumbing { Tank }
+import ./spans { Span }
+
+pub data Zone {
+  section_ids: List<Int>,
+  inlets: List<Int>,  // Positions in the logbook's pipes, as the outlets are.
+  outlets: List<Int>,
+  tanks: List<Tank>,
+  levels: List<Level>,
+  deliveries: List<Delivery>,
+}
+
+pub fn Zone.new(book: Logbook, take section_ids: List<Int>) -> Zone {
+  tanks = book.plumbing.tanks.filter(tank => section_ids.has(tank.section_id))
+  tank_ids = Set.of(tanks.map(tank => tank.id))
+  Zone {
+    inlets: book.pipes_where(
+      pipe => crosses(section_ids, pipe.to_section_id, pipe.from_section_id)
+    ),
+    outlets: book.pipes_where(
+      pipe => crosses(section_ids, pipe.from_section_id, pipe.to_section_id)
+    ),
+    levels: book.levels.filter(level => tank_ids.has(level.tank_id)),
+    deliveries: book.deliveries.filter(delivery => tank_ids.has(delivery.tank_id)),
+    section_ids,
+    tanks,
+  }
+}
+
+fn crosses(section_ids: [Int], inner_end: Int?, outer_end: Int?) -> Bool {
+  is_among(section_ids, inner_end) and not is_among(section_ids, outer_end)
+}
+
+fn is_among(section_ids: [Int], end: Int?) -> Bool { end is some(id) and section_ids.has(id) }
+
+// One end of a window: a moment somewhere in `at`, and what the zone's tanks held then.
+pub data Edge { at: Span, stored: Range }
+
+pub fn Zone.edge_at(self, at: Moment) -> Edge {
+  instant = spans.instant(at)
+  @edge_with(instant, @levels.filter(level => level.at == instant))
+}
+
+// The moment at which a level was read. Another tank's level that only has the same day says
+// nothing of that moment, since a pump or a truck may have run in between.
+pub fn Zone.edge_of(self, level: Level) -> Edge {
+  if level.at.is_instant() { @edge_at(level.at.earliest) } else { @edge_with(level.at, [level]) }
+}
+
+fn Zone.edge_with(self, at: Span, levels: [Level]) -> Edge {
+  held =
+    @tanks.map(tank => held_by(tank, levels.first_where(level => level.tank_id == tank.id)?.liters))
+  Edge {
+    at,
+    stored: Range { least: held.sum(each => each.least), most: held.sum(each => each.most) },
+  }
+}
+
+// A tank that wasn't read may hold anything up to its capacity.
+fn held_by(tank: Tank, level: Int?) -> Range {
+  liters = level else return Range { least: 0, most: tank.capacity_liters }
+  Range {
+    least: max(liters - tank.tolerance_liters, 0),
+    most: min(liters + tank.tolerance_liters, tank.capacity_liters),
+  }
+}
+
+// `through` returns what passed in that window through the pipe at a position.
+pub fn Zone.balance_with(self, start: Edge, end: Edge, through: fn(Int) -> Flow) -> Balance {
+  var water_in = no_flow, water_out = no_flow
+  for delivery in @deliveries {
+    water_in = water_in.plus(passed.by_truck(delivery, start.at, end.at))
+  }
+
+  for pipe in @inlets { water_in = water_in.plus(through(pipe)) }
+  for pipe in @outlets { water_out = water_out.plus(through(pipe)) }
+
+  stored_change = Range {
+    least: end.stored.least - start.stored.most,
+    most: end.stored.most - start.stored.least,
+  }
+
+  Balance { water_in, water_out, stored_change }
+}
+
+pub fn Zone.balance(self, book: Logbook, start: Edge, end: Edge) -> Balance {
+  require start.at.is_before(end.at)
+
+  @balance_with(start, end, pipe => passed.through_pipe(book.histories[pipe], start.at, end.at))
+}
