@@ -43,14 +43,25 @@ fn is_among(section_ids: [Int], end: Int?) -> Bool { end is some(id) and section
 pub data Edge { at: Span, stored: Range }
 
 pub fn Zone.edge_at(self, at: Moment) -> Edge {
-  instant = spans.instant(at)
-  @edge_with(instant, @levels.filter(level => level.at == instant))
+  first = @levels.partition_point(level => level.at.earliest < at)
+  end = @levels.partition_point(level => (level.at.earliest, level.at.latest) <= (at, at))
+  @edge_with(spans.instant(at), @levels[first..end])
 }
 
-// The moment at which a level was read. Another tank's level that only has the same day says
+// The moments at which levels were read. Another tank's level that only has the same day says
 // nothing of that moment, since a pump or a truck may have run in between.
-pub fn Zone.edge_of(self, level: Level) -> Edge {
-  if level.at.is_instant() { @edge_at(level.at.earliest) } else { @edge_with(level.at, [level]) }
+pub fn Zone.level_edges(self) -> List<Edge> {
+  var edges = List<Edge>()
+  for together in @levels.chunks_by(level => level.at) {
+    at = together[0].at
+    if at.is_instant() {
+      edges.push(@edge_with(at, together))
+    } else {
+      for level in together { edges.push(@edge_with(at, [level])) }
+    }
+  }
+
+  edges
 }
 
 fn Zone.edge_with(self, at: Span, levels: [Level]) -> Edge {

@@ -16,8 +16,8 @@ test "two tanks' levels count together only if they were read at the same instan
   ]
 
   zone = Zone(book, [cistern, roof])
-  expect zone.edge_of(book.levels[0]).stored == Range { least: 19_700, most: 20_070 }
-  expect zone.edge_of(book.levels[2]).stored == Range { least: 4_800, most: 7_700 }
+  expect zone.level_edges()[0].stored == Range { least: 19_700, most: 20_070 }
+  expect zone.level_edges()[1].stored == Range { least: 4_800, most: 7_700 }
   expect zone.edge_at(hour(9).earliest).stored == Range { least: 0, most: 22_500 }
 }
 
@@ -29,7 +29,7 @@ test "a cistern's balance counts the mains, the trucks, the pump and its levels"
   book.deliveries = [truck(day(1), 10_000)]
 
   zone = Zone(book, [cistern])
-  expect zone.balance(book, zone.edge_of(book.levels[0]), zone.edge_of(book.levels[1])) == Balance {
+  expect zone.balance(book, zone.level_edges()[0], zone.level_edges()[1]) == Balance {
     water_in: Flow { least: 12_999, most: 13_001 },
     water_out: Flow { least: 5_999, most: 6_001 },
     stored_change: Range { least: 5_600, most: 6_400 },

@@ -1,0 +1,93 @@
+import ./samples {
+  building, cistern, day, first_apartment, garden, hour, level, mains, pump, roof, second_apartment,
+  set_readings, truck,
+}
+
+// Each finding's sections and least liters.
+fn summary(book: Logbook, kind: Kind = :leak) -> List<(List<Int>, Int)> {
+  search(book, kind)
+    .map(finding => (finding.sections.map(section => section.id), finding.least_liters))
+}
+
+// Everything but the pump is read at once after ten days. The levels haven't changed, and the
+// apartments have drawn 8,000 liters.
+fn ten_days(from_mains: Int) -> Logbook {
+  var book = building()
+  for (pipe, liters) in [
+    (mains, from_mains),
+    (first_apartment, 5_000),
+    (second_apartment, 3_000),
+    (garden, 0),
+  ] {
+    set_readings(edit book, pipe, [(hour(240), liters)])
+  }
+
+  for at in [hour(0), hour(240)] {
+    book.levels.extend([level(cistern, at, 9_000), level(roof, at, 1_000)])
+  }
+
+  book
+}
+
+test "a building with no entries has no findings" {
+  expect search(building(), each(Kind.all)).is_empty()
+}
+
+// The levels explain 2 * (200 + 50) liters, and each of the four meters one more.
+test "sections that are joined by an unmetered pump are flagged together" {
+  expect summary(ten_days(from_mains: 8_504)) == []
+  expect summary(ten_days(from_mains: 8_505)) == [([cistern, roof], 1)]
+}
+
+test "a meter on the pump narrows the leak down to one section, or shows one in each" {
+  var book = ten_days(from_mains: 12_000)
+  set_readings(edit book, pump, [(hour(240), 8_000)])
+  expect summary(book) == [([cistern], 3_598)]
+  set_readings(edit book, pump, [(hour(240), 12_000)])
+  expect summary(book) == [([roof], 3_896)]
+  set_readings(edit book, pump, [(hour(240), 11_000)])
+  expect summary(book) == [([roof], 2_896), ([cistern], 598)]
+}
+
+test "a meter that's read too seldom to place a leak doesn't hide it" {
+  var book = ten_days(from_mains: 12_000)
+  set_readings(edit book, pump, [(hour(700), 30_000)])
+  expect summary(book) == [([cistern, roof], 3_496)]
+}
+
+test "an unmetered tap explains any loss, and a late reading explains what it adds" {
+  var book = ten_days(from_mains: 12_000)
+  set_readings(edit book, garden, [])
+  expect summary(book) == []
+  set_readings(edit book, garden, [(day(9), 0), (day(20), 3_496)])
+  expect summary(book) == []
+  set_readings(edit book, garden, [(day(9), 0), (day(20), 3_000)])
+  expect summary(book) == [([cistern, roof], 496)]
+}
+
+test "a truck that wasn't entered is a surplus, and not a leak" {
+  var book = ten_days(from_mains: 3_000)
+  expect summary(book, :surplus) == [([cistern, roof], 4_497)] and summary(book) == []
+  book.deliveries = [truck(day(4), 5_000)]
+  expect summary(book, :surplus) == [] and summary(book) == []
+}
+
+test "with no levels, a leak shows once it's more than the tanks could hold" {
+  var book = ten_days(from_mains: 3_000)
+  book.levels = []
+  book.deliveries = [truck(hour(10), 10_000), truck(day(4), 10_000)]
+  expect summary(book) == []
+  book.deliveries.push(truck(day(7), 10_000))
+  expect summary(book) == [([cistern, roof], 2_496)]
+}
+
+test "a leak is found among more levels than the search tries" {
+  var book = ten_days(from_mains: 12_000)
+  book.levels = []
+  for n in 0..=240 {
+    book.levels.push(level(cistern, hour(n), 9_000))
+    book.levels.push(level(roof, hour(n), 1_000))
+  }
+
+  expect summary(book) == [([cistern, roof], 3_496)]
+}
