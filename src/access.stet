@@ -157,6 +157,10 @@ fn open_as_installer(installer: Staff<Text>, edit tx: Tx, building_id: Int) -> T
   owned.any_tenant<Building>("{id}")
 }
 
+pub fn records_of(installer: Staff<Text>, edit tx: Tx, building_id: Int) -> Records {
+  Records { building: open_as_installer(installer, edit tx, building_id) }
+}
+
 // The installer, who sets a building up.
 pub check Installer { building: Tenant }
 

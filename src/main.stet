@@ -13,6 +13,7 @@ import ./buildings
 import ./database
 import ./layout
 import ./pipe_entries
+import ./reports
 import ./tank_entries
 
 fn add_routes(edit router: http.Router<Text>) {
@@ -20,6 +21,7 @@ fn add_routes(edit router: http.Router<Text>) {
   layout.add_routes(edit router)
   tank_entries.add_routes(edit router)
   pipe_entries.add_routes(edit router)
+  reports.add_routes(edit router)
   router.health("/healthz", () => true)
 }
 

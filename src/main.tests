@@ -325,3 +325,99 @@ test "two readings that are entered at once can't make a meter run backward toge
     expect statuses.sorted() == [201, 409]
   })
 }
+
+// ## Balances and leaks
+
+// Everything but the pump has a meter. In January the mains bring 20,000 liters and a truck 10,000,
+// and the apartments and the garden draw 12,000, 6,000 and 2,000. The cistern ends at `last_level`,
+// which is 15,000 if nothing is lost. No two meters are read on the same day.
+fn Site.log_january(self, last_level: Int) {
+  pipes = [copy @mains, copy @apartment_pipes[0], copy @apartment_pipes[1], copy @garden]
+  for at, liters in [20_000, 12_000, 6_000, 2_000] {
+    _ = @fit(pipes[at], "2026-12-{20 + at}", 1_000)
+    expect @read(pipes[at], "2027-01-0{2 + at}", 1_000).status() == 201
+    expect @read(pipes[at], "2027-01-{26 + at}", 1_000 + liters).status() == 201
+    expect @read(pipes[at], "2027-02-0{2 + at}", 1_000 + liters).status() == 201
+  }
+
+  expect @deliver("2027-01-15", 10_000, "1800").status() == 201
+  expect @level(@cistern, "2027-01-01", 5_000).status() == 201
+  expect @level(@cistern, "2027-01-31", last_level).status() == 201
+}
+
+const january: Str = "from=2027-01-01&to=2027-01-31"
+
+test "a building that balances shows the least and most for each section, and no findings" {
+  with_server(() => {
+    site = add_site()
+    site.log_january(last_level: 15_000)
+    report = site.caretaker.get("{site.path}/balance?{january}")
+    expect report.json_at("findings") == "[]" and report.json_at("sections.0.can_balance") == "true"
+    expect report.json_at("sections.0.water_in") == `{"least":29129,"most":30937}`
+    expect report.json_at("sections.1.water_out") == `{"least":19603,"most":20412}`
+    expect report.json_at("pipes.1.passed") == `{"least":17103,"most":50937}`
+    expect installer().get("/leaks").json_at("items") == "[]"
+
+    // Nobody has read the meters since, so there's no telling how much has run.
+    expect site.caretaker.get("{site.path}/balance").json_at("sections.0.water_in.most") == "null"
+    expect site.residents[0].get("{site.path}/balance").status() == 403
+  })
+}
+
+test "the installer gets every building's likely leaks, the largest first" {
+  with_server(() => {
+    sites = [add_site("Durango 12"), add_site("Sonora 80"), add_site("Colima 7")]
+    for at, last_level in [9_000, 15_000, 2_000] { sites[at].log_january(last_level) }
+
+    leaks = installer().get("/leaks")
+    expect leaks.int_at("items.size") == 2 and leaks.text_at("items.0.building.name") == "Colima 7"
+    expect leaks.int_at("items.0.finding.sections.size") == 2
+
+    // Of the 6,000 liters lost, the rooftop tank and the levels explain 2,900, and the meters and
+    // the truck 1,283.
+    expect leaks.int_at("items.1.finding.least_liters") == 1_817
+    expect sites[0].caretaker.get("{sites[0].path}/balance").json_at("sections.1.can_balance")
+      == "false"
+    expect sites[0].caretaker.get("/leaks").status() == 403
+
+    first_page = installer().get("/leaks?limit=2")
+    expect first_page.int_at("items.size") == 1
+    expect installer().get("/leaks?after={first_page.text_at("next")}").int_at("items.size") == 1
+    expect installer().get("/leaks?from=2027-02-01").json_at("items") == "[]"
+  })
+}
+
+test "a period counts the right meter, however many readings and rollovers came before" {
+  with_server(() => {
+    site = add_site()
+    _ = site.fit(site.mains, "2026-01-01", 7_000_000)
+    _ = site.fit(site.mains, "2026-02-01", 5_000_000, old_liters: 8_000_000)
+    for (at, liters) in [
+      ("2026-06-01", 100),
+      ("2026-09-01", 9_000_000),
+      ("2026-12-31", 9_999_000),
+      ("2027-02-01", 8_799),
+    ] {
+      body = json.object().put("at", at).put("liters", liters).put("rolled_over", true).finish()
+      _ = add(site.caretaker, "{site.mains}/readings", body)
+    }
+
+    _ = site.read(site.mains, "2027-02-10", 20_000)
+    _ = site.fit(site.mains, "2027-02-20", 0)
+    report = site.caretaker.get("{site.path}/balance?{january}")
+    expect report.json_at("pipes.0.passed") == `{"least":0,"most":10000}`
+  })
+}
+
+test "a period runs forward, for up to 366 days" {
+  with_server(() => {
+    for days in [
+      "from=2027-02-01&to=2027-01-31", "from=2026-01-01&to=2027-01-02", "to=0000-01-01",
+      "to=9999-12-31", "to=soon",
+    ] {
+      expect installer().get("/leaks?{days}").status() == 400
+    }
+
+    expect installer().get("/leaks?from=2026-01-01&to=2027-01-01").status() == 200
+  })
+}

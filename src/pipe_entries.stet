@@ -5,7 +5,7 @@ import sql { Row }
 import server/db { Page, Tx }
 import server/http { Created }
 import server/verbs { Verbs }
-import ./access { Caretaker }
+import ./access { Caretaker, Records }
 import ./api { Added, Paging }
 import ./entries { Tolerance }
 import ./meters { Dial, DialStep, Fault, Fitting, Meter, Reading, Serial }
@@ -48,6 +48,33 @@ fn Columns.fitting(self) -> Fitting? {
 
 fn Stored.reading(self) -> Reading {
   Reading { id: @id, at: @columns.at, liters: @columns.liters, fitting: @columns.fitting() }
+}
+
+// Returns each pipe's readings in order, from the last before the period to the first after it. Its
+// other fittings come too, since they say which meter those are of.
+pub fn load(edit tx: Tx, records: Records, period: Span) -> Map<Int, List<Reading>> {
+  readings = records.readings()
+  rows = tx.all<Stored>("""
+    with reach as materialized (
+      select pipe.id,
+        coalesce((select max(r.earliest) from {readings} r where r.pipe_id = pipe.id
+          and r.earliest <= {period.earliest} and r.latest <= {period.earliest}), '-infinity') as first,
+        coalesce((select min(r.earliest) from {readings} r where r.pipe_id = pipe.id
+          and r.earliest >= {period.latest}), 'infinity') as last
+      from {records.pipes()})
+    select r.* from reach join {readings} r on r.pipe_id = reach.id
+    where r.earliest between reach.first and reach.last and r.serial is null
+    union all
+    select r.* from {readings} r where r.serial is not null
+    order by pipe_id, earliest, latest
+    """)
+
+  var by_pipe = Map<Int, List<Reading>>()
+  for row in rows {
+    by_pipe.get_or_insert(row.columns.pipe_id, []).push(row.reading())
+  }
+
+  by_pipe
 }
 
 data Readings is Json { items: List<Reading>, next: Text? }

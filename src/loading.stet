@@ -1,0 +1,31 @@
+// Reads a building's logbook from the database.
+import server/db { Tx }
+import ./access { Records }
+import ./entries { Delivery, Level }
+import ./layout
+import ./logbook { Logbook }
+import ./meters
+import ./pipe_entries
+import ./spans { Span }
+
+pub fn logbook(edit tx: Tx, records: Records, period: Span) -> Logbook {
+  plumbing = layout.load(edit tx, records)
+  readings = pipe_entries.load(edit tx, records, period)
+  histories = plumbing.pipes.map(pipe => {
+    meters.history(readings.get(pipe.id) else []) catch _ {
+      panic("each change to a pipe's readings is checked")
+    }
+  })
+
+  levels = tx.all<Level>("""
+    select * from {records.levels()}
+    where earliest between {period.earliest} and {period.latest} and latest <= {period.latest}
+    order by earliest, latest
+    """)
+  deliveries = tx.all<Delivery>("""
+    select * from {records.deliveries()}
+    where latest >= {period.earliest} and earliest <= {period.latest} order by earliest, id
+    """)
+
+  Logbook { period, plumbing, histories, levels, deliveries }
+}

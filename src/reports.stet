@@ -1,0 +1,110 @@
+// The routes that show a building's balance, and the installer's list of likely leaks.
+import json { Json }
+import time { Date }
+import server/db
+import server/http { Staff }
+import server/verbs { Verbs }
+import ./access { Caretaker }
+import ./amounts { Flow, Range }
+import ./api { Named, Paging }
+import ./balance { Loss }
+import ./findings { Finding }
+import ./loading
+import ./logbook { Logbook }
+import ./spans { Span }
+import ./traced
+
+const usual_days = 90
+const max_days = 366
+
+// These load a logbook, and then give the database's connection back before they search it.
+pub fn add_routes(edit router: http.Router<Text>) {
+  router.read("GET /buildings/:building/balance", show_balance)
+  router.read("GET /leaks", list_leaks)
+}
+
+// The first day and the last, which are both included.
+data Days is http.Query { from: Date?, to: Date? }
+
+fn Days.period(self) -> Span {
+  last = @to else spans.date_at(Clock.now())
+  first = @from else last.plus_days(1 - usual_days) else fail api.invalid("to", "is out of range")
+  if time.days_between(first, last) >= max_days {
+    fail api.invalid("from", "makes a period of more than 366 days")
+  }
+
+  spans.days(first, last) else fail api.invalid("from", "is out of range, or after the last day")
+}
+
+data SectionReport {
+  id: Int,
+  name: Text,
+  can_balance: Bool,
+  water_in: Flow,
+  water_out: Flow,
+  stored_change: Range,
+  loss: Loss,
+}
+
+data PipeReport { id: Int, name: Text, passed: Flow }
+
+data Report is Json {
+  period: Span,
+  sections: List<SectionReport>,
+  pipes: List<PipeReport>,
+  findings: List<Finding>,
+}
+
+fn show_balance(caretaker: Caretaker, request: http.Request, days: Days) -> Report {
+  period = days.period()
+  book = db.snapshot(tx => loading.logbook(edit tx, caretaker.records(), period))
+  request.compute(() => report(book))
+}
+
+fn report(book: Logbook) -> Report {
+  found = findings.search(book, :leak) + findings.search(book, :surplus)
+  windows = traced.section_windows(book)
+  flows = traced.flows(book, windows)
+
+  var sections = List<SectionReport>(), pipes = List<PipeReport>()
+  for at, section in book.plumbing.sections {
+    totals = windows[at].balance(flows)
+    sections.push(SectionReport {
+      id: section.id,
+      name: section.name,
+      can_balance: not found.any(finding => finding.sections.has(section)),
+      water_in: totals.water_in,
+      water_out: totals.water_out,
+      stored_change: totals.stored_change,
+      loss: totals.loss(),
+    })
+  }
+
+  for at, pipe in book.plumbing.pipes {
+    pipes.push(PipeReport { id: pipe.id, name: pipe.name, passed: flows[at] })
+  }
+
+  Report { period: book.period, sections, pipes, findings: found }
+}
+
+data Leak { building: Named, finding: Finding }
+data Leaks is Json { period: Span, items: List<Leak>, next: Text? }
+
+// A page has the leaks of up to 100 buildings, the largest first.
+fn list_leaks(installer: Staff<Text>, request: http.Request, days: Days, paging: Paging) -> Leaks {
+  period = days.period()
+  buildings = db.page<Named>(access.all_buildings(installer), "id", paging.page())
+
+  var leaks = List<Leak>()
+  for building in buildings.items {
+    book = db.snapshot(tx => {
+      loading.logbook(edit tx, access.records_of(installer, edit tx, building.id), period)
+    })
+
+    for finding in request.compute(() => findings.search(book, :leak)) {
+      leaks.push(Leak { building, finding })
+    }
+  }
+
+  Leaks { period, items: leaks.sorted_by(leak => -leak.finding.least_liters), next: buildings.next }
+}
