@@ -1,0 +1,140 @@
+// Divides each truck among the apartments, by how much of the month's water each of them drew.
+import json { Json }
+import ./entries { Delivery, Pesos }
+import ./logbook { Logbook }
+import ./meters { History }
+import ./spans { Span }
+
+pub data Drawn { apartment_id: Int, liters: Int } where liters >= 0
+
+// A month's water: what each apartment drew, and the whole that those are parts of.
+pub type Usage { pub readonly apartments: List<Drawn>, pub readonly whole_liters: Int }
+  claim @whole_liters >= @apartments.sum(drawn => drawn.liters)
+
+// The whole is what came in, or what went out if that's more, as when the tanks ran down.
+fn Usage.new(take apartments: List<Drawn>, common_use: Int, came_in: Int) -> Usage {
+  require common_use >= 0
+
+  // So what leaked is never spread over the apartments.
+  claim result.whole_liters >= came_in and result.apartments == apartments
+
+  went_out = apartments.sum(drawn => drawn.liters) + common_use
+  Usage { apartments, whole_liters: max(came_in, went_out) }
+}
+
+// Returns the water of the logbook's period. What no meter counted is left out.
+pub fn usage(book: Logbook) -> Usage {
+  apartments = book.plumbing.apartments.map(apartment => {
+    pipes = book.pipes_where(pipe => pipe.to_apartment_id == some(apartment.id))
+    Drawn { apartment_id: apartment.id, liters: counted_on(book, pipes) }
+  })
+
+  taps = book.pipes_where(pipe => pipe.to_section_id is none and pipe.to_apartment_id is none)
+  mains = book.pipes_where(pipe => pipe.from_section_id is none)
+  came_in = counted_on(book, mains) + trucks(book).sum(truck => Int(truck.liters))
+  Usage(apartments, counted_on(book, taps), came_in)
+}
+
+// A truck belongs to the period in which it may first have come, so that it's billed once.
+pub fn trucks(book: Logbook) -> List<Delivery> {
+  book.deliveries.filter(delivery => book.period.has(delivery.at.earliest))
+}
+
+fn counted_on(book: Logbook, pipes: [Int]) -> Int {
+  pipes.sum(pipe => counted(book.histories[pipe], book.period))
+}
+
+// A bill needs one number and not a range, so this spreads each step of a meter evenly over the
+// time between its two readings.
+fn counted(history: History, period: Span) -> Int {
+  claim result >= 0
+
+  var liters = 0
+  for run in history.runs {
+    for at in 1..run.marks.size {
+      (before, after) = (run.marks[at - 1], run.marks[at])
+      (from, to) = (before.at.middle().micros(), after.at.middle().micros())
+      liters += part_in(period, after.total - before.total, from, to)
+    }
+  }
+
+  liters
+}
+
+fn part_in(period: Span, liters: Int, from: Int, to: Int) -> Int {
+  proved require liters >= 0
+  claim 0 <= result <= liters
+
+  shared = min(to, period.latest.micros()) - max(from, period.earliest.micros())
+  if shared <= 0 { return 0 }
+  liters.mul_div(shared, to - from, :floor) else panic("a part is no more than the whole")
+}
+
+// Returns true while a meter that bears on the shares hasn't been read since the period ended.
+pub fn awaits_readings(book: Logbook) -> Bool {
+  pipes = book.pipes_where(pipe => pipe.from_section_id is none or pipe.to_section_id is none)
+  pipes.any(pipe => {
+    book.histories[pipe].runs.last() is some(run) and run.last().at.earliest < book.period.latest
+  })
+}
+
+pub data Share { apartment_id: Int, liters: Int, pesos: Pesos }
+pub data CommonShare { liters: Int, pesos: Pesos }
+pub data Split { delivery: Delivery, apartments: List<Share>, common: CommonShare }
+pub Split is Json
+
+// Each apartment's part is rounded down, so equal use costs the same, and the building takes the
+// rest.
+pub fn split(take delivery: Delivery, month: Usage) -> Split {
+  claim result.delivery == delivery and result.apartments.size == month.apartments.size
+
+  // The shares add up exactly to the bill, and to the load.
+  claim result.apartments.sum(share => share.pesos.units) + result.common.pesos.units
+    == delivery.bill.units
+  claim result.apartments.sum(share => share.liters) + result.common.liters == delivery.liters
+
+  // Nobody is paid for taking water.
+  claim result.common.pesos >= 0 and result.common.liters >= 0
+  claim every share in result.apartments { share.pesos >= 0 and share.liters >= 0 }
+
+  // An apartment pays for its own part of the water, to within a centavo, and never for more.
+  claim every at, share in result.apartments {
+    drawn = month.apartments[at]
+    share.apartment_id == drawn.apartment_id
+      and is_part(share.pesos.units, delivery.bill.units, drawn.liters, month.whole_liters)
+      and is_part(share.liters, delivery.liters, drawn.liters, month.whole_liters)
+  }
+
+  var apartments = List<Share>()
+  for at, drawn in month.apartments {
+    invariant apartments.sum(share => share.pesos.units) * month.whole_liters
+      <= delivery.bill.units * month.apartments[..at].sum(each => each.liters)
+    invariant apartments.sum(share => share.liters) * month.whole_liters
+      <= delivery.liters * month.apartments[..at].sum(each => each.liters)
+
+    apartments.push(Share {
+      apartment_id: drawn.apartment_id,
+      liters: part_of(delivery.liters, drawn.liters, month.whole_liters),
+      pesos: Pesos.units(part_of(delivery.bill.units, drawn.liters, month.whole_liters)),
+    })
+  }
+
+  common = CommonShare {
+    liters: delivery.liters - apartments.sum(share => share.liters),
+    pesos: Pesos.units(delivery.bill.units - apartments.sum(share => share.pesos.units)),
+  }
+
+  Split { delivery, apartments, common }
+}
+
+spec fn is_part(share: Int, amount: Int, part: Int, whole: Int) -> Bool {
+  if part == 0 { share == 0 } else { share * whole <= amount * part < (share + 1) * whole }
+}
+
+fn part_of(amount: Int, part: Int, whole: Int) -> Int {
+  require amount >= 0, 0 <= part <= whole
+  claim result >= 0 and is_part(result, amount, part, whole)
+
+  if part == 0 { return 0 }
+  amount.mul_div(part, whole, :floor) else panic("a part is no more than the whole")
+}

@@ -1,0 +1,73 @@
+import ./samples {
+  building, day, first_apartment, fitted, garden, hour, mains, second_apartment, set_readings,
+  shown, truck,
+}
+
+const end_of_january = 31 * 24
+
+// Each apartment's centavos of a 1,000 peso truck, and then the building's.
+fn centavos(book: Logbook) -> List<Int> {
+  parts = split(book.deliveries[0], usage(book))
+  parts.apartments.map(share => share.pesos.units) + [parts.common.pesos.units]
+}
+
+fn january(amounts: [(Int, Int)]) -> Logbook {
+  var book = building()
+  book.deliveries = [truck(day(14), 10_000)]
+  for (pipe, liters) in amounts {
+    set_readings(edit book, pipe, [(hour(end_of_january), liters)])
+  }
+
+  book
+}
+
+test "equal use costs the same, and the odd centavo goes to the building" {
+  book = january([
+    (mains, 20_000),
+    (first_apartment, 10_000),
+    (second_apartment, 10_000),
+    (garden, 10_000),
+  ])
+  expect centavos(book) == [33_333, 33_333, 33_334]
+}
+
+test "what leaked, and what an apartment with no meter drew, are in the common share" {
+  expect centavos(january([(mains, 30_000), (first_apartment, 4_000)])) == [10_000, 0, 90_000]
+  expect centavos(january([])) == [0, 0, 100_000]
+}
+
+test "the apartments pay no more than the bill when they drew more than came in" {
+  expect centavos(january([(first_apartment, 15_000), (second_apartment, 5_000)]))
+    == [75_000, 25_000, 0]
+}
+
+test "use is spread evenly between readings, across a rollover and a new meter" {
+  var book = january([])
+  book.histories[first_apartment] = meters.history([
+    fitted(day(-11), 99_000),
+    shown(day(9), 1_000),
+    fitted(day(20), 40, old_liters: 1_500),
+    shown(day(40), 4_040),
+  ])
+
+  // 9.5 of the first step's 20 days are in January, and 10.5 of the last one's.
+  expect usage(book).apartments[0].liters == 950 + 500 + 2_100
+}
+
+test "a truck at the turn of the month is billed in one month only" {
+  var book = january([])
+  book.deliveries = [
+    truck(day(-1), 1),
+    truck(hour(0), 2),
+    truck(day(30), 3),
+    truck(hour(end_of_january), 4),
+  ]
+  expect trucks(book).map(delivery => delivery.liters) == [2, 3]
+}
+
+test "shares await every meter's first reading after the month" {
+  var book = january([(mains, 100)])
+  expect not awaits_readings(book)
+  set_readings(edit book, garden, [(day(30), 100)])
+  expect awaits_readings(book)
+}
