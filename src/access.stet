@@ -197,3 +197,18 @@ pub fn Caretaker.records(self) -> Records { Records { building: @building } }
 pub fn Caretaker.levels(self) -> sql.Writable<Levels> { Levels.writable(@building) }
 pub fn Caretaker.deliveries(self) -> sql.Writable<Deliveries> { Deliveries.writable(@building) }
 pub fn Caretaker.readings(self) -> sql.Writable<Readings> { Readings.writable(@building) }
+
+pub check Resident { building: Tenant, pub readonly apartment_id: Int }
+
+pub Resident is verbs.Caller<Text> {
+  checks = ["member", "resident"]
+  fn admit(take by: MaybeStaff<Text>, given: InBuilding, edit tx: Tx) -> Resident {
+    if by.staff is not none { fail error.forbidden() }
+    (building, membership) = People.admit_in(edit tx, by.caller.owner(), "{given.building}")
+    Resident { building, apartment_id: membership.apartment_id else fail error.forbidden() }
+  }
+}
+
+// A share depends on the neighbors' readings, which a resident mustn't see. package.stet lets only
+// billing.stet call this.
+pub fn Resident.records_for_share(self) -> Records { Records { building: @building } }

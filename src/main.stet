@@ -9,6 +9,7 @@ import server/config
 import server/db { Db, Tx }
 import server/http
 import ./access
+import ./billing
 import ./buildings
 import ./database
 import ./layout
@@ -22,6 +23,7 @@ fn add_routes(edit router: http.Router<Text>) {
   tank_entries.add_routes(edit router)
   pipe_entries.add_routes(edit router)
   reports.add_routes(edit router)
+  billing.add_routes(edit router)
   router.health("/healthz", () => true)
 }
 

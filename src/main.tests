@@ -3,6 +3,7 @@
 import json
 import keys { FakeKeys }
 import tasks
+import server/access_test { Customer }
 import server/db { Schema }
 import server/scenarios { Reply, TestClient, anonymous, as_user }
 import server/test_db
@@ -420,4 +421,77 @@ test "a period runs forward, for up to 366 days" {
 
     expect installer().get("/leaks?from=2026-01-01&to=2027-01-01").status() == 200
   })
+}
+
+// ## Shares
+
+test "a caretaker sees how each truck's bill is divided, and a resident sees their own share" {
+  with_server(() => {
+    site = add_site()
+    site.log_january(last_level: 15_000)
+    _ = site.deliver("2027-01-31T23:30:00-06:00", 5_000, "1000.01")
+    _ = site.deliver("2027-02-01T00:30:00-06:00", 5_000, "900")
+
+    shares = site.caretaker.get("{site.path}/shares?month=2027-01")
+    expect shares.int_at("building_liters") == 35_000 and shares.int_at("trucks.size") == 2
+    expect shares.json_at("trucks.1.apartments.0")
+      == `{"apartment_id":1,"liters":1714,"pesos":342.86}`
+    expect shares.json_at("trucks.1.apartments.1")
+      == `{"apartment_id":2,"liters":857,"pesos":171.43}`
+    expect shares.json_at("trucks.1.common") == `{"liters":2429,"pesos":485.72}`
+
+    own = site.residents[1].get("{site.path}/my-share?month=2027-01")
+    expect own.int_at("drawn_liters") == 6_000 and own.int_at("liters") == 1_714 + 857
+    expect own.json_at("trucks.0.pesos") == "308.57" and own.json_at("pesos") == "480.00"
+    expect own.json_at("is_provisional") == "false"
+    expect not own.body.contains("12000") and not own.body.contains("342.86")
+
+    february = site.residents[1].get("{site.path}/my-share?month=2027-02")
+    expect february.int_at("trucks.size") == 1 and february.json_at("is_provisional") == "true"
+    expect site.residents[1].get("{site.path}/my-share").text_at("month") == "2027-03"
+    expect site.residents[1].get("{site.path}/my-share?month=9999-12").status() == 400
+    expect site.residents[1].get("{site.path}/shares").status() == 403
+    expect site.caretaker.get("{site.path}/my-share").status() == 403
+  })
+}
+
+// ## Access
+
+fn set_up_customer(name: Str) -> Customer {
+  site = add_site(name)
+  _ = site.fit(site.mains, "2027-02-01", 0)
+  reading = site.read(site.mains, "2027-02-10", 500).int_at("id")
+  _ = site.caretaker.put("{site.path}/readings/{reading}", entry("2027-02-10", 600))
+  _ = site.fit(site.mains, "2027-02-15", 0, old_liters: 900)
+  for on_day in ["2027-02-20", "2027-03-01"] {
+    _ = site.level(site.cistern, on_day, 9_000)
+    _ = site.deliver(on_day, 10_000, "1800")
+  }
+
+  for list in ["{site.mains}/readings", "{site.cistern}/levels", "{site.cistern}/deliveries"] {
+    _ = site.caretaker.get("{list}?after={site.caretaker.get("{list}?limit=1").text_at("next")}")
+  }
+
+  Customer {
+    people: [site.caretaker, site.residents[0]],
+    staff: [installer()],
+    staff_only: [
+      "/leaks",
+      "POST /buildings",
+      "/buildings/:building/apartments/*",
+      "/buildings/:building/people/*",
+      "/buildings/:building/sections/*",
+      "POST /buildings/:building/tanks",
+      "DELETE /buildings/:building/tanks/:id",
+      "POST /buildings/:building/pipes",
+      "DELETE /buildings/:building/pipes/:id",
+    ],
+    refused: [(site.residents[0], "/buildings/:building/* except /buildings/:building/my-share")],
+  }
+}
+
+// This finds each route by itself, including any that are added later.
+test "each route keeps buildings apart, and a resident may only see their share" {
+  set_time_limit(10m)
+  access_test.run(with_server, set_up_customer)
 }

@@ -5,7 +5,7 @@ import ./logbook { Logbook }
 import ./meters { History }
 import ./spans { Span }
 
-pub data Drawn { apartment_id: Int, liters: Int } where liters >= 0
+pub data Drawn { apartment_id: Int, name: Text, liters: Int } where liters >= 0
 
 // A month's water: what each apartment drew, and the whole that those are parts of.
 pub type Usage { pub readonly apartments: List<Drawn>, pub readonly whole_liters: Int }
@@ -26,7 +26,7 @@ fn Usage.new(take apartments: List<Drawn>, common_use: Int, came_in: Int) -> Usa
 pub fn usage(book: Logbook) -> Usage {
   apartments = book.plumbing.apartments.map(apartment => {
     pipes = book.pipes_where(pipe => pipe.to_apartment_id == some(apartment.id))
-    Drawn { apartment_id: apartment.id, liters: counted_on(book, pipes) }
+    Drawn { apartment_id: apartment.id, name: apartment.name, liters: counted_on(book, pipes) }
   })
 
   taps = book.pipes_where(pipe => pipe.to_section_id is none and pipe.to_apartment_id is none)
