@@ -12,8 +12,10 @@ import ./shares { Drawn, Split }
 import ./spans { Span }
 
 pub fn add_routes(edit router: http.Router<Text>) {
-  router.read("GET /buildings/:building/shares", show_shares)
-  router.read("GET /buildings/:building/my-share", show_own_share)
+  router.with(loading.limits, group => {
+    group.read("GET /buildings/:building/shares", show_shares)
+    group.read("GET /buildings/:building/my-share", show_own_share)
+  })
 }
 
 // It's this month unless another is given.

@@ -1,7 +1,7 @@
 // Searches a period for the zones that can't balance. This only chooses which zones and windows to
 // try. `Balance.imbalance` decides each, so a poor choice can miss a leak but can't invent one.
 import json { Json }
-import ./balance { Balance, Kind }
+import ./balance { Balance, Imbalance, Kind }
 import ./logbook { Logbook }
 import ./plumbing { Section }
 import ./spans { Span }
@@ -20,17 +20,22 @@ pub data Finding {
 pub Finding is Json
 
 // Returns the largest first. Each is as narrow as the readings allow: once a section is in a
-// finding, wider zones are tried without it.
-pub fn search(book: Logbook, kind: Kind) -> List<Finding> {
-  var found = List<Finding>(), flagged = Set<Int>(), tried = Set<List<Int>>()
-  for candidate in candidate_zones(book) {
-    section_ids = candidate.filter(id => not flagged.has(id))
-    if section_ids.is_empty() or tried.has(section_ids) { continue }
-    tried.add(section_ids)
+// finding, wider zones are tried without it for that kind.
+pub fn search(book: Logbook) -> List<Finding> {
+  var found = List<Finding>(), tried = Map<List<Int>, List<Finding>>()
+  candidates = candidate_zones(book)
+  for kind in Kind.all {
+    var flagged = Set<Int>()
+    for candidate in candidates {
+      section_ids = candidate.filter(id => not flagged.has(id))
+      if section_ids.is_empty() { continue }
 
-    finding = worst_window(book, Zone(book, section_ids), kind) else continue
-    flagged.extend(section_ids)
-    found.push(finding)
+      worst =
+        tried.get_or_insert_by(section_ids, () => worst_windows(book, Zone(book, section_ids)))
+      finding = worst.first_where(each => each.kind == kind) else continue
+      flagged.extend(section_ids)
+      found.push(finding)
+    }
   }
 
   found.sorted_by(finding => -finding.least_liters)
@@ -63,25 +68,25 @@ fn candidate_zones(book: Logbook) -> List<List<Int>> {
   candidates
 }
 
-// A leak can hide in the whole period's slack and still stand out between two good readings, so
-// this tries every pair of edges.
-fn worst_window(book: Logbook, zone: Zone, kind: Kind) -> Finding? {
-  edges = thinned(zone.level_edges()) + thinned(inflow_edges(book, zone))
+// Returns the zone's largest finding of each kind. A leak can hide in the whole period's slack and
+// still stand out between two good readings, so this tries every pair of edges.
+fn worst_windows(book: Logbook, zone: Zone) -> List<Finding> {
+  limit = max_edges(book, zone)
+  edges = thinned(zone.level_edges(), limit) + thinned(inflow_edges(book, zone), limit)
   sections = book.plumbing.sections.filter(section => zone.section_ids.has(section.id))
-  var worst: Finding? = none
+  var worst = Map<Kind, Finding>()
   for start in edges {
     for end in edges {
       if not start.at.is_before(end.at) { continue }
       balance = zone.balance(book, start, end)
-      imbalance = balance.imbalance() else continue
-      least_liters = imbalance.least_liters
-      if imbalance.kind == kind and least_liters > (worst?.least_liters else 0) {
-        worst = Finding { kind, sections, least_liters, from: start.at, to: end.at, balance }
+      Imbalance { kind, least_liters } = balance.imbalance() else continue
+      if least_liters > (worst.get(kind)?.least_liters else 0) {
+        worst[kind] = Finding { kind, sections, least_liters, from: start.at, to: end.at, balance }
       }
     }
   }
 
-  worst
+  worst.values()
 }
 
 // The moments at which the water that came in is best known, which serve if levels are scarce.
@@ -103,15 +108,19 @@ fn inflow_edges(book: Logbook, zone: Zone) -> List<Edge> {
   moments.map(at => zone.edge_at(at))
 }
 
-// The search takes time by the square of this.
-const max_edges = 100
+// Returns how many edges of each sort to try. Each pair of edges visits all of the zone's meters
+// and trucks, so a large zone gets fewer, to keep its search to about a million visits.
+fn max_edges(book: Logbook, zone: Zone) -> Int {
+  meters = (zone.inlets + zone.outlets).sum(pipe => max(book.histories[pipe].runs.size, 1))
+  (500_000 / (1 + meters + zone.deliveries.size)).isqrt().clamp(10, 200)
+}
 
 // Keeps the first and the last, and of each stretch between them, the one whose tanks are best
 // known.
-fn thinned(take edges: List<Edge>) -> List<Edge> {
-  if edges.size <= max_edges { return edges }
+fn thinned(take edges: List<Edge>, limit: Int) -> List<Edge> {
+  if edges.size <= limit { return edges }
   inner = edges[1..edges.size - 1]
-  kept = inner.chunks(inner.size.ceil_div(max_edges - 2))
+  kept = inner.chunks(inner.size.ceil_div(limit - 2))
     .filter_map(stretch => stretch.min_by(edge => edge.stored.most - edge.stored.least))
   kept + [edges[0], edges[edges.size - 1]]
 }

@@ -5,7 +5,8 @@ import ./samples {
 
 // Each finding's sections and least liters.
 fn summary(book: Logbook, kind: Kind = :leak) -> List<(List<Int>, Int)> {
-  search(book, kind)
+  search(book)
+    .filter(finding => finding.kind == kind)
     .map(finding => (finding.sections.map(section => section.id), finding.least_liters))
 }
 
@@ -29,9 +30,7 @@ fn ten_days(from_mains: Int) -> Logbook {
   book
 }
 
-test "a building with no entries has no findings" {
-  expect search(building(), each(Kind.all)).is_empty()
-}
+test "a building with no entries has no findings" { expect search(building()).is_empty() }
 
 // The levels explain 2 * (200 + 50) liters, and each of the four meters one more.
 test "sections that are joined by an unmetered pump are flagged together" {
@@ -90,4 +89,10 @@ test "a leak is found among more levels than the search tries" {
   }
 
   expect summary(book) == [([cistern, roof], 3_496)]
+}
+
+test "a stuck meter between two sections shows as a leak above it and a surplus below" {
+  var book = ten_days(from_mains: 8_000)
+  set_readings(edit book, pump, [(hour(240), 0)])
+  expect summary(book) == [([cistern], 7_598)] and summary(book, :surplus) == [([roof], 7_897)]
 }

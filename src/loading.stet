@@ -1,5 +1,6 @@
 // Reads a building's logbook from the database.
 import server/db { Tx }
+import server/http
 import ./access { Records }
 import ./entries { Delivery, Level }
 import ./layout
@@ -7,6 +8,9 @@ import ./logbook { Logbook }
 import ./meters
 import ./pipe_entries
 import ./spans { Span }
+
+// For the routes that load a logbook. A year of the largest building has 600,000 readings.
+pub const limits = http.Options { time_limit: 2m, cpu: 2s, memory: 1 << 30 }
 
 pub fn logbook(edit tx: Tx, records: Records, period: Span) -> Logbook {
   plumbing = layout.load(edit tx, records)

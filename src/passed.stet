@@ -50,6 +50,8 @@ fn through_meter(run: Run, start: Span, end: Span) -> Flow {
   }
 
   marks = run.marks
+  if run.last().at.latest <= start.earliest or end.latest <= marks[0].at.earliest { return no_flow }
+
   first_inside = marks.partition_point(mark => mark.at.earliest < start.latest)
   last_inside = marks.partition_point(mark => mark.at.latest <= end.earliest) - 1
   last_before = marks.partition_point(mark => mark.at.latest <= start.earliest) - 1

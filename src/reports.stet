@@ -19,8 +19,10 @@ const max_days = 366
 
 // These load a logbook, and then give the database's connection back before they search it.
 pub fn add_routes(edit router: http.Router<Text>) {
-  router.read("GET /buildings/:building/balance", show_balance)
-  router.read("GET /leaks", list_leaks)
+  router.with(loading.limits, group => {
+    group.read("GET /buildings/:building/balance", show_balance)
+    group.read("GET /leaks", list_leaks)
+  })
 }
 
 // The first day and the last, which are both included.
@@ -62,7 +64,7 @@ fn show_balance(caretaker: Caretaker, request: http.Request, days: Days) -> Repo
 }
 
 fn report(book: Logbook) -> Report {
-  found = findings.search(book, :leak) + findings.search(book, :surplus)
+  found = findings.search(book)
   windows = traced.section_windows(book)
   flows = traced.flows(book, windows)
 
@@ -101,8 +103,8 @@ fn list_leaks(installer: Staff<Text>, request: http.Request, days: Days, paging:
       loading.logbook(edit tx, access.records_of(installer, edit tx, building.id), period)
     })
 
-    for finding in request.compute(() => findings.search(book, :leak)) {
-      leaks.push(Leak { building, finding })
+    for finding in request.compute(() => findings.search(book)) {
+      if finding.kind is :leak { leaks.push(Leak { building, finding }) }
     }
   }
 

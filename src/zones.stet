@@ -16,7 +16,7 @@ pub data Zone {
   deliveries: List<Delivery>,
 }
 
-pub fn Zone.new(book: Logbook, take section_ids: List<Int>) -> Zone {
+pub fn Zone.new(book: Logbook, section_ids: [Int]) -> Zone {
   tanks = book.plumbing.tanks.filter(tank => section_ids.has(tank.section_id))
   tank_ids = Set.of(tanks.map(tank => tank.id))
   Zone {
@@ -28,7 +28,7 @@ pub fn Zone.new(book: Logbook, take section_ids: List<Int>) -> Zone {
     ),
     levels: book.levels.filter(level => tank_ids.has(level.tank_id)),
     deliveries: book.deliveries.filter(delivery => tank_ids.has(delivery.tank_id)),
-    section_ids,
+    section_ids: copy section_ids,
     tanks,
   }
 }
