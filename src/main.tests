@@ -313,6 +313,16 @@ test "a reading can be corrected or taken back, if the rest still make sense" {
   })
 }
 
+test "readings that are under a millisecond apart don't spoil the balance" {
+  with_server(() => {
+    site = add_site()
+    _ = site.fit(site.mains, "2027-01-10T12:00:00.0001Z", 0)
+    expect site.read(site.mains, "2027-01-10T12:00:00.0001004Z", 1).status() == 409
+    expect site.read(site.mains, "2027-01-10T12:00:00.0002Z", 1).status() == 201
+    expect site.caretaker.get("{site.path}/balance").status() == 200
+  })
+}
+
 test "two readings that are entered at once can't make a meter run backward together" {
   with_server(() => {
     site = add_site()

@@ -70,13 +70,18 @@ fn spared(section: SectionWindow, known: [Flow], outlet: Int) -> Int? {
 }
 
 // A bound that contradicts the other one comes from a surplus, which the findings report. It says
-// nothing about the pipe, so these two leave it out.
+// nothing about the pipe, so `at_least` and `at_most` leave it out.
 fn at_least(flow: Flow, bound: Int?) -> Flow {
   least = bound else return flow
   if flow.least < least <= (flow.most else least) { Flow { least, most: flow.most } } else { flow }
 }
 
+// Each of two unmetered pipes side by side could have carried everything, so a bound can double at
+// every section. Past this it tells nobody anything, and a sum of them could overflow.
+const largest_useful_bound = 1_000_000_000_000_000
+
 fn at_most(flow: Flow, bound: Int?) -> Flow {
   most = bound else return flow
+  if most > largest_useful_bound { return flow }
   if flow.least <= most <= (flow.most else most) { Flow { least: flow.least, most } } else { flow }
 }

@@ -1,3 +1,5 @@
+import ./meters
+import ./plumbing
 import ./samples {
   building, first_apartment, garden, hour, mains, pump, second_apartment, set_readings,
 }
@@ -33,4 +35,26 @@ test "bounds that contradict each other don't cross" {
   var book = january()
   set_readings(edit book, mains, [(hour(31 * 24), 0)])
   expect traced(book)[pump] == Flow { least: 0, most: 20_001 }
+}
+
+// Each of a pair could have carried it all, so the bound doubles at every section.
+test "a long chain of twin pumps doesn't overflow" {
+  var book = january()
+  set_readings(edit book, mains, [(hour(31 * 24), 9_000_000)])
+  for id in 3..=50 {
+    book.plumbing.sections.push(plumbing.Section { id, name: "" })
+    twin = plumbing.Pipe {
+      id,
+      name: "",
+      from_section_id: id - 1,
+      to_section_id: id,
+      to_apartment_id: none,
+    }
+
+    book.plumbing.pipes.extend([twin, twin])
+    book.histories.extend([meters.history([]), meters.history([])])
+  }
+
+  found = traced(book)
+  expect found[5].most == 9_022_501 - 90_000 and found[found.size - 1].most is none
 }
