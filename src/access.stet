@@ -171,6 +171,7 @@ pub Installer is verbs.Caller<Text> {
   }
 }
 
+pub fn Installer.records(self) -> Records { Records { building: @building } }
 pub fn Installer.apartments(self) -> sql.Writable<Apartments> { Apartments.writable(@building) }
 pub fn Installer.people(self) -> sql.Writable<People> { People.writable(@building) }
 pub fn Installer.sections(self) -> sql.Writable<Sections> { Sections.writable(@building) }

@@ -1,4 +1,5 @@
 // The routes by which the installer lays out a building's plumbing.
+import error
 import json { Json }
 import server/db { Tx }
 import server/http { Created }
@@ -17,6 +18,7 @@ pub fn add_routes(edit router: http.Router<Text>) {
   router.change("POST /buildings/:building/sections", add_section)
   router.change("DELETE /buildings/:building/sections/:id", remove_section)
   router.change("POST /buildings/:building/tanks", add_tank)
+  router.change("PUT /buildings/:building/tanks/:id", correct_tank)
   router.change("DELETE /buildings/:building/tanks/:id", remove_tank)
   router.change("POST /buildings/:building/pipes", add_pipe)
   router.change("DELETE /buildings/:building/pipes/:id", remove_pipe)
@@ -64,6 +66,24 @@ fn add_tank(installer: Installer, edit tx: Tx, new: NewTank) -> Created<Added> {
     values ({new.name}, {new.section_id}, {new.capacity_liters}, {new.tolerance_liters})
     returning id
     """)
+}
+
+data TankDetails is Json { name: Name, capacity_liters: Capacity, tolerance_liters: Liters }
+
+// This holds for the tank's past too, so it has to have room for every level that was entered.
+fn correct_tank(installer: Installer, edit tx: Tx, id: Int, new: TankDetails) {
+  tank = error.found(tx.find<Tank>(installer.tanks(), id))
+  overfull = installer.records().levels().where("tank_id = {id} and liters > {new.capacity_liters}")
+  if tx.one<Int>("select id from {overfull} limit 1") is not none {
+    fail error.conflict("The tank has had a higher level than that.", "level_too_high")
+  }
+
+  tx.save(installer.tanks(), tank, Tank {
+    ..copy tank,
+    name: new.name,
+    capacity_liters: new.capacity_liters,
+    tolerance_liters: new.tolerance_liters,
+  })
 }
 
 fn remove_tank(installer: Installer, edit tx: Tx, id: Int) {

@@ -220,6 +220,24 @@ test "a level is refused if it's over the brim, in the future or entered twice" 
   })
 }
 
+test "a tank's capacity can be corrected, but never to below one of its levels" {
+  with_server(() => {
+    site = add_site()
+    smaller = `{"name":"Cistern","capacity_liters":15000,"tolerance_liters":500}`
+    statuses = simulate(only: [], () => tasks.map_index(2, i => {
+      if i == 0 {
+        installer().put(site.cistern, smaller).status()
+      } else {
+        site.level(site.cistern, "2027-02-03", 16_000).status()
+      }
+    }))
+
+    expect statuses == [204, 400] or statuses == [409, 201]
+    expect site.caretaker.get(site.path).int_at("tanks.0.tolerance_liters")
+      == if statuses[0] == 204 { 500 } else { 200 }
+  })
+}
+
 test "a truck's bill is whole centavos, and its receipt is entered once" {
   with_server(() => {
     site = add_site()
@@ -492,7 +510,7 @@ fn set_up_customer(name: Str) -> Customer {
       "/buildings/:building/people/*",
       "/buildings/:building/sections/*",
       "POST /buildings/:building/tanks",
-      "DELETE /buildings/:building/tanks/:id",
+      "PUT DELETE /buildings/:building/tanks/:id",
       "POST /buildings/:building/pipes",
       "DELETE /buildings/:building/pipes/:id",
     ],
