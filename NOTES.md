@@ -6,11 +6,26 @@ SPEC.md is silent on these. Each says what the service does until the owner deci
 - **How is a truck's bill divided?** Mains water and trucked water mix, so by the calendar month in which the truck came. An apartment that drew 4% of the water that came in that month pays 4% of each of that month's trucks. The rest is the common share: common taps, leaks, apartments with no meter, and water still in the tanks.
 - **Does a share ever close?** No. It's worked out from the entries as they stand, so a late or corrected reading changes it. The service doesn't collect money.
 - **Whose share is it?** The apartment's. All of its residents see it, for months before they moved in too.
+- **What if the plumbing changes?** It has no dates. A pipe or a tank that's added counts as unread before its first entry, which only widens past bounds. One that has entries can't be removed, so a capped pipe's meter still has to be read.
 
 ## Rules that must always hold
 1. A leak is reported only when the loss is more than reading times and tolerances could explain.
 2. The water that really passed is never below the least that's shown, or above the most.
-3. A replaced or rolled-over meter never shows negative use, and a mistyped low reading is never taken for a rollover.
+3. A replaced or rolled-over meter never shows negative use, and a low reading is never taken for a rollover unless the caretaker says it is one.
 4. The residents' shares and the common share add up to each truck's bill, to the centavo.
-5. Nobody pays for a larger part of a truck than their part of the building's water.
+5. No apartment pays for a larger part of a truck than its part of the month's recorded water.
 6. A resident sees no neighbor's use or share, and nobody but the installer sees another building.
+
+## Other rules
+- There's one installer, who sees every building. A caretaker or a resident belongs to one.
+- Entries may be made in any order, but not for the future. Two readings of one pipe can't have times that overlap, and two levels of one tank can't have the very same time.
+- A reading belongs to whichever meter was last fitted before it. It can't be changed or removed if that would make the rest impossible.
+- A building can't enter one truck's `receipt` twice.
+- A tank that wasn't read at a window's end may hold anything from nothing to its capacity. Two tanks' levels count together only if they have the same exact time.
+- `can_balance` is true unless the section is in a finding, so it's true of a section that has no readings.
+- The bounds are safe, but not always the tightest possible. With many entries the search tries only some windows, so a shorter period can show a brief leak that a longer one misses.
+- For shares, use is spread evenly between a meter's readings, and what no meter counted is left out. If more went out in a month than came in, the parts are of what went out.
+- A truck is billed in the month in which its time begins. Odd centavos go to the common share.
+- Shares are provisional until the month is over, and each meter on the mains, an apartment or a common tap has been read since.
+- A resident isn't shown the common share, since in a small building that gives a neighbor's away.
+- A building may have 50 sections, 50 tanks, 500 pipes, 500 apartments and 300 trucks a month. A tank or a pipe may have 100 entries a month, and a pipe 20 meters. A period is up to 366 days.
