@@ -57,8 +57,36 @@ fn through_meter(run: Run, start: Span, end: Span) -> Flow {
   last_before = marks.partition_point(mark => mark.at.latest <= start.earliest) - 1
   first_after = marks.partition_point(mark => mark.at.earliest < end.latest)
 
+  (first_around, last_around) = (max(last_before, 0), min(first_after, marks.size - 1))
   inner = between(run, first_inside, last_inside)
-  outer = between(run, max(last_before, 0), min(first_after, marks.size - 1))
+  outer = between(run, first_around, last_around)
+
+  // The inner readings lie within the window's true amounts, and the outer ones around them.
+  prove every truth: List<Int>, so_far: Int {
+    if fits_time(run, truth, start, so_far) {
+      truth[first_around] <= so_far
+        and (first_inside == marks.size or so_far <= truth[first_inside])
+    }
+  }
+
+  prove every truth: List<Int>, so_far: Int {
+    if fits_time(run, truth, end, so_far) {
+      so_far <= truth[last_around] and (last_inside < 0 or truth[last_inside] <= so_far)
+    }
+  }
+
+  prove every truth: List<Int> {
+    if fits_readings(run, truth) and first_inside < last_inside {
+      inner.allows(truth[last_inside] - truth[first_inside])
+    }
+  }
+
+  prove every truth: List<Int> {
+    if fits_readings(run, truth) {
+      outer.allows(max(truth[last_around] - truth[first_around], 0))
+    }
+  }
+
   Flow { least: inner.least, most: outer.most }
 }
 
