@@ -96,3 +96,12 @@ test "a stuck meter between two sections shows as a leak above it and a surplus 
   set_readings(edit book, pump, [(hour(240), 0)])
   expect summary(book) == [([cistern], 7_598)] and summary(book, :surplus) == [([roof], 7_897)]
 }
+
+test "a level that may have been read just after a truck came doesn't make its load a leak" {
+  var book = ten_days(from_mains: 8_000)
+  seven_to_eight = Span { earliest: hour(7).earliest, latest: hour(8).latest }
+  book.levels = [level(cistern, seven_to_eight, 15_000), level(cistern, hour(240), 11_000)]
+  book.deliveries = [truck(hour(8), 10_000)]
+  set_readings(edit book, mains, [(hour(8), 0), (hour(240), 4_000)])
+  expect summary(book) == []
+}

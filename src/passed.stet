@@ -9,10 +9,55 @@ import ./spans { Span }
 // A truck that may have come on either side of an edge, or was unloading then, counts for anything
 // from nothing to its whole load.
 pub fn by_truck(delivery: Delivery, start: Span, end: Span) -> Flow {
-  if delivery.at.is_before(start) or end.is_before(delivery.at) { return no_flow }
+  claim every milliliters: Int {
+    if could_bring(delivery, start, end, milliliters) { result.allows(milliliters) }
+  }
+
+  // A truck that's clear of both edges counts in full, or not at all.
+  claim if start.latest < delivery.at.earliest and delivery.at.latest < end.earliest {
+    result == amounts.measured(delivery.liters, 0, delivery.tolerance_percent)
+  }
+
+  claim if delivery.at.latest < start.earliest or end.latest < delivery.at.earliest {
+    result == no_flow
+  }
+
+  if came_before(delivery.at, start) or came_after(delivery.at, end) { return no_flow }
   load = amounts.measured(delivery.liters, 0, delivery.tolerance_percent)
-  is_inside = start.is_before(delivery.at) and delivery.at.is_before(end)
+  is_inside = came_after(delivery.at, start) and came_before(delivery.at, end)
   if is_inside { load } else { Flow { least: 0, most: load.most } }
+}
+
+// These aren't `Span.is_before`, since a level that was read between 7 and 8 may have been read at
+// 8, just after a truck that's entered for 8.
+fn came_before(truck: Span, edge: Span) -> Bool {
+  truck.latest <= edge.earliest and truck.earliest < edge.earliest
+}
+
+fn came_after(truck: Span, edge: Span) -> Bool {
+  edge.latest <= truck.earliest and edge.latest < truck.latest
+}
+
+// Whether the truck could have brought this much from some moment in `start` to some moment in
+// `end`.
+pub spec fn could_bring(delivery: Delivery, start: Span, end: Span, milliliters: Int) -> Bool {
+  opaque
+  any load: Int, from: Moment, to: Moment, at_start: Int, at_end: Int {
+    amounts.could_show(delivery.liters, 0, delivery.tolerance_percent, load)
+      and start.earliest <= from <= start.latest
+      and end.earliest <= to <= end.latest
+      and could_have_unloaded(delivery.at, load, from, at_start)
+      and could_have_unloaded(delivery.at, load, to, at_end)
+      and 0 <= milliliters == at_end - at_start
+  }
+}
+
+// A truck unloads at any pace within its time. If that's a single instant, what happened at the
+// same instant may have come before it or after.
+spec fn could_have_unloaded(truck: Span, load: Int, now: Moment, so_far: Int) -> Bool {
+  if now <= truck.earliest and now < truck.latest { return so_far == 0 }
+  if now >= truck.latest and now > truck.earliest { return so_far == load }
+  0 <= so_far <= load
 }
 
 // Returns what passed through a pipe from some moment in `start` to some moment in `end`.

@@ -62,3 +62,7 @@ test "a truck counts in full only if it surely came inside the window" {
   expect by_truck(truck(each(hour(1), hour(9)), 500), hour(1), hour(9)) == flow(0, 500)
   expect by_truck(truck(each(hour(0), day(1)), 500), hour(1), hour(9)) == flow(0, 0)
 }
+
+test "a truck at the very end of an edge's time may have come on either side of it" {
+  expect by_truck(truck(hour(each(0, 24, 48, 72)), 500), day(0), day(2)) == flow(0, 500)
+}
