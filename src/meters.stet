@@ -71,6 +71,13 @@ pub type History {
   // From the last reading of each meter that was taken off unread, to the first of the next.
   pub readonly gaps: List<Span> = [],
 }
+  // Each meter was either read as the next was fitted, or else there's a gap between them.
+  claim every i in 1..@runs.size {
+    (ended, began) = (@runs[i - 1].last().at, @runs[i].marks[0].at)
+    ended == began or any gap in @gaps {
+      gap.earliest <= ended.earliest and began.latest <= gap.latest
+    }
+  }
 
 // `readings` are in order of time.
 pub fn history(readings: [Reading]) -> History {

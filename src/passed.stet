@@ -6,6 +6,8 @@ import ./entries { Delivery }
 import ./meters { History, Run }
 import ./spans { Span }
 
+part proofs/passed
+
 // A truck that may have come on either side of an edge, or was unloading then, counts for anything
 // from nothing to its whole load.
 pub fn by_truck(delivery: Delivery, start: Span, end: Span) -> Flow {
@@ -62,10 +64,64 @@ spec fn could_have_unloaded(truck: Span, load: Int, now: Moment, so_far: Int) ->
 
 // Returns what passed through a pipe from some moment in `start` to some moment in `end`.
 pub fn through_pipe(history: History, start: Span, end: Span) -> Flow {
+  claim every milliliters: Int {
+    if could_pass(history, start, end, milliliters) { result.allows(milliliters) }
+  }
+
   var total = no_flow
-  for run in history.runs { total = total.plus(through_meter(run, start, end)) }
+  for at, run in history.runs {
+    invariant every truth: PipeTruth {
+      if truth.fits(history, start, end) {
+        accounts_for(total, truth, at, is_metered(history, start, end))
+      }
+    }
+
+    spec before = total
+    total = total.plus(through_meter(run, start, end))
+    prove every truth: PipeTruth {
+      if truth.fits(history, start, end) {
+        accounts_for(total, truth, at + 1, is_metered(history, start, end))
+      }
+    } by {
+      one_more_meter(history, start, end, truth, at, before, total)
+    }
+  }
+
   if is_metered(history, start, end) { total } else { Flow { least: total.least, most: none } }
 }
+
+// Whether this much could have gone through the pipe from some moment in `start` to some moment in
+// `end`.
+pub spec fn could_pass(history: History, start: Span, end: Span, milliliters: Int) -> Bool {
+  opaque
+  any truth: PipeTruth {
+    truth.fits(history, start, end) and milliliters == truth.at_end - truth.at_start
+  }
+}
+
+// The milliliters that had really gone through a pipe: at each reading of each of its meters, and
+// at the two ends of a window.
+data PipeTruth { at_readings: List<List<Int>>, at_start: Int, at_end: Int }
+
+// This doesn't look at `history.gaps`. Any amount may pass between two meters, unless the old one
+// was read as the new one was fitted.
+spec fn PipeTruth.fits(self, history: History, start: Span, end: Span) -> Bool {
+  runs = history.runs
+  0 <= @at_start <= @at_end
+    and @at_readings.size == runs.size
+    and every i in 0..runs.size {
+      fits_readings(runs[i], @at_readings[i])
+        and fits_order(runs[i], @at_readings[i], start, @at_start)
+        and fits_order(runs[i], @at_readings[i], end, @at_end)
+    }
+    and every i in 1..runs.size {
+      (ended, began) = (last_of(@at_readings[i - 1]), first_of(@at_readings[i]))
+      if runs[i - 1].last().at == runs[i].marks[0].at { ended == began } else { ended <= began }
+    }
+}
+
+spec fn first_of(amounts: [Int]) -> Int { amounts.first() else 0 }
+spec fn last_of(amounts: [Int]) -> Int { amounts.last() else 0 }
 
 // Returns true if readings account for the pipe all the way from `start` to `end`.
 pub fn is_metered(history: History, start: Span, end: Span) -> Bool {
@@ -157,11 +213,16 @@ spec fn fits_readings(run: Run, truth: [Int]) -> Bool {
 
 // Whether `so_far` could be what had gone through the meter at some moment in `at`.
 spec fn fits_time(run: Run, truth: [Int], at: Span, so_far: Int) -> Bool {
-  truth.size == run.marks.size
+  fits_order(run, truth, at, so_far)
     and truth.size > 0
     and truth[0] <= so_far <= truth[truth.size - 1]
-    and every i in 0..truth.size {
-      (run.marks[i].at.latest > at.earliest or truth[i] <= so_far)
-        and (run.marks[i].at.earliest < at.latest or so_far <= truth[i])
-    }
+}
+
+// Whether `so_far` is at least the truth at each reading that was surely before `at`, and at most
+// the truth at each that was surely after.
+spec fn fits_order(run: Run, truth: [Int], at: Span, so_far: Int) -> Bool {
+  truth.size == run.marks.size and every i in 0..truth.size {
+    (run.marks[i].at.latest > at.earliest or truth[i] <= so_far)
+      and (run.marks[i].at.earliest < at.latest or so_far <= truth[i])
+  }
 }
