@@ -6,6 +6,7 @@ import ./logbook { Logbook }
 import ./passed
 import ./plumbing { Tank }
 import ./spans { Span }
+import ./truth { Held }
 
 pub data Zone {
   section_ids: List<Int>,
@@ -40,17 +41,33 @@ fn crosses(section_ids: [Int], inner_end: Int?, outer_end: Int?) -> Bool {
 fn is_among(section_ids: [Int], end: Int?) -> Bool { end is some(id) and section_ids.has(id) }
 
 // One end of a window: a moment somewhere in `at`, and what the zone's tanks held then.
-pub data Edge { at: Span, stored: Range }
+pub data Edge { at: Span, stored: Range, read: ProofOnly<List<Level>> }
+
+// Whether `stored` bounds what the tanks really held at the moment when the edge's levels were
+// read.
+pub spec fn Zone.has_edge(self, edge: Edge) -> Bool {
+  opaque
+  truth.were_read_together(edge.read, edge.at, @levels) and every held: Held {
+    if held.fits(@tanks, edge.read) { edge.stored.allows(@tanks.sum(tank => held.by(tank))) }
+  }
+}
 
 pub fn Zone.edge_at(self, at: Moment) -> Edge {
+  claim @has_edge(result) and result.at.earliest == at == result.at.latest
+
   first = @levels.partition_point(level => level.at.earliest < at)
   end = @levels.partition_point(level => (level.at.earliest, level.at.latest) <= (at, at))
-  @edge_with(spans.instant(at), @levels[first..end])
+
+  // With this filter, levels that are out of order could only widen the bounds.
+  instant = spans.instant(at)
+  @edge_with(instant, @levels[first..end].filter(level => level.at == instant))
 }
 
 // The moments at which levels were read. Another tank's level that only has the same day says
 // nothing of that moment, since a pump or a truck may have run in between.
 pub fn Zone.level_edges(self) -> List<Edge> {
+  claim every edge in result { @has_edge(edge) }
+
   var edges = List<Edge>()
   for together in @levels.chunks_by(level => level.at) {
     at = together[0].at
@@ -65,11 +82,15 @@ pub fn Zone.level_edges(self) -> List<Edge> {
 }
 
 fn Zone.edge_with(self, at: Span, levels: [Level]) -> Edge {
-  held =
+  proved require truth.were_read_together(levels, at, @levels)
+  claim @has_edge(result) and result.at == at
+
+  ranges =
     @tanks.map(tank => held_by(tank, levels.first_where(level => level.tank_id == tank.id)?.liters))
   Edge {
     at,
-    stored: Range { least: held.sum(each => each.least), most: held.sum(each => each.most) },
+    stored: Range { least: ranges.sum(each => each.least), most: ranges.sum(each => each.most) },
+    read: proof_only(levels),
   }
 }
 
