@@ -2,10 +2,14 @@
 // try. `Balance.imbalance` decides each, so a poor choice can miss a leak but can't invent one.
 import json { Json }
 import ./balance { Balance, Imbalance, Kind }
+import ./entries { Level }
 import ./logbook { Logbook }
 import ./plumbing { Section }
 import ./spans { Span }
+import ./truth { Water }
 import ./zones { Edge, Zone }
+
+part proofs/findings
 
 // Somewhere in `sections`, at least this much was lost or gained between `from` and `to`.
 pub data Finding {
@@ -19,19 +23,53 @@ pub data Finding {
 
 pub Finding is Json
 
+// Whether there's a moment in `from` and a later one in `to` between which the sections lost or
+// gained that much, however the water really ran.
+pub spec fn Finding.is_true(self, book: Logbook) -> Bool {
+  opaque
+  @least_liters > 0 and @from.latest <= @to.earliest and any start: Edge, end: Edge {
+    truth.were_read_together(start.read, @from, book.levels)
+      and truth.were_read_together(end.read, @to, book.levels)
+      and @holds_between(book, start.read, end.read)
+  }
+}
+
+// Those are the moments at which the levels in `first` and in `last` were read.
+spec fn Finding.holds_between(self, book: Logbook, first: [Level], last: [Level]) -> Bool {
+  ids = @sections.map(section => section.id)
+  every water: Water {
+    if water.fits(book, @from, first, @to, last) {
+      lost = water.lost(book, ids)
+      water.is_within(@balance, book, ids)
+        and @least_liters * 1000 <= if @kind is :leak { lost } else { -lost }
+    }
+  }
+}
+
 // Returns the largest first. Each is as narrow as the readings allow: once a section is in a
 // finding, wider zones are tried without it for that kind.
 pub fn search(book: Logbook) -> List<Finding> {
+  claim every finding in result { finding.is_true(book) }
+
   var found = List<Finding>(), tried = Map<List<Int>, List<Finding>>()
   candidates = candidate_zones(book)
   for kind in Kind.all {
+    invariant every finding in found { finding.is_true(book) }
+    invariant every _, worst in tried {
+      every finding in worst { finding.is_true(book) }
+    }
+
     var flagged = Set<Int>()
     for candidate in candidates {
+      invariant every finding in found { finding.is_true(book) }
+      invariant every _, worst in tried {
+        every finding in worst { finding.is_true(book) }
+      }
+
       section_ids = candidate.filter(id => not flagged.has(id))
       if section_ids.is_empty() { continue }
 
-      worst =
-        tried.get_or_insert_by(section_ids, () => worst_windows(book, Zone(book, section_ids)))
+      worst = tried.get_or_insert_by(section_ids, () => worst_windows(book, section_ids))
       finding = worst.first_where(each => each.kind == kind) else continue
       flagged.extend(section_ids)
       found.push(finding)
@@ -70,18 +108,27 @@ fn candidate_zones(book: Logbook) -> List<List<Int>> {
 
 // Returns the zone's largest finding of each kind. A leak can hide in the whole period's slack and
 // still stand out between two good readings, so this tries every pair of edges.
-fn worst_windows(book: Logbook, zone: Zone) -> List<Finding> {
+fn worst_windows(book: Logbook, section_ids: [Int]) -> List<Finding> {
+  claim every finding in result { finding.is_true(book) }
+
+  sections = book.plumbing.sections.filter(section => section_ids.has(section.id))
+  zone = Zone(book, sections.map(section => section.id))
   limit = max_edges(book, zone)
   edges = thinned(zone.level_edges(), limit) + thinned(inflow_edges(book, zone), limit)
-  sections = book.plumbing.sections.filter(section => zone.section_ids.has(section.id))
   var worst = Map<Kind, Finding>()
   for start in edges {
+    invariant every _, finding in worst { finding.is_true(book) }
+
     for end in edges {
+      invariant every _, finding in worst { finding.is_true(book) }
+
       if not start.at.is_before(end.at) { continue }
       balance = zone.balance(book, start, end)
       Imbalance { kind, least_liters } = balance.imbalance() else continue
       if least_liters > (worst.get(kind)?.least_liters else 0) {
-        worst[kind] = Finding { kind, sections, least_liters, from: start.at, to: end.at, balance }
+        found = Finding { kind, sections, least_liters, from: start.at, to: end.at, balance }
+        proof follows_from_balance(found, book, zone, start, end)
+        worst[kind] = found
       }
     }
   }
@@ -91,6 +138,8 @@ fn worst_windows(book: Logbook, zone: Zone) -> List<Finding> {
 
 // The moments at which the water that came in is best known, which serve if levels are scarce.
 fn inflow_edges(book: Logbook, zone: Zone) -> List<Edge> {
+  claim every edge in result { zone.has_edge(edge) }
+
   var moments: List<Moment> = [book.period.earliest, book.period.latest]
   for delivery in zone.deliveries {
     moments.extend([delivery.at.earliest - 1ms, delivery.at.latest + 1ms])
@@ -118,6 +167,8 @@ fn max_edges(book: Logbook, zone: Zone) -> Int {
 // Keeps the first and the last, and of each stretch between them, the one whose tanks are best
 // known.
 fn thinned(take edges: List<Edge>, limit: Int) -> List<Edge> {
+  claim every edge in result { edges.has(edge) }
+
   if edges.size <= limit { return edges }
   inner = edges[1..edges.size - 1]
   kept = inner.chunks(inner.size.ceil_div(limit - 2))

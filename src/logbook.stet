@@ -16,8 +16,12 @@ pub data Logbook {
 
 // Returns the positions of the pipes that meet a condition.
 pub fn Logbook.pipes_where(self, condition: fn(Pipe) -> Bool) -> List<Int> {
+  claim result == range_list(0, @plumbing.pipes.size).filter(at => condition(@plumbing.pipes[at]))
+
   var found = List<Int>()
   for at, pipe in @plumbing.pipes {
+    invariant found == range_list(0, at).filter(each => condition(@plumbing.pipes[each]))
+
     if condition(pipe) { found.push(at) }
   }
 

@@ -22,7 +22,13 @@ pub fn section_windows(book: Logbook) -> List<SectionWindow> {
 }
 
 pub fn SectionWindow.balance(self, flows: [Flow]) -> Balance {
-  @zone.balance_with(@start, @end, pipe => flows[pipe])
+  @zone.balance_with(@start, @end, total(flows, @zone.inlets), total(flows, @zone.outlets))
+}
+
+fn total(flows: [Flow], pipes: [Int]) -> Flow {
+  var sum = amounts.no_flow
+  for pipe in pipes { sum = sum.plus(flows[pipe]) }
+  sum
 }
 
 // Returns what passed through each of the pipes during the period.
@@ -52,11 +58,9 @@ pub fn flows(book: Logbook, sections: [SectionWindow]) -> List<Flow> {
 }
 
 fn loss_without(section: SectionWindow, known: [Flow], left_out: Int) -> Loss {
-  section.zone
-    .balance_with(section.start, section.end, pipe => {
-      if pipe == left_out { amounts.no_flow } else { known[pipe] }
-    })
-    .loss()
+  var others = copy known
+  others[left_out] = amounts.no_flow
+  section.balance(others).loss()
 }
 
 // The least that this inlet must have brought. More may have come, and leaked.

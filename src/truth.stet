@@ -1,13 +1,18 @@
 // What may really have happened in a building, given its logbook. The claims are stated in these
-// terms, which are never run, and which share nothing with the code that works out the bounds.
-import ./entries { Level }
-import ./plumbing { Tank }
+// terms, which are never run. Keep them apart from the code that they check, however alike they
+// look.
+import ./balance { Balance }
+import ./entries { Delivery, Level }
+import ./logbook { Logbook }
+import ./passed
+import ./plumbing { Pipe, Tank }
 import ./spans { Span }
 
 // The milliliters that the tanks really held at one moment, by their ids.
 pub data Held { in_tanks: Map<Int, Int> }
 
 pub spec fn Held.by(self, tank: Tank) -> Int { @in_tanks.get(tank.id) else 0 }
+pub spec fn Held.by_all(self, tanks: [Tank]) -> Int { tanks.sum(tank => @by(tank)) }
 
 // Whether the tanks could have held this much at the moment when these levels were read.
 pub spec fn Held.fits(self, tanks: [Tank], read: [Level]) -> Bool {
@@ -24,4 +29,91 @@ pub spec fn Held.fits(self, tanks: [Tank], read: [Level]) -> Bool {
 pub spec fn were_read_together(read: [Level], at: Span, entered: [Level]) -> Bool {
   (read.size <= 1 or at.earliest == at.latest)
     and every level in read { entered.has(level) and level.at == at }
+}
+
+// The milliliters that really moved in a building between two moments.
+pub data Water {
+  through_pipes: List<Int>,  // In the order of the pipes.
+  by_trucks: Map<Int, Int>,  // By the deliveries' ids.
+  before: Held,
+  after: Held,
+}
+
+pub spec fn Water.through(self, pipe: Int) -> Int { @through_pipes.get(pipe) else 0 }
+pub spec fn Water.through_all(self, pipes: [Int]) -> Int { pipes.sum(pipe => @through(pipe)) }
+pub spec fn Water.by(self, truck: Delivery) -> Int { @by_trucks.get(truck.id) else 0 }
+pub spec fn Water.by_all(self, trucks: [Delivery]) -> Int { trucks.sum(truck => @by(truck)) }
+
+// Whether it could have moved so, from a moment in `start` at which the levels in `first` were
+// read, to one in `end` at which those in `last` were.
+pub spec fn Water.fits(
+  self,
+  book: Logbook,
+  start: Span,
+  first: [Level],
+  end: Span,
+  last: [Level],
+) -> Bool {
+  @before.fits(book.plumbing.tanks, first)
+    and @after.fits(book.plumbing.tanks, last)
+    and @fits_trucks(book.deliveries, start, end)
+    and @fits_pipes(book, start, end)
+}
+
+pub spec fn Water.fits_trucks(self, trucks: [Delivery], start: Span, end: Span) -> Bool {
+  every truck in trucks { passed.could_bring(truck, start, end, @by(truck)) }
+}
+
+pub spec fn Water.fits_pipes(self, book: Logbook, start: Span, end: Span) -> Bool {
+  every pipe, history in book.histories { passed.could_pass(history, start, end, @through(pipe)) }
+}
+
+// ## What some sections, taken together, got and gave
+
+pub spec fn Water.came(self, book: Logbook, sections: [Int]) -> Int {
+  @by_all(trucks_of(book, sections)) + @through_all(inlets_of(book, sections))
+}
+
+pub spec fn Water.went(self, book: Logbook, sections: [Int]) -> Int {
+  @through_all(outlets_of(book, sections))
+}
+
+pub spec fn Water.stayed(self, book: Logbook, sections: [Int]) -> Int {
+  @after.by_all(tanks_of(book, sections)) - @before.by_all(tanks_of(book, sections))
+}
+
+pub spec fn Water.lost(self, book: Logbook, sections: [Int]) -> Int {
+  @came(book, sections) - @went(book, sections) - @stayed(book, sections)
+}
+
+pub spec fn Water.is_within(self, bounds: Balance, book: Logbook, sections: [Int]) -> Bool {
+  bounds.allows(@came(book, sections), @went(book, sections), @stayed(book, sections))
+}
+
+pub spec fn tanks_of(book: Logbook, sections: [Int]) -> [Tank] {
+  book.plumbing.tanks.filter(tank => sections.has(tank.section_id))
+}
+
+pub spec fn trucks_of(book: Logbook, sections: [Int]) -> [Delivery] {
+  book.deliveries.filter(truck => any tank in tanks_of(book, sections) { tank.id == truck.tank_id })
+}
+
+pub spec fn inlets_of(book: Logbook, sections: [Int]) -> [Int] {
+  pipes = book.plumbing.pipes
+  range_list(0, pipes.size)
+    .filter(at => ends_in(pipes[at], sections) and not begins_in(pipes[at], sections))
+}
+
+pub spec fn outlets_of(book: Logbook, sections: [Int]) -> [Int] {
+  pipes = book.plumbing.pipes
+  range_list(0, pipes.size)
+    .filter(at => begins_in(pipes[at], sections) and not ends_in(pipes[at], sections))
+}
+
+spec fn begins_in(pipe: Pipe, sections: [Int]) -> Bool {
+  pipe.from_section_id is some(id) and sections.has(id)
+}
+
+spec fn ends_in(pipe: Pipe, sections: [Int]) -> Bool {
+  pipe.to_section_id is some(id) and sections.has(id)
 }

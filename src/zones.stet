@@ -6,7 +6,9 @@ import ./logbook { Logbook }
 import ./passed
 import ./plumbing { Tank }
 import ./spans { Span }
-import ./truth { Held }
+import ./truth { Held, Water }
+
+part proofs/zones
 
 pub data Zone {
   section_ids: List<Int>,
@@ -17,9 +19,28 @@ pub data Zone {
   deliveries: List<Delivery>,
 }
 
+// Whether it has just the pipes, tanks and trucks that the logbook has for its sections.
+pub spec fn Zone.is_of(self, book: Logbook) -> Bool {
+  opaque
+  @inlets == truth.inlets_of(book, @section_ids)
+    and @outlets == truth.outlets_of(book, @section_ids)
+    and @tanks == truth.tanks_of(book, @section_ids)
+    and @deliveries == truth.trucks_of(book, @section_ids)
+    and every level in @levels { book.levels.has(level) }
+}
+
 pub fn Zone.new(book: Logbook, section_ids: [Int]) -> Zone {
+  claim result.is_of(book) and result.section_ids == section_ids
+
   tanks = book.plumbing.tanks.filter(tank => section_ids.has(tank.section_id))
   tank_ids = Set.of(tanks.map(tank => tank.id))
+  prove tanks == truth.tanks_of(book, section_ids)
+  prove every id: Int {
+    tank_ids.has(id) == any tank in tanks { tank.id == id }
+  }
+
+  prove book.deliveries.filter(delivery => tank_ids.has(delivery.tank_id))
+    == truth.trucks_of(book, section_ids)
   Zone {
     inlets: book.pipes_where(
       pipe => crosses(section_ids, pipe.to_section_id, pipe.from_section_id)
@@ -48,7 +69,7 @@ pub data Edge { at: Span, stored: Range, read: ProofOnly<List<Level>> }
 pub spec fn Zone.has_edge(self, edge: Edge) -> Bool {
   opaque
   truth.were_read_together(edge.read, edge.at, @levels) and every held: Held {
-    if held.fits(@tanks, edge.read) { edge.stored.allows(@tanks.sum(tank => held.by(tank))) }
+    if held.fits(@tanks, edge.read) { edge.stored.allows(held.by_all(@tanks)) }
   }
 }
 
@@ -103,26 +124,73 @@ fn held_by(tank: Tank, level: Int?) -> Range {
   }
 }
 
-// `through` returns what passed in that window through the pipe at a position.
-pub fn Zone.balance_with(self, start: Edge, end: Edge, through: fn(Int) -> Flow) -> Balance {
-  var water_in = no_flow, water_out = no_flow
-  for delivery in @deliveries {
-    water_in = water_in.plus(passed.by_truck(delivery, start.at, end.at))
-  }
-
-  for pipe in @inlets { water_in = water_in.plus(through(pipe)) }
-  for pipe in @outlets { water_out = water_out.plus(through(pipe)) }
-
-  stored_change = Range {
-    least: end.stored.least - start.stored.most,
-    most: end.stored.most - start.stored.least,
-  }
-
-  Balance { water_in, water_out, stored_change }
-}
-
 pub fn Zone.balance(self, book: Logbook, start: Edge, end: Edge) -> Balance {
   require start.at.is_before(end.at)
+  proved require @is_of(book) and @has_edge(start) and @has_edge(end)
 
-  @balance_with(start, end, pipe => passed.through_pipe(book.histories[pipe], start.at, end.at))
+  // What really came in, went out and stayed is within the bounds.
+  claim every water: Water {
+    if water.fits(book, start.at, start.read, end.at, end.read) {
+      water.is_within(result, book, @section_ids)
+    }
+  }
+
+  piped_in = piped(book, @inlets, start.at, end.at)
+  piped_out = piped(book, @outlets, start.at, end.at)
+  found = @balance_with(start, end, piped_in, piped_out)
+  prove every water: Water {
+    if water.fits(book, start.at, start.read, end.at, end.read) {
+      water.is_within(found, book, @section_ids)
+    }
+  } by {
+    sees_its_part(self, book, start, end, water)
+  }
+
+  found
+}
+
+// Adds the trucks and the tanks to what passed through the inlets and the outlets in that window.
+pub fn Zone.balance_with(self, start: Edge, end: Edge, piped_in: Flow, piped_out: Flow) -> Balance {
+  Balance {
+    water_in: trucked(@deliveries, start.at, end.at).plus(piped_in),
+    water_out: piped_out,
+    stored_change: Range {
+      least: end.stored.least - start.stored.most,
+      most: end.stored.most - start.stored.least,
+    },
+  }
+}
+
+fn trucked(deliveries: [Delivery], start: Span, end: Span) -> Flow {
+  claim every water: Water {
+    if water.fits_trucks(deliveries, start, end) { result.allows(water.by_all(deliveries)) }
+  }
+
+  var total = no_flow
+  for at, delivery in deliveries {
+    invariant every water: Water {
+      if water.fits_trucks(deliveries, start, end) { total.allows(water.by_all(deliveries[..at])) }
+    }
+
+    total = total.plus(passed.by_truck(delivery, start, end))
+  }
+
+  total
+}
+
+fn piped(book: Logbook, pipes: [Int], start: Span, end: Span) -> Flow {
+  claim every water: Water {
+    if water.fits_pipes(book, start, end) { result.allows(water.through_all(pipes)) }
+  }
+
+  var total = no_flow
+  for at, pipe in pipes {
+    invariant every water: Water {
+      if water.fits_pipes(book, start, end) { total.allows(water.through_all(pipes[..at])) }
+    }
+
+    total = total.plus(passed.through_pipe(book.histories[pipe], start, end))
+  }
+
+  total
 }
