@@ -11,8 +11,10 @@ import ./balance { Loss }
 import ./findings { Finding }
 import ./loading
 import ./logbook { Logbook }
+import ./plumbing { Section }
 import ./spans { Span }
-import ./traced
+import ./traced { SectionWindow }
+import ./truth { Water }
 
 const usual_days = 90
 const max_days = 366
@@ -48,6 +50,20 @@ data SectionReport {
   loss: Loss,
 }
 
+// Whether what the section really got, gave, stored and lost is within what's shown.
+spec fn SectionReport.is_true(self, book: Logbook) -> Bool {
+  every water: Water {
+    if water.fits_period(book) {
+      lost = water.lost(book, [@id])
+      @water_in.allows(water.came(book, [@id]))
+        and @water_out.allows(water.went(book, [@id]))
+        and @stored_change.allows(water.stayed(book, [@id]))
+        and (if @loss.least is some(least) { least * 1000 <= lost })
+        and (if @loss.most is some(most) { lost <= most * 1000 })
+    }
+  }
+}
+
 data PipeReport { id: Int, name: Text, passed: Flow }
 
 data Report is Json {
@@ -64,22 +80,37 @@ fn show_balance(caretaker: Caretaker, request: http.Request, days: Days) -> Repo
 }
 
 fn report(book: Logbook) -> Report {
+  claim result.sections.size == book.plumbing.sections.size
+  claim every at, section in result.sections {
+    section.id == book.plumbing.sections[at].id and section.is_true(book)
+  }
+
+  claim result.pipes.size == book.plumbing.pipes.size
+  claim every at, pipe in result.pipes {
+    pipe.id == book.plumbing.pipes[at].id and every water: Water {
+      if water.fits_period(book) { pipe.passed.allows(water.through(at)) }
+    }
+  }
+
+  // A section is only flagged by a finding that's true.
+  claim every finding in result.findings { finding.is_true(book) }
+  claim every section in result.sections {
+    section.can_balance
+      or any finding in result.findings { finding.sections.any(each => each.id == section.id) }
+  }
+
   found = findings.search(book)
   windows = traced.section_windows(book)
   flows = traced.flows(book, windows)
 
   var sections = List<SectionReport>(), pipes = List<PipeReport>()
   for at, section in book.plumbing.sections {
-    totals = windows[at].balance(flows)
-    sections.push(SectionReport {
-      id: section.id,
-      name: section.name,
-      can_balance: not found.any(finding => finding.sections.has(section)),
-      water_in: totals.water_in,
-      water_out: totals.water_out,
-      stored_change: totals.stored_change,
-      loss: totals.loss(),
-    })
+    invariant sections.size == at and every done, shown in sections {
+      shown.id == book.plumbing.sections[done].id and shown.is_true(book)
+    }
+
+    is_flagged = found.any(finding => finding.sections.has(section))
+    sections.push(section_report(book, section, windows[at], flows, is_flagged))
   }
 
   for at, pipe in book.plumbing.pipes {
@@ -87,6 +118,36 @@ fn report(book: Logbook) -> Report {
   }
 
   Report { period: book.period, sections, pipes, findings: found }
+}
+
+fn section_report(
+  book: Logbook,
+  section: Section,
+  window: SectionWindow,
+  flows: [Flow],
+  is_flagged: Bool,
+) -> SectionReport {
+  proved require window.is_of(book, section)
+    and book.plumbing.sections.has(section)
+    and traced.are_true(flows, book)
+  claim result.is_true(book) and result.id == section.id and result.can_balance == not is_flagged
+
+  totals = window.balance(flows)
+  prove every water: Water {
+    if water.fits_period(book) { water.is_within(totals, book, [section.id]) }
+  } by {
+    traced.balance_is_true(window, book, section, flows, totals, water)
+  }
+
+  SectionReport {
+    id: section.id,
+    name: section.name,
+    can_balance: not is_flagged,
+    water_in: totals.water_in,
+    water_out: totals.water_out,
+    stored_change: totals.stored_change,
+    loss: totals.loss(),
+  }
 }
 
 data Leak { building: Named, finding: Finding }

@@ -1,6 +1,7 @@
 // What may really have happened in a building, given its logbook. The claims are stated in these
 // terms, which are never run. Keep them apart from the code that they check, however alike they
 // look.
+import ./amounts { Flow }
 import ./balance { Balance }
 import ./entries { Delivery, Level }
 import ./logbook { Logbook }
@@ -60,12 +61,27 @@ pub spec fn Water.fits(
     and @fits_pipes(book, start, end)
 }
 
+// Whether it could have moved so over the logbook's whole period, with no water from nowhere.
+pub spec fn Water.fits_period(self, book: Logbook) -> Bool {
+  (start, end) = (spans.instant(book.period.earliest), spans.instant(book.period.latest))
+  @fits(book, start, levels_at(book, start), end, levels_at(book, end))
+    and every section in book.plumbing.sections { @lost(book, [section.id]) >= 0 }
+}
+
+pub spec fn levels_at(book: Logbook, at: Span) -> [Level] {
+  book.levels.filter(level => level.at == at)
+}
+
 pub spec fn Water.fits_trucks(self, trucks: [Delivery], start: Span, end: Span) -> Bool {
   every truck in trucks { passed.could_bring(truck, start, end, @by(truck)) }
 }
 
 pub spec fn Water.fits_pipes(self, book: Logbook, start: Span, end: Span) -> Bool {
   every pipe, history in book.histories { passed.could_pass(history, start, end, @through(pipe)) }
+}
+
+pub spec fn Water.is_bounded_by(self, flows: [Flow]) -> Bool {
+  every pipe, flow in flows { flow.allows(@through(pipe)) }
 }
 
 // ## What some sections, taken together, got and gave
