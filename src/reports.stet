@@ -40,7 +40,7 @@ fn Days.period(self) -> Span {
   spans.days(first, last) else fail api.invalid("from", "is out of range, or after the last day")
 }
 
-data SectionReport {
+pub data SectionReport {
   id: Int,
   name: Text,
   can_balance: Bool,
@@ -64,9 +64,9 @@ spec fn SectionReport.is_true(self, book: Logbook) -> Bool {
   }
 }
 
-data PipeReport { id: Int, name: Text, passed: Flow }
+pub data PipeReport { id: Int, name: Text, passed: Flow }
 
-data Report is Json {
+pub data Report is Json {
   period: Span,
   sections: List<SectionReport>,
   pipes: List<PipeReport>,
@@ -79,7 +79,7 @@ fn show_balance(caretaker: Caretaker, request: http.Request, days: Days) -> Repo
   request.compute(() => report(book))
 }
 
-fn report(book: Logbook) -> Report {
+pub fn report(book: Logbook) -> Report {
   claim result.sections.size == book.plumbing.sections.size
   claim every at, section in result.sections {
     section.id == book.plumbing.sections[at].id and section.is_true(book)

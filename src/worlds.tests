@@ -1,0 +1,304 @@
+// Runs water through made-up buildings an hour at a time, so that the truth is known, and has a
+// careless caretaker write it down. A report is then held to that truth. The simulation counts in
+// milliliters, and shares no arithmetic with the code that it checks.
+import random { Rng }
+import ./entries { Delivery, Level, Tolerance }
+import ./logbook { Logbook }
+import ./meters { Meter, Reading }
+import ./plumbing { Pipe, Plumbing, Section, Tank }
+import ./reports { Report }
+import ./samples { day, hour }
+import ./spans { Span }
+
+const hours = 30 * 24
+
+data FakeMeter { meter: Meter, error_per_mille: Int, register: Int }
+
+fn FakeMeter.new(edit rng: Rng, resolutions: [Int]) -> FakeMeter {
+  percent = rng.below(6)
+  resolution = resolutions[rng.below(resolutions.size)]
+  meter = samples.meter(Tolerance(percent), resolution, rolls_over_at: 100_000)
+
+  // It's at one extreme of its tolerance, and its register is in microliters.
+  FakeMeter {
+    meter,
+    error_per_mille: (rng.below(2) * 2 - 1) * percent * 10,
+    register: rng.below(100_000_000) * 1_000,
+  }
+}
+
+fn FakeMeter.dial(self) -> Int {
+  liters = @register / 1_000_000 % 100_000
+  liters - liters % @meter.resolution_liters
+}
+
+pub data FakePipe {
+  pipe: Pipe,
+  meter: FakeMeter?,
+  readings: List<Reading> = [],
+  carried: Int = 0,
+  carried_when_read: Int = 0,
+}
+
+// Water moves freely among a section's tanks.
+pub data FakeSection {
+  tanks: List<Tank>,
+  held: Int,
+  leak_rate: Int = 0,
+  leaked: Int = 0,
+  trucked: Int = 0,
+}
+
+fn FakeSection.room(self) -> Int { @tanks.sum(tank => tank.capacity_liters * 1_000) - @held }
+
+// The totals so far, at the start of an hour.
+data Totals { carried: List<Int>, held: List<Int>, leaked: List<Int>, trucked: List<Int> }
+
+// Ids count from 1 in each list, as they do in an empty database.
+pub data World {
+  resolutions: List<Int>,
+  sections: List<FakeSection> = [],
+  pipes: List<FakePipe> = [],
+  levels: List<Level> = [],
+  deliveries: List<Delivery> = [],
+  past: List<Totals> = [],
+  now: Int = 0,
+}
+
+// The first section has the cistern, and the mains or earlier sections feed the others. A plain
+// building has at most one tank and one inlet in a section, and no meter that's read in whole cubic
+// meters.
+pub fn World.new(edit rng: Rng, unmetered_percent: Int, is_plain: Bool = false) -> World {
+  var world = World {
+    resolutions: if is_plain { [1, 10, 100] } else { [1, 10, 100, 1_000, 1_000] },
+  }
+
+  for id in 1..=1 + rng.below(4) {
+    world.sections.push(FakeSection { tanks: [], held: 0 })
+    world.add_tank(id, if id == 1 { 20_000 } else { [0, 1_100, 2_500][rng.below(3)] })
+    if not is_plain { world.add_tank(id, [0, 1_100, 10_000][rng.below(3)]) }
+
+    source: Int? = if id == 1 { none } else { 1 + rng.below(id - 1) }
+    world.add_pipe(edit rng, source, id, rng.below(100) >= 3 * unmetered_percent)
+    for _ in 0..rng.below(3) {
+      world.add_pipe(edit rng, id, none, rng.below(100) >= unmetered_percent)
+    }
+
+    if not is_plain and rng.below(2) == 0 {
+      other = rng.below(id)
+      second: Int? = if other == 0 { none } else { other }
+      world.add_pipe(edit rng, second, id, rng.below(100) >= 3 * unmetered_percent)
+    }
+  }
+
+  world
+}
+
+fn World.add_tank(edit self, section_id: Int, capacity_liters: Int) {
+  if capacity_liters == 0 { return }
+  id = 1 + @sections.sum(section => section.tanks.size)
+  edit section = @sections[section_id - 1]
+  section.tanks.push(Tank { id, name: "{id}", section_id, capacity_liters, tolerance_liters: 50 })
+  section.held += capacity_liters * 500
+}
+
+fn World.add_pipe(edit self, edit rng: Rng, from: Int?, to: Int?, has_meter: Bool) {
+  id = @pipes.size + 1
+  pipe = Pipe { id, name: "{id}", from_section_id: from, to_section_id: to, to_apartment_id: none }
+  var fake = FakePipe { pipe, meter: none }
+  if has_meter {
+    new = FakeMeter(edit rng, @resolutions)
+    fake.readings.push(samples.fitted(hour(0), new.dial(), new.meter))
+    fake.meter = new
+  }
+
+  @pipes.push(fake)
+}
+
+// ## Running the water
+
+// Moves water along a pipe, which first draws it from further up if its section hasn't enough.
+fn World.carry(edit self, at: Int, amount: Int) {
+  pipe = @pipes[at].pipe
+  if pipe.from_section_id is some(from) { @draw(from, amount) }
+  if pipe.to_section_id is some(to) { @sections[to - 1].held += amount }
+  @pipes[at].carried += amount
+  if edit @pipes[at].meter is some(fake) {
+    fake.register += amount * (1_000 + fake.error_per_mille)
+  }
+}
+
+fn World.draw(edit self, section_id: Int, amount: Int) {
+  lacking = amount - @sections[section_id - 1].held
+  if lacking > 0 {
+    inlets = @pipes.map(fake => fake.pipe).filter(pipe => pipe.to_section_id == some(section_id))
+    @carry(inlets[@now % inlets.size].id - 1, lacking)
+  }
+
+  @sections[section_id - 1].held -= amount
+}
+
+// Water runs in bursts, and not at the steady rate that would flatter an estimate.
+fn World.run_for_an_hour(edit self, edit rng: Rng) {
+  for at in 0..@pipes.size {
+    if rng.below(12) != 0 { continue }
+    if @pipes[at].pipe.to_section_id is some(to) {
+      @carry(at, rng.below(min(@sections[to - 1].room(), 1_500_000) + 1))
+    } else {
+      @carry(at, rng.below(400_000))
+    }
+  }
+
+  for at in 0..@sections.size {
+    @draw(at + 1, @sections[at].leak_rate)
+    @sections[at].leaked += @sections[at].leak_rate
+    if rng.below(40) == 0 and @sections[at].room() >= 5_250_000 { @unload_truck(edit rng, at) }
+  }
+
+  @now += 1
+}
+
+// It comes just as the hour ends.
+fn World.unload_truck(edit self, edit rng: Rng, at: Int) {
+  edit section = @sections[at]
+  load = [4_762_000, 5_250_000][rng.below(2)]
+  section.held += load
+  section.trucked += load
+
+  unloading = Span { earliest: hour(@now).earliest, latest: hour(@now + 1).latest }
+  @deliveries.push(Delivery {
+    ..samples.truck([unloading, hour(@now + 1), day(@now / 24)][rng.below(3)], 5_000),
+    id: @deliveries.size + 1,
+    tank_id: section.tanks[rng.below(section.tanks.size)].id,
+    tolerance_percent: 5,
+  })
+}
+
+pub fn World.run(edit self, edit rng: Rng) {
+  loop {
+    @past.push(Totals {
+      carried: @pipes.map(fake => fake.carried),
+      held: @sections.map(section => section.held),
+      leaked: @sections.map(section => section.leaked),
+      trucked: @sections.map(section => section.trucked),
+    })
+
+    if @now == hours { return }
+    @run_for_an_hour(edit rng)
+    @write_levels(edit rng)
+    @write_readings(edit rng)
+  }
+}
+
+// ## Writing it down
+
+// What's written down as the time: the instant, the hours around it or up to it, or only the day.
+fn World.written_time(self, edit rng: Rng) -> Span {
+  match rng.below(3) {
+    0 => hour(@now)
+    1 => Span {
+      earliest: hour(@now - rng.below(3)).earliest,
+      latest: hour(@now + rng.below(2)).latest,
+    }
+    else => day(@now / 24)
+  }
+}
+
+fn World.write_levels(edit self, edit rng: Rng) {
+  is_round = rng.below(100) == 0  // Every tank is read at once.
+  for section in copy @sections {
+    // The tanks fill one after the other, and which is first changes by the hour.
+    var left = section.held
+    for tank in if @now % 2 == 0 { copy section.tanks } else { section.tanks.reversed() } {
+      held = min(left, tank.capacity_liters * 1_000)
+      left -= held
+      if not is_round and rng.below(60) != 0 { continue }
+
+      at = if is_round { hour(@now) } else { @written_time(edit rng) }
+      if @levels.any(level => level.tank_id == tank.id and level.at == at) { continue }
+      seen = (held / 1_000 + [-49, 50][rng.below(2)]).clamp(0, tank.capacity_liters)
+      @levels.push(samples.level(tank.id, at, seen))
+    }
+  }
+}
+
+fn World.write_readings(edit self, edit rng: Rng) {
+  for index in 0..@pipes.size {
+    // The bounds assume that no dial makes a whole turn unseen.
+    is_due = @pipes[index].carried - @pipes[index].carried_when_read > 60_000_000
+    if rng.below(48) != 0 and not is_due { continue }
+    at = @written_time(edit rng)
+    edit pipe = @pipes[index]
+    fake = pipe.meter else continue
+    if not pipe.readings[pipe.readings.size - 1].at.is_before(at) { continue }
+
+    pipe.carried_when_read = pipe.carried
+    if rng.below(10) != 0 {
+      pipe.readings.push(samples.shown(at, fake.dial()))
+    } else {
+      new = FakeMeter(edit rng, @resolutions)
+      old_liters: meters.Dial? = if rng.below(4) == 0 { none } else { fake.dial() }
+      pipe.readings.push(samples.fitted(at, new.dial(), new.meter, old_liters))
+      pipe.meter = new
+    }
+  }
+}
+
+// It has every reading and every truck, and not only those that bear on the period.
+pub fn World.logbook(self, period: Span) -> Logbook {
+  Logbook {
+    period,
+    plumbing: Plumbing {
+      sections: List.filled_by(@sections.size, at => Section { id: at + 1, name: "{at + 1}" }),
+      tanks: @sections.flat_map(section => section.tanks),
+      pipes: @pipes.map(fake => fake.pipe),
+      apartments: [],
+    },
+    histories: @pipes.map(fake => meters.history(fake.readings)),
+    levels: @levels
+      .filter(level => period.earliest <= level.at.earliest and level.at.latest <= period.latest)
+      .sorted_by(level => (level.at.earliest, level.at.latest)),
+    deliveries: @deliveries.sorted_by(delivery => delivery.at.earliest),
+  }
+}
+
+// ## Holding a report to the truth
+
+// A moment that's a millisecond off the hour, beside a truck, counts as that hour.
+fn World.totals_at(self, at: Moment) -> Totals {
+  @past[(at + 1ms - hour(0).earliest).seconds() / 3_600]
+}
+
+fn is_within(least: Int?, most: Int?, milliliters: Int) -> Bool {
+  not (least is some(low) and milliliters < low * 1_000)
+    and not (most is some(high) and milliliters > high * 1_000)
+}
+
+pub fn World.expect_true(self, found: Report) {
+  (first, last) = (@totals_at(found.period.earliest), @totals_at(found.period.latest))
+  carried = List.filled_by(@pipes.size, at => last.carried[at] - first.carried[at])
+  expect found.pipes.size == @pipes.size and found.sections.size == @sections.size
+  for at, pipe in found.pipes {
+    expect is_within(pipe.passed.least, pipe.passed.most, carried[at])
+  }
+
+  for at, section in found.sections {
+    var came = last.trucked[at] - first.trucked[at], went = 0
+    for index, fake in @pipes {
+      if fake.pipe.to_section_id == some(section.id) { came += carried[index] }
+      if fake.pipe.from_section_id == some(section.id) { went += carried[index] }
+    }
+
+    stayed = last.held[at] - first.held[at]
+    expect is_within(section.water_in.least, section.water_in.most, came)
+    expect is_within(section.water_out.least, section.water_out.most, went)
+    expect is_within(section.stored_change.least, section.stored_change.most, stayed)
+    expect is_within(section.loss.least, section.loss.most, last.leaked[at] - first.leaked[at])
+  }
+
+  for finding in found.findings {
+    (from, to) = (@totals_at(finding.from.earliest), @totals_at(finding.to.latest))
+    lost = finding.sections.sum(section => to.leaked[section.id - 1] - from.leaked[section.id - 1])
+    expect finding.kind == :leak and 0 < finding.least_liters * 1_000 <= lost
+  }
+}
