@@ -1,7 +1,9 @@
+import random
 import ./samples {
   building, day, first_apartment, fitted, garden, hour, mains, second_apartment, set_readings,
   shown, truck,
 }
+import ./worlds { World }
 
 const end_of_january = 31 * 24
 
@@ -70,4 +72,53 @@ test "shares await every meter's first reading after the month" {
   expect not awaits_readings(book)
   set_readings(edit book, garden, [(day(30), 100)])
   expect awaits_readings(book)
+}
+
+// ## Simulated buildings
+
+type Day = Int where 0 <= it <= 30
+
+fn days(from: Int, until: Int) -> Span {
+  Span { earliest: day(from).earliest, latest: day(until).earliest }
+}
+
+fn simulated(seed: u32) -> World {
+  var rng = random.new(seed)
+  var world = World(edit rng, unmetered_percent: 10)
+  world.sections[0].leak_rate = rng.below(2) * 50_000
+  world.run(edit rng)
+  world
+}
+
+test "each apartment pays for what its meters counted, out of all that was recorded" (
+  seed: u32,
+  a: Day,
+  b: Day,
+) {
+  world = simulated(seed)
+  book = world.logbook(days(min(a, b), max(a, b) + 1))
+  used = usage(book)
+  world.expect_fair(
+    book.period,
+    used.whole_liters,
+    used.apartments,
+    trucks(book).map(truck => split(truck, used)),
+  )
+}
+
+test "wherever a month ends, no truck or liter is billed twice, and hardly any is missed" (
+  seed: u32,
+  turn: Day,
+) {
+  world = simulated(seed)
+  [early, late, both] = [days(0, turn), days(turn, 32), days(0, 32)].map(
+    period => world.logbook(period)
+  ) else panic("there are three")
+  expect trucks(early) + trucks(late) == both.deliveries
+
+  for at, drawn in usage(both).apartments {
+    billed = usage(early).apartments[at].liters + usage(late).apartments[at].liters
+    pipes = both.plumbing.pipes.count(pipe => pipe.to_apartment_id == some(drawn.apartment_id))
+    expect drawn.liters - pipes <= billed <= drawn.liters
+  }
 }

@@ -5,12 +5,16 @@ import random { Rng }
 import ./entries { Delivery, Level, Tolerance }
 import ./logbook { Logbook }
 import ./meters { Meter, Reading }
-import ./plumbing { Pipe, Plumbing, Section, Tank }
+import ./plumbing { Apartment, Pipe, Plumbing, Section, Tank }
 import ./reports { Report }
 import ./samples { day, hour }
+import ./shares { Drawn, Split }
 import ./spans { Span }
 
 const hours = 30 * 24
+
+// Each may have any number of pipes, with or without meters.
+const apartment_ids = [1, 2, 3]
 
 data FakeMeter { meter: Meter, error_per_mille: Int, register: Int }
 
@@ -27,10 +31,16 @@ fn FakeMeter.new(edit rng: Rng, resolutions: [Int]) -> FakeMeter {
   }
 }
 
-fn FakeMeter.dial(self) -> Int {
-  liters = @register / 1_000_000 % 100_000
+// What a dial that never rolled over would show.
+fn FakeMeter.count(self) -> Int {
+  liters = @register / 1_000_000
   liters - liters % @meter.resolution_liters
 }
+
+fn FakeMeter.dial(self) -> Int { @count() % 100_000 }
+
+// What a meter counted between two of its readings.
+data Step { from: Span, to: Span, liters: Int }
 
 pub data FakePipe {
   pipe: Pipe,
@@ -38,6 +48,8 @@ pub data FakePipe {
   readings: List<Reading> = [],
   carried: Int = 0,
   carried_when_read: Int = 0,
+  count_when_read: Int = 0,
+  steps: List<Step> = [],
 }
 
 // Water moves freely among a section's tanks.
@@ -104,11 +116,13 @@ fn World.add_tank(edit self, section_id: Int, capacity_liters: Int) {
 
 fn World.add_pipe(edit self, edit rng: Rng, from: Int?, to: Int?, has_meter: Bool) {
   id = @pipes.size + 1
-  pipe = Pipe { id, name: "{id}", from_section_id: from, to_section_id: to, to_apartment_id: none }
+  to_apartment_id = if to is none { apartment_ids.get(rng.below(4)) } else { none }
+  pipe = Pipe { id, name: "{id}", from_section_id: from, to_section_id: to, to_apartment_id }
   var fake = FakePipe { pipe, meter: none }
   if has_meter {
     new = FakeMeter(edit rng, @resolutions)
     fake.readings.push(samples.fitted(hour(0), new.dial(), new.meter))
+    fake.count_when_read = new.count()
     fake.meter = new
   }
 
@@ -171,6 +185,7 @@ fn World.unload_truck(edit self, edit rng: Rng, at: Int) {
     id: @deliveries.size + 1,
     tank_id: section.tanks[rng.below(section.tanks.size)].id,
     tolerance_percent: 5,
+    bill: entries.Pesos.units(rng.below(300_000)),
   })
 }
 
@@ -230,17 +245,25 @@ fn World.write_readings(edit self, edit rng: Rng) {
     at = @written_time(edit rng)
     edit pipe = @pipes[index]
     fake = pipe.meter else continue
-    if not pipe.readings[pipe.readings.size - 1].at.is_before(at) { continue }
+    last_read = pipe.readings[pipe.readings.size - 1].at
+    if not last_read.is_before(at) { continue }
 
-    pipe.carried_when_read = pipe.carried
-    if rng.below(10) != 0 {
+    (is_replaced, is_lost) = (rng.below(10) == 0, rng.below(4) == 0)
+    if not (is_replaced and is_lost) {
+      pipe.steps.push(Step { from: last_read, to: at, liters: fake.count() - pipe.count_when_read })
+    }
+
+    if not is_replaced {
       pipe.readings.push(samples.shown(at, fake.dial()))
     } else {
       new = FakeMeter(edit rng, @resolutions)
-      old_liters: meters.Dial? = if rng.below(4) == 0 { none } else { fake.dial() }
+      old_liters: meters.Dial? = if is_lost { none } else { fake.dial() }
       pipe.readings.push(samples.fitted(at, new.dial(), new.meter, old_liters))
       pipe.meter = new
     }
+
+    pipe.carried_when_read = pipe.carried
+    pipe.count_when_read = (pipe.meter else fake).count()
   }
 }
 
@@ -252,7 +275,7 @@ pub fn World.logbook(self, period: Span) -> Logbook {
       sections: List.filled_by(@sections.size, at => Section { id: at + 1, name: "{at + 1}" }),
       tanks: @sections.flat_map(section => section.tanks),
       pipes: @pipes.map(fake => fake.pipe),
-      apartments: [],
+      apartments: apartment_ids.map(id => Apartment { id, name: "{id}" }),
     },
     histories: @pipes.map(fake => meters.history(fake.readings)),
     levels: @levels
@@ -300,5 +323,55 @@ pub fn World.expect_true(self, found: Report) {
     (from, to) = (@totals_at(finding.from.earliest), @totals_at(finding.to.latest))
     lost = finding.sections.sum(section => to.leaked[section.id - 1] - from.leaked[section.id - 1])
     expect finding.kind == :leak and 0 < finding.least_liters * 1_000 <= lost
+  }
+}
+
+// ## Holding the shares to what the meters counted
+
+// Every time that's written down has its middle on a half hour.
+fn half_hours(at: Span) -> Int {
+  ((at.earliest - hour(0).earliest) + (at.latest - hour(0).earliest)).seconds() / 3_600
+}
+
+fn FakePipe.recorded(self, period: Span) -> Int {
+  (first, end) =
+    (half_hours(spans.instant(period.earliest)), half_hours(spans.instant(period.latest)))
+  var liters = 0
+  for step in @steps {
+    var inside = 0
+    for at in half_hours(step.from)..half_hours(step.to) {
+      if first <= at < end { inside += 1 }
+    }
+
+    liters += step.liters * inside / (half_hours(step.to) - half_hours(step.from))
+  }
+
+  liters
+}
+
+fn World.recorded(self, period: Span, counts: fn(Pipe) -> Bool) -> Int {
+  @pipes.sum(fake => if counts(fake.pipe) { fake.recorded(period) } else { 0 })
+}
+
+pub fn World.expect_fair(self, period: Span, whole_liters: Int, drawn: [Drawn], trucks: [Split]) {
+  billed = @deliveries.filter(truck => period.earliest <= truck.at.earliest < period.latest)
+  expect trucks.map(truck => truck.delivery).sorted_by(truck => truck.id) == billed
+
+  came_in = @recorded(period, pipe => pipe.from_section_id is none) + 5_000 * billed.size
+  whole = max(came_in, @recorded(period, pipe => pipe.to_section_id is none))
+  expect whole_liters == whole
+
+  for at, id in apartment_ids {
+    liters = @recorded(period, pipe => pipe.to_apartment_id == some(id))
+    expect drawn[at] == Drawn { apartment_id: id, name: "{id}", liters }
+    for truck in trucks {
+      expect truck.apartments[at].apartment_id == id
+      expect truck.apartments[at].pesos.units == truck.delivery.bill.units * liters / whole
+    }
+  }
+
+  for truck in trucks {
+    expect truck.apartments.sum(share => share.pesos.units) + truck.common.pesos.units
+      == truck.delivery.bill.units
   }
 }
