@@ -2,8 +2,11 @@
 import json { Json }
 import ./entries { Delivery, Pesos }
 import ./logbook { Logbook }
-import ./meters { History }
+import ./meters { History, Run }
+import ./plumbing { Pipe }
 import ./spans { Span }
+
+part proofs/shares
 
 pub data Drawn { apartment_id: Int, name: Text, liters: Int } where liters >= 0
 
@@ -24,6 +27,22 @@ fn Usage.new(take apartments: List<Drawn>, common_use: Int, came_in: Int) -> Usa
 
 // Returns the water of the logbook's period. What no meter counted is left out.
 pub fn usage(book: Logbook) -> Usage {
+  // An apartment answers for its own pipes, and for no others.
+  claim result.apartments.size == book.plumbing.apartments.size
+  claim every at, drawn in result.apartments {
+    drawn.apartment_id == book.plumbing.apartments[at].id
+      and drawn.liters
+        == recorded_on(book, pipe => pipe.to_apartment_id == some(drawn.apartment_id))
+  }
+
+  // The whole is all that came in, or else all that went out.
+  claim result.whole_liters == max(
+    recorded_on(book, pipe => pipe.from_section_id is none)
+      + trucks(book).sum(truck => Int(truck.liters)),
+    recorded_on(book, pipe => pipe.to_section_id is none and pipe.to_apartment_id is none)
+      + result.apartments.sum(drawn => drawn.liters),
+  )
+
   apartments = book.plumbing.apartments.map(apartment => {
     pipes = book.pipes_where(pipe => pipe.to_apartment_id == some(apartment.id))
     Drawn { apartment_id: apartment.id, name: apartment.name, liters: counted_on(book, pipes) }
@@ -37,21 +56,34 @@ pub fn usage(book: Logbook) -> Usage {
 
 // A truck belongs to the period in which it may first have come, so that it's billed once.
 pub fn trucks(book: Logbook) -> List<Delivery> {
+  claim result == book.deliveries.filter(
+    truck => book.period.earliest <= truck.at.earliest < book.period.latest
+  )
+
   book.deliveries.filter(delivery => book.period.has(delivery.at.earliest))
 }
 
 fn counted_on(book: Logbook, pipes: [Int]) -> Int {
+  claim result == pipes.sum(pipe => recorded_at(book, pipe))
+
   pipes.sum(pipe => counted(book.histories[pipe], book.period))
 }
 
 // A bill needs one number and not a range, so this spreads each step of a meter evenly over the
 // time between its two readings.
 fn counted(history: History, period: Span) -> Int {
-  claim result >= 0
+  claim result >= 0 and result == recorded(history.runs, period)
 
   var liters = 0
-  for run in history.runs {
+  for index, run in history.runs {
+    invariant liters >= 0 and liters == recorded(history.runs[..index], period)
+
     for at in 1..run.marks.size {
+      invariant liters >= 0
+        and liters
+          == recorded(history.runs[..index], period)
+            + range_list(1, at).sum(step => recorded_in_step(run, step, period))
+
       (before, after) = (run.marks[at - 1], run.marks[at])
       (from, to) = (before.at.middle().micros(), after.at.middle().micros())
       liters += part_in(period, after.total - before.total, from, to)
@@ -63,11 +95,47 @@ fn counted(history: History, period: Span) -> Int {
 
 fn part_in(period: Span, liters: Int, from: Int, to: Int) -> Int {
   proved require liters >= 0
-  claim 0 <= result <= liters
+  claim 0 <= result <= liters and result == spread(liters, from, to, period)
 
   shared = min(to, period.latest.micros()) - max(from, period.earliest.micros())
   if shared <= 0 { return 0 }
   liters.mul_div(shared, to - from, :floor) else panic("a part is no more than the whole")
+}
+
+// What the meters of some of the pipes recorded in the logbook's period.
+spec fn recorded_on(book: Logbook, counts: fn(Pipe) -> Bool) -> Int {
+  pipes = book.plumbing.pipes
+  range_list(0, pipes.size).filter(at => counts(pipes[at])).sum(at => recorded_at(book, at))
+}
+
+spec fn recorded_at(book: Logbook, pipe: Int) -> Int {
+  if book.histories.get(pipe) is some(history) { recorded(history.runs, book.period) } else { 0 }
+}
+
+spec fn recorded(runs: [Run], period: Span) -> Int {
+  runs.sum(run => range_list(1, run.marks.size).sum(step => recorded_in_step(run, step, period)))
+}
+
+spec fn recorded_in_step(run: Run, step: Int, period: Span) -> Int {
+  if not 0 < step < run.marks.size { return 0 }
+  (before, after) = (run.marks[step - 1], run.marks[step])
+  spread(after.total - before.total, midpoint(before.at), midpoint(after.at), period)
+}
+
+spec fn midpoint(at: Span) -> Int { (at.earliest.micros() + at.latest.micros()).floor_div(2) }
+
+spec fn spread(liters: Int, from: Int, to: Int, period: Span) -> Int {
+  if to <= from { return 0 }
+  inside = period.latest.micros().clamp(from, to) - period.earliest.micros().clamp(from, to)
+  liters * inside / (to - from)
+}
+
+// Two periods that don't overlap are never charged, between them, for more than a meter counted.
+pub proof fn no_liter_is_billed_twice(run: Run, first: Span, second: Span) {
+  require first.latest <= second.earliest
+  claim recorded([run], first) + recorded([run], second) <= run.last().total - run.marks[0].total
+
+  steps_add_up(run, first, second, run.marks.size)
 }
 
 // Returns true while a meter that bears on the shares hasn't been read since the period ended.
