@@ -4,6 +4,7 @@
 SPEC.md is silent on these. Each says what the service does until the owner decides.
 
 - **How is a truck's bill divided?** Mains water and trucked water mix, so by the calendar month in which the truck came. An apartment that drew 4% of the water that came in that month pays 4% of each of that month's trucks. The rest is the common share: common taps, leaks, apartments with no meter, and water still in the tanks.
+- **May a resident's own share give a neighbor's use away?** It can, so rule 6 and this way of dividing a bill conflict. When more went out than came in, a resident's part is of all that went out. With two metered apartments and no other metered tap, the rest of that is the neighbor's use. The service shows the share anyway, since the resident has to pay it. README.md has the details.
 - **Does a share ever close?** No. It's worked out from the entries as they stand, so a late or corrected reading changes it. The service doesn't collect money.
 - **Whose share is it?** The apartment's. All of its residents see it, for months before they moved in too.
 - **What if the plumbing changes?** It has no dates. A pipe or a tank that's added counts as unread before its first entry, which only widens past bounds. One that has entries can't be removed, so a capped pipe's meter still has to be read.

@@ -6,9 +6,10 @@ import server/http
 import server/verbs { Verbs }
 import ./access { Caretaker, Records, Resident }
 import ./api
-import ./entries { Pesos }
+import ./entries { Delivery, Pesos }
 import ./loading
-import ./shares { Drawn, Split }
+import ./logbook { Logbook }
+import ./shares { Drawn, Share, Split }
 import ./spans { Span }
 
 pub fn add_routes(edit router: http.Router<Text>) {
@@ -21,6 +22,18 @@ pub fn add_routes(edit router: http.Router<Text>) {
 // It's this month unless another is given.
 data InMonth is http.Query { month: YearMonth? }
 
+data Month { which: YearMonth, is_over: Bool, book: Logbook }
+
+fn InMonth.load(self, records: Records) -> Month {
+  now = Clock.now()
+  which = @month else spans.date_at(now).year_month()
+  period = spans.month(which) else fail api.invalid("month", "is out of range")
+  book = db.snapshot(tx => loading.logbook(edit tx, records, period))
+  Month { which, is_over: now >= period.latest, book }
+}
+
+fn Month.is_provisional(self) -> Bool { not @is_over or shares.awaits_readings(@book) }
+
 data MonthShares is Json {
   month: YearMonth,
   is_provisional: Bool,
@@ -29,26 +42,18 @@ data MonthShares is Json {
   trucks: List<Split>,
 }
 
-fn month_shares(records: Records, request: http.Request, wanted: InMonth) -> MonthShares {
-  now = Clock.now()
-  month = wanted.month else spans.date_at(now).year_month()
-  period = spans.month(month) else fail api.invalid("month", "is out of range")
-  book = db.snapshot(tx => loading.logbook(edit tx, records, period))
-
+fn show_shares(caretaker: Caretaker, request: http.Request, wanted: InMonth) -> MonthShares {
+  month = wanted.load(caretaker.records())
   request.compute(() => {
-    usage = shares.usage(book)
+    usage = shares.usage(month.book)
     MonthShares {
-      month,
-      is_provisional: now < period.latest or shares.awaits_readings(book),
+      month: month.which,
+      is_provisional: month.is_provisional(),
       building_liters: usage.whole_liters,
       drawn: usage.apartments,
-      trucks: shares.trucks(book).map(truck => shares.split(truck, usage)),
+      trucks: shares.trucks(month.book).map(truck => shares.split(truck, usage)),
     }
   })
-}
-
-fn show_shares(caretaker: Caretaker, request: http.Request, wanted: InMonth) -> MonthShares {
-  month_shares(caretaker.records(), request, wanted)
 }
 
 data OwnTruck { at: Span, load_liters: Int, bill: Pesos, liters: Int, pesos: Pesos }
@@ -66,26 +71,56 @@ data OwnShare is Json {
 }
 
 fn show_own_share(resident: Resident, request: http.Request, wanted: InMonth) -> OwnShare {
-  all = month_shares(resident.records_for_share(), request, wanted)
+  month = wanted.load(resident.records_for_share())
+  request.compute(() => own_share(month, resident.apartment_id))
+}
 
-  own = all.drawn.find_where(drawn => drawn.apartment_id == resident.apartment_id)
-    else panic("a foreign key keeps a resident's apartment")
-  trucks = all.trucks.map(truck => OwnTruck {
-    at: truck.delivery.at,
-    load_liters: truck.delivery.liters,
-    bill: truck.delivery.bill,
-    liters: truck.apartments[own].liters,
-    pesos: truck.apartments[own].pesos,
-  })
+fn own_share(month: Month, apartment_id: Int) -> OwnShare {
+  // It's their own use, and their part of each of the month's trucks, by the rule that `split`
+  // keeps.
+  claim any drawn in shares.usage(month.book).apartments {
+    drawn.apartment_id == apartment_id and drawn.liters == result.drawn_liters
+  }
 
+  claim result.building_liters == shares.usage(month.book).whole_liters
+  claim result.trucks.size == shares.trucks(month.book).size
+  claim every at, truck in result.trucks {
+    truck.bill == shares.trucks(month.book)[at].bill
+      and shares.is_part(
+        truck.pesos.units, truck.bill.units, result.drawn_liters, result.building_liters,
+      )
+  }
+
+  usage = shares.usage(month.book)
+  own = usage.of(apartment_id) else panic("a foreign key keeps a resident's apartment")
+  trucks = own_trucks(shares.trucks(month.book), own, usage.whole_liters)
   OwnShare {
-    month: all.month,
-    is_provisional: all.is_provisional,
-    apartment: all.drawn[own].name,
-    building_liters: all.building_liters,
-    drawn_liters: all.drawn[own].liters,
+    month: month.which,
+    is_provisional: month.is_provisional(),
+    apartment: own.name,
+    building_liters: usage.whole_liters,
+    drawn_liters: own.liters,
     liters: trucks.sum(truck => truck.liters),
     pesos: trucks.sum(truck => truck.pesos),
     trucks,
+  }
+}
+
+fn own_trucks(trucks: [Delivery], own: Drawn, whole_liters: Int) -> List<OwnTruck> {
+  trucks.map(truck => {
+    Share { liters, pesos, .. } = shares.share_of(truck, own, whole_liters)
+    OwnTruck { at: truck.at, load_liters: truck.liters, bill: truck.bill, liters, pesos }
+  })
+}
+
+// All that a resident's reply depends on. The neighbors' readings only reach it through the
+// building's total, and through whether any are still awaited.
+pub proof fn shows_no_neighbor(a: Month, b: Month, apartment_id: Int) {
+  require a.which == b.which and a.is_provisional() == b.is_provisional()
+  require shares.trucks(a.book) == shares.trucks(b.book)
+  require shares.usage(a.book).of(apartment_id) == shares.usage(b.book).of(apartment_id)
+  require shares.usage(a.book).whole_liters == shares.usage(b.book).whole_liters
+  claim if own_share(a, apartment_id) returns first {
+    if own_share(b, apartment_id) returns second { first == second }
   }
 }

@@ -7,6 +7,7 @@ import server/access_test { Customer }
 import server/db { Schema }
 import server/scenarios { Reply, TestClient, anonymous, as_user }
 import server/test_db
+import server/two_worlds
 
 with scenarios
 
@@ -480,6 +481,102 @@ test "a caretaker sees how each truck's bill is divided, and a resident sees the
     expect site.residents[1].get("{site.path}/my-share?month=9999-12").status() == 400
     expect site.residents[1].get("{site.path}/shares").status() == 403
     expect site.caretaker.get("{site.path}/my-share").status() == 403
+  })
+}
+
+// ## What a resident can tell
+
+// Fits a meter that counts this much in January. Returns the path of its last reading.
+fn Site.count_january(self, pipe: Str, liters: Int) -> Text {
+  _ = @fit(pipe, "2027-01-01T00:00:00-06:00", 0)
+  "{@path}/readings/{add(@caretaker, "{pipe}/readings", end_of_january(liters))}"
+}
+
+fn end_of_january(liters: Int) -> Text { entry("2027-02-01T00:00:00-06:00", liters) }
+
+fn Site.own_january(self) -> Text { "{@path}/my-share?month=2027-01" }
+
+// To save time, this leaves out today's writes. The access test shows that an outsider is refused
+// each of them.
+fn in_two_worlds(scene: concurrent fn(edit two_worlds.Worlds)) {
+  under = "/buildings/:building"
+  var writes: List<Text> = ["POST /buildings", "POST {under}/people/:id/token"]
+  writes.extend(["PUT {under}/tanks/:id", "PUT {under}/readings/:id"])
+  for kind in ["apartments", "people", "sections", "tanks", "pipes"] {
+    writes.extend(["POST {under}/{kind}", "DELETE {under}/{kind}/:id"])
+  }
+
+  for (part, kind) in [("tanks", "levels"), ("tanks", "deliveries"), ("pipes", "readings")] {
+    writes.extend(["POST {under}/{part}/:id/{kind}", "DELETE {under}/{kind}/:id"])
+  }
+
+  two_worlds.run(with_server, scene, except: writes.map(route => route[..]))
+}
+
+test "a resident can't tell what a neighbor drew, while no more went out than came in" {
+  set_time_limit(5m)
+  in_two_worlds(worlds => {
+    site = add_site()
+    _ = site.deliver("2027-01-15", 10_000, "1800")
+    _ = site.count_january(site.mains, 20_000)
+    _ = site.count_january(site.apartment_pipes[0], 6_000)
+    neighbors = site.count_january(site.apartment_pipes[1], 12_000)
+    _ = worlds.secretly_either(
+      owner: site.residents[1],
+      outsiders: [site.residents[0], anonymous()],
+      () => site.caretaker.put(neighbors, end_of_january(0)),
+      () => site.caretaker.put(neighbors, end_of_january(24_000)),
+    )
+    worlds.also_get([site.own_january()])
+  })
+}
+
+test "when more went out, a resident can't tell how the rest of it was divided" {
+  set_time_limit(5m)
+  in_two_worlds(worlds => {
+    site = add_site()
+    _ = site.deliver("2027-01-15", 10_000, "1800")
+    _ = site.count_january(site.apartment_pipes[0], 6_000)
+    readings = [site.apartment_pipes[1], site.garden].map(pipe => site.count_january(pipe, 0))
+    _ = worlds.secretly_either(
+      owner: site.residents[1],
+      outsiders: [site.residents[0]],
+      () => site.caretaker.put(readings[0], end_of_january(12_000)),
+      () => site.caretaker.put(readings[1], end_of_january(12_000)),
+    )
+    worlds.also_get([site.own_january()])
+  })
+}
+
+// This is where the rule stops, as README.md says. Leaving `building_liters` out wouldn't help,
+// since the resident's part of the bill gives it away.
+test "when more went out, a resident can work out what the only other meter counted" {
+  with_server(() => {
+    site = add_site()
+    _ = site.deliver("2027-01-15", 10_000, "1800")
+    _ = site.count_january(site.apartment_pipes[0], 6_000)
+    _ = site.count_january(site.apartment_pipes[1], 12_000)
+    own = site.residents[0].get(site.own_january())
+    expect own.int_at("building_liters") - own.int_at("drawn_liters") == 12_000
+    expect own.json_at("pesos") == "600.00"
+  })
+}
+
+test "nobody in another building can tell what a building's meters show" {
+  set_time_limit(5m)
+  in_two_worlds(worlds => {
+    (durango, sonora) = (add_site("Durango 12"), add_site("Sonora 80"))
+    for site in [durango, sonora] { _ = site.deliver("2027-01-15", 10_000, "1800") }
+    _ = sonora.count_january(sonora.apartment_pipes[0], 6_000)
+    reading = durango.count_january(durango.mains, 0)
+    _ = worlds.secretly(
+      owner: durango.caretaker,
+      outsiders: [sonora.caretaker, sonora.residents[0]],
+      () => durango.caretaker.put(reading, end_of_january(90_000)),
+    )
+    for site in [durango, sonora] {
+      worlds.also_get([site.own_january(), "{site.path}/shares?month=2027-01"])
+    }
   })
 }
 

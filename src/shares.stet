@@ -25,6 +25,10 @@ fn Usage.new(take apartments: List<Drawn>, common_use: Int, came_in: Int) -> Usa
   Usage { apartments, whole_liters: max(came_in, went_out) }
 }
 
+pub fn Usage.of(self, apartment_id: Int) -> Drawn? {
+  @apartments.first_where(drawn => drawn.apartment_id == apartment_id)
+}
+
 // Returns the water of the logbook's period. What no meter counted is left out.
 pub fn usage(book: Logbook) -> Usage {
   // An apartment answers for its own pipes, and for no others.
@@ -180,11 +184,7 @@ pub fn split(take delivery: Delivery, month: Usage) -> Split {
     invariant apartments.sum(share => share.liters) * month.whole_liters
       <= delivery.liters * month.apartments[..at].sum(each => each.liters)
 
-    apartments.push(Share {
-      apartment_id: drawn.apartment_id,
-      liters: part_of(delivery.liters, drawn.liters, month.whole_liters),
-      pesos: Pesos.units(part_of(delivery.bill.units, drawn.liters, month.whole_liters)),
-    })
+    apartments.push(share_of(delivery, drawn, month.whole_liters))
   }
 
   common = CommonShare {
@@ -195,7 +195,15 @@ pub fn split(take delivery: Delivery, month: Usage) -> Split {
   Split { delivery, apartments, common }
 }
 
-spec fn is_part(share: Int, amount: Int, part: Int, whole: Int) -> Bool {
+pub fn share_of(delivery: Delivery, drawn: Drawn, whole_liters: Int) -> Share {
+  Share {
+    apartment_id: drawn.apartment_id,
+    liters: part_of(delivery.liters, drawn.liters, whole_liters),
+    pesos: Pesos.units(part_of(delivery.bill.units, drawn.liters, whole_liters)),
+  }
+}
+
+pub spec fn is_part(share: Int, amount: Int, part: Int, whole: Int) -> Bool {
   if part == 0 { share == 0 } else { share * whole <= amount * part < (share + 1) * whole }
 }
 
