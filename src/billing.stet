@@ -34,7 +34,7 @@ fn InMonth.load(self, records: Records) -> Month {
 
 fn Month.is_provisional(self) -> Bool { not @is_over or shares.awaits_readings(@book) }
 
-data MonthShares is Json {
+pub data MonthShares is Json {
   month: YearMonth,
   is_provisional: Bool,
   building_liters: Int,

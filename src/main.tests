@@ -2,12 +2,21 @@
 // clock starts on 2027-03-01.
 import json
 import keys { FakeKeys }
+import random
 import tasks
+import time
 import server/access_test { Customer }
 import server/db { Schema }
 import server/scenarios { Reply, TestClient, anonymous, as_user }
 import server/test_db
 import server/two_worlds
+import ./entries { Delivery, Level }
+import ./meters { Reading }
+import ./plumbing { Plumbing }
+import ./samples
+import ./spans { Span }
+import ./worlds { World }
+import ./shares
 
 with scenarios
 
@@ -481,6 +490,179 @@ test "a caretaker sees how each truck's bill is divided, and a resident sees the
     expect site.residents[1].get("{site.path}/my-share?month=9999-12").status() == 400
     expect site.residents[1].get("{site.path}/shares").status() == 403
     expect site.caretaker.get("{site.path}/my-share").status() == 403
+  })
+}
+
+// ## What's loaded for a period
+// These enter a whole logbook through the routes, into an empty database, which numbers each kind
+// of row from 1.
+
+fn lay_out(plumbing: Plumbing) {
+  path = add_building("Durango 12")
+  for each in plumbing.apartments { _ = add(installer(), "{path}/apartments", named(each.name)) }
+  for each in plumbing.sections { _ = add(installer(), "{path}/sections", named(each.name)) }
+  for tank in plumbing.tanks {
+    _ = add_tank(path, tank.name, tank.section_id, tank.capacity_liters, tank.tolerance_liters)
+  }
+
+  for pipe in plumbing.pipes {
+    _ = add_pipe(path, pipe.name, pipe.from_section_id, pipe.to_section_id, pipe.to_apartment_id)
+  }
+}
+
+fn written(at: Span) -> Text { "{time.format(at.earliest)}/{time.format(at.latest)}" }
+
+data ReadingBody is json.Json { at: Text, liters: Int, fitting: meters.Fitting?, rolled_over: Bool }
+
+fn reading_body(reading: Reading, rolled_over: Bool) -> Text {
+  at = written(reading.at)
+  json.encode(ReadingBody { at, liters: reading.liters, fitting: reading.fitting, rolled_over })
+}
+
+fn enter_readings(pipe_id: Int, readings: [Reading]) {
+  for at, reading in readings {
+    dial = if reading.fitting is some(new) { new.old_meter_liters } else { some(reading.liters) }
+    rolled_over = at > 0 and dial is some(liters) and liters < readings[at - 1].liters
+    _ = add(
+      installer(),
+      "/buildings/1/pipes/{pipe_id}/readings",
+      reading_body(reading, rolled_over),
+    )
+  }
+}
+
+// The levels go in last first, so that their ids don't put them in order.
+fn enter_tanks(levels: [Level], deliveries: [Delivery]) {
+  for level in reverse levels {
+    body = entry(written(level.at), level.liters)
+    _ = add(installer(), "/buildings/1/tanks/{level.tank_id}/levels", body)
+  }
+
+  for truck in deliveries {
+    body = json.object()
+      .put("at", written(truck.at))
+      .put("liters", truck.liters)
+      .put("tolerance_percent", truck.tolerance_percent)
+      .put("bill", truck.bill)
+      .finish()
+    _ = add(installer(), "/buildings/1/tanks/{truck.tank_id}/deliveries", body)
+  }
+}
+
+fn balance_of(period: Span) -> reports.Report {
+  (first, last) = (spans.date_at(period.earliest), spans.date_at(period.latest - 1h))
+  json.decode<reports.Report>(installer().get("/buildings/1/balance?from={first}&to={last}").body)
+}
+
+fn shares_of(month: Str) -> billing.MonthShares {
+  json.decode<billing.MonthShares>(installer().get("/buildings/1/shares?month={month}").body)
+}
+
+test "a simulated building's true flows are within the bounds that the server shows" (seed: u32) {
+  set_time_limit(2m)
+  var rng = random.new(seed)
+  var world = World(edit rng, unmetered_percent: 10)
+  world.sections[rng.below(world.sections.size)].leak_rate = rng.below(2) * 100_000
+  world.run(edit rng)
+  firsts = List.filled_by(8, _ => rng.below(30))
+  periods = firsts.map(first => samples.days(first, first + 1 + rng.below(30 - first)))
+
+  with_server(() => {
+    lay_out(world.logbook(periods[0]).plumbing)
+    for fake in world.pipes { enter_readings(fake.pipe.id, fake.readings) }
+    enter_tanks(world.levels, world.deliveries)
+
+    for period in periods {
+      (shown, from_all) = (balance_of(period), reports.report(world.logbook(period)))
+      world.expect_true(shown)
+      expect shown.pipes == from_all.pipes
+      expect shown.sections.map(each => each.loss) == from_all.sections.map(each => each.loss)
+    }
+
+    month = shares_of("2027-01")
+    world.expect_fair(samples.days(0, 31), month.building_liters, month.drawn, month.trucks)
+  })
+}
+
+// The hours around the midnights that begin January 31 and February 1.
+const crowded_hours = [-30, -2, -1, 0, 1, 2, 23, 24, 25, 26, 60]
+
+// Returns times that don't overlap, but that often touch each other and those midnights.
+fn crowded_times(edit rng: random.Rng) -> List<Span> {
+  var times = List<Span>(), at = rng.below(5)
+  loop {
+    until = at + [0, 0, 1, 1, 2][rng.below(5)]
+    if until >= crowded_hours.size { return times }
+    times.push_unique(Span {
+      earliest: samples.hour(30 * 24 + crowded_hours[at]).earliest,
+      latest: samples.hour(30 * 24 + crowded_hours[until]).latest,
+    })
+
+    at = until + [0, 0, 1, 2][rng.below(4)]
+  }
+}
+
+fn crowded_readings(edit rng: random.Rng) -> List<Reading> {
+  var readings = List<Reading>()
+  for at in crowded_times(edit rng) {
+    (dial, old_dial) = (rng.below(100_000), rng.below(100_000))
+    readings.push(
+      if readings.is_empty() or rng.below(8) == 0 {
+        samples.fitted(at, dial)
+      } else if rng.below(8) == 0 {
+        samples.fitted(at, dial, samples.meter(tolerance: 5), old_dial)
+      } else {
+        samples.shown(at, dial)
+      }
+    )
+  }
+
+  readings
+}
+
+// A cistern with the mains, an apartment and a common tap. Its entries needn't balance.
+fn crowded_world(seed: u32) -> World {
+  var rng = random.new(seed)
+  var world = World { resolutions: [1] }
+  world.add_section()
+  for _ in 0..2 { world.add_tank(1, 2_500) }
+  world.add_pipe(edit rng, none, 1, has_meter: false)
+  for _ in 0..2 { world.add_pipe(edit rng, 1, none, has_meter: false) }
+
+  for edit fake in world.pipes { fake.readings = crowded_readings(edit rng) }
+  for tank_id in [1, 2] {
+    for at in crowded_times(edit rng) {
+      world.levels.push(samples.level(tank_id, at, rng.below(2_500)))
+    }
+  }
+
+  for index, at in crowded_times(edit rng) {
+    world.deliveries.push(Delivery { ..samples.truck(at, 1 + rng.below(9_000)), id: index + 1 })
+  }
+
+  world
+}
+
+test "entries at a period's very edges give the same replies as the whole logbook would" (
+  seed: u32,
+) {
+  world = crowded_world(seed)
+  with_server(() => {
+    lay_out(world.logbook(samples.day(30)).plumbing)
+    for fake in world.pipes { enter_readings(fake.pipe.id, fake.readings) }
+    enter_tanks(world.levels, world.deliveries)
+
+    for period in [samples.day(29), samples.day(30), samples.day(31), samples.days(29, 33)] {
+      expect balance_of(period) == reports.report(world.logbook(period))
+    }
+
+    for (month, period) in [("2027-01", samples.days(0, 31)), ("2027-02", samples.days(31, 59))] {
+      (shown, book) = (shares_of(month), world.logbook(period))
+      usage = shares.usage(book)
+      expect shown.drawn == usage.apartments and shown.building_liters == usage.whole_liters
+      expect shown.trucks == shares.trucks(book).map(truck => shares.split(truck, usage))
+      expect shown.is_provisional == shares.awaits_readings(book)
+    }
   })
 }
 

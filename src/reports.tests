@@ -1,12 +1,12 @@
 // Holds the report to simulated buildings, whose true flows are known.
 import random { Rng }
-import ./samples { day }
+import ./samples { days }
 import ./worlds { World }
 
 // Some entries fall outside the period.
 fn reported(edit world: World, edit rng: Rng) -> Report {
   world.run(edit rng)
-  report(world.logbook(Span { earliest: day(3).earliest, latest: day(26).latest }))
+  report(world.logbook(days(3, 27)))
 }
 
 test "a sound building is never flagged, and its true flows are within the bounds" (seed: u32) {

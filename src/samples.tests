@@ -11,6 +11,11 @@ pub fn day(n: Int) -> Span {
   Span { earliest: hour(24 * n).earliest, latest: hour(24 * n + 24).latest }
 }
 
+// From the start of one day to the start of another.
+pub fn days(from: Int, until: Int) -> Span {
+  Span { earliest: day(from).earliest, latest: day(until).earliest }
+}
+
 pub fn meter(
   tolerance: Tolerance = 0,
   resolution: DialStep = 1,

@@ -1,6 +1,6 @@
 import random
 import ./samples {
-  building, day, first_apartment, fitted, garden, hour, mains, second_apartment, set_readings,
+  building, day, days, first_apartment, fitted, garden, hour, mains, second_apartment, set_readings,
   shown, truck,
 }
 import ./worlds { World }
@@ -77,10 +77,6 @@ test "shares await every meter's first reading after the month" {
 // ## Simulated buildings
 
 type Day = Int where 0 <= it <= 30
-
-fn days(from: Int, until: Int) -> Span {
-  Span { earliest: day(from).earliest, latest: day(until).earliest }
-}
 
 fn simulated(seed: u32) -> World {
   var rng = random.new(seed)

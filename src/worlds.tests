@@ -86,7 +86,7 @@ pub fn World.new(edit rng: Rng, unmetered_percent: Int, is_plain: Bool = false) 
   }
 
   for id in 1..=1 + rng.below(4) {
-    world.sections.push(FakeSection { tanks: [], held: 0 })
+    world.add_section()
     world.add_tank(id, if id == 1 { 20_000 } else { [0, 1_100, 2_500][rng.below(3)] })
     if not is_plain { world.add_tank(id, [0, 1_100, 10_000][rng.below(3)]) }
 
@@ -106,7 +106,9 @@ pub fn World.new(edit rng: Rng, unmetered_percent: Int, is_plain: Bool = false) 
   world
 }
 
-fn World.add_tank(edit self, section_id: Int, capacity_liters: Int) {
+pub fn World.add_section(edit self) { @sections.push(FakeSection { tanks: [], held: 0 }) }
+
+pub fn World.add_tank(edit self, section_id: Int, capacity_liters: Int) {
   if capacity_liters == 0 { return }
   id = 1 + @sections.sum(section => section.tanks.size)
   edit section = @sections[section_id - 1]
@@ -114,7 +116,7 @@ fn World.add_tank(edit self, section_id: Int, capacity_liters: Int) {
   section.held += capacity_liters * 500
 }
 
-fn World.add_pipe(edit self, edit rng: Rng, from: Int?, to: Int?, has_meter: Bool) {
+pub fn World.add_pipe(edit self, edit rng: Rng, from: Int?, to: Int?, has_meter: Bool) {
   id = @pipes.size + 1
   to_apartment_id = if to is none { apartment_ids.get(rng.below(4)) } else { none }
   pipe = Pipe { id, name: "{id}", from_section_id: from, to_section_id: to, to_apartment_id }
