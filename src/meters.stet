@@ -22,6 +22,8 @@ pub data Fitting { meter: Meter, old_meter_liters: Dial? }
 pub data Reading { id: Int, at: Span, liters: Dial, fitting: Fitting? }
 pub Reading is Json
 
+pub fn Reading.order(self) -> (Moment, Moment) { (@at.earliest, @at.latest) }
+
 // `total` is how many liters the meter had counted since its first reading.
 pub data Mark { at: Span, total: Int }
 
@@ -111,8 +113,84 @@ fn History.end_run(edit self, at: Span, final_dial: Dial?) {
 fn History.rollovers(self) -> Int { @runs.sum(run => run.rollovers) }
 
 // A reading that's lower than the one before is far more often a slip than a rollover, and would
-// count as nearly a whole dial of water. So a change may only add a rollover if it says so.
+// count as nearly a whole dial of water. So a change may only add a rollover if it says so, and one
+// that was entered earlier doesn't excuse a low reading anywhere else.
 pub fn check_change(before: [Reading], after: [Reading], rolled_over: Bool) {
+  // Wherever a dial now falls, either this change said so, or that very fall was already entered.
+  claim if succeeds {
+    every at in 1..after.size {
+      if reads_lower(after[at], after[at - 1]) {
+        (rolled_over and not (before.has(after[at - 1]) and before.has(after[at])))
+          or was_past_zero(before, after[at])
+          or (at + 1 < after.size
+            and after[at].fitting is none
+            and not reads_lower(after[at + 1], after[at])
+            and was_past_zero(before, after[at + 1]))
+      }
+    }
+  }
+
+  // A slip in a pipe's latest reading never counts as a turn of the dial, whatever came before.
+  claim if succeeds
+      and not rolled_over
+      and after.size > 1
+      and not before.has(after[after.size - 1]) {
+    not reads_lower(after[after.size - 1], after[after.size - 2])
+  }
+
   allowed = history(before).rollovers() + if rolled_over { 1 } else { 0 }
   if history(after).rollovers() > allowed { fail Fault.runs_backward }
+
+  for at in 1..after.size {
+    if not falls(after[at - 1], after[at]) or is_known_rollover(before, after, at) { continue }
+    is_of_this_change = not before.has(after[at - 1]) or not before.has(after[at])
+    if not (rolled_over and is_of_this_change) { fail Fault.runs_backward }
+  }
+}
+
+// Returns true if the meter that `earlier` is of showed less at `later`.
+fn falls(earlier: Reading, later: Reading) -> Bool {
+  dial = if later.fitting is some(new) { new.old_meter_liters } else { some(later.liters) }
+  dial is some(liters) and liters < earlier.liters
+}
+
+// Whether the fall that ends at this position was there before the change. A reading that's
+// entered late, and fits between the two ends of a rollover, only narrows it.
+fn is_known_rollover(before: [Reading], after: [Reading], at: Int) -> Bool {
+  (high, low) = (after[at - 1], after[at])
+  if was_rollover(before, after, high, low) { return true }
+  if after.get(at - 2) is some(earlier) and high.fitting is none and not falls(earlier, high) {
+    if was_rollover(before, after, earlier, low) { return true }
+  }
+
+  later = after.get(at + 1) else return false
+  low.fitting is none and not falls(low, later) and was_rollover(before, after, high, later)
+}
+
+// Whether the dial fell from one to the other before the change. That may have corrected `high`, or
+// taken an ordinary reading from between them, but it has to leave `low` as it was.
+fn was_rollover(before: [Reading], after: [Reading], high: Reading, low: Reading) -> Bool {
+  claim if result { was_past_zero(before, low) }
+
+  to = before.partition_point(reading => reading.order() < low.order())
+  if to == before.size or before[to] != low { return false }
+  from = before[..to].find_last_where(reading => reading.id == high.id) else return false
+  falls(before[from], low)
+    and before[from + 1..to].all(reading => reading.fitting is none and not after.has(reading))
+}
+
+spec fn reads_lower(later: Reading, earlier: Reading) -> Bool {
+  match later.fitting {
+    some(fitting) => fitting.old_meter_liters is some(liters) and liters < earlier.liters
+    none => later.liters < earlier.liters
+  }
+}
+
+// Whether it's among the readings, and lower than an earlier one of the same meter.
+spec fn was_past_zero(readings: [Reading], low: Reading) -> Bool {
+  any to in 0..readings.size {
+    readings[to] == low and any from in 0..to {
+      reads_lower(low, readings[from]) and every at in from + 1..to { readings[at].fitting is none }
+    }
+  }
 }

@@ -46,3 +46,41 @@ test "a late entry has to fit between its neighbors, even across a rollover" {
     false,
   ) fails :runs_backward
 }
+
+// ## Changes to a pipe whose dial has rolled over
+
+fn rolled() -> List<Reading> { [fitted(day(0), 99_000), shown(day(9), 500)] }
+
+test "a rollover doesn't excuse a slip in the correction of its reading" {
+  slip = [fitted(day(0), 99_000), shown(day(9), 98_000)]
+  expect check_change(rolled(), slip, false) fails :runs_backward
+  expect check_change(rolled(), slip, true) succeeds
+}
+
+test "a rollover doesn't excuse a low reading of a meter that's fitted in the middle of it" {
+  fitting = each(fitted(day(5), 800), fitted(day(5), 0, old_liters: 98_000))
+  after = [fitted(day(0), 99_000), fitting, shown(day(9), 500)]
+  expect check_change(rolled(), after, false) fails :runs_backward
+  expect check_change(rolled(), after, true) succeeds
+}
+
+test "a rollover doesn't move to another meter along with its reading" {
+  next_meter: List<Reading> = [fitted(day(12), 7_000), shown(day(15), 8_000)]
+  moved = Reading { ..rolled()[1], at: day(20) }
+  after = rolled()[..1] + next_meter + [moved]
+  expect check_change(rolled() + next_meter, after, false) fails :runs_backward
+}
+
+test "removing a fitting doesn't pass its old meter's rollover on to the new meter's reading" {
+  (first, last) = (fitted(day(0), 99_000), shown(day(9), 300))
+  before = [first, fitted(day(5), 0, old_liters: 500), last]
+  expect check_change(before, [first, last], false) fails :runs_backward
+}
+
+test "a rollover that the other readings still show outlasts a correction or a removal" {
+  (first, last) = (fitted(day(0), 99_000), shown(day(12), 900))
+  before = rolled() + [last]
+  expect check_change(before, [first, shown(day(9), each(600, 99_500)), last], false) succeeds
+  expect check_change(before, [fitted(day(0), 98_000), shown(day(9), 500), last], false) succeeds
+  expect check_change(before, [first, last], false) succeeds
+}

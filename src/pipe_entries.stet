@@ -144,7 +144,7 @@ fn check_change(
   var after = before.filter(reading => some(reading.id) != removed_id)
   if added is some(row) {
     after.push(row.reading())
-    after.sort_by(reading => (reading.at.earliest, reading.at.latest))
+    after.sort_by(reading => reading.order())
     check_quotas(after, api.month_of(row.columns.at))
   }
 

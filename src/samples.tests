@@ -29,7 +29,12 @@ pub fn meter(
   }
 }
 
-pub fn shown(at: Span, liters: Dial) -> Reading { Reading { id: 0, at, liters, fitting: none } }
+// A reading's id comes from its time, so one for the same time is a correction of it.
+fn reading_id(at: Span) -> Int { at.earliest.seconds() + at.latest.seconds() }
+
+pub fn shown(at: Span, liters: Dial) -> Reading {
+  Reading { id: reading_id(at), at, liters, fitting: none }
+}
 
 pub fn fitted(
   at: Span,
@@ -37,7 +42,12 @@ pub fn fitted(
   take new: Meter = meter(),
   old_liters: Dial? = none,
 ) -> Reading {
-  Reading { id: 0, at, liters, fitting: Fitting { meter: new, old_meter_liters: old_liters } }
+  Reading {
+    id: reading_id(at),
+    at,
+    liters,
+    fitting: Fitting { meter: new, old_meter_liters: old_liters },
+  }
 }
 
 // The sample building: the mains fill a cistern, and a pump lifts its water to a rooftop tank,
