@@ -10,6 +10,7 @@ import server/db { Schema }
 import server/scenarios { Reply, TestClient, anonymous, as_user }
 import server/test_db
 import server/two_worlds
+import ./changes { Change, Model }
 import ./entries { Delivery, Level }
 import ./meters { Reading }
 import ./plumbing { Plumbing }
@@ -663,6 +664,55 @@ test "entries at a period's very edges give the same replies as the whole logboo
       expect shown.trucks == shares.trucks(book).map(truck => shares.split(truck, usage))
       expect shown.is_provisional == shares.awaits_readings(book)
     }
+  })
+}
+
+// ## A series of changes to one pipe's readings
+
+fn Site.send(self, change: Change) -> Reply {
+  path = "{@path}/readings/{change.removed?.id else 0}"
+  entered = change.entered else return @caretaker.delete(path)
+  body = reading_body(entered, change.rolled_over)
+  if change.removed is none {
+    @caretaker.post("{@mains}/readings", body)
+  } else {
+    @caretaker.put(path, body)
+  }
+}
+
+data Listed is json.Json { items: List<Reading> }
+
+test "the server accepts just the entries, corrections and removals that a plain model does" (
+  seed: u32,
+) {
+  with_server(() => {
+    site = add_site()
+    var rng = random.new(seed), model = Model {}
+    for _ in 0..60 {
+      change = model.draw(edit rng)
+      success = if change.removed is none { 201 } else { 204 }
+      expect site.send(change).status() == if model.apply(change) { success } else { 409 }
+      listed = json.decode<Listed>(site.caretaker.get("{site.mains}/readings").body)
+      expect listed.items == model.readings.reversed()
+    }
+
+    expect shares_of("2027-01").building_liters == model.steps().sum(steps => steps.sum())
+  })
+}
+
+// Either is fine alone, since the other fitting still stands before the reading.
+test "two fittings that are removed at once can't leave a reading that runs backward" {
+  with_server(() => {
+    site = add_site()
+    _ = site.fit(site.mains, "2027-01-01", 5_000)
+    fittings = [site.fit(site.mains, "2027-01-05", 0), site.fit(site.mains, "2027-01-10", 100)]
+    expect site.read(site.mains, "2027-01-15", 700).status() == 201
+    clients = [site.caretaker, installer()]
+    statuses = simulate(only: [], () => {
+      tasks.map_index(2, i => clients[i].delete("{site.path}/readings/{fittings[i]}").status())
+    })
+
+    expect statuses.sorted() == [204, 409]
   })
 }
 

@@ -154,8 +154,8 @@ fn falls(earlier: Reading, later: Reading) -> Bool {
   dial is some(liters) and liters < earlier.liters
 }
 
-// Whether the fall that ends at this position was there before the change. A reading that's
-// entered late, and fits between the two ends of a rollover, only narrows it.
+// Whether the fall that ends at this position was there before the change. A reading that now
+// fits between the two ends of a rollover, as a late entry may, only narrows it.
 fn is_known_rollover(before: [Reading], after: [Reading], at: Int) -> Bool {
   (high, low) = (after[at - 1], after[at])
   if was_rollover(before, after, high, low) { return true }

@@ -1,3 +1,5 @@
+import random
+import ./changes { Model }
 import ./samples { day, fitted, hour, shown }
 
 fn History.totals(self) -> List<List<Int>> { @runs.map(run => run.marks.map(mark => mark.total)) }
@@ -83,4 +85,40 @@ test "a rollover that the other readings still show outlasts a correction or a r
   expect check_change(before, [first, shown(day(9), each(600, 99_500)), last], false) succeeds
   expect check_change(before, [fitted(day(0), 98_000), shown(day(9), 500), last], false) succeeds
   expect check_change(before, [first, last], false) succeeds
+}
+
+fn History.steps(self) -> List<List<Int>> {
+  @totals().map(totals => List.filled_by(totals.size - 1, at => totals[at + 1] - totals[at]))
+}
+
+fn is_accepted(before: [Reading], after: [Reading], rolled_over: Bool) -> Bool {
+  check_change(before, after, rolled_over) catch _ { return false }
+  true
+}
+
+test "a series of entries, corrections and removals agrees with a plain model" (seed: u32) {
+  var rng = random.new(seed), model = Model {}, times_said = 0
+  for _ in 0..200 {
+    change = model.draw(edit rng)
+    accepted = is_accepted(model.readings, model.after(change), change.rolled_over)
+    expect accepted == model.apply(change)
+
+    found = history(model.readings)
+    expect found.steps() == model.steps()
+
+    // Each rollover took its own `rolled_over`, since the last time that the pipe had none.
+    if accepted and change.rolled_over { times_said += 1 }
+    if found.rollovers() == 0 { times_said = 0 }
+    expect found.rollovers() <= times_said
+  }
+}
+
+test "whatever has been entered, an ordinary reading or the latest can be taken back" (seed: u32) {
+  var rng = random.new(seed), model = Model {}
+  for _ in 0..60 { _ = model.apply(model.draw(edit rng)) }
+
+  for reading in model.readings {
+    if reading.fitting is not none and some(reading) != model.readings.last() { continue }
+    expect is_accepted(model.readings, model.readings.filter(each => each != reading), false)
+  }
 }
