@@ -54,7 +54,6 @@ pub fn search(book: Logbook) -> List<Finding> {
   var found = List<Finding>(), tried = Map<List<Int>, List<Finding>>()
   candidates = candidate_zones(book)
   for kind in Kind.all {
-    invariant every finding in found { finding.is_true(book) }
     invariant every _, worst in tried {
       every finding in worst { finding.is_true(book) }
     }
@@ -120,8 +119,6 @@ fn worst_windows(book: Logbook, section_ids: [Int]) -> List<Finding> {
     invariant every _, finding in worst { finding.is_true(book) }
 
     for end in edges {
-      invariant every _, finding in worst { finding.is_true(book) }
-
       if not start.at.is_before(end.at) { continue }
       balance = zone.balance(book, start, end)
       Imbalance { kind, least_liters } = balance.imbalance() else continue

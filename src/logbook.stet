@@ -20,8 +20,6 @@ pub fn Logbook.pipes_where(self, condition: fn(Pipe) -> Bool) -> List<Int> {
 
   var found = List<Int>()
   for at, pipe in @plumbing.pipes {
-    invariant found == range_list(0, at).filter(each => condition(@plumbing.pipes[each]))
-
     if condition(pipe) { found.push(at) }
   }
 

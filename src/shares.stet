@@ -187,6 +187,20 @@ pub fn split(take delivery: Delivery, month: Usage) -> Split {
     apartments.push(share_of(delivery, drawn, month.whole_liters))
   }
 
+  // The apartments drew no more than the whole, so their parts fit in the truck. With no water at
+  // all, each part is nothing.
+  prove if month.whole_liters == 0 {
+    every drawn in month.apartments { drawn.liters == 0 }
+  }
+
+  prove apartments.sum(share => share.liters) <= delivery.liters by {
+    cases month.whole_liters == 0
+  }
+
+  prove apartments.sum(share => share.pesos.units) <= delivery.bill.units by {
+    cases month.whole_liters == 0
+  }
+
   common = CommonShare {
     liters: delivery.liters - apartments.sum(share => share.liters),
     pesos: Pesos.units(delivery.bill.units - apartments.sum(share => share.pesos.units)),

@@ -66,13 +66,7 @@ fn total(flows: [Flow], pipes: [Int]) -> Flow {
   }
 
   var sum = amounts.no_flow
-  for at, pipe in pipes {
-    invariant every water: Water {
-      if water.is_bounded_by(flows) { sum.allows(water.through_all(pipes[..at])) }
-    }
-
-    sum = sum.plus(flows[pipe])
-  }
+  for pipe in pipes { sum = sum.plus(flows[pipe]) }
 
   sum
 }
@@ -88,11 +82,7 @@ pub fn flows(book: Logbook, sections: [SectionWindow]) -> List<Flow> {
 
   // Each round carries a bound at least one section further.
   for _ in sections {
-    invariant are_true(known, book)
-
     for index, section in sections {
-      invariant are_true(known, book)
-
       proof window_fits(section, book, book.plumbing.sections[index])
       section.narrow(edit known, metered)
     }
@@ -114,18 +104,10 @@ fn SectionWindow.narrow(self, edit known: List<Flow>, metered: [Flow]) {
   }
 
   for at, pipe in @zone.inlets {
-    invariant every water: Water {
-      if @fits(water) and water.is_bounded_by(old known) { water.is_bounded_by(known) }
-    }
-
     if metered[pipe].most is none { known[pipe] = at_least(known[pipe], @needed(known, at)) }
   }
 
   for at, pipe in @zone.outlets {
-    invariant every water: Water {
-      if @fits(water) and water.is_bounded_by(old known) { water.is_bounded_by(known) }
-    }
-
     if metered[pipe].most is none { known[pipe] = at_most(known[pipe], @spared(known, at)) }
   }
 }

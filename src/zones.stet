@@ -184,11 +184,7 @@ fn piped(book: Logbook, pipes: [Int], start: Span, end: Span) -> Flow {
   }
 
   var total = no_flow
-  for at, pipe in pipes {
-    invariant every water: Water {
-      if water.fits_pipes(book, start, end) { total.allows(water.through_all(pipes[..at])) }
-    }
-
+  for pipe in pipes {
     total = total.plus(passed.through_pipe(book.histories[pipe], start, end))
   }
 

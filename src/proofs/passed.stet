@@ -23,23 +23,16 @@ proof fn one_more_meter(
   require total == before.plus(through_meter(history.runs[at], start, end))
   claim accounts_for(total, truth, at + 1, is_metered(history, start, end))
 
+  // The meter saw the part of the window that's between its first reading and its last.
   (run, readings) = (history.runs[at], truth.at_readings[at])
-  prove fits_readings(run, readings)
   (first, last) = (readings[0], readings[readings.size - 1])
-  prove every i in 0..readings.size { first <= readings[i] <= last }
   prove fits_order(run, readings, start, truth.at_start)
-  prove fits_order(run, readings, end, truth.at_end)
   (from, to) = (truth.at_start.clamp(first, last), truth.at_end.clamp(first, last))
   prove fits_time(run, readings, start, from) and fits_time(run, readings, end, to)
-  prove through_meter(run, start, end).allows(to - from)
-  if at > 0 {
+
+  // If the pipe counts as metered, whatever passed between two meters is outside the window.
+  prove if at > 0 and is_metered(history, start, end) {
     reached = last_of(truth.at_readings[at - 1])
-    prove reached <= first
-    prove fits_order(history.runs[at - 1], truth.at_readings[at - 1], end, truth.at_end)
-    prove if is_metered(history, start, end) {
-      reached == first or first <= truth.at_start or truth.at_end <= reached
-    }
-  } else {
-    prove if is_metered(history, start, end) { first <= truth.at_start }
+    reached == first or first <= truth.at_start or truth.at_end <= reached
   }
 }

@@ -52,5 +52,4 @@ pub proof fn balance_is_true(
   claim water.is_within(totals, book, [section.id])
 
   sees_the_period(window, book, section, water)
-  zones.sees_its_part(window.zone, book, window.start, window.end, water)
 }
