@@ -116,7 +116,7 @@ fn History.rollovers(self) -> Int { @runs.sum(run => run.rollovers) }
 // count as nearly a whole dial of water. So a change may only add a rollover if it says so, and one
 // that was entered earlier doesn't excuse a low reading anywhere else.
 pub fn check_change(before: [Reading], after: [Reading], rolled_over: Bool) {
-  // Wherever a dial now falls, either this change said so, or that very fall was already entered.
+  // Wherever a dial now falls, either this change said so, or the readings already showed it.
   claim if succeeds {
     every at in 1..after.size {
       if reads_lower(after[at], after[at - 1]) {

@@ -67,7 +67,6 @@ fn total(flows: [Flow], pipes: [Int]) -> Flow {
 
   var sum = amounts.no_flow
   for pipe in pipes { sum = sum.plus(flows[pipe]) }
-
   sum
 }
 
