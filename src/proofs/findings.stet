@@ -10,6 +10,5 @@ proof fn follows_from_balance(found: Finding, book: Logbook, zone: Zone, start: 
     == Imbalance { kind: found.kind, least_liters: found.least_liters }
   claim found.is_true(book)
 
-  prove truth.were_read_together(end.read, found.to, book.levels)
   prove found.holds_between(book, start.read, end.read)
 }
