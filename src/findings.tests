@@ -1,7 +1,8 @@
 import ./samples {
-  building, cistern, day, first_apartment, garden, hour, level, mains, pump, roof, second_apartment,
-  set_readings, truck,
+  building, cistern, day, first_apartment, fitted, garden, hour, level, mains, pump, roof,
+  second_apartment, set_readings, shown, truck,
 }
+import ./meters
 
 // Each finding's sections and least liters.
 fn summary(book: Logbook, kind: Kind = :leak) -> List<(List<Int>, Int)> {
@@ -104,4 +105,15 @@ test "a level that may have been read just after a truck came doesn't make its l
   book.deliveries = [truck(hour(8), 10_000)]
   set_readings(edit book, mains, [(hour(8), 0), (hour(240), 4_000)])
   expect summary(book) == []
+}
+
+// The tanks hold 22,500 liters, and each of the three meters explains one more.
+test "a truck that came the day after the meters were read, or the day before, counts in full" {
+  var book = building()
+  for pipe in [first_apartment, second_apartment, garden] {
+    book.histories[pipe] = meters.history([fitted(day(1), 0), shown(day(20), 1_000)])
+  }
+
+  book.deliveries = [truck(day(10), 20_000), truck(day(each(2, 3, 18, 19)), 10_000)]
+  expect summary(book) == [([cistern, roof], 30_000 - 3_000 - 22_503)]
 }
