@@ -1,3 +1,4 @@
+import ./exhaustive
 import ./samples {
   building, cistern, day, first_apartment, fitted, garden, hour, level, mains, pump, roof,
   second_apartment, set_readings, shown, truck,
@@ -116,4 +117,17 @@ test "a truck that came the day after the meters were read, or the day before, c
 
   book.deliveries = [truck(day(10), 20_000), truck(day(each(2, 3, 18, 19)), 10_000)]
   expect summary(book) == [([cistern, roof], 30_000 - 3_000 - 22_503)]
+}
+
+// ## Against trying everything
+
+test "a section's finding is the largest that any window shows" (seed: u32) {
+  book = exhaustive.drawn_logbook(seed, sections: 3)
+  for kind in Kind.all {
+    found = summary(book, kind)
+    for id in 1..=3 {
+      expect found.sum(((ids, liters)) => if ids == [id] { liters } else { 0 })
+        == exhaustive.largest(book, [id], kind)
+    }
+  }
 }

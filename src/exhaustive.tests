@@ -1,0 +1,126 @@
+// Draws small logbooks, and finds what can't balance in them by trying every window. The search is
+// held to that. This shares the proved bounds with it, but none of its choice of what to try.
+import random { Rng }
+import ./balance { Kind }
+import ./entries { Delivery }
+import ./logbook { Logbook }
+import ./meters { History, Reading }
+import ./plumbing { Pipe, Plumbing, Section, Tank }
+import ./samples { hour }
+import ./spans { Span }
+import ./zones { Edge, Zone }
+
+// Every entry's time begins and ends at noon or at midnight, so they often touch.
+const half_days = 10
+
+// Returns times that don't overlap, in order. Some are outside the period.
+fn drawn_times(edit rng: Rng, max_step: Int) -> List<Span> {
+  var times = List<Span>(), at = rng.below(max_step) - 2
+  while at <= half_days + 1 {
+    until = at + rng.below(3)
+    times.push_unique(Span { earliest: hour(12 * at).earliest, latest: hour(12 * until).latest })
+    at = until + rng.below(max_step)
+  }
+
+  times
+}
+
+fn drawn_history(edit rng: Rng) -> History {
+  if rng.below(3) == 0 { return meters.history([]) }
+  (max_step, max_use) = (2 + rng.below(6), [100, 2_000, 4_000][rng.below(3)])
+  var readings = List<Reading>(), dial = 0
+  for at in drawn_times(edit rng, max_step) {
+    dial += rng.below(max_use)
+    is_new = readings.is_empty() or rng.below(12) == 0
+    readings.push(if is_new { samples.fitted(at, dial) } else { samples.shown(at, dial) })
+  }
+
+  meters.history(readings)
+}
+
+fn add_pipe(edit book: Logbook, edit rng: Rng, from_section_id: Int?, to_section_id: Int?) {
+  id = book.plumbing.pipes.size
+  book.plumbing.pipes.push(Pipe {
+    id,
+    name: "{id}",
+    from_section_id,
+    to_section_id,
+    to_apartment_id: none,
+  })
+
+  book.histories.push(drawn_history(edit rng))
+}
+
+fn add_tank(edit book: Logbook, edit rng: Rng, id: Int) {
+  book.plumbing.tanks.push(Tank {
+    id,
+    name: "{id}",
+    section_id: id,
+    capacity_liters: 2_500,
+    tolerance_liters: 50,
+  })
+
+  for at in drawn_times(edit rng, 8) {
+    if book.period.earliest <= at.earliest and at.latest <= book.period.latest {
+      book.levels.push(samples.level(id, at, rng.below(2_500)))
+    }
+  }
+
+  if rng.below(2) == 0 { return }
+  for at in drawn_times(edit rng, 6) {
+    truck = samples.truck(at, 1 + rng.below(5_000))
+    book.deliveries.push(Delivery { ..truck, id: book.deliveries.size, tank_id: id })
+  }
+}
+
+// Pipes join all of its sections, whose ids count from 1. Its entries needn't balance.
+pub fn drawn_logbook(seed: u32, sections: Int) -> Logbook {
+  var rng = random.new(seed)
+  var book = Logbook {
+    period: samples.days(0, half_days / 2),
+    plumbing: Plumbing { sections: [], tanks: [], pipes: [], apartments: [] },
+    histories: [],
+    levels: [],
+    deliveries: [],
+  }
+
+  for id in 1..=sections {
+    book.plumbing.sections.push(Section { id, name: "{id}" })
+    if rng.below(3) != 0 { add_tank(edit book, edit rng, id) }
+    if rng.below(if id == 1 { 2 } else { 5 }) == 0 { add_pipe(edit book, edit rng, none, id) }
+    if rng.below(2) == 0 { add_pipe(edit book, edit rng, id, none) }
+    if id == 1 { continue }
+
+    add_pipe(edit book, edit rng, 1 + rng.below(id - 1), id)
+    if rng.below(5) == 0 { add_pipe(edit book, edit rng, id, 1 + rng.below(id - 1)) }
+  }
+
+  book.levels.sort_by(level => (level.at.earliest, level.at.latest))
+  book
+}
+
+// Nothing is entered between a noon and a midnight, so an hour to either side stands for all of it.
+fn every_edge(zone: Zone) -> List<Edge> {
+  var edges = zone.level_edges()
+  for n in 0..=12 * half_days {
+    if n % 12 is 0 | 1 | 11 { edges.push(zone.edge_at(hour(n).earliest)) }
+  }
+
+  edges
+}
+
+// The most that any window shows these sections to have lost, or gained, taken together.
+pub fn largest(book: Logbook, section_ids: [Int], kind: Kind) -> Int {
+  zone = Zone(book, section_ids)
+  edges = every_edge(zone)
+  var most = 0
+  for start in edges {
+    for end in edges {
+      if not start.at.is_before(end.at) { continue }
+      found = zone.balance(book, start, end).imbalance() else continue
+      if found.kind == kind { most = max(most, found.least_liters) }
+    }
+  }
+
+  most
+}
