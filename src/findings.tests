@@ -119,6 +119,19 @@ test "a truck that came the day after the meters were read, or the day before, c
   expect summary(book) == [([cistern, roof], 30_000 - 3_000 - 22_503)]
 }
 
+// The rooftop tank falls by 300 liters while nobody draws any, which pins 197 on the roof.
+test "a small leak in one section doesn't hide a large one that can't be pinned down" {
+  var book = ten_days(from_mains: 50_000)
+  expect summary(book) == [([cistern, roof], 41_496)]
+
+  for (pipe, liters) in [(first_apartment, 5_000), (second_apartment, 3_000), (garden, 0)] {
+    set_readings(edit book, pipe, [(hour(48), 0), (hour(240), liters)])
+  }
+
+  book.levels.insert(2, level(roof, hour(48), 700))
+  expect summary(book) == [([cistern, roof], 41_496), ([roof], 197)]
+}
+
 // ## Against trying everything
 
 test "a section's finding is the largest that any window shows" (seed: u32) {
