@@ -144,3 +144,11 @@ test "a section's finding is the largest that any window shows" (seed: u32) {
     }
   }
 }
+
+test "the findings show at least half of what the whole building lost or gained" (seed: u32) {
+  book = exhaustive.drawn_logbook(seed, sections: 3)
+  for kind in Kind.all {
+    shown_liters = summary(book, kind).sum(((_, liters)) => liters)
+    expect 2 * shown_liters >= exhaustive.largest(book, [1, 2, 3], kind)
+  }
+}
