@@ -46,8 +46,8 @@ spec fn Finding.holds_between(self, book: Logbook, first: [Level], last: [Level]
   }
 }
 
-// Returns the largest first. Each is as narrow as the readings allow: once a section is in a
-// finding, wider zones are tried without it for that kind.
+// Returns the largest first. Narrow zones are tried before wide ones. A zone whose sections are
+// already in findings is only added if most of what it shows is still unaccounted for.
 pub fn search(book: Logbook) -> List<Finding> {
   claim every finding in result { finding.is_true(book) }
 
@@ -58,24 +58,36 @@ pub fn search(book: Logbook) -> List<Finding> {
       every finding in worst { finding.is_true(book) }
     }
 
-    var flagged = Set<Int>()
     for candidate in candidates {
       invariant every finding in found { finding.is_true(book) }
       invariant every _, worst in tried {
         every finding in worst { finding.is_true(book) }
       }
 
-      section_ids = candidate.filter(id => not flagged.has(id))
-      if section_ids.is_empty() { continue }
+      unflagged = candidate.filter(id => liters_found(found, kind, [id]) == 0)
+      for section_ids in [unflagged, copy candidate] {
+        invariant every finding in found { finding.is_true(book) }
+        invariant every _, worst in tried {
+          every finding in worst { finding.is_true(book) }
+        }
 
-      worst = tried.get_or_insert_by(section_ids, () => worst_windows(book, section_ids))
-      finding = worst.first_where(each => each.kind == kind) else continue
-      flagged.extend(section_ids)
-      found.push(finding)
+        if section_ids.is_empty() { continue }
+        worst = tried.get_or_insert_by(section_ids, () => worst_windows(book, section_ids))
+        finding = worst.first_where(each => each.kind == kind) else continue
+        if finding.least_liters > 2 * liters_found(found, kind, section_ids) { found.push(finding) }
+      }
     }
   }
 
   found.sorted_by(finding => -finding.least_liters)
+}
+
+// The total of the findings of this kind that name any of these sections.
+fn liters_found(found: [Finding], kind: Kind, section_ids: [Int]) -> Int {
+  found.sum(finding => {
+    overlaps = finding.sections.any(section => section_ids.has(section.id))
+    if finding.kind == kind and overlaps { finding.least_liters } else { 0 }
+  })
 }
 
 // Returns each section alone, and then ever wider zones. Those grow across the pipes that are known
