@@ -5,7 +5,7 @@ import ./balance { Kind }
 import ./entries { Delivery }
 import ./logbook { Logbook }
 import ./meters { History, Reading }
-import ./plumbing { Pipe, Plumbing, Section, Tank }
+import ./plumbing { Plumbing, Section, Tank }
 import ./samples { hour }
 import ./spans { Span }
 import ./zones { Edge, Zone }
@@ -39,16 +39,8 @@ fn drawn_history(edit rng: Rng) -> History {
 }
 
 fn add_pipe(edit book: Logbook, edit rng: Rng, from_section_id: Int?, to_section_id: Int?) {
-  id = book.plumbing.pipes.size
-  book.plumbing.pipes.push(Pipe {
-    id,
-    name: "{id}",
-    from_section_id,
-    to_section_id,
-    to_apartment_id: none,
-  })
-
-  book.histories.push(drawn_history(edit rng))
+  at = samples.add_pipe(edit book, from_section_id, to_section_id)
+  book.histories[at] = drawn_history(edit rng)
 }
 
 fn add_tank(edit book: Logbook, edit rng: Rng, id: Int) {

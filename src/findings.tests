@@ -1,6 +1,6 @@
 import ./exhaustive
 import ./samples {
-  building, cistern, day, first_apartment, fitted, garden, hour, level, mains, pump, roof,
+  add_pipe, building, cistern, day, first_apartment, fitted, garden, hour, level, mains, pump, roof,
   second_apartment, set_readings, shown, truck,
 }
 import ./meters
@@ -130,6 +130,61 @@ test "a small leak in one section doesn't hide a large one that can't be pinned 
 
   book.levels.insert(2, level(roof, hour(48), 700))
   expect summary(book) == [([cistern, roof], 41_496), ([roof], 197)]
+}
+
+// ## Buildings with more sections
+
+fn add_section(edit book: Logbook) -> Int {
+  id = book.plumbing.sections.size + 1
+  book.plumbing.sections.push(Section { id, name: "{id}" })
+  id
+}
+
+test "an unmetered tap before the cistern doesn't hide a leak after it" {
+  var book = ten_days(from_mains: 0)
+  book.deliveries = [truck(day(4), 12_000)]
+  book.histories[mains] = meters.history([])
+  entrance = add_section(edit book)
+  book.plumbing.pipes[mains].from_section_id = entrance
+  _ = add_pipe(edit book, none, entrance)
+  _ = add_pipe(edit book, entrance, none)
+  expect summary(book) == [([cistern, roof], 3_497)]
+}
+
+test "a meter on the pump doesn't hide a leak when a riser's apartments have no meters" {
+  var book = ten_days(from_mains: 12_000)
+  riser = add_section(edit book)
+  book.plumbing.pipes[first_apartment].to_apartment_id = none
+  book.plumbing.pipes[first_apartment].to_section_id = riser
+  _ = add_pipe(edit book, riser, none)
+  expect summary(book) == [([cistern, roof], 3_496)]
+
+  set_readings(edit book, pump, [(hour(700), 30_000)])
+  expect summary(book) == [([cistern, roof], 3_496)]
+}
+
+test "a truck that wasn't entered shows even if another section has unmetered mains" {
+  var book = ten_days(from_mains: 3_000)
+  yard = add_section(edit book)
+  _ = add_pipe(edit book, cistern, yard)
+  _ = add_pipe(edit book, none, yard)
+  expect summary(book, :surplus) == [([cistern, roof], 4_497)]
+}
+
+// The risers' inlets are read too late to show that they drew nothing in the ten days.
+test "a building with too many zones to try them all still has its leak found" {
+  var book = ten_days(from_mains: 12_000)
+  entrance = add_section(edit book)
+  book.plumbing.pipes[mains].from_section_id = entrance
+  _ = add_pipe(edit book, entrance, none)
+  for _ in 0..20 {
+    riser = add_section(edit book)
+    (inlet, outlet) = (add_pipe(edit book, roof, riser), add_pipe(edit book, riser, none))
+    set_readings(edit book, inlet, [(hour(700), 5_000)])
+    set_readings(edit book, outlet, [(hour(240), 0), (hour(700), 5_000)])
+  }
+
+  expect summary(book).map(((ids, liters)) => (ids.size, liters)) == [(22, 3_496 - 20)]
 }
 
 // ## Against trying everything

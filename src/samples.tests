@@ -94,6 +94,14 @@ pub fn building() -> Logbook {
   }
 }
 
+// Returns the new pipe's position. It has no meter.
+pub fn add_pipe(edit book: Logbook, from_section_id: Int?, to_section_id: Int?) -> Int {
+  at = book.plumbing.pipes.size
+  book.plumbing.pipes.push(pipe(at, from_section_id, to_section_id))
+  book.histories.push(meters.history([]))
+  at
+}
+
 // Gives a pipe a meter that reads 0 as the period starts, and then these amounts.
 pub fn set_readings(edit book: Logbook, pipe_at: Int, readings: [(Span, Dial)]) {
   first: List<Reading> = [fitted(hour(0), 0, meter(rolls_over_at: 10_000_000))]
