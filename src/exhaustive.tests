@@ -1,5 +1,6 @@
-// Draws small logbooks, and finds what can't balance in them by trying every window. The search is
-// held to that. This shares the proved bounds with it, but none of its choice of what to try.
+// Draws small logbooks, and finds what can't balance in them by trying every zone and every window.
+// The search is held to that. This shares the proved bounds with it, but none of its choice of what
+// to try.
 import random { Rng }
 import ./balance { Kind }
 import ./entries { Delivery }
@@ -115,4 +116,25 @@ pub fn largest(book: Logbook, section_ids: [Int], kind: Kind) -> Int {
   }
 
   most
+}
+
+// Every set of sections in which pipes lead from each one to the others, whichever way they run.
+pub fn every_zone(book: Logbook) -> List<List<Int>> {
+  ids = book.plumbing.sections.map(section => section.id)
+  subsets = List.filled_by(1 << ids.size, bits => ids.filter(id => (bits >> (id - 1)) % 2 == 1))
+  subsets.filter(subset => is_joined(book, subset))
+}
+
+fn is_joined(book: Logbook, section_ids: [Int]) -> Bool {
+  var reached = Set.of([section_ids.first() else return false])
+  for _ in section_ids {
+    for pipe in book.plumbing.pipes {
+      ends = [pipe.from_section_id else continue, pipe.to_section_id else continue]
+      if ends.all(id => section_ids.has(id)) and ends.any(id => reached.has(id)) {
+        reached.extend(ends)
+      }
+    }
+  }
+
+  reached.size == section_ids.size
 }

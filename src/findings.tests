@@ -207,3 +207,20 @@ test "the findings show at least half of what the whole building lost or gained"
     expect 2 * shown_liters >= exhaustive.largest(book, [1, 2, 3], kind)
   }
 }
+
+type FewSections = Int where 1 <= it <= 6
+
+test "findings that are no wider than a zone show at least half of what it lost or gained" (
+  seed: u32,
+  sections: FewSections,
+) {
+  book = exhaustive.drawn_logbook(seed, sections)
+  for kind in Kind.all {
+    found = summary(book, kind)
+    for zone in exhaustive.every_zone(book) {
+      overlapping =
+        found.filter(((ids, _)) => ids.size <= zone.size and ids.any(id => zone.has(id)))
+      expect 2 * overlapping.sum(((_, liters)) => liters) >= exhaustive.largest(book, zone, kind)
+    }
+  }
+}
