@@ -27,7 +27,8 @@ SPEC.md is silent on these. Each says what the service does until the owner deci
 - A tank that wasn't read at a window's end may hold anything from nothing to its capacity. Two tanks' levels count together only if they have the same exact time.
 - A section that's in a finding is only in a wider one too if that shows more than twice as much as all the findings that it overlaps. The wider one may include their water, so they don't add up.
 - `can_balance` is true unless the section is in a finding, so it's true of a section that has no readings.
-- The bounds are safe, but not always the tightest possible. With many entries the search tries only some windows, so a shorter period can show a brief leak that a longer one misses.
+- The bounds are safe, but not always the tightest possible. With many entries the search tries only some windows, so a shorter period can show a brief leak that a longer one misses. With more than six sections it may try only some of the ways to group them.
+- A balance or a page of `/leaks` is given up after two minutes. A page of many large buildings may need a shorter period or a lower `limit`.
 - For shares, use is spread evenly between a meter's readings, and what no meter counted is left out. If more went out in a month than came in, the parts are of what went out.
 - A truck is billed in the month in which its time begins. Odd centavos go to the common share.
 - Shares are provisional until the month is over, and each meter on the mains, an apartment or a common tap has been read since.

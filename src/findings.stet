@@ -2,6 +2,7 @@
 // try. `Balance.imbalance` decides each, so a poor choice can miss a leak but can't invent one.
 import json { Json }
 import ./balance { Balance, Imbalance, Kind }
+import ./candidates { Candidate }
 import ./entries { Level }
 import ./logbook { Logbook }
 import ./plumbing { Section }
@@ -51,30 +52,31 @@ spec fn Finding.holds_between(self, book: Logbook, first: [Level], last: [Level]
 pub fn search(book: Logbook) -> List<Finding> {
   claim every finding in result { finding.is_true(book) }
 
-  var found = List<Finding>(), tried = Map<List<Int>, List<Finding>>()
-  candidates = candidate_zones(book)
+  var found = List<Finding>(), tried = Map<Candidate, List<Finding>>()
   for kind in Kind.all {
     invariant every _, worst in tried {
       every finding in worst { finding.is_true(book) }
     }
 
-    for candidate in candidates {
+    for whole in candidates.choose(book, kind) {
       invariant every finding in found { finding.is_true(book) }
       invariant every _, worst in tried {
         every finding in worst { finding.is_true(book) }
       }
 
-      unflagged = candidate.filter(id => liters_found(found, kind, [id]) == 0)
-      for section_ids in [unflagged, copy candidate] {
+      unflagged = whole.section_ids.filter(id => liters_found(found, kind, [id]) == 0)
+      for zone in [Candidate { section_ids: unflagged, visits: whole.visits }, copy whole] {
         invariant every finding in found { finding.is_true(book) }
         invariant every _, worst in tried {
           every finding in worst { finding.is_true(book) }
         }
 
-        if section_ids.is_empty() { continue }
-        worst = tried.get_or_insert_by(section_ids, () => worst_windows(book, section_ids))
+        if zone.section_ids.is_empty() { continue }
+        worst = tried.get_or_insert_by(zone, () => worst_windows(book, zone))
         finding = worst.first_where(each => each.kind == kind) else continue
-        if finding.least_liters > 2 * liters_found(found, kind, section_ids) { found.push(finding) }
+        if finding.least_liters > 2 * liters_found(found, kind, zone.section_ids) {
+          found.push(finding)
+        }
       }
     }
   }
@@ -90,41 +92,14 @@ fn liters_found(found: [Finding], kind: Kind, section_ids: [Int]) -> Int {
   })
 }
 
-// Returns each section alone, and then ever wider zones. Those grow across the pipes that are known
-// least: first the ones with no meter, and last the ones that are read most often.
-fn candidate_zones(book: Logbook) -> List<List<Int>> {
-  var joints = List<(Int, Int, Int)>()
-  for at, pipe in book.plumbing.pipes {
-    if pipe.from_section_id is some(from) and pipe.to_section_id is some(to) {
-      joints.push((book.histories[at].runs.sum(run => run.marks.size), from, to))
-    }
-  }
-
-  joints.sort()
-  var current: List<List<Int>> = book.plumbing.sections.map(section => [section.id])
-  var candidates = copy current
-  for equally_known in joints.chunks_by(joint => joint.0) {
-    for (_, from, to) in equally_known {
-      joined =
-        current.filter(zone => zone.has(from) or zone.has(to)).flat_map(zone => zone).sorted()
-      current.retain(zone => not zone.has(from) and not zone.has(to))
-      current.push(joined)
-    }
-
-    for zone in current { candidates.push_unique(zone) }
-  }
-
-  candidates
-}
-
 // Returns the zone's largest finding of each kind. A leak can hide in the whole period's slack and
 // still stand out between two good readings, so this tries every pair of edges.
-fn worst_windows(book: Logbook, section_ids: [Int]) -> List<Finding> {
+fn worst_windows(book: Logbook, candidate: Candidate) -> List<Finding> {
   claim every finding in result { finding.is_true(book) }
 
-  sections = book.plumbing.sections.filter(section => section_ids.has(section.id))
+  sections = book.plumbing.sections.filter(section => candidate.section_ids.has(section.id))
   zone = Zone(book, sections.map(section => section.id))
-  limit = max_edges(book, zone)
+  limit = max_edges(book, zone, candidate.visits)
   edges = thinned(zone.level_edges(), limit) + thinned(inflow_edges(book, zone), limit)
   var worst = Map<Kind, Finding>()
   for start in edges {
@@ -170,10 +145,10 @@ fn inflow_edges(book: Logbook, zone: Zone) -> List<Edge> {
 }
 
 // Returns how many edges of each sort to try. Each pair of edges visits all of the zone's meters
-// and trucks, so a large zone gets fewer, to keep its search to about a million visits.
-fn max_edges(book: Logbook, zone: Zone) -> Int {
+// and trucks, so a large zone gets fewer, to keep its search to about that many visits.
+fn max_edges(book: Logbook, zone: Zone, visits: Int) -> Int {
   meters = (zone.inlets + zone.outlets).sum(pipe => max(book.histories[pipe].runs.size, 1))
-  (500_000 / (1 + meters + zone.deliveries.size)).isqrt().clamp(10, 200)
+  (visits / 2 / (1 + meters + zone.deliveries.size)).isqrt().clamp(10, 200)
 }
 
 // Keeps the first and the last, and of each stretch between them, the one whose tanks are best

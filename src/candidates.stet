@@ -1,0 +1,117 @@
+// Chooses the zones in which to look for a leak or a surplus. A zone can't show a leak while water
+// may leave it unmetered, or a surplus while water may enter it so.
+import ./balance { Kind }
+import ./logbook { Logbook }
+import ./meters { History }
+import ./spans { Span }
+
+// Enough for every zone of a building with six sections.
+const max_combined = 64
+
+// `visits` is about how many times its search may look at a meter or a truck, as a limit on work.
+pub data Candidate { section_ids: List<Int>, visits: Int }
+
+// Returns the narrowest first. The combined zones are many, so each gets less of the work.
+pub fn choose(book: Logbook, kind: Kind) -> List<Candidate> {
+  open = open_pipes(book, kind)
+  var narrowest = Set<List<Int>>(), usable = Set<Int>()
+  for section in book.plumbing.sections {
+    narrowest.add(enclosing(open, [section.id]) else continue)
+    usable.add(section.id)
+  }
+
+  var visits = Map<List<Int>, Int>()
+  for zone in narrowest.keys() + widening(book, usable) { visits[zone] = 1_000_000 }
+  for zone in combined(book, open, narrowest.keys()) { _ = visits.get_or_insert(zone, 100_000) }
+  visits
+    .map((section_ids, most) => Candidate { section_ids, visits: most })
+    .sorted_by(candidate => candidate.section_ids.size)
+}
+
+// For each section, the other ends of the unmetered pipes that would explain any imbalance of this
+// kind in it. An end is none if it's outside the building's sections.
+fn open_pipes(book: Logbook, kind: Kind) -> Map<Int, List<Int?>> {
+  var open = Map<Int, List<Int?>>()
+  for at, pipe in book.plumbing.pipes {
+    if is_ever_metered(book.histories[at], book.period) { continue }
+    (near, far) = match kind {
+      :leak => (pipe.from_section_id, pipe.to_section_id)
+      :surplus => (pipe.to_section_id, pipe.from_section_id)
+    }
+
+    if near is some(id) { open.get_or_insert(id, []).push(far) }
+  }
+
+  open
+}
+
+fn is_ever_metered(history: History, period: Span) -> Bool {
+  first = history.runs.first() else return false
+  last = history.runs.last() else return false
+  max(first.marks[0].at.latest, period.earliest) < min(last.last().at.earliest, period.latest)
+}
+
+// Returns the smallest zone that has these sections and both ends of all its open pipes, if any
+// does.
+fn enclosing(open: Map<Int, List<Int?>>, section_ids: [Int]) -> List<Int>? {
+  var zone = Set.of(section_ids), unvisited = copy section_ids
+  while unvisited.pop() is some(id) {
+    for end in open.get(id) else [] {
+      far = try end
+      if zone.add(far) { unvisited.push(far) }
+    }
+  }
+
+  zone.keys().sorted()
+}
+
+// Returns the given zones, and those that come of adding one neighbor after another to them.
+fn combined(
+  book: Logbook,
+  open: Map<Int, List<Int?>>,
+  take zones: List<List<Int>>,
+) -> List<List<Int>> {
+  limit = zones.size + max_combined
+  var next = 0
+  while next < zones.size {
+    zone = copy zones[next]
+    next += 1
+    for pipe in book.plumbing.pipes {
+      (from, to) = (pipe.from_section_id else continue, pipe.to_section_id else continue)
+      if zone.has(from) == zone.has(to) { continue }
+      zones.push_unique(enclosing(open, [from, to] + zone) else continue)
+      if zones.size == limit { return zones }
+    }
+  }
+
+  zones
+}
+
+// Returns ever wider zones of the usable sections, for a building that has too many to combine.
+// They grow across the pipes that are known least: first the ones with no meter, and last the ones
+// that are read most often.
+fn widening(book: Logbook, usable: Set<Int>) -> List<List<Int>> {
+  var joints = List<(Int, Int, Int)>()
+  for at, pipe in book.plumbing.pipes {
+    (from, to) = (pipe.from_section_id else continue, pipe.to_section_id else continue)
+    if usable.has(from) and usable.has(to) {
+      joints.push((book.histories[at].runs.sum(run => run.marks.size), from, to))
+    }
+  }
+
+  joints.sort()
+  var current: List<List<Int>> = usable.map(id => [id])
+  var zones = List<List<Int>>()
+  for equally_known in joints.chunks_by(joint => joint.0) {
+    for (_, from, to) in equally_known {
+      joined =
+        current.filter(zone => zone.has(from) or zone.has(to)).flat_map(zone => zone).sorted()
+      current.retain(zone => not zone.has(from) and not zone.has(to))
+      current.push(joined)
+    }
+
+    for zone in current { zones.push_unique(zone) }
+  }
+
+  zones
+}
