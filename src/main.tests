@@ -267,6 +267,24 @@ test "a truck's bill is whole centavos, and its receipt is entered once" {
   })
 }
 
+fn Site.deliver_with(self, receipt: Str) -> Reply {
+  body = json.object()
+    .put("at", "2027-02-03")
+    .put("liters", 10_000)
+    .put("bill", 1_800)
+    .put("receipt", receipt)
+  @caretaker.post("{@cistern}/deliveries", body.finish())
+}
+
+test "a receipt that's typed again in lower case or with a stray space isn't billed twice" {
+  with_server(() => {
+    site = add_site()
+    expect site.deliver_with("A-17").status() == 201
+    for again in ["a-17", "A-17 "] { expect site.deliver_with(again).status() == 409 }
+    expect shares_of("2027-02").trucks.size == 1
+  })
+}
+
 test "a retry doesn't enter a truck twice, even if a reply is lost" {
   with_server(() => {
     var site = add_site()
