@@ -22,7 +22,7 @@ SPEC.md is silent on these. Each says what the service does until the owner deci
 - Entries may be made in any order, but not for the future. Two readings of one pipe can't have times that overlap, and two levels of one tank can't have the very same time.
 - A reading belongs to whichever meter was last fitted before it. It can't be changed or removed if that would make the rest impossible.
 - A correction that leaves its reading lower than the one before has to say `rolled_over` again, unless the next reading shows that rollover anyway. So does a `fitting` that leaves a low reading on either side of it, unless that's the reading after a corrected fitting and was a rollover already. A fitting can't be removed if the next reading would then be low.
-- A building can't enter one truck's `receipt` twice.
+- A building can't enter one truck's `receipt` twice, even in another case or with spaces around it.
 - A truck with a single time that's at either end of a level's time may have come before that level or after it.
 - A tank that wasn't read at a window's end may hold anything from nothing to its capacity. Two tanks' levels count together only if they have the same exact time.
 - A section that's in a finding is only in a wider one too if that shows more than twice as much as all the findings that it overlaps. The wider one may include their water, so they don't add up.

@@ -285,6 +285,20 @@ test "a receipt that's typed again in lower case or with a stray space isn't bil
   })
 }
 
+test "two spellings of a receipt that are entered at once count once, and only in their building" {
+  with_server(() => {
+    (durango, sonora) = (add_site("Durango 12"), add_site("Sonora 80"))
+    spellings = ["Ñ-17", " ñ-17"]
+    statuses = simulate(only: [], () => {
+      tasks.map_index(2, i => durango.deliver_with(spellings[i]).status())
+    })
+
+    expect statuses.sorted() == [201, 409]
+    expect durango.deliver_with("N-17").status() == 201
+    expect sonora.deliver_with("Ñ-17").status() == 201
+  })
+}
+
 test "a retry doesn't enter a truck twice, even if a reply is lost" {
   with_server(() => {
     var site = add_site()

@@ -1,6 +1,7 @@
 // The routes by which caretakers enter tank levels and truck deliveries.
 import error
 import json { Json }
+import unicode
 import server/db { Page, Tx }
 import server/http { Created }
 import server/verbs { Verbs }
@@ -68,11 +69,11 @@ data NewDelivery is Json {
   receipt: Name?,
 }
 
-// A unique key refuses a receipt that the building has already entered.
 fn add_delivery(caretaker: Caretaker, edit tx: Tx, id: Int, new: NewDelivery) -> Created<Added> {
   tank = find_tank(caretaker, edit tx, id)
   at = api.entry_time(new.at)
   if new.liters == 0 { fail api.invalid("liters", "must be at least 1") }
+  if new.receipt is some(receipt) { check_receipt_is_new(caretaker, edit tx, receipt) }
 
   (deliveries, month) = (caretaker.deliveries(), api.month_of(at))
   api.check_room(
@@ -88,6 +89,15 @@ fn add_delivery(caretaker: Caretaker, edit tx: Tx, id: Int, new: NewDelivery) ->
       {new.bill}, {new.receipt})
     returning id
     """)
+}
+
+// The table's unique key only refuses the very same spelling.
+fn check_receipt_is_new(caretaker: Caretaker, edit tx: Tx, receipt: Str) {
+  key = unicode.name_key(receipt)
+  entered = tx.all<Text>("select receipt from {caretaker.deliveries()} where receipt is not null")
+  if entered.any(other => unicode.name_key(other) == key) {
+    fail error.conflict("That receipt has already been entered.", "receipt_entered")
+  }
 }
 
 fn remove_delivery(caretaker: Caretaker, edit tx: Tx, id: Int) {
