@@ -79,7 +79,9 @@ fn combined(
     for pipe in book.plumbing.pipes {
       (from, to) = (pipe.from_section_id else continue, pipe.to_section_id else continue)
       if zone.has(from) == zone.has(to) { continue }
-      zones.push_unique(enclosing(open, [from, to] + zone) else continue)
+      var wider = copy zone
+      wider.push(if zone.has(from) { to } else { from })
+      zones.push_unique(enclosing(open, wider) else continue)
       if zones.size == limit { return zones }
     }
   }
