@@ -92,11 +92,17 @@ pub fn report(book: Logbook) -> Report {
     }
   }
 
-  // A section is only flagged by a finding that's true.
+  // A section is flagged if a finding names it, and only then. Every finding is true.
   claim every finding in result.findings { finding.is_true(book) }
   claim every section in result.sections {
     section.can_balance
       or any finding in result.findings { finding.sections.any(each => each.id == section.id) }
+  }
+
+  claim every at, section in result.sections {
+    every finding in result.findings {
+      if finding.sections.has(book.plumbing.sections[at]) { not section.can_balance }
+    }
   }
 
   found = findings.search(book)
