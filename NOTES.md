@@ -4,18 +4,22 @@
 SPEC.md is silent on these. Each says what the service does until the owner decides.
 
 - **How is a truck's bill divided?** Mains water and trucked water mix, so by the calendar month in which the truck came. An apartment that drew 4% of the water that came in that month pays 4% of each of that month's trucks. The rest is the common share: common taps, leaks, apartments with no meter, and water still in the tanks.
+- **Who pays when much of the water wasn't metered?** The apartments that have meters. Only trucks and meters on the mains count as water that came in. Say that one apartment of ten has a meter, and drew 10,000 of the month's 100,000 liters. It pays 180 pesos of an 1,800 peso truck. But if the mains have no meter, or theirs was replaced unread, it pays all 1,800, even if the pump's meter counted the 100,000, and nothing marks that share as doubtful. The service could count meters between sections too, or mark such a month. Counting them would change past bills.
 - **May a resident's own share give a neighbor's use away?** It can, so rule 6 and this way of dividing a bill conflict. When more went out than came in, a resident's part is of all that went out. With two metered apartments and no other metered tap, the rest of that is the neighbor's use. The service shows the share anyway, since the resident has to pay it. README.md has the details.
 - **Does a share ever close?** No. It's worked out from the entries as they stand, so a late or corrected reading changes it. The service doesn't collect money.
 - **Whose share is it?** The apartment's. All of its residents see it, for months before they moved in too.
-- **What if the plumbing changes?** It has no dates. A pipe or a tank that's added counts as unread before its first entry, which only widens past bounds. One that has entries can't be removed, so a capped pipe's meter still has to be read.
+- **What if the plumbing changes?** It has no dates. A pipe or a tank that's added counts as unread before its first entry, which only widens past bounds. One that has entries can't be removed, so a capped pipe's meter still has to be read. Removing a pipe that has no meter takes it out of the past too, so what it carried can then be listed as a leak, against rule 1. Until parts have dates, leave a capped one in place, and fit it a meter that never moves.
+- **What does `rolled_over` mean on a reading that isn't lower?** Nothing: it's accepted and ignored. If the dial really made a whole turn, that water isn't counted, and on an outlet it's listed as a leak. The service could refuse the reading, or count the turn.
+- **Is a single time exact?** Yes. A truck that's entered for 10:00, and was still unloading when the level was read at 10:05, shows the rest of its load as a leak. The service could allow each truck some time to unload.
+- **Should a section's row use levels from near the period's ends?** It only uses those for the very midnights. So even with daily levels, its `stored_change` is plus or minus its tanks' capacity, and its `loss` is as wide. Findings use any level, and give their own balance.
 
 ## Rules that must always hold
 1. A leak is reported only when the loss is more than reading times and tolerances could explain.
 2. The water that really passed is never below the least that's shown, or above the most.
 3. A replaced or rolled-over meter never shows negative use, and a low reading is never taken for a rollover unless the caretaker says it is one.
 4. The residents' shares and the common share add up to each truck's bill, to the centavo.
-5. No apartment pays for a larger part of a truck than its part of the month's recorded water.
-6. A resident sees no neighbor's use or share, and nobody but the installer sees another building.
+5. No apartment pays for a larger part of a truck than its part of the month's recorded water: what came from the mains and by truck, or what went to apartments and common taps if that's more.
+6. A resident is shown no neighbor's use or share, though they can sometimes work it out (see the open questions), and nobody but the installer sees another building.
 
 ## Other rules
 - There's one installer, who sees every building. A caretaker or a resident belongs to one.
