@@ -60,13 +60,9 @@ pub fn search(book: Logbook) -> List<Finding> {
 
     for whole in candidates.choose(book, kind) {
       invariant every finding in found { finding.is_true(book) }
-      invariant every _, worst in tried {
-        every finding in worst { finding.is_true(book) }
-      }
 
       unflagged = whole.section_ids.filter(id => liters_found(found, kind, [id]) == 0)
       for zone in [Candidate { section_ids: unflagged, visits: whole.visits }, copy whole] {
-        invariant every finding in found { finding.is_true(book) }
         invariant every _, worst in tried {
           every finding in worst { finding.is_true(book) }
         }
