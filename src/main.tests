@@ -526,6 +526,76 @@ test "a caretaker sees how each truck's bill is divided, and a resident sees the
   })
 }
 
+// ## Months whose mains are uncounted
+
+fn start_of(day: Str) -> Text { "2026-{day}T00:00:00-06:00" }
+
+// In June the first apartment draws 10,000 liters, and a truck brings as many for 1,800 pesos.
+fn june_site() -> Site {
+  site = add_site()
+  _ = site.fit(site.apartment_pipes[0], start_of("06-01"), 0)
+  site.end_june(site.apartment_pipes[0], 10_000)
+  expect site.deliver("2026-06-10", 10_000, "1800").status() == 201
+  site
+}
+
+fn Site.end_june(self, pipe: Str, liters: Int) {
+  expect @read(pipe, start_of("07-01"), liters).status() == 201
+}
+
+fn Site.shares(self, month: Str) -> Reply { @caretaker.get("{@path}/shares?month={month}") }
+
+// The caretaker and the first apartment's resident have to be shown the same.
+fn Site.expect_june(self, liters: Int, pesos: Str, is_provisional: Bool, mains_uncounted: Bool) {
+  (all, own) = (@shares("2026-06"), @residents[0].get("{@path}/my-share?month=2026-06"))
+  expect all.json_at("trucks.0.apartments.0.pesos") == pesos and own.json_at("pesos") == pesos
+  for reply in [all, own] {
+    expect reply.int_at("building_liters") == liters
+    expect reply.json_at("is_provisional") == "{is_provisional}"
+    expect reply.json_at("mains_uncounted") == "{mains_uncounted}"
+  }
+}
+
+test "with no meter on the mains, the shares await the pump's, and are parts of what it counted" {
+  with_server(() => {
+    site = june_site()
+    _ = site.fit(site.pump, start_of("06-01"), 0)
+    site.expect_june(10_000, "1800.00", is_provisional: true, mains_uncounted: true)
+    site.end_june(site.pump, 100_000)
+    site.expect_june(100_000, "180.00", is_provisional: false, mains_uncounted: true)
+    expect site.shares("2026-06").json_at("trucks.0.common.pesos") == "1620.00"
+  })
+}
+
+test "when nothing counted the water, one apartment can pay for all of it, with a warning" {
+  with_server(() => {
+    june_site().expect_june(10_000, "1800.00", is_provisional: false, mains_uncounted: true)
+  })
+}
+
+test "with a meter on the mains the pump's isn't counted, even while theirs awaits a reading" {
+  with_server(() => {
+    site = june_site()
+    for pipe in [site.mains, site.pump] { _ = site.fit(pipe, start_of("06-01"), 0) }
+    site.end_june(site.pump, 104_000)
+    site.expect_june(10_000, "1800.00", is_provisional: true, mains_uncounted: false)
+    site.end_june(site.mains, 90_000)
+    site.expect_june(100_000, "180.00", is_provisional: false, mains_uncounted: false)
+  })
+}
+
+test "a meter on the mains that's replaced unread leaves that month uncounted, and not the next" {
+  with_server(() => {
+    site = june_site()
+    for pipe in [site.mains, site.pump] { _ = site.fit(pipe, start_of("06-01"), 0) }
+    _ = site.fit(site.mains, start_of("06-30"), 0)
+    site.end_june(site.mains, 3_000)
+    site.end_june(site.pump, 100_000)
+    site.expect_june(100_000, "180.00", is_provisional: false, mains_uncounted: true)
+    expect site.shares("2026-07").json_at("mains_uncounted") == "false"
+  })
+}
+
 // ## What's loaded for a period
 // These enter a whole logbook through the routes, into an empty database, which numbers each kind
 // of row from 1.
