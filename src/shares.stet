@@ -3,7 +3,8 @@ import json { Json }
 import ./entries { Delivery, Pesos }
 import ./logbook { Logbook }
 import ./meters { History, Run }
-import ./plumbing { Pipe }
+import ./passed
+import ./plumbing { Pipe, Section }
 import ./spans { Span }
 
 part proofs/shares
@@ -148,6 +149,24 @@ pub fn awaits_readings(book: Logbook) -> Bool {
   pipes.any(pipe => {
     book.histories[pipe].runs.last() is some(run) and run.last().at.earliest < book.period.latest
   })
+}
+
+// Once the readings are in, nobody pays as if the building had less water than one of its sections
+// was seen to give out, unless the mains were metered from the period's start to its end.
+pub proof fn uncounted_water_is_not_taken_for_none(book: Logbook, section: Section) {
+  require book.plumbing.sections.has(section)
+  claim if not awaits_readings(book) and not are_mains_metered(book) {
+    usage(book).whole_liters >= recorded_on(book, pipe => pipe.from_section_id == some(section.id))
+  }
+}
+
+spec fn are_mains_metered(book: Logbook) -> Bool {
+  (start, end) = (spans.instant(book.period.earliest), spans.instant(book.period.latest))
+  every at, pipe in book.plumbing.pipes {
+    if pipe.from_section_id is none {
+      book.histories.get(at) is some(history) and passed.is_metered(history, start, end)
+    }
+  }
 }
 
 pub data Share { apartment_id: Int, liters: Int, pesos: Pesos }

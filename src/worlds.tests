@@ -355,12 +355,37 @@ fn World.recorded(self, period: Span, counts: fn(Pipe) -> Bool) -> Int {
   @pipes.sum(fake => if counts(fake.pipe) { fake.recorded(period) } else { 0 })
 }
 
+// Whether the pipe may have had no meter, or one that was never read again, at this moment.
+fn FakePipe.is_uncounted(self, now: Moment) -> Bool {
+  begun = @readings.count(reading => reading.at.earliest < now)
+  done = @readings.count(reading => reading.at.latest < now)
+  done == 0 or [done, begun].any(next => {
+    @readings.get(next)?.fitting is some(fitting) and fitting.old_meter_liters is none
+  })
+}
+
+// Every time that's written down begins and ends on the hour, so this looks once within each.
+pub fn World.are_mains_uncounted(self, period: Span) -> Bool {
+  mains = @pipes.filter(fake => fake.pipe.from_section_id is none)
+  for n in 0..(period.latest - period.earliest) / 1h {
+    if mains.any(fake => fake.is_uncounted(period.earliest + 1h * n + 30m)) { return true }
+  }
+
+  false
+}
+
 pub fn World.expect_fair(self, period: Span, whole_liters: Int, drawn: [Drawn], trucks: [Split]) {
   billed = @deliveries.filter(truck => period.earliest <= truck.at.earliest < period.latest)
   expect trucks.map(truck => truck.delivery).sorted_by(truck => truck.id) == billed
 
   came_in = @recorded(period, pipe => pipe.from_section_id is none) + 5_000 * billed.size
-  whole = max(came_in, @recorded(period, pipe => pipe.to_section_id is none))
+  var whole = max(came_in, @recorded(period, pipe => pipe.to_section_id is none))
+  if @are_mains_uncounted(period) {
+    for id in 1..=@sections.size {
+      whole = max(whole, @recorded(period, pipe => pipe.from_section_id == some(id)))
+    }
+  }
+
   expect whole_liters == whole
 
   for at, id in apartment_ids {
