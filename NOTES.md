@@ -4,7 +4,6 @@
 SPEC.md is silent on these. Each says what the service does until the owner decides.
 
 - **How is a truck's bill divided?** Mains water and trucked water mix, so by the calendar month in which the truck came. An apartment that drew 4% of the water that came in that month pays 4% of each of that month's trucks. The rest is the common share: common taps, leaks, apartments with no meter, and water still in the tanks.
-- **Who pays when much of the water wasn't metered?** The apartments that have meters. Only trucks and meters on the mains count as water that came in. Say that one apartment of ten has a meter, and drew 10,000 of the month's 100,000 liters. It pays 180 pesos of an 1,800 peso truck. But if the mains have no meter, or theirs was replaced unread, it pays all 1,800, even if the pump's meter counted the 100,000, and nothing marks that share as doubtful. The service could count meters between sections too, or mark such a month. Counting them would change past bills.
 - **May a resident's own share give a neighbor's use away?** It can, so rule 6 and this way of dividing a bill conflict. When more went out than came in, a resident's part is of all that went out. With two metered apartments and no other metered tap, the rest of that is the neighbor's use. The service shows the share anyway, since the resident has to pay it. README.md has the details.
 - **Does a share ever close?** No. It's worked out from the entries as they stand, so a late or corrected reading changes it. The service doesn't collect money.
 - **Whose share is it?** The apartment's. All of its residents see it, for months before they moved in too.
@@ -18,7 +17,7 @@ SPEC.md is silent on these. Each says what the service does until the owner deci
 2. The water that really passed is never below the least that's shown, or above the most.
 3. A replaced or rolled-over meter never shows negative use, and a low reading is never taken for a rollover unless the caretaker says it is one.
 4. The residents' shares and the common share add up to each truck's bill, to the centavo.
-5. No apartment pays for a larger part of a truck than its part of the month's recorded water: what came from the mains and by truck, or what went to apartments and common taps if that's more.
+5. No apartment pays for a larger part of a truck than its part of the month's recorded water: what came from the mains and by truck, or what went to apartments and common taps if that's more. If the mains are uncounted, and only then, it's what left any one section if that's more still.
 6. A resident is shown no neighbor's use or share, though they can sometimes work it out (see the open questions), and nobody but the installer sees another building.
 
 ## Other rules
@@ -33,8 +32,9 @@ SPEC.md is silent on these. Each says what the service does until the owner deci
 - `can_balance` is true unless the section is in a finding, so it's true of a section that has no readings.
 - The bounds are safe, but not always the tightest possible. With many entries the search tries only some windows, so a shorter period can show a brief leak that a longer one misses. With more than six sections it may try only some of the ways to group them.
 - A balance or a page of `/leaks` is given up after two minutes. A page of many large buildings may need a shorter period or a lower `limit`.
-- For shares, use is spread evenly between a meter's readings, and what no meter counted is left out. If more went out in a month than came in, the parts are of what went out.
+- For shares, use is spread evenly between a meter's readings, and what no meter counted is left out.
 - A truck is billed in the month in which its time begins. Odd centavos go to the common share.
-- Shares are provisional until the month is over, and each meter on the mains, an apartment or a common tap has been read since.
+- Shares are provisional until the month is over, and each meter on the mains, an apartment or a common tap has been read since. If the mains are uncounted, that goes for each meter between sections too.
+- A mains meter that's first fitted on the 1st, with only the day given, leaves that month uncounted, since water could have run earlier that day.
 - A resident isn't shown the common share, since in a small building that gives a neighbor's away.
 - A building may have 50 sections, 50 tanks, 500 pipes, 500 apartments and 300 trucks a month. A tank or a pipe may have 100 entries a month, and a pipe 20 meters. A period is up to 366 days.

@@ -37,6 +37,7 @@ fn Month.is_provisional(self) -> Bool { not @is_over or shares.awaits_readings(@
 pub data MonthShares is Json {
   month: YearMonth,
   is_provisional: Bool,
+  mains_uncounted: Bool,
   building_liters: Int,
   drawn: List<Drawn>,
   trucks: List<Split>,
@@ -49,6 +50,7 @@ fn show_shares(caretaker: Caretaker, request: http.Request, wanted: InMonth) -> 
     MonthShares {
       month: month.which,
       is_provisional: month.is_provisional(),
+      mains_uncounted: shares.are_mains_uncounted(month.book),
       building_liters: usage.whole_liters,
       drawn: usage.apartments,
       trucks: shares.trucks(month.book).map(truck => shares.split(truck, usage)),
@@ -62,6 +64,7 @@ data OwnTruck { at: Span, load_liters: Int, bill: Pesos, liters: Int, pesos: Pes
 data OwnShare is Json {
   month: YearMonth,
   is_provisional: Bool,
+  mains_uncounted: Bool,
   apartment: Text,
   building_liters: Int,
   drawn_liters: Int,
@@ -97,6 +100,7 @@ fn own_share(month: Month, apartment_id: Int) -> OwnShare {
   OwnShare {
     month: month.which,
     is_provisional: month.is_provisional(),
+    mains_uncounted: shares.are_mains_uncounted(month.book),
     apartment: own.name,
     building_liters: usage.whole_liters,
     drawn_liters: own.liters,
@@ -117,6 +121,7 @@ fn own_trucks(trucks: [Delivery], own: Drawn, whole_liters: Int) -> List<OwnTruc
 // building's total, and through whether any are still awaited.
 pub proof fn shows_no_neighbor(a: Month, b: Month, apartment_id: Int) {
   require a.which == b.which and a.is_provisional() == b.is_provisional()
+  require shares.are_mains_uncounted(a.book) == shares.are_mains_uncounted(b.book)
   require shares.trucks(a.book) == shares.trucks(b.book)
   require shares.usage(a.book).of(apartment_id) == shares.usage(b.book).of(apartment_id)
   require shares.usage(a.book).whole_liters == shares.usage(b.book).whole_liters

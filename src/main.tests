@@ -684,6 +684,7 @@ test "a simulated building's true flows are within the bounds that the server sh
 
     month = shares_of("2027-01")
     world.expect_fair(samples.days(0, 31), month.building_liters, month.drawn, month.trucks)
+    expect month.mains_uncounted == world.are_mains_uncounted(samples.days(0, 31))
   })
 }
 
@@ -765,6 +766,7 @@ test "entries at a period's very edges give the same replies as the whole logboo
       expect shown.drawn == usage.apartments and shown.building_liters == usage.whole_liters
       expect shown.trucks == shares.trucks(book).map(truck => shares.split(truck, usage))
       expect shown.is_provisional == shares.awaits_readings(book)
+      expect shown.mains_uncounted == world.are_mains_uncounted(period)
     }
   })
 }

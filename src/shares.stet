@@ -15,15 +15,15 @@ pub data Drawn { apartment_id: Int, name: Text, liters: Int } where liters >= 0
 pub type Usage { pub readonly apartments: List<Drawn>, pub readonly whole_liters: Int }
   claim @whole_liters >= @apartments.sum(drawn => drawn.liters)
 
-// The whole is what came in, or what went out if that's more, as when the tanks ran down.
-fn Usage.new(take apartments: List<Drawn>, common_use: Int, came_in: Int) -> Usage {
+// The whole is the supply, or what went out if that's more, as when the tanks ran down.
+fn Usage.new(take apartments: List<Drawn>, common_use: Int, supply: Int) -> Usage {
   require common_use >= 0
 
   // So what leaked is never spread over the apartments.
-  claim result.whole_liters >= came_in and result.apartments == apartments
+  claim result.whole_liters >= supply and result.apartments == apartments
 
   went_out = apartments.sum(drawn => drawn.liters) + common_use
-  Usage { apartments, whole_liters: max(came_in, went_out) }
+  Usage { apartments, whole_liters: max(supply, went_out) }
 }
 
 pub fn Usage.of(self, apartment_id: Int) -> Drawn? {
@@ -40,12 +40,16 @@ pub fn usage(book: Logbook) -> Usage {
         == recorded_on(book, pipe => pipe.to_apartment_id == some(drawn.apartment_id))
   }
 
-  // The whole is all that came in, or else all that went out.
+  // The whole is all that came in, or else all that went out. Only if the mains are uncounted may
+  // it be what left a section.
   claim result.whole_liters == max(
-    recorded_on(book, pipe => pipe.from_section_id is none)
-      + trucks(book).sum(truck => Int(truck.liters)),
-    recorded_on(book, pipe => pipe.to_section_id is none and pipe.to_apartment_id is none)
-      + result.apartments.sum(drawn => drawn.liters),
+    max(
+      recorded_on(book, pipe => pipe.from_section_id is none)
+        + trucks(book).sum(truck => Int(truck.liters)),
+      recorded_on(book, pipe => pipe.to_section_id is none and pipe.to_apartment_id is none)
+        + result.apartments.sum(drawn => drawn.liters),
+    ),
+    if are_mains_uncounted(book) { largest_outflow(book) } else { 0 },
   )
 
   apartments = book.plumbing.apartments.map(apartment => {
@@ -56,7 +60,37 @@ pub fn usage(book: Logbook) -> Usage {
   taps = book.pipes_where(pipe => pipe.to_section_id is none and pipe.to_apartment_id is none)
   mains = book.pipes_where(pipe => pipe.from_section_id is none)
   came_in = counted_on(book, mains) + trucks(book).sum(truck => Int(truck.liters))
-  Usage(apartments, counted_on(book, taps), came_in)
+  supply = if are_mains_uncounted(book) { max(came_in, largest_outflow(book)) } else { came_in }
+  Usage(apartments, counted_on(book, taps), supply)
+}
+
+// Returns true if the mains could have brought water in the period that no reading will ever show.
+pub fn are_mains_uncounted(book: Logbook) -> Bool {
+  book
+    .pipes_where(pipe => pipe.from_section_id is none)
+    .any(pipe => is_uncounted(book.histories[pipe], book.period))
+}
+
+// What ran after a meter's latest reading isn't uncounted, since its next will show that.
+fn is_uncounted(history: History, period: Span) -> Bool {
+  first = history.runs.first() else return true
+  period.earliest < first.marks[0].at.latest
+    or history.gaps.any(gap => gap.earliest < period.latest and period.earliest < gap.latest)
+}
+
+// Returns the most that left any one section, by all of its pipes together.
+fn largest_outflow(book: Logbook) -> Int {
+  claim every section in book.plumbing.sections { recorded_from(book, section) <= result }
+  claim result == 0
+    or any section in book.plumbing.sections { recorded_from(book, section) == result }
+
+  var largest = 0
+  for section in book.plumbing.sections {
+    outlets = book.pipes_where(pipe => pipe.from_section_id == some(section.id))
+    largest = max(largest, counted_on(book, outlets))
+  }
+
+  largest
 }
 
 // A truck belongs to the period in which it may first have come, so that it's billed once.
@@ -113,6 +147,10 @@ spec fn recorded_on(book: Logbook, counts: fn(Pipe) -> Bool) -> Int {
   range_list(0, pipes.size).filter(at => counts(pipes[at])).sum(at => recorded_at(book, at))
 }
 
+spec fn recorded_from(book: Logbook, section: Section) -> Int {
+  recorded_on(book, pipe => pipe.from_section_id == some(section.id))
+}
+
 spec fn recorded_at(book: Logbook, pipe: Int) -> Int {
   if book.histories.get(pipe) is some(history) { recorded(history.runs, book.period) } else { 0 }
 }
@@ -145,7 +183,18 @@ pub proof fn no_liter_is_billed_twice(run: Run, first: Span, second: Span) {
 
 // Returns true while a meter that bears on the shares hasn't been read since the period ended.
 pub fn awaits_readings(book: Logbook) -> Bool {
-  pipes = book.pipes_where(pipe => pipe.from_section_id is none or pipe.to_section_id is none)
+  // Mains that weren't metered throughout always bring one warning or the other, and those that
+  // were are never called uncounted.
+  claim if are_mains_metered(book) {
+    not are_mains_uncounted(book)
+  } else {
+    result or are_mains_uncounted(book)
+  }
+
+  needs_all = are_mains_uncounted(book)
+  pipes = book.pipes_where(
+    pipe => needs_all or pipe.from_section_id is none or pipe.to_section_id is none
+  )
   pipes.any(pipe => {
     book.histories[pipe].runs.last() is some(run) and run.last().at.earliest < book.period.latest
   })
@@ -155,8 +204,10 @@ pub fn awaits_readings(book: Logbook) -> Bool {
 // was seen to give out, unless the mains were metered from the period's start to its end.
 pub proof fn uncounted_water_is_not_taken_for_none(book: Logbook, section: Section) {
   require book.plumbing.sections.has(section)
-  claim if not awaits_readings(book) and not are_mains_metered(book) {
-    usage(book).whole_liters >= recorded_on(book, pipe => pipe.from_section_id == some(section.id))
+  claim if usage(book) returns month {
+    if awaits_readings(book) returns awaits {
+      awaits or are_mains_metered(book) or month.whole_liters >= recorded_from(book, section)
+    }
   }
 }
 

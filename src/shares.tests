@@ -74,6 +74,24 @@ test "shares await every meter's first reading after the month" {
   expect awaits_readings(book)
 }
 
+test "the mains are uncounted if any of their pipes may have had no meter as the month began" {
+  var book = january([(mains, 100)])
+  expect not are_mains_uncounted(book)
+  second = samples.add_pipe(edit book, none, samples.roof)
+  expect are_mains_uncounted(book)
+  for (at, is_late) in [(day(-1), false), (hour(0), false), (day(0), true), (day(40), true)] {
+    book.histories[second] = meters.history([fitted(at, 0)])
+    expect are_mains_uncounted(book) == is_late
+  }
+}
+
+test "what left a section is summed over its pipes, and isn't added to another section's" {
+  var book = january([(samples.pump, 40_000), (first_apartment, 5_000)])
+  tap = samples.add_pipe(edit book, samples.cistern, none)
+  set_readings(edit book, tap, [(hour(end_of_january), 10_000)])
+  expect usage(book).whole_liters == 50_000
+}
+
 // ## Simulated buildings
 
 type Day = Int where 0 <= it <= 30
@@ -100,6 +118,8 @@ test "each apartment pays for what its meters counted, out of all that was recor
     used.apartments,
     trucks(book).map(truck => split(truck, used)),
   )
+  expect are_mains_uncounted(book) == world.are_mains_uncounted(book.period)
+  expect awaits_readings(book) == world.awaits_readings(book.period)
 }
 
 test "wherever a month ends, no truck or liter is billed twice, and hardly any is missed" (

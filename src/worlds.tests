@@ -374,6 +374,15 @@ pub fn World.are_mains_uncounted(self, period: Span) -> Bool {
   false
 }
 
+pub fn World.awaits_readings(self, period: Span) -> Bool {
+  unread = @pipes.filter(fake => {
+    not fake.readings.is_empty() and fake.readings.all(each => each.at.earliest < period.latest)
+  })
+
+  if @are_mains_uncounted(period) { return not unread.is_empty() }
+  unread.any(fake => fake.pipe.from_section_id is none or fake.pipe.to_section_id is none)
+}
+
 pub fn World.expect_fair(self, period: Span, whole_liters: Int, drawn: [Drawn], trucks: [Split]) {
   billed = @deliveries.filter(truck => period.earliest <= truck.at.earliest < period.latest)
   expect trucks.map(truck => truck.delivery).sorted_by(truck => truck.id) == billed

@@ -117,6 +117,16 @@ def check_shares():
     assert own["pesos"] == sum(truck["apartments"][0]["pesos"] for truck in trucks) > 0
 
 
+def check_uncounted_mains():
+    before = call("/buildings/1/shares?month=2024-06")
+    run_sql("delete from reading where pipe_id = 1")
+    after = timed("/buildings/1/shares?month=2024-06")
+    assert after["mains_uncounted"] and not before["mains_uncounted"]
+
+    # June has 99 whole steps, 12 of the 150 hours of the one before, and 114 of the next one's 126.
+    assert after["building_liters"] == 99 * 45_000 + 45_000 * 12 // 150 + 45_000 * 114 // 126
+
+
 server = subprocess.Popen([os.environ["PROGRAM"]], env={**os.environ, "INSTALLER_TOKEN": TOKEN})
 try:
     wait_until_up()
@@ -125,6 +135,7 @@ try:
     check_quotas()
     check_balance()
     check_shares()
+    check_uncounted_mains()
 finally:
     server.terminate()
     server.wait()
