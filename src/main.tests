@@ -10,6 +10,7 @@ import server/db { Schema }
 import server/scenarios { Reply, TestClient, anonymous, as_user }
 import server/test_db
 import server/two_worlds
+import ./balance { Kind }
 import ./changes { Change, Model }
 import ./entries { Delivery, Level }
 import ./meters { Reading }
@@ -491,6 +492,63 @@ test "a period runs forward, for up to 366 days" {
     }
 
     expect installer().get("/leaks?from=2026-01-01&to=2027-01-01").status() == 200
+  })
+}
+
+// ## Removing a pipe or a tank
+
+// A building of one section, with a 20,000 liter tank and no pipes. The fields that are Text are
+// paths.
+data LoneCistern { path: Text, section_id: Int, tank: Text }
+
+fn add_lone_cistern() -> LoneCistern {
+  path = add_building("Durango 12")
+  section_id = add(installer(), "{path}/sections", named("Cistern"))
+  LoneCistern { tank: add_tank(path, "Large", section_id, 20_000, 100), section_id, path }
+}
+
+fn in_june(day_and_time: Str) -> Text { "2026-06-{day_and_time}:00-06:00" }
+
+fn LoneCistern.level(self, day_and_time: Str, liters: Int) {
+  _ = add(installer(), "{@tank}/levels", entry(in_june(day_and_time), liters))
+}
+
+// The kind and the least liters of each of June's findings.
+fn LoneCistern.findings(self) -> List<(Kind, Int)> {
+  reply = installer().get("{@path}/balance?from=2026-06-01&to=2026-06-30")
+  json.decode<reports.Report>(reply.body).findings.map(each => (each.kind, each.least_liters))
+}
+
+fn expect_conflict(reply: Reply, code: Str) {
+  expect reply.status() == 409 and reply.text_at("code") == code
+}
+
+test "a capped tap stays, so that its water isn't listed as a leak, unless it never existed" {
+  with_server(() => {
+    site = add_lone_cistern()
+    tap = add_pipe(site.path, "Garden", site.section_id, none)
+    site.level("02T08:00", 15_000)
+    site.level("20T08:00", 5_000)
+    expect_conflict(installer().delete(tap), "may_have_had_water")
+    expect site.findings() == []
+    expect installer().delete("{tap}?never_existed=true").status() == 204
+    expect site.findings() == [(:leak, 9_800)]
+  })
+}
+
+test "a tank with no levels stays once the building has an entry, unless it never existed" {
+  with_server(() => {
+    site = add_lone_cistern()
+    early = add_tank(site.path, "Spare", site.section_id, 5_000, 100)
+    expect installer().delete(early).status() == 204
+
+    spare = add_tank(site.path, "Spare", site.section_id, 5_000, 100)
+    site.level("02T08:00", 15_000)
+    site.level("20T08:00", 12_000)
+    expect_conflict(installer().delete(spare), "may_have_had_water")
+    expect site.findings() == []
+    expect installer().delete("{spare}?never_existed=true").status() == 204
+    expect site.findings() == [(:leak, 2_800)]
   })
 }
 
