@@ -552,6 +552,29 @@ test "a tank with no levels stays once the building has an entry, unless it neve
   })
 }
 
+test "after any one entry, no removal of any part changes a building's balance" {
+  kind = each("level", "truck", "reading")
+  with_server(() => {
+    (site, other) = (add_site("Durango 12"), add_site("Sonora 80"))
+    match kind {
+      "level" => expect site.level(site.roof_tank, "2027-01-10", 900).status() == 201
+      "truck" => expect site.deliver("2027-01-10", 10_000, "1800").status() == 201
+      else => _ = site.fit(site.mains, "2027-01-10", 0)
+    }
+
+    before = balance_of(samples.days(0, 31))
+    plumbing = installer().get(site.path)
+    for parts in ["pipes", "tanks", "sections", "apartments"] {
+      for at in 0..plumbing.int_at("{parts}.size") {
+        _ = installer().delete("{site.path}/{parts}/{plumbing.int_at("{parts}.{at}.id")}")
+        expect balance_of(samples.days(0, 31)) == before
+      }
+    }
+
+    for part in [other.garden, other.cistern] { expect installer().delete(part).status() == 204 }
+  })
+}
+
 // ## Shares
 
 test "a caretaker sees how each truck's bill is divided, and a resident sees their own share" {
