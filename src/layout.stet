@@ -3,6 +3,7 @@ import error
 import json { Json }
 import server/db { Tx }
 import server/http { Created }
+import server/row
 import server/verbs { Verbs }
 import ./access { Caretaker, Installer, Records }
 import ./api { Added, Name }
@@ -86,8 +87,9 @@ fn correct_tank(installer: Installer, edit tx: Tx, id: Int, new: TankDetails) {
   })
 }
 
-fn remove_tank(installer: Installer, edit tx: Tx, id: Int) {
+fn remove_tank(installer: Installer, edit tx: Tx, id: Int, removal: Removal) {
   tx.must_change("delete from {installer.tanks()} where id = {id}")
+  check_had_no_water(edit tx, installer.records(), removal)
 }
 
 data NewPipe is Json {
@@ -115,6 +117,28 @@ fn add_pipe(installer: Installer, edit tx: Tx, new: NewPipe) -> Created<Added> {
     """)
 }
 
-fn remove_pipe(installer: Installer, edit tx: Tx, id: Int) {
+fn remove_pipe(installer: Installer, edit tx: Tx, id: Int, removal: Removal) {
   tx.must_change("delete from {installer.pipes()} where id = {id}")
+  check_had_no_water(edit tx, installer.records(), removal)
+}
+
+data Removal is http.Query { never_existed: Bool = false }
+
+// Plumbing has no dates, so a part is removed from the past too, and its water could be listed as a
+// leak. Call this after the delete, so that its refusals come first. Failing undoes it.
+fn check_had_no_water(edit tx: Tx, records: Records, removal: Removal) {
+  if not removal.never_existed and has_entries(edit tx, records) {
+    fail error.conflict(
+      "It may have had water, which would show as a leak. If it was entered by mistake, send never_existed=true.",
+      "may_have_had_water",
+    )
+  }
+}
+
+fn has_entries(edit tx: Tx, records: Records) -> Bool {
+  row.required(tx.one<Bool>("""
+    select exists (select 1 from {records.levels()})
+      or exists (select 1 from {records.deliveries()})
+      or exists (select 1 from {records.readings()})
+    """))
 }

@@ -575,6 +575,44 @@ test "after any one entry, no removal of any part changes a building's balance" 
   })
 }
 
+test "a part that's missing or has entries of its own is refused as such, whatever is said of it" {
+  query = each("", "?never_existed=false", "?never_existed=true")
+  with_server(() => {
+    (site, _) = (add_site("Durango 12"), add_site("Sonora 80"))
+    _ = site.level(site.roof_tank, "2027-01-10", 900)
+    _ = site.deliver("2027-01-10", 10_000, "1800")
+    _ = site.fit(site.mains, "2027-01-10", 0)
+    for part in [site.roof_tank, site.cistern, site.mains] {
+      reply = installer().delete("{part}{query}")
+      expect reply.status() == 409 and not reply.contains("may_have_had_water")
+    }
+
+    for of_other_building in ["tanks/3", "pipes/6"] {
+      expect installer().delete("{site.path}/{of_other_building}{query}").status() == 404
+    }
+
+    expect site.caretaker.delete("{site.garden}{query}").status() == 403
+  })
+}
+
+test "a pipe that's removed as the first entry is made is either gone or refused" {
+  with_server(() => {
+    site = add_lone_cistern()
+    tap = add_pipe(site.path, "Garden", site.section_id, none)
+    caretaker = add_person(site.path, "Chuy")
+    statuses = simulate(only: [], () => tasks.map_index(2, i => {
+      if i == 0 {
+        installer().delete(tap).status()
+      } else {
+        caretaker.post("{site.tank}/levels", entry("2026-06-02", 15_000)).status()
+      }
+    }))
+
+    expect statuses == [204, 201] or statuses == [409, 201]
+    expect installer().get(site.path).int_at("pipes.size") == if statuses[0] == 204 { 0 } else { 1 }
+  })
+}
+
 // ## Shares
 
 test "a caretaker sees how each truck's bill is divided, and a resident sees their own share" {

@@ -8,11 +8,12 @@ SECTIONS, PIPES, APARTMENTS = 50, 500, 500
 YEAR = "from=2024-01-01&to=2024-12-31"
 
 
-def call(path, body=None, token=TOKEN):
+def call(path, body=None, token=TOKEN, method=None):
     request = urllib.request.Request(
         os.environ["URL"] + path,
         data=None if body is None else json.dumps(body).encode(),
         headers={"authorization": "Bearer " + token, "content-type": "application/json"},
+        method=method,
     )
     try:
         with urllib.request.urlopen(request, timeout=150) as reply:
@@ -21,9 +22,9 @@ def call(path, body=None, token=TOKEN):
         return {"status": refusal.code, **json.load(refusal)}
 
 
-def timed(path, body=None, token=TOKEN):
+def timed(path, body=None, token=TOKEN, method=None):
     start = time.monotonic()
-    reply = call(path, body, token)
+    reply = call(path, body, token, method)
     print(f"{time.monotonic() - start:6.2f} s  {path}  {reply.get('status', '')}", flush=True)
     return reply
 
@@ -127,6 +128,11 @@ def check_uncounted_mains():
     assert after["building_liters"] == 99 * 45_000 + 45_000 * 12 // 150 + 45_000 * 114 // 126
 
 
+def check_removal():
+    """By now the mains have no readings of their own."""
+    assert timed("/buildings/1/pipes/1", method="DELETE")["code"] == "may_have_had_water"
+
+
 server = subprocess.Popen([os.environ["PROGRAM"]], env={**os.environ, "INSTALLER_TOKEN": TOKEN})
 try:
     wait_until_up()
@@ -136,6 +142,7 @@ try:
     check_balance()
     check_shares()
     check_uncounted_mains()
+    check_removal()
 finally:
     server.terminate()
     server.wait()
