@@ -43,6 +43,10 @@ fn add(client: TestClient, path: Str, body: Str) -> Int {
   reply.int_at("id")
 }
 
+fn expect_conflict(reply: Reply, code: Str) {
+  expect reply.status() == 409 and reply.text_at("code") == code
+}
+
 fn named(name: Str) -> Text { json.object().put("name", name).finish() }
 
 // Returns the new building's path.
@@ -355,6 +359,29 @@ test "a lower reading is refused unless the dial rolled over or the meter was re
   })
 }
 
+test "a reading that says rolled_over is refused unless the dial falls before it or after" {
+  with_server(() => {
+    site = add_site()
+    path = "{site.garden}/readings"
+    meter = `{"serial":"M-1","rolls_over_at_liters":10000,"resolution_liters":1}`
+    _ = add(
+      site.caretaker,
+      path,
+      `{"at":"2026-06-01","liters":2000,"fitting":{"meter":` + meter + "}}",
+    )
+
+    whole_turn = `{"at":"2026-06-21","liters":3000,"rolled_over":true}`
+    refused = site.caretaker.post(path, whole_turn)
+    expect_conflict(refused, "no_rollover")
+    expect refused.contains("a whole turn as a meter replaced unread")
+    expect site.caretaker.get(path).int_at("items.size") == 1
+
+    id = add(site.caretaker, path, entry("2026-06-21", 3_000))
+    expect_conflict(site.caretaker.put("{site.path}/readings/{id}", whole_turn), "no_rollover")
+    _ = add(site.caretaker, path, `{"at":"2026-06-10","liters":9500,"rolled_over":true}`)
+  })
+}
+
 test "a reading can be corrected or taken back, if the rest still make sense" {
   with_server(() => {
     site = add_site()
@@ -517,10 +544,6 @@ fn LoneCistern.level(self, day_and_time: Str, liters: Int) {
 fn LoneCistern.findings(self) -> List<(Kind, Int)> {
   reply = installer().get("{@path}/balance?from=2026-06-01&to=2026-06-30")
   json.decode<reports.Report>(reply.body).findings.map(each => (each.kind, each.least_liters))
-}
-
-fn expect_conflict(reply: Reply, code: Str) {
-  expect reply.status() == 409 and reply.text_at("code") == code
 }
 
 test "a capped tap stays, so that its water isn't listed as a leak, unless it never existed" {
