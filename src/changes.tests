@@ -54,6 +54,11 @@ pub fn Model.apply(edit self, change: Change) -> Bool {
   excused = @excused(change, after)
   if not falls.all(fall => excused.has(fall)) { return false }
 
+  // A rollover that the caretaker reports is never dropped.
+  if change.rolled_over and change.entered is some(entered) {
+    if not falls.any(((high, low)) => entered.id == high or entered.id == low) { return false }
+  }
+
   @readings = after
   if change.removed is none { @next_id += 1 }
   true
