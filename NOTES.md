@@ -7,7 +7,6 @@ SPEC.md is silent on these. Each says what the service does until the owner deci
 - **May a resident's own share give a neighbor's use away?** It can, so rule 6 and this way of dividing a bill conflict. When more went out than came in, a resident's part is of all that went out. With two metered apartments and no other metered tap, the rest of that is the neighbor's use. The service shows the share anyway, since the resident has to pay it. README.md has the details.
 - **Does a share ever close?** No. It's worked out from the entries as they stand, so a late or corrected reading changes it. The service doesn't collect money.
 - **Whose share is it?** The apartment's. All of its residents see it, for months before they moved in too.
-- **What does `rolled_over` mean on a reading that isn't lower?** Nothing: it's accepted and ignored. If the dial really made a whole turn, that water isn't counted, and on an outlet it's listed as a leak. The service could refuse the reading, or count the turn.
 - **Is a single time exact?** Yes. A truck that's entered for 10:00, and was still unloading when the level was read at 10:05, shows the rest of its load as a leak. The service could allow each truck some time to unload.
 - **Should a section's row use levels from near the period's ends?** It only uses those for the very midnights. So even with daily levels, its `stored_change` is plus or minus its tanks' capacity, and its `loss` is as wide. Findings use any level, and give their own balance.
 

@@ -382,6 +382,20 @@ test "a reading that says rolled_over is refused unless the dial falls before it
   })
 }
 
+test "any other fault in a reading is reported before a rollover that doesn't show" {
+  with_server(() => {
+    site = add_site()
+    _ = site.fit(site.mains, "2027-01-05", 0)
+    for (body, code) in [
+      (`{"at":"2027-01-01","liters":5,"rolled_over":true}`, "no_meter"),
+      (`{"at":"2027-01-05","liters":5,"rolled_over":true}`, "order_unknown"),
+      (`{"at":"2027-01-10","liters":10000000,"rolled_over":true}`, "beyond_dial"),
+    ] {
+      expect_conflict(site.caretaker.post("{site.mains}/readings", body), code)
+    }
+  })
+}
+
 test "a reading can be corrected or taken back, if the rest still make sense" {
   with_server(() => {
     site = add_site()
@@ -492,13 +506,14 @@ test "a period counts the right meter, however many readings and rollovers came 
     site = add_site()
     _ = site.fit(site.mains, "2026-01-01", 7_000_000)
     _ = site.fit(site.mains, "2026-02-01", 5_000_000, old_liters: 8_000_000)
-    for (at, liters) in [
-      ("2026-06-01", 100),
-      ("2026-09-01", 9_000_000),
-      ("2026-12-31", 9_999_000),
-      ("2027-02-01", 8_799),
+    for (at, liters, rolled_over) in [
+      ("2026-06-01", 100, true),
+      ("2026-09-01", 9_000_000, false),
+      ("2026-12-31", 9_999_000, false),
+      ("2027-02-01", 8_799, true),
     ] {
-      body = json.object().put("at", at).put("liters", liters).put("rolled_over", true).finish()
+      body =
+        json.object().put("at", at).put("liters", liters).put("rolled_over", rolled_over).finish()
       _ = add(site.caretaker, "{site.mains}/readings", body)
     }
 
@@ -1066,6 +1081,10 @@ fn set_up_customer(name: Str) -> Customer {
   reading = site.read(site.mains, "2027-02-10", 500).int_at("id")
   _ = site.caretaker.put("{site.path}/readings/{reading}", entry("2027-02-10", 600))
   _ = site.fit(site.mains, "2027-02-15", 0, old_liters: 900)
+  _ = site.fit(site.pump, "2027-02-01", 9_999_000)
+  rolled = `{"at":"2027-02-10","liters":500,"rolled_over":true}`
+  past_zero = add(site.caretaker, "{site.pump}/readings", rolled)
+  _ = site.caretaker.put("{site.path}/readings/{past_zero}", rolled)
   for on_day in ["2027-02-20", "2027-03-01"] {
     _ = site.level(site.cistern, on_day, 9_000)
     _ = site.deliver(on_day, 10_000, "1800")

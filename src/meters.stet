@@ -41,7 +41,7 @@ pub type Run {
   }
 
 // Why a pipe's readings can't all be right.
-pub type Fault = no_meter | beyond_dial | order_unknown | runs_backward
+pub type Fault = no_meter | beyond_dial | order_unknown | runs_backward | no_rollover
 
 // Returns how far the dial turned, taking it that it made less than a whole turn.
 fn advance(from: Dial, to: Dial, rolls_over_at: DialStep) -> Int {
@@ -146,6 +146,17 @@ pub fn check_change(before: [Reading], after: [Reading], rolled_over: Bool) {
     is_of_this_change = not before.has(after[at - 1]) or not before.has(after[at])
     if not (rolled_over and is_of_this_change) { fail Fault.runs_backward }
   }
+}
+
+// Checks the reading that a change says has rolled over. A history only counts a rollover where the
+// dial falls, so a whole turn would go uncounted.
+pub fn check_rollover(readings: [Reading], entered: Reading) {
+  for at in 1..readings.size {
+    (earlier, later) = (readings[at - 1], readings[at])
+    if falls(earlier, later) and (earlier == entered or later == entered) { return }
+  }
+
+  fail Fault.no_rollover
 }
 
 // Returns true if the meter that `earlier` is of showed less at `later`.

@@ -49,6 +49,18 @@ test "a late entry has to fit between its neighbors, even across a rollover" {
   ) fails :runs_backward
 }
 
+test "an old meter's last figure can show a rollover, but a new meter's lower dial can't" {
+  first = fitted(day(0), 99_000)
+  past_zero = fitted(day(5), 99_500, old_liters: 500)
+  expect check_rollover([first, past_zero], each(first, past_zero)) succeeds
+
+  for lower in [fitted(day(5), 0), fitted(day(5), 0, old_liters: 99_000)] {
+    for entered in [first, lower] {
+      expect check_rollover([first, lower], entered) fails :no_rollover
+    }
+  }
+}
+
 // ## Changes to a pipe whose dial has rolled over
 
 fn rolled() -> List<Reading> { [fitted(day(0), 99_000), shown(day(9), 500)] }
@@ -91,8 +103,12 @@ fn History.steps(self) -> List<List<Int>> {
   @totals().map(totals => List.filled_by(totals.size - 1, at => totals[at + 1] - totals[at]))
 }
 
-fn is_accepted(before: [Reading], after: [Reading], rolled_over: Bool) -> Bool {
-  check_change(before, after, rolled_over) catch _ { return false }
+fn is_accepted(before: [Reading], after: [Reading], rolled_over: Reading?) -> Bool {
+  check_change(before, after, rolled_over is not none) catch _ { return false }
+  if rolled_over is some(entered) {
+    check_rollover(after, entered) catch _ { return false }
+  }
+
   true
 }
 
@@ -100,7 +116,8 @@ test "a series of entries, corrections and removals agrees with a plain model" (
   var rng = random.new(seed), model = Model {}, times_said = 0
   for _ in 0..200 {
     change = model.draw(edit rng)
-    accepted = is_accepted(model.readings, model.after(change), change.rolled_over)
+    rolled_over = if change.rolled_over { change.entered } else { none }
+    accepted = is_accepted(model.readings, model.after(change), rolled_over)
     expect accepted == model.apply(change)
 
     found = history(model.readings)
@@ -119,6 +136,6 @@ test "whatever has been entered, an ordinary reading or the latest can be taken 
 
   for reading in model.readings {
     if reading.fitting is not none and some(reading) != model.readings.last() { continue }
-    expect is_accepted(model.readings, model.readings.filter(each => each != reading), false)
+    expect is_accepted(model.readings, model.readings.filter(each => each != reading), none)
   }
 }

@@ -149,6 +149,9 @@ fn check_change(
   }
 
   meters.check_change(before, after, rolled_over) catch fault { fail refusal(fault) }
+  if rolled_over and added is some(row) {
+    meters.check_rollover(after, row.reading()) catch fault { fail refusal(fault) }
+  }
 }
 
 fn check_quotas(readings: [Reading], month: Span) {
@@ -169,6 +172,10 @@ fn refusal(fault: Fault) -> error.Error {
     :runs_backward => error.conflict(
       "The meter would run backward. If its dial passed zero, send rolled_over.",
       "runs_backward",
+    )
+    :no_rollover => error.conflict(
+      "The dial doesn't fall before this reading or after it. Enter a whole turn as a meter replaced unread.",
+      "no_rollover",
     )
   }
 }

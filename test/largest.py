@@ -92,6 +92,7 @@ def check_quotas():
     reading = {"at": "2025-01-01", "liters": 200_000}
     meter = {"serial": "M", "rolls_over_at_liters": 1_000_000, "resolution_liters": 1}
     assert call("/buildings/1/pipes/500/readings", {**reading, "fitting": {"meter": meter}})["code"] == "over_quota"
+    assert timed("/buildings/1/pipes/500/readings", {**reading, "rolled_over": True})["code"] == "no_rollover"
     assert "id" in timed("/buildings/1/pipes/500/readings", reading)
 
 
