@@ -651,6 +651,44 @@ test "a pipe that's removed as the first entry is made is either gone or refused
   })
 }
 
+// ## Trucks that take time to unload
+
+fn LoneCistern.deliver(self, at: Str, liters: Int) {
+  body = json.object().put("at", at).put("liters", liters).put("bill", 1_800).finish()
+  _ = add(installer(), "{@tank}/deliveries", body)
+}
+
+fn morning_with_truck(at: Str, noon_level: Int) -> LoneCistern {
+  site = add_lone_cistern()
+  site.level("10T08:00", 2_000)
+  site.level("10T10:05", 4_000)
+  site.level("10T12:00", noon_level)
+  site.deliver(at, 10_000)
+  site
+}
+
+test "a truck that was still unloading isn't a leak, and is listed at the time that was entered" {
+  with_server(() => {
+    site = morning_with_truck(in_june("10T10:00"), noon_level: 12_000)
+    expect site.findings() == []
+    expect installer().get("{site.tank}/deliveries").json_at("items.0.at")
+      == `{"earliest":"2026-06-10T16:00:00.000Z","latest":"2026-06-10T16:00:00.000Z"}`
+  })
+}
+
+test "a load that's still missing after its hour is a leak" {
+  with_server(() => {
+    expect morning_with_truck(in_june("10T10:00"), noon_level: 4_000).findings() == [(:leak, 7_323)]
+  })
+}
+
+test "a truck's range is taken as given, so the levels just around it check its load" {
+  with_server(() => {
+    site = morning_with_truck("{in_june("10T10:00")}/{in_june("10T10:04")}", noon_level: 12_000)
+    expect site.findings() == [(:surplus, 7_800), (:leak, 7_323)]
+  })
+}
+
 // ## Shares
 
 test "a caretaker sees how each truck's bill is divided, and a resident sees their own share" {
