@@ -689,6 +689,38 @@ test "a truck's range is taken as given, so the levels just around it check its 
   })
 }
 
+type NearMidnight = Int where -130 <= it <= 70
+type UnloadingMinutes = Int where 1 <= it <= 60
+
+// Times are in minutes from the midnight that ends January. The truck pumps 200 liters a minute.
+test "a truck that's written down as it comes or leaves is in the bounds, and billed by that time" (
+  came: NearMidnight,
+  minutes: UnloadingMinutes,
+  is_written_as_it_leaves: Bool,
+) {
+  midnight = samples.day(31).earliest
+  written_at = if is_written_as_it_leaves { came + minutes } else { came }
+  with_server(() => {
+    site = add_lone_cistern()
+    site.deliver(time.format(midnight + 1m * written_at), 200 * minutes)
+    for now in -150..=150 by 25 {
+      liters = 2_000 + 200 * (now - came).clamp(0, minutes)
+      _ = add(installer(), "{site.tank}/levels", entry(time.format(midnight + 1m * now), liters))
+    }
+
+    in_january = 200 * (-came).clamp(0, minutes)
+    for (day, liters) in [(30, in_january), (31, 200 * minutes - in_january)] {
+      report = balance_of(samples.day(day))
+      water_in = report.sections[0].water_in
+      expect water_in.most is some(most) and water_in.least <= liters <= most
+      expect report.findings == []
+    }
+
+    billed = ["2027-01", "2027-02"].map(month => shares_of(month).trucks.size)
+    expect billed == if written_at < 0 { [1, 0] } else { [0, 1] }
+  })
+}
+
 // ## Shares
 
 test "a caretaker sees how each truck's bill is divided, and a resident sees their own share" {

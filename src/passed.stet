@@ -54,12 +54,15 @@ pub spec fn could_bring(delivery: Delivery, start: Span, end: Span, milliliters:
   }
 }
 
-// A truck unloads at any pace within its time. If that's a single instant, what happened at the
-// same instant may have come before it or after.
+// A truck unloads at any pace within its time, or within an hour of it if that's a single instant.
 spec fn could_have_unloaded(truck: Span, load: Int, now: Moment, so_far: Int) -> Bool {
-  if now <= truck.earliest and now < truck.latest { return so_far == 0 }
-  if now >= truck.latest and now > truck.earliest { return so_far == load }
+  if now <= truck.earliest - leeway(truck) { return so_far == 0 }
+  if now >= truck.latest + leeway(truck) { return so_far == load }
   0 <= so_far <= load
+}
+
+spec fn leeway(truck: Span) -> Duration {
+  if truck.earliest == truck.latest { 1h } else { 0ms }
 }
 
 // Returns what passed through a pipe from some moment in `start` to some moment in `end`.
