@@ -7,7 +7,6 @@ SPEC.md is silent on these. Each says what the service does until the owner deci
 - **May a resident's own share give a neighbor's use away?** It can, so rule 6 and this way of dividing a bill conflict. When more went out than came in, a resident's part is of all that went out. With two metered apartments and no other metered tap, the rest of that is the neighbor's use. The service shows the share anyway, since the resident has to pay it. README.md has the details.
 - **Does a share ever close?** No. It's worked out from the entries as they stand, so a late or corrected reading changes it. The service doesn't collect money.
 - **Whose share is it?** The apartment's. All of its residents see it, for months before they moved in too.
-- **Is a single time exact?** Yes. A truck that's entered for 10:00, and was still unloading when the level was read at 10:05, shows the rest of its load as a leak. The service could allow each truck some time to unload.
 - **Should a section's row use levels from near the period's ends?** It only uses those for the very midnights. So even with daily levels, its `stored_change` is plus or minus its tanks' capacity, and its `loss` is as wide. Findings use any level, and give their own balance.
 
 ## Rules that must always hold
@@ -25,7 +24,7 @@ SPEC.md is silent on these. Each says what the service does until the owner deci
 - A reading belongs to whichever meter was last fitted before it. It can't be changed or removed if that would make the rest impossible.
 - A correction that leaves its reading lower than the one before has to say `rolled_over` again, unless the next reading shows that rollover anyway. So does a `fitting` that leaves a low reading on either side of it, unless that's the reading after a corrected fitting and was a rollover already. A fitting can't be removed if the next reading would then be low.
 - A building can't enter one truck's `receipt` twice, even in another case or with spaces around it.
-- A truck with a single time that's at either end of a level's time may have come before that level or after it.
+- A level that's read exactly an hour before a truck's single time is before all of its load, and one exactly an hour after is after it, as at the ends of a range.
 - A tank that wasn't read at a window's end may hold anything from nothing to its capacity. Two tanks' levels count together only if they have the same exact time.
 - A section that's in a finding is only in a wider one too if that shows more than twice as much as all the findings that it overlaps. The wider one may include their water, so they don't add up.
 - `can_balance` is true unless the section is in a finding, so it's true of a section that has no readings.

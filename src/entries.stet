@@ -29,3 +29,12 @@ pub data Delivery {
 }
 
 pub Delivery is Json, Row
+
+// A truck's single time may be when it came or when it left.
+pub const time_to_unload = 1h
+
+// When its water may have gone into the tank. It's shown and billed by `at`.
+pub fn Delivery.unloading(self) -> Span {
+  if not @at.is_instant() { return @at }
+  Span { earliest: @at.earliest - time_to_unload, latest: @at.latest + time_to_unload }
+}

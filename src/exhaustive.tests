@@ -92,11 +92,12 @@ pub fn drawn_logbook(seed: u32, sections: Int) -> Logbook {
   book
 }
 
-// Nothing is entered between a noon and a midnight, so an hour to either side stands for all of it.
+// Nothing is entered between a noon and a midnight, but a truck may unload for an hour to either
+// side. Six o'clock stands for the rest.
 fn every_edge(zone: Zone) -> List<Edge> {
   var edges = zone.level_edges()
   for n in 0..=12 * half_days {
-    if n % 12 is 0 | 1 | 11 { edges.push(zone.edge_at(hour(n).earliest)) }
+    if n % 12 is 0 | 1 | 6 | 11 { edges.push(zone.edge_at(hour(n).earliest)) }
   }
 
   edges

@@ -122,10 +122,8 @@ fn inflow_edges(book: Logbook, zone: Zone) -> List<Edge> {
 
   var moments: List<Moment> = [book.period.earliest, book.period.latest]
   for delivery in zone.deliveries {
-    // A truck with a single time may be on either side of an edge at that time. Any other needs no
-    // margin, which would reach into the readings of the day before and the day after.
-    margin = if delivery.at.is_instant() { 1ms } else { 0ms }
-    moments.extend([delivery.at.earliest - margin, delivery.at.latest + margin])
+    unloading = delivery.unloading()
+    moments.extend([unloading.earliest, unloading.latest])
   }
 
   for pipe in zone.inlets {

@@ -28,7 +28,9 @@ pub fn logbook(edit tx: Tx, records: Records, period: Span) -> Logbook {
     """)
   deliveries = tx.all<Delivery>("""
     select * from {records.deliveries()}
-    where latest >= {period.earliest} and earliest <= {period.latest} order by earliest, id
+    where latest >= {period.earliest - entries.time_to_unload}
+      and earliest <= {period.latest + entries.time_to_unload}
+    order by earliest, id
     """)
 
   Logbook { period, plumbing, histories, levels, deliveries }

@@ -11,7 +11,7 @@ pub data Logbook {
   // period, and may skip any beyond those.
   histories: List<History>,
   levels: List<Level>,         // Those within the period, in order of time.
-  deliveries: List<Delivery>,  // Those that may have come in the period, in order of time.
+  deliveries: List<Delivery>,  // All that may have unloaded in the period, in order of time.
 }
 
 // Returns the positions of the pipes that meet a condition.

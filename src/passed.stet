@@ -16,28 +16,21 @@ pub fn by_truck(delivery: Delivery, start: Span, end: Span) -> Flow {
   }
 
   // A truck that's clear of both edges counts in full, or not at all.
-  claim if start.latest < delivery.at.earliest and delivery.at.latest < end.earliest {
+  claim if start.latest < delivery.at.earliest - leeway(delivery.at)
+      and delivery.at.latest + leeway(delivery.at) < end.earliest {
     result == amounts.measured(delivery.liters, 0, delivery.tolerance_percent)
   }
 
-  claim if delivery.at.latest < start.earliest or end.latest < delivery.at.earliest {
+  claim if delivery.at.latest + leeway(delivery.at) < start.earliest
+      or end.latest < delivery.at.earliest - leeway(delivery.at) {
     result == no_flow
   }
 
-  if came_before(delivery.at, start) or came_after(delivery.at, end) { return no_flow }
+  unloading = delivery.unloading()
+  if unloading.is_before(start) or end.is_before(unloading) { return no_flow }
   load = amounts.measured(delivery.liters, 0, delivery.tolerance_percent)
-  is_inside = came_after(delivery.at, start) and came_before(delivery.at, end)
+  is_inside = start.is_before(unloading) and unloading.is_before(end)
   if is_inside { load } else { Flow { least: 0, most: load.most } }
-}
-
-// These aren't `Span.is_before`, since a level that was read between 7 and 8 may have been read at
-// 8, just after a truck that's entered for 8.
-fn came_before(truck: Span, edge: Span) -> Bool {
-  truck.latest <= edge.earliest and truck.earliest < edge.earliest
-}
-
-fn came_after(truck: Span, edge: Span) -> Bool {
-  edge.latest <= truck.earliest and edge.latest < truck.latest
 }
 
 // Whether the truck could have brought this much from some moment in `start` to some moment in

@@ -66,3 +66,16 @@ test "a truck counts in full only if it surely came inside the window" {
 test "a truck at the very end of an edge's time may have come on either side of it" {
   expect by_truck(truck(hour(each(0, 24, 48, 72)), 500), day(0), day(2)) == flow(0, 500)
 }
+
+test "a truck with a single time may have unloaded for an hour to either side, and no longer" {
+  (nine, ten, eleven) = (hour(9), truck(hour(10), 500), hour(11))
+  (past_nine, nearly_eleven) =
+    (spans.instant(nine.earliest + 1us), spans.instant(eleven.earliest - 1us))
+  expect by_truck(ten, nine, eleven) == flow(500, 500)
+  expect by_truck(ten, hour(0), nine) == flow(0, 0)
+    and by_truck(ten, eleven, hour(24)) == flow(0, 0)
+  for edge in [past_nine, nearly_eleven] {
+    expect by_truck(ten, hour(0), edge) == flow(0, 500)
+    expect by_truck(ten, edge, hour(24)) == flow(0, 500)
+  }
+}

@@ -289,10 +289,7 @@ pub fn World.logbook(self, period: Span) -> Logbook {
 
 // ## Holding a report to the truth
 
-// A moment that's a millisecond off the hour, beside a truck, counts as that hour.
-fn World.totals_at(self, at: Moment) -> Totals {
-  @past[(at + 1ms - hour(0).earliest).seconds() / 3_600]
-}
+fn World.totals_at(self, at: Moment) -> Totals { @past[(at - hour(0).earliest).seconds() / 3_600] }
 
 fn is_within(least: Int?, most: Int?, milliliters: Int) -> Bool {
   not (least is some(low) and milliliters < low * 1_000)
