@@ -1,13 +1,7 @@
 # Notes
 
 ## Open questions
-SPEC.md is silent on these. Each says what the service does until the owner decides.
-
-- **How is a truck's bill divided?** Mains water and trucked water mix, so by the calendar month in which the truck came. An apartment that drew 4% of the water that came in that month pays 4% of each of that month's trucks. The rest is the common share: common taps, leaks, apartments with no meter, and water still in the tanks.
-- **May a resident's own share give a neighbor's use away?** It can, so rule 6 and this way of dividing a bill conflict. When more went out than came in, a resident's part is of all that went out. With two metered apartments and no other metered tap, the rest of that is the neighbor's use. The service shows the share anyway, since the resident has to pay it. README.md has the details.
-- **Does a share ever close?** No. It's worked out from the entries as they stand, so a late or corrected reading changes it. The service doesn't collect money.
-- **Whose share is it?** The apartment's. All of its residents see it, for months before they moved in too.
-- **Should a section's row use levels from near the period's ends?** It only uses those for the very midnights. So even with daily levels, its `stored_change` is plus or minus its tanks' capacity, and its `loss` is as wide. Findings use any level, and give their own balance.
+None. The one that rule 6 points to is settled as a limit, which README.md gives under "Where privacy stops".
 
 ## Rules that must always hold
 1. A leak is reported only when the loss is more than reading times and tolerances could explain.
@@ -23,13 +17,18 @@ SPEC.md is silent on these. Each says what the service does until the owner deci
 - Entries may be made in any order, but not for the future. Two readings of one pipe can't have times that overlap, and two levels of one tank can't have the very same time.
 - A reading belongs to whichever meter was last fitted before it. It can't be changed or removed if that would make the rest impossible.
 - A correction that leaves its reading lower than the one before has to say `rolled_over` again, unless the next reading shows that rollover anyway. So does a `fitting` that leaves a low reading on either side of it, unless that's the reading after a corrected fitting and was a rollover already. A fitting can't be removed if the next reading would then be low.
+- Readings that are already stored aren't rechecked when the rules for entering them change.
 - A building can't enter one truck's `receipt` twice, even in another case or with spaces around it.
 - A level that's read exactly an hour before a truck's single time is before all of its load, and one exactly an hour after is after it, as at the ends of a range.
 - A tank that wasn't read at a window's end may hold anything from nothing to its capacity. Two tanks' levels count together only if they have the same exact time.
 - A section that's in a finding is only in a wider one too if that shows more than twice as much as all the findings that it overlaps. The wider one may include their water, so they don't add up.
+- A section's row only uses levels for the very midnights at the period's ends. So even with daily levels, its `stored_change` can be plus or minus its tanks' capacity, and its `loss` as wide. Findings use any level, and give their own balance.
 - `can_balance` is true unless the section is in a finding, so it's true of a section that has no readings.
 - The bounds are safe, but not always the tightest possible. With many entries the search tries only some windows, so a shorter period can show a brief leak that a longer one misses. With more than six sections it may try only some of the ways to group them.
 - A balance or a page of `/leaks` is given up after two minutes. A page of many large buildings may need a shorter period or a lower `limit`.
+- Mains water and trucked water mix, so a bill is divided by the month's water. An apartment that drew 4% of that pays 4% of each of the month's trucks. The rest is the common share: common taps, leaks, apartments with no meter, and water still in the tanks.
+- A share never closes. It's worked out from the entries as they stand, so a late or corrected reading changes it. The service doesn't collect money.
+- A share is the apartment's. All of its residents see it, for months before they moved in too.
 - For shares, use is spread evenly between a meter's readings, and what no meter counted is left out.
 - A truck is billed in the month in which its time begins. Odd centavos go to the common share.
 - Shares are provisional until the month is over, and each meter on the mains, an apartment or a common tap has been read since. If the mains are uncounted, that goes for each meter between sections too.
