@@ -17,6 +17,7 @@ pub data Finding {
   kind: Kind,
   sections: List<Section>,
   least_liters: Int,
+  least_liters_per_day: Int,
   from: Span,
   to: Span,
   balance: Balance,
@@ -106,7 +107,16 @@ fn worst_windows(book: Logbook, candidate: Candidate) -> List<Finding> {
       balance = zone.balance(book, start, end)
       Imbalance { kind, least_liters } = balance.imbalance() else continue
       if least_liters > (worst.get(kind)?.least_liters else 0) {
-        found = Finding { kind, sections, least_liters, from: start.at, to: end.at, balance }
+        found = Finding {
+          kind,
+          sections,
+          least_liters,
+          least_liters_per_day: per_day(least_liters, start.at, end.at),
+          from: start.at,
+          to: end.at,
+          balance,
+        }
+
         proof follows_from_balance(found, book, zone, start, end)
         worst[kind] = found
       }
@@ -114,6 +124,14 @@ fn worst_windows(book: Logbook, candidate: Candidate) -> List<Finding> {
   }
 
   worst.values()
+}
+
+// Divides by the longest that the window could be. Over a few microseconds the rate can be too
+// large for an Int, and then it's still true that it was at least the largest one.
+fn per_day(liters: Int, from: Span, to: Span) -> Int {
+  require liters > 0, from.is_before(to)
+
+  liters.mul_div(24h.micros(), (to.latest - from.earliest).micros(), :floor) else Int.max_value()
 }
 
 // The moments at which the water that came in is best known, which serve if levels are scarce.

@@ -132,6 +132,35 @@ test "a small leak in one section doesn't hide a large one that can't be pinned 
   expect summary(book) == [([cistern, roof], 41_496), ([roof], 197)]
 }
 
+// ## Liters a day
+
+// The cistern has no pipes, and falls by 1,000 liters more than its tolerance explains.
+fn falling(from: Span, to: Span) -> Logbook {
+  var book = building()
+  book.plumbing.pipes = []
+  book.histories = []
+  book.levels = [level(cistern, from, 9_000), level(cistern, to, 7_600)]
+  book
+}
+
+test "a finding's rate is over the longest that its window could be, and is rounded down" {
+  for (from, to, rate) in [
+    (hour(0), hour(7), 3_428),
+    (day(0), day(2), 333),
+    (day(0), day(1), 500),
+  ] {
+    expect search(falling(from, to)).map(each => each.least_liters_per_day) == [rate]
+  }
+}
+
+test "a huge loss within a microsecond doesn't spoil the balance" {
+  (from, to) = (hour(1), spans.instant(hour(1).earliest + 1us))
+  var book = falling(from, to)
+  book.deliveries =
+    List.filled(2, truck(Span { earliest: from.earliest, latest: to.latest }, 100_000_000))
+  expect search(book).map(each => each.least_liters_per_day) == [Int.max_value()]
+}
+
 // ## Buildings with more sections
 
 fn add_section(edit book: Logbook) -> Int {
