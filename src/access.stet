@@ -124,6 +124,23 @@ Readings is tables.OfTenant {
   tenant_column = "building_id"
 }
 
+pub type Shutoffs {}
+
+Shutoffs is tables.OfTenant {
+  Tenant = Building
+  name = "shutoff"
+  tenant_column = "building_id"
+}
+
+// Which pipes are in each shutoff.
+pub type ShutPipes {}
+
+ShutPipes is tables.OfTenant {
+  Tenant = Building
+  name = "shut_pipe"
+  tenant_column = "building_id"
+}
+
 pub fn all_buildings(installer: Staff<Text>) -> sql.Writable<Buildings, sql.Everyone> {
   Buildings.whole().for_staff(installer)
 }
@@ -144,6 +161,8 @@ pub fn Records.pipes(self) -> sql.Rows<Pipes> { Pipes.readable(@building) }
 pub fn Records.levels(self) -> sql.Rows<Levels> { Levels.readable(@building) }
 pub fn Records.deliveries(self) -> sql.Rows<Deliveries> { Deliveries.readable(@building) }
 pub fn Records.readings(self) -> sql.Rows<Readings> { Readings.readable(@building) }
+pub fn Records.shutoffs(self) -> sql.Rows<Shutoffs> { Shutoffs.readable(@building) }
+pub fn Records.shut_pipes(self) -> sql.Rows<ShutPipes> { ShutPipes.readable(@building) }
 
 // ## Callers
 // Each is admitted to the building in the request's path. To an outsider, that doesn't exist.
@@ -198,6 +217,8 @@ pub fn Caretaker.records(self) -> Records { Records { building: @building } }
 pub fn Caretaker.levels(self) -> sql.Writable<Levels> { Levels.writable(@building) }
 pub fn Caretaker.deliveries(self) -> sql.Writable<Deliveries> { Deliveries.writable(@building) }
 pub fn Caretaker.readings(self) -> sql.Writable<Readings> { Readings.writable(@building) }
+pub fn Caretaker.shutoffs(self) -> sql.Writable<Shutoffs> { Shutoffs.writable(@building) }
+pub fn Caretaker.shut_pipes(self) -> sql.Writable<ShutPipes> { ShutPipes.writable(@building) }
 
 pub check Resident { building: Tenant, pub readonly apartment_id: Int }
 

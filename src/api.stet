@@ -10,6 +10,7 @@ import ./spans { Span }
 
 pub const max_entries_a_month = 100     // for each tank or pipe
 pub const max_deliveries_a_month = 300  // for each building
+pub const max_shutoffs_a_month = 100    // for each building
 
 pub type Name = Text where 1 <= it.char_count() <= 100
 
@@ -41,11 +42,11 @@ pub fn invalid(field: Str, reason: error.Sentence) -> error.Error {
   error.with_field(error.bad_request(reason), field)
 }
 
-// Reads an entry's `at`. It may end later today, and a phone's clock may run a little fast.
-pub fn entry_time(text: Str) -> Span {
-  at = spans.parse(text) else fail invalid("at", "must be a day, an RFC 3339 time, or time/time")
+// Reads an entry's time. It may end later today, and a phone's clock may run a little fast.
+pub fn entry_time(text: Str, field: Str = "at") -> Span {
+  at = spans.parse(text) else fail invalid(field, "must be a day, an RFC 3339 time, or time/time")
   now = Clock.now()
-  if at.earliest > now + 10m or at.latest > now + 25h { fail invalid("at", "is in the future") }
+  if at.earliest > now + 10m or at.latest > now + 25h { fail invalid(field, "is in the future") }
   at
 }
 

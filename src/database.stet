@@ -121,5 +121,30 @@ pub Migrations is db.Schema {
         create index reading_with_fitting on reading (building_id) where serial is not null
         """,
     ),
+    db.step(
+      "create_shutoff",
+      """
+        create table shutoff (
+          id bigserial primary key,
+          building_id bigint not null references building,
+          from_earliest timestamptz,
+          from_latest timestamptz check (from_latest >= from_earliest),
+          until_earliest timestamptz check (until_earliest > from_latest),
+          until_latest timestamptz check (until_latest >= until_earliest),
+          dated timestamptz not null generated always as (coalesce(from_earliest, until_earliest)) stored,
+          unique (building_id, id),
+          check (num_nulls(from_earliest, from_latest) in (0, 2)),
+          check (num_nulls(until_earliest, until_latest) in (0, 2)));
+        create index shutoff_by_time on shutoff (building_id, dated, id);
+        create table shut_pipe (
+          building_id bigint not null references building,
+          shutoff_id bigint not null,
+          pipe_id bigint not null,
+          primary key (building_id, shutoff_id, pipe_id),
+          foreign key (building_id, shutoff_id) references shutoff (building_id, id) on delete cascade,
+          foreign key (building_id, pipe_id) references pipe (building_id, id));
+        create index shut_pipe_by_pipe on shut_pipe (building_id, pipe_id)
+        """,
+    ),
   ]
 }

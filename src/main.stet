@@ -15,6 +15,7 @@ import ./database
 import ./layout
 import ./pipe_entries
 import ./reports
+import ./shutoff_entries
 import ./tank_entries
 
 fn add_routes(edit router: http.Router<Text>) {
@@ -22,6 +23,7 @@ fn add_routes(edit router: http.Router<Text>) {
   layout.add_routes(edit router)
   tank_entries.add_routes(edit router)
   pipe_entries.add_routes(edit router)
+  shutoff_entries.add_routes(edit router)
   reports.add_routes(edit router)
   billing.add_routes(edit router)
   router.health("/healthz", () => true)

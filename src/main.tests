@@ -823,6 +823,127 @@ test "a meter on the mains that's replaced unread leaves that month uncounted, a
   })
 }
 
+// ## Shutoffs
+
+// The mains fill a cistern, which has a garden tap, and a pump lifts its water to a rooftop tank,
+// which feeds one flat. It has to be the only building, so that its pipes have these ids.
+const mains_id = 1
+const pump_id = 2
+const garden_id = 3
+const flat_id = 4
+const all_four: List<Int> = [mains_id, pump_id, garden_id, flat_id]
+
+fn add_one_flat() -> Site {
+  path = add_building("Durango 12")
+  basement = add(installer(), "{path}/sections", named("Cistern"))
+  roof = add(installer(), "{path}/sections", named("Roof"))
+  apartment = add(installer(), "{path}/apartments", named("A"))
+  Site {
+    caretaker: add_person(path, "Chuy"),
+    residents: [add_person(path, "Ana", apartment)],
+    cistern: add_tank(path, "Cistern", basement, 20_000, 100),
+    roof_tank: add_tank(path, "Roof", roof, 2_500, 50),
+    mains: add_pipe(path, "Mains", none, basement),
+    pump: add_pipe(path, "Pump", basement, roof),
+    garden: add_pipe(path, "Garden", basement, none),
+    apartment_pipes: [add_pipe(path, "Flat", roof, none, apartment)],
+    path,
+  }
+}
+
+fn shutoff_body(pipe_ids: [Int], from: Str?, until: Str?) -> Text {
+  json.object().put("pipe_ids", pipe_ids).put("from", from).put("until", until).finish()
+}
+
+fn Site.try_to_shut(self, pipe_ids: [Int], from: Str?, until: Str?) -> Reply {
+  @caretaker.post("{@path}/shutoffs", shutoff_body(pipe_ids, from, until))
+}
+
+// Returns the new shutoff's path.
+fn Site.shut(self, pipe_ids: [Int], from: Str?, until: Str?) -> Text {
+  "{@path}/shutoffs/{add(@caretaker, "{@path}/shutoffs", shutoff_body(pipe_ids, from, until))}"
+}
+
+fn Site.shutoffs(self) -> Reply { @caretaker.get("{@path}/shutoffs") }
+
+test "a caretaker enters, lists, corrects and removes shutoffs, and a resident can't see them" {
+  with_server(() => {
+    site = add_one_flat()
+    capped = site.shut([flat_id, garden_id, flat_id], in_june("10T22:00"), none)
+    _ = site.shut([mains_id], none, "2026-05-01")
+    first_page = site.caretaker.get("{site.path}/shutoffs?limit=1")
+    expect first_page.json_at("items.0.pipe_ids") == "[3,4]"
+    expect first_page.text_at("items.0.from.latest") == "2026-06-11T04:00:00.000Z"
+    expect first_page.json_at("items.0.until") == "null"
+    rest = site.caretaker.get("{site.path}/shutoffs?after={first_page.text_at("next")}")
+    expect rest.json_at("items.0.until")
+      == `{"earliest":"2026-05-01T06:00:00.000Z","latest":"2026-05-02T06:00:00.000Z"}`
+    expect site.residents[0].get("{site.path}/shutoffs").status() == 403
+
+    expect site.caretaker.put(capped, shutoff_body([pump_id], none, "2026-04-01")).status() == 204
+    expect site.shutoffs().json_at("items.1.pipe_ids") == "[2]"
+    expect site.shutoffs().json_at("items.1.from") == "null"
+    expect site.caretaker.delete(capped).status() == 204
+    expect site.caretaker.put(capped, shutoff_body([pump_id], none, "2026-04-01")).status() == 404
+    expect site.shutoffs().int_at("items.size") == 1
+  })
+}
+
+test "a shutoff needs pipes of its own building, and a time in the past that's surely shut" {
+  with_server(() => {
+    (site, _) = (add_one_flat(), add_site("Sonora 80"))
+    entered = site.shut(all_four, "2026-06-10", "2026-06-12")
+    before = site.shutoffs().body
+    for (body, status) in [
+      (shutoff_body([], "2026-06-10", none), 400),
+      (shutoff_body(all_four, none, none), 400),
+      (shutoff_body(all_four, "2026-06-10", "2026-06-11"), 400),
+      (shutoff_body(all_four, "2026-06-20", "2026-06-10"), 400),
+      (shutoff_body(all_four, in_june("10T22:00"), in_june("10T22:00")), 400),
+      (shutoff_body(all_four, "2027-03-02", none), 400),
+      (shutoff_body(all_four, "2026-06-10", "2027-03-02"), 400),
+      (shutoff_body(all_four, "2026-06-10", "dawn"), 400),
+      (shutoff_body([flat_id, 5], "2026-06-10", none), 409),
+      (shutoff_body([999], "2026-06-10", none), 409),
+    ] {
+      expect site.caretaker.post("{site.path}/shutoffs", body).status() == status
+      expect site.caretaker.put(entered, body).status() == status
+    }
+
+    expect site.try_to_shut(all_four, none, "2027-03-02").text_at("field") == "until"
+    expect site.shutoffs().body == before
+  })
+}
+
+test "a building may have 100 shutoffs a month, even if two race for the last or one is moved in" {
+  with_server(() => {
+    site = add_one_flat()
+    paths = List.filled_by(99, _ => site.shut([flat_id], "2026-06-30", "2026-07-05"))
+    statuses = simulate(only: [], () => {
+      tasks.map_index(2, i => site.try_to_shut([all_four[i]], none, "2026-06-01").status())
+    })
+
+    expect statuses.sorted() == [201, 409]
+    in_july = site.shut([flat_id], "2026-07-01", none)
+    body = shutoff_body([pump_id], "2026-06-15", none)
+    expect_conflict(site.caretaker.put(in_july, body), "over_quota")
+    expect site.caretaker.put(paths[0], body).status() == 204
+  })
+}
+
+test "a pipe that's in a shutoff can't be removed, even if it never existed" {
+  with_server(() => {
+    site = add_one_flat()
+    capped = site.shut([garden_id], "2026-06-10", none)
+    for query in ["", "?never_existed=true"] {
+      expect installer().delete("{site.garden}{query}").status() == 409
+    }
+
+    expect site.caretaker.delete(capped).status() == 204
+    expect installer().delete(site.garden).status() == 204
+  })
+}
+
 // ## What's loaded for a period
 // These enter a whole logbook through the routes, into an empty database, which numbers each kind
 // of row from 1.
@@ -1064,8 +1185,8 @@ fn Site.own_january(self) -> Text { "{@path}/my-share?month=2027-01" }
 fn in_two_worlds(scene: concurrent fn(edit two_worlds.Worlds)) {
   under = "/buildings/:building"
   var writes: List<Text> = ["POST /buildings", "POST {under}/people/:id/token"]
-  writes.extend(["PUT {under}/tanks/:id", "PUT {under}/readings/:id"])
-  for kind in ["apartments", "people", "sections", "tanks", "pipes"] {
+  writes.extend(["PUT {under}/tanks/:id", "PUT {under}/readings/:id", "PUT {under}/shutoffs/:id"])
+  for kind in ["apartments", "people", "sections", "tanks", "pipes", "shutoffs"] {
     writes.extend(["POST {under}/{kind}", "DELETE {under}/{kind}/:id"])
   }
 
@@ -1160,7 +1281,19 @@ fn set_up_customer(name: Str) -> Customer {
     _ = site.deliver(on_day, 10_000, "1800")
   }
 
-  for list in ["{site.mains}/readings", "{site.cistern}/levels", "{site.cistern}/deliveries"] {
+  basement = site.caretaker.get(site.path).int_at("sections.0.id")
+  new_tap = json.object().put("name", "{name} tap").put("from_section_id", basement).finish()
+  tap = add(installer(), "{site.path}/pipes", new_tap)
+  _ = site.shut([tap], "2027-01-10", "2027-01-12")
+  shutoff = site.shut([tap], "2027-02-19", "2027-02-21")
+  _ = site.caretaker.put(shutoff, shutoff_body([tap], "2027-02-19", "2027-02-22"))
+
+  for list in [
+    "{site.mains}/readings",
+    "{site.cistern}/levels",
+    "{site.cistern}/deliveries",
+    "{site.path}/shutoffs",
+  ] {
     _ = site.caretaker.get("{list}?after={site.caretaker.get("{list}?limit=1").text_at("next")}")
   }
 

@@ -1,0 +1,127 @@
+// The routes by which caretakers say that pipes were shut.
+import error
+import json { Json }
+import sql { Row }
+import server/db { Tx }
+import server/http { Created }
+import server/row
+import server/verbs { Verbs }
+import ./access { Caretaker, Records }
+import ./api { Added, Paging }
+import ./shutoffs { Shutoff }
+import ./spans { Span }
+
+pub fn add_routes(edit router: http.Router<Text>) {
+  router.query("GET /buildings/:building/shutoffs", list_shutoffs)
+  router.change("POST /buildings/:building/shutoffs", add_shutoff)
+  router.change("PUT /buildings/:building/shutoffs/:id", correct_shutoff)
+  router.change("DELETE /buildings/:building/shutoffs/:id", remove_shutoff)
+}
+
+// A shutoff's columns, with its pipes. It's listed, and put in its month, by `dated`.
+data Stored is Row {
+  id: Int,
+  pipe_ids: List<Int>,
+  from_earliest: Moment?,
+  from_latest: Moment?,
+  until_earliest: Moment?,
+  until_latest: Moment?,
+  dated: Moment,
+}
+
+fn Stored.shutoff(self) -> Shutoff {
+  Shutoff {
+    id: @id,
+    pipe_ids: @pipe_ids,
+    from: span_of(@from_earliest, @from_latest),
+    until: span_of(@until_earliest, @until_latest),
+  }
+}
+
+fn span_of(earliest: Moment?, latest: Moment?) -> Span? {
+  Span { earliest: try earliest, latest: try latest }
+}
+
+fn stored(records: Records) -> sql.Rows<Stored> {
+  """
+    select s.*,
+      array(select p.pipe_id from {records.shut_pipes()} p where p.shutoff_id = s.id order by 1) as pipe_ids
+    from {records.shutoffs()} s
+    """
+}
+
+pub data Shutoffs is Json { items: List<Shutoff>, next: Text? }
+
+fn list_shutoffs(caretaker: Caretaker, edit tx: Tx, paging: Paging) -> Shutoffs {
+  page = tx.page<Stored>(stored(caretaker.records()), "dated desc, id desc", paging.page())
+  Shutoffs { items: page.items.map(each => each.shutoff()), next: page.next }
+}
+
+data NewShutoff is Json { pipe_ids: List<Int>, from: Text?, until: Text? }
+
+fn NewShutoff.shutoff(self, id: Int) -> Shutoff {
+  if @pipe_ids.is_empty() { fail api.invalid("pipe_ids", "must name a pipe") }
+  from = @from.map(text => api.entry_time(text, "from"))
+  until = @until.map(text => api.entry_time(text, "until"))
+  if from is none and until is none { fail api.invalid("from", "is needed if there's no until") }
+  if from is some(closed) and until is some(opened) and opened.earliest <= closed.latest {
+    fail api.invalid("until", "leaves no time in which the pipes were surely shut")
+  }
+
+  Shutoff { id, pipe_ids: Set.of(@pipe_ids).keys(), from, until }
+}
+
+fn add_shutoff(caretaker: Caretaker, edit tx: Tx, new: NewShutoff) -> Created<Added> {
+  shutoff = new.shutoff(id: 0)
+  check_room(caretaker, edit tx, shutoff)
+  Shutoff { from, until, .. } = shutoff
+  added = row.required(tx.execute_one<Added>("""
+    insert into {caretaker.shutoffs()} (from_earliest, from_latest, until_earliest, until_latest)
+    values ({from?.earliest}, {from?.latest}, {until?.earliest}, {until?.latest}) returning id
+    """))
+  shut_pipes(caretaker, edit tx, Shutoff { ..shutoff, id: added.id })
+  Created(added)
+}
+
+fn correct_shutoff(caretaker: Caretaker, edit tx: Tx, id: Int, new: NewShutoff) {
+  _ = find(edit tx, caretaker.records(), id)
+  shutoff = new.shutoff(id)
+  check_room(caretaker, edit tx, shutoff)
+  Shutoff { from, until, .. } = shutoff
+  tx.must_change("""
+    update {caretaker.shutoffs()}
+    set from_earliest = {from?.earliest}, from_latest = {from?.latest},
+      until_earliest = {until?.earliest}, until_latest = {until?.latest}
+    where id = {id}
+    """)
+  tx.execute("delete from {caretaker.shut_pipes()} where shutoff_id = {id}")
+  shut_pipes(caretaker, edit tx, shutoff)
+}
+
+fn remove_shutoff(caretaker: Caretaker, edit tx: Tx, id: Int) {
+  tx.must_change("delete from {caretaker.shutoffs()} where id = {id}")
+}
+
+fn find(edit tx: Tx, records: Records, id: Int) -> Shutoff {
+  error.found(tx.find<Stored>(stored(records), id)).shutoff()
+}
+
+fn check_room(caretaker: Caretaker, edit tx: Tx, shutoff: Shutoff) {
+  month = api.month_of(shutoff.from else shutoff.until else panic("a shutoff has one of its times"))
+  api.check_room(
+    edit tx,
+    """
+      select count(*) from {caretaker.shutoffs()}
+      where dated >= {month.earliest} and dated < {month.latest} and id <> {shutoff.id}
+      """,
+    api.max_shutoffs_a_month,
+  )
+}
+
+data ShutPipe is Row { shutoff_id: Int, pipe_id: Int }
+
+// A foreign key refuses a pipe that isn't the building's.
+fn shut_pipes(caretaker: Caretaker, edit tx: Tx, shutoff: Shutoff) {
+  rows = shutoff.pipe_ids.map(pipe_id => ShutPipe { shutoff_id: shutoff.id, pipe_id })
+  _ = tx.insert_all(caretaker.shut_pipes(), rows)
+}
