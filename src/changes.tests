@@ -14,7 +14,7 @@ const whole_turn = 100_000
 pub data Change { removed: Reading?, entered: Reading?, rolled_over: Bool }
 
 // The readings are in order of time. Ids count from 1, as they do in an empty database.
-pub data Model { readings: List<Reading> = [], next_id: Int = 1 }
+pub data Model { readings: List<Reading> = [], next_id: Int = 1, shut_days: Set<Int> = Set() }
 
 pub fn Model.draw(self, edit rng: Rng) -> Change {
   rolled_over = rng.below(3) == 0
@@ -59,10 +59,41 @@ pub fn Model.apply(edit self, change: Change) -> Bool {
     if not falls.any(((high, low)) => entered.id == high or entered.id == low) { return false }
   }
 
-  @readings = after
+  // This is refused last, once a new reading has taken its id.
   if change.removed is none { @next_id += 1 }
+  if ran_while_shut(after, @shut_days) { return false }
+  @readings = after
   true
 }
+
+// Shuts the pipe for some whole days, and returns true, if that should be accepted.
+pub fn Model.shut(edit self, first: Int, end: Int) -> Bool {
+  var shut_days = copy @shut_days
+  for n in first..end { shut_days.add(n) }
+  if ran_while_shut(@readings, shut_days) { return false }
+  @shut_days = shut_days
+  true
+}
+
+// Tries every two readings of each meter. Their resolution is a liter.
+fn ran_while_shut(readings: [Reading], shut_days: Set<Int>) -> Bool {
+  for first in 0..readings.size {
+    var counted = 0
+    for last in first + 1..readings.size {
+      counted += (difference(readings[last - 1], readings[last]) else break).floor_mod(whole_turn)
+      (from, to) = (day_of(readings[first]), day_of(readings[last]))
+      if counted > 1 and List.filled_by(to - from + 1, n => from + n).all(n => shut_days.has(n)) {
+        return true
+      }
+
+      if readings[last].fitting is not none { break }
+    }
+  }
+
+  false
+}
+
+fn day_of(reading: Reading) -> Int { (reading.at.earliest - day(0).earliest) / 24h }
 
 fn is_possible(readings: [Reading]) -> Bool {
   first = readings.first() else return true

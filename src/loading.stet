@@ -9,7 +9,8 @@ import ./meters
 import ./pipe_entries
 import ./spans { Span }
 
-// For the routes that load a logbook. A year of the largest building has 600,000 readings.
+// For the routes that load a logbook, or as many readings. A year of the largest building has
+// 600,000 readings.
 pub const limits = http.Options { time_limit: 2m, cpu: 2s, memory: 1 << 30 }
 
 pub fn logbook(edit tx: Tx, records: Records, period: Span) -> Logbook {

@@ -944,6 +944,107 @@ test "a pipe that's in a shutoff can't be removed, even if it never existed" {
   })
 }
 
+// ## Meters on shut pipes
+
+// The meter has the usual tolerance.
+fn Site.fit_usual(self, pipe: Str, at: Str, liters: Int, resolution: Int = 1) {
+  meter = json.object()
+    .put("serial", "M-1")
+    .put("rolls_over_at_liters", 10_000_000)
+    .put("resolution_liters", resolution)
+  body = json.object()
+    .put("at", at)
+    .put("liters", liters)
+    .object("fitting", json.object().object("meter", meter))
+  _ = add(@caretaker, "{pipe}/readings", body.finish())
+}
+
+test "a meter may count its resolution while its pipe is shut, and no more" {
+  with_server(() => {
+    site = add_one_flat()
+    flat = site.apartment_pipes[0]
+    site.fit_usual(flat, "2026-06-01", 50_000, resolution: 10)
+    from = in_june("05T08:00")
+    shutoff = site.shut([flat_id], from, none)
+    expect site.read(flat, from, 51_000).status() == 201
+    expect site.read(flat, "2026-06-12", 51_010).status() == 201
+    expect_conflict(site.read(flat, "2026-06-20", 51_020), "ran_while_shut")
+    expect site.caretaker.get("{flat}/readings").int_at("items.size") == 3
+
+    expect site.caretaker.put(shutoff, shutoff_body([flat_id], from, "2026-06-15")).status() == 204
+    expect site.read(flat, "2026-06-20", 51_020).status() == 201
+    before = site.shutoffs().body
+    longer = shutoff_body([flat_id], from, "2026-06-25")
+    expect_conflict(site.caretaker.put(shutoff, longer), "ran_while_shut")
+    expect site.shutoffs().body == before
+  })
+}
+
+test "a shutoff can't join two others across which a meter ran" {
+  with_server(() => {
+    site = add_one_flat()
+    _ = site.fit(site.garden, "2026-06-02", 0)
+    expect site.read(site.garden, "2026-06-28", 500).status() == 201
+    _ = site.shut([garden_id], none, start_of("06-10"))
+    _ = site.shut([garden_id], start_of("06-20"), none)
+    expect_conflict(
+      site.try_to_shut(all_four, start_of("06-10"), start_of("06-20")),
+      "ran_while_shut",
+    )
+    _ = site.shut(all_four, start_of("06-10"), in_june("19T23:59"))
+  })
+}
+
+test "a correction, an old meter's last figure or a removed fitting can't have a shut pipe run" {
+  with_server(() => {
+    site = add_one_flat()
+    _ = site.shut([garden_id], "2026-06-01", none)
+    _ = site.fit(site.garden, "2026-06-02", 100)
+    replaced = "{site.path}/readings/{site.fit(site.garden, "2026-06-05", 900, old_liters: 101)}"
+    last = "{site.path}/readings/{site.read(site.garden, "2026-06-09", 901).int_at("id")}"
+    expect_conflict(site.caretaker.put(last, entry("2026-06-09", 902)), "ran_while_shut")
+    expect_conflict(site.caretaker.put(replaced, fitting("2026-06-05", 900, 102)), "ran_while_shut")
+    expect_conflict(site.caretaker.delete(replaced), "ran_while_shut")
+    expect site.caretaker.get("{site.garden}/readings").int_at("items.size") == 3
+  })
+}
+
+test "any other fault in a reading is reported before that its pipe was shut" {
+  with_server(() => {
+    site = add_one_flat()
+    _ = site.shut([garden_id], "2026-06-01", none)
+    _ = site.fit(site.garden, "2026-06-02", 100)
+    path = "{site.garden}/readings"
+    for (body, code) in [
+      (entry("2026-06-02", 500), "order_unknown"),
+      (entry("2026-06-09", 50), "runs_backward"),
+      (`{"at":"2026-06-09","liters":500,"rolled_over":true}`, "no_rollover"),
+      (`{"at":"2026-06-09","liters":50,"rolled_over":true}`, "ran_while_shut"),
+    ] {
+      expect_conflict(site.caretaker.post(path, body), code)
+    }
+
+    bad_serial = fitting("2026-06-09", 0, old_liters: 500).replace("M-1", `M\u0000`)
+    expect site.caretaker.post(path, bad_serial).status() == 400
+  })
+}
+
+test "a reading and a shutoff that are entered at once can't have a shut pipe run together" {
+  with_server(() => {
+    site = add_one_flat()
+    _ = site.fit(site.garden, "2026-06-02", 0)
+    statuses = simulate(only: [], () => tasks.map_index(2, i => {
+      if i == 0 {
+        installer().post("{site.garden}/readings", entry("2026-06-09", 500)).status()
+      } else {
+        site.try_to_shut([garden_id], "2026-06-01", none).status()
+      }
+    }))
+
+    expect statuses.sorted() == [201, 409]
+  })
+}
+
 // ## What's loaded for a period
 // These enter a whole logbook through the routes, into an empty database, which numbers each kind
 // of row from 1.
@@ -1149,6 +1250,33 @@ test "the server accepts just the entries, corrections and removals that a plain
     }
 
     expect shares_of("2027-01").building_liters == model.steps().sum(steps => steps.sum())
+  })
+}
+
+// Shuts the mains from the start of one day to the start of another.
+fn Site.shut_days(self, first: Int, end: Int) -> Reply {
+  (from, until) = (written(samples.hour(24 * first)), written(samples.hour(24 * end)))
+  @try_to_shut([mains_id], from, until)
+}
+
+test "the server accepts just the readings and shutoffs that a plain model does" (seed: u32) {
+  with_server(() => {
+    site = add_site()
+    var rng = random.new(seed), model = Model {}
+    for _ in 0..40 {
+      if rng.below(8) == 0 {
+        (first, length) = (rng.below(12), 1 + rng.below(4))
+        status = if model.shut(first, first + length) { 201 } else { 409 }
+        expect site.shut_days(first, first + length).status() == status
+        continue
+      }
+
+      change = model.draw(edit rng)
+      success = if change.removed is none { 201 } else { 204 }
+      expect site.send(change).status() == if model.apply(change) { success } else { 409 }
+      listed = json.decode<Listed>(site.caretaker.get("{site.mains}/readings").body)
+      expect listed.items == model.readings.reversed()
+    }
   })
 }
 

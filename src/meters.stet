@@ -1,6 +1,7 @@
 // Turns what a pipe's dials showed into running totals, across rollovers and replaced meters.
 import json { Json }
 import ./entries { Tolerance }
+import ./shutoffs { ShutTimes }
 import ./spans { Span }
 
 // What a dial shows, in liters. This is room for eight digits of cubic meters.
@@ -157,6 +158,25 @@ pub fn check_rollover(readings: [Reading], entered: Reading) {
   }
 
   fail Fault.no_rollover
+}
+
+// Returns true if the meter counted more than its resolution while its pipe was surely shut.
+pub fn Run.ran_while(self, shut: ShutTimes) -> Bool {
+  claim result == any i in 0..@marks.size {
+    any j in i..@marks.size {
+      @marks[j].total - @marks[i].total > @meter.resolution_liters
+        and any time in shut.times { time.contains(@marks[i].at) and time.contains(@marks[j].at) }
+    }
+  }
+
+  var first_totals = Map<Int, Int>()
+  for mark in @marks {
+    time = shut.find(mark.at) else continue
+    first_total = first_totals.get_or_insert(time, mark.total)
+    if mark.total - first_total > @meter.resolution_liters { return true }
+  }
+
+  false
 }
 
 // Returns true if the meter that `earlier` is of showed less at `later`.

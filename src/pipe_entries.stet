@@ -10,6 +10,7 @@ import ./api { Added, Paging }
 import ./entries { Tolerance }
 import ./meters { Dial, DialStep, Fault, Fitting, Meter, Reading, Serial }
 import ./plumbing { Pipe }
+import ./shutoff_entries
 import ./spans { Span }
 
 const max_meters_a_pipe = 20
@@ -105,7 +106,7 @@ fn add_reading(caretaker: Caretaker, edit tx: Tx, id: Int, new: NewReading) -> C
   pipe = error.found(tx.find<Pipe>(caretaker.records().pipes(), id))
   row = new.columns(pipe.id)
   check_change(caretaker, edit tx, pipe.id, none, Stored { id: 0, columns: row }, new.rolled_over)
-  api.insert(edit tx, """
+  added = api.insert(edit tx, """
     insert into {caretaker.readings()} (pipe_id, earliest, latest, liters, serial,
       rolls_over_at_liters, resolution_liters, tolerance_percent, old_meter_liters)
     values ({row.pipe_id}, {row.at.earliest}, {row.at.latest}, {row.liters}, {row.serial},
@@ -113,6 +114,8 @@ fn add_reading(caretaker: Caretaker, edit tx: Tx, id: Int, new: NewReading) -> C
       {row.old_meter_liters})
     returning id
     """)
+  check_stood_still(edit tx, caretaker.records(), pipe.id)
+  added
 }
 
 fn correct_reading(caretaker: Caretaker, edit tx: Tx, id: Int, new: NewReading) {
@@ -120,12 +123,14 @@ fn correct_reading(caretaker: Caretaker, edit tx: Tx, id: Int, new: NewReading) 
   after = Stored { id, columns: new.columns(before.columns.pipe_id) }
   check_change(caretaker, edit tx, before.columns.pipe_id, id, after, new.rolled_over)
   tx.save(caretaker.readings(), before, after)
+  check_stood_still(edit tx, caretaker.records(), before.columns.pipe_id)
 }
 
 fn remove_reading(caretaker: Caretaker, edit tx: Tx, id: Int) {
   removed = error.found(tx.find<Stored>(caretaker.readings(), id))
   check_change(caretaker, edit tx, removed.columns.pipe_id, id, none, rolled_over: false)
   tx.delete(caretaker.readings(), removed)
+  check_stood_still(edit tx, caretaker.records(), removed.columns.pipe_id)
 }
 
 // Every change to a pipe's readings comes through here, so the stored ones always have a history.
@@ -151,6 +156,35 @@ fn check_change(
   meters.check_change(before, after, rolled_over) catch fault { fail refusal(fault) }
   if rolled_over and added is some(row) {
     meters.check_rollover(after, row.reading()) catch fault { fail refusal(fault) }
+  }
+}
+
+// Checks the pipe's meters against those of its shut times that reach into `changed`. Call this
+// after the write, so that its refusals come first. Failing undoes it.
+pub fn check_stood_still(
+  edit tx: Tx,
+  records: Records,
+  pipe_id: Int,
+  changed: Span = spans.all_time,
+) {
+  shut = shutoff_entries.shut_times(edit tx, records, pipe_id)
+  times = shut.times.filter(time => time.overlaps(changed))
+  (first, last) = (times.first() else return, times.last() else return)
+
+  // The other fittings come too, since they say which meter those readings are of.
+  readings = tx.all<Stored>("""
+    select * from {records.readings()}
+    where pipe_id = {pipe_id}
+      and (serial is not null or earliest between {first.earliest} and {last.latest})
+    order by earliest, latest
+    """)
+    .map(row => row.reading())
+  history = meters.history(readings) catch _ {
+    panic("each change to a pipe's readings is checked")
+  }
+
+  if history.runs.any(run => run.ran_while(shut)) {
+    fail error.conflict("A meter would have run while its pipe was shut.", "ran_while_shut")
   }
 }
 

@@ -7,6 +7,10 @@ import ./spans { Span }
 
 pub fn hour(n: Int) -> Span { spans.instant(Moment.from_seconds(1_798_783_200) + 1h * n) }
 
+pub fn hours(from: Int, until: Int) -> Span {
+  Span { earliest: hour(from).earliest, latest: hour(until).latest }
+}
+
 pub fn day(n: Int) -> Span {
   Span { earliest: hour(24 * n).earliest, latest: hour(24 * n + 24).latest }
 }

@@ -8,14 +8,20 @@ import server/row
 import server/verbs { Verbs }
 import ./access { Caretaker, Records }
 import ./api { Added, Paging }
-import ./shutoffs { Shutoff }
+import ./loading
+import ./pipe_entries
+import ./shutoffs { ShutTimes, Shutoff }
 import ./spans { Span }
 
 pub fn add_routes(edit router: http.Router<Text>) {
   router.query("GET /buildings/:building/shutoffs", list_shutoffs)
-  router.change("POST /buildings/:building/shutoffs", add_shutoff)
-  router.change("PUT /buildings/:building/shutoffs/:id", correct_shutoff)
   router.change("DELETE /buildings/:building/shutoffs/:id", remove_shutoff)
+
+  // One shutoff can cover every reading that a building has.
+  router.with(loading.limits, group => {
+    group.change("POST /buildings/:building/shutoffs", add_shutoff)
+    group.change("PUT /buildings/:building/shutoffs/:id", correct_shutoff)
+  })
 }
 
 // A shutoff's columns, with its pipes. It's listed, and put in its month, by `dated`.
@@ -48,6 +54,15 @@ fn stored(records: Records) -> sql.Rows<Stored> {
       array(select p.pipe_id from {records.shut_pipes()} p where p.shutoff_id = s.id order by 1) as pipe_ids
     from {records.shutoffs()} s
     """
+}
+
+pub fn shut_times(edit tx: Tx, records: Records, pipe_id: Int) -> ShutTimes {
+  rows = tx.all<Stored>("""
+    select s.*, array[p.pipe_id] as pipe_ids
+    from {records.shut_pipes()} p join {records.shutoffs()} s on s.id = p.shutoff_id
+    where p.pipe_id = {pipe_id}
+    """)
+  ShutTimes(rows.map(each => each.shutoff().surely_shut()))
 }
 
 pub data Shutoffs is Json { items: List<Shutoff>, next: Text? }
@@ -124,4 +139,7 @@ data ShutPipe is Row { shutoff_id: Int, pipe_id: Int }
 fn shut_pipes(caretaker: Caretaker, edit tx: Tx, shutoff: Shutoff) {
   rows = shutoff.pipe_ids.map(pipe_id => ShutPipe { shutoff_id: shutoff.id, pipe_id })
   _ = tx.insert_all(caretaker.shut_pipes(), rows)
+  for pipe_id in shutoff.pipe_ids {
+    pipe_entries.check_stood_still(edit tx, caretaker.records(), pipe_id, shutoff.surely_shut())
+  }
 }

@@ -7,3 +7,57 @@ pub data Shutoff { id: Int, pipe_ids: List<Int>, from: Span?, until: Span? }
   where not (from is some(closed) and until is some(opened) and opened.earliest <= closed.latest)
 
 pub Shutoff is Json { writes_null = true }
+
+pub fn Shutoff.surely_shut(self) -> Span {
+  // Whenever within its times the valves were really closed and opened, they were shut for all of
+  // this.
+  claim if @from is some(closed) { closed.latest <= result.earliest }
+  claim if @until is some(opened) { result.latest <= opened.earliest }
+
+  Span {
+    earliest: @from?.latest else spans.all_time.earliest,
+    latest: @until?.earliest else spans.all_time.latest,
+  }
+}
+
+// When one pipe was surely shut, in order. Shutoffs that touch or overlap are one time here.
+pub type ShutTimes { pub readonly times: List<Span> = [] }
+  claim every i in 0..@times.size {
+    every j in i + 1..@times.size { @times[i].latest < @times[j].earliest }
+  }
+
+pub fn ShutTimes.new(shutoffs: [Span]) -> ShutTimes {
+  // Joining them neither adds a moment nor drops one.
+  claim every at: Moment { is_in_any(result.times, at) == is_in_any(shutoffs, at) }
+
+  var times = List<Span>()
+  for next in shutoffs.sorted_by(each => each.earliest) {
+    if edit times.last() is some(last) and next.earliest <= last.latest {
+      last.latest = max(last.latest, next.latest)
+    } else {
+      times.push(next)
+    }
+  }
+
+  ShutTimes { times }
+}
+
+spec fn is_in_any(times: [Span], at: Moment) -> Bool {
+  any time in times { time.earliest <= at < time.latest }
+}
+
+// Whether the pipe was surely shut from one moment to the other, both included.
+pub spec fn ShutTimes.lasted(self, from: Moment, to: Moment) -> Bool {
+  any time in @times { time.earliest <= from and to <= time.latest }
+}
+
+// Returns the position of the shut time that has all of `during`, if one does.
+pub fn ShutTimes.find(self, during: Span) -> Int? {
+  claim (result is not none) == @lasted(during.earliest, during.latest)
+  claim every at, time in @times {
+    (result == some(at)) == (time.earliest <= during.earliest and during.latest <= time.latest)
+  }
+
+  at = @times.partition_point(time => time.latest < during.latest)
+  if (try @times.get(at)).contains(during) { at } else { none }
+}

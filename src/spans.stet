@@ -8,6 +8,12 @@ import tzdata
 pub data Span { earliest: Moment, latest: Moment } where earliest <= latest
 pub Span is Json, Row
 
+// From the year 1653 to 9892, which is past both ends of the calendar, and fits in the database.
+pub const all_time = Span {
+  earliest: Moment.from_seconds(-10_000_000_000),
+  latest: Moment.from_seconds(250_000_000_000),
+}
+
 pub fn instant(at: Moment) -> Span { Span { earliest: at, latest: at } }
 
 pub fn Span.is_instant(self) -> Bool { @earliest == @latest }
@@ -16,6 +22,15 @@ pub fn Span.is_instant(self) -> Bool { @earliest == @latest }
 pub fn Span.is_before(self, other: Span) -> Bool { @latest <= other.earliest and self != other }
 
 pub fn Span.has(self, at: Moment) -> Bool { @earliest <= at < @latest }
+
+pub fn Span.contains(self, other: Span) -> Bool {
+  @earliest <= other.earliest and other.latest <= @latest
+}
+
+// It isn't enough that they touch.
+pub fn Span.overlaps(self, other: Span) -> Bool {
+  @earliest < other.latest and other.earliest < @latest
+}
 
 pub fn Span.middle(self) -> Moment { @earliest + (@latest - @earliest) / 2 }
 
