@@ -7,6 +7,7 @@ import ./layout
 import ./logbook { Logbook }
 import ./meters
 import ./pipe_entries
+import ./shutoff_entries
 import ./spans { Span }
 
 // For the routes that load a logbook, or as many readings. A year of the largest building has
@@ -34,5 +35,7 @@ pub fn logbook(edit tx: Tx, records: Records, period: Span) -> Logbook {
     order by earliest, id
     """)
 
-  Logbook { period, plumbing, histories, levels, deliveries }
+  var book = Logbook { period, plumbing, histories, levels, deliveries }
+  book.set_shutoffs(shutoff_entries.load(edit tx, records, period))
+  book
 }

@@ -1045,6 +1045,29 @@ test "a reading and a shutoff that are entered at once can't have a shut pipe ru
   })
 }
 
+// ## What shut pipes carried
+
+fn Site.balance(self, from: Str = "2026-06-01", to: Str = "2026-06-30") -> Reply {
+  @caretaker.get("{@path}/balance?from={from}&to={to}")
+}
+
+test "a capped pipe carried only what its meter counted before, and nothing in later months" {
+  with_server(() => {
+    site = add_one_flat()
+    site.fit_usual(site.apartment_pipes[0], start_of("06-01"), 0)
+    expect site.read(site.apartment_pipes[0], start_of("06-11"), 3_000).status() == 201
+    expect site.balance().json_at("pipes.3.passed") == `{"least":2856,"most":null}`
+
+    _ = site.shut([flat_id, garden_id], start_of("06-11"), none)
+    expect site.balance().json_at("pipes.3.passed") == `{"least":2856,"most":3159}`
+    expect site.balance().json_at("pipes.2.passed.most") == "null"
+    for at in [2, 3] {
+      expect site.balance("2026-07-01", "2026-07-31").json_at("pipes.{at}.passed")
+        == `{"least":0,"most":0}`
+    }
+  })
+}
+
 // ## What's loaded for a period
 // These enter a whole logbook through the routes, into an empty database, which numbers each kind
 // of row from 1.

@@ -68,11 +68,13 @@ fn Run.add(edit self, at: Span, dial: Dial) {
   @dial = dial
 }
 
-// All of one pipe's meters, oldest first. A pipe that has never had one has no runs.
+// All of one pipe's meters, oldest first, and when it was shut. A pipe that has never had a meter
+// has no runs.
 pub type History {
   pub readonly runs: List<Run> = [],
   // From the last reading of each meter that was taken off unread, to the first of the next.
   pub readonly gaps: List<Span> = [],
+  pub shut: ShutTimes = ShutTimes([]),
 }
   // Each meter was either read as the next was fitted, or else there's a gap between them.
   claim every i in 1..@runs.size {

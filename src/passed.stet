@@ -4,6 +4,7 @@
 import ./amounts { Flow, no_flow }
 import ./entries { Delivery }
 import ./meters { History, Run }
+import ./shutoffs { ShutTimes }
 import ./spans { Span }
 
 part proofs/passed
@@ -64,6 +65,10 @@ pub fn through_pipe(history: History, start: Span, end: Span) -> Flow {
     if could_pass(history, start, end, milliliters) { result.allows(milliliters) }
   }
 
+  // A pipe that was shut throughout carried exactly nothing.
+  claim if history.shut.lasted(start.earliest, end.latest) { result == no_flow }
+
+  if history.shut.covers(start.earliest, end.latest) { return no_flow }
   var total = no_flow
   for at, run in history.runs {
     invariant every truth: PipeTruth {
@@ -100,11 +105,12 @@ pub spec fn could_pass(history: History, start: Span, end: Span, milliliters: In
 data PipeTruth { at_readings: List<List<Int>>, at_start: Int, at_end: Int }
 
 // This doesn't look at `history.gaps`. Any amount may pass between two meters, unless the old one
-// was read as the new one was fitted.
+// was read as the new one was fitted, or the pipe was shut.
 spec fn PipeTruth.fits(self, history: History, start: Span, end: Span) -> Bool {
   runs = history.runs
   0 <= @at_start <= @at_end
     and @at_readings.size == runs.size
+    and @fits_shut(history, start, end)
     and every i in 0..runs.size {
       fits_readings(runs[i], @at_readings[i])
         and fits_order(runs[i], @at_readings[i], start, @at_start)
@@ -116,16 +122,42 @@ spec fn PipeTruth.fits(self, history: History, start: Span, end: Span) -> Bool {
     }
 }
 
+// Nothing passes between two moments that were both surely within one shut time. This only says so
+// of the window's ends and of each meter's first and last readings.
+spec fn PipeTruth.fits_shut(self, history: History, start: Span, end: Span) -> Bool {
+  (runs, shut) = (history.runs, history.shut)
+  stood_still(shut, start, @at_start, end, @at_end)
+    and @at_readings.size == runs.size
+    and every i in 0..runs.size {
+      stood_still(shut, start, @at_start, runs[i].marks[0].at, first_of(@at_readings[i]))
+        and stood_still(shut, runs[i].last().at, last_of(@at_readings[i]), end, @at_end)
+    }
+    and every i in 1..runs.size {
+      (ended, began) = (last_of(@at_readings[i - 1]), first_of(@at_readings[i]))
+      stood_still(shut, runs[i - 1].last().at, ended, runs[i].marks[0].at, began)
+    }
+}
+
+spec fn stood_still(shut: ShutTimes, from: Span, before: Int, to: Span, after: Int) -> Bool {
+  if shut.lasted(from.earliest, to.latest) { after <= before }
+}
+
 spec fn first_of(amounts: [Int]) -> Int { amounts.first() else 0 }
 spec fn last_of(amounts: [Int]) -> Int { amounts.last() else 0 }
 
-// Returns true if readings account for the pipe all the way from `start` to `end`.
+// Returns true if readings account for the pipe from `start` to `end`, except while it was shut.
 pub fn is_metered(history: History, start: Span, end: Span) -> Bool {
-  first = history.runs.first() else return false
-  last = history.runs.last() else return false
-  first.marks[0].at.latest <= start.earliest
-    and end.latest <= last.last().at.earliest
-    and history.gaps.all(gap => gap.latest <= start.earliest or end.latest <= gap.earliest)
+  (from, to, shut) = (start.earliest, end.latest, history.shut)
+  first = history.runs.first() else return shut.covers(from, to)
+  last = history.runs.last() else return shut.covers(from, to)
+  (fitted, last_read) = (first.marks[0].at.latest, last.last().at.earliest)
+  (fitted <= from or shut.covers(from, min(fitted, to)))
+    and (to <= last_read or shut.covers(max(last_read, from), to))
+    and history.gaps.all(gap => {
+      gap.latest <= from
+        or to <= gap.earliest
+        or shut.covers(max(gap.earliest, from), min(gap.latest, to))
+    })
 }
 
 // Counts only what passed between the meter's first reading and its last. The least comes from the

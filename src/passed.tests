@@ -1,4 +1,4 @@
-import ./samples { day, fitted, hour, meter, shown, truck }
+import ./samples { day, fitted, hour, hours, meter, shown, truck }
 
 fn flow(least: Int, most: Int?) -> Flow { Flow { least, most } }
 
@@ -54,6 +54,43 @@ test "any amount may have passed after a lost meter's last reading" {
   expect through_pipe(history, hour(0), hour(72)) == flow(148, none)
   expect through_pipe(history, hour(0), hour(24)) == flow(99, 101)
   expect through_pipe(history, hour(48), hour(72)) == flow(49, 51)
+}
+
+fn shut_for(take history: History, times: [Span]) -> History {
+  history.shut = ShutTimes(times)
+  history
+}
+
+test "a pipe that's surely shut throughout a window carried nothing, with or without a meter" {
+  for history in [meters.history([]), daily()] {
+    shut = shut_for(history, [hours(24, 30), hours(30, 40)])
+    expect through_pipe(shut, hour(24), hour(40)) == flow(0, 0)
+    expect through_pipe(shut, hours(23, 24), hour(40)) == through_pipe(history, hour(23), hour(40))
+    expect through_pipe(shut, hour(24), hours(40, 41)) == through_pipe(history, hour(24), hour(41))
+  }
+}
+
+test "unmetered time leaves a most if the pipe was shut for all of it that's in the window" {
+  history = meters.history([
+    fitted(hours(0, 1), 0),
+    shown(hours(23, 24), 100),
+    fitted(hours(48, 49), 0),
+    shown(hours(71, 72), 50),
+  ])
+
+  unmetered = [hours(-10, 1), hours(23, 49), hours(71, 80)]
+  expect through_pipe(shut_for(history, unmetered), hour(-10), hour(80)) == flow(148, 152)
+  expect through_pipe(shut_for(history, [hours(30, 49)]), hour(30), hour(71)) == flow(0, 51)
+  for at, time in unmetered {
+    for shorter in [
+      Span { earliest: time.earliest + 1us, latest: time.latest },
+      Span { earliest: time.earliest, latest: time.latest - 1us },
+    ] {
+      var times = copy unmetered
+      times[at] = shorter
+      expect through_pipe(shut_for(history, times), hour(-10), hour(80)) == flow(148, none)
+    }
+  }
 }
 
 test "a truck counts in full only if it surely came inside the window" {

@@ -56,6 +56,15 @@ fn stored(records: Records) -> sql.Rows<Stored> {
     """
 }
 
+// Returns those that were surely shut at some moment in `during`, in order of time.
+pub fn load(edit tx: Tx, records: Records, during: Span) -> List<Shutoff> {
+  rows = stored(records).where("""
+    (from_latest is null or from_latest <= {during.latest})
+      and (until_earliest is null or until_earliest >= {during.earliest})
+    """)
+  tx.all<Stored>("select * from {rows} order by dated, id").map(each => each.shutoff())
+}
+
 pub fn shut_times(edit tx: Tx, records: Records, pipe_id: Int) -> ShutTimes {
   rows = tx.all<Stored>("""
     select s.*, array[p.pipe_id] as pipe_ids

@@ -51,13 +51,22 @@ pub spec fn ShutTimes.lasted(self, from: Moment, to: Moment) -> Bool {
   any time in @times { time.earliest <= from and to <= time.latest }
 }
 
+pub fn ShutTimes.covers(self, from: Moment, to: Moment) -> Bool {
+  claim result == @lasted(from, to)
+
+  @times.get(@first_to_reach(to)) is some(time) and time.earliest <= from
+}
+
 // Returns the position of the shut time that has all of `during`, if one does.
 pub fn ShutTimes.find(self, during: Span) -> Int? {
-  claim (result is not none) == @lasted(during.earliest, during.latest)
+  claim result is none or @lasted(during.earliest, during.latest)
   claim every at, time in @times {
     (result == some(at)) == (time.earliest <= during.earliest and during.latest <= time.latest)
   }
 
-  at = @times.partition_point(time => time.latest < during.latest)
-  if (try @times.get(at)).contains(during) { at } else { none }
+  if @covers(during.earliest, during.latest) { @first_to_reach(during.latest) } else { none }
+}
+
+fn ShutTimes.first_to_reach(self, at: Moment) -> Int {
+  @times.partition_point(time => time.latest < at)
 }
