@@ -13,27 +13,39 @@ pub data Candidate { section_ids: List<Int>, visits: Int }
 
 // Returns the narrowest first. The combined zones are many, so each gets less of the work.
 pub fn choose(book: Logbook, kind: Kind) -> List<Candidate> {
-  open = open_pipes(book, kind)
+  var visits = Map<List<Int>, Int>()
+  add_zones(edit visits, book, open_pipes(book, kind, skips_shut: false))
+
+  // A shutoff lets other zones show something. The first ones are still needed for the rest of the
+  // time.
+  if not book.shutoffs.is_empty() {
+    add_zones(edit visits, book, open_pipes(book, kind, skips_shut: true))
+  }
+
+  visits
+    .map((section_ids, most) => Candidate { section_ids, visits: most })
+    .sorted_by(candidate => candidate.section_ids.size)
+}
+
+fn add_zones(edit visits: Map<List<Int>, Int>, book: Logbook, open: Map<Int, List<Int?>>) {
   var narrowest = Set<List<Int>>(), usable = Set<Int>()
   for section in book.plumbing.sections {
     narrowest.add(enclosing(open, [section.id]) else continue)
     usable.add(section.id)
   }
 
-  var visits = Map<List<Int>, Int>()
   for zone in narrowest.keys() + widening(book, usable) { visits[zone] = 1_000_000 }
   for zone in combined(book, open, narrowest.keys()) { _ = visits.get_or_insert(zone, 100_000) }
-  visits
-    .map((section_ids, most) => Candidate { section_ids, visits: most })
-    .sorted_by(candidate => candidate.section_ids.size)
 }
 
 // For each section, the other ends of the unmetered pipes that would explain any imbalance of this
 // kind in it. An end is none if it's outside the building's sections.
-fn open_pipes(book: Logbook, kind: Kind) -> Map<Int, List<Int?>> {
+fn open_pipes(book: Logbook, kind: Kind, skips_shut: Bool) -> Map<Int, List<Int?>> {
   var open = Map<Int, List<Int?>>()
   for at, pipe in book.plumbing.pipes {
-    if is_ever_metered(book.histories[at], book.period) { continue }
+    history = book.histories[at]
+    if is_ever_metered(history, book.period) { continue }
+    if skips_shut and history.shut.times.any(time => time.overlaps(book.period)) { continue }
     (near, far) = match kind {
       :leak => (pipe.from_section_id, pipe.to_section_id)
       :surplus => (pipe.to_section_id, pipe.from_section_id)

@@ -7,7 +7,7 @@ import ./entries { Delivery }
 import ./logbook { Logbook }
 import ./meters { History, Reading }
 import ./plumbing { Plumbing, Section, Tank }
-import ./samples { hour }
+import ./samples { hour, hours }
 import ./spans { Span }
 import ./zones { Edge, Zone }
 
@@ -66,8 +66,32 @@ fn add_tank(edit book: Logbook, edit rng: Rng, id: Int) {
   }
 }
 
+// Shuts most of the pipes, but for those whose meters ran then, since the routes refuse that.
+fn add_shutoff(edit book: Logbook, edit rng: Rng) {
+  first = rng.below(half_days + 1) - 2
+  last = first + 1 + rng.below(6)
+  from: Span? = if rng.below(8) == 0 {
+    none
+  } else {
+    hours(12 * (first - rng.below(2)), 12 * first)
+  }
+
+  is_unended = from is not none and rng.below(8) == 0
+  until: Span? = if is_unended { none } else { hours(12 * last, 12 * (last + rng.below(2))) }
+
+  var trial = copy book, pipe_ids = List<Int>()
+  samples.shut(edit trial, book.plumbing.pipes.map(pipe => pipe.id), from, until)
+  for id, history in trial.histories {
+    if rng.below(4) != 0 and not history.runs.any(run => run.ran_while(history.shut)) {
+      pipe_ids.push(id)
+    }
+  }
+
+  if not pipe_ids.is_empty() { samples.shut(edit book, pipe_ids, from, until) }
+}
+
 // Pipes join all of its sections, whose ids count from 1. Its entries needn't balance.
-pub fn drawn_logbook(seed: u32, sections: Int) -> Logbook {
+pub fn drawn_logbook(seed: u32, sections: Int, shutoffs: Int = 0) -> Logbook {
   var rng = random.new(seed)
   var book = Logbook {
     period: samples.days(0, half_days / 2),
@@ -89,6 +113,7 @@ pub fn drawn_logbook(seed: u32, sections: Int) -> Logbook {
   }
 
   book.levels.sort_by(level => (level.at.earliest, level.at.latest))
+  for _ in 0..shutoffs { add_shutoff(edit book, edit rng) }
   book
 }
 

@@ -97,33 +97,56 @@ fn worst_windows(book: Logbook, candidate: Candidate) -> List<Finding> {
   sections = book.plumbing.sections.filter(section => candidate.section_ids.has(section.id))
   zone = Zone(book, sections.map(section => section.id))
   limit = max_edges(book, zone, candidate.visits)
-  edges = thinned(zone.level_edges(), limit) + thinned(inflow_edges(book, zone), limit)
+  levels = zone.level_edges()
+  shut = shut_windows(book, zone, levels)
+  edges = thinned(levels, limit)
+    + thinned(inflow_edges(book, zone), limit)
+    + thinned(shut.flat_map(((start, end)) => [start, end]), limit)
+
   var worst = Map<Kind, Finding>()
   for start in edges {
-    invariant every _, finding in worst { finding.is_true(book) }
+    for end in edges { try_window(edit worst, book, sections, zone, start, end) }
+  }
 
-    for end in edges {
-      if not start.at.is_before(end.at) { continue }
-      balance = zone.balance(book, start, end)
-      Imbalance { kind, least_liters } = balance.imbalance() else continue
-      if least_liters > (worst.get(kind)?.least_liters else 0) {
-        found = Finding {
-          kind,
-          sections,
-          least_liters,
-          least_liters_per_day: per_day(least_liters, start.at, end.at),
-          from: start.at,
-          to: end.at,
-          balance,
-        }
-
-        proof follows_from_balance(found, book, zone, start, end)
-        worst[kind] = found
-      }
-    }
+  // A section alone skips none of these, so that its test's leak always shows.
+  for (start, end) in if sections.size == 1 { shut } else { best_known(shut, limit * limit) } {
+    try_window(edit worst, book, sections, zone, start, end)
   }
 
   worst.values()
+}
+
+// Keeps what the window shows, if that's the most of its kind so far.
+fn try_window(
+  edit worst: Map<Kind, Finding>,
+  book: Logbook,
+  sections: [Section],
+  zone: Zone,
+  start: Edge,
+  end: Edge,
+) {
+  proved require zone.is_of(book) and zone.section_ids == sections.map(section => section.id)
+  proved require zone.has_edge(start) and zone.has_edge(end)
+  proved require every _, finding in worst { finding.is_true(book) }
+  claim every _, finding in worst { finding.is_true(book) }
+
+  if not start.at.is_before(end.at) { return }
+  balance = zone.balance(book, start, end)
+  Imbalance { kind, least_liters } = balance.imbalance() else return
+  if least_liters <= (worst.get(kind)?.least_liters else 0) { return }
+
+  found = Finding {
+    kind,
+    sections,
+    least_liters,
+    least_liters_per_day: per_day(least_liters, start.at, end.at),
+    from: start.at,
+    to: end.at,
+    balance,
+  }
+
+  proof follows_from_balance(found, book, zone, start, end)
+  worst[kind] = found
 }
 
 // Divides by the longest that the window could be. Over a few microseconds the rate can be too
@@ -156,6 +179,29 @@ fn inflow_edges(book: Logbook, zone: Zone) -> List<Edge> {
   moments.map(at => zone.edge_at(at))
 }
 
+// For each shutoff of the zone's inlets or outlets: all of its time, and the part between its first
+// and last levels of every tank.
+fn shut_windows(book: Logbook, zone: Zone, levels: [Edge]) -> List<(Edge, Edge)> {
+  proved require every edge in levels { zone.has_edge(edge) }
+  claim every (start, end) in result { zone.has_edge(start) and zone.has_edge(end) }
+
+  pipe_ids = Set.of((zone.inlets + zone.outlets).map(pipe => book.plumbing.pipes[pipe].id))
+  rounds = levels.filter(edge => edge.has_every_tank)
+  var windows = List<(Edge, Edge)>()
+  for shutoff in book.shutoffs {
+    shut = shutoff.surely_shut()
+    if not shut.overlaps(book.period) or not shutoff.pipe_ids.any(id => pipe_ids.has(id)) {
+      continue
+    }
+
+    (from, to) = (max(shut.earliest, book.period.earliest), min(shut.latest, book.period.latest))
+    windows.push((zone.edge_at(from), zone.edge_at(to)))
+    windows.push(zones.outermost(rounds, shut) else continue)
+  }
+
+  windows
+}
+
 // Returns how many edges of each sort to try. Each pair of edges visits all of the zone's meters
 // and trucks, so a large zone gets fewer, to keep its search to about that many visits.
 fn max_edges(book: Logbook, zone: Zone, visits: Int) -> Int {
@@ -171,6 +217,16 @@ fn thinned(take edges: List<Edge>, limit: Int) -> List<Edge> {
   if edges.size <= limit { return edges }
   inner = edges[1..edges.size - 1]
   kept = inner.chunks(inner.size.ceil_div(limit - 2))
-    .filter_map(stretch => stretch.min_by(edge => edge.stored.most - edge.stored.least))
+    .filter_map(stretch => stretch.min_by(edge => slack(edge)))
   kept + [edges[0], edges[edges.size - 1]]
 }
+
+// Keeps the window of each stretch whose tanks are best known.
+fn best_known(windows: [(Edge, Edge)], limit: Int) -> List<(Edge, Edge)> {
+  claim every window in result { windows.has(window) }
+
+  windows.chunks(1 + windows.size / limit)
+    .filter_map(stretch => stretch.min_by(((start, end)) => slack(start) + slack(end)))
+}
+
+fn slack(edge: Edge) -> Int { edge.stored.most - edge.stored.least }

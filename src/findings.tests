@@ -1,7 +1,7 @@
 import ./exhaustive
 import ./samples {
   add_pipe, building, cistern, day, first_apartment, fitted, garden, hour, level, mains, pump, roof,
-  second_apartment, set_readings, shown, truck,
+  second_apartment, set_readings, shown, shut, truck,
 }
 import ./meters
 
@@ -201,7 +201,7 @@ test "a truck that wasn't entered shows even if another section has unmetered ma
 }
 
 // The risers' inlets are read too late to show that they drew nothing in the ten days.
-test "a building with too many zones to try them all still has its leak found" {
+fn many_risers() -> Logbook {
   var book = ten_days(from_mains: 12_000)
   entrance = add_section(edit book)
   book.plumbing.pipes[mains].from_section_id = entrance
@@ -213,13 +213,60 @@ test "a building with too many zones to try them all still has its leak found" {
     set_readings(edit book, outlet, [(hour(240), 0), (hour(700), 5_000)])
   }
 
+  book
+}
+
+test "a building with too many zones to try them all still has its leak found" {
+  expect summary(many_risers()).map(((ids, liters)) => (ids.size, liters)) == [(22, 3_496 - 20)]
+}
+
+// ## Shut pipes
+
+// No pipe has a meter. Both tanks are read every three hours, and the cistern is 1,000 liters lower
+// at one of those times, early on the tenth day.
+fn crowded_month() -> Logbook {
+  var book = building()
+  for n in 0..=31 * 24 by 3 {
+    book.levels.push(level(cistern, hour(n), if n == 222 { 8_000 } else { 9_000 }))
+    book.levels.push(level(roof, hour(n), 1_000))
+  }
+
+  book
+}
+
+test "a night's leak in a group of sections is found among more levels than the search tries" {
+  var book = crowded_month()
+  outer = [mains, first_apartment, second_apartment, garden]
+  if each(true, false) {
+    shut(edit book, outer, hour(218), hour(223))
+  } else {
+    shut(edit book, outer, hour(218), hour(220))
+    shut(edit book, outer, hour(220), hour(223))
+  }
+
+  expect summary(book) == [([cistern, roof], 500)]
+}
+
+test "a night's leak is found among more shutoffs than the search has edges for" {
+  var book = crowded_month()
+  is_pump_shut = each(true, false)
+  var pipes: List<Int> = [mains, first_apartment, second_apartment, garden]
+  if is_pump_shut { pipes.push(pump) }
+  for n in 3..31 * 24 by 6 { shut(edit book, pipes, hour(n), hour(n + 3)) }
+  expect summary(book) == if is_pump_shut { [([cistern], 600)] } else { [([cistern, roof], 500)] }
+}
+
+// The entrance can't be in the zone that shows the leak, since its tap is open for the ten days.
+test "shutting a tap for a night doesn't hide a leak in a building with too many zones" {
+  var book = many_risers()
+  shut(edit book, [garden + 1], hour(300), hour(308))
   expect summary(book).map(((ids, liters)) => (ids.size, liters)) == [(22, 3_496 - 20)]
 }
 
 // ## Against trying everything
 
 test "a section's finding is the largest that any window shows" (seed: u32) {
-  book = exhaustive.drawn_logbook(seed, sections: 3)
+  book = exhaustive.drawn_logbook(seed, sections: 3, shutoffs: each(0, 3))
   for kind in Kind.all {
     found = summary(book, kind)
     for id in 1..=3 {
@@ -230,7 +277,7 @@ test "a section's finding is the largest that any window shows" (seed: u32) {
 }
 
 test "the findings show at least half of what the whole building lost or gained" (seed: u32) {
-  book = exhaustive.drawn_logbook(seed, sections: 3)
+  book = exhaustive.drawn_logbook(seed, sections: 3, shutoffs: each(0, 3))
   for kind in Kind.all {
     shown_liters = summary(book, kind).sum(((_, liters)) => liters)
     expect 2 * shown_liters >= exhaustive.largest(book, [1, 2, 3], kind)
@@ -243,7 +290,7 @@ test "findings that are no wider than a zone show at least half of what it lost 
   seed: u32,
   sections: FewSections,
 ) {
-  book = exhaustive.drawn_logbook(seed, sections)
+  book = exhaustive.drawn_logbook(seed, sections, shutoffs: each(0, 3))
   for kind in Kind.all {
     found = summary(book, kind)
     for zone in exhaustive.every_zone(book) {

@@ -1068,6 +1068,92 @@ test "a capped pipe carried only what its meter counted before, and nothing in l
   })
 }
 
+// ## A night with the valves shut
+
+const dusk: Str = "2026-06-10T22:00:00-06:00"
+const dawn: Str = "2026-06-11T06:00:00-06:00"
+
+fn add_night(cistern_at_dawn: Int = 14_400) -> Site {
+  site = add_one_flat()
+  for (at, cistern, roof) in [(dusk, 15_000, 2_000), (dawn, cistern_at_dawn, 1_980)] {
+    expect site.level(site.cistern, at, cistern).status() == 201
+    expect site.level(site.roof_tank, at, roof).status() == 201
+  }
+
+  site
+}
+
+// Each finding's sections, least liters and least liters a day. They have to be leaks, and the same
+// in the balance as in the installer's list.
+fn Site.leaks(self, from: Str = "2026-06-01", to: Str = "2026-06-30") -> List<(Text, Int, Int)> {
+  found = json.decode<reports.Report>(@balance(from, to).body).findings
+  listed = installer().get("/leaks?from={from}&to={to}")
+  expect listed.int_at("items.size") == found.size
+  for at, finding in found {
+    expect listed.json_at("items.{at}.finding") == json.encode(finding)
+  }
+
+  found.map(finding => {
+    names = finding.sections.map(section => section.name).join(" and ")
+    (names, finding.least_liters, finding.least_liters_per_day)
+  })
+}
+
+test "a night with every pipe shut shows a leak, until the shutoff is removed" {
+  with_server(() => {
+    site = add_night()
+    expect site.leaks() == []
+    shutoff = site.shut(all_four, dusk, dawn)
+    expect site.leaks() == [("Cistern", 400, 1_200)]
+    expect site.caretaker.delete(shutoff).status() == 204
+    expect site.leaks() == []
+  })
+}
+
+test "a night's leak still shows in a year with three levels a day" {
+  set_time_limit(2m)
+  with_server(() => {
+    site = add_night()
+    _ = site.shut(all_four, dusk, dawn)
+    for day in -365..0 {
+      for hour in [8, 12, 16] {
+        at = time.format(samples.hour(24 * day + hour).earliest)
+        expect site.level(site.cistern, at, 15_000).status() == 201
+      }
+    }
+
+    expect site.leaks("2026-01-01", "2026-12-31") == [("Cistern", 400, 1_200)]
+  })
+}
+
+test "with the pump open, a night's leak is in the cistern and the roof together" {
+  with_server(() => {
+    site = add_night()
+    _ = site.shut([mains_id, garden_id, flat_id], dusk, dawn)
+    expect site.leaks() == [("Cistern and Roof", 320, 960)]
+  })
+}
+
+test "a level that may have been read before the valves were shut shows no leak" {
+  with_server(() => {
+    site = add_night()
+    _ = site.shut(all_four, "{in_june("10T21:30")}/{in_june("10T22:30")}", dawn)
+    expect site.leaks() == []
+  })
+}
+
+test "two shutoffs that touch show a night's leak, and two that are a minute apart don't" {
+  with_server(() => {
+    site = add_night()
+    _ = site.shut(all_four, dusk, in_june("11T02:00"))
+    second = site.shut(all_four, in_june("11T02:00"), dawn)
+    expect site.leaks() == [("Cistern", 400, 1_200)]
+    later = shutoff_body(all_four, in_june("11T02:01"), dawn)
+    expect site.caretaker.put(second, later).status() == 204
+    expect site.leaks() == []
+  })
+}
+
 // ## What's loaded for a period
 // These enter a whole logbook through the routes, into an empty database, which numbers each kind
 // of row from 1.

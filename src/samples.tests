@@ -3,6 +3,7 @@ import ./meters { Dial, DialStep, Fitting, Meter, Reading }
 import ./entries { Delivery, Level, Tolerance }
 import ./logbook { Logbook }
 import ./plumbing { Apartment, Liters, Pipe, Plumbing, Section, Tank }
+import ./shutoffs { Shutoff }
 import ./spans { Span }
 
 pub fn hour(n: Int) -> Span { spans.instant(Moment.from_seconds(1_798_783_200) + 1h * n) }
@@ -111,6 +112,11 @@ pub fn set_readings(edit book: Logbook, pipe_at: Int, readings: [(Span, Dial)]) 
   first: List<Reading> = [fitted(hour(0), 0, meter(rolls_over_at: 10_000_000))]
   book.histories[pipe_at] =
     meters.history(first + readings.map(((at, liters)) => shown(at, liters)))
+}
+
+// Call this after the pipes have their readings.
+pub fn shut(edit book: Logbook, take pipe_ids: List<Int>, from: Span?, until: Span?) {
+  book.set_shutoffs(book.shutoffs + [Shutoff { id: book.shutoffs.size, pipe_ids, from, until }])
 }
 
 pub fn level(tank_id: Int, at: Span, liters: Liters) -> Level {

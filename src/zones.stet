@@ -62,7 +62,7 @@ fn crosses(section_ids: [Int], inner_end: Int?, outer_end: Int?) -> Bool {
 fn is_among(section_ids: [Int], end: Int?) -> Bool { end is some(id) and section_ids.has(id) }
 
 // One end of a window: a moment somewhere in `at`, and what the zone's tanks held then.
-pub data Edge { at: Span, stored: Range, read: ProofOnly<List<Level>> }
+pub data Edge { at: Span, stored: Range, has_every_tank: Bool, read: ProofOnly<List<Level>> }
 
 // Whether `stored` bounds what the tanks really held at the moment when the edge's levels were
 // read.
@@ -102,6 +102,17 @@ pub fn Zone.level_edges(self) -> List<Edge> {
   edges
 }
 
+// Returns the first and the last of these level edges that were surely within `during`. If none was
+// surely before the last, it's both.
+pub fn outermost(edges: [Edge], during: Span) -> (Edge, Edge)? {
+  claim if result is some((first, last)) { edges.has(first) and edges.has(last) }
+
+  from = edges.partition_point(edge => edge.at.earliest < during.earliest)
+  to = edges.partition_point(edge => edge.at.earliest <= during.latest)
+  last = try edges[from..to].last_where(edge => edge.at.latest <= during.latest)
+  (edges[from..to].first_where(edge => edge.at.is_before(last.at)) else last, last)
+}
+
 fn Zone.edge_with(self, at: Span, levels: [Level]) -> Edge {
   proved require truth.were_read_together(levels, at, @levels)
   claim @has_edge(result) and result.at == at
@@ -111,6 +122,7 @@ fn Zone.edge_with(self, at: Span, levels: [Level]) -> Edge {
   Edge {
     at,
     stored: Range { least: ranges.sum(each => each.least), most: ranges.sum(each => each.most) },
+    has_every_tank: levels.size == @tanks.size,
     read: proof_only(levels),
   }
 }
