@@ -1058,7 +1058,9 @@ test "a capped pipe carried only what its meter counted before, and nothing in l
     expect site.read(site.apartment_pipes[0], start_of("06-11"), 3_000).status() == 201
     expect site.balance().json_at("pipes.3.passed") == `{"least":2856,"most":null}`
 
-    _ = site.shut([flat_id, garden_id], start_of("06-11"), none)
+    shutoff = site.shut([flat_id, garden_id], start_of("06-11"), none)
+    expect_conflict(site.caretaker.get("{shutoff}/test"), "not_a_test")
+    expect installer().delete("{site.garden}?never_existed=true").status() == 409
     expect site.balance().json_at("pipes.3.passed") == `{"least":2856,"most":3159}`
     expect site.balance().json_at("pipes.2.passed.most") == "null"
     for at in [2, 3] {
@@ -1099,14 +1101,30 @@ fn Site.leaks(self, from: Str = "2026-06-01", to: Str = "2026-06-30") -> List<(T
   })
 }
 
+// Each section's loss, open pipes and verdict.
+fn Site.verdicts(self, shutoff: Str) -> List<Text> {
+  reply = @caretaker.get("{shutoff}/test")
+  List.filled_by(reply.int_at("sections.size"), at => {
+    ["loss", "open_pipe_ids", "verdict"]
+      .map(field => reply.json_at("sections.{at}.{field}"))
+      .join(" ")
+  })
+}
+
 test "a night with every pipe shut shows a leak, until the shutoff is removed" {
   with_server(() => {
     site = add_night()
     expect site.leaks() == []
     shutoff = site.shut(all_four, dusk, dawn)
+    expect site.verdicts(shutoff)
+      == [`{"least":400,"most":800} [] "leak"`, `{"least":-80,"most":120} [] "holds"`]
+    reply = site.caretaker.get("{shutoff}/test")
+    expect reply.text_at("sections.1.from.earliest") == "2026-06-11T04:00:00.000Z"
+    expect reply.text_at("sections.1.to.latest") == "2026-06-11T12:00:00.000Z"
+    expect site.residents[0].get("{shutoff}/test").status() == 403
     expect site.leaks() == [("Cistern", 400, 1_200)]
     expect site.caretaker.delete(shutoff).status() == 204
-    expect site.leaks() == []
+    expect site.leaks() == [] and site.caretaker.get("{shutoff}/test").status() == 404
   })
 }
 
@@ -1129,7 +1147,10 @@ test "a night's leak still shows in a year with three levels a day" {
 test "with the pump open, a night's leak is in the cistern and the roof together" {
   with_server(() => {
     site = add_night()
-    _ = site.shut([mains_id, garden_id, flat_id], dusk, dawn)
+    expect site.verdicts(site.shut([mains_id, garden_id, flat_id], dusk, dawn)) == [
+      `{"least":null,"most":800} [2] "cannot_tell"`,
+      `{"least":-80,"most":null} [2] "cannot_tell"`,
+    ]
     expect site.leaks() == [("Cistern and Roof", 320, 960)]
   })
 }
@@ -1137,7 +1158,10 @@ test "with the pump open, a night's leak is in the cistern and the roof together
 test "a level that may have been read before the valves were shut shows no leak" {
   with_server(() => {
     site = add_night()
-    _ = site.shut(all_four, "{in_june("10T21:30")}/{in_june("10T22:30")}", dawn)
+    shutoff = site.shut(all_four, "{in_june("10T21:30")}/{in_june("10T22:30")}", dawn)
+    expect site.verdicts(shutoff) == [`null null "cannot_tell"`, `null null "cannot_tell"`]
+    expect site.caretaker.get("{shutoff}/test").json_at("sections.0")
+      == `{"id":1,"name":"Cistern","from":null,"to":null,"loss":null,"open_pipe_ids":null,"verdict":"cannot_tell"}`
     expect site.leaks() == []
   })
 }
@@ -1151,6 +1175,37 @@ test "two shutoffs that touch show a night's leak, and two that are a minute apa
     later = shutoff_body(all_four, in_june("11T02:01"), dawn)
     expect site.caretaker.put(second, later).status() == 204
     expect site.leaks() == []
+  })
+}
+
+test "a truck that may have been unloading leaves a leak a leak, but nothing can be said to hold" {
+  (level, has_truck, expected) = each(
+    (14_400, true, `{"least":400,"most":11327} [] "leak"`),
+    (15_000, true, `{"least":-200,"most":10727} [] "cannot_tell"`),
+    (15_000, false, `{"least":-200,"most":200} [] "holds"`),
+  )
+  with_server(() => {
+    site = add_night(cistern_at_dawn: level)
+    if has_truck {
+      expect site.deliver(in_june("11T06:30"), 10_000, "1800").status() == 201
+    }
+
+    expect site.verdicts(site.shut(all_four, dusk, dawn))[0] == expected
+  })
+}
+
+test "a test has both times, and at most seven days surely shut" {
+  with_server(() => {
+    site = add_one_flat()
+    for shutoff in [
+      site.shut(all_four, dusk, none),
+      site.shut(all_four, none, dawn),
+      site.shut(all_four, dusk, in_june("17T22:01")),
+    ] {
+      expect_conflict(site.caretaker.get("{shutoff}/test"), "not_a_test")
+    }
+
+    expect site.verdicts(site.shut(all_four, "2026-06-01", "2026-06-09")).size == 2
   })
 }
 

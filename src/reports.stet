@@ -1,4 +1,6 @@
-// The routes that show a building's balance, and the installer's list of likely leaks.
+// The routes that show a building's balance, a shutoff's test, and the installer's list of likely
+// leaks.
+import error
 import json { Json }
 import time { Date }
 import server/db
@@ -12,9 +14,11 @@ import ./findings { Finding }
 import ./loading
 import ./logbook { Logbook }
 import ./plumbing { Section }
+import ./shutoff_entries
 import ./spans { Span }
 import ./traced { SectionWindow }
 import ./truth { Water }
+import ./verdicts { SectionTest }
 
 const usual_days = 90
 const max_days = 366
@@ -23,6 +27,7 @@ const max_days = 366
 pub fn add_routes(edit router: http.Router<Text>) {
   router.with(loading.limits, group => {
     group.read("GET /buildings/:building/balance", show_balance)
+    group.read("GET /buildings/:building/shutoffs/:id/test", show_test)
     group.read("GET /leaks", list_leaks)
   })
 }
@@ -154,6 +159,24 @@ fn section_report(
     stored_change: totals.stored_change,
     loss: totals.loss(),
   }
+}
+
+data ShutoffTest is Json { sections: List<SectionTest> }
+
+fn show_test(caretaker: Caretaker, request: http.Request, id: Int) -> ShutoffTest {
+  (shutoff, book) = db.snapshot(tx => {
+    found = shutoff_entries.find(edit tx, caretaker.records(), id)
+    if not verdicts.is_test(found) {
+      fail error.conflict(
+        "A test has both times, and is shut for at most seven days.",
+        "not_a_test",
+      )
+    }
+
+    (found, loading.logbook(edit tx, caretaker.records(), found.surely_shut()))
+  })
+
+  request.compute(() => ShutoffTest { sections: verdicts.of_sections(book, shutoff) })
 }
 
 data Leak { building: Named, finding: Finding }

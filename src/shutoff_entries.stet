@@ -126,7 +126,7 @@ fn remove_shutoff(caretaker: Caretaker, edit tx: Tx, id: Int) {
   tx.must_change("delete from {caretaker.shutoffs()} where id = {id}")
 }
 
-fn find(edit tx: Tx, records: Records, id: Int) -> Shutoff {
+pub fn find(edit tx: Tx, records: Records, id: Int) -> Shutoff {
   error.found(tx.find<Stored>(stored(records), id)).shutoff()
 }
 

@@ -1,0 +1,103 @@
+// A shutoff's test: what each section that it touches lost, between its first levels and its last.
+import json { Json }
+import ./amounts { no_flow }
+import ./balance { Loss }
+import ./logbook { Logbook }
+import ./plumbing { Section }
+import ./shutoffs { Shutoff }
+import ./spans { Span }
+import ./truth { Water }
+import ./zones { Edge, Zone }
+
+const longest_test = 7 * 24h
+
+pub type Verdict = leak | surplus | holds | cannot_tell
+
+// The four that are optional are all none if its tanks weren't read together twice.
+pub data SectionTest {
+  id: Int,
+  name: Text,
+  from: Span? = none,
+  to: Span? = none,
+  loss: Loss? = none,
+  open_pipe_ids: List<Int>? = none,
+  verdict: Verdict = :cannot_tell,
+}
+
+pub SectionTest is Json { writes_null = true }
+
+// Whether there's a moment in `from` and one in `to` between which the section's loss was as it
+// says, however the water really ran.
+spec fn SectionTest.is_true(self, book: Logbook) -> Bool {
+  opaque
+  from = @from else return @verdict is :cannot_tell and @loss is none
+  to = @to else return false
+  loss = @loss else return false
+  from.latest <= to.earliest and any start: Edge, end: Edge {
+    truth.were_read_together(start.read, from, book.levels)
+      and truth.were_read_together(end.read, to, book.levels)
+      and every water: Water {
+        if water.fits(book, from, start.read, to, end.read) {
+          tells_of(loss, @verdict, water, book, @id)
+        }
+      }
+  }
+}
+
+spec fn tells_of(loss: Loss, verdict: Verdict, water: Water, book: Logbook, id: Int) -> Bool {
+  lost = water.lost(book, [id])
+  (if loss.least is some(least) { least * 1000 <= lost })
+    and (if loss.most is some(most) { lost <= most * 1000 })
+    and match verdict {
+      :leak => lost > 0
+      :surplus => lost < 0
+      :holds => water.came(book, [id]) == 0 and water.went(book, [id]) == 0
+      :cannot_tell => true
+    }
+}
+
+pub fn is_test(shutoff: Shutoff) -> Bool {
+  shut = shutoff.surely_shut()
+  shutoff.from is not none
+    and shutoff.until is not none
+    and shut.latest - shut.earliest <= longest_test
+}
+
+pub fn of_sections(book: Logbook, shutoff: Shutoff) -> List<SectionTest> {
+  claim every section in result { section.is_true(book) }
+
+  pipes = book.plumbing.pipes.filter(pipe => shutoff.pipe_ids.has(pipe.id))
+  book.plumbing.sections
+    .filter(section => {
+      pipes.any(
+        pipe => pipe.from_section_id == some(section.id) or pipe.to_section_id == some(section.id)
+      )
+    })
+    .map(section => of_section(book, section, shutoff.surely_shut()))
+}
+
+fn of_section(book: Logbook, section: Section, shut: Span) -> SectionTest {
+  claim result.is_true(book)
+
+  zone = Zone(book, [section.id])
+  untold = SectionTest { id: section.id, name: section.name }
+  rounds = zone.level_edges().filter(edge => edge.has_every_tank)
+  (start, end) = zones.outermost(rounds, shut) else return untold
+  if not start.at.is_before(end.at) { return untold }
+
+  balance = zone.balance(book, start, end)
+  open_pipe_ids = (zone.inlets + zone.outlets)
+    .filter(pipe => not book.histories[pipe].shut.covers(start.at.earliest, end.at.latest))
+    .map(pipe => book.plumbing.pipes[pipe].id)
+    .sorted()
+
+  // With every pipe shut, whatever may have come in was a truck's.
+  is_sealed = open_pipe_ids.is_empty() and balance.water_in == no_flow
+  verdict: Verdict = match balance.imbalance()?.kind {
+    some(:leak) => :leak
+    some(:surplus) => :surplus
+    none => if is_sealed { :holds } else { :cannot_tell }
+  }
+
+  SectionTest { ..untold, from: start.at, to: end.at, loss: balance.loss(), open_pipe_ids, verdict }
+}

@@ -1,0 +1,84 @@
+import ./balance { Kind }
+import ./entries { Level }
+import ./exhaustive
+import ./findings
+import ./plumbing { Tank }
+import ./samples { building, cistern, hour, hours, level, mains, pump, roof, shut }
+
+// The cistern's pipes are shut from hour 10 to hour 20, and the roof has no levels.
+fn night(take levels: List<Level>) -> Logbook {
+  var book = building()
+  book.levels = levels.sorted_by(each => (each.at.earliest, each.at.latest))
+  shut(edit book, [mains, pump], hour(10), hour(20))
+  book
+}
+
+fn of_cistern(book: Logbook) -> SectionTest { of_sections(book, book.shutoffs[0])[0] }
+
+fn window(times: [Span]) -> (Span?, Span?) {
+  found = of_cistern(night(times.map(at => level(cistern, at, 9_000))))
+  (found.from, found.to)
+}
+
+test "a test is from the first level that's surely within the shutoff to the last" {
+  expect window([hours(9, 10), hours(10, 11), hour(15), hours(19, 20), hours(20, 21)])
+    == (some(hours(10, 11)), some(hours(19, 20)))
+}
+
+test "a test needs two levels in a sure order, and finds them if there are any" {
+  expect window([hour(9), hour(15), hour(21)]) == (none, none)
+  expect window([hours(10, 16), hours(15, 20)]) == (none, none)
+  expect window([hours(10, 20), hour(12), hour(18)]) == (some(hour(12)), some(hour(18)))
+}
+
+test "a section's tanks all have to be read at the same instant" {
+  var book = night(
+    [hour(11), hours(12, 13), hour(14), hour(16), hours(17, 18)].flat_map(at => [
+      level(cistern, at, 9_000),
+      level(3, at, 500),
+    ]) + [level(cistern, hour(10), 9_000), level(3, hour(20), 500)]
+  )
+  book.plumbing.tanks.push(Tank { ..book.plumbing.tanks[1], id: 3, section_id: cistern })
+  found = of_cistern(book)
+  expect found.from == hour(11) and found.to == hour(16) and found.verdict == :holds
+}
+
+test "only the sections that its pipes touch are listed, and one with no tank can't be told" {
+  var book = night([])
+  book.plumbing.tanks = []
+  shut(edit book, [mains], hour(10), hour(20))
+  expect of_sections(book, book.shutoffs[0]).map(each => each.id) == [cistern, roof]
+  expect of_sections(book, book.shutoffs[1]) == [SectionTest { id: cistern, name: "cistern" }]
+}
+
+test "a pipe that's in another shutoff isn't open, and one that only has a still meter is" {
+  var book = building()
+  book.levels = [level(cistern, hour(10), 9_000), level(cistern, hour(20), 9_000)]
+  samples.set_readings(edit book, pump, [(hour(30), 0)])
+  shut(edit book, [mains], hour(10), hour(20))
+  expect of_cistern(book).open_pipe_ids == [pump] and of_cistern(book).verdict == :cannot_tell
+  shut(edit book, [pump], none, hour(20))
+  expect of_cistern(book).open_pipe_ids == [] and of_cistern(book).verdict == :holds
+}
+
+// The cistern's levels may each be 200 liters off.
+test "a section holds while its levels are within their tolerances, which hides at most four of those" {
+  for (fall, verdict) in [(401, Verdict.leak), (400, :holds), (-400, :holds), (-401, :surplus)] {
+    found =
+      of_cistern(night([level(cistern, hour(10), 9_000), level(cistern, hour(20), 9_000 - fall)]))
+    expect found.verdict == verdict and found.loss == Loss { least: fall - 400, most: fall + 400 }
+  }
+}
+
+test "a test's leak is always a finding of its section alone, of at least as much" (seed: u32) {
+  book = exhaustive.drawn_logbook(seed, sections: each(2, 12), shutoffs: 8)
+  leaks = findings.search(book).filter(finding => finding.kind == Kind.leak)
+  for shutoff in book.shutoffs {
+    for section in of_sections(book, shutoff).filter(each => each.verdict == :leak) {
+      least = section.loss?.least else panic("a leak has a least")
+      expect leaks.any(leak => {
+        leak.sections.map(each => each.id) == [section.id] and leak.least_liters >= least
+      })
+    }
+  }
+}
