@@ -5,7 +5,7 @@ import ./access { Records }
 import ./entries { Delivery, Level }
 import ./layout
 import ./logbook { Logbook }
-import ./meters
+import ./meters { Reading }
 import ./pipe_entries
 import ./shutoff_entries
 import ./spans { Span }
@@ -36,6 +36,21 @@ pub fn logbook(edit tx: Tx, records: Records, period: Span) -> Logbook {
     """)
 
   var book = Logbook { period, plumbing, histories, levels, deliveries }
-  book.set_shutoffs(shutoff_entries.load(edit tx, records, period))
+  book.set_shutoffs(shutoff_entries.load(edit tx, records, reach(readings, period)))
   book
+}
+
+// A meter's count is spread over all of the time between two readings, so the shutoffs are needed
+// from the last reading before the period to the first after it.
+fn reach(readings: Map<Int, List<Reading>>, period: Span) -> Span {
+  var earliest = period.earliest, latest = period.latest
+  for _, of_pipe in readings {
+    before = of_pipe.last_where(reading => reading.at.latest <= period.earliest) else of_pipe[0]
+    after = of_pipe.first_where(reading => period.latest <= reading.at.earliest)
+      else of_pipe[of_pipe.size - 1]
+    earliest = min(earliest, before.at.earliest)
+    latest = max(latest, after.at.latest)
+  }
+
+  Span { earliest, latest }
 }

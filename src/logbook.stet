@@ -11,9 +11,10 @@ pub data Logbook {
   // One for each of the pipes, in their order. It reaches to the readings on either side of the
   // period, and may skip any beyond those.
   histories: List<History>,
-  levels: List<Level>,           // Those within the period, in order of time.
-  deliveries: List<Delivery>,    // All that may have unloaded in the period, in order of time.
-  shutoffs: List<Shutoff> = [],  // All that reach into the period, in order of time.
+  levels: List<Level>,         // Those within the period, in order of time.
+  deliveries: List<Delivery>,  // All that may have unloaded in the period, in order of time.
+  // All that bear on it or on the readings around it, in order of time.
+  shutoffs: List<Shutoff> = [],
 }
 
 // Keeps the shutoffs, and gives each pipe's history its own.

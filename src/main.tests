@@ -1057,12 +1057,14 @@ test "a capped pipe carried only what its meter counted before, and nothing in l
     site.fit_usual(site.apartment_pipes[0], start_of("06-01"), 0)
     expect site.read(site.apartment_pipes[0], start_of("06-11"), 3_000).status() == 201
     expect site.balance().json_at("pipes.3.passed") == `{"least":2856,"most":null}`
+    expect site.shares("2026-06").json_at("is_provisional") == "true"
 
     shutoff = site.shut([flat_id, garden_id], start_of("06-11"), none)
     expect_conflict(site.caretaker.get("{shutoff}/test"), "not_a_test")
     expect installer().delete("{site.garden}?never_existed=true").status() == 409
     expect site.balance().json_at("pipes.3.passed") == `{"least":2856,"most":3159}`
     expect site.balance().json_at("pipes.2.passed.most") == "null"
+    expect site.shares("2026-06").json_at("is_provisional") == "false"
     for at in [2, 3] {
       expect site.balance("2026-07-01", "2026-07-31").json_at("pipes.{at}.passed")
         == `{"least":0,"most":0}`
@@ -1206,6 +1208,60 @@ test "a test has both times, and at most seven days surely shut" {
     }
 
     expect site.verdicts(site.shut(all_four, "2026-06-01", "2026-06-09")).size == 2
+  })
+}
+
+// ## Shares with shut pipes
+
+fn Site.count_june(self, pipe: Str, liters: Int) {
+  @fit_usual(pipe, start_of("06-01"), 0)
+  @end_june(pipe, liters)
+}
+
+fn Site.drawn(self, months: [Str]) -> List<Int> {
+  months.map(month => @shares(month).int_at("drawn.0.liters"))
+}
+
+test "a flat that was shut has its use spread over the rest of the time" {
+  with_server(() => {
+    site = add_one_flat()
+    site.fit_usual(site.apartment_pipes[0], start_of("06-01"), 0)
+    expect site.read(site.apartment_pipes[0], start_of("08-01"), 6_100).status() == 201
+    site.count_june(site.mains, 90_000)
+    expect site.deliver("2026-06-10", 10_000, "1800").status() == 201
+    expect site.drawn(["2026-06", "2026-07"]) == [3_000, 3_100]
+    site.expect_june(100_000, "54.00", is_provisional: false, mains_uncounted: false)
+
+    _ = site.shut([flat_id], start_of("06-21"), start_of("07-22"))
+    expect site.drawn(["2026-06", "2026-07"]) == [4_066, 2_033]
+    site.expect_june(100_000, "73.18", is_provisional: false, mains_uncounted: false)
+    expect site.shares("2026-06").json_at("trucks.0.common.pesos") == "1726.82"
+  })
+}
+
+test "a shutoff moves liters to months that it doesn't touch, and drops none" {
+  with_server(() => {
+    site = add_one_flat()
+    site.fit_usual(site.apartment_pipes[0], start_of("04-01"), 0)
+    expect site.read(site.apartment_pipes[0], start_of("09-01"), 12_400).status() == 201
+    _ = site.shut([flat_id], "2026-06-01", "2026-07-01")
+    expect site.drawn(["2026-04", "2026-05", "2026-06", "2026-07", "2026-08"])
+      == [3_000, 3_100, 100, 3_100, 3_100]
+  })
+}
+
+test "mains that were shut all month aren't uncounted" {
+  has_from = each(true, false)
+  with_server(() => {
+    site = add_one_flat()
+    site.count_june(site.pump, 12_000)
+    site.count_june(site.apartment_pipes[0], 5_000)
+    expect site.deliver("2026-06-10", 10_000, "1800").status() == 201
+    site.expect_june(12_000, "750.00", is_provisional: false, mains_uncounted: true)
+
+    _ = site.shut([mains_id], if has_from { "2026-05-20" } else { none }, "2026-07-05")
+    site.expect_june(10_000, "900.00", is_provisional: false, mains_uncounted: false)
+    expect site.shares("2026-07").json_at("mains_uncounted") == "true"
   })
 }
 

@@ -5,6 +5,7 @@ import ./logbook { Logbook }
 import ./meters { History, Run }
 import ./passed
 import ./plumbing { Pipe, Section }
+import ./shutoffs { ShutTimes }
 import ./spans { Span }
 
 part proofs/shares
@@ -73,9 +74,16 @@ pub fn are_mains_uncounted(book: Logbook) -> Bool {
 
 // What ran after a meter's latest reading isn't uncounted, since its next will show that.
 fn is_uncounted(history: History, period: Span) -> Bool {
-  first = history.runs.first() else return true
-  period.earliest < first.marks[0].at.latest
-    or history.gaps.any(gap => gap.earliest < period.latest and period.earliest < gap.latest)
+  first = history.runs.first() else return not history.shut.covers(period.earliest, period.latest)
+  was_open(history, period, period.earliest, first.marks[0].at.latest)
+    or history.gaps.any(gap => was_open(history, period, gap.earliest, gap.latest))
+}
+
+// Whether the pipe may have been open at some time in the period that's between these two moments.
+fn was_open(history: History, period: Span, from: Moment, to: Moment) -> Bool {
+  period.earliest < to
+    and from < period.latest
+    and not history.shut.covers(max(from, period.earliest), min(to, period.latest))
 }
 
 // Returns the most that left any one section, by all of its pipes together.
@@ -109,36 +117,45 @@ fn counted_on(book: Logbook, pipes: [Int]) -> Int {
 }
 
 // A bill needs one number and not a range, so this spreads each step of a meter evenly over the
-// time between its two readings.
+// time between its two readings in which the pipe wasn't shut.
 fn counted(history: History, period: Span) -> Int {
-  claim result >= 0 and result == recorded(history.runs, period)
+  claim result >= 0 and result == recorded(history.runs, history.shut, period)
 
   var liters = 0
   for index, run in history.runs {
-    invariant liters >= 0 and liters == recorded(history.runs[..index], period)
+    invariant liters >= 0 and liters == recorded(history.runs[..index], history.shut, period)
 
     for at in 1..run.marks.size {
       invariant liters >= 0
         and liters
-          == recorded(history.runs[..index], period)
-            + range_list(1, at).sum(step => recorded_in_step(run, step, period))
+          == recorded(history.runs[..index], history.shut, period)
+            + range_list(1, at).sum(step => recorded_in_step(run, step, history.shut, period))
 
       (before, after) = (run.marks[at - 1], run.marks[at])
       (from, to) = (before.at.middle().micros(), after.at.middle().micros())
-      liters += part_in(period, after.total - before.total, from, to)
+      liters += part_in(period, history.shut, after.total - before.total, from, to)
     }
   }
 
   liters
 }
 
-fn part_in(period: Span, liters: Int, from: Int, to: Int) -> Int {
+fn part_in(period: Span, shut: ShutTimes, liters: Int, from: Int, to: Int) -> Int {
   proved require liters >= 0
-  claim 0 <= result <= liters and result == spread(liters, from, to, period)
+  claim 0 <= result <= liters and result == spread(liters, from, to, shut, period)
 
-  shared = min(to, period.latest.micros()) - max(from, period.earliest.micros())
-  if shared <= 0 { return 0 }
-  liters.mul_div(shared, to - from, :floor) else panic("a part is no more than the whole")
+  (first, last) = (max(from, period.earliest.micros()), min(to, period.latest.micros()))
+  if last <= first { return 0 }
+
+  // What a meter counted is never dropped, even if its pipe was shut all along.
+  open = shut.micros_open(from, to)
+  (part, whole) = if open > 0 {
+    (shut.micros_open(first, last), open)
+  } else {
+    (last - first, to - from)
+  }
+
+  liters.mul_div(part, whole, :floor) else panic("a part is no more than the whole")
 }
 
 // What the meters of some of the pipes recorded in the logbook's period.
@@ -152,36 +169,57 @@ spec fn recorded_from(book: Logbook, section: Section) -> Int {
 }
 
 spec fn recorded_at(book: Logbook, pipe: Int) -> Int {
-  if book.histories.get(pipe) is some(history) { recorded(history.runs, book.period) } else { 0 }
+  if book.histories.get(pipe) is some(history) {
+    recorded(history.runs, history.shut, book.period)
+  } else {
+    0
+  }
 }
 
-spec fn recorded(runs: [Run], period: Span) -> Int {
-  runs.sum(run => range_list(1, run.marks.size).sum(step => recorded_in_step(run, step, period)))
+spec fn recorded(runs: [Run], shut: ShutTimes, period: Span) -> Int {
+  runs.sum(
+    run => range_list(1, run.marks.size).sum(step => recorded_in_step(run, step, shut, period))
+  )
 }
 
-spec fn recorded_in_step(run: Run, step: Int, period: Span) -> Int {
+spec fn recorded_in_step(run: Run, step: Int, shut: ShutTimes, period: Span) -> Int {
   if not 0 < step < run.marks.size { return 0 }
   (before, after) = (run.marks[step - 1], run.marks[step])
-  spread(after.total - before.total, midpoint(before.at), midpoint(after.at), period)
+  spread(after.total - before.total, midpoint(before.at), midpoint(after.at), shut, period)
 }
 
 spec fn midpoint(at: Span) -> Int { (at.earliest.micros() + at.latest.micros()).floor_div(2) }
 
-spec fn spread(liters: Int, from: Int, to: Int, period: Span) -> Int {
+spec fn spread(liters: Int, from: Int, to: Int, shut: ShutTimes, period: Span) -> Int {
   if to <= from { return 0 }
-  inside = period.latest.micros().clamp(from, to) - period.earliest.micros().clamp(from, to)
-  liters * inside / (to - from)
+  (first, last) = (period.earliest.micros().clamp(from, to), period.latest.micros().clamp(from, to))
+  open = time_open(shut.times, from, to)
+  if open > 0 {
+    liters * time_open(shut.times, first, last) / open
+  } else {
+    liters * (last - first) / (to - from)
+  }
+}
+
+spec fn time_open(shut: [Span], from: Int, to: Int) -> Int {
+  to - from - shut.sum(time => within(time, to) - within(time, from))
+}
+
+spec fn within(time: Span, at: Int) -> Int {
+  min(max(at, time.earliest.micros()), time.latest.micros())
 }
 
 // Two periods that don't overlap are never charged, between them, for more than a meter counted.
-pub proof fn no_liter_is_billed_twice(run: Run, first: Span, second: Span) {
+pub proof fn no_liter_is_billed_twice(run: Run, shut: ShutTimes, first: Span, second: Span) {
   require first.latest <= second.earliest
-  claim recorded([run], first) + recorded([run], second) <= run.last().total - run.marks[0].total
+  claim recorded([run], shut, first) + recorded([run], shut, second)
+    <= run.last().total - run.marks[0].total
 
-  steps_add_up(run, first, second, run.marks.size)
+  steps_add_up(run, shut, first, second, run.marks.size)
 }
 
-// Returns true while a meter that bears on the shares hasn't been read since the period ended.
+// Returns true while a meter that bears on the shares hasn't been read since the period ended,
+// unless its pipe was shut for the rest of it.
 pub fn awaits_readings(book: Logbook) -> Bool {
   // Mains that weren't metered throughout always bring one warning or the other, and those that
   // were are never called uncounted.
@@ -196,7 +234,9 @@ pub fn awaits_readings(book: Logbook) -> Bool {
     pipe => needs_all or pipe.from_section_id is none or pipe.to_section_id is none
   )
   pipes.any(pipe => {
-    book.histories[pipe].runs.last() is some(run) and run.last().at.earliest < book.period.latest
+    history = book.histories[pipe]
+    history.runs.last() is some(run)
+      and was_open(history, book.period, run.last().at.earliest, book.period.latest)
   })
 }
 

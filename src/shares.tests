@@ -1,7 +1,7 @@
 import random
 import ./samples {
-  building, day, days, first_apartment, fitted, garden, hour, mains, second_apartment, set_readings,
-  shown, truck,
+  building, day, days, first_apartment, fitted, garden, hour, hours, mains, second_apartment,
+  set_readings, shown, shut, truck,
 }
 import ./worlds { World }
 
@@ -90,6 +90,37 @@ test "what left a section is summed over its pipes, and isn't added to another s
   tap = samples.add_pipe(edit book, samples.cistern, none)
   set_readings(edit book, tap, [(hour(end_of_january), 10_000)])
   expect usage(book).whole_liters == 50_000
+}
+
+// ## Shut pipes
+
+test "use is spread over the time that a pipe was open, or over all of it if there's none" {
+  (from, until, liters) = each((26, 41, 2_166), (0, 31, 0), (31, 51, 3_000), (0, 51, 1_823))
+  var book = january([])
+  book.histories[first_apartment] =
+    meters.history([fitted(hours(-1, 1), 0), shown(hours(51 * 24 - 1, 51 * 24 + 1), 3_000)])
+  shut(edit book, [first_apartment], hour(24 * from), hour(24 * until))
+  expect usage(book).apartments[0].liters == liters
+}
+
+test "a meter isn't awaited if its pipe was shut for all of the month after its last reading" {
+  for (from, until, is_awaited) in [(240, 744, false), (241, 744, true), (240, 743, true)] {
+    var book = january([(mains, 100)])
+    set_readings(edit book, garden, [(day(10), 100)])
+    shut(edit book, [garden], hour(from), hour(until))
+    expect awaits_readings(book) == is_awaited
+  }
+}
+
+test "the mains aren't uncounted while they're shut, before their meter or between two" {
+  var book = january([])
+  book.histories[mains] = meters.history([fitted(day(5), 0), shown(day(9), 10), fitted(day(12), 0)])
+  shut(edit book, [mains], none, hour(6 * 24))
+  expect are_mains_uncounted(book)
+  shut(edit book, [mains], hour(9 * 24), hour(13 * 24 - 1))
+  expect are_mains_uncounted(book)
+  shut(edit book, [mains], hour(12 * 24), hour(13 * 24))
+  expect not are_mains_uncounted(book)
 }
 
 // ## Simulated buildings

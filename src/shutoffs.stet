@@ -70,3 +70,10 @@ pub fn ShutTimes.find(self, during: Span) -> Int? {
 fn ShutTimes.first_to_reach(self, at: Moment) -> Int {
   @times.partition_point(time => time.latest < at)
 }
+
+// Returns for how many microseconds the pipe wasn't shut, between two that count from 1970.
+pub fn ShutTimes.micros_open(self, from: Int, to: Int) -> Int {
+  to
+    - from
+    - @times.sum(time => max(min(to, time.latest.micros()) - max(from, time.earliest.micros()), 0))
+}
