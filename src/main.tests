@@ -16,6 +16,7 @@ import ./entries { Delivery, Level }
 import ./meters { Reading }
 import ./plumbing { Plumbing }
 import ./samples
+import ./shutoffs { Shutoff }
 import ./spans { Span }
 import ./worlds { World }
 import ./shares
@@ -1321,6 +1322,16 @@ fn enter_tanks(levels: [Level], deliveries: [Delivery]) {
   }
 }
 
+fn enter_shutoffs(shutoffs: [Shutoff]) {
+  for shutoff in shutoffs {
+    body = json.object()
+      .put("pipe_ids", shutoff.pipe_ids)
+      .put("from", shutoff.from.map(at => written(at)))
+      .put("until", shutoff.until.map(at => written(at)))
+    _ = add(installer(), "/buildings/1/shutoffs", body.finish())
+  }
+}
+
 fn balance_of(period: Span) -> reports.Report {
   (first, last) = (spans.date_at(period.earliest), spans.date_at(period.latest - 1h))
   json.decode<reports.Report>(installer().get("/buildings/1/balance?from={first}&to={last}").body)
@@ -1335,6 +1346,7 @@ test "a simulated building's true flows are within the bounds that the server sh
   var rng = random.new(seed)
   var world = World(edit rng, unmetered_percent: 10)
   world.sections[rng.below(world.sections.size)].leak_rate = rng.below(2) * 100_000
+  world.plan_closings(edit rng, each(0, 8))
   world.run(edit rng)
   firsts = List.filled_by(8, _ => rng.below(30))
   periods = firsts.map(first => samples.days(first, first + 1 + rng.below(30 - first)))
@@ -1343,6 +1355,7 @@ test "a simulated building's true flows are within the bounds that the server sh
     lay_out(world.logbook(periods[0]).plumbing)
     for fake in world.pipes { enter_readings(fake.pipe.id, fake.readings) }
     enter_tanks(world.levels, world.deliveries)
+    enter_shutoffs(world.shutoffs)
 
     for period in periods {
       (shown, from_all) = (balance_of(period), reports.report(world.logbook(period)))
@@ -1394,7 +1407,7 @@ fn crowded_readings(edit rng: random.Rng) -> List<Reading> {
 }
 
 // A cistern with the mains, an apartment and a common tap. Its entries needn't balance.
-fn crowded_world(seed: u32) -> World {
+fn crowded_world(seed: u32, has_shutoffs: Bool) -> World {
   var rng = random.new(seed)
   var world = World { resolutions: [1] }
   world.add_section()
@@ -1413,17 +1426,38 @@ fn crowded_world(seed: u32) -> World {
     world.deliveries.push(Delivery { ..samples.truck(at, 1 + rng.below(9_000)), id: index + 1 })
   }
 
+  if has_shutoffs {
+    for id in 1..=3 { shut_crowded(edit world, edit rng, id) }
+  }
+
   world
+}
+
+// This leaves out any shutoff in which the pipe's meter ran, since the routes refuse those.
+fn shut_crowded(edit world: World, edit rng: random.Rng, pipe_id: Int) {
+  for time in crowded_times(edit rng).filter(each => not each.is_instant()) {
+    from: Span? = if rng.below(8) == 0 { none } else { spans.instant(time.earliest) }
+    until: Span? = if from is not none and rng.below(8) == 0 {
+      none
+    } else {
+      spans.instant(time.latest)
+    }
+
+    world.shutoffs.push(Shutoff { id: world.shutoffs.size + 1, pipe_ids: [pipe_id], from, until })
+    history = world.logbook(samples.day(30)).histories[pipe_id - 1]
+    if history.runs.any(run => run.ran_while(history.shut)) { _ = world.shutoffs.pop() }
+  }
 }
 
 test "entries at a period's very edges give the same replies as the whole logbook would" (
   seed: u32,
 ) {
-  world = crowded_world(seed)
+  world = crowded_world(seed, has_shutoffs: each(false, true))
   with_server(() => {
     lay_out(world.logbook(samples.day(30)).plumbing)
     for fake in world.pipes { enter_readings(fake.pipe.id, fake.readings) }
     enter_tanks(world.levels, world.deliveries)
+    enter_shutoffs(world.shutoffs)
 
     for period in [samples.day(29), samples.day(30), samples.day(31), samples.days(29, 33)] {
       expect balance_of(period) == reports.report(world.logbook(period))

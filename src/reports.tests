@@ -28,6 +28,20 @@ test "a leak is never overstated, or placed in sections that don't have it" (see
   world.expect_true(found)
 }
 
+test "shutoffs invent no leak, and what a test says of a section is true" (seed: u32) {
+  var rng = random.new(seed)
+  var world = World(edit rng, unmetered_percent: 30, is_plain: seed % 2 == 0)
+  world.sections[rng.below(world.sections.size)].leak_rate = rng.below(2) * rng.below(100_000)
+  world.plan_closings(edit rng, 8)
+  found = reported(edit world, edit rng)
+  world.expect_true(found)
+
+  for shutoff in world.shutoffs.filter(each => verdicts.is_test(each)) {
+    book = world.logbook(shutoff.surely_shut())
+    for section in verdicts.of_sections(book, shutoff) { world.expect_true_test(section) }
+  }
+}
+
 // No search can find them all, since a lost meter or a long spell with no readings can explain any.
 test "a running toilet's leak of 100 liters an hour is found in nine metered buildings out of ten" {
   is_plain = each(true, false)

@@ -127,10 +127,11 @@ test "the mains aren't uncounted while they're shut, before their meter or betwe
 
 type Day = Int where 0 <= it <= 30
 
-fn simulated(seed: u32) -> World {
+fn simulated(seed: u32, closings: Int) -> World {
   var rng = random.new(seed)
   var world = World(edit rng, unmetered_percent: 10)
   world.sections[0].leak_rate = rng.below(2) * 50_000
+  world.plan_closings(edit rng, closings)
   world.run(edit rng)
   world
 }
@@ -140,7 +141,7 @@ test "each apartment pays for what its meters counted, out of all that was recor
   a: Day,
   b: Day,
 ) {
-  world = simulated(seed)
+  world = simulated(seed, closings: each(0, 8))
   book = world.logbook(days(min(a, b), max(a, b) + 1))
   used = usage(book)
   world.expect_fair(
@@ -157,11 +158,16 @@ test "wherever a month ends, no truck or liter is billed twice, and hardly any i
   seed: u32,
   turn: Day,
 ) {
-  world = simulated(seed)
+  world = simulated(seed, closings: each(0, 8))
   [early, late, both] = [days(0, turn), days(turn, 32), days(0, 32)].map(
     period => world.logbook(period)
   ) else panic("there are three")
   expect trucks(early) + trucks(late) == both.deliveries
+
+  // A period that has every reading gets the same with the shutoffs as without them.
+  var never_shut = copy both
+  never_shut.set_shutoffs([])
+  expect usage(never_shut).apartments == usage(both).apartments
 
   for at, drawn in usage(both).apartments {
     billed = usage(early).apartments[at].liters + usage(late).apartments[at].liters

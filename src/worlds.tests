@@ -9,7 +9,9 @@ import ./plumbing { Apartment, Pipe, Plumbing, Section, Tank }
 import ./reports { Report }
 import ./samples { day, hour }
 import ./shares { Drawn, Split }
+import ./shutoffs { Shutoff }
 import ./spans { Span }
+import ./verdicts { SectionTest }
 
 const hours = 30 * 24
 
@@ -66,6 +68,9 @@ fn FakeSection.room(self) -> Int { @tanks.sum(tank => tank.capacity_liters * 1_0
 // The totals so far, at the start of an hour.
 data Totals { carried: List<Int>, held: List<Int>, leaked: List<Int>, trucked: List<Int> }
 
+// Nobody draws from these pipes from the start of one hour to the start of the other.
+data Closing { pipe_ids: List<Int>, from: Int, until: Int }
+
 // Ids count from 1 in each list, as they do in an empty database.
 pub data World {
   resolutions: List<Int>,
@@ -73,6 +78,8 @@ pub data World {
   pipes: List<FakePipe> = [],
   levels: List<Level> = [],
   deliveries: List<Delivery> = [],
+  closings: List<Closing> = [],
+  shutoffs: List<Shutoff> = [],
   past: List<Totals> = [],
   now: Int = 0,
 }
@@ -131,6 +138,24 @@ pub fn World.add_pipe(edit self, edit rng: Rng, from: Int?, to: Int?, has_meter:
   @pipes.push(fake)
 }
 
+// Most are for a night or a few days, with most of the pipes. Some begin or end with the world.
+pub fn World.plan_closings(edit self, edit rng: Rng, count: Int) {
+  for _ in 0..count {
+    (from, is_long) = (rng.below(hours - 100), rng.below(4) == 0)
+    pipe_ids =
+      @pipes.map(fake => fake.pipe.id).filter(_ => rng.below(8) < if is_long { 2 } else { 7 })
+    @closings.push(
+      if not is_long {
+        Closing { pipe_ids, from, until: from + 4 + rng.below([8, 90][rng.below(2)]) }
+      } else if rng.below(2) == 0 {
+        Closing { pipe_ids, from: 0, until: from + 1 }
+      } else {
+        Closing { pipe_ids, from: from + 1, until: hours }
+      }
+    )
+  }
+}
+
 // ## Running the water
 
 // Moves water along a pipe, which first draws it from further up if its section hasn't enough.
@@ -158,6 +183,10 @@ fn World.draw(edit self, section_id: Int, amount: Int) {
 fn World.run_for_an_hour(edit self, edit rng: Rng) {
   for at in 0..@pipes.size {
     if rng.below(12) != 0 { continue }
+    if @closings.any(each => each.from <= @now < each.until and each.pipe_ids.has(at + 1)) {
+      continue
+    }
+
     if @pipes[at].pipe.to_section_id is some(to) {
       @carry(at, rng.below(min(@sections[to - 1].room(), 1_500_000) + 1))
     } else {
@@ -200,7 +229,7 @@ pub fn World.run(edit self, edit rng: Rng) {
       trucked: @sections.map(section => section.trucked),
     })
 
-    if @now == hours { return }
+    if @now == hours { return @write_shutoffs(edit rng) }
     @run_for_an_hour(edit rng)
     @write_levels(edit rng)
     @write_readings(edit rng)
@@ -210,19 +239,34 @@ pub fn World.run(edit self, edit rng: Rng) {
 // ## Writing it down
 
 // What's written down as the time: the instant, the hours around it or up to it, or only the day.
-fn World.written_time(self, edit rng: Rng) -> Span {
+fn written_time(edit rng: Rng, now: Int) -> Span {
   match rng.below(3) {
-    0 => hour(@now)
-    1 => Span {
-      earliest: hour(@now - rng.below(3)).earliest,
-      latest: hour(@now + rng.below(2)).latest,
+    0 => hour(now)
+    1 => samples.hours(now - rng.below(3), now + rng.below(2))
+    else => day(now / 24)
+  }
+}
+
+// A pipe is left out if it had to be opened after all, for a section that ran dry.
+fn World.write_shutoffs(edit self, edit rng: Rng) {
+  for closing in @closings {
+    (before, after) = (@past[closing.from].carried, @past[closing.until].carried)
+    pipe_ids = closing.pipe_ids.filter(id => before[id - 1] == after[id - 1])
+    from: Span? = if closing.from == 0 { none } else { written_time(edit rng, closing.from) }
+    until: Span? = if closing.until == hours { none } else { written_time(edit rng, closing.until) }
+    if from is some(closed) and until is some(opened) and opened.earliest <= closed.latest {
+      continue
     }
-    else => day(@now / 24)
+
+    if pipe_ids.is_empty() { continue }
+    @shutoffs.push(Shutoff { id: @shutoffs.size + 1, pipe_ids, from, until })
   }
 }
 
 fn World.write_levels(edit self, edit rng: Rng) {
-  is_round = rng.below(100) == 0  // Every tank is read at once.
+  // In a round, every tank is read at once.
+  is_round =
+    rng.below(100) == 0 or @closings.any(each => @now == each.from + 1 or @now == each.until - 1)
   for section in copy @sections {
     // The tanks fill one after the other, and which is first changes by the hour.
     var left = section.held
@@ -231,7 +275,7 @@ fn World.write_levels(edit self, edit rng: Rng) {
       left -= held
       if not is_round and rng.below(60) != 0 { continue }
 
-      at = if is_round { hour(@now) } else { @written_time(edit rng) }
+      at = if is_round { hour(@now) } else { written_time(edit rng, @now) }
       if @levels.any(level => level.tank_id == tank.id and level.at == at) { continue }
       seen = (held / 1_000 + [-49, 50][rng.below(2)]).clamp(0, tank.capacity_liters)
       @levels.push(samples.level(tank.id, at, seen))
@@ -244,7 +288,7 @@ fn World.write_readings(edit self, edit rng: Rng) {
     // The bounds assume that no dial makes a whole turn unseen.
     is_due = @pipes[index].carried - @pipes[index].carried_when_read > 60_000_000
     if rng.below(48) != 0 and not is_due { continue }
-    at = @written_time(edit rng)
+    at = written_time(edit rng, @now)
     edit pipe = @pipes[index]
     fake = pipe.meter else continue
     last_read = pipe.readings[pipe.readings.size - 1].at
@@ -271,7 +315,7 @@ fn World.write_readings(edit self, edit rng: Rng) {
 
 // It has every reading and every truck, and not only those that bear on the period.
 pub fn World.logbook(self, period: Span) -> Logbook {
-  Logbook {
+  var book = Logbook {
     period,
     plumbing: Plumbing {
       sections: List.filled_by(@sections.size, at => Section { id: at + 1, name: "{at + 1}" }),
@@ -285,6 +329,13 @@ pub fn World.logbook(self, period: Span) -> Logbook {
       .sorted_by(level => (level.at.earliest, level.at.latest)),
     deliveries: @deliveries.sorted_by(delivery => delivery.at.earliest),
   }
+
+  book.set_shutoffs(
+    @shutoffs.sorted_by(
+      shutoff => (shutoff.from else shutoff.until)?.earliest else panic("it has a time")
+    )
+  )
+  book
 }
 
 // ## Holding a report to the truth
@@ -325,6 +376,19 @@ pub fn World.expect_true(self, found: Report) {
   }
 }
 
+pub fn World.expect_true_test(self, section: SectionTest) {
+  (from, to) = (section.from else return, section.to else return)
+  (first, last) = (@totals_at(from.earliest), @totals_at(to.latest))
+  lost = last.leaked[section.id - 1] - first.leaked[section.id - 1]
+  expect section.verdict != :surplus and is_within(section.loss?.least, none, lost)
+  if section.verdict == :leak { expect lost > 0 }
+  if not from.is_instant() or not to.is_instant() { return }
+
+  expect is_within(none, section.loss?.most, lost)
+  tolerance = @sections[section.id - 1].tanks.sum(tank => Int(tank.tolerance_liters))
+  if section.verdict == :holds { expect lost <= 4 * tolerance * 1_000 }
+}
+
 // ## Holding the shares to what the meters counted
 
 // Every time that's written down has its middle on a half hour.
@@ -332,24 +396,41 @@ fn half_hours(at: Span) -> Int {
   ((at.earliest - hour(0).earliest) + (at.latest - hour(0).earliest)).seconds() / 3_600
 }
 
-fn FakePipe.recorded(self, period: Span) -> Int {
+fn World.is_shut(self, fake: FakePipe, now: Moment) -> Bool {
+  @shutoffs.any(shutoff => {
+    shutoff.pipe_ids.has(fake.pipe.id)
+      and not (shutoff.from is some(from) and now < from.latest)
+      and not (shutoff.until is some(until) and now > until.earliest)
+  })
+}
+
+// Every time that's written down begins and ends on the hour, so this has a moment within each in
+// which the pipe may have been open.
+fn World.open_hours(self, fake: FakePipe, period: Span) -> List<Moment> {
+  List
+    .filled_by((period.latest - period.earliest) / 1h, n => period.earliest + 1h * n + 30m)
+    .filter(now => not @is_shut(fake, now))
+}
+
+fn World.recorded_by(self, fake: FakePipe, period: Span) -> Int {
   (first, end) =
     (half_hours(spans.instant(period.earliest)), half_hours(spans.instant(period.latest)))
   var liters = 0
-  for step in @steps {
-    var inside = 0
-    for at in half_hours(step.from)..half_hours(step.to) {
-      if first <= at < end { inside += 1 }
-    }
-
-    liters += step.liters * inside / (half_hours(step.to) - half_hours(step.from))
+  for step in fake.steps {
+    all = List.filled_by(
+      half_hours(step.to) - half_hours(step.from),
+      n => half_hours(step.from) + n,
+    )
+    open = all.filter(at => not @is_shut(fake, hour(0).earliest + 30m * at + 15m))
+    spread_over = if open.is_empty() { all } else { open }
+    liters += step.liters * spread_over.count(at => first <= at < end) / spread_over.size
   }
 
   liters
 }
 
 fn World.recorded(self, period: Span, counts: fn(Pipe) -> Bool) -> Int {
-  @pipes.sum(fake => if counts(fake.pipe) { fake.recorded(period) } else { 0 })
+  @pipes.sum(fake => if counts(fake.pipe) { @recorded_by(fake, period) } else { 0 })
 }
 
 // Whether the pipe may have had no meter, or one that was never read again, at this moment.
@@ -361,19 +442,15 @@ fn FakePipe.is_uncounted(self, now: Moment) -> Bool {
   })
 }
 
-// Every time that's written down begins and ends on the hour, so this looks once within each.
 pub fn World.are_mains_uncounted(self, period: Span) -> Bool {
   mains = @pipes.filter(fake => fake.pipe.from_section_id is none)
-  for n in 0..(period.latest - period.earliest) / 1h {
-    if mains.any(fake => fake.is_uncounted(period.earliest + 1h * n + 30m)) { return true }
-  }
-
-  false
+  mains.any(fake => @open_hours(fake, period).any(now => fake.is_uncounted(now)))
 }
 
 pub fn World.awaits_readings(self, period: Span) -> Bool {
   unread = @pipes.filter(fake => {
-    not fake.readings.is_empty() and fake.readings.all(each => each.at.earliest < period.latest)
+    fake.readings.last() is some(last)
+      and @open_hours(fake, period).any(now => last.at.earliest < now)
   })
 
   if @are_mains_uncounted(period) { return not unread.is_empty() }
