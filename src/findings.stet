@@ -101,7 +101,7 @@ fn worst_windows(book: Logbook, candidate: Candidate) -> List<Finding> {
   shut = shut_windows(book, zone, levels)
   edges = thinned(levels, limit)
     + thinned(inflow_edges(book, zone), limit)
-    + thinned(shut.flat_map(((start, end)) => [start, end]), limit)
+    + thinned(shut.flat_map(((start, end)) => [start, end]), limit / 2)
 
   var worst = Map<Kind, Finding>()
   for start in edges {
@@ -109,7 +109,7 @@ fn worst_windows(book: Logbook, candidate: Candidate) -> List<Finding> {
   }
 
   // A section alone skips none of these, so that its test's leak always shows.
-  for (start, end) in if sections.size == 1 { shut } else { best_known(shut, limit * limit) } {
+  for (start, end) in if sections.size == 1 { shut } else { best_known(shut, limit * limit / 2) } {
     try_window(edit worst, book, sections, zone, start, end)
   }
 

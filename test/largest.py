@@ -134,16 +134,18 @@ def check_removal():
     assert timed("/buildings/1/pipes/1", method="DELETE")["code"] == "may_have_had_water"
 
 
-server = subprocess.Popen([os.environ["PROGRAM"]], env={**os.environ, "INSTALLER_TOKEN": TOKEN})
-try:
-    wait_until_up()
-    lay_out()
-    run_sql(FILL)
-    check_quotas()
-    check_balance()
-    check_shares()
-    check_uncounted_mains()
-    check_removal()
-finally:
-    server.terminate()
-    server.wait()
+def run(*checks):
+    server = subprocess.Popen([os.environ["PROGRAM"]], env={**os.environ, "INSTALLER_TOKEN": TOKEN})
+    try:
+        wait_until_up()
+        lay_out()
+        run_sql(FILL)
+        for check in checks:
+            check()
+    finally:
+        server.terminate()
+        server.wait()
+
+
+if __name__ == "__main__":
+    run(check_quotas, check_balance, check_shares, check_uncounted_mains, check_removal)
