@@ -185,7 +185,7 @@ fn shut_windows(book: Logbook, zone: Zone, levels: [Edge]) -> List<(Edge, Edge)>
   proved require every edge in levels { zone.has_edge(edge) }
   claim every (start, end) in result { zone.has_edge(start) and zone.has_edge(end) }
 
-  pipe_ids = Set.of((zone.inlets + zone.outlets).map(pipe => book.plumbing.pipes[pipe].id))
+  pipe_ids = Set.of(zone.pipes().map(pipe => book.plumbing.pipes[pipe].id))
   rounds = levels.filter(edge => edge.has_every_tank)
   var windows = List<(Edge, Edge)>()
   for shutoff in book.shutoffs {
@@ -205,7 +205,7 @@ fn shut_windows(book: Logbook, zone: Zone, levels: [Edge]) -> List<(Edge, Edge)>
 // Returns how many edges of each sort to try. Each pair of edges visits all of the zone's meters
 // and trucks, so a large zone gets fewer, to keep its search to about that many visits.
 fn max_edges(book: Logbook, zone: Zone, visits: Int) -> Int {
-  meters = (zone.inlets + zone.outlets).sum(pipe => max(book.histories[pipe].runs.size, 1))
+  meters = zone.pipes().sum(pipe => max(book.histories[pipe].runs.size, 1))
   (visits / 2 / (1 + meters + zone.deliveries.size)).isqrt().clamp(10, 200)
 }
 

@@ -172,7 +172,22 @@ pub fn Run.ran_while(self, shut: ShutTimes) -> Bool {
   }
 
   var first_totals = Map<Int, Int>()
-  for mark in @marks {
+  for done, mark in @marks {
+    invariant every time, total in first_totals {
+      0 <= time < shut.times.size and any i in 0..done {
+        @marks[i].total == total and shut.times[time].contains(@marks[i].at)
+      }
+    }
+
+    invariant every i in 0..done {
+      every time in 0..shut.times.size {
+        if shut.times[time].contains(@marks[i].at) {
+          first_totals.get(time) is some(total)
+            and total <= @marks[i].total <= total + @meter.resolution_liters
+        }
+      }
+    }
+
     time = shut.find(mark.at) else continue
     first_total = first_totals.get_or_insert(time, mark.total)
     if mark.total - first_total > @meter.resolution_liters { return true }

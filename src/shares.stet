@@ -74,16 +74,17 @@ pub fn are_mains_uncounted(book: Logbook) -> Bool {
 
 // What ran after a meter's latest reading isn't uncounted, since its next will show that.
 fn is_uncounted(history: History, period: Span) -> Bool {
-  first = history.runs.first() else return not history.shut.covers(period.earliest, period.latest)
-  was_open(history, period, period.earliest, first.marks[0].at.latest)
-    or history.gaps.any(gap => was_open(history, period, gap.earliest, gap.latest))
+  first = history.runs.first() else return was_open(history, period, period.earliest, period.latest)
+  fitted = first.marks[0].at.latest
+  (period.earliest < fitted and was_open(history, period, period.earliest, fitted))
+    or history.gaps.any(
+      gap => gap.overlaps(period) and was_open(history, period, gap.earliest, gap.latest)
+    )
 }
 
-// Whether the pipe may have been open at some time in the period that's between these two moments.
+// Whether the pipe may have been open in the part of the period that's between these two moments.
 fn was_open(history: History, period: Span, from: Moment, to: Moment) -> Bool {
-  period.earliest < to
-    and from < period.latest
-    and not history.shut.covers(max(from, period.earliest), min(to, period.latest))
+  not history.shut.covers(max(from, period.earliest), min(to, period.latest))
 }
 
 // Returns the most that left any one section, by all of its pipes together.
@@ -145,6 +146,7 @@ fn part_in(period: Span, shut: ShutTimes, liters: Int, from: Int, to: Int) -> In
   claim 0 <= result <= liters and result == spread(liters, from, to, shut, period)
 
   (first, last) = (max(from, period.earliest.micros()), min(to, period.latest.micros()))
+  proof elapses_in_order(from, to, shut, period.earliest.micros(), period.latest.micros())
   if last <= first { return 0 }
 
   // What a meter counted is never dropped, even if its pipe was shut all along.
@@ -191,22 +193,21 @@ spec fn recorded_in_step(run: Run, step: Int, shut: ShutTimes, period: Span) -> 
 spec fn midpoint(at: Span) -> Int { (at.earliest.micros() + at.latest.micros()).floor_div(2) }
 
 spec fn spread(liters: Int, from: Int, to: Int, shut: ShutTimes, period: Span) -> Int {
-  if to <= from { return 0 }
-  (first, last) = (period.earliest.micros().clamp(from, to), period.latest.micros().clamp(from, to))
-  open = time_open(shut.times, from, to)
-  if open > 0 {
-    liters * time_open(shut.times, first, last) / open
+  whole = elapsed(from, to, shut, to)
+  if whole <= 0 { return 0 }
+  inside = elapsed(from, to, shut, period.latest.micros())
+    - elapsed(from, to, shut, period.earliest.micros())
+  liters * inside / whole
+}
+
+// How much of a step's time has passed by `at`. Only open time counts, unless it has none.
+spec fn elapsed(from: Int, to: Int, shut: ShutTimes, at: Int) -> Int {
+  now = max(min(at, to), from)
+  if shut.open_clock(from) < shut.open_clock(to) {
+    shut.open_clock(now) - shut.open_clock(from)
   } else {
-    liters * (last - first) / (to - from)
+    now - from
   }
-}
-
-spec fn time_open(shut: [Span], from: Int, to: Int) -> Int {
-  to - from - shut.sum(time => within(time, to) - within(time, from))
-}
-
-spec fn within(time: Span, at: Int) -> Int {
-  min(max(at, time.earliest.micros()), time.latest.micros())
 }
 
 // Two periods that don't overlap are never charged, between them, for more than a meter counted.
@@ -216,6 +217,25 @@ pub proof fn no_liter_is_billed_twice(run: Run, shut: ShutTimes, first: Span, se
     <= run.last().total - run.marks[0].total
 
   steps_add_up(run, shut, first, second, run.marks.size)
+}
+
+// However its pipe was shut, the months between two readings get all that the meter counted, but
+// for less than a liter each, and no more.
+pub proof fn shutoffs_only_move_liters(run: Run, shut: ShutTimes, step: Int, months: [Span]) {
+  require 0 < step < run.marks.size and months.size > 0
+  require every i in 1..months.size { months[i - 1].latest == months[i].earliest }
+  require months[0].earliest.micros()
+    <= midpoint(run.marks[step - 1].at)
+    < midpoint(run.marks[step].at)
+    <= months[months.size - 1].latest.micros()
+  claim 0
+    <= run.marks[step].total
+      - run.marks[step - 1].total
+      - months.sum(month => recorded_in_step(run, step, shut, month))
+    < months.size
+
+  (before, after) = (run.marks[step - 1], run.marks[step])
+  months_add_up(after.total - before.total, midpoint(before.at), midpoint(after.at), shut, months)
 }
 
 // Returns true while a meter that bears on the shares hasn't been read since the period ended,
@@ -235,8 +255,8 @@ pub fn awaits_readings(book: Logbook) -> Bool {
   )
   pipes.any(pipe => {
     history = book.histories[pipe]
-    history.runs.last() is some(run)
-      and was_open(history, book.period, run.last().at.earliest, book.period.latest)
+    last_read = history.runs.last()?.last().at.earliest else return false
+    last_read < book.period.latest and was_open(history, book.period, last_read, book.period.latest)
   })
 }
 

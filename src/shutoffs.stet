@@ -2,6 +2,8 @@
 import json { Json }
 import ./spans { Span }
 
+part proofs/shutoffs
+
 // With no `from` its pipes had never been open, and with no `until` they're still shut.
 pub data Shutoff { id: Int, pipe_ids: List<Int>, from: Span?, until: Span? }
   where not (from is some(closed) and until is some(opened) and opened.earliest <= closed.latest)
@@ -30,8 +32,14 @@ pub fn ShutTimes.new(shutoffs: [Span]) -> ShutTimes {
   // Joining them neither adds a moment nor drops one.
   claim every at: Moment { is_in_any(result.times, at) == is_in_any(shutoffs, at) }
 
+  in_order = shutoffs.sorted_by(each => each.earliest)
   var times = List<Span>()
-  for next in shutoffs.sorted_by(each => each.earliest) {
+  for done, next in in_order {
+    invariant every at: Moment { is_in_any(times, at) == is_in_any(in_order[..done], at) }
+    invariant every time in times {
+      every later in in_order[done..] { time.earliest <= later.earliest }
+    }
+
     if edit times.last() is some(last) and next.earliest <= last.latest {
       last.latest = max(last.latest, next.latest)
     } else {
@@ -73,7 +81,19 @@ fn ShutTimes.first_to_reach(self, at: Moment) -> Int {
 
 // Returns for how many microseconds the pipe wasn't shut, between two that count from 1970.
 pub fn ShutTimes.micros_open(self, from: Int, to: Int) -> Int {
+  require from <= to
+  claim result == @open_clock(to) - @open_clock(from)
+
   to
     - from
     - @times.sum(time => max(min(to, time.latest.micros()) - max(from, time.earliest.micros()), 0))
+}
+
+// What a clock would show, in microseconds, if it stood still whenever the pipe was shut.
+pub spec fn ShutTimes.open_clock(self, at: Int) -> Int { at - shut_by(@times, at) }
+
+spec fn shut_by(times: [Span], at: Int) -> Int {
+  times.sum(
+    time => min(max(at, time.earliest.micros()), time.latest.micros()) - time.earliest.micros()
+  )
 }

@@ -1,13 +1,16 @@
 // A shutoff's test: what each section that it touches lost, between its first levels and its last.
 import json { Json }
 import ./amounts { no_flow }
-import ./balance { Loss }
+import ./balance { Balance, Loss }
+import ./entries { Level }
 import ./logbook { Logbook }
 import ./plumbing { Section }
 import ./shutoffs { Shutoff }
 import ./spans { Span }
 import ./truth { Water }
 import ./zones { Edge, Zone }
+
+part proofs/verdicts
 
 const longest_test = 7 * 24h
 
@@ -32,28 +35,34 @@ spec fn SectionTest.is_true(self, book: Logbook) -> Bool {
   opaque
   from = @from else return @verdict is :cannot_tell and @loss is none
   to = @to else return false
-  loss = @loss else return false
   from.latest <= to.earliest and any start: Edge, end: Edge {
     truth.were_read_together(start.read, from, book.levels)
       and truth.were_read_together(end.read, to, book.levels)
-      and every water: Water {
-        if water.fits(book, from, start.read, to, end.read) {
-          tells_of(loss, @verdict, water, book, @id)
-        }
-      }
+      and @holds_between(book, from, start.read, to, end.read)
   }
 }
 
-spec fn tells_of(loss: Loss, verdict: Verdict, water: Water, book: Logbook, id: Int) -> Bool {
-  lost = water.lost(book, [id])
-  (if loss.least is some(least) { least * 1000 <= lost })
-    and (if loss.most is some(most) { lost <= most * 1000 })
-    and match verdict {
-      :leak => lost > 0
-      :surplus => lost < 0
-      :holds => water.came(book, [id]) == 0 and water.went(book, [id]) == 0
-      :cannot_tell => true
+spec fn SectionTest.holds_between(
+  self,
+  book: Logbook,
+  from: Span,
+  first: [Level],
+  to: Span,
+  last: [Level],
+) -> Bool {
+  loss = @loss else return false
+  every water: Water {
+    if water.fits(book, from, first, to, last) {
+      lost = water.lost(book, [@id])
+      (if loss.least is some(least) { least * 1000 <= lost })
+        and (if loss.most is some(most) { lost <= most * 1000 })
+        and (if @verdict is :leak { lost > 0 })
+        and (if @verdict is :surplus { lost < 0 })
+        and (if @verdict is :holds {
+          water.came(book, [@id]) == 0 and water.went(book, [@id]) == 0
+        })
     }
+  }
 }
 
 pub fn is_test(shutoff: Shutoff) -> Bool {
@@ -86,10 +95,12 @@ fn of_section(book: Logbook, section: Section, shut: Span) -> SectionTest {
   if not start.at.is_before(end.at) { return untold }
 
   balance = zone.balance(book, start, end)
-  open_pipe_ids = (zone.inlets + zone.outlets)
+  open_pipe_ids = zone.pipes()
     .filter(pipe => not book.histories[pipe].shut.covers(start.at.earliest, end.at.latest))
     .map(pipe => book.plumbing.pipes[pipe].id)
     .sorted()
+
+  prove if open_pipe_ids.is_empty() { zones.are_shut(book, zone.outlets, start.at, end.at) }
 
   // With every pipe shut, whatever may have come in was a truck's.
   is_sealed = open_pipe_ids.is_empty() and balance.water_in == no_flow
@@ -99,5 +110,15 @@ fn of_section(book: Logbook, section: Section, shut: Span) -> SectionTest {
     none => if is_sealed { :holds } else { :cannot_tell }
   }
 
-  SectionTest { ..untold, from: start.at, to: end.at, loss: balance.loss(), open_pipe_ids, verdict }
+  told = SectionTest {
+    ..untold,
+    from: start.at,
+    to: end.at,
+    loss: balance.loss(),
+    open_pipe_ids,
+    verdict,
+  }
+
+  proof follows_from_balance(told, book, zone, start, end, balance)
+  told
 }

@@ -55,6 +55,8 @@ pub fn Zone.new(book: Logbook, section_ids: [Int]) -> Zone {
   }
 }
 
+pub fn Zone.pipes(self) -> List<Int> { @inlets + @outlets }
+
 fn crosses(section_ids: [Int], inner_end: Int?, outer_end: Int?) -> Bool {
   is_among(section_ids, inner_end) and not is_among(section_ids, outer_end)
 }
@@ -147,6 +149,8 @@ pub fn Zone.balance(self, book: Logbook, start: Edge, end: Edge) -> Balance {
     }
   }
 
+  claim if are_shut(book, @outlets, start.at, end.at) { result.water_out == no_flow }
+
   piped_in = piped(book, @inlets, start.at, end.at)
   piped_out = piped(book, @outlets, start.at, end.at)
   found = @balance_with(start, end, piped_in, piped_out)
@@ -195,10 +199,18 @@ fn piped(book: Logbook, pipes: [Int], start: Span, end: Span) -> Flow {
     if water.fits_pipes(book, start, end) { result.allows(water.through_all(pipes)) }
   }
 
+  claim if are_shut(book, pipes, start, end) { result == no_flow }
+
   var total = no_flow
   for pipe in pipes {
     total = total.plus(passed.through_pipe(book.histories[pipe], start, end))
   }
 
   total
+}
+
+pub spec fn are_shut(book: Logbook, pipes: [Int], start: Span, end: Span) -> Bool {
+  every pipe in pipes {
+    book.histories.get(pipe) is some(history) and history.shut.lasted(start.earliest, end.latest)
+  }
 }

@@ -33,6 +33,6 @@ proof fn one_more_meter(
   // If the pipe counts as metered, whatever passed between two meters is outside the window.
   prove if at > 0 and is_metered(history, start, end) {
     reached = last_of(truth.at_readings[at - 1])
-    reached == first or first <= truth.at_start or truth.at_end <= reached
+    reached == first or first <= truth.at_start or truth.at_end <= max(reached, truth.at_start)
   }
 }

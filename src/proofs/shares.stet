@@ -1,4 +1,5 @@
-// Why two periods' parts of a meter's count add up to no more than all of it.
+// Why two periods' parts of a meter's count add up to no more than all of it, and every month's to
+// nearly all.
 part of shares
 
 proof fn steps_add_up(run: Run, shut: ShutTimes, first: Span, second: Span, marks: Int) {
@@ -25,10 +26,71 @@ proof fn parts_add_up(liters: Int, from: Int, to: Int, shut: ShutTimes, first: S
   require liters >= 0 and first.latest <= second.earliest
   claim spread(liters, from, to, shut, first) + spread(liters, from, to, shut, second) <= liters
 
-  if from < to {
+  elapses_in_order(from, to, shut, first.earliest.micros(), first.latest.micros())
+  elapses_in_order(from, to, shut, second.earliest.micros(), second.latest.micros())
+  elapses_in_order(from, to, shut, first.latest.micros(), second.earliest.micros())
+  whole = elapsed(from, to, shut, to)
+  if whole > 0 {
     (early, late) = (spread(liters, from, to, shut, first), spread(liters, from, to, shut, second))
-    turn = first.latest.micros().clamp(from, to)
-    prove early * (to - from) <= liters * (turn - from)
-    prove late * (to - from) <= liters * (to - turn)
+    turn = elapsed(from, to, shut, first.latest.micros())
+    prove early * whole <= liters * turn
+    prove late * whole <= liters * (whole - turn)
+  }
+}
+
+proof fn elapses_in_order(from: Int, to: Int, shut: ShutTimes, early: Int, late: Int) {
+  require early <= late
+  claim 0
+    <= elapsed(from, to, shut, early)
+    <= elapsed(from, to, shut, late)
+    <= elapsed(from, to, shut, to)
+
+  if from <= to {
+    (first, last) = (max(min(early, to), from), max(min(late, to), from))
+    shutoffs.open_clock_never_falls(shut, from, first)
+    shutoffs.open_clock_never_falls(shut, first, last)
+    shutoffs.open_clock_never_falls(shut, last, to)
+  }
+}
+
+proof fn months_add_up(liters: Int, from: Int, to: Int, shut: ShutTimes, months: [Span]) {
+  require liters >= 0 and months.size > 0
+  require every i in 1..months.size { months[i - 1].latest == months[i].earliest }
+  require months[0].earliest.micros() <= from < to <= months[months.size - 1].latest.micros()
+  claim 0 <= liters - months.sum(month => spread(liters, from, to, shut, month)) < months.size
+
+  first_months_add_up(liters, from, to, shut, months, months.size)
+}
+
+// Rounding takes less than a liter from each.
+proof fn first_months_add_up(
+  liters: Int,
+  from: Int,
+  to: Int,
+  shut: ShutTimes,
+  months: [Span],
+  count: Int,
+) {
+  require liters >= 0 and 0 < count <= months.size
+  require every i in 1..months.size { months[i - 1].latest == months[i].earliest }
+  require months[0].earliest.micros() <= from < to
+  claim 0
+    <= liters * elapsed(from, to, shut, months[count - 1].latest.micros())
+      - months[..count].sum(month => spread(liters, from, to, shut, month)) * elapsed(
+        from, to, shut, to,
+      )
+    < count * elapsed(from, to, shut, to)
+
+  month = months[count - 1]
+  (began, ended) = (
+    elapsed(from, to, shut, month.earliest.micros()),
+    elapsed(from, to, shut, month.latest.micros()),
+  )
+  whole = elapsed(from, to, shut, to)
+  elapses_in_order(from, to, shut, month.earliest.micros(), month.latest.micros())
+  prove whole > 0
+  prove 0 <= liters * (ended - began) - spread(liters, from, to, shut, month) * whole < whole
+  if count > 1 {
+    first_months_add_up(liters, from, to, shut, months, count - 1)
   }
 }
