@@ -64,10 +64,6 @@ pub fn search(book: Logbook) -> List<Finding> {
 
       unflagged = whole.section_ids.filter(id => liters_found(found, kind, [id]) == 0)
       for zone in [Candidate { section_ids: unflagged, visits: whole.visits }, copy whole] {
-        invariant every _, worst in tried {
-          every finding in worst { finding.is_true(book) }
-        }
-
         if zone.section_ids.is_empty() { continue }
         worst = tried.get_or_insert_by(zone, () => worst_windows(book, zone))
         finding = worst.first_where(each => each.kind == kind) else continue

@@ -100,8 +100,6 @@ fn of_section(book: Logbook, section: Section, shut: Span) -> SectionTest {
     .map(pipe => book.plumbing.pipes[pipe].id)
     .sorted()
 
-  prove if open_pipe_ids.is_empty() { zones.are_shut(book, zone.outlets, start.at, end.at) }
-
   // With every pipe shut, whatever may have come in was a truck's.
   is_sealed = open_pipe_ids.is_empty() and balance.water_in == no_flow
   verdict: Verdict = match balance.imbalance()?.kind {

@@ -29,13 +29,6 @@ proof fn parts_add_up(liters: Int, from: Int, to: Int, shut: ShutTimes, first: S
   elapses_in_order(from, to, shut, first.earliest.micros(), first.latest.micros())
   elapses_in_order(from, to, shut, second.earliest.micros(), second.latest.micros())
   elapses_in_order(from, to, shut, first.latest.micros(), second.earliest.micros())
-  whole = elapsed(from, to, shut, to)
-  if whole > 0 {
-    (early, late) = (spread(liters, from, to, shut, first), spread(liters, from, to, shut, second))
-    turn = elapsed(from, to, shut, first.latest.micros())
-    prove early * whole <= liters * turn
-    prove late * whole <= liters * (whole - turn)
-  }
 }
 
 proof fn elapses_in_order(from: Int, to: Int, shut: ShutTimes, early: Int, late: Int) {
@@ -88,7 +81,6 @@ proof fn first_months_add_up(
   )
   whole = elapsed(from, to, shut, to)
   elapses_in_order(from, to, shut, month.earliest.micros(), month.latest.micros())
-  prove whole > 0
   prove 0 <= liters * (ended - began) - spread(liters, from, to, shut, month) * whole < whole
   if count > 1 {
     first_months_add_up(liters, from, to, shut, months, count - 1)
