@@ -1,12 +1,12 @@
 # Notes
 
 ## Open questions
-- Should a section with no tank get a verdict in a shutoff's test? It has no levels, so today it's `cannot_tell` with the four nulls. Taking the shutoff's own ends instead would say `holds` of a riser in which nothing was measured. The balance still searches it over that time.
+- Does a tank's `tolerance_liters` already cover reading its stick to the nearest centimeter? Today it's taken not to, so a level in centimeters may be off by half a centimeter more, as a meter may by its resolution. In a wide tank a centimeter is more than the tolerance, and without this a drop that crossed from one mark to the next would be a leak, against rules 1 and 2. The price is that such a level's bounds are wider than those of the same liters.
 
 The one that rule 6 points to is settled as a limit, which README.md gives under "Where privacy stops".
 
 ## Rules that must always hold
-1. A leak is reported only when the loss is more than times and tolerances could explain, a shutoff's times included.
+1. A leak is reported only when the loss is more than times and tolerances could explain, a shutoff's times and a stick's rounding included.
 2. The water that really passed is never below the least that's shown, or above the most.
 3. A replaced or rolled-over meter never shows negative use, and a low reading is never taken for a rollover unless the caretaker says it is one.
 4. The residents' shares and the common share add up to each truck's bill, to the centavo.
@@ -16,11 +16,17 @@ The one that rule 6 points to is settled as a limit, which README.md gives under
 8. A building with no shutoffs gets the same numbers as it did before there were any.
 9. No meter counts more than its resolution between two readings that are surely within one time in which its pipe was shut.
 10. For any period that contains a test's window, the test's leak shows in the balance and in `/leaks`, as a finding of that section alone, of at least as many liters.
+11. A level is always listed with the very figure that the caretaker entered.
+12. A building with no levels in centimeters gets the same numbers as it did before there were any.
+13. A level in centimeters is never deeper than its tank, or in a tank with no depth.
 
 ## Other rules
 - There's one installer, who sees every building. A caretaker or a resident belongs to one.
-- Plumbing has no dates. A pipe or a tank that's added counts as unread before its first entry, which only widens past bounds. But a mains pipe that's added makes every earlier month uncounted, unless it's given a shutoff with no `from`, and a tank's corrected capacity or tolerance holds for its past too.
+- Plumbing has no dates. A pipe or a tank that's added counts as unread before its first entry, which only widens past bounds. But a mains pipe that's added makes every earlier month uncounted, unless it's given a shutoff with no `from`, and a tank's corrected capacity, depth or tolerance holds for its past too.
 - Entries may be made in any order, but not for the future. Two readings of one pipe can't have times that overlap, and two levels of one tank can't have the very same time.
+- The bounds take a level in centimeters from its depth, and not from the rounded liters that it's listed with. They're rounded outward to whole liters.
+- A tank's capacity can't be corrected to below a level that was entered in liters. Those in centimeters shrink with it.
+- A null `depth_cm`, `cm` or `liters` is the same as leaving it out.
 - A reading belongs to whichever meter was last fitted before it. It can't be changed or removed if that would make the rest impossible.
 - A correction that leaves its reading lower than the one before has to say `rolled_over` again, unless the next reading shows that rollover anyway. So does a `fitting` that leaves a low reading on either side of it, unless that's the reading after a corrected fitting and was a rollover already. A fitting can't be removed if the next reading would then be low.
 - Readings that are already stored aren't rechecked when the rules for entering them change.
