@@ -146,5 +146,9 @@ pub Migrations is db.Schema {
         create index shut_pipe_by_pipe on shut_pipe (building_id, pipe_id)
         """,
     ),
+    db.step(
+      "add_tank_depth",
+      "alter table tank add column depth_cm bigint check (depth_cm between 1 and 2000)",
+    ),
   ]
 }

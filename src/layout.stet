@@ -7,7 +7,7 @@ import server/row
 import server/verbs { Verbs }
 import ./access { Caretaker, Installer, Records }
 import ./api { Added, Name }
-import ./plumbing { Apartment, Liters, Pipe, Plumbing, Section, Tank }
+import ./plumbing { Apartment, Depth, Liters, Pipe, Plumbing, Section, Tank }
 
 const max_sections = 50
 const max_tanks = 50
@@ -57,19 +57,26 @@ data NewTank is Json {
   section_id: Int,
   capacity_liters: Capacity,
   tolerance_liters: Liters,
+  depth_cm: Depth?,
 }
 
 fn add_tank(installer: Installer, edit tx: Tx, new: NewTank) -> Created<Added> {
   tanks = installer.tanks()
   api.check_room(edit tx, "select count(*) from {tanks}", max_tanks)
   api.insert(edit tx, """
-    insert into {tanks} (name, section_id, capacity_liters, tolerance_liters)
-    values ({new.name}, {new.section_id}, {new.capacity_liters}, {new.tolerance_liters})
+    insert into {tanks} (name, section_id, capacity_liters, tolerance_liters, depth_cm)
+    values ({new.name}, {new.section_id}, {new.capacity_liters}, {new.tolerance_liters},
+      {new.depth_cm})
     returning id
     """)
 }
 
-data TankDetails is Json { name: Name, capacity_liters: Capacity, tolerance_liters: Liters }
+data TankDetails is Json {
+  name: Name,
+  capacity_liters: Capacity,
+  tolerance_liters: Liters,
+  depth_cm: Depth?,
+}
 
 // This holds for the tank's past too, so it has to have room for every level that was entered.
 fn correct_tank(installer: Installer, edit tx: Tx, id: Int, new: TankDetails) {
@@ -84,6 +91,7 @@ fn correct_tank(installer: Installer, edit tx: Tx, id: Int, new: TankDetails) {
     name: new.name,
     capacity_liters: new.capacity_liters,
     tolerance_liters: new.tolerance_liters,
+    depth_cm: new.depth_cm,
   })
 }
 

@@ -118,12 +118,20 @@ data Site {
   garden: Text,
 }
 
-fn add_tank(building: Str, name: Str, section_id: Int, capacity: Int, tolerance: Int) -> Text {
+fn add_tank(
+  building: Str,
+  name: Str,
+  section_id: Int,
+  capacity: Int,
+  tolerance: Int,
+  depth: Int? = none,
+) -> Text {
   body = json.object()
     .put("name", name)
     .put("section_id", section_id)
     .put("capacity_liters", capacity)
     .put("tolerance_liters", tolerance)
+    .put("depth_cm", depth)
     .finish()
   "{building}/tanks/{add(installer(), "{building}/tanks", body)}"
 }
@@ -1209,6 +1217,64 @@ test "a test has both times, and at most seven days surely shut" {
     }
 
     expect site.verdicts(site.shut(all_four, "2026-06-01", "2026-06-09")).size == 2
+  })
+}
+
+// ## Levels in centimeters
+
+// A centimeter is 100 liters in the cistern, and 15.625 on the roof. Its pipes have the ids 1 to 3.
+// It has no garden tap.
+fn add_with_depths(cistern_tolerance: Int = 100) -> Site {
+  path = add_building("Durango 12")
+  basement = add(installer(), "{path}/sections", named("Cistern"))
+  roof = add(installer(), "{path}/sections", named("Roof"))
+  apartment = add(installer(), "{path}/apartments", named("A"))
+  Site {
+    caretaker: add_person(path, "Chuy"),
+    residents: [],
+    cistern: add_tank(path, "Cistern", basement, 20_000, cistern_tolerance, depth: 200),
+    roof_tank: add_tank(path, "Roof", roof, 2_500, 50, depth: 160),
+    mains: add_pipe(path, "Mains", none, basement),
+    pump: add_pipe(path, "Pump", basement, roof),
+    apartment_pipes: [add_pipe(path, "Flat", roof, none, apartment)],
+    garden: "",
+    path,
+  }
+}
+
+fn Site.correct_cistern(self, depth: Int?, capacity: Int = 20_000) -> Reply {
+  body = json.object()
+    .put("name", "Cistern")
+    .put("capacity_liters", capacity)
+    .put("tolerance_liters", 100)
+  installer().put(
+    @cistern,
+    if depth is some(cm) { body.put("depth_cm", cm).finish() } else { body.finish() },
+  )
+}
+
+fn Site.depth_of(self, tank_at: Int) -> Text {
+  @caretaker.get(@path).json_at("tanks.{tank_at}.depth_cm")
+}
+
+test "a tank's depth is from 1 to 2,000 centimeters, and a correction that leaves it out removes it" {
+  with_server(() => {
+    site = add_with_depths()
+    spare = `{"name":"Spare","section_id":1,"capacity_liters":900,"tolerance_liters":5`
+    for depth in ["0", "2001", "80.5"] {
+      refused = installer().post("{site.path}/tanks", spare + ",\"depth_cm\":{depth}}")
+      expect refused.status() == 400 and refused.text_at("field") == "depth_cm"
+    }
+
+    _ = add(installer(), "{site.path}/tanks", spare + "}")
+    expect [0, 1, 2].map(at => site.depth_of(at)) == ["200", "160", "null"]
+
+    for depth in [0, 2_001] { expect site.correct_cistern(depth).status() == 400 }
+    for depth in [1, 2_000] {
+      expect site.correct_cistern(depth).status() == 204 and site.depth_of(0) == "{depth}"
+    }
+
+    expect site.correct_cistern(none).status() == 204 and site.depth_of(0) == "null"
   })
 }
 

@@ -6,6 +6,9 @@ import sql { Row }
 // An amount that a tank or a truck can hold.
 pub type Liters = Int where 0 <= it <= 100_000_000
 
+// How deep a tank's water is when it's full, in centimeters.
+pub type Depth = Int where 1 <= it <= 2_000
+
 pub data Section { id: Int, name: Text }
 pub Section is Json, Row
 
@@ -16,9 +19,11 @@ pub data Tank {
   section_id: Int,
   capacity_liters: Liters,
   tolerance_liters: Liters,
+  depth_cm: Depth? = none,  // Only for one with straight sides.
 }
 
-pub Tank is Json, Row
+pub Tank is Json { writes_null = true }
+pub Tank is Row
 
 // Water runs one way. It comes from a section, or else from the mains. It goes to a section or an
 // apartment, or else to common use, such as a garden tap.
