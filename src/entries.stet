@@ -15,8 +15,13 @@ pub const usual_tolerance: Tolerance = 5
 pub type Pesos = Decimal(2)
 pub type Bill = Pesos where 0 <= it <= 10_000_000
 
-pub data Level { id: Int, tank_id: Int, at: Span, liters: Liters }
-pub Level is Json, Row
+// How deep the water is by a stick, to the nearest centimeter.
+pub type Centimeters = Int where 0 <= it <= 2_000
+
+// Centimeters are kept as they are, so that their liters follow a tank that's corrected.
+pub type Figure = liters(Liters) | cm(Centimeters)
+
+pub data Level { id: Int, tank_id: Int, at: Span, figure: Figure }
 
 pub data Delivery {
   id: Int,

@@ -2,13 +2,14 @@
 import server/db { Tx }
 import server/http
 import ./access { Records }
-import ./entries { Delivery, Level }
+import ./entries { Delivery }
 import ./layout
 import ./logbook { Logbook }
 import ./meters { Reading }
 import ./pipe_entries
 import ./shutoff_entries
 import ./spans { Span }
+import ./tank_entries
 
 // For the routes that load a logbook, or as many readings. A year of the largest building has
 // 600,000 readings.
@@ -23,11 +24,7 @@ pub fn logbook(edit tx: Tx, records: Records, period: Span) -> Logbook {
     }
   })
 
-  levels = tx.all<Level>("""
-    select * from {records.levels()}
-    where earliest between {period.earliest} and {period.latest} and latest <= {period.latest}
-    order by earliest, latest
-    """)
+  levels = tank_entries.load_levels(edit tx, records, period)
   deliveries = tx.all<Delivery>("""
     select * from {records.deliveries()}
     where latest >= {period.earliest - entries.time_to_unload}

@@ -210,6 +210,8 @@ fn entry(at: Str, liters: Int) -> Text {
   json.object().put("at", at).put("liters", liters).finish()
 }
 
+fn stick_entry(at: Str, cm: Int) -> Text { json.object().put("at", at).put("cm", cm).finish() }
+
 fn Site.level(self, tank: Str, at: Str, liters: Int) -> Reply {
   @caretaker.post("{tank}/levels", entry(at, liters))
 }
@@ -1373,7 +1375,11 @@ fn enter_readings(pipe_id: Int, readings: [Reading]) {
 // The levels go in last first, so that their ids don't put them in order.
 fn enter_tanks(levels: [Level], deliveries: [Delivery]) {
   for level in reverse levels {
-    body = entry(written(level.at), level.liters)
+    body = match level.figure {
+      :liters(liters) => entry(written(level.at), liters)
+      :cm(cm) => stick_entry(written(level.at), cm)
+    }
+
     _ = add(installer(), "/buildings/1/tanks/{level.tank_id}/levels", body)
   }
 

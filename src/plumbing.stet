@@ -25,6 +25,11 @@ pub data Tank {
 pub Tank is Json { writes_null = true }
 pub Tank is Row
 
+// Only for one that has a level in centimeters.
+pub fn Tank.depth(self) -> Depth {
+  @depth_cm else panic("a tank keeps a depth while it has a level in centimeters")
+}
+
 // Water runs one way. It comes from a section, or else from the mains. It goes to a section or an
 // apartment, or else to common use, such as a garden tap.
 pub data Pipe {

@@ -1,6 +1,6 @@
 // Entries for the tests. They count time in hours or days from the start of 2027.
 import ./meters { Dial, DialStep, Fitting, Meter, Reading }
-import ./entries { Delivery, Level, Tolerance }
+import ./entries { Centimeters, Delivery, Level, Tolerance }
 import ./logbook { Logbook }
 import ./plumbing { Apartment, Liters, Pipe, Plumbing, Section, Tank }
 import ./shutoffs { Shutoff }
@@ -120,7 +120,11 @@ pub fn shut(edit book: Logbook, take pipe_ids: List<Int>, from: Span?, until: Sp
 }
 
 pub fn level(tank_id: Int, at: Span, liters: Liters) -> Level {
-  Level { id: 0, tank_id, at, liters }
+  Level { id: 0, tank_id, at, figure: :liters(liters) }
+}
+
+pub fn stick(tank_id: Int, at: Span, cm: Centimeters) -> Level {
+  Level { id: 0, tank_id, at, figure: :cm(cm) }
 }
 
 // Its load is exact.

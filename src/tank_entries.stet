@@ -1,14 +1,16 @@
 // The routes by which caretakers enter tank levels and truck deliveries.
 import error
 import json { Json }
+import sql { Row }
 import unicode
 import server/db { Page, Tx }
 import server/http { Created }
 import server/verbs { Verbs }
-import ./access { Caretaker }
+import ./access { Caretaker, Records }
 import ./api { Added, Name, Paging }
 import ./entries { Bill, Delivery, Level, Tolerance }
 import ./plumbing { Liters, Tank }
+import ./spans { Span }
 
 pub fn add_routes(edit router: http.Router<Text>) {
   router.query("GET /buildings/:building/tanks/:id/levels", list_levels)
@@ -23,10 +25,26 @@ fn find_tank(caretaker: Caretaker, edit tx: Tx, id: Int) -> Tank {
   error.found(tx.find<Tank>(caretaker.records().tanks(), id))
 }
 
-fn list_levels(caretaker: Caretaker, edit tx: Tx, id: Int, paging: Paging) -> Page<Level> {
+data Stored is Json, Row { id: Int, tank_id: Int, at: Span, liters: Liters }
+
+fn Stored.level(self) -> Level {
+  Level { id: @id, tank_id: @tank_id, at: @at, figure: :liters(@liters) }
+}
+
+// Returns the levels that are surely within the period, in order of time.
+pub fn load_levels(edit tx: Tx, records: Records, period: Span) -> List<Level> {
+  tx.all<Stored>("""
+    select * from {records.levels()}
+    where earliest between {period.earliest} and {period.latest} and latest <= {period.latest}
+    order by earliest, latest
+    """)
+    .map(row => row.level())
+}
+
+fn list_levels(caretaker: Caretaker, edit tx: Tx, id: Int, paging: Paging) -> Page<Stored> {
   tank = find_tank(caretaker, edit tx, id)
   levels = caretaker.records().levels().where("tank_id = {tank.id}")
-  tx.page<Level>(levels, "earliest desc, id desc", paging.page())
+  tx.page<Stored>(levels, "earliest desc, id desc", paging.page())
 }
 
 data NewLevel is Json { at: Text, liters: Liters }

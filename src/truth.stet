@@ -3,7 +3,7 @@
 // look.
 import ./amounts { Flow }
 import ./balance { Balance }
-import ./entries { Delivery, Level }
+import ./entries { Delivery, Figure, Level }
 import ./logbook { Logbook }
 import ./passed
 import ./plumbing { Pipe, Tank }
@@ -19,10 +19,20 @@ pub spec fn Held.by_all(self, tanks: [Tank]) -> Int { tanks.sum(tank => @by(tank
 pub spec fn Held.fits(self, tanks: [Tank], read: [Level]) -> Bool {
   every tank in tanks {
     0 <= @by(tank) <= tank.capacity_liters * 1000 and every level in read {
-      if level.tank_id == tank.id {
-        (@by(tank) - level.liters * 1000).abs() <= tank.tolerance_liters * 1000
-      }
+      if level.tank_id == tank.id { could_read(tank, @by(tank), level.figure) }
     }
+  }
+}
+
+// Whether a caretaker could write down this figure for so much water. They may be off by the tank's
+// tolerance, and then round a stick to the nearest centimeter. For a stick, both sides are
+// multiplied by the depth, so a centimeter is the tank's capacity.
+pub spec fn could_read(tank: Tank, milliliters: Int, figure: Figure) -> Bool {
+  match figure {
+    :liters(liters) => (milliliters - liters * 1000).abs() <= tank.tolerance_liters * 1000
+    :cm(cm) => tank.depth_cm is some(depth)
+      and (milliliters * depth - cm * tank.capacity_liters * 1000).abs()
+        <= tank.tolerance_liters * 1000 * depth + tank.capacity_liters * 500
   }
 }
 

@@ -2,8 +2,8 @@ import ./balance { Kind }
 import ./entries { Level }
 import ./exhaustive
 import ./findings
-import ./plumbing { Tank }
-import ./samples { building, cistern, hour, hours, level, mains, pump, roof, shut }
+import ./plumbing { Depth, Tank }
+import ./samples { building, cistern, hour, hours, level, mains, pump, roof, shut, stick }
 
 // The cistern's pipes are shut from hour 10 to hour 20, and the roof has no levels.
 fn night(take levels: List<Level>) -> Logbook {
@@ -68,6 +68,35 @@ test "a section holds while its levels are within their tolerances, which hides 
       of_cistern(night([level(cistern, hour(10), 9_000), level(cistern, hour(20), 9_000 - fall)]))
     expect found.verdict == verdict and found.loss == Loss { least: fall - 400, most: fall + 400 }
   }
+}
+
+// The cistern holds 20,000 liters.
+fn by_stick(depth: Depth, tolerance: Int, first_cm: Int, last_cm: Int) -> SectionTest {
+  var book = night([stick(cistern, hour(10), first_cm), stick(cistern, hour(20), last_cm)])
+  book.plumbing.tanks[0].depth_cm = depth
+  book.plumbing.tanks[0].tolerance_liters = tolerance
+  of_cistern(book)
+}
+
+test "a level in centimeters may be off by the tolerance and half a centimeter more" {
+  expect by_stick(200, 100, 150, 140).loss == Loss { least: 700, most: 1_300 }
+  expect [146, 147, 153, 154].map(cm => by_stick(200, 100, 150, cm).verdict)
+    == [Verdict.leak, :holds, :holds, :surplus]
+
+  // From 14,966⅔ or more down to 14,833⅓ or less, and from 15,033⅓ or less to 14,766⅔ or more.
+  expect by_stick(300, 0, 225, 222).loss == Loss { least: 132, most: 268 }
+}
+
+test "a tank that's read as full or empty holds no more than its capacity, and no less than nothing" {
+  expect by_stick(200, 100, 200, 0).loss == Loss { least: 19_700, most: 20_000 }
+  expect by_stick(1, 0, 1, 0).loss == Loss { least: 0, most: 20_000 }
+}
+
+// Water that stands just between two marks may be read as either.
+test "a fall of one mark is never a leak, however wide the tank" (depth: Depth, at: u16) {
+  mark = Int(at) % depth
+  expect by_stick(depth, 0, mark + 1, mark).verdict == :holds
+  expect by_stick(depth, 0, mark, mark + 1).verdict == :holds
 }
 
 test "a test's leak is always a finding of its section alone, of at least as much" (seed: u32) {

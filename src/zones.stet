@@ -1,7 +1,7 @@
 // A zone is one or more sections that are balanced together. Pipes within it don't count.
 import ./amounts { Flow, Range, no_flow }
 import ./balance { Balance }
-import ./entries { Delivery, Level }
+import ./entries { Delivery, Figure, Level }
 import ./logbook { Logbook }
 import ./passed
 import ./plumbing { Tank }
@@ -120,7 +120,7 @@ fn Zone.edge_with(self, at: Span, levels: [Level]) -> Edge {
   claim @has_edge(result) and result.at == at
 
   ranges =
-    @tanks.map(tank => held_by(tank, levels.first_where(level => level.tank_id == tank.id)?.liters))
+    @tanks.map(tank => held_by(tank, levels.first_where(level => level.tank_id == tank.id)?.figure))
   Edge {
     at,
     stored: Range { least: ranges.sum(each => each.least), most: ranges.sum(each => each.most) },
@@ -130,11 +130,44 @@ fn Zone.edge_with(self, at: Span, levels: [Level]) -> Edge {
 }
 
 // A tank that wasn't read may hold anything up to its capacity.
-fn held_by(tank: Tank, level: Int?) -> Range {
-  liters = level else return Range { least: 0, most: tank.capacity_liters }
+fn held_by(tank: Tank, level: Figure?) -> Range {
+  claim every milliliters: Int {
+    if 0 <= milliliters <= tank.capacity_liters * 1000
+        and not (level is some(figure) and not truth.could_read(tank, milliliters, figure)) {
+      result.allows(milliliters)
+    }
+  }
+
+  // It's no wider than it has to be, but for rounding centimeters to liters.
+  claim 0 <= result.least and result.most <= tank.capacity_liters
+  claim if level is some(figure) {
+    rounding = if figure is :cm(_) { 1 } else { 0 }
+    every milliliters: Int {
+      if (result.least + rounding) * 1000 <= milliliters <= (result.most - rounding) * 1000 {
+        truth.could_read(tank, milliliters, figure)
+      }
+    }
+  }
+
+  figure = level else return Range { least: 0, most: tank.capacity_liters }
+  shown = shown_by(tank, figure)
   Range {
-    least: max(liters - tank.tolerance_liters, 0),
-    most: min(liters + tank.tolerance_liters, tank.capacity_liters),
+    least: max(shown.least - tank.tolerance_liters, 0),
+    most: min(shown.most + tank.tolerance_liters, tank.capacity_liters),
+  }
+}
+
+// A stick shows the same mark from half a centimeter below it to half a centimeter above.
+fn shown_by(tank: Tank, figure: Figure) -> Range {
+  match figure {
+    :liters(liters) => Range { least: liters, most: liters }
+    :cm(cm) => {
+      halves = 2 * tank.depth()
+      Range {
+        least: (tank.capacity_liters * (2 * cm - 1)).floor_div(halves),
+        most: (tank.capacity_liters * (2 * cm + 1)).ceil_div(halves),
+      }
+    }
   }
 }
 
