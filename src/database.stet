@@ -150,5 +150,16 @@ pub Migrations is db.Schema {
       "add_tank_depth",
       "alter table tank add column depth_cm bigint check (depth_cm between 1 and 2000)",
     ),
+    db.step(
+      "add_level_cm",
+      """
+        alter table level
+          alter column liters drop not null,
+          add column cm bigint,
+          add constraint level_has_one_figure
+            check (num_nulls(liters, cm) = 1 and (cm is null or cm between 0 and 2000)) not valid
+        """,
+    ),
+    db.step("validate_level_cm", "alter table level validate constraint level_has_one_figure"),
   ]
 }

@@ -78,7 +78,8 @@ data TankDetails is Json {
   depth_cm: Depth?,
 }
 
-// This holds for the tank's past too, so it has to have room for every level that was entered.
+// This holds for the tank's past too, so it has to have room for every level that was entered. One
+// in centimeters only needs the depth, since its liters follow the capacity.
 fn correct_tank(installer: Installer, edit tx: Tx, id: Int, new: TankDetails) {
   tank = error.found(tx.find<Tank>(installer.tanks(), id))
   overfull = installer.records().levels().where("tank_id = {id} and liters > {new.capacity_liters}")
@@ -86,6 +87,7 @@ fn correct_tank(installer: Installer, edit tx: Tx, id: Int, new: TankDetails) {
     fail error.conflict("The tank has had a higher level than that.", "level_too_high")
   }
 
+  check_depth(edit tx, installer.records(), id, new.depth_cm)
   tx.save(installer.tanks(), tank, Tank {
     ..copy tank,
     name: new.name,
@@ -93,6 +95,20 @@ fn correct_tank(installer: Installer, edit tx: Tx, id: Int, new: TankDetails) {
     tolerance_liters: new.tolerance_liters,
     depth_cm: new.depth_cm,
   })
+}
+
+fn check_depth(edit tx: Tx, records: Records, tank_id: Int, depth_cm: Depth?) {
+  deepest = tx.one<Int>("""
+    select cm from {records.levels()}
+    where tank_id = {tank_id} and cm is not null order by cm desc limit 1
+    """)
+    else return
+
+  depth = depth_cm
+    else fail error.conflict("The tank's levels in centimeters need a depth_cm.", "depth_needed")
+  if deepest > depth {
+    fail error.conflict("The tank has had a deeper level than that.", "level_too_high")
+  }
 }
 
 fn remove_tank(installer: Installer, edit tx: Tx, id: Int, removal: Removal) {

@@ -3,6 +3,7 @@
 import json
 import keys { FakeKeys }
 import random
+import sql
 import tasks
 import time
 import server/access_test { Customer }
@@ -1280,6 +1281,148 @@ test "a tank's depth is from 1 to 2,000 centimeters, and a correction that leave
   })
 }
 
+fn Site.stick(self, tank: Str, at: Str, cm: Int) -> Reply {
+  @caretaker.post("{tank}/levels", stick_entry(at, cm))
+}
+
+// Each level's centimeters and liters, the earliest first.
+fn Site.figures(self, tank: Str) -> List<Text> {
+  reply = @caretaker.get("{tank}/levels")
+  List
+    .filled_by(reply.int_at("items.size"), at => {
+      "{reply.json_at("items.{at}.cm")} {reply.json_at("items.{at}.liters")}"
+    })
+    .reversed()
+}
+
+test "a level is listed as it was entered, and centimeters with the nearest liters too" {
+  with_server(() => {
+    site = add_with_depths()
+    for at, cm in [0, 2, 4, 128, 160] {
+      expect site.stick(site.roof_tank, "2026-06-0{at + 1}", cm).status() == 201
+    }
+
+    expect site.level(site.roof_tank, "2026-06-06", 1_000).status() == 201
+    expect site.figures(site.roof_tank)
+      == ["0 0", "2 31", "4 63", "128 2000", "160 2500", "null 1000"]
+  })
+}
+
+test "a level has either liters or whole centimeters, within a depth that its tank has" {
+  with_server(() => {
+    site = add_with_depths()
+    for (figures, field) in [
+      (`,"cm":161`, "cm"),
+      (`,"cm":-1`, "cm"),
+      (`,"cm":80.5`, "cm"),
+      (`,"cm":80,"liters":1250`, "liters"),
+      (`,"cm":null,"liters":null`, "liters"),
+      ("", "liters"),
+    ] {
+      refused = site.caretaker.post("{site.roof_tank}/levels", "\{\"at\":\"2026-06-01\"{figures}}")
+      expect refused.status() == 400 and refused.text_at("field") == field
+    }
+
+    spare = add_tank(site.path, "Spare", 1, 900, 5)
+    for cm in [10, 0] { expect site.stick(spare, "2026-06-01", cm).status() == 400 }
+    expect site.figures(site.roof_tank) == [] and site.figures(spare) == []
+  })
+}
+
+test "both kinds of level share a tank's times, and its hundred a month" {
+  with_server(() => {
+    site = add_with_depths()
+    expect site.stick(site.cistern, "2027-03-02", 10).text_at("field") == "at"
+    for n in 0..50 {
+      (first, second) = (written(samples.hour(2 * n)), written(samples.hour(2 * n + 1)))
+      expect site.stick(site.cistern, first, n).status() == 201
+      expect site.level(site.cistern, first, n).status() == 409
+      expect site.level(site.cistern, second, n).status() == 201
+      expect site.stick(site.cistern, second, n).status() == 409
+    }
+
+    expect_conflict(site.stick(site.cistern, "2027-01-20", 10), "over_quota")
+    expect_conflict(site.level(site.cistern, "2027-01-20", 10), "over_quota")
+    expect site.stick(site.cistern, "2027-02-20", 10).status() == 201
+  })
+}
+
+test "centimeters follow a corrected depth or capacity, and liters stay as they are" {
+  with_server(() => {
+    site = add_with_depths()
+    expect site.stick(site.cistern, "2026-06-01", 150).status() == 201
+    expect site.level(site.cistern, "2026-06-02", 9_000).status() == 201
+    expect site.correct_cistern(250).status() == 204
+    expect site.figures(site.cistern) == ["150 12000", "null 9000"]
+    expect site.correct_cistern(250, capacity: 10_000).status() == 204
+    expect site.figures(site.cistern) == ["150 6000", "null 9000"]
+    expect_conflict(site.correct_cistern(300, capacity: 8_999), "level_too_high")
+    expect site.figures(site.cistern) == ["150 6000", "null 9000"]
+  })
+}
+
+test "a correction can't leave a level deeper than its tank, or in one with no depth" {
+  with_server(() => {
+    site = add_with_depths()
+    expect site.stick(site.roof_tank, "2026-06-01", 160).status() == 201
+    level = site.stick(site.cistern, "2026-06-01", 150).int_at("id")
+    empty = site.stick(site.cistern, "2026-06-02", 0).int_at("id")
+    before = site.caretaker.get(site.path).body
+    expect_conflict(site.correct_cistern(149, capacity: 30_000), "level_too_high")
+    expect_conflict(site.correct_cistern(none, capacity: 30_000), "depth_needed")
+    expect site.depth_of(0) == "200" and site.caretaker.get(site.path).body == before
+
+    expect site.correct_cistern(150).status() == 204
+    expect site.figures(site.cistern) == ["150 20000", "0 0"]
+    expect site.caretaker.delete("{site.path}/levels/{level}").status() == 204
+    expect_conflict(site.correct_cistern(none), "depth_needed")
+    expect site.caretaker.delete("{site.path}/levels/{empty}").status() == 204
+    expect site.correct_cistern(none).status() == 204 and site.depth_of(0) == "null"
+  })
+}
+
+test "of a level and a correction that race, and that don't fit together, one is refused" {
+  depth = each(some(149), none)
+  with_server(() => {
+    site = add_with_depths()
+    statuses = simulate(only: [], () => tasks.map_index(2, i => {
+      if i == 0 {
+        site.correct_cistern(depth).status()
+      } else {
+        site.stick(site.cistern, "2026-06-01", 150).status()
+      }
+    }))
+
+    expect statuses == [204, 400] or statuses == [409, 201]
+    expect site.figures(site.cistern) == if statuses[0] == 204 { [] } else { ["150 15000"] }
+  })
+}
+
+test "a tank and its levels from before there were centimeters are shown as they were" {
+  old = database.Migrations.steps[..8]  // Up to "create_shutoff".
+  rows: List<sql.Sql> = [
+    "insert into building (name) values ('Durango 12')",
+    "insert into section (building_id, name) values (1, 'Cistern')",
+    """
+      insert into tank (building_id, name, section_id, capacity_liters, tolerance_liters)
+      values (1, 'Cistern', 1, 20000, 100)
+      """,
+    """
+      insert into level (building_id, tank_id, earliest, latest, liters) values
+        (1, 1, '2026-06-01T06:00Z', '2026-06-01T06:00Z', 15000),
+        (1, 1, '2026-07-01T06:00Z', '2026-07-01T06:00Z', 14000)
+      """,
+  ]
+
+  test_db.run(main, old, inserts: rows, scene: () => {
+    expect installer().get("/buildings/1").json_at("tanks.0.depth_cm") == "null"
+    levels = installer().get("/buildings/1/tanks/1/levels")
+    expect levels.int_at("items.0.liters") == 14_000 and levels.json_at("items.0.cm") == "null"
+    june = installer().get("/buildings/1/balance?from=2026-06-01&to=2026-06-30")
+    expect june.json_at("sections.0.loss") == `{"least":800,"most":1200}`
+  })
+}
+
 // ## Shares with shut pipes
 
 fn Site.count_june(self, pipe: Str, liters: Int) {
@@ -1730,15 +1873,16 @@ fn set_up_customer(name: Str) -> Customer {
   rolled = `{"at":"2027-02-10","liters":500,"rolled_over":true}`
   past_zero = add(site.caretaker, "{site.pump}/readings", rolled)
   _ = site.caretaker.put("{site.path}/readings/{past_zero}", rolled)
-  for on_day in ["2027-02-20", "2027-03-01"] {
-    _ = site.level(site.cistern, on_day, 9_000)
-    _ = site.deliver(on_day, 10_000, "1800")
-  }
+  _ = site.correct_cistern(depth: 200)
+  _ = site.level(site.cistern, "2027-02-20", 9_000)
+  _ = site.stick(site.cistern, "2027-03-01", 90)
+  for on_day in ["2027-02-20", "2027-03-01"] { _ = site.deliver(on_day, 10_000, "1800") }
 
   basement = site.caretaker.get(site.path).int_at("sections.0.id")
   new_tap = json.object().put("name", "{name} tap").put("from_section_id", basement).finish()
   tap = add(installer(), "{site.path}/pipes", new_tap)
-  _ = site.shut([tap], "2027-01-10", "2027-01-12")
+  garden = site.caretaker.get(site.path).int_at("pipes.4.id")
+  _ = site.shut([tap, garden], "2027-01-10", "2027-01-12")
   shutoff = site.shut([tap], "2027-02-19", "2027-02-21")
   _ = site.caretaker.put(shutoff, shutoff_body([tap], "2027-02-19", "2027-02-22"))
 

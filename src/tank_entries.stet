@@ -8,7 +8,7 @@ import server/http { Created }
 import server/verbs { Verbs }
 import ./access { Caretaker, Records }
 import ./api { Added, Name, Paging }
-import ./entries { Bill, Delivery, Level, Tolerance }
+import ./entries { Bill, Centimeters, Delivery, Figure, Level, Tolerance }
 import ./plumbing { Liters, Tank }
 import ./spans { Span }
 
@@ -25,10 +25,20 @@ fn find_tank(caretaker: Caretaker, edit tx: Tx, id: Int) -> Tank {
   error.found(tx.find<Tank>(caretaker.records().tanks(), id))
 }
 
-data Stored is Json, Row { id: Int, tank_id: Int, at: Span, liters: Liters }
+// A level's row. It has only the figure that was entered.
+data Stored is Row { id: Int, tank_id: Int, at: Span, liters: Liters?, cm: Centimeters? }
 
 fn Stored.level(self) -> Level {
-  Level { id: @id, tank_id: @tank_id, at: @at, figure: :liters(@liters) }
+  figure = one_figure(@liters, @cm) else panic("the table checks that a level has one figure")
+  Level { id: @id, tank_id: @tank_id, at: @at, figure }
+}
+
+fn one_figure(liters: Liters?, cm: Centimeters?) -> Figure? {
+  match (liters, cm) {
+    (some(entered), none) => Figure.liters(entered)
+    (none, some(entered)) => Figure.cm(entered)
+    else => none
+  }
 }
 
 // Returns the levels that are surely within the period, in order of time.
@@ -41,18 +51,41 @@ pub fn load_levels(edit tx: Tx, records: Records, period: Span) -> List<Level> {
     .map(row => row.level())
 }
 
-fn list_levels(caretaker: Caretaker, edit tx: Tx, id: Int, paging: Paging) -> Page<Stored> {
-  tank = find_tank(caretaker, edit tx, id)
-  levels = caretaker.records().levels().where("tank_id = {tank.id}")
-  tx.page<Stored>(levels, "earliest desc, id desc", paging.page())
+data Listed { id: Int, tank_id: Int, at: Span, liters: Int, cm: Centimeters? }
+Listed is Json { writes_null = true }
+
+fn listed(row: Stored, tank: Tank) -> Listed {
+  claim result.cm == row.cm and if row.liters is some(liters) { result.liters == liters }
+
+  // Centimeters are the nearest whole liters, and a half goes up.
+  claim if row.cm is some(cm) {
+    tank.depth_cm is some(depth)
+      and -depth < 2 * (result.liters * depth - tank.capacity_liters * cm) <= depth
+  }
+
+  liters = match row.level().figure {
+    :liters(entered) => Int(entered)
+    :cm(cm) => (2 * tank.capacity_liters * cm + tank.depth()) / (2 * tank.depth())
+  }
+
+  Listed { id: row.id, tank_id: row.tank_id, at: row.at, liters, cm: row.cm }
 }
 
-data NewLevel is Json { at: Text, liters: Liters }
+fn list_levels(caretaker: Caretaker, edit tx: Tx, id: Int, paging: Paging) -> Page<Listed> {
+  tank = find_tank(caretaker, edit tx, id)
+  levels = caretaker.records().levels().where("tank_id = {tank.id}")
+  page = tx.page<Stored>(levels, "earliest desc, id desc", paging.page())
+  Page { items: page.items.map(row => listed(row, tank)), next: page.next }
+}
+
+data NewLevel is Json { at: Text, liters: Liters?, cm: Centimeters? }
 
 fn add_level(caretaker: Caretaker, edit tx: Tx, id: Int, new: NewLevel) -> Created<Added> {
+  figure = one_figure(new.liters, new.cm)
+    else fail api.invalid("liters", "give either this or cm, and not both")
   tank = find_tank(caretaker, edit tx, id)
   at = api.entry_time(new.at)
-  if new.liters > tank.capacity_liters { fail api.invalid("liters", "is more than the tank holds") }
+  check_fits(figure, tank)
 
   (levels, month) = (caretaker.levels(), api.month_of(at))
   api.check_room(
@@ -64,9 +97,21 @@ fn add_level(caretaker: Caretaker, edit tx: Tx, id: Int, new: NewLevel) -> Creat
     api.max_entries_a_month,
   )
   api.insert(edit tx, """
-    insert into {levels} (tank_id, earliest, latest, liters)
-    values ({tank.id}, {at.earliest}, {at.latest}, {new.liters}) returning id
+    insert into {levels} (tank_id, earliest, latest, liters, cm)
+    values ({tank.id}, {at.earliest}, {at.latest}, {new.liters}, {new.cm}) returning id
     """)
+}
+
+fn check_fits(figure: Figure, tank: Tank) {
+  match figure {
+    :liters(liters) => {
+      if liters > tank.capacity_liters { fail api.invalid("liters", "is more than the tank holds") }
+    }
+    :cm(cm) => {
+      depth = tank.depth_cm else fail api.invalid("cm", "is only for a tank that has a depth_cm")
+      if cm > depth { fail api.invalid("cm", "is deeper than the tank") }
+    }
+  }
 }
 
 fn remove_level(caretaker: Caretaker, edit tx: Tx, id: Int) {
