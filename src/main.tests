@@ -1347,6 +1347,71 @@ test "both kinds of level share a tank's times, and its hundred a month" {
   })
 }
 
+// Every pipe is shut from dusk to dawn, and the roof stays at 128 centimeters. Returns the shutoff.
+fn Site.shut_for_the_night(self) -> Text {
+  for at in [dusk, dawn] { expect @stick(@roof_tank, at, 128).status() == 201 }
+  @shut([1, 2, 3], dusk, dawn)
+}
+
+const roof_holds: Str = `{"least":-116,"most":116} [] "holds"`
+
+test "a night's fall of ten centimeters is a leak, whichever way its first level is entered" {
+  (first, least, most) =
+    each((stick_entry(dusk, 150), 700, 1_300), (entry(dusk, 15_000), 750, 1_250))
+  with_server(() => {
+    site = add_with_depths()
+    shutoff = site.shut_for_the_night()
+    _ = add(site.caretaker, "{site.cistern}/levels", first)
+    _ = add(site.caretaker, "{site.cistern}/levels", stick_entry(dawn, 140))
+    expect site.verdicts(shutoff)
+      == ["\{\"least\":{least},\"most\":{most}} [] \"leak\"", roof_holds]
+    expect site.leaks() == [("Cistern", least, 3 * least)]
+  })
+}
+
+test "a stick that stays at its mark holds, and one that rises ten centimeters is a surplus" {
+  with_server(() => {
+    site = add_with_depths()
+    shutoff = site.shut_for_the_night()
+    expect site.stick(site.cistern, dusk, 150).status() == 201
+    second = site.stick(site.cistern, dawn, 150).int_at("id")
+    expect site.verdicts(shutoff) == [`{"least":-300,"most":300} [] "holds"`, roof_holds]
+    expect site.leaks() == []
+
+    expect site.caretaker.delete("{site.path}/levels/{second}").status() == 204
+    expect site.stick(site.cistern, dawn, 160).status() == 201
+    expect site.verdicts(shutoff) == [`{"least":-1300,"most":-700} [] "surplus"`, roof_holds]
+  })
+}
+
+test "a fall of one mark isn't a leak, though it's listed as more than the tolerances" {
+  with_server(() => {
+    site = add_with_depths(cistern_tolerance: 10)
+    shutoff = site.shut_for_the_night()
+    for (at, cm) in [(dusk, 150), (dawn, 149)] {
+      expect site.stick(site.cistern, at, cm).status() == 201
+    }
+
+    expect site.figures(site.cistern) == ["150 15000", "149 14900"]
+    expect site.verdicts(shutoff) == [`{"least":-20,"most":220} [] "holds"`, roof_holds]
+    expect site.leaks() == []
+  })
+}
+
+test "a past night's leak follows a corrected depth or capacity" {
+  with_server(() => {
+    site = add_with_depths()
+    _ = site.shut_for_the_night()
+    for (at, cm) in [(dusk, 150), (dawn, 140)] {
+      expect site.stick(site.cistern, at, cm).status() == 201
+    }
+
+    expect site.correct_cistern(250).status() == 204 and site.leaks() == [("Cistern", 520, 1_560)]
+    expect site.correct_cistern(250, capacity: 10_000).status() == 204
+    expect site.leaks() == [("Cistern", 160, 480)]
+  })
+}
+
 test "centimeters follow a corrected depth or capacity, and liters stay as they are" {
   with_server(() => {
     site = add_with_depths()
