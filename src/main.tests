@@ -1551,7 +1551,8 @@ fn lay_out(plumbing: Plumbing) {
   for each in plumbing.apartments { _ = add(installer(), "{path}/apartments", named(each.name)) }
   for each in plumbing.sections { _ = add(installer(), "{path}/sections", named(each.name)) }
   for tank in plumbing.tanks {
-    _ = add_tank(path, tank.name, tank.section_id, tank.capacity_liters, tank.tolerance_liters)
+    (capacity, tolerance) = (tank.capacity_liters, tank.tolerance_liters)
+    _ = add_tank(path, tank.name, tank.section_id, capacity, tolerance, tank.depth_cm)
   }
 
   for pipe in plumbing.pipes {
@@ -1626,7 +1627,9 @@ test "a simulated building's true flows are within the bounds that the server sh
   var rng = random.new(seed)
   var world = World(edit rng, unmetered_percent: 10)
   world.sections[rng.below(world.sections.size)].leak_rate = rng.below(2) * 100_000
-  world.plan_closings(edit rng, each(0, 8))
+  (closings, has_sticks) = each((0, false), (8, false), (8, true))
+  if has_sticks { world.add_sticks(edit rng) }
+  world.plan_closings(edit rng, closings)
   world.run(edit rng)
   firsts = List.filled_by(8, _ => rng.below(30))
   periods = firsts.map(first => samples.days(first, first + 1 + rng.below(30 - first)))

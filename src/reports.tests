@@ -12,6 +12,7 @@ fn reported(edit world: World, edit rng: Rng) -> Report {
 test "a sound building is never flagged, and its true flows are within the bounds" (seed: u32) {
   var rng = random.new(seed)
   var world = World(edit rng, unmetered_percent: 10, is_plain: seed % 4 == 0)
+  if each(false, true) { world.add_sticks(edit rng) }
   found = reported(edit world, edit rng)
   expect found.findings.is_empty()
   world.expect_true(found)
@@ -20,6 +21,7 @@ test "a sound building is never flagged, and its true flows are within the bound
 test "a leak is never overstated, or placed in sections that don't have it" (seed: u32) {
   var rng = random.new(seed)
   var world = World(edit rng, unmetered_percent: 10, is_plain: seed % 4 == 0)
+  if each(false, true) { world.add_sticks(edit rng) }
   for _ in 0..2 {
     world.sections[rng.below(world.sections.size)].leak_rate = rng.below(100_000)
   }
@@ -31,6 +33,7 @@ test "a leak is never overstated, or placed in sections that don't have it" (see
 test "shutoffs invent no leak, and what a test says of a section is true" (seed: u32) {
   var rng = random.new(seed)
   var world = World(edit rng, unmetered_percent: 30, is_plain: seed % 2 == 0)
+  if each(false, true) { world.add_sticks(edit rng) }
   world.sections[rng.below(world.sections.size)].leak_rate = rng.below(2) * rng.below(100_000)
   world.plan_closings(edit rng, 8)
   found = reported(edit world, edit rng)

@@ -123,6 +123,15 @@ pub fn World.add_tank(edit self, section_id: Int, capacity_liters: Int) {
   section.held += capacity_liters * 500
 }
 
+// Most tanks get a stick. A centimeter of one may be a small part of its tolerance, or far more.
+pub fn World.add_sticks(edit self, edit rng: Rng) {
+  for edit section in @sections {
+    for edit tank in section.tanks {
+      if rng.below(5) != 0 { tank.depth_cm = [1, 7, 40, 160, 333, 2_000][rng.below(6)] }
+    }
+  }
+}
+
 pub fn World.add_pipe(edit self, edit rng: Rng, from: Int?, to: Int?, has_meter: Bool) {
   id = @pipes.size + 1
   to_apartment_id = if to is none { apartment_ids.get(rng.below(4)) } else { none }
@@ -278,9 +287,18 @@ fn World.write_levels(edit self, edit rng: Rng) {
       at = if is_round { hour(@now) } else { written_time(edit rng, @now) }
       if @levels.any(level => level.tank_id == tank.id and level.at == at) { continue }
       seen = (held / 1_000 + [-49, 50][rng.below(2)]).clamp(0, tank.capacity_liters)
-      @levels.push(samples.level(tank.id, at, seen))
+      if tank.depth_cm is some(depth) and rng.below(4) != 0 {
+        @levels.push(samples.stick(tank.id, at, nearest_mark(seen, tank.capacity_liters, depth)))
+      } else {
+        @levels.push(samples.level(tank.id, at, seen))
+      }
     }
   }
+}
+
+fn nearest_mark(liters: Int, capacity_liters: Int, depth: Int) -> Int {
+  below = liters * depth / capacity_liters
+  [below, below + 1].min_by(mark => (mark * capacity_liters - liters * depth).abs()) else below
 }
 
 fn World.write_readings(edit self, edit rng: Rng) {
@@ -385,8 +403,15 @@ pub fn World.expect_true_test(self, section: SectionTest) {
   if not from.is_instant() or not to.is_instant() { return }
 
   expect is_within(none, section.loss?.most, lost)
-  tolerance = @sections[section.id - 1].tanks.sum(tank => Int(tank.tolerance_liters))
-  if section.verdict == :holds { expect lost <= 4 * tolerance * 1_000 }
+  if section.verdict == :holds {
+    expect lost <= 4 * @sections[section.id - 1].tanks.sum(tank => doubt(tank))
+  }
+}
+
+// A tank's tolerance. A stick adds half a centimeter, and a liter for rounding.
+fn doubt(tank: Tank) -> Int {
+  depth = tank.depth_cm else return tank.tolerance_liters * 1_000
+  (tank.tolerance_liters + 1) * 1_000 + tank.capacity_liters * 500 / depth
 }
 
 // ## Holding the shares to what the meters counted
