@@ -17,7 +17,7 @@ def call(path, body=None, token=TOKEN, method=None):
     )
     try:
         with urllib.request.urlopen(request, timeout=150) as reply:
-            return json.load(reply, parse_float=Decimal)
+            return json.loads(reply.read() or "{}", parse_float=Decimal)
     except urllib.error.HTTPError as refusal:
         return {"status": refusal.code, **json.load(refusal)}
 
@@ -46,7 +46,7 @@ def lay_out():
     assert call("/buildings", {"name": "Torre"})["id"] == 1
     for n in range(1, SECTIONS + 1):
         add("sections", name=str(n))
-        add("tanks", name=str(n), section_id=n, capacity_liters=5000, tolerance_liters=50)
+        add("tanks", name=str(n), section_id=n, capacity_liters=5000, tolerance_liters=50, depth_cm=2000)
         add("pipes", name=str(n), from_section_id=n - 1 or None, to_section_id=n)
     for n in range(1, APARTMENTS + 1):
         add("apartments", name=str(n))
@@ -106,6 +106,22 @@ def check_balance():
     assert [leak["finding"]["sections"] for leak in leaks] == [[{"id": 1, "name": "1"}]], leaks
 
 
+def check_centimeters():
+    """Every level is turned into centimeters, and one tank is made as large as it can be."""
+    run_sql("update level set cm = 1000, liters = null")
+    leaks = timed("/leaks?" + YEAR)["items"]
+    assert [leak["finding"]["sections"] for leak in leaks] == [[{"id": 1, "name": "1"}]], leaks
+
+    tank = {"name": "50", "capacity_liters": 100_000_000, "tolerance_liters": 100_000_000}
+    path = "/buildings/1/tanks/50"
+    assert timed(path, {**tank, "depth_cm": 999}, method="PUT")["code"] == "level_too_high"
+    assert timed(path, {**tank, "depth_cm": 2000}, method="PUT") == {}
+    assert call(path + "/levels", {"at": "2024-06-30", "cm": 2000})["code"] == "over_quota"
+    assert "id" in timed(path + "/levels", {"at": "2025-01-01", "cm": 2000})
+    levels = timed(path + "/levels?limit=100")["items"]
+    assert [level["liters"] for level in levels] == [100_000_000] + [50_000_000] * 99
+
+
 def check_shares():
     trucks = timed("/buildings/1/shares?month=2024-06")["trucks"]
     assert len(trucks) == 300
@@ -148,4 +164,4 @@ def run(*checks):
 
 
 if __name__ == "__main__":
-    run(check_quotas, check_balance, check_shares, check_uncounted_mains, check_removal)
+    run(check_quotas, check_balance, check_centimeters, check_shares, check_uncounted_mains, check_removal)

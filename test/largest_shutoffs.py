@@ -38,6 +38,16 @@ def check_one_liter():
     assert verdicts[1:] == ["holds"] * 23 + ["leak"] + ["holds"] * 25, verdicts
 
 
+def check_centimeters():
+    """A centimeter is 2.5 liters, so tolerances and rounding explain a fall of 41, and not of 42."""
+    run_sql("""update level set liters = null, cm = case
+      when earliest <> (select until_latest from shutoff where id = 779) then 1000
+      when tank_id = 25 then 958 else 959 end
+      where earliest in (select unnest(array[from_latest, until_latest]) from shutoff where id = 779)""")
+    verdicts = [section["verdict"] for section in timed(PATH + "/779/test")["sections"]]
+    assert verdicts[1:] == ["holds"] * 23 + ["leak"] + ["holds"] * 25, verdicts
+
+
 def check_shares():
     assert len(timed("/buildings/1/shares?month=2024-06")["trucks"]) == 300
 
@@ -49,4 +59,4 @@ def check_longest():
 
 
 if __name__ == "__main__":
-    run(shut, check_entries, check_one_liter, check_shares, check_longest)
+    run(shut, check_entries, check_one_liter, check_centimeters, check_shares, check_longest)
