@@ -25,7 +25,6 @@ The one that rule 6 points to is settled as a limit, which README.md gives under
 - Plumbing has no dates. A pipe or a tank that's added counts as unread before its first entry, which only widens past bounds. But a mains pipe that's added makes every earlier month uncounted, unless it's given a shutoff with no `from`, and a tank's corrected capacity, depth or tolerance holds for its past too.
 - Entries may be made in any order, but not for the future. Two readings of one pipe can't have times that overlap, and two levels of one tank can't have the very same time.
 - The bounds take a level in centimeters from its depth, and not from the rounded liters that it's listed with. They're rounded outward to whole liters.
-- A tank's capacity can't be corrected to below a level that was entered in liters. Those in centimeters shrink with it.
 - A null `depth_cm`, `cm` or `liters` is the same as leaving it out.
 - A reading belongs to whichever meter was last fitted before it. It can't be changed or removed if that would make the rest impossible.
 - A correction that leaves its reading lower than the one before has to say `rolled_over` again, unless the next reading shows that rollover anyway. So does a `fitting` that leaves a low reading on either side of it, unless that's the reading after a corrected fitting and was a rollover already. A fitting can't be removed if the next reading would then be low.
