@@ -25,3 +25,26 @@ Each was seen, and follows the rules as they're written, but could hurt a user. 
    - An apartment whose meter is replaced unread on June 29 pays for just the two days after, 48.00, and nothing says that the other 28 weren't counted.
    - A flat that's shut from May 31 at 11:00 to July 1 at 13:00, and read on those two days, 600 liters apart, pays 104.40 of June's truck. June's balance says that it drew exactly nothing.
    - Adding a second mains pipe, with no shutoff, changed a past month's share from 720.00 to 540.00.
+
+## 2027-01-08, a second review, of 46c83ee
+**No bug was found.** This looked where the review above didn't, again through the routes of the running server.
+
+### What was tried
+- Upgrades. The programs of 600f729 (before shutoffs) and 3bef651 (before centimeters) each filled a database with 60 buildings, and today's then migrated it. All 1,136 balances, shares and tests were as before, but for the added `least_liters_per_day`, as rules 8 and 12 ask.
+- 200 buildings from a new simulation, with up to 12 sections, twin pipes, two tanks in a section, dials that often roll over, summer time's changes and a leap day. In 1,435 balances the true flows were within the bounds, and none of 1,125 findings was overstated. Each of 145 tests' leaks showed in periods from its own days to nearly a year. All 7,024 bills added up, and removing the shutoffs only moved liters between months.
+- Two copies of the server on one database, with 240 pairs of writes that can't both stand. One of each pair was refused. Sixty callers entering one building's round were all served.
+- Another building's ids under one's own building, in 25 kinds of request. One `Idempotency-Key` from a colleague, a stranger, a replaced token and a removed person. Cursors that were altered, or from another list.
+- Towers of 6 to 50 sections with daily entries, and one with ten years of them. A year's balance took at most 4 seconds.
+
+### For the owner to decide
+Each was seen, and is within the written rules or a gap that they name, but could hurt a user. The worst are first. The numbers go on from the list above, and the building, dates and trucks are as there unless a case says otherwise.
+
+9. **Fitting more meters can hide a steady leak, in a building of more than six sections.** Roof feeds eight risers, each a section with one flat, and the mains have no meter. The pump and the flats are read at midnight on each 1st of 2026. The pump counts 100,000 liters a month, and each flat 10,000. June to August shows a leak of at least 30,573 in Roof and the risers. Now give each riser's pipe a meter that's read on each 15th, and counts 10,000 a month. The same period has no finding, and every section has `can_balance: true`, though the readings that showed the leak are still there. With six risers, June's 10,521 vanishes likewise. NOTES.md allows that only some groups are tried, but no reply says when. Should more readings ever be able to lose a finding?
+10. **A night's leak at the turn of a month is in neither month.** With every pipe shut on the night of June 30, Cistern falls from 150 to 100 cm. The test says `leak`, of at least 4,700 liters. June's balance and July's both have no finding and `can_balance: true`, so an installer who looks a month at a time never sees it. Should a period show a test that it only overlaps?
+11. **Two tanks that are read a minute apart tell nothing.** Roof has a second tank like its first, and both fall from 150 to 10 cm in a night with every pipe shut. With the same times, that's a leak of at least 4,140 liters. With the second's times a minute later, as a phone would stamp them, it's `cannot_tell` with no reason given, and June has no finding. Should levels within one shut time count together?
+12. **A reading that's too high goes straight into a final bill.** Two flats each draw 12,000 liters in June, the mains bring 20,000, and each pays 720.00 of a truck. With one's 64,000 typed as 640,000, they pay 1,764.00 and 36.00, and it isn't provisional. Only the balance shows the surplus, of 517,345 liters. Should shares warn when their month has one?
+13. **A truck with no receipt can be entered twice.** The same tank, exact time, liters and bill, sent twice with no `Idempotency-Key`, are billed twice. In a sound building that also gave a leak of 5,771 liters. And one truck that fills two tanks can't have its receipt on both entries.
+14. **A day's difference moves a truck between a flat and the common share.** Flat draws 12,000 liters in June, all from the mains, and 10,000 in July, when the mains are dry. It pays 981.81 of a truck on June 30, and all 1,800.00 of one on July 1.
+15. **A small dial's whole turn is called a leak.** The pump's dial rolls over at 100,000 liters, and 120,000 pass in June, so it goes from 10,000 to 30,000. The mains and Flat both count 120,000. Cistern has a leak of at least 73,230, and Roof's matching surplus is only in the balance.
+16. **A year can miss a brief loss that 90 days show.** A cistern and its two meters are read three times a day, and it loses 1,000 liters in one night with no shutoff. On twelve different dates, 30 and 90 days showed at least 496 liters, and the year showed nothing.
+17. **`/leaks` can time out on a full page of ordinary buildings.** For 100 buildings of 10 sections and 40 flats, with daily entries, the usual 90 days took 85 seconds. A year got 504 after two minutes, and took 33 seconds with `limit=25`.
