@@ -1488,6 +1488,38 @@ test "a tank and its levels from before there were centimeters are shown as they
   })
 }
 
+// ## Buildings with many sections
+
+// Fits a meter on that day of January, and reads it so much higher on that day of each month.
+fn Site.count_monthly(self, pipe: Str, day: Str, liters: Int) {
+  @fit_usual(pipe, start_of("01-{day}"), 0)
+  for n in 1..12 {
+    expect @read(pipe, start_of("{(n + 1).zero_pad(2)}-{day}"), n * liters).status() == 201
+  }
+}
+
+test "fitting a meter on each riser doesn't hide a leak in the roof and the risers" {
+  (risers, pumped, to, least) =
+    each((8, 100_000, "2026-08-31", 30_573), (6, 80_000, "2026-06-30", 10_521))
+  with_server(() => {
+    site = add_with_depths()
+    expect installer().delete(site.apartment_pipes[0]).status() == 204
+    site.count_monthly(site.pump, "01", pumped)
+    inlets = List.filled_by(risers, n => {
+      riser = add(installer(), "{site.path}/sections", named("Riser {n}"))
+      apartment = add(installer(), "{site.path}/apartments", named("{n}"))
+      site.count_monthly(add_pipe(site.path, "Flat {n}", riser, none, apartment), "01", 10_000)
+      add_pipe(site.path, "Riser {n}", 2, riser)
+    })
+
+    zone = "Roof and " + List.filled_by(risers, n => "Riser {n}").join(" and ")
+    expect site.leaks(to: to).map(leak => (leak.0, leak.1)) == [(zone, least)]
+    for inlet in inlets { site.count_monthly(inlet, "15", 10_000) }
+    expect site.leaks(to: to).map(leak => (leak.0, leak.1)) == [(zone, least)]
+    expect site.balance(to: to).json_at("sections.1.can_balance") == "false"
+  })
+}
+
 // ## Shares with shut pipes
 
 fn Site.count_june(self, pipe: Str, liters: Int) {
