@@ -90,17 +90,19 @@ fn add_shutoff(edit book: Logbook, edit rng: Rng) {
   if not pipe_ids.is_empty() { samples.shut(edit book, pipe_ids, from, until) }
 }
 
-// Pipes join all of its sections, whose ids count from 1. Its entries needn't balance.
-pub fn drawn_logbook(seed: u32, sections: Int, shutoffs: Int = 0) -> Logbook {
-  var rng = random.new(seed)
-  var book = Logbook {
+fn empty_logbook() -> Logbook {
+  Logbook {
     period: samples.days(0, half_days / 2),
     plumbing: Plumbing { sections: [], tanks: [], pipes: [], apartments: [] },
     histories: [],
     levels: [],
     deliveries: [],
   }
+}
 
+// Pipes join all of its sections, whose ids count from 1. Its entries needn't balance.
+pub fn drawn_logbook(seed: u32, sections: Int, shutoffs: Int = 0) -> Logbook {
+  var rng = random.new(seed), book = empty_logbook()
   for id in 1..=sections {
     book.plumbing.sections.push(Section { id, name: "{id}" })
     if rng.below(3) != 0 { add_tank(edit book, edit rng, id) }
@@ -114,6 +116,42 @@ pub fn drawn_logbook(seed: u32, sections: Int, shutoffs: Int = 0) -> Logbook {
 
   book.levels.sort_by(level => (level.at.earliest, level.at.latest))
   for _ in 0..shutoffs { add_shutoff(edit book, edit rng) }
+  book
+}
+
+// Returns a meter that counts this much in every half day, and is read at these half days.
+fn steady_history(liters: Int, read_at: [Int]) -> History {
+  meter = samples.meter(rolls_over_at: 100_000_000)
+  var readings: List<Reading> = [samples.fitted(hour(12 * read_at[0]), 0, meter)]
+  for at in read_at[1..] {
+    readings.push(samples.shown(hour(12 * at), (at - read_at[0]) * liters))
+  }
+
+  meters.history(readings)
+}
+
+// A tree of sections with no tanks, in which the water runs steadily and up to three leak. Each has
+// a tap, which is read as the period begins and ends. The first four feed the rest, most of whose
+// inlets are read at other times.
+pub fn drawn_tower(seed: u32, sections: Int) -> Logbook {
+  var rng = random.new(seed), book = empty_logbook()
+  var needed = List.filled(sections + 1, 1_000)
+  for _ in 0..3 { needed[1 + rng.below([4, sections][rng.below(2)])] += 500 }
+  for id in 1..=sections { book.plumbing.sections.push(Section { id, name: "{id}" }) }
+  for id in reverse 1..=sections {
+    tap = samples.add_pipe(edit book, id, none)
+    book.histories[tap] = steady_history(1_000, [0, half_days])
+
+    source: Int? = if id == 1 { none } else { 1 + rng.below(min(id - 1, 4)) }
+    if source is some(above) { needed[above] += needed[id] }
+    inlet = samples.add_pipe(edit book, source, id)
+    match rng.below(if id <= 4 { 2 } else { 8 }) {
+      0 => {}
+      1 => book.histories[inlet] = steady_history(needed[id], [0, half_days])
+      else => book.histories[inlet] = steady_history(needed[id], [-3, 5, half_days + 3])
+    }
+  }
+
   book
 }
 
@@ -163,4 +201,18 @@ fn is_joined(book: Logbook, section_ids: [Int]) -> Bool {
   }
 
   reached.size == section_ids.size
+}
+
+// A section, and every other to which its water can run.
+pub fn with_downstream(book: Logbook, section_id: Int) -> List<Int> {
+  var reached = Set.of([section_id])
+  for _ in book.plumbing.sections {
+    for pipe in book.plumbing.pipes {
+      if reached.has(pipe.from_section_id else continue) {
+        reached.add(pipe.to_section_id else continue)
+      }
+    }
+  }
+
+  reached.keys()
 }

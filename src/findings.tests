@@ -284,6 +284,13 @@ test "the findings show at least half of what the whole building lost or gained"
   }
 }
 
+// The total of the findings that overlap the zone, and are no wider.
+fn shown_of(zone: [Int], found: [(List<Int>, Int)]) -> Int {
+  found
+    .filter(((ids, _)) => ids.size <= zone.size and ids.any(id => zone.has(id)))
+    .sum(((_, liters)) => liters)
+}
+
 type FewSections = Int where 1 <= it <= 6
 
 test "findings that are no wider than a zone show at least half of what it lost or gained" (
@@ -294,9 +301,26 @@ test "findings that are no wider than a zone show at least half of what it lost 
   for kind in Kind.all {
     found = summary(book, kind)
     for zone in exhaustive.every_zone(book) {
-      overlapping =
-        found.filter(((ids, _)) => ids.size <= zone.size and ids.any(id => zone.has(id)))
-      expect 2 * overlapping.sum(((_, liters)) => liters) >= exhaustive.largest(book, zone, kind)
+      expect 2 * shown_of(zone, found) >= exhaustive.largest(book, zone, kind)
     }
+  }
+}
+
+type ManySections = Int where 7 <= it <= 50
+
+test "in a building of any size, that holds for a leak in a section and all that's downstream" (
+  seed: u32,
+  sections: ManySections,
+) {
+  book = if each(true, false) {
+    exhaustive.drawn_tower(seed, sections)
+  } else {
+    exhaustive.drawn_logbook(seed, sections, shutoffs: 3)
+  }
+
+  found = summary(book)
+  for id in 1..=sections {
+    zone = exhaustive.with_downstream(book, id)
+    expect 2 * shown_of(zone, found) >= exhaustive.largest(book, zone, :leak)
   }
 }
