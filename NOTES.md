@@ -13,11 +13,11 @@ The one that rule 6 points to is settled as a limit, which README.md gives under
 5. No apartment pays for a larger part of a truck than its part of the month's recorded water: what came from the mains and by truck, or what went to apartments and common taps if that's more. If the mains are uncounted, and only then, it's what left any one section if that's more still.
 6. A resident is shown no neighbor's use or share, though they can sometimes work it out (see the open questions), and nobody but the installer sees another building.
 7. A shutoff only moves a meter's liters between months. Beyond rounding down, it adds none and drops none.
-8. A building with no shutoffs gets the same numbers as it did before there were any.
+8. In a building with no shutoffs, the rules for them change no number.
 9. No meter counts more than its resolution between two readings that are surely within one time in which its pipe was shut.
 10. For any period that contains a test's window, the test's leak shows in the balance and in `/leaks`, as a finding of that section alone, of at least as many liters.
 11. A level is always listed with the very figure that the caretaker entered.
-12. A building with no levels in centimeters gets the same numbers as it did before there were any.
+12. In a building with no levels in centimeters, the rules for them change no number.
 13. A level in centimeters is never deeper than its tank, or in a tank with no depth.
 
 ## Other rules
@@ -40,7 +40,7 @@ The one that rule 6 points to is settled as a limit, which README.md gives under
 - `least_liters_per_day` stops at the largest 64-bit number, which only a window of a tiny part of a second can reach.
 - A section's row only uses levels for the very midnights at the period's ends. So even with daily levels, its `stored_change` can be plus or minus its tanks' capacity, and its `loss` as wide. Findings use any level, and give their own balance.
 - `can_balance` is true unless the section is in a finding, so it's true of a section that has no readings.
-- The bounds are safe, but not always the tightest possible. With many entries the search tries only some windows, so a shorter period can show a brief leak that a longer one misses. A shutoff's window is always tried for each section alone, but for groups of sections only some are if there are very many. With more than six sections it may try only some of the ways to group them.
+- The bounds are safe, but not always the tightest possible. A shutoff's window is always tried for each section alone, but for groups of sections only some are if there are very many. With more than six sections, a section with everything downstream of it is always tried for a leak, but not always for a surplus.
 - A balance or a page of `/leaks` is given up after two minutes. A page of many large buildings may need a shorter period or a lower `limit`.
 - Mains water and trucked water mix, so a bill is divided by the month's water. An apartment that drew 4% of that pays 4% of each of the month's trucks. The rest is the common share: common taps, leaks, apartments with no meter, and water still in the tanks.
 - A share never closes. It's worked out from the entries as they stand, so a late or corrected reading changes it. The service doesn't collect money.

@@ -14,12 +14,12 @@ pub data Candidate { section_ids: List<Int>, visits: Int }
 // Returns the narrowest first. The combined zones are many, so each gets less of the work.
 pub fn choose(book: Logbook, kind: Kind) -> List<Candidate> {
   var visits = Map<List<Int>, Int>()
-  add_zones(edit visits, book, open_pipes(book, kind, skips_shut: false))
+  add_zones(edit visits, book, kind, skips_shut: false)
 
   // A shutoff lets other zones show something. The first ones are still needed for the rest of the
   // time.
   if not book.shutoffs.is_empty() {
-    add_zones(edit visits, book, open_pipes(book, kind, skips_shut: true))
+    add_zones(edit visits, book, kind, skips_shut: true)
   }
 
   visits
@@ -27,7 +27,8 @@ pub fn choose(book: Logbook, kind: Kind) -> List<Candidate> {
     .sorted_by(candidate => candidate.section_ids.size)
 }
 
-fn add_zones(edit visits: Map<List<Int>, Int>, book: Logbook, open: Map<Int, List<Int?>>) {
+fn add_zones(edit visits: Map<List<Int>, Int>, book: Logbook, kind: Kind, skips_shut: Bool) {
+  open = open_pipes(book, kind, skips_shut)
   var narrowest = Set<List<Int>>(), usable = Set<Int>()
   for section in book.plumbing.sections {
     narrowest.add(enclosing(open, [section.id]) else continue)
@@ -36,6 +37,9 @@ fn add_zones(edit visits: Map<List<Int>, Int>, book: Logbook, open: Map<Int, Lis
 
   for zone in narrowest.keys() + widening(book, usable) { visits[zone] = 1_000_000 }
   for zone in combined(book, open, narrowest.keys()) { _ = visits.get_or_insert(zone, 100_000) }
+  if kind is :leak {
+    for zone in downstream(book, usable) { _ = visits.get_or_insert(zone, 1_000_000) }
+  }
 }
 
 // For each section, the other ends of the unmetered pipes that would explain any imbalance of this
@@ -99,6 +103,18 @@ fn combined(
   }
 
   zones
+}
+
+// Returns each usable section with all the usable ones to which its water can run. No meter between
+// those can hide a leak in them, however seldom it's read.
+fn downstream(book: Logbook, usable: Set<Int>) -> List<List<Int>> {
+  var outlets = Map<Int, List<Int?>>()
+  for pipe in book.plumbing.pipes {
+    (from, to) = (pipe.from_section_id else continue, pipe.to_section_id else continue)
+    if usable.has(to) { outlets.get_or_insert(from, []).push(to) }
+  }
+
+  usable.filter_map(id => enclosing(outlets, [id]))
 }
 
 // Returns ever wider zones of the usable sections, for a building that has too many to combine.

@@ -220,6 +220,17 @@ test "a building with too many zones to try them all still has its leak found" {
   expect summary(many_risers()).map(((ids, liters)) => (ids.size, liters)) == [(22, 3_496 - 20)]
 }
 
+// Nothing counts what the cistern gets, or what the last riser gives out.
+test "a riser that can't be balanced doesn't hide a leak in the roof and the other risers" {
+  var book = many_risers()
+  set_readings(edit book, pump, [(hour(240), 12_000)])
+  book.histories[mains] = meters.history([])
+  riser = add_section(edit book)
+  set_readings(edit book, add_pipe(edit book, roof, riser), [(hour(240), 0)])
+  _ = add_pipe(edit book, riser, none)
+  expect summary(book).map(((ids, liters)) => (ids.size, liters)) == [(21, 3_896 - 21)]
+}
+
 // ## Shut pipes
 
 // No pipe has a meter. Both tanks are read every three hours, and the cistern is 1,000 liters lower
