@@ -18,9 +18,7 @@ pub fn choose(book: Logbook, kind: Kind) -> List<Candidate> {
 
   // A shutoff lets other zones show something. The first ones are still needed for the rest of the
   // time.
-  if not book.shutoffs.is_empty() {
-    add_zones(edit visits, book, kind, skips_shut: true)
-  }
+  if not book.shutoffs.is_empty() { add_zones(edit visits, book, kind, skips_shut: true) }
 
   visits
     .map((section_ids, most) => Candidate { section_ids, visits: most })

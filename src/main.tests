@@ -1488,6 +1488,86 @@ test "a tank and its levels from before there were centimeters are shown as they
   })
 }
 
+// ## Replacing a tank
+
+fn tank_body(name: Str, capacity: Int, depth: Int, from: Str?, until: Str?) -> json.Writer {
+  var body = json.object()
+    .put("name", name)
+    .put("capacity_liters", capacity)
+    .put("tolerance_liters", 50)
+    .put("depth_cm", depth)
+  if from is some(day) { body = body.put("from", day) }
+  if until is some(day) { body = body.put("until", day) }
+  body
+}
+
+fn Site.try_new_tank(self, section_id: Int, capacity: Int, from: Str?, until: Str?) -> Reply {
+  body = tank_body("New", capacity, 110, from, until).put("section_id", section_id)
+  installer().post("{@path}/tanks", body.finish())
+}
+
+// It's 110 centimeters deep. Returns its path.
+fn Site.add_new_tank(self, section_id: Int, capacity: Int, from: Str) -> Text {
+  "{@path}/tanks/{@try_new_tank(section_id, capacity, from, none).int_at("id")}"
+}
+
+fn Site.date_roof_tank(self, from: Str?, until: Str?) -> Reply {
+  installer().put(@roof_tank, tank_body("Roof", 2_500, 160, from, until).finish())
+}
+
+// Returns the path of the new one, which holds 1,100 liters.
+fn Site.replace_roof_tank(self, on_day: Str) -> Text {
+  expect @date_roof_tank(none, on_day).status() == 204
+  @add_new_tank(2, 1_100, on_day)
+}
+
+// Shuts the pipes from 22:00 on a day of 2026 to 06:00, when each tank goes from one mark to the
+// other. Returns the shutoff.
+fn Site.night(self, day: Str, pipe_ids: [Int], marks: [(Str, Int, Int)]) -> Text {
+  evening = time.parse("2026-{day}T22:00:00-06:00") else panic("it's a day")
+  (from, until) = (time.format(evening), time.format(evening + 8h))
+  for (tank, first, last) in marks {
+    expect @stick(tank, from, first).status() == 201 and @stick(tank, until, last).status() == 201
+  }
+
+  @shut(pipe_ids, from, until)
+}
+
+test "a tank that's added with its first day doesn't erase an earlier leak" {
+  with_server(() => {
+    site = add_with_depths()
+    shutoff = site.night("06-10", [1, 2, 3], [(site.cistern, 150, 100)])
+    expect site.leaks() == [("Cistern", 4_700, 14_100)]
+    expect site.verdicts(shutoff)[0] == `{"least":4700,"most":5300} [] "leak"`
+    before = (site.balance().body, site.verdicts(shutoff))
+
+    added = site.add_new_tank(1, 5_000, from: "2026-07-01")
+    expect (site.balance().body, site.verdicts(shutoff)) == before
+    expect site.leaks(to: "2026-07-31") == [("Cistern", 4_700, 14_100)]
+
+    expect installer().put(added, tank_body("New", 5_000, 110, none, none).finish()).status() == 204
+    expect site.leaks() == [] and site.verdicts(shutoff)[0] == `null null "cannot_tell"`
+  })
+}
+
+test "a tank that's replaced by a smaller one invents no leak, and the new one can be tested" {
+  with_server(() => {
+    site = add_with_depths()
+    _ = site.night("06-10", [1, 3], [(site.cistern, 150, 140), (site.roof_tank, 64, 128)])
+    new = site.replace_roof_tank("2026-06-20")
+
+    (from, until) = (in_june("19T22:00"), in_june("21T06:00"))
+    expect site.stick(site.roof_tank, from, 128).status() == 201
+    expect site.stick(new, until, 0).status() == 201
+    expect site.verdicts(site.shut([1, 2, 3], from, until))[1] == `null null "cannot_tell"`
+    expect site.leaks() == []
+
+    in_july = site.night("07-20", [1, 2, 3], [(new, 110, 10)])
+    expect site.verdicts(in_july)[1] == `{"least":890,"most":1055} [] "leak"`
+    expect site.leaks(to: "2026-07-31") == [("Roof", 890, 2_670)]
+  })
+}
+
 // ## Buildings with many sections
 
 // Fits a meter on that day of January, and reads it so much higher on that day of each month.
