@@ -19,13 +19,15 @@ The one that rule 6 points to is settled as a limit, which README.md gives under
 11. A level is always listed with the very figure that the caretaker entered.
 12. In a building with no levels in centimeters, the rules for them change no number.
 13. A level in centimeters is never deeper than its tank, or in a tank with no depth.
+14. A level's or a truck's time, as entered, is wholly within its tank's days.
 
 ## Other rules
 - There's one installer, who sees every building. A caretaker or a resident belongs to one.
 - Plumbing has no dates. A pipe or a tank that's added counts as unread before its first entry, which only widens past bounds. But a mains pipe that's added makes every earlier month uncounted, unless it's given a shutoff with no `from`, and a tank's corrected capacity, depth or tolerance holds for its past too.
 - Entries may be made in any order, but not for the future. Two readings of one pipe can't have times that overlap, and two levels of one tank can't have the very same time.
 - The bounds take a level in centimeters from its depth, and not from the rounded liters that it's listed with. They're rounded outward to whole liters.
-- A null `depth_cm`, `cm` or `liters` is the same as leaving it out.
+- A null `depth_cm`, `from`, `until`, `cm` or `liters` is the same as leaving it out.
+- A tank's days can't be before 1900, as an entry's time can't. The midnight that ends its last day is in the next day, so a level or a truck at just that instant is refused, though a range may end there.
 - A reading belongs to whichever meter was last fitted before it. It can't be changed or removed if that would make the rest impossible.
 - A correction that leaves its reading lower than the one before has to say `rolled_over` again, unless the next reading shows that rollover anyway. So does a `fitting` that leaves a low reading on either side of it, unless that's the reading after a corrected fitting and was a rollover already. A fitting can't be removed if the next reading would then be low.
 - Readings that are already stored aren't rechecked when the rules for entering them change.

@@ -161,5 +161,13 @@ pub Migrations is db.Schema {
         """,
     ),
     db.step("validate_level_cm", "alter table level validate constraint level_has_one_figure"),
+    db.step(
+      "add_tank_days",
+      """
+        alter table tank
+          add column first_day date,
+          add column last_day date check (last_day >= first_day)
+        """,
+    ),
   ]
 }

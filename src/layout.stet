@@ -1,6 +1,7 @@
 // The routes by which the installer lays out a building's plumbing.
 import error
 import json { Json }
+import time { Date }
 import server/db { Tx }
 import server/http { Created }
 import server/row
@@ -8,6 +9,8 @@ import server/verbs { Verbs }
 import ./access { Caretaker, Installer, Records }
 import ./api { Added, Name }
 import ./plumbing { Apartment, Depth, Liters, Pipe, Plumbing, Section, Tank }
+import ./spans
+import ./tank_entries
 
 const max_sections = 50
 const max_tanks = 50
@@ -58,17 +61,34 @@ data NewTank is Json {
   capacity_liters: Capacity,
   tolerance_liters: Liters,
   depth_cm: Depth?,
+  from: Date?,
+  until: Date?,
 }
 
 fn add_tank(installer: Installer, edit tx: Tx, new: NewTank) -> Created<Added> {
+  check_days(new.from, new.until)
   tanks = installer.tanks()
   api.check_room(edit tx, "select count(*) from {tanks}", max_tanks)
   api.insert(edit tx, """
-    insert into {tanks} (name, section_id, capacity_liters, tolerance_liters, depth_cm)
+    insert into {tanks} (name, section_id, capacity_liters, tolerance_liters, depth_cm, first_day,
+      last_day)
     values ({new.name}, {new.section_id}, {new.capacity_liters}, {new.tolerance_liters},
-      {new.depth_cm})
+      {new.depth_cm}, {new.from}, {new.until})
     returning id
     """)
+}
+
+fn check_days(from: Date?, until: Date?) {
+  if from is some(first) { check_day(first, "from") }
+  if until is some(last) {
+    check_day(last, "until")
+    if last < (from else last) { fail api.invalid("until", "is before from") }
+  }
+}
+
+fn check_day(day: Date, field: Str) {
+  if day > spans.date_at(Clock.now()) { fail api.invalid(field, "is in the future") }
+  if spans.days(day, day) is none { fail api.invalid(field, "is out of range") }
 }
 
 data TankDetails is Json {
@@ -76,25 +96,33 @@ data TankDetails is Json {
   capacity_liters: Capacity,
   tolerance_liters: Liters,
   depth_cm: Depth?,
+  from: Date?,
+  until: Date?,
 }
 
 // This holds for the tank's past too, so it has to have room for every level that was entered. One
 // in centimeters only needs the depth, since its liters follow the capacity.
 fn correct_tank(installer: Installer, edit tx: Tx, id: Int, new: TankDetails) {
   tank = error.found(tx.find<Tank>(installer.tanks(), id))
+  check_days(new.from, new.until)
   overfull = installer.records().levels().where("tank_id = {id} and liters > {new.capacity_liters}")
   if tx.one<Int>("select id from {overfull} limit 1") is not none {
     fail error.conflict("The tank has had a higher level than that.", "level_too_high")
   }
 
   check_depth(edit tx, installer.records(), id, new.depth_cm)
-  tx.save(installer.tanks(), tank, Tank {
+  corrected = Tank {
     ..copy tank,
     name: new.name,
     capacity_liters: new.capacity_liters,
     tolerance_liters: new.tolerance_liters,
     depth_cm: new.depth_cm,
-  })
+    first_day: new.from,
+    last_day: new.until,
+  }
+
+  tank_entries.check_all_within_days(edit tx, installer.records(), corrected)
+  tx.save(installer.tanks(), tank, corrected)
 }
 
 fn check_depth(edit tx: Tx, records: Records, tank_id: Int, depth_cm: Depth?) {
@@ -148,7 +176,7 @@ fn remove_pipe(installer: Installer, edit tx: Tx, id: Int, removal: Removal) {
 
 data Removal is http.Query { never_existed: Bool = false }
 
-// Plumbing has no dates, so a part is removed from the past too, and its water could be listed as a
+// A part is removed from the past too, so its water could be listed as a
 // leak. Call this after the delete, so that its refusals come first. Failing undoes it.
 fn check_had_no_water(edit tx: Tx, records: Records, removal: Removal) {
   if not removal.never_existed and has_entries(edit tx, records) {

@@ -1481,6 +1481,10 @@ test "a tank and its levels from before there were centimeters are shown as they
 
   test_db.run(main, old, inserts: rows, scene: () => {
     expect installer().get("/buildings/1").json_at("tanks.0.depth_cm") == "null"
+    for day in ["from", "until"] {
+      expect installer().get("/buildings/1").json_at("tanks.0.{day}") == "null"
+    }
+
     levels = installer().get("/buildings/1/tanks/1/levels")
     expect levels.int_at("items.0.liters") == 14_000 and levels.json_at("items.0.cm") == "null"
     june = installer().get("/buildings/1/balance?from=2026-06-01&to=2026-06-30")
@@ -1519,6 +1523,108 @@ fn Site.date_roof_tank(self, from: Str?, until: Str?) -> Reply {
 fn Site.replace_roof_tank(self, on_day: Str) -> Text {
   expect @date_roof_tank(none, on_day).status() == 204
   @add_new_tank(2, 1_100, on_day)
+}
+
+fn Site.days_of(self, tank_at: Int) -> Text {
+  plumbing = @caretaker.get(@path)
+  ["from", "until"].map(field => plumbing.json_at("tanks.{tank_at}.{field}")).join(" ")
+}
+
+test "a tank's days are in order and not after today, and a correction that leaves one out removes it" {
+  with_server(() => {
+    site = add_with_depths()
+    for (from, until, field) in [
+      ("2026-06-20", "2026-06-19", "until"),
+      ("2026-06-20", "2027-03-02", "until"),
+      ("2027-03-02", "2027-03-02", "from"),
+      ("2026-06-20T00:00:00-06:00", "2026-06-21", "from"),
+      ("2026-06-20", "2026-06-31", "until"),
+      ("1899-12-31", "2026-06-20", "from"),
+      ("", "2026-06-20", "from"),
+    ] {
+      for refused in [site.try_new_tank(2, 900, from, until), site.date_roof_tank(from, until)] {
+        expect refused.status() == 400 and refused.text_at("field") == field
+      }
+    }
+
+    expect site.try_new_tank(2, 900, "2026-06-20", "2026-06-20").status() == 201
+    expect site.days_of(1) == "null null" and site.days_of(2) == `"2026-06-20" "2026-06-20"`
+    expect site.date_roof_tank("1900-01-01", "2027-03-01").status() == 204
+    expect site.days_of(1) == `"1900-01-01" "2027-03-01"`
+    expect site.date_roof_tank("2027-03-01", none).status() == 204
+    expect site.days_of(1) == `"2027-03-01" null`
+  })
+}
+
+fn Site.deliver_to(self, tank: Str, at: Str) -> Reply {
+  body = json.object().put("at", at).put("liters", 1_000).put("bill", 180).finish()
+  @caretaker.post("{tank}/deliveries", body)
+}
+
+test "a replaced tank takes no level or truck after its last day, nor the new one before its first" {
+  with_server(() => {
+    site = add_with_depths()
+    expect site.stick(site.roof_tank, dawn, 128).status() == 201
+    new = site.replace_roof_tank("2026-06-20")
+    expect site.stick(site.roof_tank, "2026-06-20", 100).status() == 201
+    expect_conflict(site.stick(site.roof_tank, "2026-06-21", 100), "outside_days")
+    expect_conflict(site.deliver_to(site.roof_tank, "2026-06-21"), "outside_days")
+    expect_conflict(site.stick(new, "2026-06-19", 100), "outside_days")
+    expect_conflict(site.date_roof_tank(none, "2026-06-10"), "outside_days")
+    expect site.days_of(1) == `null "2026-06-20"`
+  })
+}
+
+test "an entry has to be wholly within its tank's days, whichever of the two is given first" {
+  kind = each("levels", "deliveries")
+  with_server(() => {
+    site = add_with_depths()
+    enter = "{site.roof_tank}/{kind}"
+    for (at, is_within) in [
+      (in_june("09T23:59"), false),
+      ("{in_june("09T23:59")}/{in_june("10T08:00")}", false),
+      (in_june("10T00:00"), true),
+      ("{in_june("10T00:00")}/{in_june("21T00:00")}", true),
+      (in_june("20T23:59"), true),
+      ("{in_june("20T08:00")}/{in_june("21T00:01")}", false),
+      (in_june("21T00:00"), false),
+    ] {
+      var body = json.object().put("at", at).put("liters", 1_000)
+      if kind == "deliveries" { body = body.put("bill", 180) }
+      sent = body.finish()
+
+      expect site.date_roof_tank(none, none).status() == 204
+      id = add(site.caretaker, enter, sent)
+      corrected = site.date_roof_tank("2026-06-10", "2026-06-20")
+      expect corrected.status() == if is_within { 204 } else { 409 }
+
+      expect site.caretaker.delete("{site.path}/{kind}/{id}").status() == 204
+      expect site.date_roof_tank("2026-06-10", "2026-06-20").status() == 204
+      entered = site.caretaker.post(enter, sent)
+      expect entered.status() == if is_within { 201 } else { 409 }
+      if is_within {
+        _ = site.caretaker.delete("{site.path}/{kind}/{entered.int_at("id")}")
+      }
+    }
+  })
+}
+
+test "of an entry and a last day before it that race, one is refused" {
+  is_truck = each(true, false)
+  with_server(() => {
+    site = add_with_depths()
+    statuses = simulate(only: [], () => tasks.map_index(2, i => {
+      if i == 0 {
+        site.date_roof_tank(none, "2026-06-20").status()
+      } else if is_truck {
+        site.deliver_to(site.roof_tank, "2026-06-21").status()
+      } else {
+        site.stick(site.roof_tank, "2026-06-21", 100).status()
+      }
+    }))
+
+    expect statuses == [204, 409] or statuses == [409, 201]
+  })
 }
 
 // Shuts the pipes from 22:00 on a day of 2026 to 06:00, when each tank goes from one mark to the

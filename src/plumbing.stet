@@ -2,6 +2,8 @@
 // the rooftop or a riser. It may have tanks, and pipes lead into it and out of it.
 import json { Json }
 import sql { Row }
+import time { Date }
+import ./spans { Span }
 
 // An amount that a tank or a truck can hold.
 pub type Liters = Int where 0 <= it <= 100_000_000
@@ -20,10 +22,29 @@ pub data Tank {
   capacity_liters: Liters,
   tolerance_liters: Liters,
   depth_cm: Depth? = none,  // Only for one with straight sides.
+  first_day: Date? = none,
+  last_day: Date? = none,
 }
 
-pub Tank is Json { writes_null = true }
+pub Tank is Json {
+  writes_null = true
+  first_day as "from"
+  last_day as "until"
+}
+
 pub Tank is Row
+
+// When it was in use, from the start of its first day to the end of its last.
+pub fn Tank.days(self) -> Span {
+  Span {
+    earliest: @first_day.map(day => whole(day).earliest) else spans.all_time.earliest,
+    latest: @last_day.map(day => whole(day).latest) else spans.all_time.latest,
+  }
+}
+
+fn whole(day: Date) -> Span {
+  spans.days(day, day) else panic("a tank's days are in the calendar")
+}
 
 // Only for one that has a level in centimeters.
 pub fn Tank.depth(self) -> Depth {

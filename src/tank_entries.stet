@@ -25,6 +25,30 @@ fn find_tank(caretaker: Caretaker, edit tx: Tx, id: Int) -> Tank {
   error.found(tx.find<Tank>(caretaker.records().tanks(), id))
 }
 
+// The midnight that ends a tank's last day is in the next, so only a range may reach it.
+fn check_within_days(at: Span, tank: Tank) {
+  days = tank.days()
+  if not (days.has(at.earliest) and days.contains(at)) {
+    fail error.conflict("The tank wasn't in use for all of that time.", "outside_days")
+  }
+}
+
+// Holds the levels and trucks that were already entered to the same rule.
+pub fn check_all_within_days(edit tx: Tx, records: Records, tank: Tank) {
+  days = tank.days()
+  outside = tx.one<Int>("""
+    select id from (
+      select id, tank_id, earliest, latest from {records.levels()}
+      union all select id, tank_id, earliest, latest from {records.deliveries()}) entry
+    where tank_id = {tank.id}
+      and (earliest < {days.earliest} or earliest >= {days.latest} or latest > {days.latest})
+    limit 1
+    """)
+  if outside is not none {
+    fail error.conflict("The tank has a level or a truck outside those days.", "outside_days")
+  }
+}
+
 // A level's row. It has only the figure that was entered.
 data Stored is Row { id: Int, tank_id: Int, at: Span, liters: Liters?, cm: Centimeters? }
 
@@ -86,6 +110,7 @@ fn add_level(caretaker: Caretaker, edit tx: Tx, id: Int, new: NewLevel) -> Creat
   tank = find_tank(caretaker, edit tx, id)
   at = api.entry_time(new.at)
   check_fits(figure, tank)
+  check_within_days(at, tank)
 
   (levels, month) = (caretaker.levels(), api.month_of(at))
   api.check_room(
@@ -136,6 +161,7 @@ fn add_delivery(caretaker: Caretaker, edit tx: Tx, id: Int, new: NewDelivery) ->
   tank = find_tank(caretaker, edit tx, id)
   at = api.entry_time(new.at)
   if new.liters == 0 { fail api.invalid("liters", "must be at least 1") }
+  check_within_days(at, tank)
   if new.receipt is some(receipt) { check_receipt_is_new(caretaker, edit tx, receipt) }
 
   (deliveries, month) = (caretaker.deliveries(), api.month_of(at))
