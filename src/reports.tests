@@ -1,6 +1,6 @@
 // Holds the report to simulated buildings, whose true flows are known.
 import random { Rng }
-import ./samples { days }
+import ./samples { date, days }
 import ./worlds { World }
 
 // Some entries fall outside the period.
@@ -58,4 +58,46 @@ test "a running toilet's leak of 100 liters an hour is found in nine metered bui
   }
 
   expect caught >= 45
+}
+
+// ## Tanks that come and go
+
+test "adding, removing and replacing tanks invents no leak, and keeps the bounds true" (seed: u32) {
+  var rng = random.new(seed)
+  var world = World(edit rng, unmetered_percent: 10, is_plain: seed % 2 == 0)
+  world.sections[rng.below(world.sections.size)].leak_rate = rng.below(2) * rng.below(100_000)
+  world.plan_closings(edit rng, 8)
+  world.plan_refits(edit rng, 4)
+  world.expect_true(reported(edit world, edit rng))
+
+  for shutoff in world.shutoffs.filter(each => verdicts.is_test(each)) {
+    book = world.logbook(shutoff.surely_shut())
+    for section in verdicts.of_sections(book, shutoff) { world.expect_true_test(section) }
+  }
+}
+
+test "a period's report and its tests are as if the tanks that weren't there then had never been" (
+  seed: u32,
+) {
+  var rng = random.new(seed)
+  var world = World(edit rng, unmetered_percent: 10, is_plain: seed % 2 == 0)
+  world.sections[rng.below(world.sections.size)].leak_rate = 100_000
+  world.plan_closings(edit rng, 8)
+  world.plan_refits(edit rng, 4)
+  world.run(edit rng)
+
+  for first in 0..30 by 3 {
+    last = first + rng.below(6)
+    book = world.logbook(days(first, last + 1))
+    var without = copy book
+    without.plumbing.tanks.retain(tank => {
+      (tank.first_day else date(last)) <= date(last)
+        and date(first) <= (tank.last_day else date(first))
+    })
+
+    expect report(book) == report(without)
+    for shutoff in book.shutoffs {
+      expect verdicts.of_sections(book, shutoff) == verdicts.of_sections(without, shutoff)
+    }
+  }
 }

@@ -1,4 +1,5 @@
 // Entries for the tests. They count time in hours or days from the start of 2027.
+import time { Date }
 import ./meters { Dial, DialStep, Fitting, Meter, Reading }
 import ./entries { Centimeters, Delivery, Level, Tolerance }
 import ./logbook { Logbook }
@@ -15,6 +16,8 @@ pub fn hours(from: Int, until: Int) -> Span {
 pub fn day(n: Int) -> Span {
   Span { earliest: hour(24 * n).earliest, latest: hour(24 * n + 24).latest }
 }
+
+pub fn date(n: Int) -> Date { spans.date_at(day(n).earliest) }
 
 // From the start of one day to the start of another.
 pub fn days(from: Int, until: Int) -> Span {

@@ -57,6 +57,7 @@ pub data FakePipe {
 // Water moves freely among a section's tanks.
 pub data FakeSection {
   tanks: List<Tank>,
+  removed_tanks: List<Tank> = [],
   held: Int,
   leak_rate: Int = 0,
   leaked: Int = 0,
@@ -71,6 +72,9 @@ data Totals { carried: List<Int>, held: List<Int>, leaked: List<Int>, trucked: L
 // Nobody draws from these pipes from the start of one hour to the start of the other.
 data Closing { pipe_ids: List<Int>, from: Int, until: Int }
 
+// At noon on that day, a section may get a new tank, and may lose its first.
+data Refit { day: Int, section_id: Int, new_liters: Int, removes_old: Bool }
+
 // Ids count from 1 in each list, as they do in an empty database.
 pub data World {
   resolutions: List<Int>,
@@ -79,6 +83,7 @@ pub data World {
   levels: List<Level> = [],
   deliveries: List<Delivery> = [],
   closings: List<Closing> = [],
+  refits: List<Refit> = [],
   shutoffs: List<Shutoff> = [],
   past: List<Totals> = [],
   now: Int = 0,
@@ -117,10 +122,30 @@ pub fn World.add_section(edit self) { @sections.push(FakeSection { tanks: [], he
 
 pub fn World.add_tank(edit self, section_id: Int, capacity_liters: Int) {
   if capacity_liters == 0 { return }
-  id = 1 + @sections.sum(section => section.tanks.size)
+  tank = @next_tank(section_id, capacity_liters)
   edit section = @sections[section_id - 1]
-  section.tanks.push(Tank { id, name: "{id}", section_id, capacity_liters, tolerance_liters: 50 })
+  section.tanks.push(tank)
   section.held += capacity_liters * 500
+}
+
+fn World.next_tank(self, section_id: Int, capacity_liters: Int) -> Tank {
+  id = 1 + @every_tank().size
+  Tank { id, name: "{id}", section_id, capacity_liters, tolerance_liters: 50 }
+}
+
+fn World.every_tank(self) -> List<Tank> {
+  @sections.flat_map(section => section.tanks + section.removed_tanks).sorted_by(tank => tank.id)
+}
+
+pub fn World.plan_refits(edit self, edit rng: Rng, count: Int) {
+  for _ in 0..count {
+    @refits.push(Refit {
+      day: rng.below(30),
+      section_id: 1 + rng.below(@sections.size),
+      new_liters: [0, 1_100, 5_000, 20_000][rng.below(4)],
+      removes_old: rng.below(3) != 0,
+    })
+  }
 }
 
 // Most tanks get a stick. A centimeter of one may be a small part of its tolerance, or far more.
@@ -212,6 +237,17 @@ fn World.run_for_an_hour(edit self, edit rng: Rng) {
   @now += 1
 }
 
+// No water is poured away, so the old tank stays if the rest have no room for what it holds.
+fn World.refit(edit self, plan: Refit) {
+  new = Tank { ..@next_tank(plan.section_id, plan.new_liters), first_day: samples.date(plan.day) }
+  edit section = @sections[plan.section_id - 1]
+  if plan.new_liters > 0 { section.tanks.push(new) }
+  first = section.tanks.first() else return
+  if plan.removes_old and section.room() >= first.capacity_liters * 1_000 {
+    section.removed_tanks.push(Tank { ..section.tanks.remove(0), last_day: samples.date(plan.day) })
+  }
+}
+
 // It comes just as the hour ends.
 fn World.unload_truck(edit self, edit rng: Rng, at: Int) {
   edit section = @sections[at]
@@ -239,6 +275,7 @@ pub fn World.run(edit self, edit rng: Rng) {
     })
 
     if @now == hours { return @write_shutoffs(edit rng) }
+    for plan in @refits.filter(each => @now == 24 * each.day + 12) { @refit(plan) }
     @run_for_an_hour(edit rng)
     @write_levels(edit rng)
     @write_readings(edit rng)
@@ -337,7 +374,7 @@ pub fn World.logbook(self, period: Span) -> Logbook {
     period,
     plumbing: Plumbing {
       sections: List.filled_by(@sections.size, at => Section { id: at + 1, name: "{at + 1}" }),
-      tanks: @sections.flat_map(section => section.tanks),
+      tanks: @every_tank(),
       pipes: @pipes.map(fake => fake.pipe),
       apartments: apartment_ids.map(id => Apartment { id, name: "{id}" }),
     },
@@ -404,7 +441,13 @@ pub fn World.expect_true_test(self, section: SectionTest) {
 
   expect is_within(none, section.loss?.most, lost)
   if section.verdict == :holds {
-    expect lost <= 4 * @sections[section.id - 1].tanks.sum(tank => doubt(tank))
+    today = spans.date_at(from.earliest)
+    in_use = @every_tank().filter(tank => {
+      tank.section_id == section.id
+        and (tank.first_day else today) <= today <= (tank.last_day else today)
+    })
+
+    expect lost <= 4 * in_use.sum(tank => doubt(tank))
   }
 }
 
