@@ -1,9 +1,7 @@
 # Notes
 
 ## Open questions
-- Does a tank's `tolerance_liters` already cover reading its stick to the nearest centimeter? Today it's taken not to, so a level in centimeters may be off by half a centimeter more, as a meter may by its resolution. In a wide tank a centimeter is more than the tolerance, and without this a drop that crossed from one mark to the next would be a leak, against rules 1 and 2. The price is that such a level's bounds are wider than those of the same liters.
-
-The one that rule 6 points to is settled as a limit, which README.md gives under "Where privacy stops".
+None.
 
 ## Rules that must always hold
 1. A leak is reported only when the loss is more than times and tolerances could explain, a shutoff's times and a stick's rounding included.
@@ -11,7 +9,7 @@ The one that rule 6 points to is settled as a limit, which README.md gives under
 3. A replaced or rolled-over meter never shows negative use, and a low reading is never taken for a rollover unless the caretaker says it is one.
 4. The residents' shares and the common share add up to each truck's bill, to the centavo.
 5. No apartment pays for a larger part of a truck than its part of the month's recorded water: what came from the mains and by truck, or what went to apartments and common taps if that's more. If the mains are uncounted, and only then, it's what left any one section if that's more still.
-6. A resident is shown no neighbor's use or share, though they can sometimes work it out (see the open questions), and nobody but the installer sees another building.
+6. A resident is shown no neighbor's use or share, though they can sometimes work it out (see "Where privacy stops" in README.md), and nobody but the installer sees another building.
 7. A shutoff only moves a meter's liters between months. Beyond rounding down, it adds none and drops none.
 8. In a building with no shutoffs, the rules for them change no number.
 9. No meter counts more than its resolution between two readings that are surely within one time in which its pipe was shut.
@@ -20,12 +18,13 @@ The one that rule 6 points to is settled as a limit, which README.md gives under
 12. In a building with no levels in centimeters, the rules for them change no number.
 13. A level in centimeters is never deeper than its tank, or in a tank with no depth.
 14. A level's or a truck's time, as entered, is wholly within its tank's days.
+15. Outside its days, a tank neither makes a leak nor hides one.
 
 ## Other rules
 - There's one installer, who sees every building. A caretaker or a resident belongs to one.
-- Plumbing has no dates. A pipe or a tank that's added counts as unread before its first entry, which only widens past bounds. But a mains pipe that's added makes every earlier month uncounted, unless it's given a shutoff with no `from`, and a tank's corrected capacity, depth or tolerance holds for its past too.
+- Only tanks have dates. A pipe that's added, or a tank with no `from`, counts as unread before its first entry, which only widens past bounds. But a mains pipe that's added makes every earlier month uncounted, unless it's given a shutoff with no `from`, and a tank's corrected capacity, depth or tolerance holds for its past too.
 - Entries may be made in any order, but not for the future. Two readings of one pipe can't have times that overlap, and two levels of one tank can't have the very same time.
-- The bounds take a level in centimeters from its depth, and not from the rounded liters that it's listed with. They're rounded outward to whole liters.
+- A tank's tolerance doesn't cover the stick's rounding. The bounds take a level in centimeters from its depth, and not from the rounded liters that it's listed with. They're rounded outward to whole liters.
 - A null `depth_cm`, `from`, `until`, `cm` or `liters` is the same as leaving it out.
 - A tank's days can't be before 1900, as an entry's time can't. The midnight that ends its last day is in the next day, so a level or a truck at just that instant is refused, though a range may end there.
 - A reading belongs to whichever meter was last fitted before it. It can't be changed or removed if that would make the rest impossible.
@@ -36,6 +35,9 @@ The one that rule 6 points to is settled as a limit, which README.md gives under
 - A shutoff's pipes are kept once each, in order of id. One that isn't the building's gets 409, as any other id in a body does.
 - A shutoff is listed, the latest first, and counts toward its month's quota, by when its `from` begins, or its `until` if it has no `from`.
 - A shutoff alone doesn't stop other pipes and tanks from being removed, as a level, a truck or a reading does.
+- A window that only touches a tank's days, at a midnight, is wholly outside them. A truck with a single time may still have unloaded in the hour beyond them.
+- A tank that has an `until` still has its name, and counts toward the building's 50.
+- If a section's tanks change during a shutoff, its test is of the last ones to be read twice. The balance tries the earlier ones too.
 - A test only takes levels within its own shutoff, but any shutoff counts toward which pipes were open. If a tank's levels overlap in time, it ends at the one that begins last, and starts at the first that's surely before that.
 - A tank that wasn't read at a window's end may hold anything from nothing to its capacity. Two tanks' levels count together only if they have the same exact time.
 - A section that's in a finding is only in a wider one too if that shows more than twice as much as all the findings that it overlaps. The wider one may include their water, so they don't add up.

@@ -44,11 +44,11 @@ fn add_pipe(edit book: Logbook, edit rng: Rng, from_section_id: Int?, to_section
   book.histories[at] = drawn_history(edit rng)
 }
 
-fn add_tank(edit book: Logbook, edit rng: Rng, id: Int) {
+fn add_tank(edit book: Logbook, edit rng: Rng, id: Int, section_id: Int) {
   book.plumbing.tanks.push(Tank {
     id,
     name: "{id}",
-    section_id: id,
+    section_id,
     capacity_liters: 2_500,
     tolerance_liters: 50,
   })
@@ -64,6 +64,28 @@ fn add_tank(edit book: Logbook, edit rng: Rng, id: Int) {
     truck = samples.truck(at, 1 + rng.below(5_000))
     book.deliveries.push(Delivery { ..truck, id: book.deliveries.size, tank_id: id })
   }
+}
+
+// Gives a section a new tank from some day on. Its first may be taken out then, or the day before.
+fn refit(edit book: Logbook, edit rng: Rng) {
+  (section_id, day) = (1 + rng.below(book.plumbing.sections.size), rng.below(half_days / 2 + 1))
+  if rng.below(3) != 0
+      and edit book.plumbing.tanks.first_where(tank => tank.id == section_id) is some(tank) {
+    tank.last_day = samples.date(day - rng.below(2))
+  }
+
+  at = book.plumbing.tanks.size
+  add_tank(edit book, edit rng, 100 + at, section_id)
+  book.plumbing.tanks[at].first_day = samples.date(day)
+  for tank in copy book.plumbing.tanks {
+    book.levels.retain(level => level.tank_id != tank.id or is_in_use(tank, level.at))
+    book.deliveries.retain(truck => truck.tank_id != tank.id or is_in_use(tank, truck.at))
+  }
+}
+
+fn is_in_use(tank: Tank, at: Span) -> Bool {
+  (first, last) = (spans.date_at(at.earliest), spans.date_at(max(at.earliest, at.latest - 1us)))
+  (tank.first_day else first) <= first and last <= (tank.last_day else last)
 }
 
 // Shuts most of the pipes, but for those whose meters ran then, since the routes refuse that.
@@ -101,11 +123,11 @@ fn empty_logbook() -> Logbook {
 }
 
 // Pipes join all of its sections, whose ids count from 1. Its entries needn't balance.
-pub fn drawn_logbook(seed: u32, sections: Int, shutoffs: Int = 0) -> Logbook {
+pub fn drawn_logbook(seed: u32, sections: Int, shutoffs: Int = 0, refits: Int = 0) -> Logbook {
   var rng = random.new(seed), book = empty_logbook()
   for id in 1..=sections {
     book.plumbing.sections.push(Section { id, name: "{id}" })
-    if rng.below(3) != 0 { add_tank(edit book, edit rng, id) }
+    if rng.below(3) != 0 { add_tank(edit book, edit rng, id, id) }
     if rng.below(if id == 1 { 2 } else { 5 }) == 0 { add_pipe(edit book, edit rng, none, id) }
     if rng.below(2) == 0 { add_pipe(edit book, edit rng, id, none) }
     if id == 1 { continue }
@@ -114,6 +136,7 @@ pub fn drawn_logbook(seed: u32, sections: Int, shutoffs: Int = 0) -> Logbook {
     if rng.below(5) == 0 { add_pipe(edit book, edit rng, id, 1 + rng.below(id - 1)) }
   }
 
+  for _ in 0..refits { refit(edit book, edit rng) }
   book.levels.sort_by(level => (level.at.earliest, level.at.latest))
   for _ in 0..shutoffs { add_shutoff(edit book, edit rng) }
   book
@@ -215,4 +238,24 @@ pub fn with_downstream(book: Logbook, section_id: Int) -> List<Int> {
   }
 
   reached.keys()
+}
+
+// Whether there are two times within `shut`, in a sure order, at each of which every tank that the
+// section had between them was read.
+pub fn can_be_tested(book: Logbook, section_id: Int, shut: Span) -> Bool {
+  tanks = book.plumbing.tanks.filter(tank => tank.section_id == section_id)
+  times = book.levels.map(level => level.at).filter(at => shut.contains(at))
+  times.any(from => times.any(to => {
+    if not from.is_before(to) { return false }
+    (first, last) = (spans.date_at(from.earliest), spans.date_at(to.latest - 1us))
+    needed = tanks.filter(
+      tank => (tank.first_day else last) <= last and first <= (tank.last_day else first)
+    )
+    not needed.is_empty() and [from, to].all(at => {
+      (needed.size == 1 or at.is_instant())
+        and needed.all(
+          tank => book.levels.any(level => level.tank_id == tank.id and level.at == at)
+        )
+    })
+  }))
 }

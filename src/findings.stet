@@ -94,10 +94,10 @@ fn worst_windows(book: Logbook, candidate: Candidate) -> List<Finding> {
   zone = Zone(book, sections.map(section => section.id))
   limit = max_edges(book, zone, candidate.visits)
   levels = zone.level_edges()
-  shut = shut_windows(book, zone, levels)
+  sharp = sharp_windows(book, zone, levels)
   edges = thinned(levels, limit)
     + thinned(inflow_edges(book, zone), limit)
-    + thinned(shut.flat_map(((start, end)) => [start, end]), limit / 2)
+    + thinned(sharp.flat_map(((start, end)) => [start, end]), limit / 2)
 
   var worst = Map<Kind, Finding>()
   for start in edges {
@@ -105,7 +105,11 @@ fn worst_windows(book: Logbook, candidate: Candidate) -> List<Finding> {
   }
 
   // A section alone skips none of these, so that its test's leak always shows.
-  for (start, end) in if sections.size == 1 { shut } else { best_known(shut, limit * limit / 2) } {
+  for (start, end) in if sections.size == 1 {
+    sharp
+  } else {
+    best_known(sharp, limit * limit / 2)
+  } {
     try_window(edit worst, book, sections, zone, start, end)
   }
 
@@ -153,11 +157,13 @@ fn per_day(liters: Int, from: Span, to: Span) -> Int {
   liters.mul_div(24h.micros(), (to.latest - from.earliest).micros(), :floor) else Int.max_value()
 }
 
-// The moments at which the water that came in is best known, which serve if levels are scarce.
+// The moments at which the water that came in is best known, which serve if levels are scarce, and
+// those at which a tank begins or ceases to count.
 fn inflow_edges(book: Logbook, zone: Zone) -> List<Edge> {
   claim every edge in result { zone.has_edge(edge) }
 
   var moments: List<Moment> = [book.period.earliest, book.period.latest]
+  for days in zone.days { moments.extend([days.earliest, days.latest]) }
   for delivery in zone.deliveries {
     unloading = delivery.unloading()
     moments.extend([unloading.earliest, unloading.latest])
@@ -176,14 +182,21 @@ fn inflow_edges(book: Logbook, zone: Zone) -> List<Edge> {
 }
 
 // For each shutoff of the zone's inlets or outlets: all of its time, and the part between its first
-// and last levels of every tank.
-fn shut_windows(book: Logbook, zone: Zone, levels: [Edge]) -> List<(Edge, Edge)> {
+// and last levels of every tank. If its tanks changed, the same for each era, since a window that
+// reaches into the next has an unread tank to explain its loss.
+fn sharp_windows(book: Logbook, zone: Zone, levels: [Edge]) -> List<(Edge, Edge)> {
   proved require every edge in levels { zone.has_edge(edge) }
   claim every (start, end) in result { zone.has_edge(start) and zone.has_edge(end) }
 
   pipe_ids = Set.of(zone.pipes().map(pipe => book.plumbing.pipes[pipe].id))
-  rounds = levels.filter(edge => edge.has_every_tank)
+  rounds = zone.eras(book.period).map(era => zone.rounds(levels, era))
   var windows = List<(Edge, Edge)>()
+  if rounds.size > 1 {
+    for of_era in rounds {
+      windows.push(zones.outermost(of_era, book.period) else continue)
+    }
+  }
+
   for shutoff in book.shutoffs {
     shut = shutoff.surely_shut()
     if not shut.overlaps(book.period) or not shutoff.pipe_ids.any(id => pipe_ids.has(id)) {
@@ -192,7 +205,7 @@ fn shut_windows(book: Logbook, zone: Zone, levels: [Edge]) -> List<(Edge, Edge)>
 
     (from, to) = (max(shut.earliest, book.period.earliest), min(shut.latest, book.period.latest))
     windows.push((zone.edge_at(from), zone.edge_at(to)))
-    windows.push(zones.outermost(rounds, shut) else continue)
+    for of_era in rounds { windows.push(zones.outermost(of_era, shut) else continue) }
   }
 
   windows
@@ -225,4 +238,4 @@ fn best_known(windows: [(Edge, Edge)], limit: Int) -> List<(Edge, Edge)> {
     .filter_map(stretch => stretch.min_by(((start, end)) => slack(start) + slack(end)))
 }
 
-fn slack(edge: Edge) -> Int { edge.stored.most - edge.stored.least }
+fn slack(edge: Edge) -> Int { edge.tanks.sum(tank => tank.liters.most - tank.liters.least) }

@@ -4,6 +4,7 @@ import ./samples {
   second_apartment, set_readings, shown, shut, truck,
 }
 import ./meters
+import ./plumbing { Tank }
 
 // Each finding's sections and least liters.
 fn summary(book: Logbook, kind: Kind = :leak) -> List<(List<Int>, Int)> {
@@ -274,10 +275,28 @@ test "shutting a tap for a night doesn't hide a leak in a building with too many
   expect summary(book).map(((ids, liters)) => (ids.size, liters)) == [(22, 3_496 - 20)]
 }
 
+// ## Tanks that come and go
+
+// The last level before the new tank is the only one that can show the loss.
+test "a leak just before a tank is added is found among more levels than the search tries" {
+  var book = building()
+  book.plumbing.pipes = []
+  book.histories = []
+  last = each(477, 478, 479)
+  for n in 0..=last {
+    book.levels.push(level(cistern, hour(n), if n < last { 9_000 } else { 8_000 }))
+  }
+
+  for n in 481..31 * 24 { book.levels.push(level(cistern, hour(n), 8_000)) }
+  new = Tank { ..book.plumbing.tanks[0], id: 3, first_day: samples.date(20) }
+  book.plumbing.tanks.push(new)
+  expect summary(book) == [([cistern], 600)]
+}
+
 // ## Against trying everything
 
 test "a section's finding is the largest that any window shows" (seed: u32) {
-  book = exhaustive.drawn_logbook(seed, sections: 3, shutoffs: each(0, 3))
+  book = exhaustive.drawn_logbook(seed, sections: 3, shutoffs: each(0, 3), refits: each(0, 3))
   for kind in Kind.all {
     found = summary(book, kind)
     for id in 1..=3 {

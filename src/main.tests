@@ -1769,8 +1769,15 @@ fn lay_out(plumbing: Plumbing) {
   for each in plumbing.apartments { _ = add(installer(), "{path}/apartments", named(each.name)) }
   for each in plumbing.sections { _ = add(installer(), "{path}/sections", named(each.name)) }
   for tank in plumbing.tanks {
-    (capacity, tolerance) = (tank.capacity_liters, tank.tolerance_liters)
-    _ = add_tank(path, tank.name, tank.section_id, capacity, tolerance, tank.depth_cm)
+    body = json.object()
+      .put("name", tank.name)
+      .put("section_id", tank.section_id)
+      .put("capacity_liters", tank.capacity_liters)
+      .put("tolerance_liters", tank.tolerance_liters)
+      .put("depth_cm", tank.depth_cm)
+      .put("from", tank.first_day)
+      .put("until", tank.last_day)
+    _ = add(installer(), "{path}/tanks", body.finish())
   }
 
   for pipe in plumbing.pipes {
@@ -1845,9 +1852,10 @@ test "a simulated building's true flows are within the bounds that the server sh
   var rng = random.new(seed)
   var world = World(edit rng, unmetered_percent: 10)
   world.sections[rng.below(world.sections.size)].leak_rate = rng.below(2) * 100_000
-  (closings, has_sticks) = each((0, false), (8, false), (8, true))
+  (closings, has_sticks, refits) = each((0, false, 0), (8, false, 0), (8, true, 0), (8, true, 3))
   if has_sticks { world.add_sticks(edit rng) }
   world.plan_closings(edit rng, closings)
+  world.plan_refits(edit rng, refits)
   world.run(edit rng)
   firsts = List.filled_by(8, _ => rng.below(30))
   periods = firsts.map(first => samples.days(first, first + 1 + rng.below(30 - first)))

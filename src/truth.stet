@@ -67,6 +67,7 @@ pub spec fn Water.fits(
 ) -> Bool {
   @before.fits(book.plumbing.tanks, first)
     and @after.fits(book.plumbing.tanks, last)
+    and @fits_days(book.plumbing.tanks, start, end)
     and @fits_trucks(book.deliveries, start, end)
     and @fits_pipes(book, start, end)
 }
@@ -80,6 +81,15 @@ pub spec fn Water.fits_period(self, book: Logbook) -> Bool {
 
 pub spec fn levels_at(book: Logbook, at: Span) -> [Level] {
   book.levels.filter(level => level.at == at)
+}
+
+// A tank neither takes water nor gives any before its first day, or after its last.
+pub spec fn Water.fits_days(self, tanks: [Tank], start: Span, end: Span) -> Bool {
+  every tank in tanks {
+    if end.latest <= tank.days().earliest or tank.days().latest <= start.earliest {
+      @after.by(tank) == @before.by(tank)
+    }
+  }
 }
 
 pub spec fn Water.fits_trucks(self, trucks: [Delivery], start: Span, end: Span) -> Bool {

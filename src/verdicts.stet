@@ -90,9 +90,7 @@ fn of_section(book: Logbook, section: Section, shut: Span) -> SectionTest {
 
   zone = Zone(book, [section.id])
   untold = SectionTest { id: section.id, name: section.name }
-  rounds = zone.level_edges().filter(edge => edge.has_every_tank)
-  (start, end) = zones.outermost(rounds, shut) else return untold
-  if not start.at.is_before(end.at) { return untold }
+  (start, end) = latest_window(zone, shut) else return untold
 
   balance = zone.balance(book, start, end)
   open_pipe_ids = zone.pipes()
@@ -119,4 +117,19 @@ fn of_section(book: Logbook, section: Section, shut: Span) -> SectionTest {
 
   proof follows_from_balance(told, book, zone, start, end, balance)
   told
+}
+
+// If the section's tanks changed while it was shut, this is of the last ones to be read twice.
+fn latest_window(zone: Zone, shut: Span) -> (Edge, Edge)? {
+  claim if result is some((start, end)) {
+    zone.has_edge(start) and zone.has_edge(end) and start.at.is_before(end.at)
+  }
+
+  levels = zone.level_edges()
+  for era in reverse zone.eras(shut) {
+    (start, end) = zones.outermost(zone.rounds(levels, era), era) else continue
+    if start.at.is_before(end.at) { return (start, end) }
+  }
+
+  none
 }

@@ -43,6 +43,30 @@ test "a section's tanks all have to be read at the same instant" {
   expect found.from == hour(11) and found.to == hour(16) and found.verdict == :holds
 }
 
+test "if a tank is added while the pipes are shut, the test is of the last tanks to be read twice" {
+  var book = building()
+  book.plumbing.tanks.push(Tank { ..book.plumbing.tanks[0], id: 3, first_day: samples.date(1) })
+  shut(edit book, [mains, pump], hour(10), hour(40))
+  book.levels = [10, 24, 30].map(n => level(cistern, hour(n), 10_000 - 100 * n))
+  book.levels.push(level(3, hour(30), 500))
+  before = of_cistern(book)
+  expect before.from == hour(10) and before.to == hour(24) and before.verdict == :leak
+
+  book.levels.extend([level(cistern, hour(40), 7_000), level(3, hour(40), 500)])
+  after = of_cistern(book)
+  expect after.from == hour(30) and after.to == hour(40) and after.verdict == :holds
+}
+
+test "a test has a window whenever the tanks that were in use were read twice" (seed: u32) {
+  book = exhaustive.drawn_logbook(seed, sections: 2, shutoffs: 8, refits: each(0, 1, 3))
+  for shutoff in book.shutoffs {
+    for section in of_sections(book, shutoff) {
+      expect (section.from is not none)
+        == exhaustive.can_be_tested(book, section.id, shutoff.surely_shut())
+    }
+  }
+}
+
 test "only the sections that its pipes touch are listed, and one with no tank can't be told" {
   var book = night([])
   book.plumbing.tanks = []
@@ -100,7 +124,7 @@ test "a fall of one mark is never a leak, however wide the tank" (depth: Depth, 
 }
 
 test "a test's leak is always a finding of its section alone, of at least as much" (seed: u32) {
-  book = exhaustive.drawn_logbook(seed, sections: each(2, 12), shutoffs: 8)
+  book = exhaustive.drawn_logbook(seed, sections: each(2, 12), shutoffs: 8, refits: each(0, 4))
   leaks = findings.search(book).filter(finding => finding.kind == Kind.leak)
   for shutoff in book.shutoffs {
     for section in of_sections(book, shutoff).filter(each => each.verdict == :leak) {

@@ -15,6 +15,7 @@ pub data Zone {
   inlets: List<Int>,  // Positions in the logbook's pipes, as the outlets are.
   outlets: List<Int>,
   tanks: List<Tank>,
+  days: List<Span>,  // Each tank's, since the calendar is too slow to ask for every window.
   levels: List<Level>,
   deliveries: List<Delivery>,
 }
@@ -25,8 +26,13 @@ pub spec fn Zone.is_of(self, book: Logbook) -> Bool {
   @inlets == truth.inlets_of(book, @section_ids)
     and @outlets == truth.outlets_of(book, @section_ids)
     and @tanks == truth.tanks_of(book, @section_ids)
+    and @has_days()
     and @deliveries == truth.trucks_of(book, @section_ids)
     and every level in @levels { book.levels.has(level) }
+}
+
+spec fn Zone.has_days(self) -> Bool {
+  @days.size == @tanks.size and every at, tank in @tanks { @days[at] == tank.days() }
 }
 
 pub fn Zone.new(book: Logbook, section_ids: [Int]) -> Zone {
@@ -51,6 +57,7 @@ pub fn Zone.new(book: Logbook, section_ids: [Int]) -> Zone {
     levels: book.levels.filter(level => tank_ids.has(level.tank_id)),
     deliveries: book.deliveries.filter(delivery => tank_ids.has(delivery.tank_id)),
     section_ids: copy section_ids,
+    days: tanks.map(tank => tank.days()),
     tanks,
   }
 }
@@ -63,16 +70,23 @@ fn crosses(section_ids: [Int], inner_end: Int?, outer_end: Int?) -> Bool {
 
 fn is_among(section_ids: [Int], end: Int?) -> Bool { end is some(id) and section_ids.has(id) }
 
-// One end of a window: a moment somewhere in `at`, and what the zone's tanks held then.
-pub data Edge { at: Span, stored: Range, has_every_tank: Bool, read: ProofOnly<List<Level>> }
+// One end of a window: a moment somewhere in `at`, and what each of the zone's tanks held then.
+pub data Edge { at: Span, tanks: List<Stored>, read: ProofOnly<List<Level>> }
+pub data Stored { liters: Range, was_read: Bool }
 
-// Whether `stored` bounds what the tanks really held at the moment when the edge's levels were
-// read.
+// Whether it bounds what each tank really held at the moment when the edge's levels were read.
 pub spec fn Zone.has_edge(self, edge: Edge) -> Bool {
   opaque
-  truth.were_read_together(edge.read, edge.at, @levels) and every held: Held {
-    if held.fits(@tanks, edge.read) { edge.stored.allows(held.by_all(@tanks)) }
-  }
+  truth.were_read_together(edge.read, edge.at, @levels)
+    and edge.tanks.size == @tanks.size
+    and every held: Held {
+      if held.fits(@tanks, edge.read) { @bounds(edge, held) }
+    }
+}
+
+spec fn Zone.bounds(self, edge: Edge, held: Held) -> Bool {
+  edge.tanks.size == @tanks.size
+    and every at, tank in @tanks { edge.tanks[at].liters.allows(held.by(tank)) }
 }
 
 pub fn Zone.edge_at(self, at: Moment) -> Edge {
@@ -104,6 +118,31 @@ pub fn Zone.level_edges(self) -> List<Edge> {
   edges
 }
 
+// Cuts the period wherever a tank's days begin or end, so each piece has the same tanks throughout.
+pub fn Zone.eras(self, period: Span) -> List<Span> {
+  changes = @days.flat_map(days => [days.earliest, days.latest])
+  var cuts = changes.filter(at => period.earliest < at < period.latest).sorted()
+  cuts.dedup()
+  (starts, ends) = ([period.earliest] + cuts, cuts + [period.latest])
+  List.filled_by(starts.size, at => Span { earliest: starts[at], latest: ends[at] })
+}
+
+// Returns those of the level edges in an era at which all of its tanks were read. A tank has no
+// level outside its days, so a window from one era to another is never read in full at both ends.
+pub fn Zone.rounds(self, edges: [Edge], era: Span) -> List<Edge> {
+  claim every edge in result { edges.has(edge) }
+
+  edges.filter(edge => era.contains(edge.at) and @has_every_tank(edge, era))
+}
+
+fn Zone.has_every_tank(self, edge: Edge, era: Span) -> Bool {
+  for at, days in @days {
+    if days.overlaps(era) and not edge.tanks[at].was_read { return false }
+  }
+
+  true
+}
+
 // Returns the first and the last of these level edges that were surely within `during`. If none was
 // surely before the last, it's both.
 pub fn outermost(edges: [Edge], during: Span) -> (Edge, Edge)? {
@@ -119,14 +158,12 @@ fn Zone.edge_with(self, at: Span, levels: [Level]) -> Edge {
   proved require truth.were_read_together(levels, at, @levels)
   claim @has_edge(result) and result.at == at
 
-  ranges =
-    @tanks.map(tank => held_by(tank, levels.first_where(level => level.tank_id == tank.id)?.figure))
-  Edge {
-    at,
-    stored: Range { least: ranges.sum(each => each.least), most: ranges.sum(each => each.most) },
-    has_every_tank: levels.size == @tanks.size,
-    read: proof_only(levels),
-  }
+  tanks = @tanks.map(tank => {
+    figure = levels.first_where(level => level.tank_id == tank.id)?.figure
+    Stored { liters: held_by(tank, figure), was_read: figure is not none }
+  })
+
+  Edge { at, tanks, read: proof_only(levels) }
 }
 
 // A tank that wasn't read may hold anything up to its capacity.
@@ -203,11 +240,44 @@ pub fn Zone.balance_with(self, start: Edge, end: Edge, piped_in: Flow, piped_out
   Balance {
     water_in: trucked(@deliveries, start.at, end.at).plus(piped_in),
     water_out: piped_out,
-    stored_change: Range {
-      least: end.stored.least - start.stored.most,
-      most: end.stored.most - start.stored.least,
-    },
+    stored_change: @stored_change(start, end),
   }
+}
+
+// A tank counts for nothing in a window that's wholly outside its days.
+fn Zone.stored_change(self, start: Edge, end: Edge) -> Range {
+  claim every water: Water {
+    if @fits_tanks(start, end, water) {
+      result.allows(water.after.by_all(@tanks) - water.before.by_all(@tanks))
+    }
+  }
+
+  var least = 0, most = 0
+  for at, days in @days {
+    invariant least <= most
+    invariant every water: Water {
+      if @fits_tanks(start, end, water) {
+        least * 1000
+          <= water.after.by_all(@tanks[..at]) - water.before.by_all(@tanks[..at])
+          <= most * 1000
+      }
+    }
+
+    if end.at.latest <= days.earliest or days.latest <= start.at.earliest { continue }
+    (before, after) = (start.tanks[at].liters, end.tanks[at].liters)
+    least += after.least - before.most
+    most += after.most - before.least
+  }
+
+  Range { least, most }
+}
+
+// Whether the water fits what the edges and the days say of the zone's tanks.
+pub spec fn Zone.fits_tanks(self, start: Edge, end: Edge, water: Water) -> Bool {
+  @has_days()
+    and @bounds(start, water.before)
+    and @bounds(end, water.after)
+    and water.fits_days(@tanks, start.at, end.at)
 }
 
 fn trucked(deliveries: [Delivery], start: Span, end: Span) -> Flow {

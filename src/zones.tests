@@ -6,6 +6,10 @@ test "a pipe between two of a zone's sections is neither an inlet nor an outlet"
   expect both.inlets == [mains] and both.outlets.size == 3 and not both.outlets.has(pump)
 }
 
+fn Edge.stored(self) -> Range {
+  Range { least: @tanks.sum(tank => tank.liters.least), most: @tanks.sum(tank => tank.liters.most) }
+}
+
 test "two tanks' levels count together only if they were read at the same instant" {
   var book = building()
   book.levels = [
@@ -16,9 +20,9 @@ test "two tanks' levels count together only if they were read at the same instan
   ]
 
   zone = Zone(book, [cistern, roof])
-  expect zone.level_edges()[0].stored == Range { least: 19_700, most: 20_070 }
-  expect zone.level_edges()[1].stored == Range { least: 4_800, most: 7_700 }
-  expect zone.edge_at(hour(9).earliest).stored == Range { least: 0, most: 22_500 }
+  expect zone.level_edges()[0].stored() == Range { least: 19_700, most: 20_070 }
+  expect zone.level_edges()[1].stored() == Range { least: 4_800, most: 7_700 }
+  expect zone.edge_at(hour(9).earliest).stored() == Range { least: 0, most: 22_500 }
 }
 
 test "a cistern's balance counts the mains, the trucks, the pump and its levels" {

@@ -9,8 +9,7 @@ spec fn SectionWindow.stayed(self, water: Water) -> Int {
 spec fn SectionWindow.fits(self, water: Water) -> Bool {
   came = water.by_all(@zone.deliveries) + water.through_all(@zone.inlets)
   water.fits_trucks(@zone.deliveries, @start.at, @end.at)
-    and @start.stored.allows(water.before.by_all(@zone.tanks))
-    and @end.stored.allows(water.after.by_all(@zone.tanks))
+    and @zone.fits_tanks(@start, @end, water)
     and came >= water.through_all(@zone.outlets) + @stayed(water)
 }
 
