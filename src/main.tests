@@ -1674,6 +1674,30 @@ test "a tank that's replaced by a smaller one invents no leak, and the new one c
   })
 }
 
+// ## An old leak and a new one
+
+test "June's leak on the roof doesn't hide July's, which can't be pinned on one section" {
+  with_server(() => {
+    site = add_with_depths()
+    _ = site.night("06-10", [1, 2, 3], [(site.roof_tank, 128, 64)])
+    _ = site.night("07-20", [1, 3], [(site.cistern, 150, 130), (site.roof_tank, 128, 128)])
+    expect site.leaks(to: "2026-07-31")
+      == [("Cistern and Roof", 1_584, 4_752), ("Roof", 884, 2_652)]
+    for at in [0, 1] {
+      expect site.balance(to: "2026-07-31").json_at("sections.{at}.can_balance") == "false"
+    }
+  })
+}
+
+test "June's leak in the cistern doesn't hide a smaller one there in July" {
+  with_server(() => {
+    site = add_with_depths()
+    _ = site.night("06-10", [1, 2, 3], [(site.cistern, 150, 100)])
+    _ = site.night("07-20", [1, 2, 3], [(site.cistern, 150, 140)])
+    expect site.leaks(to: "2026-07-31") == [("Cistern", 4_700, 14_100), ("Cistern", 700, 2_100)]
+  })
+}
+
 // ## Buildings with many sections
 
 // Fits a meter on that day of January, and reads it so much higher on that day of each month.
