@@ -44,15 +44,12 @@ fn add_pipe(edit book: Logbook, edit rng: Rng, from_section_id: Int?, to_section
   book.histories[at] = drawn_history(edit rng)
 }
 
-fn add_tank(edit book: Logbook, edit rng: Rng, id: Int, section_id: Int) {
-  book.plumbing.tanks.push(Tank {
-    id,
-    name: "{id}",
-    section_id,
-    capacity_liters: 2_500,
-    tolerance_liters: 50,
-  })
+fn small_tank(id: Int, section_id: Int) -> Tank {
+  Tank { id, name: "{id}", section_id, capacity_liters: 2_500, tolerance_liters: 50 }
+}
 
+fn add_tank(edit book: Logbook, edit rng: Rng, id: Int, section_id: Int) {
+  book.plumbing.tanks.push(small_tank(id, section_id))
   for at in drawn_times(edit rng, 8) {
     if book.period.earliest <= at.earliest and at.latest <= book.period.latest {
       book.levels.push(samples.level(id, at, rng.below(2_500)))
@@ -178,6 +175,30 @@ pub fn drawn_tower(seed: u32, sections: Int) -> Logbook {
   book
 }
 
+// A tree of sections with a tank each, and no meters. Most of the pipes are shut for the first half
+// of each day, in which each tank is read twice and may fall.
+pub fn drawn_nights(seed: u32, sections: Int) -> Logbook {
+  var rng = random.new(seed), book = empty_logbook()
+  for id in 1..=sections {
+    book.plumbing.sections.push(Section { id, name: "{id}" })
+    book.plumbing.tanks.push(small_tank(id, id))
+    _ = samples.add_pipe(edit book, if id == 1 { none } else { 1 + rng.below(id - 1) }, id)
+    _ = samples.add_pipe(edit book, id, none)
+  }
+
+  for day in 0..half_days / 2 {
+    (from, until) = (hour(24 * day), hour(24 * day + 12))
+    pipe_ids = book.plumbing.pipes.map(pipe => pipe.id).filter(_ => rng.below(4) != 0)
+    samples.shut(edit book, pipe_ids, from, until)
+    for id in 1..=sections { book.levels.push(samples.level(id, from, 2_400)) }
+    for id in 1..=sections {
+      book.levels.push(samples.level(id, until, 2_400 - rng.below(2) * rng.below(2_400)))
+    }
+  }
+
+  book
+}
+
 // Nothing is entered between a noon and a midnight, but a truck may unload for an hour to either
 // side. Six o'clock stands for the rest.
 fn every_edge(zone: Zone) -> List<Edge> {
@@ -189,10 +210,11 @@ fn every_edge(zone: Zone) -> List<Edge> {
   edges
 }
 
-// The most that any window shows these sections to have lost, or gained, taken together.
-pub fn largest(book: Logbook, section_ids: [Int], kind: Kind) -> Int {
+// The most that any window shows these sections to have lost, or gained, taken together. It may
+// have to begin no earlier than `since`.
+pub fn largest(book: Logbook, section_ids: [Int], kind: Kind, since: Moment? = none) -> Int {
   zone = Zone(book, section_ids)
-  edges = every_edge(zone)
+  edges = every_edge(zone).filter(edge => edge.at.earliest >= (since else book.period.earliest))
   var most = 0
   for start in edges {
     for end in edges {

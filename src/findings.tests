@@ -354,3 +354,22 @@ test "in a building of any size, that holds for a leak in a section and all that
     expect 2 * shown_of(zone, found) >= exhaustive.largest(book, zone, :leak)
   }
 }
+
+test "no window shows a leak that begins after all the listed ones in its sections have ended" (
+  seed: u32,
+  sections: FewSections,
+) {
+  book = if each(true, false) {
+    exhaustive.drawn_nights(seed, sections)
+  } else {
+    exhaustive.drawn_logbook(seed, sections, shutoffs: 3, refits: each(0, 2))
+  }
+
+  leaks = search(book).filter(finding => finding.kind == :leak)
+  for zone in exhaustive.every_zone(book) {
+    ends = leaks
+      .filter(leak => leak.sections.any(section => zone.has(section.id)))
+      .map(leak => leak.to.latest)
+    expect exhaustive.largest(book, zone, :leak, since: ends.max()) == 0
+  }
+}
