@@ -40,7 +40,8 @@ None.
 - If a section's tanks change during a shutoff, its test is of the last ones to be read twice. The balance tries the earlier ones too.
 - A test only takes levels within its own shutoff, but any shutoff counts toward which pipes were open. If a tank's levels overlap in time, it ends at the one that begins last, and starts at the first that's surely before that.
 - A tank that wasn't read at a window's end may hold anything from nothing to its capacity. Two tanks' levels count together only if they have the same exact time.
-- A section that's in a finding is only in a wider one too if that shows more than twice as much as all the findings that it overlaps. The wider one may include their water, so they don't add up.
+- A section that's in a finding is only in a wider one too if that's a later leak, or shows more than twice as much as all the findings that it overlaps. The wider one may include their water, so they don't add up.
+- A leak is later than another if the earliest that it could begin is no sooner than the latest that the other could end. It's shown in its best window after which no other begins. Later leaks are weighed only against each other, by the rule above. A smaller leak that's before a listed one isn't listed.
 - `least_liters_per_day` stops at the largest 64-bit number, which only a window of a tiny part of a second can reach.
 - A section's row only uses levels for the very midnights at the period's ends. So even with daily levels, its `stored_change` can be plus or minus its tanks' capacity, and its `loss` as wide. Findings use any level, and give their own balance.
 - `can_balance` is true unless the section is in a finding, so it's true of a section that has no readings.

@@ -48,47 +48,95 @@ spec fn Finding.holds_between(self, book: Logbook, first: [Level], last: [Level]
   }
 }
 
-// Returns the largest first. Narrow zones are tried before wide ones. A zone whose sections are
-// already in findings is only added if most of what it shows is still unaccounted for.
+// What a zone's windows show: the largest finding of each kind, and when the last leak begins.
+data Survey { worst: Map<Kind, Finding> = Map(), last_leak_from: Moment? = none }
+
+spec fn Survey.is_true(self, book: Logbook) -> Bool {
+  every _, finding in @worst { finding.is_true(book) }
+}
+
+// Returns the largest first.
 pub fn search(book: Logbook) -> List<Finding> {
   claim every finding in result { finding.is_true(book) }
 
-  var found = List<Finding>(), tried = Map<Candidate, List<Finding>>()
-  for kind in Kind.all {
-    invariant every _, worst in tried {
-      every finding in worst { finding.is_true(book) }
-    }
+  var tried = Map<Candidate, Survey>()
+  leaks = largest_of(book, :leak, edit tried)
+  later = later_leaks(book, leaks, tried)
+  surpluses = largest_of(book, :surplus, edit tried)
+  (leaks + later + surpluses).sorted_by(finding => -finding.least_liters)
+}
 
-    for whole in candidates.choose(book, kind) {
-      invariant every finding in found { finding.is_true(book) }
+// Narrow zones are tried before wide ones. A zone whose sections are already in findings is only
+// added if most of what it shows is still unaccounted for.
+fn largest_of(book: Logbook, kind: Kind, edit tried: Map<Candidate, Survey>) -> List<Finding> {
+  proved require every _, shown in tried { shown.is_true(book) }
+  claim every _, shown in tried { shown.is_true(book) }
+  claim every finding in result { finding.is_true(book) }
 
-      unflagged = whole.section_ids.filter(id => liters_found(found, kind, [id]) == 0)
-      for zone in [Candidate { section_ids: unflagged, visits: whole.visits }, copy whole] {
-        if zone.section_ids.is_empty() { continue }
-        worst = tried.get_or_insert_by(zone, () => worst_windows(book, zone))
-        finding = worst.first_where(each => each.kind == kind) else continue
-        if finding.least_liters > 2 * liters_found(found, kind, zone.section_ids) {
-          found.push(finding)
-        }
-      }
+  var found = List<Finding>()
+  for whole in candidates.choose(book, kind) {
+    unflagged = whole.section_ids.filter(id => not found.any(finding => finding.names_any([id])))
+    for zone in [Candidate { section_ids: unflagged, visits: whole.visits }, copy whole] {
+      if zone.section_ids.is_empty() { continue }
+      shown = tried.get_or_insert_by(zone, () => survey(book, zone, (_, _) => true))
+      finding = shown.worst.get(kind) else continue
+      if outweighs(finding, found) { found.push(finding) }
     }
   }
 
-  found.sorted_by(finding => -finding.least_liters)
+  found
 }
 
-// The total of the findings of this kind that name any of these sections.
-fn liters_found(found: [Finding], kind: Kind, section_ids: [Int]) -> Int {
-  found.sum(finding => {
-    overlaps = finding.sections.any(section => section_ids.has(section.id))
-    if finding.kind == kind and overlaps { finding.least_liters } else { 0 }
-  })
-}
-
-// Returns the zone's largest finding of each kind. A leak can hide in the whole period's slack and
-// still stand out between two good readings, so this tries every pair of edges.
-fn worst_windows(book: Logbook, candidate: Candidate) -> List<Finding> {
+// Returns each zone's last leak, if it begins after the listed ones that it overlaps have ended.
+// Among themselves these are weighed as those were, so a small one doesn't hide a wider, large one.
+fn later_leaks(book: Logbook, listed: [Finding], tried: Map<Candidate, Survey>) -> List<Finding> {
   claim every finding in result { finding.is_true(book) }
+
+  var later = List<Finding>()
+  for zone in tried.keys().sorted_by(each => each.section_ids.size) {
+    last_from = tried[zone].last_leak_from else continue
+    since = end_of(listed, zone) else book.period.earliest
+    since_all = max(since, end_of(later, zone) else since)
+    if since_all <= last_from {
+      later.push(last_leak(book, zone, since_all, last_from))
+    } else if since <= last_from {
+      leak = last_leak(book, zone, since, last_from)
+      if outweighs(leak, later) { later.push(leak) }
+    }
+  }
+
+  later
+}
+
+// When all of these that share a section with the zone have surely ended.
+fn end_of(leaks: [Finding], zone: Candidate) -> Moment? {
+  leaks.filter(leak => leak.names_any(zone.section_ids)).map(leak => leak.to.latest).max()
+}
+
+// Of the zone's leaks from `since` on, returns the largest after which no other begins.
+fn last_leak(book: Logbook, zone: Candidate, since: Moment, last_from: Moment) -> Finding {
+  require since <= last_from
+  claim result.is_true(book)
+
+  shown = survey(book, zone, (from, to) => since <= from.earliest and last_from < to.latest)
+  shown.worst.get(:leak) else panic("the window that begins at last_from showed a leak before")
+}
+
+fn Finding.names_any(self, section_ids: [Int]) -> Bool {
+  @sections.any(section => section_ids.has(section.id))
+}
+
+// Whether it shows more than twice as much as all of the others that share a section with it.
+fn outweighs(finding: Finding, others: [Finding]) -> Bool {
+  ids = finding.sections.map(section => section.id)
+  finding.least_liters
+    > 2 * others.sum(each => if each.names_any(ids) { each.least_liters } else { 0 })
+}
+
+// A leak can hide in the whole period's slack and still stand out between two good readings, so
+// this tries every pair of edges whose times are wanted.
+fn survey(book: Logbook, candidate: Candidate, is_wanted: fn(Span, Span) -> Bool) -> Survey {
+  claim result.is_true(book)
 
   sections = book.plumbing.sections.filter(section => candidate.section_ids.has(section.id))
   zone = Zone(book, sections.map(section => section.id))
@@ -99,9 +147,11 @@ fn worst_windows(book: Logbook, candidate: Candidate) -> List<Finding> {
     + thinned(inflow_edges(book, zone), limit)
     + thinned(sharp.flat_map(((start, end)) => [start, end]), limit / 2)
 
-  var worst = Map<Kind, Finding>()
+  var shown = Survey {}
   for start in edges {
-    for end in edges { try_window(edit worst, book, sections, zone, start, end) }
+    for end in edges {
+      if is_wanted(start.at, end.at) { try_window(edit shown, book, sections, zone, start, end) }
+    }
   }
 
   // A section alone skips none of these, so that its test's leak always shows.
@@ -110,15 +160,15 @@ fn worst_windows(book: Logbook, candidate: Candidate) -> List<Finding> {
   } else {
     best_known(sharp, limit * limit / 2)
   } {
-    try_window(edit worst, book, sections, zone, start, end)
+    if is_wanted(start.at, end.at) { try_window(edit shown, book, sections, zone, start, end) }
   }
 
-  worst.values()
+  shown
 }
 
 // Keeps what the window shows, if that's the most of its kind so far.
 fn try_window(
-  edit worst: Map<Kind, Finding>,
+  edit shown: Survey,
   book: Logbook,
   sections: [Section],
   zone: Zone,
@@ -127,13 +177,17 @@ fn try_window(
 ) {
   proved require zone.is_of(book) and zone.section_ids == sections.map(section => section.id)
   proved require zone.has_edge(start) and zone.has_edge(end)
-  proved require every _, finding in worst { finding.is_true(book) }
-  claim every _, finding in worst { finding.is_true(book) }
+  proved require shown.is_true(book)
+  claim shown.is_true(book)
 
   if not start.at.is_before(end.at) { return }
   balance = zone.balance(book, start, end)
   Imbalance { kind, least_liters } = balance.imbalance() else return
-  if least_liters <= (worst.get(kind)?.least_liters else 0) { return }
+  if kind is :leak {
+    shown.last_leak_from = max(start.at.earliest, shown.last_leak_from else start.at.earliest)
+  }
+
+  if least_liters <= (shown.worst.get(kind)?.least_liters else 0) { return }
 
   found = Finding {
     kind,
@@ -146,7 +200,7 @@ fn try_window(
   }
 
   proof follows_from_balance(found, book, zone, start, end)
-  worst[kind] = found
+  shown.worst[kind] = found
 }
 
 // Divides by the longest that the window could be. Over a few microseconds the rate can be too

@@ -275,6 +275,49 @@ test "shutting a tap for a night doesn't hide a leak in a building with too many
   expect summary(book).map(((ids, liters)) => (ids.size, liters)) == [(22, 3_496 - 20)]
 }
 
+// ## An old leak and a new one
+
+// Each night is on a day of its own, with the liters that the cistern and the roof fall in it.
+fn nights(pipe_ids: [Int], falls: [(Int, Int)]) -> Logbook {
+  var book = building()
+  for n, (of_cistern, of_roof) in falls {
+    (dusk, dawn) = (hour(24 * n + 22), hour(24 * n + 30))
+    book.levels.extend([level(cistern, dusk, 9_000), level(roof, dusk, 2_400)])
+    book.levels.extend([
+      level(cistern, dawn, 9_000 - of_cistern),
+      level(roof, dawn, 2_400 - of_roof),
+    ])
+    shut(edit book, pipe_ids, dusk, dawn)
+  }
+
+  book
+}
+
+test "of several later leaks the latest is listed, and of several surpluses only the largest" {
+  falls = [(1_000, 0), (5_000, 0), (3_000, 0), (2_000, 0), (0, 0), (-900, 0), (-800, 0)]
+  book = nights([mains, pump], falls)
+  expect summary(book) == [([cistern], 4_600), ([cistern], 1_600)]
+  expect summary(book, :surplus) == [([cistern], 500)]
+}
+
+test "a new leak that's pinned on the roof for a few liters doesn't hide the rest of it" {
+  outer = [mains, first_apartment, second_apartment, garden]
+  expect summary(nights(outer, [(0, 2_000), (2_000, 110)]))
+    == [([roof], 1_900), ([cistern, roof], 1_610), ([roof], 10)]
+  expect summary(nights(outer, [(0, 2_000), (500, 1_000)])) == [([roof], 1_900), ([roof], 900)]
+}
+
+// The cistern is refilled on the second day, and then loses 500 liters a day.
+test "a new leak that lasts is listed from its beginning, and not just for its last day" {
+  var book = nights([mains, pump], [(8_000, 0)])
+  for n in 3..=10 {
+    book.levels.push(level(cistern, hour(24 * n), 10_500 - 500 * n))
+  }
+
+  shut(edit book, [mains, pump], hour(24 * 3), hour(24 * 10))
+  expect summary(book) == [([cistern], 7_600), ([cistern], 3_100)]
+}
+
 // ## Tanks that come and go
 
 // The last level before the new tank is the only one that can show the loss.
@@ -300,8 +343,9 @@ test "a section's finding is the largest that any window shows" (seed: u32) {
   for kind in Kind.all {
     found = summary(book, kind)
     for id in 1..=3 {
-      expect found.sum(((ids, liters)) => if ids == [id] { liters } else { 0 })
-        == exhaustive.largest(book, [id], kind)
+      alone = found.filter(((ids, _)) => ids == [id]).map(((_, liters)) => liters)
+      expect (alone.first() else 0) == exhaustive.largest(book, [id], kind)
+      expect alone.size <= if kind == :leak { 2 } else { 1 }
     }
   }
 }
