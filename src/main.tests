@@ -1234,7 +1234,7 @@ fn add_with_depths(cistern_tolerance: Int = 100) -> Site {
   apartment = add(installer(), "{path}/apartments", named("A"))
   Site {
     caretaker: add_person(path, "Chuy"),
-    residents: [],
+    residents: [add_person(path, "Ana", apartment)],
     cistern: add_tank(path, "Cistern", basement, 20_000, cistern_tolerance, depth: 200),
     roof_tank: add_tank(path, "Roof", roof, 2_500, 50, depth: 160),
     mains: add_pipe(path, "Mains", none, basement),
@@ -1781,6 +1781,32 @@ test "mains that were shut all month aren't uncounted" {
     _ = site.shut([mains_id], if has_from { "2026-05-20" } else { none }, "2026-07-05")
     site.expect_june(10_000, "900.00", is_provisional: false, mains_uncounted: false)
     expect site.shares("2026-07").json_at("mains_uncounted") == "true"
+  })
+}
+
+// ## Bills that aren't final
+
+test "a reading with an extra digit doesn't go into a final bill" {
+  with_server(() => {
+    site = add_with_depths()
+    (flat, neighbor) =
+      (site.apartment_pipes[0], add(installer(), "{site.path}/apartments", named("B")))
+    site.count_june(add_pipe(site.path, "B", 2, none, neighbor), 12_000)
+    site.count_june(site.mains, 20_000)
+    expect site.deliver("2026-06-10", 10_000, "1800").status() == 201
+    site.fit_usual(flat, start_of("06-01"), 52_000)
+    reading = "{site.path}/readings/{site.read(flat, start_of("07-01"), 640_000).int_at("id")}"
+
+    for (dial, whole, pesos, neighbors, is_provisional) in [
+      (640_000, 600_000, "1764.00", "36.00", true),
+      (122_501, 82_501, "1538.18", "261.81", true),
+      (122_500, 82_500, "1538.18", "261.81", false),
+      (64_000, 30_000, "720.00", "720.00", false),
+    ] {
+      expect site.caretaker.put(reading, entry(start_of("07-01"), dial)).status() == 204
+      site.expect_june(whole, pesos, is_provisional, mains_uncounted: false)
+      expect site.shares("2026-06").json_at("trucks.0.apartments.1.pesos") == neighbors
+    }
   })
 }
 
