@@ -32,7 +32,14 @@ fn InMonth.load(self, records: Records) -> Month {
   Month { which, is_over: now >= period.latest, book }
 }
 
-fn Month.is_provisional(self) -> Bool { not @is_over or shares.awaits_readings(@book) }
+fn Month.is_provisional(self) -> Bool {
+  // No final bill rests on far more water than the building could have had.
+  claim result
+    or shares.are_mains_uncounted(@book)
+    or shares.usage(@book).whole_liters <= shares.most_believable(@book)
+
+  not @is_over or shares.awaits_readings(@book)
+}
 
 pub data MonthShares is Json {
   month: YearMonth,

@@ -271,6 +271,15 @@ pub proof fn uncounted_water_is_not_taken_for_none(book: Logbook, section: Secti
   }
 }
 
+// Every tank full, and twice what came by the mains and by truck.
+pub spec fn most_believable(book: Logbook) -> Int {
+  trucked = book.deliveries
+    .filter(truck => book.period.earliest <= truck.at.earliest < book.period.latest)
+    .sum(truck => Int(truck.liters))
+  book.plumbing.tanks.sum(tank => Int(tank.capacity_liters))
+    + 2 * (recorded_on(book, pipe => pipe.from_section_id is none) + trucked)
+}
+
 spec fn are_mains_metered(book: Logbook) -> Bool {
   (start, end) = (spans.instant(book.period.earliest), spans.instant(book.period.latest))
   every at, pipe in book.plumbing.pipes {
