@@ -1,7 +1,7 @@
 # Notes
 
 ## Open questions
-None.
+- Should a tank count toward "the capacity of all the building's tanks", in the rule for an extra digit, in a month that's outside its days? Today it does, since the owner's rule says all of them, and only takes a tank out of the balance, `/leaks` and a test. So adding a tank can make an earlier provisional month final, and each tank that's replaced lets a somewhat larger slip through.
 
 ## Rules that must always hold
 1. A leak is reported only when the loss is more than times and tolerances could explain, a shutoff's times and a stick's rounding included.
@@ -19,6 +19,7 @@ None.
 13. A level in centimeters is never deeper than its tank, or in a tank with no depth.
 14. A level's or a truck's time, as entered, is wholly within its tank's days.
 15. Outside its days, a tank neither makes a leak nor hides one.
+16. Doubting a reading makes a month provisional, and changes no share's liters or pesos.
 
 ## Other rules
 - There's one installer, who sees every building. A caretaker or a resident belongs to one.

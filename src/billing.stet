@@ -38,7 +38,7 @@ fn Month.is_provisional(self) -> Bool {
     or shares.are_mains_uncounted(@book)
     or shares.usage(@book).whole_liters <= shares.most_believable(@book)
 
-  not @is_over or shares.awaits_readings(@book)
+  not @is_over or shares.awaits_readings(@book) or shares.is_overdrawn(@book)
 }
 
 pub data MonthShares is Json {
@@ -125,7 +125,7 @@ fn own_trucks(trucks: [Delivery], own: Drawn, whole_liters: Int) -> List<OwnTruc
 }
 
 // All that a resident's reply depends on. The neighbors' readings only reach it through the
-// building's total, and through whether any are still awaited.
+// building's total, and through whether any are awaited or in doubt.
 pub proof fn shows_no_neighbor(a: Month, b: Month, apartment_id: Int) {
   require a.which == b.which and a.is_provisional() == b.is_provisional()
   require shares.are_mains_uncounted(a.book) == shares.are_mains_uncounted(b.book)

@@ -2027,7 +2027,7 @@ test "entries at a period's very edges give the same replies as the whole logboo
       usage = shares.usage(book)
       expect shown.drawn == usage.apartments and shown.building_liters == usage.whole_liters
       expect shown.trucks == shares.trucks(book).map(truck => shares.split(truck, usage))
-      expect shown.is_provisional == shares.awaits_readings(book)
+      expect shown.is_provisional == (shares.awaits_readings(book) or shares.is_overdrawn(book))
       expect shown.mains_uncounted == world.are_mains_uncounted(period)
     }
   })

@@ -59,10 +59,14 @@ pub fn usage(book: Logbook) -> Usage {
   })
 
   taps = book.pipes_where(pipe => pipe.to_section_id is none and pipe.to_apartment_id is none)
-  mains = book.pipes_where(pipe => pipe.from_section_id is none)
-  came_in = counted_on(book, mains) + trucks(book).sum(truck => Int(truck.liters))
+  came_in = brought_in(book)
   supply = if are_mains_uncounted(book) { max(came_in, largest_outflow(book)) } else { came_in }
   Usage(apartments, counted_on(book, taps), supply)
+}
+
+fn brought_in(book: Logbook) -> Int {
+  mains = book.pipes_where(pipe => pipe.from_section_id is none)
+  counted_on(book, mains) + trucks(book).sum(truck => Int(truck.liters))
 }
 
 // Returns true if the mains could have brought water in the period that no reading will ever show.
@@ -269,6 +273,16 @@ pub proof fn uncounted_water_is_not_taken_for_none(book: Logbook, section: Secti
       awaits or are_mains_metered(book) or month.whole_liters >= recorded_from(book, section)
     }
   }
+}
+
+// Returns true if far more went out than the building had, as when a reading has an extra digit.
+// With the mains counted, the whole is what went out whenever that's more than came in.
+pub fn is_overdrawn(book: Logbook) -> Bool {
+  claim result
+    == (not are_mains_uncounted(book) and usage(book).whole_liters > most_believable(book))
+
+  capacity = book.plumbing.tanks.sum(tank => Int(tank.capacity_liters))
+  not are_mains_uncounted(book) and usage(book).whole_liters > capacity + 2 * brought_in(book)
 }
 
 // Every tank full, and twice what came by the mains and by truck.

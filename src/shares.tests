@@ -92,6 +92,20 @@ test "what left a section is summed over its pipes, and isn't added to another s
   expect usage(book).whole_liters == 50_000
 }
 
+// The tanks hold 22,500 liters, and the truck brings 10,000.
+test "a common tap counts toward too much water, and nothing does if the mains are uncounted" {
+  expect not is_overdrawn(january([(mains, 100), (first_apartment, 2_700), (garden, 40_000)]))
+  expect is_overdrawn(january([(mains, 100), (first_apartment, 2_700), (garden, 40_001)]))
+  expect not is_overdrawn(january([(mains, 100), (samples.pump, 900_000)]))
+  expect not is_overdrawn(january([(first_apartment, 900_000)]))
+}
+
+test "a tank counts toward what could have been drawn whatever its days" {
+  var book = january([(mains, 0), (garden, 42_500)])
+  book.plumbing.tanks[1].first_day = samples.date(40)
+  expect not is_overdrawn(book)
+}
+
 // ## Shut pipes
 
 test "use is spread over the time that a pipe was open, or over all of it if there's none" {
@@ -152,6 +166,7 @@ test "each apartment pays for what its meters counted, out of all that was recor
   )
   expect are_mains_uncounted(book) == world.are_mains_uncounted(book.period)
   expect awaits_readings(book) == world.awaits_readings(book.period)
+  expect is_overdrawn(book) == world.is_overdrawn(book.period)
 }
 
 test "wherever a month ends, no truck or liter is billed twice, and hardly any is missed" (

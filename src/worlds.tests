@@ -525,6 +525,14 @@ pub fn World.awaits_readings(self, period: Span) -> Bool {
   unread.any(fake => fake.pipe.from_section_id is none or fake.pipe.to_section_id is none)
 }
 
+pub fn World.is_overdrawn(self, period: Span) -> Bool {
+  trucks = @deliveries.count(truck => period.earliest <= truck.at.earliest < period.latest)
+  came_in = @recorded(period, pipe => pipe.from_section_id is none) + 5_000 * trucks
+  capacity = @every_tank().sum(tank => Int(tank.capacity_liters))
+  not @are_mains_uncounted(period)
+    and @recorded(period, pipe => pipe.to_section_id is none) > capacity + 2 * came_in
+}
+
 pub fn World.expect_fair(self, period: Span, whole_liters: Int, drawn: [Drawn], trucks: [Split]) {
   billed = @deliveries.filter(truck => period.earliest <= truck.at.earliest < period.latest)
   expect trucks.map(truck => truck.delivery).sorted_by(truck => truck.id) == billed
