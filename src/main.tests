@@ -1810,6 +1810,59 @@ test "a reading with an extra digit doesn't go into a final bill" {
   })
 }
 
+// June and July each have a truck, and 20,000 liters from the mains. The flat's meter is fitted as
+// June begins, and its pipe is shut on June 10 with no until. Returns that shutoff too.
+fn add_forgotten_shutoff() -> (Site, Text) {
+  site = add_with_depths()
+  site.count_june(site.mains, 20_000)
+  for day in ["08-01", "10-01"] {
+    expect site.read(site.mains, start_of(day), 40_000).status() == 201
+  }
+
+  for day in ["2026-06-10", "2026-07-10"] {
+    expect site.deliver(day, 10_000, "1800").status() == 201
+  }
+
+  site.fit_usual(site.apartment_pipes[0], start_of("06-01"), 0)
+  shutoff = site.shut([3], dusk, none)
+  (site, shutoff)
+}
+
+// What the flat pays for each of these months of 2026, with a question mark if that's provisional.
+fn Site.bills(self, months: [Str]) -> List<Text> {
+  months.map(month => {
+    all = @shares("2026-{month}")
+    own = @residents[0].get("{@path}/my-share?month=2026-{month}")
+    expect own.json_at("is_provisional") == all.json_at("is_provisional")
+    own.json_at("pesos") + if own.json_at("is_provisional") == "true" { "?" } else { "" }
+  })
+}
+
+test "a shutoff that nobody ended leaves the bills provisional, until it's ended or read again" {
+  is_ended = each(true, false)
+  with_server(() => {
+    (site, shutoff) = add_forgotten_shutoff()
+    expect site.read(site.apartment_pipes[0], start_of("08-01"), 24_400).status() == 201
+    expect site.bills(["05", "06", "07", "09"]) == ["0.00", "1464.00?", "0.00?", "0.00?"]
+    if is_ended {
+      expect site.caretaker.put(shutoff, shutoff_body([3], dusk, dawn)).status() == 204
+      expect site.bills(["06", "07"]) == ["715.86", "748.08"]
+    } else {
+      expect site.read(site.apartment_pipes[0], start_of("08-02"), 24_400).status() == 201
+      expect site.bills(["06", "07", "09"]) == ["1464.00", "0.00", "0.00"]
+    }
+  })
+}
+
+test "a pipe that's read within a day of being capped has final bills" {
+  at = each("11T08:00", "11T22:00")
+  with_server(() => {
+    (site, _) = add_forgotten_shutoff()
+    expect site.read(site.apartment_pipes[0], in_june(at), 24_400).status() == 201
+    expect site.bills(["06", "07"]) == ["1464.00", "0.00"]
+  })
+}
+
 // ## What's loaded for a period
 // These enter a whole logbook through the routes, into an empty database, which numbers each kind
 // of row from 1.
