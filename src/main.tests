@@ -2056,8 +2056,7 @@ fn shut_crowded(edit world: World, edit rng: random.Rng, pipe_id: Int) {
     }
 
     world.shutoffs.push(Shutoff { id: world.shutoffs.size + 1, pipe_ids: [pipe_id], from, until })
-    history = world.logbook(samples.day(30)).histories[pipe_id - 1]
-    if history.runs.any(run => run.ran_while(history.shut)) { _ = world.shutoffs.pop() }
+    if world.is_refused(pipe_id) { _ = world.shutoffs.pop() }
   }
 }
 
@@ -2082,6 +2081,22 @@ test "entries at a period's very edges give the same replies as the whole logboo
       expect shown.trucks == shares.trucks(book).map(truck => shares.split(truck, usage))
       expect shown.is_provisional == (shares.awaits_readings(book) or shares.is_overdrawn(book))
       expect shown.mains_uncounted == world.are_mains_uncounted(period)
+    }
+  })
+}
+
+test "readings and shutoffs that are far from a month still decide whether it's provisional" (
+  seed: u32,
+) {
+  world = worlds.with_one_shutoff(seed)
+  with_server(() => {
+    lay_out(world.logbook(samples.day(0)).plumbing)
+    for fake in world.pipes { enter_readings(fake.pipe.id, fake.readings) }
+    enter_shutoffs(world.shutoffs)
+    for (month, period) in worlds.winter() {
+      shown = shares_of("{month}")
+      expect shown.is_provisional == world.is_provisional(period)
+      expect shown.drawn == shares.usage(world.logbook(period)).apartments
     }
   })
 }

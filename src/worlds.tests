@@ -2,6 +2,7 @@
 // careless caretaker write it down. A report is then held to that truth. The simulation counts in
 // milliliters, and shares no arithmetic with the code that it checks.
 import random { Rng }
+import time { YearMonth }
 import ./entries { Delivery, Level, Tolerance }
 import ./logbook { Logbook }
 import ./meters { Meter, Reading }
@@ -525,6 +526,42 @@ pub fn World.awaits_readings(self, period: Span) -> Bool {
   unread.any(fake => fake.pipe.from_section_id is none or fake.pipe.to_section_id is none)
 }
 
+// Whether the pipe is entered as shut from this moment on, for ever.
+fn World.stays_shut(self, fake: FakePipe, from: Moment) -> Bool {
+  @shutoffs.any(shutoff => {
+    if shutoff.until is not none or not shutoff.pipe_ids.has(fake.pipe.id) { return false }
+    began = (shutoff.from else panic("it has one of its times")).latest
+    @open_hours(fake, Span { earliest: min(from, began), latest: began }).is_empty()
+  })
+}
+
+// Whether a meter that the shares wait for has last been read over a day into an unended shutoff,
+// with more than its resolution counted since a reading that wasn't after the period.
+pub fn World.doubts_a_shutoff(self, period: Span) -> Bool {
+  needs_all = @are_mains_uncounted(period)
+  @pipes.any(fake => {
+    is_inner = fake.pipe.from_section_id is not none and fake.pipe.to_section_id is not none
+    var is_doubted = false, resolution = 0
+    for at, reading in fake.readings {
+      dial = if reading.fitting is some(new) { new.old_meter_liters } else { some(reading.liters) }
+      if dial is some(liters) {
+        before = fake.readings[at - 1]
+        is_doubted = (liters - before.liters).floor_mod(100_000) > resolution
+          and before.at.earliest < period.latest
+          and @stays_shut(fake, reading.at.earliest - 25h)
+      }
+
+      resolution = reading.fitting?.meter.resolution_liters else resolution
+    }
+
+    is_doubted and (needs_all or not is_inner)
+  })
+}
+
+pub fn World.is_provisional(self, period: Span) -> Bool {
+  @awaits_readings(period) or @is_overdrawn(period) or @doubts_a_shutoff(period)
+}
+
 pub fn World.is_overdrawn(self, period: Span) -> Bool {
   trucks = @deliveries.count(truck => period.earliest <= truck.at.earliest < period.latest)
   came_in = @recorded(period, pipe => pipe.from_section_id is none) + 5_000 * trucks
@@ -560,4 +597,62 @@ pub fn World.expect_fair(self, period: Span, whole_liters: Int, drawn: [Drawn], 
     expect truck.apartments.sum(share => share.pesos.units) + truck.common.pesos.units
       == truck.delivery.bill.units
   }
+}
+
+// ## A shutoff that may never have been ended
+
+// The months from October 2026 to February 2027.
+pub fn winter() -> List<(YearMonth, Span)> {
+  [-92, -61, -31, 0, 31].map(first => {
+    month = samples.date(first).year_month()
+    (month, spans.month(month) else panic("it's in the calendar"))
+  })
+}
+
+// The mains, a pump and a tap, one of which is shut in November or December, and read before and
+// after. No other has a meter, but the mains may be shut all winter. No water is run.
+pub fn with_one_shutoff(seed: u32) -> World {
+  var rng = random.new(seed), world = World { resolutions: [1] }
+  for _ in 0..2 { world.add_section() }
+  world.add_tank(1, 20_000)
+  for (from, to) in [(none, some(1)), (some(1), some(2)), (some(2), none)] {
+    world.add_pipe(edit rng, from, to, has_meter: false)
+  }
+
+  (id, began) = (1 + rng.below(3), 24 * [-61, -50, -32, -31][rng.below(4)])
+  if id != 1 and rng.below(2) == 0 { world.shut(1, none, hour(24 * 59)) }
+  if rng.below(3) == 0 { world.shut(id, hour(began - 48), hour(began - rng.below(2))) }
+  until: Span? = if rng.below(6) == 0 { hour(began + 1_000) } else { none }
+  world.shut(id, samples.hours(began - rng.below(2), began), until)
+
+  var dial = 0
+  for hours_after in [-900, -300, -60, -1, 8, 24, 25, 300, 900, 1_500] {
+    if rng.below(3) != 0 { continue }
+    at = samples.hours(began + hours_after, began + hours_after + rng.below(2))
+    shown = dial + [0, 1, 2, 500][rng.below(4)]
+    edit readings = world.pipes[id - 1].readings
+    readings.push(
+      if readings.is_empty() or rng.below(8) == 0 {
+        samples.fitted(at, shown)
+      } else if rng.below(8) == 0 {
+        samples.fitted(at, shown, old_liters: shown)
+      } else {
+        samples.shown(at, shown)
+      }
+    )
+
+    if world.is_refused(id) { _ = world.pipes[id - 1].readings.pop() } else { dial = shown }
+  }
+
+  world
+}
+
+fn World.shut(edit self, pipe_id: Int, from: Span?, until: Span?) {
+  @shutoffs.push(Shutoff { id: @shutoffs.size + 1, pipe_ids: [pipe_id], from, until })
+}
+
+// Whether the routes would refuse the pipe's readings, since its meter ran while it was shut.
+pub fn World.is_refused(self, pipe_id: Int) -> Bool {
+  history = @logbook(day(0)).histories[pipe_id - 1]
+  history.runs.any(run => run.ran_while(history.shut))
 }
