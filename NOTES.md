@@ -19,7 +19,7 @@
 13. A level in centimeters is never deeper than its tank, or in a tank with no depth.
 14. A level's or a truck's time, as entered, is wholly within its tank's days.
 15. Outside its days, a tank neither makes a leak nor hides one.
-16. Doubting a reading makes a month provisional, and changes no share's liters or pesos.
+16. Doubting a reading or a shutoff makes a month provisional, and changes no share's liters or pesos.
 
 ## Other rules
 - There's one installer, who sees every building. A caretaker or a resident belongs to one.
@@ -54,6 +54,7 @@
 - For shares, use is spread evenly over the time between the middles of a meter's readings in which its pipe wasn't shut, or over all of it if there's none. What no meter counted is left out.
 - A truck is billed in the month in which its time begins. Odd centavos go to the common share.
 - Shares are provisional until the month is over, and each meter on the mains, an apartment or a common tap has been read since, or was shut for all of the month that's after its last reading. If the mains are uncounted, that goes for each meter between sections too.
+- In the rule for a shutoff that nobody ended, a pipe's shutoffs that touch or overlap began when the first did. An old meter's last figure is a reading of it, and a new meter's first figure doesn't read the pipe again, but its second does.
 - A mains meter that's first fitted on the 1st, with only the day given, leaves that month uncounted, since water could have run earlier that day, unless the pipe was shut throughout it.
 - A resident isn't shown the common share, since in a small building that gives a neighbor's away.
 - A building may have 50 sections, 50 tanks, 500 pipes, 500 apartments, and 300 trucks and 100 shutoffs a month. A tank or a pipe may have 100 entries a month, and a pipe 20 meters. A period is up to 366 days.

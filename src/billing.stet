@@ -28,7 +28,7 @@ fn InMonth.load(self, records: Records) -> Month {
   now = Clock.now()
   which = @month else spans.date_at(now).year_month()
   period = spans.month(which) else fail api.invalid("month", "is out of range")
-  book = db.snapshot(tx => loading.logbook(edit tx, records, period))
+  book = db.snapshot(tx => loading.logbook(edit tx, records, period, with_last_steps: true))
   Month { which, is_over: now >= period.latest, book }
 }
 
@@ -38,7 +38,10 @@ fn Month.is_provisional(self) -> Bool {
     or shares.are_mains_uncounted(@book)
     or shares.usage(@book).whole_liters <= shares.most_believable(@book)
 
-  not @is_over or shares.awaits_readings(@book) or shares.is_overdrawn(@book)
+  not @is_over
+    or shares.awaits_readings(@book)
+    or shares.is_overdrawn(@book)
+    or shares.doubts_a_shutoff(@book)
 }
 
 pub data MonthShares is Json {

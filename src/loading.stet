@@ -15,9 +15,15 @@ import ./tank_entries
 // 600,000 readings.
 pub const limits = http.Options { time_limit: 2m, cpu: 2s, memory: 1 << 30 }
 
-pub fn logbook(edit tx: Tx, records: Records, period: Span) -> Logbook {
+// Shares also need each pipe's last step, and its shutoffs, however far from the period those are.
+pub fn logbook(
+  edit tx: Tx,
+  records: Records,
+  period: Span,
+  with_last_steps: Bool = false,
+) -> Logbook {
   plumbing = layout.load(edit tx, records)
-  readings = pipe_entries.load(edit tx, records, period)
+  readings = pipe_entries.load(edit tx, records, period, with_last_steps)
   histories = plumbing.pipes.map(pipe => {
     meters.history(readings.get(pipe.id) else []) catch _ {
       panic("each change to a pipe's readings is checked")
@@ -32,8 +38,15 @@ pub fn logbook(edit tx: Tx, records: Records, period: Span) -> Logbook {
     order by earliest, id
     """)
 
+  var during = reach(readings, period)
+  if with_last_steps {
+    for history in histories {
+      during.earliest = min(during.earliest, history.last_step()?.from.earliest else continue)
+    }
+  }
+
   var book = Logbook { period, plumbing, histories, levels, deliveries }
-  book.set_shutoffs(shutoff_entries.load(edit tx, records, reach(readings, period)))
+  book.set_shutoffs(shutoff_entries.load(edit tx, records, during))
   book
 }
 

@@ -9,7 +9,7 @@ pub data Logbook {
   period: Span,
   plumbing: Plumbing,
   // One for each of the pipes, in their order. It reaches to the readings on either side of the
-  // period, and may skip any beyond those.
+  // period, and may skip any beyond those. For shares, it has the two of its last step too.
   histories: List<History>,
   levels: List<Level>,         // Those within the period, in order of time.
   deliveries: List<Delivery>,  // All that may have unloaded in the period, in order of time.

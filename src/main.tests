@@ -1854,6 +1854,32 @@ test "a shutoff that nobody ended leaves the bills provisional, until it's ended
   })
 }
 
+test "a new meter doesn't settle a shutoff that nobody ended, until it's read too" {
+  old_liters = each(some(24_400), none)
+  with_server(() => {
+    (site, _) = add_forgotten_shutoff()
+    flat = site.apartment_pipes[0]
+    if old_liters is none {
+      expect site.read(flat, start_of("08-01"), 24_400).status() == 201
+    }
+
+    _ = site.fit(flat, start_of("08-05"), 0, old_liters)
+    expect site.bills(["06", "09"]) == ["1464.00?", "0.00?"]
+    expect site.read(flat, start_of("08-06"), 0).status() == 201
+    expect site.bills(["06", "09"]) == ["1464.00", "0.00"]
+  })
+}
+
+test "two shutoffs that touch began when the first did, whichever month is asked for" {
+  with_server(() => {
+    (site, shutoff) = add_forgotten_shutoff()
+    expect site.caretaker.put(shutoff, shutoff_body([3], dusk, start_of("07-01"))).status() == 204
+    _ = site.shut([3], start_of("07-01"), none)
+    expect site.read(site.apartment_pipes[0], "2026-07-01T08:00:00-06:00", 24_400).status() == 201
+    expect site.bills(["06", "09"]) == ["1464.00?", "0.00?"]
+  })
+}
+
 test "a pipe that's read within a day of being capped has final bills" {
   at = each("11T08:00", "11T22:00")
   with_server(() => {
@@ -2079,7 +2105,10 @@ test "entries at a period's very edges give the same replies as the whole logboo
       usage = shares.usage(book)
       expect shown.drawn == usage.apartments and shown.building_liters == usage.whole_liters
       expect shown.trucks == shares.trucks(book).map(truck => shares.split(truck, usage))
-      expect shown.is_provisional == (shares.awaits_readings(book) or shares.is_overdrawn(book))
+      expect shown.is_provisional
+        == (shares.awaits_readings(book)
+          or shares.is_overdrawn(book)
+          or world.doubts_a_shutoff(period))
       expect shown.mains_uncounted == world.are_mains_uncounted(period)
     }
   })

@@ -112,6 +112,21 @@ fn History.end_run(edit self, at: Span, final_dial: Dial?) {
   @gaps.push(Span { earliest: last_read.earliest, latest: at.latest })
 }
 
+// What a meter counted from one reading to the next.
+pub data Step { from: Span, to: Span, liters: Int, resolution_liters: Int }
+
+// A meter that has only just been fitted has none, so it may be the one before's.
+pub fn History.last_step(self) -> Step? {
+  run = try @runs.last_where(each => each.marks.size > 1)
+  (before, after) = (run.marks[run.marks.size - 2], run.last())
+  Step {
+    from: before.at,
+    to: after.at,
+    liters: after.total - before.total,
+    resolution_liters: run.meter.resolution_liters,
+  }
+}
+
 // How many times a dial showed less than it had before.
 fn History.rollovers(self) -> Int { @runs.sum(run => run.rollovers) }
 

@@ -52,9 +52,15 @@ fn Stored.reading(self) -> Reading {
 }
 
 // Returns each pipe's readings in order, from the last before the period to the first after it. Its
-// other fittings come too, since they say which meter those are of.
-pub fn load(edit tx: Tx, records: Records, period: Span) -> Map<Int, List<Reading>> {
-  readings = records.readings()
+// other fittings come too, since they say which meter those are of. With those, its last two other
+// readings are enough for its last step.
+pub fn load(
+  edit tx: Tx,
+  records: Records,
+  period: Span,
+  with_last_step: Bool,
+) -> Map<Int, List<Reading>> {
+  (readings, latest) = (records.readings(), if with_last_step { 2 } else { 0 })
   rows = tx.all<Stored>("""
     with reach as materialized (
       select pipe.id,
@@ -65,6 +71,11 @@ pub fn load(edit tx: Tx, records: Records, period: Span) -> Map<Int, List<Readin
       from {records.pipes()})
     select r.* from reach join {readings} r on r.pipe_id = reach.id
     where r.earliest between reach.first and reach.last and r.serial is null
+    union all
+    select r.* from reach cross join lateral (
+      select * from {readings} r where r.pipe_id = reach.id and r.serial is null
+      order by r.earliest desc, r.latest desc limit {latest}) r
+    where r.earliest not between reach.first and reach.last
     union all
     select r.* from {readings} r where r.serial is not null
     order by pipe_id, earliest, latest

@@ -253,14 +253,31 @@ pub fn awaits_readings(book: Logbook) -> Bool {
     result or are_mains_uncounted(book)
   }
 
-  needs_all = are_mains_uncounted(book)
-  pipes = book.pipes_where(
-    pipe => needs_all or pipe.from_section_id is none or pipe.to_section_id is none
-  )
-  pipes.any(pipe => {
+  awaited_pipes(book).any(pipe => {
     history = book.histories[pipe]
     last_read = history.runs.last()?.last().at.earliest else return false
     last_read < book.period.latest and was_open(history, book.period, last_read, book.period.latest)
+  })
+}
+
+fn awaited_pipes(book: Logbook) -> List<Int> {
+  needs_all = are_mains_uncounted(book)
+  book.pipes_where(pipe => needs_all or pipe.from_section_id is none or pipe.to_section_id is none)
+}
+
+const time_to_read_a_capped_pipe = 24h
+
+// Returns true if a shutoff that nobody ended may have moved the period's water to an earlier time.
+// A meter can't run between two readings in one shutoff, so one that ran in its last step has only
+// been read once there.
+pub fn doubts_a_shutoff(book: Logbook) -> Bool {
+  awaited_pipes(book).any(pipe => {
+    history = book.histories[pipe]
+    began = history.shut.unended_since() else return false
+    step = history.last_step() else return false
+    step.to.earliest > began + time_to_read_a_capped_pipe
+      and step.liters > step.resolution_liters
+      and step.from.earliest < book.period.latest
   })
 }
 

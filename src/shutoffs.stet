@@ -75,6 +75,12 @@ pub fn ShutTimes.find(self, during: Span) -> Int? {
   if @covers(during.earliest, during.latest) { @first_to_reach(during.latest) } else { none }
 }
 
+// If the pipe is still shut, returns since when.
+pub fn ShutTimes.unended_since(self) -> Moment? {
+  last = try @times.last()
+  if last.latest == spans.all_time.latest { last.earliest } else { none }
+}
+
 fn ShutTimes.first_to_reach(self, at: Moment) -> Int {
   @times.partition_point(time => time.latest < at)
 }
