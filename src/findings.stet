@@ -75,6 +75,9 @@ fn largest_of(book: Logbook, kind: Kind, edit tried: Map<Candidate, Survey>) -> 
 
   var found = List<Finding>()
   for whole in candidates.choose(book, kind) {
+    invariant every finding in found { finding.is_true(book) }
+    invariant every _, shown in tried { shown.is_true(book) }
+
     unflagged = whole.section_ids.filter(id => not found.any(finding => finding.names_any([id])))
     for zone in [Candidate { section_ids: unflagged, visits: whole.visits }, copy whole] {
       if zone.section_ids.is_empty() { continue }

@@ -86,7 +86,7 @@ pub spec fn levels_at(book: Logbook, at: Span) -> [Level] {
 // A tank neither takes water nor gives any before its first day, or after its last.
 pub spec fn Water.fits_days(self, tanks: [Tank], start: Span, end: Span) -> Bool {
   every tank in tanks {
-    if end.latest <= tank.days().earliest or tank.days().latest <= start.earliest {
+    if tank.days() returns days and (end.latest <= days.earliest or days.latest <= start.earliest) {
       @after.by(tank) == @before.by(tank)
     }
   }

@@ -32,7 +32,8 @@ pub spec fn Zone.is_of(self, book: Logbook) -> Bool {
 }
 
 spec fn Zone.has_days(self) -> Bool {
-  @days.size == @tanks.size and every at, tank in @tanks { @days[at] == tank.days() }
+  @days.size == @tanks.size
+    and every at, tank in @tanks { tank.days() returns _ and @days[at] == tank.days() }
 }
 
 pub fn Zone.new(book: Logbook, section_ids: [Int]) -> Zone {
