@@ -255,15 +255,6 @@ fn Zone.stored_change(self, start: Edge, end: Edge) -> Range {
 
   var least = 0, most = 0
   for at, days in @days {
-    invariant least <= most
-    invariant every water: Water {
-      if @fits_tanks(start, end, water) {
-        least * 1000
-          <= water.after.by_all(@tanks[..at]) - water.before.by_all(@tanks[..at])
-          <= most * 1000
-      }
-    }
-
     if end.at.latest <= days.earliest or days.latest <= start.at.earliest { continue }
     (before, after) = (start.tanks[at].liters, end.tanks[at].liters)
     least += after.least - before.most

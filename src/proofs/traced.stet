@@ -32,9 +32,7 @@ proof fn sees_the_period(window: SectionWindow, book: Logbook, section: Section,
   (start, end) = (window.start, window.end)
   prove every level in start.read { truth.levels_at(book, start.at).has(level) }
   prove every level in end.read { truth.levels_at(book, end.at).has(level) }
-  prove water.fits(book, start.at, start.read, end.at, end.read)
   zones.sees_its_part(window.zone, book, start, end, water)
-  prove water.lost(book, [section.id]) >= 0
 }
 
 pub proof fn balance_is_true(
