@@ -122,6 +122,13 @@ def check_centimeters():
     assert [level["liters"] for level in levels] == [100_000_000] + [50_000_000] * 99
 
 
+def check_tank_days():
+    tank = {"name": "1", "capacity_liters": 5000, "tolerance_liters": 50, "depth_cm": 2000, "from": "2024-01-01"}
+    path = "/buildings/1/tanks/1"
+    assert timed(path, {**tank, "until": "2024-12-25"}, method="PUT")["code"] == "outside_days"
+    assert timed(path, {**tank, "until": "2024-12-26"}, method="PUT") == {}
+
+
 def check_shares():
     trucks = timed("/buildings/1/shares?month=2024-06")["trucks"]
     assert len(trucks) == 300
@@ -164,4 +171,4 @@ def run(*checks):
 
 
 if __name__ == "__main__":
-    run(check_quotas, check_balance, check_centimeters, check_shares, check_uncounted_mains, check_removal)
+    run(check_quotas, check_balance, check_centimeters, check_tank_days, check_shares, check_uncounted_mains, check_removal)

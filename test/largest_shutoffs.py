@@ -52,6 +52,16 @@ def check_shares():
     assert len(timed("/buildings/1/shares?month=2024-06")["trucks"]) == 300
 
 
+def check_unended():
+    """Every pipe is shut for good in 2025, and one meter is then found to have run since its last reading."""
+    assert "id" in timed(PATH, {"pipe_ids": EVERY_PIPE, "from": "2025-01-03"})
+    assert "id" in call("/buildings/1/pipes/499/readings", {"at": "2025-03-01", "liters": 200_000})
+    assert not timed("/buildings/1/shares?month=2024-11")["is_provisional"]
+    assert timed("/buildings/1/shares?month=2025-06")["is_provisional"]
+    assert "id" in call("/buildings/1/pipes/499/readings", {"at": "2025-03-02", "liters": 200_000})
+    assert not timed("/buildings/1/shares?month=2025-06")["is_provisional"]
+
+
 def check_longest():
     """With every meter standing still, a shutoff of the whole year is checked against all the readings."""
     run_sql("update reading set liters = 0, old_meter_liters = old_meter_liters * 0")
@@ -59,4 +69,4 @@ def check_longest():
 
 
 if __name__ == "__main__":
-    run(shut, check_entries, check_one_liter, check_centimeters, check_shares, check_longest)
+    run(shut, check_entries, check_one_liter, check_centimeters, check_shares, check_unended, check_longest)
