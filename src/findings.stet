@@ -158,11 +158,8 @@ fn survey(book: Logbook, candidate: Candidate, is_wanted: fn(Span, Span) -> Bool
   }
 
   // A section alone skips none of these, so that its test's leak always shows.
-  for (start, end) in if sections.size == 1 {
-    sharp
-  } else {
-    best_known(sharp, limit * limit / 2)
-  } {
+  kept = if sections.size == 1 { sharp } else { best_known(sharp, limit * limit / 2) }
+  for (start, end) in kept {
     if is_wanted(start.at, end.at) { try_window(edit shown, book, sections, zone, start, end) }
   }
 

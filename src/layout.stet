@@ -176,8 +176,8 @@ fn remove_pipe(installer: Installer, edit tx: Tx, id: Int, removal: Removal) {
 
 data Removal is http.Query { never_existed: Bool = false }
 
-// A part is removed from the past too, so its water could be listed as a
-// leak. Call this after the delete, so that its refusals come first. Failing undoes it.
+// A part is removed from the past too, so its water could be listed as a leak. Call this after
+// the delete, so that its refusals come first. Failing undoes it.
 fn check_had_no_water(edit tx: Tx, records: Records, removal: Removal) {
   if not removal.never_existed and has_entries(edit tx, records) {
     fail error.conflict(
