@@ -92,7 +92,7 @@ test "a person sees only their own building, until their token is replaced or th
 test "a resident lives in one of the building's own apartments" {
   with_server(() => {
     (durango, sonora) = (add_building("Durango 12"), add_building("Sonora 80"))
-    apartment = add(installer(), "{durango}/apartments", named("101"))
+    apartment = add_apartment(durango, "101")
     ana = `{"name":"Ana","role":"resident","apartment_id":1}`
     expect installer().post("{durango}/people", `{"name":"Ana","role":"resident"}`).status() == 400
     expect installer().post("{sonora}/people", ana).status() == 409
@@ -105,18 +105,31 @@ test "a resident lives in one of the building's own apartments" {
 
 // ## Plumbing
 
-// The mains fill a cistern, and a pump lifts its water to a rooftop tank, which feeds two
-// apartments and a garden tap. The fields that are Text are paths.
+// The mains fill a cistern, and a pump lifts its water to a rooftop tank, which feeds one flat. The
+// fields that are Text are paths.
 data Site {
   path: Text,
   caretaker: TestClient,
-  residents: List<TestClient>,
+  resident: TestClient,
+  cistern_section_id: Int,
+  roof_section_id: Int,
   cistern: Text,
   roof_tank: Text,
   mains: Text,
   pump: Text,
-  apartment_pipes: List<Text>,
-  garden: Text,
+  flat: Text,
+}
+
+fn id_of(path: Str) -> Int {
+  path.cut_last('/').1?.to_int() else panic("a path ends in its id")
+}
+
+fn add_section(building: Str, name: Str) -> Int {
+  add(installer(), "{building}/sections", named(name))
+}
+
+fn add_apartment(building: Str, name: Str) -> Int {
+  add(installer(), "{building}/apartments", named(name))
 }
 
 fn add_tank(
@@ -147,34 +160,63 @@ fn add_pipe(building: Str, name: Str, from: Int?, to: Int?, apartment: Int? = no
   "{building}/pipes/{add(installer(), "{building}/pipes", body)}"
 }
 
-fn add_site(name: Str = "Durango 12") -> Site {
+// With depths, a centimeter is 100 liters in the cistern, and 15.625 on the roof. `prefix` begins
+// the name of each of its parts.
+fn add_site(
+  name: Str = "Durango 12",
+  cistern_tolerance: Int = 100,
+  has_depths: Bool = true,
+  prefix: Str = "",
+) -> Site {
   path = add_building(name)
-  basement = add(installer(), "{path}/sections", named("{name} cistern"))
-  roof = add(installer(), "{path}/sections", named("{name} roof"))
-  apartments = [101, 102].map(n => add(installer(), "{path}/apartments", named("{name} {n}")))
+  (below, above) = (add_section(path, "{prefix}Cistern"), add_section(path, "{prefix}Roof"))
+  apartment = add_apartment(path, "{prefix}A")
+  cistern_depth: Int? = if has_depths { 200 } else { none }
+  roof_depth: Int? = if has_depths { 160 } else { none }
   Site {
     caretaker: add_person(path, "{name} caretaker"),
-    residents: apartments.map(id => add_person(path, "{name} resident {id}", id)),
-    cistern: add_tank(path, "{name} cistern", basement, 20_000, 200),
-    roof_tank: add_tank(path, "{name} roof tank", roof, 2_500, 50),
-    mains: add_pipe(path, "{name} mains", none, basement),
-    pump: add_pipe(path, "{name} pump", basement, roof),
-    apartment_pipes: apartments.map(id => add_pipe(path, "{name} pipe {id}", roof, none, id)),
-    garden: add_pipe(path, "{name} garden", roof, none),
+    resident: add_person(path, "{name} resident", apartment),
+    cistern_section_id: below,
+    roof_section_id: above,
+    cistern: add_tank(path, "{prefix}Cistern", below, 20_000, cistern_tolerance, cistern_depth),
+    roof_tank: add_tank(path, "{prefix}Roof", above, 2_500, 50, roof_depth),
+    mains: add_pipe(path, "{prefix}Mains", none, below),
+    pump: add_pipe(path, "{prefix}Pump", below, above),
+    flat: add_pipe(path, "{prefix}Flat", above, none, apartment),
     path,
   }
+}
+
+// A second flat, which the roof feeds too.
+data Neighbor { resident: TestClient, flat: Text }
+
+fn Site.add_neighbor(self, name: Str = "B") -> Neighbor {
+  apartment = add_apartment(@path, name)
+  Neighbor {
+    resident: add_person(@path, "{name} resident {apartment}", apartment),
+    flat: add_pipe(@path, name, @roof_section_id, none, apartment),
+  }
+}
+
+// Adds a common tap, and returns its path.
+fn Site.add_garden(self, section_id: Int) -> Text { add_pipe(@path, "Garden", section_id, none) }
+
+fn Site.every_pipe(self) -> List<Text> {
+  json.decode<Plumbing>(@caretaker.get(@path).body).pipes.map(pipe => "{@path}/pipes/{pipe.id}")
 }
 
 test "the installer lays out the plumbing, a caretaker sees it, and a resident doesn't" {
   with_server(() => {
     site = add_site()
+    _ = site.add_neighbor()
+    garden = site.add_garden(site.roof_section_id)
     expect site.caretaker.get(site.path).int_at("pipes.size") == 5
     expect site.caretaker.get(site.path).int_at("tanks.1.capacity_liters") == 2_500
-    expect site.residents[0].get(site.path).status() == 403
+    expect site.resident.get(site.path).status() == 403
     expect site.caretaker.get(add_building("Sonora 80")).status() == 404
 
-    expect site.caretaker.delete(site.garden).status() == 403
-    expect installer().delete(site.garden).status() == 204
+    expect site.caretaker.delete(garden).status() == 403
+    expect installer().delete(garden).status() == 204
     expect installer().delete(site.roof_tank).status() == 204
     expect installer().delete("{site.path}/sections/2").status() == 409
     expect installer().get(site.path).int_at("pipes.size") == 4
@@ -223,14 +265,14 @@ fn Site.deliver(self, at: Str, liters: Int, bill: Str) -> Reply {
 
 test "a caretaker enters levels in any order, and takes a wrong one back" {
   with_server(() => {
-    site = add_site()
+    site = add_site(has_depths: false)
     expect site.level(site.cistern, "2027-03-01", 9_000).status() == 201
     id = site.level(site.cistern, "2027-02-03T08:30:00-06:00", 20_000).int_at("id")
     levels = site.caretaker.get("{site.cistern}/levels")
     expect levels.int_at("items.0.liters") == 9_000
     expect levels.text_at("items.1.at.earliest") == "2027-02-03T14:30:00.000Z"
 
-    expect site.residents[0].delete("{site.path}/levels/{id}").status() == 403
+    expect site.resident.delete("{site.path}/levels/{id}").status() == 403
     expect site.caretaker.delete("{site.path}/levels/{id}").status() == 204
     expect site.caretaker.get("{site.cistern}/levels").int_at("items.size") == 1
     expect installer().delete(site.cistern).status() == 409
@@ -239,7 +281,7 @@ test "a caretaker enters levels in any order, and takes a wrong one back" {
 
 test "a level is refused if it's over the brim, in the future or entered twice" {
   with_server(() => {
-    site = add_site()
+    site = add_site(has_depths: false)
     expect site.level(site.cistern, "2027-02-03", 20_001).text_at("field") == "liters"
     expect site.level(site.cistern, "2027-03-02", 100).text_at("field") == "at"
     expect site.level(site.cistern, "yesterday", 100).text_at("field") == "at"
@@ -250,7 +292,7 @@ test "a level is refused if it's over the brim, in the future or entered twice" 
 
 test "a tank's capacity can be corrected, but never to below one of its levels" {
   with_server(() => {
-    site = add_site()
+    site = add_site(cistern_tolerance: 200, has_depths: false)
     smaller = `{"name":"Cistern","capacity_liters":15000,"tolerance_liters":500}`
     statuses = simulate(only: [], () => tasks.map_index(2, i => {
       if i == 0 {
@@ -374,7 +416,7 @@ test "a lower reading is refused unless the dial rolled over or the meter was re
 test "a reading that says rolled_over is refused unless the dial falls before it or after" {
   with_server(() => {
     site = add_site()
-    path = "{site.garden}/readings"
+    path = "{site.flat}/readings"
     meter = `{"serial":"M-1","rolls_over_at_liters":10000,"resolution_liters":1}`
     _ = add(
       site.caretaker,
@@ -457,26 +499,28 @@ test "two readings that are entered at once can't make a meter run backward toge
 // Everything but the pump has a meter. In January the mains bring 20,000 liters and a truck 10,000,
 // and the apartments and the garden draw 12,000, 6,000 and 2,000. The cistern ends at `last_level`,
 // which is 15,000 if nothing is lost. No two meters are read on the same day.
-fn Site.log_january(self, last_level: Int) {
-  pipes = [copy @mains, copy @apartment_pipes[0], copy @apartment_pipes[1], copy @garden]
+fn add_january(name: Str, last_level: Int) -> (Site, Neighbor) {
+  site = add_site(name, cistern_tolerance: 200, has_depths: false)
+  neighbor = site.add_neighbor()
+  pipes = [site.mains, site.flat, neighbor.flat, site.add_garden(site.roof_section_id)]
   for at, liters in [20_000, 12_000, 6_000, 2_000] {
-    _ = @fit(pipes[at], "2026-12-{20 + at}", 1_000)
-    expect @read(pipes[at], "2027-01-0{2 + at}", 1_000).status() == 201
-    expect @read(pipes[at], "2027-01-{26 + at}", 1_000 + liters).status() == 201
-    expect @read(pipes[at], "2027-02-0{2 + at}", 1_000 + liters).status() == 201
+    _ = site.fit(pipes[at], "2026-12-{20 + at}", 1_000)
+    expect site.read(pipes[at], "2027-01-0{2 + at}", 1_000).status() == 201
+    expect site.read(pipes[at], "2027-01-{26 + at}", 1_000 + liters).status() == 201
+    expect site.read(pipes[at], "2027-02-0{2 + at}", 1_000 + liters).status() == 201
   }
 
-  expect @deliver("2027-01-15", 10_000, "1800").status() == 201
-  expect @level(@cistern, "2027-01-01", 5_000).status() == 201
-  expect @level(@cistern, "2027-01-31", last_level).status() == 201
+  expect site.deliver("2027-01-15", 10_000, "1800").status() == 201
+  expect site.level(site.cistern, "2027-01-01", 5_000).status() == 201
+  expect site.level(site.cistern, "2027-01-31", last_level).status() == 201
+  (site, neighbor)
 }
 
 const january: Str = "from=2027-01-01&to=2027-01-31"
 
 test "a building that balances shows the least and most for each section, and no findings" {
   with_server(() => {
-    site = add_site()
-    site.log_january(last_level: 15_000)
+    (site, _) = add_january("Durango 12", last_level: 15_000)
     report = site.caretaker.get("{site.path}/balance?{january}")
     expect report.json_at("findings") == "[]" and report.json_at("sections.0.can_balance") == "true"
     expect report.json_at("sections.0.water_in") == `{"least":29129,"most":30937}`
@@ -486,14 +530,15 @@ test "a building that balances shows the least and most for each section, and no
 
     // Nobody has read the meters since, so there's no telling how much has run.
     expect site.caretaker.get("{site.path}/balance").json_at("sections.0.water_in.most") == "null"
-    expect site.residents[0].get("{site.path}/balance").status() == 403
+    expect site.resident.get("{site.path}/balance").status() == 403
   })
 }
 
 test "the installer gets every building's likely leaks, the largest first" {
   with_server(() => {
-    sites = [add_site("Durango 12"), add_site("Sonora 80"), add_site("Colima 7")]
-    for at, last_level in [9_000, 15_000, 2_000] { sites[at].log_january(last_level) }
+    sites = [("Durango 12", 9_000), ("Sonora 80", 15_000), ("Colima 7", 2_000)].map(
+      ((name, last_level)) => add_january(name, last_level).0
+    )
 
     leaks = installer().get("/leaks")
     expect leaks.int_at("items.size") == 2 and leaks.text_at("items.0.building.name") == "Colima 7"
@@ -557,7 +602,7 @@ data LoneCistern { path: Text, section_id: Int, tank: Text }
 
 fn add_lone_cistern() -> LoneCistern {
   path = add_building("Durango 12")
-  section_id = add(installer(), "{path}/sections", named("Cistern"))
+  section_id = add_section(path, "Cistern")
   LoneCistern { tank: add_tank(path, "Large", section_id, 20_000, 100), section_id, path }
 }
 
@@ -606,6 +651,9 @@ test "after any one entry, no removal of any part changes a building's balance" 
   kind = each("level", "truck", "reading")
   with_server(() => {
     (site, other) = (add_site("Durango 12"), add_site("Sonora 80"))
+    _ = site.add_neighbor()
+    _ = site.add_garden(site.roof_section_id)
+    other_garden = other.add_garden(other.roof_section_id)
     match kind {
       "level" => expect site.level(site.roof_tank, "2027-01-10", 900).status() == 201
       "truck" => expect site.deliver("2027-01-10", 10_000, "1800").status() == 201
@@ -621,14 +669,15 @@ test "after any one entry, no removal of any part changes a building's balance" 
       }
     }
 
-    for part in [other.garden, other.cistern] { expect installer().delete(part).status() == 204 }
+    for part in [other_garden, other.cistern] { expect installer().delete(part).status() == 204 }
   })
 }
 
 test "a part that's missing or has entries of its own is refused as such, whatever is said of it" {
   query = each("", "?never_existed=false", "?never_existed=true")
   with_server(() => {
-    (site, _) = (add_site("Durango 12"), add_site("Sonora 80"))
+    (site, other) = (add_site("Durango 12"), add_site("Sonora 80"))
+    garden = site.add_garden(site.roof_section_id)
     _ = site.level(site.roof_tank, "2027-01-10", 900)
     _ = site.deliver("2027-01-10", 10_000, "1800")
     _ = site.fit(site.mains, "2027-01-10", 0)
@@ -637,11 +686,11 @@ test "a part that's missing or has entries of its own is refused as such, whatev
       expect reply.status() == 409 and not reply.contains("may_have_had_water")
     }
 
-    for of_other_building in ["tanks/3", "pipes/6"] {
+    for of_other_building in ["tanks/{id_of(other.cistern)}", "pipes/{id_of(other.mains)}"] {
       expect installer().delete("{site.path}/{of_other_building}{query}").status() == 404
     }
 
-    expect site.caretaker.delete("{site.garden}{query}").status() == 403
+    expect site.caretaker.delete("{garden}{query}").status() == 403
   })
 }
 
@@ -737,8 +786,7 @@ test "a truck that's written down as it comes or leaves is in the bounds, and bi
 
 test "a caretaker sees how each truck's bill is divided, and a resident sees their own share" {
   with_server(() => {
-    site = add_site()
-    site.log_january(last_level: 15_000)
+    (site, neighbor) = add_january("Durango 12", last_level: 15_000)
     _ = site.deliver("2027-01-31T23:30:00-06:00", 5_000, "1000.01")
     _ = site.deliver("2027-02-01T00:30:00-06:00", 5_000, "900")
 
@@ -750,17 +798,17 @@ test "a caretaker sees how each truck's bill is divided, and a resident sees the
       == `{"apartment_id":2,"liters":857,"pesos":171.43}`
     expect shares.json_at("trucks.1.common") == `{"liters":2429,"pesos":485.72}`
 
-    own = site.residents[1].get("{site.path}/my-share?month=2027-01")
+    own = neighbor.resident.get("{site.path}/my-share?month=2027-01")
     expect own.int_at("drawn_liters") == 6_000 and own.int_at("liters") == 1_714 + 857
     expect own.json_at("trucks.0.pesos") == "308.57" and own.json_at("pesos") == "480.00"
     expect own.json_at("is_provisional") == "false"
     expect not own.body.contains("12000") and not own.body.contains("342.86")
 
-    february = site.residents[1].get("{site.path}/my-share?month=2027-02")
+    february = neighbor.resident.get("{site.path}/my-share?month=2027-02")
     expect february.int_at("trucks.size") == 1 and february.json_at("is_provisional") == "true"
-    expect site.residents[1].get("{site.path}/my-share").text_at("month") == "2027-03"
-    expect site.residents[1].get("{site.path}/my-share?month=9999-12").status() == 400
-    expect site.residents[1].get("{site.path}/shares").status() == 403
+    expect neighbor.resident.get("{site.path}/my-share").text_at("month") == "2027-03"
+    expect neighbor.resident.get("{site.path}/my-share?month=9999-12").status() == 400
+    expect neighbor.resident.get("{site.path}/shares").status() == 403
     expect site.caretaker.get("{site.path}/my-share").status() == 403
   })
 }
@@ -772,8 +820,8 @@ fn start_of(day: Str) -> Text { "2026-{day}T00:00:00-06:00" }
 // In June the first apartment draws 10,000 liters, and a truck brings as many for 1,800 pesos.
 fn june_site() -> Site {
   site = add_site()
-  _ = site.fit(site.apartment_pipes[0], start_of("06-01"), 0)
-  site.end_june(site.apartment_pipes[0], 10_000)
+  _ = site.fit(site.flat, start_of("06-01"), 0)
+  site.end_june(site.flat, 10_000)
   expect site.deliver("2026-06-10", 10_000, "1800").status() == 201
   site
 }
@@ -786,7 +834,7 @@ fn Site.shares(self, month: Str) -> Reply { @caretaker.get("{@path}/shares?month
 
 // The caretaker and the first apartment's resident have to be shown the same.
 fn Site.expect_june(self, liters: Int, pesos: Str, is_provisional: Bool, mains_uncounted: Bool) {
-  (all, own) = (@shares("2026-06"), @residents[0].get("{@path}/my-share?month=2026-06"))
+  (all, own) = (@shares("2026-06"), @resident.get("{@path}/my-share?month=2026-06"))
   expect all.json_at("trucks.0.apartments.0.pesos") == pesos and own.json_at("pesos") == pesos
   for reply in [all, own] {
     expect reply.int_at("building_liters") == liters
@@ -837,52 +885,31 @@ test "a meter on the mains that's replaced unread leaves that month uncounted, a
 
 // ## Shutoffs
 
-// The mains fill a cistern, which has a garden tap, and a pump lifts its water to a rooftop tank,
-// which feeds one flat. It has to be the only building, so that its pipes have these ids.
-const mains_id = 1
-const pump_id = 2
-const garden_id = 3
-const flat_id = 4
-const all_four: List<Int> = [mains_id, pump_id, garden_id, flat_id]
-
-fn add_one_flat() -> Site {
-  path = add_building("Durango 12")
-  basement = add(installer(), "{path}/sections", named("Cistern"))
-  roof = add(installer(), "{path}/sections", named("Roof"))
-  apartment = add(installer(), "{path}/apartments", named("A"))
-  Site {
-    caretaker: add_person(path, "Chuy"),
-    residents: [add_person(path, "Ana", apartment)],
-    cistern: add_tank(path, "Cistern", basement, 20_000, 100),
-    roof_tank: add_tank(path, "Roof", roof, 2_500, 50),
-    mains: add_pipe(path, "Mains", none, basement),
-    pump: add_pipe(path, "Pump", basement, roof),
-    garden: add_pipe(path, "Garden", basement, none),
-    apartment_pipes: [add_pipe(path, "Flat", roof, none, apartment)],
-    path,
-  }
+fn shutoff_body(pipes: [Text], from: Str?, until: Str?) -> Text {
+  json.object()
+    .put("pipe_ids", pipes.map(pipe => id_of(pipe)))
+    .put("from", from)
+    .put("until", until)
+    .finish()
 }
 
-fn shutoff_body(pipe_ids: [Int], from: Str?, until: Str?) -> Text {
-  json.object().put("pipe_ids", pipe_ids).put("from", from).put("until", until).finish()
-}
-
-fn Site.try_to_shut(self, pipe_ids: [Int], from: Str?, until: Str?) -> Reply {
-  @caretaker.post("{@path}/shutoffs", shutoff_body(pipe_ids, from, until))
+fn Site.try_to_shut(self, pipes: [Text], from: Str?, until: Str?) -> Reply {
+  @caretaker.post("{@path}/shutoffs", shutoff_body(pipes, from, until))
 }
 
 // Returns the new shutoff's path.
-fn Site.shut(self, pipe_ids: [Int], from: Str?, until: Str?) -> Text {
-  "{@path}/shutoffs/{add(@caretaker, "{@path}/shutoffs", shutoff_body(pipe_ids, from, until))}"
+fn Site.shut(self, pipes: [Text], from: Str?, until: Str?) -> Text {
+  "{@path}/shutoffs/{add(@caretaker, "{@path}/shutoffs", shutoff_body(pipes, from, until))}"
 }
 
 fn Site.shutoffs(self) -> Reply { @caretaker.get("{@path}/shutoffs") }
 
 test "a caretaker enters, lists, corrects and removes shutoffs, and a resident can't see them" {
   with_server(() => {
-    site = add_one_flat()
-    capped = site.shut([flat_id, garden_id, flat_id], in_june("10T22:00"), none)
-    _ = site.shut([mains_id], none, "2026-05-01")
+    site = add_site()
+    garden = site.add_garden(site.cistern_section_id)
+    capped = site.shut([garden, site.flat, garden], in_june("10T22:00"), none)
+    _ = site.shut([site.mains], none, "2026-05-01")
     first_page = site.caretaker.get("{site.path}/shutoffs?limit=1")
     expect first_page.json_at("items.0.pipe_ids") == "[3,4]"
     expect first_page.text_at("items.0.from.latest") == "2026-06-11T04:00:00.000Z"
@@ -890,54 +917,56 @@ test "a caretaker enters, lists, corrects and removes shutoffs, and a resident c
     rest = site.caretaker.get("{site.path}/shutoffs?after={first_page.text_at("next")}")
     expect rest.json_at("items.0.until")
       == `{"earliest":"2026-05-01T06:00:00.000Z","latest":"2026-05-02T06:00:00.000Z"}`
-    expect site.residents[0].get("{site.path}/shutoffs").status() == 403
+    expect site.resident.get("{site.path}/shutoffs").status() == 403
 
-    expect site.caretaker.put(capped, shutoff_body([pump_id], none, "2026-04-01")).status() == 204
+    expect site.caretaker.put(capped, shutoff_body([site.pump], none, "2026-04-01")).status() == 204
     expect site.shutoffs().json_at("items.1.pipe_ids") == "[2]"
     expect site.shutoffs().json_at("items.1.from") == "null"
     expect site.caretaker.delete(capped).status() == 204
-    expect site.caretaker.put(capped, shutoff_body([pump_id], none, "2026-04-01")).status() == 404
+    expect site.caretaker.put(capped, shutoff_body([site.pump], none, "2026-04-01")).status() == 404
     expect site.shutoffs().int_at("items.size") == 1
   })
 }
 
 test "a shutoff needs pipes of its own building, and a time in the past that's surely shut" {
   with_server(() => {
-    (site, _) = (add_one_flat(), add_site("Sonora 80"))
-    entered = site.shut(all_four, "2026-06-10", "2026-06-12")
+    (site, other) = (add_site(), add_site("Sonora 80"))
+    pipes = site.every_pipe()
+    entered = site.shut(pipes, "2026-06-10", "2026-06-12")
     before = site.shutoffs().body
     for (body, status) in [
       (shutoff_body([], "2026-06-10", none), 400),
-      (shutoff_body(all_four, none, none), 400),
-      (shutoff_body(all_four, "2026-06-10", "2026-06-11"), 400),
-      (shutoff_body(all_four, "2026-06-20", "2026-06-10"), 400),
-      (shutoff_body(all_four, in_june("10T22:00"), in_june("10T22:00")), 400),
-      (shutoff_body(all_four, "2027-03-02", none), 400),
-      (shutoff_body(all_four, "2026-06-10", "2027-03-02"), 400),
-      (shutoff_body(all_four, "2026-06-10", "dawn"), 400),
-      (shutoff_body([flat_id, 5], "2026-06-10", none), 409),
-      (shutoff_body([999], "2026-06-10", none), 409),
+      (shutoff_body(pipes, none, none), 400),
+      (shutoff_body(pipes, "2026-06-10", "2026-06-11"), 400),
+      (shutoff_body(pipes, "2026-06-20", "2026-06-10"), 400),
+      (shutoff_body(pipes, in_june("10T22:00"), in_june("10T22:00")), 400),
+      (shutoff_body(pipes, "2027-03-02", none), 400),
+      (shutoff_body(pipes, "2026-06-10", "2027-03-02"), 400),
+      (shutoff_body(pipes, "2026-06-10", "dawn"), 400),
+      (shutoff_body([site.flat, other.mains], "2026-06-10", none), 409),
+      (shutoff_body(["{site.path}/pipes/999"], "2026-06-10", none), 409),
     ] {
       expect site.caretaker.post("{site.path}/shutoffs", body).status() == status
       expect site.caretaker.put(entered, body).status() == status
     }
 
-    expect site.try_to_shut(all_four, none, "2027-03-02").text_at("field") == "until"
+    expect site.try_to_shut(pipes, none, "2027-03-02").text_at("field") == "until"
     expect site.shutoffs().body == before
   })
 }
 
 test "a building may have 100 shutoffs a month, even if two race for the last or one is moved in" {
   with_server(() => {
-    site = add_one_flat()
-    paths = List.filled_by(99, _ => site.shut([flat_id], "2026-06-30", "2026-07-05"))
+    site = add_site()
+    paths = List.filled_by(99, _ => site.shut([site.flat], "2026-06-30", "2026-07-05"))
+    pipes = site.every_pipe()
     statuses = simulate(only: [], () => {
-      tasks.map_index(2, i => site.try_to_shut([all_four[i]], none, "2026-06-01").status())
+      tasks.map_index(2, i => site.try_to_shut([pipes[i]], none, "2026-06-01").status())
     })
 
     expect statuses.sorted() == [201, 409]
-    in_july = site.shut([flat_id], "2026-07-01", none)
-    body = shutoff_body([pump_id], "2026-06-15", none)
+    in_july = site.shut([site.flat], "2026-07-01", none)
+    body = shutoff_body([site.pump], "2026-06-15", none)
     expect_conflict(site.caretaker.put(in_july, body), "over_quota")
     expect site.caretaker.put(paths[0], body).status() == 204
   })
@@ -945,14 +974,15 @@ test "a building may have 100 shutoffs a month, even if two race for the last or
 
 test "a pipe that's in a shutoff can't be removed, even if it never existed" {
   with_server(() => {
-    site = add_one_flat()
-    capped = site.shut([garden_id], "2026-06-10", none)
+    site = add_site()
+    garden = site.add_garden(site.cistern_section_id)
+    capped = site.shut([garden], "2026-06-10", none)
     for query in ["", "?never_existed=true"] {
-      expect installer().delete("{site.garden}{query}").status() == 409
+      expect installer().delete("{garden}{query}").status() == 409
     }
 
     expect site.caretaker.delete(capped).status() == 204
-    expect installer().delete(site.garden).status() == 204
+    expect installer().delete(garden).status() == 204
   })
 }
 
@@ -973,20 +1003,20 @@ fn Site.fit_usual(self, pipe: Str, at: Str, liters: Int, resolution: Int = 1) {
 
 test "a meter may count its resolution while its pipe is shut, and no more" {
   with_server(() => {
-    site = add_one_flat()
-    flat = site.apartment_pipes[0]
-    site.fit_usual(flat, "2026-06-01", 50_000, resolution: 10)
+    site = add_site()
+    site.fit_usual(site.flat, "2026-06-01", 50_000, resolution: 10)
     from = in_june("05T08:00")
-    shutoff = site.shut([flat_id], from, none)
-    expect site.read(flat, from, 51_000).status() == 201
-    expect site.read(flat, "2026-06-12", 51_010).status() == 201
-    expect_conflict(site.read(flat, "2026-06-20", 51_020), "ran_while_shut")
-    expect site.caretaker.get("{flat}/readings").int_at("items.size") == 3
+    shutoff = site.shut([site.flat], from, none)
+    expect site.read(site.flat, from, 51_000).status() == 201
+    expect site.read(site.flat, "2026-06-12", 51_010).status() == 201
+    expect_conflict(site.read(site.flat, "2026-06-20", 51_020), "ran_while_shut")
+    expect site.caretaker.get("{site.flat}/readings").int_at("items.size") == 3
 
-    expect site.caretaker.put(shutoff, shutoff_body([flat_id], from, "2026-06-15")).status() == 204
-    expect site.read(flat, "2026-06-20", 51_020).status() == 201
+    expect site.caretaker.put(shutoff, shutoff_body([site.flat], from, "2026-06-15")).status()
+      == 204
+    expect site.read(site.flat, "2026-06-20", 51_020).status() == 201
     before = site.shutoffs().body
-    longer = shutoff_body([flat_id], from, "2026-06-25")
+    longer = shutoff_body([site.flat], from, "2026-06-25")
     expect_conflict(site.caretaker.put(shutoff, longer), "ran_while_shut")
     expect site.shutoffs().body == before
   })
@@ -994,39 +1024,42 @@ test "a meter may count its resolution while its pipe is shut, and no more" {
 
 test "a shutoff can't join two others across which a meter ran" {
   with_server(() => {
-    site = add_one_flat()
-    _ = site.fit(site.garden, "2026-06-02", 0)
-    expect site.read(site.garden, "2026-06-28", 500).status() == 201
-    _ = site.shut([garden_id], none, start_of("06-10"))
-    _ = site.shut([garden_id], start_of("06-20"), none)
+    site = add_site()
+    garden = site.add_garden(site.cistern_section_id)
+    _ = site.fit(garden, "2026-06-02", 0)
+    expect site.read(garden, "2026-06-28", 500).status() == 201
+    _ = site.shut([garden], none, start_of("06-10"))
+    _ = site.shut([garden], start_of("06-20"), none)
     expect_conflict(
-      site.try_to_shut(all_four, start_of("06-10"), start_of("06-20")),
+      site.try_to_shut(site.every_pipe(), start_of("06-10"), start_of("06-20")),
       "ran_while_shut",
     )
-    _ = site.shut(all_four, start_of("06-10"), in_june("19T23:59"))
+    _ = site.shut(site.every_pipe(), start_of("06-10"), in_june("19T23:59"))
   })
 }
 
 test "a correction, an old meter's last figure or a removed fitting can't have a shut pipe run" {
   with_server(() => {
-    site = add_one_flat()
-    _ = site.shut([garden_id], "2026-06-01", none)
-    _ = site.fit(site.garden, "2026-06-02", 100)
-    replaced = "{site.path}/readings/{site.fit(site.garden, "2026-06-05", 900, old_liters: 101)}"
-    last = "{site.path}/readings/{site.read(site.garden, "2026-06-09", 901).int_at("id")}"
+    site = add_site()
+    garden = site.add_garden(site.cistern_section_id)
+    _ = site.shut([garden], "2026-06-01", none)
+    _ = site.fit(garden, "2026-06-02", 100)
+    replaced = "{site.path}/readings/{site.fit(garden, "2026-06-05", 900, old_liters: 101)}"
+    last = "{site.path}/readings/{site.read(garden, "2026-06-09", 901).int_at("id")}"
     expect_conflict(site.caretaker.put(last, entry("2026-06-09", 902)), "ran_while_shut")
     expect_conflict(site.caretaker.put(replaced, fitting("2026-06-05", 900, 102)), "ran_while_shut")
     expect_conflict(site.caretaker.delete(replaced), "ran_while_shut")
-    expect site.caretaker.get("{site.garden}/readings").int_at("items.size") == 3
+    expect site.caretaker.get("{garden}/readings").int_at("items.size") == 3
   })
 }
 
 test "any other fault in a reading is reported before that its pipe was shut" {
   with_server(() => {
-    site = add_one_flat()
-    _ = site.shut([garden_id], "2026-06-01", none)
-    _ = site.fit(site.garden, "2026-06-02", 100)
-    path = "{site.garden}/readings"
+    site = add_site()
+    garden = site.add_garden(site.cistern_section_id)
+    _ = site.shut([garden], "2026-06-01", none)
+    _ = site.fit(garden, "2026-06-02", 100)
+    path = "{garden}/readings"
     for (body, code) in [
       (entry("2026-06-02", 500), "order_unknown"),
       (entry("2026-06-09", 50), "runs_backward"),
@@ -1043,13 +1076,14 @@ test "any other fault in a reading is reported before that its pipe was shut" {
 
 test "a reading and a shutoff that are entered at once can't have a shut pipe run together" {
   with_server(() => {
-    site = add_one_flat()
-    _ = site.fit(site.garden, "2026-06-02", 0)
+    site = add_site()
+    garden = site.add_garden(site.cistern_section_id)
+    _ = site.fit(garden, "2026-06-02", 0)
     statuses = simulate(only: [], () => tasks.map_index(2, i => {
       if i == 0 {
-        installer().post("{site.garden}/readings", entry("2026-06-09", 500)).status()
+        installer().post("{garden}/readings", entry("2026-06-09", 500)).status()
       } else {
-        site.try_to_shut([garden_id], "2026-06-01", none).status()
+        site.try_to_shut([garden], "2026-06-01", none).status()
       }
     }))
 
@@ -1065,17 +1099,18 @@ fn Site.balance(self, from: Str = "2026-06-01", to: Str = "2026-06-30") -> Reply
 
 test "a capped pipe carried only what its meter counted before, and nothing in later months" {
   with_server(() => {
-    site = add_one_flat()
-    site.fit_usual(site.apartment_pipes[0], start_of("06-01"), 0)
-    expect site.read(site.apartment_pipes[0], start_of("06-11"), 3_000).status() == 201
-    expect site.balance().json_at("pipes.3.passed") == `{"least":2856,"most":null}`
+    site = add_site()
+    garden = site.add_garden(site.cistern_section_id)
+    site.fit_usual(site.flat, start_of("06-01"), 0)
+    expect site.read(site.flat, start_of("06-11"), 3_000).status() == 201
+    expect site.balance().json_at("pipes.2.passed") == `{"least":2856,"most":null}`
     expect site.shares("2026-06").json_at("is_provisional") == "true"
 
-    shutoff = site.shut([flat_id, garden_id], start_of("06-11"), none)
+    shutoff = site.shut([site.flat, garden], start_of("06-11"), none)
     expect_conflict(site.caretaker.get("{shutoff}/test"), "not_a_test")
-    expect installer().delete("{site.garden}?never_existed=true").status() == 409
-    expect site.balance().json_at("pipes.3.passed") == `{"least":2856,"most":3159}`
-    expect site.balance().json_at("pipes.2.passed.most") == "null"
+    expect installer().delete("{garden}?never_existed=true").status() == 409
+    expect site.balance().json_at("pipes.2.passed") == `{"least":2856,"most":3159}`
+    expect site.balance().json_at("pipes.3.passed.most") == "null"
     expect site.shares("2026-06").json_at("is_provisional") == "false"
     for at in [2, 3] {
       expect site.balance("2026-07-01", "2026-07-31").json_at("pipes.{at}.passed")
@@ -1090,7 +1125,8 @@ const dusk: Str = "2026-06-10T22:00:00-06:00"
 const dawn: Str = "2026-06-11T06:00:00-06:00"
 
 fn add_night(cistern_at_dawn: Int = 14_400) -> Site {
-  site = add_one_flat()
+  site = add_site(has_depths: false)
+  _ = site.add_garden(site.cistern_section_id)
   for (at, cistern, roof) in [(dusk, 15_000, 2_000), (dawn, cistern_at_dawn, 1_980)] {
     expect site.level(site.cistern, at, cistern).status() == 201
     expect site.level(site.roof_tank, at, roof).status() == 201
@@ -1129,13 +1165,13 @@ test "a night with every pipe shut shows a leak, until the shutoff is removed" {
   with_server(() => {
     site = add_night()
     expect site.leaks() == []
-    shutoff = site.shut(all_four, dusk, dawn)
+    shutoff = site.shut(site.every_pipe(), dusk, dawn)
     expect site.verdicts(shutoff)
       == [`{"least":400,"most":800} [] "leak"`, `{"least":-80,"most":120} [] "holds"`]
     reply = site.caretaker.get("{shutoff}/test")
     expect reply.text_at("sections.1.from.earliest") == "2026-06-11T04:00:00.000Z"
     expect reply.text_at("sections.1.to.latest") == "2026-06-11T12:00:00.000Z"
-    expect site.residents[0].get("{shutoff}/test").status() == 403
+    expect site.resident.get("{shutoff}/test").status() == 403
     expect site.leaks() == [("Cistern", 400, 1_200)]
     expect site.caretaker.delete(shutoff).status() == 204
     expect site.leaks() == [] and site.caretaker.get("{shutoff}/test").status() == 404
@@ -1146,7 +1182,7 @@ test "a night's leak still shows in a year with three levels a day" {
   set_time_limit(2m)
   with_server(() => {
     site = add_night()
-    _ = site.shut(all_four, dusk, dawn)
+    _ = site.shut(site.every_pipe(), dusk, dawn)
     for day in -365..0 {
       for hour in [8, 12, 16] {
         at = time.format(samples.hour(24 * day + hour).earliest)
@@ -1161,7 +1197,8 @@ test "a night's leak still shows in a year with three levels a day" {
 test "with the pump open, a night's leak is in the cistern and the roof together" {
   with_server(() => {
     site = add_night()
-    expect site.verdicts(site.shut([mains_id, garden_id, flat_id], dusk, dawn)) == [
+    all_but_pump = site.every_pipe().filter(pipe => pipe != site.pump)
+    expect site.verdicts(site.shut(all_but_pump, dusk, dawn)) == [
       `{"least":null,"most":800} [2] "cannot_tell"`,
       `{"least":-80,"most":null} [2] "cannot_tell"`,
     ]
@@ -1172,7 +1209,7 @@ test "with the pump open, a night's leak is in the cistern and the roof together
 test "a level that may have been read before the valves were shut shows no leak" {
   with_server(() => {
     site = add_night()
-    shutoff = site.shut(all_four, "{in_june("10T21:30")}/{in_june("10T22:30")}", dawn)
+    shutoff = site.shut(site.every_pipe(), "{in_june("10T21:30")}/{in_june("10T22:30")}", dawn)
     expect site.verdicts(shutoff) == [`null null "cannot_tell"`, `null null "cannot_tell"`]
     expect site.caretaker.get("{shutoff}/test").json_at("sections.0")
       == `{"id":1,"name":"Cistern","from":null,"to":null,"loss":null,"open_pipe_ids":null,"verdict":"cannot_tell"}`
@@ -1183,10 +1220,10 @@ test "a level that may have been read before the valves were shut shows no leak"
 test "two shutoffs that touch show a night's leak, and two that are a minute apart don't" {
   with_server(() => {
     site = add_night()
-    _ = site.shut(all_four, dusk, in_june("11T02:00"))
-    second = site.shut(all_four, in_june("11T02:00"), dawn)
+    _ = site.shut(site.every_pipe(), dusk, in_june("11T02:00"))
+    second = site.shut(site.every_pipe(), in_june("11T02:00"), dawn)
     expect site.leaks() == [("Cistern", 400, 1_200)]
-    later = shutoff_body(all_four, in_june("11T02:01"), dawn)
+    later = shutoff_body(site.every_pipe(), in_june("11T02:01"), dawn)
     expect site.caretaker.put(second, later).status() == 204
     expect site.leaks() == []
   })
@@ -1204,46 +1241,26 @@ test "a truck that may have been unloading leaves a leak a leak, but nothing can
       expect site.deliver(in_june("11T06:30"), 10_000, "1800").status() == 201
     }
 
-    expect site.verdicts(site.shut(all_four, dusk, dawn))[0] == expected
+    expect site.verdicts(site.shut(site.every_pipe(), dusk, dawn))[0] == expected
   })
 }
 
 test "a test has both times, and at most seven days surely shut" {
   with_server(() => {
-    site = add_one_flat()
+    site = add_site()
     for shutoff in [
-      site.shut(all_four, dusk, none),
-      site.shut(all_four, none, dawn),
-      site.shut(all_four, dusk, in_june("17T22:01")),
+      site.shut(site.every_pipe(), dusk, none),
+      site.shut(site.every_pipe(), none, dawn),
+      site.shut(site.every_pipe(), dusk, in_june("17T22:01")),
     ] {
       expect_conflict(site.caretaker.get("{shutoff}/test"), "not_a_test")
     }
 
-    expect site.verdicts(site.shut(all_four, "2026-06-01", "2026-06-09")).size == 2
+    expect site.verdicts(site.shut(site.every_pipe(), "2026-06-01", "2026-06-09")).size == 2
   })
 }
 
 // ## Levels in centimeters
-
-// A centimeter is 100 liters in the cistern, and 15.625 on the roof. Its pipes have the ids 1 to 3.
-// It has no garden tap.
-fn add_with_depths(cistern_tolerance: Int = 100) -> Site {
-  path = add_building("Durango 12")
-  basement = add(installer(), "{path}/sections", named("Cistern"))
-  roof = add(installer(), "{path}/sections", named("Roof"))
-  apartment = add(installer(), "{path}/apartments", named("A"))
-  Site {
-    caretaker: add_person(path, "Chuy"),
-    residents: [add_person(path, "Ana", apartment)],
-    cistern: add_tank(path, "Cistern", basement, 20_000, cistern_tolerance, depth: 200),
-    roof_tank: add_tank(path, "Roof", roof, 2_500, 50, depth: 160),
-    mains: add_pipe(path, "Mains", none, basement),
-    pump: add_pipe(path, "Pump", basement, roof),
-    apartment_pipes: [add_pipe(path, "Flat", roof, none, apartment)],
-    garden: "",
-    path,
-  }
-}
 
 fn Site.correct_cistern(self, depth: Int?, capacity: Int = 20_000) -> Reply {
   body = json.object()
@@ -1262,7 +1279,7 @@ fn Site.depth_of(self, tank_at: Int) -> Text {
 
 test "a tank's depth is from 1 to 2,000 centimeters, and a correction that leaves it out removes it" {
   with_server(() => {
-    site = add_with_depths()
+    site = add_site()
     spare = `{"name":"Spare","section_id":1,"capacity_liters":900,"tolerance_liters":5`
     for depth in ["0", "2001", "80.5"] {
       refused = installer().post("{site.path}/tanks", spare + ",\"depth_cm\":{depth}}")
@@ -1297,7 +1314,7 @@ fn Site.figures(self, tank: Str) -> List<Text> {
 
 test "a level is listed as it was entered, and centimeters with the nearest liters too" {
   with_server(() => {
-    site = add_with_depths()
+    site = add_site()
     for at, cm in [0, 2, 4, 128, 160] {
       expect site.stick(site.roof_tank, "2026-06-0{at + 1}", cm).status() == 201
     }
@@ -1310,7 +1327,7 @@ test "a level is listed as it was entered, and centimeters with the nearest lite
 
 test "a level has either liters or whole centimeters, within a depth that its tank has" {
   with_server(() => {
-    site = add_with_depths()
+    site = add_site()
     for (figures, field) in [
       (`,"cm":161`, "cm"),
       (`,"cm":-1`, "cm"),
@@ -1323,7 +1340,7 @@ test "a level has either liters or whole centimeters, within a depth that its ta
       expect refused.status() == 400 and refused.text_at("field") == field
     }
 
-    spare = add_tank(site.path, "Spare", 1, 900, 5)
+    spare = add_tank(site.path, "Spare", site.cistern_section_id, 900, 5)
     for cm in [10, 0] { expect site.stick(spare, "2026-06-01", cm).status() == 400 }
     expect site.figures(site.roof_tank) == [] and site.figures(spare) == []
   })
@@ -1331,7 +1348,7 @@ test "a level has either liters or whole centimeters, within a depth that its ta
 
 test "both kinds of level share a tank's times, and its hundred a month" {
   with_server(() => {
-    site = add_with_depths()
+    site = add_site()
     expect site.stick(site.cistern, "2027-03-02", 10).text_at("field") == "at"
     for n in 0..50 {
       (first, second) = (written(samples.hour(2 * n)), written(samples.hour(2 * n + 1)))
@@ -1350,7 +1367,7 @@ test "both kinds of level share a tank's times, and its hundred a month" {
 // Every pipe is shut from dusk to dawn, and the roof stays at 128 centimeters. Returns the shutoff.
 fn Site.shut_for_the_night(self) -> Text {
   for at in [dusk, dawn] { expect @stick(@roof_tank, at, 128).status() == 201 }
-  @shut([1, 2, 3], dusk, dawn)
+  @shut(@every_pipe(), dusk, dawn)
 }
 
 const roof_holds: Str = `{"least":-116,"most":116} [] "holds"`
@@ -1359,7 +1376,7 @@ test "a night's fall of ten centimeters is a leak, whichever way its first level
   (first, least, most) =
     each((stick_entry(dusk, 150), 700, 1_300), (entry(dusk, 15_000), 750, 1_250))
   with_server(() => {
-    site = add_with_depths()
+    site = add_site()
     shutoff = site.shut_for_the_night()
     _ = add(site.caretaker, "{site.cistern}/levels", first)
     _ = add(site.caretaker, "{site.cistern}/levels", stick_entry(dawn, 140))
@@ -1371,7 +1388,7 @@ test "a night's fall of ten centimeters is a leak, whichever way its first level
 
 test "a stick that stays at its mark holds, and one that rises ten centimeters is a surplus" {
   with_server(() => {
-    site = add_with_depths()
+    site = add_site()
     shutoff = site.shut_for_the_night()
     expect site.stick(site.cistern, dusk, 150).status() == 201
     second = site.stick(site.cistern, dawn, 150).int_at("id")
@@ -1386,7 +1403,7 @@ test "a stick that stays at its mark holds, and one that rises ten centimeters i
 
 test "a fall of one mark isn't a leak, though it's listed as more than the tolerances" {
   with_server(() => {
-    site = add_with_depths(cistern_tolerance: 10)
+    site = add_site(cistern_tolerance: 10)
     shutoff = site.shut_for_the_night()
     for (at, cm) in [(dusk, 150), (dawn, 149)] {
       expect site.stick(site.cistern, at, cm).status() == 201
@@ -1400,7 +1417,7 @@ test "a fall of one mark isn't a leak, though it's listed as more than the toler
 
 test "a past night's leak follows a corrected depth or capacity" {
   with_server(() => {
-    site = add_with_depths()
+    site = add_site()
     _ = site.shut_for_the_night()
     for (at, cm) in [(dusk, 150), (dawn, 140)] {
       expect site.stick(site.cistern, at, cm).status() == 201
@@ -1414,7 +1431,7 @@ test "a past night's leak follows a corrected depth or capacity" {
 
 test "centimeters follow a corrected depth or capacity, and liters stay as they are" {
   with_server(() => {
-    site = add_with_depths()
+    site = add_site()
     expect site.stick(site.cistern, "2026-06-01", 150).status() == 201
     expect site.level(site.cistern, "2026-06-02", 9_000).status() == 201
     expect site.correct_cistern(250).status() == 204
@@ -1428,7 +1445,7 @@ test "centimeters follow a corrected depth or capacity, and liters stay as they 
 
 test "a correction can't leave a level deeper than its tank, or in one with no depth" {
   with_server(() => {
-    site = add_with_depths()
+    site = add_site()
     expect site.stick(site.roof_tank, "2026-06-01", 160).status() == 201
     level = site.stick(site.cistern, "2026-06-01", 150).int_at("id")
     empty = site.stick(site.cistern, "2026-06-02", 0).int_at("id")
@@ -1449,7 +1466,7 @@ test "a correction can't leave a level deeper than its tank, or in one with no d
 test "of a level and a correction that race, and that don't fit together, one is refused" {
   depth = each(some(149), none)
   with_server(() => {
-    site = add_with_depths()
+    site = add_site()
     statuses = simulate(only: [], () => tasks.map_index(2, i => {
       if i == 0 {
         site.correct_cistern(depth).status()
@@ -1522,7 +1539,7 @@ fn Site.date_roof_tank(self, from: Str?, until: Str?) -> Reply {
 // Returns the path of the new one, which holds 1,100 liters.
 fn Site.replace_roof_tank(self, on_day: Str) -> Text {
   expect @date_roof_tank(none, on_day).status() == 204
-  @add_new_tank(2, 1_100, on_day)
+  @add_new_tank(@roof_section_id, 1_100, on_day)
 }
 
 fn Site.days_of(self, tank_at: Int) -> Text {
@@ -1532,7 +1549,7 @@ fn Site.days_of(self, tank_at: Int) -> Text {
 
 test "a tank's days are in order and not after today, and a correction that leaves one out removes it" {
   with_server(() => {
-    site = add_with_depths()
+    site = add_site()
     for (from, until, field) in [
       ("2026-06-20", "2026-06-19", "until"),
       ("2026-06-20", "2027-03-02", "until"),
@@ -1542,12 +1559,15 @@ test "a tank's days are in order and not after today, and a correction that leav
       ("1899-12-31", "2026-06-20", "from"),
       ("", "2026-06-20", "from"),
     ] {
-      for refused in [site.try_new_tank(2, 900, from, until), site.date_roof_tank(from, until)] {
+      for refused in [
+        site.try_new_tank(site.roof_section_id, 900, from, until),
+        site.date_roof_tank(from, until),
+      ] {
         expect refused.status() == 400 and refused.text_at("field") == field
       }
     }
 
-    expect site.try_new_tank(2, 900, "2026-06-20", "2026-06-20").status() == 201
+    expect site.try_new_tank(site.roof_section_id, 900, "2026-06-20", "2026-06-20").status() == 201
     expect site.days_of(1) == "null null" and site.days_of(2) == `"2026-06-20" "2026-06-20"`
     expect site.date_roof_tank("1900-01-01", "2027-03-01").status() == 204
     expect site.days_of(1) == `"1900-01-01" "2027-03-01"`
@@ -1563,7 +1583,7 @@ fn Site.deliver_to(self, tank: Str, at: Str) -> Reply {
 
 test "a replaced tank takes no level or truck after its last day, nor the new one before its first" {
   with_server(() => {
-    site = add_with_depths()
+    site = add_site()
     expect site.stick(site.roof_tank, dawn, 128).status() == 201
     new = site.replace_roof_tank("2026-06-20")
     expect site.stick(site.roof_tank, "2026-06-20", 100).status() == 201
@@ -1578,7 +1598,7 @@ test "a replaced tank takes no level or truck after its last day, nor the new on
 test "an entry has to be wholly within its tank's days, whichever of the two is given first" {
   kind = each("levels", "deliveries")
   with_server(() => {
-    site = add_with_depths()
+    site = add_site()
     enter = "{site.roof_tank}/{kind}"
     for (at, is_within) in [
       (in_june("09T23:59"), false),
@@ -1612,7 +1632,7 @@ test "an entry has to be wholly within its tank's days, whichever of the two is 
 test "of an entry and a last day before it that race, one is refused" {
   is_truck = each(true, false)
   with_server(() => {
-    site = add_with_depths()
+    site = add_site()
     statuses = simulate(only: [], () => tasks.map_index(2, i => {
       if i == 0 {
         site.date_roof_tank(none, "2026-06-20").status()
@@ -1629,25 +1649,25 @@ test "of an entry and a last day before it that race, one is refused" {
 
 // Shuts the pipes from 22:00 on a day of 2026 to 06:00, when each tank goes from one mark to the
 // other. Returns the shutoff.
-fn Site.night(self, day: Str, pipe_ids: [Int], marks: [(Str, Int, Int)]) -> Text {
+fn Site.night(self, day: Str, pipes: [Text], marks: [(Str, Int, Int)]) -> Text {
   evening = time.parse("2026-{day}T22:00:00-06:00") else panic("it's a day")
   (from, until) = (time.format(evening), time.format(evening + 8h))
   for (tank, first, last) in marks {
     expect @stick(tank, from, first).status() == 201 and @stick(tank, until, last).status() == 201
   }
 
-  @shut(pipe_ids, from, until)
+  @shut(pipes, from, until)
 }
 
 test "a tank that's added with its first day doesn't erase an earlier leak" {
   with_server(() => {
-    site = add_with_depths()
-    shutoff = site.night("06-10", [1, 2, 3], [(site.cistern, 150, 100)])
+    site = add_site()
+    shutoff = site.night("06-10", site.every_pipe(), [(site.cistern, 150, 100)])
     expect site.leaks() == [("Cistern", 4_700, 14_100)]
     expect site.verdicts(shutoff)[0] == `{"least":4700,"most":5300} [] "leak"`
     before = (site.balance().body, site.verdicts(shutoff))
 
-    added = site.add_new_tank(1, 5_000, from: "2026-07-01")
+    added = site.add_new_tank(site.cistern_section_id, 5_000, from: "2026-07-01")
     expect (site.balance().body, site.verdicts(shutoff)) == before
     expect site.leaks(to: "2026-07-31") == [("Cistern", 4_700, 14_100)]
 
@@ -1658,17 +1678,21 @@ test "a tank that's added with its first day doesn't erase an earlier leak" {
 
 test "a tank that's replaced by a smaller one invents no leak, and the new one can be tested" {
   with_server(() => {
-    site = add_with_depths()
-    _ = site.night("06-10", [1, 3], [(site.cistern, 150, 140), (site.roof_tank, 64, 128)])
+    site = add_site()
+    _ = site.night(
+      "06-10",
+      [site.mains, site.flat],
+      [(site.cistern, 150, 140), (site.roof_tank, 64, 128)],
+    )
     new = site.replace_roof_tank("2026-06-20")
 
     (from, until) = (in_june("19T22:00"), in_june("21T06:00"))
     expect site.stick(site.roof_tank, from, 128).status() == 201
     expect site.stick(new, until, 0).status() == 201
-    expect site.verdicts(site.shut([1, 2, 3], from, until))[1] == `null null "cannot_tell"`
+    expect site.verdicts(site.shut(site.every_pipe(), from, until))[1] == `null null "cannot_tell"`
     expect site.leaks() == []
 
-    in_july = site.night("07-20", [1, 2, 3], [(new, 110, 10)])
+    in_july = site.night("07-20", site.every_pipe(), [(new, 110, 10)])
     expect site.verdicts(in_july)[1] == `{"least":890,"most":1055} [] "leak"`
     expect site.leaks(to: "2026-07-31") == [("Roof", 890, 2_670)]
   })
@@ -1678,9 +1702,13 @@ test "a tank that's replaced by a smaller one invents no leak, and the new one c
 
 test "June's leak on the roof doesn't hide July's, which can't be pinned on one section" {
   with_server(() => {
-    site = add_with_depths()
-    _ = site.night("06-10", [1, 2, 3], [(site.roof_tank, 128, 64)])
-    _ = site.night("07-20", [1, 3], [(site.cistern, 150, 130), (site.roof_tank, 128, 128)])
+    site = add_site()
+    _ = site.night("06-10", site.every_pipe(), [(site.roof_tank, 128, 64)])
+    _ = site.night(
+      "07-20",
+      [site.mains, site.flat],
+      [(site.cistern, 150, 130), (site.roof_tank, 128, 128)],
+    )
     expect site.leaks(to: "2026-07-31")
       == [("Cistern and Roof", 1_584, 4_752), ("Roof", 884, 2_652)]
     for at in [0, 1] {
@@ -1691,9 +1719,9 @@ test "June's leak on the roof doesn't hide July's, which can't be pinned on one 
 
 test "June's leak in the cistern doesn't hide a smaller one there in July" {
   with_server(() => {
-    site = add_with_depths()
-    _ = site.night("06-10", [1, 2, 3], [(site.cistern, 150, 100)])
-    _ = site.night("07-20", [1, 2, 3], [(site.cistern, 150, 140)])
+    site = add_site()
+    _ = site.night("06-10", site.every_pipe(), [(site.cistern, 150, 100)])
+    _ = site.night("07-20", site.every_pipe(), [(site.cistern, 150, 140)])
     expect site.leaks(to: "2026-07-31") == [("Cistern", 4_700, 14_100), ("Cistern", 700, 2_100)]
   })
 }
@@ -1712,14 +1740,14 @@ test "fitting a meter on each riser doesn't hide a leak in the roof and the rise
   (risers, pumped, to, least) =
     each((8, 100_000, "2026-08-31", 30_573), (6, 80_000, "2026-06-30", 10_521))
   with_server(() => {
-    site = add_with_depths()
-    expect installer().delete(site.apartment_pipes[0]).status() == 204
+    site = add_site()
+    expect installer().delete(site.flat).status() == 204
     site.count_monthly(site.pump, "01", pumped)
     inlets = List.filled_by(risers, n => {
-      riser = add(installer(), "{site.path}/sections", named("Riser {n}"))
-      apartment = add(installer(), "{site.path}/apartments", named("{n}"))
+      riser = add_section(site.path, "Riser {n}")
+      apartment = add_apartment(site.path, "{n}")
       site.count_monthly(add_pipe(site.path, "Flat {n}", riser, none, apartment), "01", 10_000)
-      add_pipe(site.path, "Riser {n}", 2, riser)
+      add_pipe(site.path, "Riser {n}", site.roof_section_id, riser)
     })
 
     zone = "Roof and " + List.filled_by(risers, n => "Riser {n}").join(" and ")
@@ -1743,15 +1771,15 @@ fn Site.drawn(self, months: [Str]) -> List<Int> {
 
 test "a flat that was shut has its use spread over the rest of the time" {
   with_server(() => {
-    site = add_one_flat()
-    site.fit_usual(site.apartment_pipes[0], start_of("06-01"), 0)
-    expect site.read(site.apartment_pipes[0], start_of("08-01"), 6_100).status() == 201
+    site = add_site()
+    site.fit_usual(site.flat, start_of("06-01"), 0)
+    expect site.read(site.flat, start_of("08-01"), 6_100).status() == 201
     site.count_june(site.mains, 90_000)
     expect site.deliver("2026-06-10", 10_000, "1800").status() == 201
     expect site.drawn(["2026-06", "2026-07"]) == [3_000, 3_100]
     site.expect_june(100_000, "54.00", is_provisional: false, mains_uncounted: false)
 
-    _ = site.shut([flat_id], start_of("06-21"), start_of("07-22"))
+    _ = site.shut([site.flat], start_of("06-21"), start_of("07-22"))
     expect site.drawn(["2026-06", "2026-07"]) == [4_066, 2_033]
     site.expect_june(100_000, "73.18", is_provisional: false, mains_uncounted: false)
     expect site.shares("2026-06").json_at("trucks.0.common.pesos") == "1726.82"
@@ -1760,10 +1788,10 @@ test "a flat that was shut has its use spread over the rest of the time" {
 
 test "a shutoff moves liters to months that it doesn't touch, and drops none" {
   with_server(() => {
-    site = add_one_flat()
-    site.fit_usual(site.apartment_pipes[0], start_of("04-01"), 0)
-    expect site.read(site.apartment_pipes[0], start_of("09-01"), 12_400).status() == 201
-    _ = site.shut([flat_id], "2026-06-01", "2026-07-01")
+    site = add_site()
+    site.fit_usual(site.flat, start_of("04-01"), 0)
+    expect site.read(site.flat, start_of("09-01"), 12_400).status() == 201
+    _ = site.shut([site.flat], "2026-06-01", "2026-07-01")
     expect site.drawn(["2026-04", "2026-05", "2026-06", "2026-07", "2026-08"])
       == [3_000, 3_100, 100, 3_100, 3_100]
   })
@@ -1772,13 +1800,13 @@ test "a shutoff moves liters to months that it doesn't touch, and drops none" {
 test "mains that were shut all month aren't uncounted" {
   has_from = each(true, false)
   with_server(() => {
-    site = add_one_flat()
+    site = add_site()
     site.count_june(site.pump, 12_000)
-    site.count_june(site.apartment_pipes[0], 5_000)
+    site.count_june(site.flat, 5_000)
     expect site.deliver("2026-06-10", 10_000, "1800").status() == 201
     site.expect_june(12_000, "750.00", is_provisional: false, mains_uncounted: true)
 
-    _ = site.shut([mains_id], if has_from { "2026-05-20" } else { none }, "2026-07-05")
+    _ = site.shut([site.mains], if has_from { "2026-05-20" } else { none }, "2026-07-05")
     site.expect_june(10_000, "900.00", is_provisional: false, mains_uncounted: false)
     expect site.shares("2026-07").json_at("mains_uncounted") == "true"
   })
@@ -1788,14 +1816,12 @@ test "mains that were shut all month aren't uncounted" {
 
 test "a reading with an extra digit doesn't go into a final bill" {
   with_server(() => {
-    site = add_with_depths()
-    (flat, neighbor) =
-      (site.apartment_pipes[0], add(installer(), "{site.path}/apartments", named("B")))
-    site.count_june(add_pipe(site.path, "B", 2, none, neighbor), 12_000)
+    site = add_site()
+    site.count_june(site.add_neighbor().flat, 12_000)
     site.count_june(site.mains, 20_000)
     expect site.deliver("2026-06-10", 10_000, "1800").status() == 201
-    site.fit_usual(flat, start_of("06-01"), 52_000)
-    reading = "{site.path}/readings/{site.read(flat, start_of("07-01"), 640_000).int_at("id")}"
+    site.fit_usual(site.flat, start_of("06-01"), 52_000)
+    reading = "{site.path}/readings/{site.read(site.flat, start_of("07-01"), 640_000).int_at("id")}"
 
     for (dial, whole, pesos, neighbors, is_provisional) in [
       (640_000, 600_000, "1764.00", "36.00", true),
@@ -1813,7 +1839,7 @@ test "a reading with an extra digit doesn't go into a final bill" {
 // June and July each have a truck, and 20,000 liters from the mains. The flat's meter is fitted as
 // June begins, and its pipe is shut on June 10 with no until. Returns that shutoff too.
 fn add_forgotten_shutoff() -> (Site, Text) {
-  site = add_with_depths()
+  site = add_site()
   site.count_june(site.mains, 20_000)
   for day in ["08-01", "10-01"] {
     expect site.read(site.mains, start_of(day), 40_000).status() == 201
@@ -1823,8 +1849,8 @@ fn add_forgotten_shutoff() -> (Site, Text) {
     expect site.deliver(day, 10_000, "1800").status() == 201
   }
 
-  site.fit_usual(site.apartment_pipes[0], start_of("06-01"), 0)
-  shutoff = site.shut([3], dusk, none)
+  site.fit_usual(site.flat, start_of("06-01"), 0)
+  shutoff = site.shut([site.flat], dusk, none)
   (site, shutoff)
 }
 
@@ -1832,7 +1858,7 @@ fn add_forgotten_shutoff() -> (Site, Text) {
 fn Site.bills(self, months: [Str]) -> List<Text> {
   months.map(month => {
     all = @shares("2026-{month}")
-    own = @residents[0].get("{@path}/my-share?month=2026-{month}")
+    own = @resident.get("{@path}/my-share?month=2026-{month}")
     expect own.json_at("is_provisional") == all.json_at("is_provisional")
     own.json_at("pesos") + if own.json_at("is_provisional") == "true" { "?" } else { "" }
   })
@@ -1842,13 +1868,13 @@ test "a shutoff that nobody ended leaves the bills provisional, until it's ended
   is_ended = each(true, false)
   with_server(() => {
     (site, shutoff) = add_forgotten_shutoff()
-    expect site.read(site.apartment_pipes[0], start_of("08-01"), 24_400).status() == 201
+    expect site.read(site.flat, start_of("08-01"), 24_400).status() == 201
     expect site.bills(["05", "06", "07", "09"]) == ["0.00", "1464.00?", "0.00?", "0.00?"]
     if is_ended {
-      expect site.caretaker.put(shutoff, shutoff_body([3], dusk, dawn)).status() == 204
+      expect site.caretaker.put(shutoff, shutoff_body([site.flat], dusk, dawn)).status() == 204
       expect site.bills(["06", "07"]) == ["715.86", "748.08"]
     } else {
-      expect site.read(site.apartment_pipes[0], start_of("08-02"), 24_400).status() == 201
+      expect site.read(site.flat, start_of("08-02"), 24_400).status() == 201
       expect site.bills(["06", "07", "09"]) == ["1464.00", "0.00", "0.00"]
     }
   })
@@ -1858,14 +1884,13 @@ test "a new meter doesn't settle a shutoff that nobody ended, until it's read to
   old_liters = each(some(24_400), none)
   with_server(() => {
     (site, _) = add_forgotten_shutoff()
-    flat = site.apartment_pipes[0]
     if old_liters is none {
-      expect site.read(flat, start_of("08-01"), 24_400).status() == 201
+      expect site.read(site.flat, start_of("08-01"), 24_400).status() == 201
     }
 
-    _ = site.fit(flat, start_of("08-05"), 0, old_liters)
+    _ = site.fit(site.flat, start_of("08-05"), 0, old_liters)
     expect site.bills(["06", "09"]) == ["1464.00?", "0.00?"]
-    expect site.read(flat, start_of("08-06"), 0).status() == 201
+    expect site.read(site.flat, start_of("08-06"), 0).status() == 201
     expect site.bills(["06", "09"]) == ["1464.00", "0.00"]
   })
 }
@@ -1873,9 +1898,10 @@ test "a new meter doesn't settle a shutoff that nobody ended, until it's read to
 test "two shutoffs that touch began when the first did, whichever month is asked for" {
   with_server(() => {
     (site, shutoff) = add_forgotten_shutoff()
-    expect site.caretaker.put(shutoff, shutoff_body([3], dusk, start_of("07-01"))).status() == 204
-    _ = site.shut([3], start_of("07-01"), none)
-    expect site.read(site.apartment_pipes[0], "2026-07-01T08:00:00-06:00", 24_400).status() == 201
+    expect site.caretaker.put(shutoff, shutoff_body([site.flat], dusk, start_of("07-01"))).status()
+      == 204
+    _ = site.shut([site.flat], start_of("07-01"), none)
+    expect site.read(site.flat, "2026-07-01T08:00:00-06:00", 24_400).status() == 201
     expect site.bills(["06", "09"]) == ["1464.00?", "0.00?"]
   })
 }
@@ -1884,7 +1910,7 @@ test "a pipe that's read within a day of being capped has final bills" {
   at = each("11T08:00", "11T22:00")
   with_server(() => {
     (site, _) = add_forgotten_shutoff()
-    expect site.read(site.apartment_pipes[0], in_june(at), 24_400).status() == 201
+    expect site.read(site.flat, in_june(at), 24_400).status() == 201
     expect site.bills(["06", "07"]) == ["1464.00", "0.00"]
   })
 }
@@ -1895,8 +1921,8 @@ test "a pipe that's read within a day of being capped has final bills" {
 
 fn lay_out(plumbing: Plumbing) {
   path = add_building("Durango 12")
-  for each in plumbing.apartments { _ = add(installer(), "{path}/apartments", named(each.name)) }
-  for each in plumbing.sections { _ = add(installer(), "{path}/sections", named(each.name)) }
+  for each in plumbing.apartments { _ = add_apartment(path, each.name) }
+  for each in plumbing.sections { _ = add_section(path, each.name) }
   for tank in plumbing.tanks {
     body = json.object()
       .put("name", tank.name)
@@ -2166,7 +2192,7 @@ test "the server accepts just the entries, corrections and removals that a plain
 // Shuts the mains from the start of one day to the start of another.
 fn Site.shut_days(self, first: Int, end: Int) -> Reply {
   (from, until) = (written(samples.hour(24 * first)), written(samples.hour(24 * end)))
-  @try_to_shut([mains_id], from, until)
+  @try_to_shut([@mains], from, until)
 }
 
 test "the server accepts just the readings and shutoffs that a plain model does" (seed: u32) {
@@ -2239,13 +2265,14 @@ test "a resident can't tell what a neighbor drew, while no more went out than ca
   set_time_limit(5m)
   in_two_worlds(worlds => {
     site = add_site()
+    neighbor = site.add_neighbor()
     _ = site.deliver("2027-01-15", 10_000, "1800")
     _ = site.count_january(site.mains, 20_000)
-    _ = site.count_january(site.apartment_pipes[0], 6_000)
-    neighbors = site.count_january(site.apartment_pipes[1], 12_000)
+    _ = site.count_january(site.flat, 6_000)
+    neighbors = site.count_january(neighbor.flat, 12_000)
     _ = worlds.secretly_either(
-      owner: site.residents[1],
-      outsiders: [site.residents[0], anonymous()],
+      owner: neighbor.resident,
+      outsiders: [site.resident, anonymous()],
       () => site.caretaker.put(neighbors, end_of_january(0)),
       () => site.caretaker.put(neighbors, end_of_january(24_000)),
     )
@@ -2257,12 +2284,14 @@ test "when more went out, a resident can't tell how the rest of it was divided" 
   set_time_limit(5m)
   in_two_worlds(worlds => {
     site = add_site()
+    neighbor = site.add_neighbor()
+    garden = site.add_garden(site.roof_section_id)
     _ = site.deliver("2027-01-15", 10_000, "1800")
-    _ = site.count_january(site.apartment_pipes[0], 6_000)
-    readings = [site.apartment_pipes[1], site.garden].map(pipe => site.count_january(pipe, 0))
+    _ = site.count_january(site.flat, 6_000)
+    readings = [neighbor.flat, garden].map(pipe => site.count_january(pipe, 0))
     _ = worlds.secretly_either(
-      owner: site.residents[1],
-      outsiders: [site.residents[0]],
+      owner: neighbor.resident,
+      outsiders: [site.resident],
       () => site.caretaker.put(readings[0], end_of_january(12_000)),
       () => site.caretaker.put(readings[1], end_of_january(12_000)),
     )
@@ -2275,10 +2304,11 @@ test "when more went out, a resident can't tell how the rest of it was divided" 
 test "when more went out, a resident can work out what the only other meter counted" {
   with_server(() => {
     site = add_site()
+    neighbor = site.add_neighbor()
     _ = site.deliver("2027-01-15", 10_000, "1800")
-    _ = site.count_january(site.apartment_pipes[0], 6_000)
-    _ = site.count_january(site.apartment_pipes[1], 12_000)
-    own = site.residents[0].get(site.own_january())
+    _ = site.count_january(site.flat, 6_000)
+    _ = site.count_january(neighbor.flat, 12_000)
+    own = site.resident.get(site.own_january())
     expect own.int_at("building_liters") - own.int_at("drawn_liters") == 12_000
     expect own.json_at("pesos") == "600.00"
   })
@@ -2289,11 +2319,11 @@ test "nobody in another building can tell what a building's meters show" {
   in_two_worlds(worlds => {
     (durango, sonora) = (add_site("Durango 12"), add_site("Sonora 80"))
     for site in [durango, sonora] { _ = site.deliver("2027-01-15", 10_000, "1800") }
-    _ = sonora.count_january(sonora.apartment_pipes[0], 6_000)
+    _ = sonora.count_january(sonora.flat, 6_000)
     reading = durango.count_january(durango.mains, 0)
     _ = worlds.secretly(
       owner: durango.caretaker,
-      outsiders: [sonora.caretaker, sonora.residents[0]],
+      outsiders: [sonora.caretaker, sonora.resident],
       () => durango.caretaker.put(reading, end_of_january(90_000)),
     )
     for site in [durango, sonora] {
@@ -2305,7 +2335,9 @@ test "nobody in another building can tell what a building's meters show" {
 // ## Access
 
 fn set_up_customer(name: Str) -> Customer {
-  site = add_site(name)
+  site = add_site(name, has_depths: false, prefix: "{name} ")
+  _ = site.add_neighbor("{name} B")
+  garden = add_pipe(site.path, "{name} garden", site.roof_section_id, none)
   _ = site.fit(site.mains, "2027-02-01", 0)
   reading = site.read(site.mains, "2027-02-10", 500).int_at("id")
   _ = site.caretaker.put("{site.path}/readings/{reading}", entry("2027-02-10", 600))
@@ -2319,10 +2351,9 @@ fn set_up_customer(name: Str) -> Customer {
   _ = site.stick(site.cistern, "2027-03-01", 90)
   for on_day in ["2027-02-20", "2027-03-01"] { _ = site.deliver(on_day, 10_000, "1800") }
 
-  basement = site.caretaker.get(site.path).int_at("sections.0.id")
-  new_tap = json.object().put("name", "{name} tap").put("from_section_id", basement).finish()
-  tap = add(installer(), "{site.path}/pipes", new_tap)
-  garden = site.caretaker.get(site.path).int_at("pipes.4.id")
+  new_tap =
+    json.object().put("name", "{name} tap").put("from_section_id", site.cistern_section_id).finish()
+  tap = "{site.path}/pipes/{add(installer(), "{site.path}/pipes", new_tap)}"
   _ = site.shut([tap, garden], "2027-01-10", "2027-01-12")
   shutoff = site.shut([tap], "2027-02-19", "2027-02-21")
   _ = site.caretaker.put(shutoff, shutoff_body([tap], "2027-02-19", "2027-02-22"))
@@ -2337,7 +2368,7 @@ fn set_up_customer(name: Str) -> Customer {
   }
 
   Customer {
-    people: [site.caretaker, site.residents[0]],
+    people: [site.caretaker, site.resident],
     staff: [installer()],
     staff_only: [
       "/leaks",
@@ -2350,7 +2381,7 @@ fn set_up_customer(name: Str) -> Customer {
       "POST /buildings/:building/pipes",
       "DELETE /buildings/:building/pipes/:id",
     ],
-    refused: [(site.residents[0], "/buildings/:building/* except /buildings/:building/my-share")],
+    refused: [(site.resident, "/buildings/:building/* except /buildings/:building/my-share")],
   }
 }
 
