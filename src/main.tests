@@ -1,6 +1,6 @@
 // These tests run the real server beside an empty database, on a simulated network and clock. The
 // clock starts on 2027-03-01.
-import json
+import json { Json }
 import keys { FakeKeys }
 import random
 import sql
@@ -13,7 +13,7 @@ import server/test_db
 import server/two_worlds
 import ./balance { Kind }
 import ./changes { Change, Model }
-import ./entries { Delivery, Level }
+import ./entries { Delivery, Figure, Level, Pesos, Tolerance }
 import ./meters { Reading }
 import ./plumbing { Plumbing }
 import ./samples
@@ -38,12 +38,13 @@ fn with_token(name: Str, token: Str) -> TestClient {
 
 fn installer() -> TestClient { with_token("installer", installer_token) }
 
-// Sends a request that has to add something, and returns its id.
-fn add(client: TestClient, path: Str, body: Str) -> Int {
-  reply = client.post(path, body)
+fn added_id(reply: Reply) -> Int {
   expect reply.status() == 201
   reply.int_at("id")
 }
+
+// Sends a request that has to add something, and returns its id.
+fn add(client: TestClient, path: Str, body: Str) -> Int { added_id(client.post(path, body)) }
 
 fn expect_conflict(reply: Reply, code: Str) {
   expect reply.status() == 409 and reply.text_at("code") == code
@@ -132,23 +133,34 @@ fn add_apartment(building: Str, name: Str) -> Int {
   add(installer(), "{building}/apartments", named(name))
 }
 
-fn add_tank(
-  building: Str,
-  name: Str,
-  section_id: Int,
-  capacity: Int,
-  tolerance: Int,
-  depth: Int? = none,
-) -> Text {
-  body = json.object()
-    .put("name", name)
-    .put("section_id", section_id)
-    .put("capacity_liters", capacity)
-    .put("tolerance_liters", tolerance)
-    .put("depth_cm", depth)
-    .finish()
-  "{building}/tanks/{add(installer(), "{building}/tanks", body)}"
+// A field that's none is left out. Only a new tank has a section.
+data TankBody is Json {
+  name: Text,
+  section_id: Int? = none,
+  capacity_liters: Int,
+  tolerance_liters: Int,
+  depth_cm: Int? = none,
+  from: Text? = none,
+  until: Text? = none,
 }
+
+fn tank_body(name: Str, capacity: Int, tolerance: Int, depth: Int? = none) -> TankBody {
+  TankBody { name, capacity_liters: capacity, tolerance_liters: tolerance, depth_cm: depth }
+}
+
+fn TankBody.with_days(take self, from: Str?, until: Str?) -> TankBody {
+  TankBody { ..self, from, until }
+}
+
+fn try_to_add_tank(building: Str, section_id: Int, take body: TankBody) -> Reply {
+  installer().post("{building}/tanks", json.encode(TankBody { ..body, section_id }))
+}
+
+fn add_tank(building: Str, section_id: Int, take body: TankBody) -> Text {
+  "{building}/tanks/{added_id(try_to_add_tank(building, section_id, body))}"
+}
+
+fn correct_tank(path: Str, body: TankBody) -> Reply { installer().put(path, json.encode(body)) }
 
 fn add_pipe(building: Str, name: Str, from: Int?, to: Int?, apartment: Int? = none) -> Text {
   body = json.object()
@@ -178,8 +190,12 @@ fn add_site(
     resident: add_person(path, "{name} resident", apartment),
     cistern_section_id: below,
     roof_section_id: above,
-    cistern: add_tank(path, "{prefix}Cistern", below, 20_000, cistern_tolerance, cistern_depth),
-    roof_tank: add_tank(path, "{prefix}Roof", above, 2_500, 50, roof_depth),
+    cistern: add_tank(
+      path,
+      below,
+      tank_body("{prefix}Cistern", 20_000, cistern_tolerance, cistern_depth),
+    ),
+    roof_tank: add_tank(path, above, tank_body("{prefix}Roof", 2_500, 50, roof_depth)),
     mains: add_pipe(path, "{prefix}Mains", none, below),
     pump: add_pipe(path, "{prefix}Pump", below, above),
     flat: add_pipe(path, "{prefix}Flat", above, none, apartment),
@@ -249,18 +265,38 @@ test "a building has a quota of sections" {
 
 // ## Levels and deliveries
 
+// A reading, or a level in liters.
 fn entry(at: Str, liters: Int) -> Text {
   json.object().put("at", at).put("liters", liters).finish()
 }
 
-fn stick_entry(at: Str, cm: Int) -> Text { json.object().put("at", at).put("cm", cm).finish() }
+fn level_body(at: Str, figure: Figure) -> Text {
+  match figure {
+    :liters(liters) => entry(at, liters)
+    :cm(cm) => json.object().put("at", at).put("cm", cm).finish()
+  }
+}
 
 fn Site.level(self, tank: Str, at: Str, liters: Int) -> Reply {
   @caretaker.post("{tank}/levels", entry(at, liters))
 }
 
-fn Site.deliver(self, at: Str, liters: Int, bill: Str) -> Reply {
-  @caretaker.post("{@cistern}/deliveries", "\{\"at\":\"{at}\",\"liters\":{liters},\"bill\":{bill}}")
+// A field that's none is left out.
+data TruckBody is Json {
+  at: Text,
+  liters: Int = 10_000,
+  bill: Pesos = 1_800,
+  tolerance_percent: Tolerance? = none,
+  receipt: Text? = none,
+}
+
+fn send_truck(client: TestClient, tank: Str, body: TruckBody) -> Reply {
+  client.post("{tank}/deliveries", json.encode(body))
+}
+
+// Sends the usual truck to the cistern.
+fn Site.deliver(self, at: Str, receipt: Str? = none) -> Reply {
+  send_truck(@caretaker, @cistern, TruckBody { at, receipt })
 }
 
 test "a caretaker enters levels in any order, and takes a wrong one back" {
@@ -311,11 +347,15 @@ test "a tank's capacity can be corrected, but never to below one of its levels" 
 test "a truck's bill is whole centavos, and its receipt is entered once" {
   with_server(() => {
     site = add_site()
-    expect site.deliver("2027-02-03", 10_000, "1800.005").status() == 400
-    expect site.deliver("2027-02-03", 10_000, "-1").status() == 400
-    expect site.deliver("2027-02-03", 0, "1800").status() == 400
-
     path = "{site.cistern}/deliveries"
+    for refused in [
+      `{"at":"2027-02-03","liters":10000,"bill":1800.005}`,
+      `{"at":"2027-02-03","liters":10000,"bill":-1}`,
+      `{"at":"2027-02-03","liters":0,"bill":1800}`,
+    ] {
+      expect site.caretaker.post(path, refused).status() == 400
+    }
+
     body = `{"at":"2027-02-03","liters":10000,"bill":1800.50,"receipt":"A-17"}`
     clients = [site.caretaker, installer()]
     expect tasks.map_index(2, i => clients[i].post(path, body).status()).sorted() == [201, 409]
@@ -326,20 +366,14 @@ test "a truck's bill is whole centavos, and its receipt is entered once" {
   })
 }
 
-fn Site.deliver_with(self, receipt: Str) -> Reply {
-  body = json.object()
-    .put("at", "2027-02-03")
-    .put("liters", 10_000)
-    .put("bill", 1_800)
-    .put("receipt", receipt)
-  @caretaker.post("{@cistern}/deliveries", body.finish())
-}
-
 test "a receipt that's typed again in lower case or with a stray space isn't billed twice" {
   with_server(() => {
     site = add_site()
-    expect site.deliver_with("A-17").status() == 201
-    for again in ["a-17", "A-17 "] { expect site.deliver_with(again).status() == 409 }
+    expect site.deliver("2027-02-03", receipt: "A-17").status() == 201
+    for again in ["a-17", "A-17 "] {
+      expect site.deliver("2027-02-03", receipt: again).status() == 409
+    }
+
     expect shares_of("2027-02").trucks.size == 1
   })
 }
@@ -349,12 +383,12 @@ test "two spellings of a receipt that are entered at once count once, and only i
     (durango, sonora) = (add_site("Durango 12"), add_site("Sonora 80"))
     spellings = ["Ñ-17", " ñ-17"]
     statuses = simulate(only: [], () => {
-      tasks.map_index(2, i => durango.deliver_with(spellings[i]).status())
+      tasks.map_index(2, i => durango.deliver("2027-02-03", receipt: spellings[i]).status())
     })
 
     expect statuses.sorted() == [201, 409]
-    expect durango.deliver_with("N-17").status() == 201
-    expect sonora.deliver_with("Ñ-17").status() == 201
+    expect durango.deliver("2027-02-03", receipt: "N-17").status() == 201
+    expect sonora.deliver("2027-02-03", receipt: "Ñ-17").status() == 201
   })
 }
 
@@ -362,8 +396,8 @@ test "a retry doesn't enter a truck twice, even if a reply is lost" {
   with_server(() => {
     var site = add_site()
     site.caretaker = site.caretaker.with_header("idempotency-key", "k")
-    _ = simulate(only: [:lost_reply], () => site.deliver("2027-02-03", 10_000, "1800"))
-    expect site.deliver("2027-02-03", 10_000, "1800").status() == 201
+    _ = simulate(only: [:lost_reply], () => site.deliver("2027-02-03"))
+    expect site.deliver("2027-02-03").status() == 201
     expect site.caretaker.get("{site.cistern}/deliveries").int_at("items.size") == 1
   })
 }
@@ -510,7 +544,7 @@ fn add_january(name: Str, last_level: Int) -> (Site, Neighbor) {
     expect site.read(pipes[at], "2027-02-0{2 + at}", 1_000 + liters).status() == 201
   }
 
-  expect site.deliver("2027-01-15", 10_000, "1800").status() == 201
+  expect site.deliver("2027-01-15").status() == 201
   expect site.level(site.cistern, "2027-01-01", 5_000).status() == 201
   expect site.level(site.cistern, "2027-01-31", last_level).status() == 201
   (site, neighbor)
@@ -603,7 +637,11 @@ data LoneCistern { path: Text, section_id: Int, tank: Text }
 fn add_lone_cistern() -> LoneCistern {
   path = add_building("Durango 12")
   section_id = add_section(path, "Cistern")
-  LoneCistern { tank: add_tank(path, "Large", section_id, 20_000, 100), section_id, path }
+  LoneCistern {
+    tank: add_tank(path, section_id, tank_body("Large", 20_000, 100)),
+    section_id,
+    path,
+  }
 }
 
 fn in_june(day_and_time: Str) -> Text { "2026-06-{day_and_time}:00-06:00" }
@@ -634,10 +672,10 @@ test "a capped tap stays, so that its water isn't listed as a leak, unless it ne
 test "a tank with no levels stays once the building has an entry, unless it never existed" {
   with_server(() => {
     site = add_lone_cistern()
-    early = add_tank(site.path, "Spare", site.section_id, 5_000, 100)
+    early = add_tank(site.path, site.section_id, tank_body("Spare", 5_000, 100))
     expect installer().delete(early).status() == 204
 
-    spare = add_tank(site.path, "Spare", site.section_id, 5_000, 100)
+    spare = add_tank(site.path, site.section_id, tank_body("Spare", 5_000, 100))
     site.level("02T08:00", 15_000)
     site.level("20T08:00", 12_000)
     expect_conflict(installer().delete(spare), "may_have_had_water")
@@ -656,7 +694,7 @@ test "after any one entry, no removal of any part changes a building's balance" 
     other_garden = other.add_garden(other.roof_section_id)
     match kind {
       "level" => expect site.level(site.roof_tank, "2027-01-10", 900).status() == 201
-      "truck" => expect site.deliver("2027-01-10", 10_000, "1800").status() == 201
+      "truck" => expect site.deliver("2027-01-10").status() == 201
       else => _ = site.fit(site.mains, "2027-01-10", 0)
     }
 
@@ -679,7 +717,7 @@ test "a part that's missing or has entries of its own is refused as such, whatev
     (site, other) = (add_site("Durango 12"), add_site("Sonora 80"))
     garden = site.add_garden(site.roof_section_id)
     _ = site.level(site.roof_tank, "2027-01-10", 900)
-    _ = site.deliver("2027-01-10", 10_000, "1800")
+    _ = site.deliver("2027-01-10")
     _ = site.fit(site.mains, "2027-01-10", 0)
     for part in [site.roof_tank, site.cistern, site.mains] {
       reply = installer().delete("{part}{query}")
@@ -714,17 +752,12 @@ test "a pipe that's removed as the first entry is made is either gone or refused
 
 // ## Trucks that take time to unload
 
-fn LoneCistern.deliver(self, at: Str, liters: Int) {
-  body = json.object().put("at", at).put("liters", liters).put("bill", 1_800).finish()
-  _ = add(installer(), "{@tank}/deliveries", body)
-}
-
 fn morning_with_truck(at: Str, noon_level: Int) -> LoneCistern {
   site = add_lone_cistern()
   site.level("10T08:00", 2_000)
   site.level("10T10:05", 4_000)
   site.level("10T12:00", noon_level)
-  site.deliver(at, 10_000)
+  expect send_truck(installer(), site.tank, TruckBody { at }).status() == 201
   site
 }
 
@@ -763,7 +796,8 @@ test "a truck that's written down as it comes or leaves is in the bounds, and bi
   written_at = if is_written_as_it_leaves { came + minutes } else { came }
   with_server(() => {
     site = add_lone_cistern()
-    site.deliver(time.format(midnight + 1m * written_at), 200 * minutes)
+    truck = TruckBody { at: time.format(midnight + 1m * written_at), liters: 200 * minutes }
+    expect send_truck(installer(), site.tank, truck).status() == 201
     for now in -150..=150 by 25 {
       liters = 2_000 + 200 * (now - came).clamp(0, minutes)
       _ = add(installer(), "{site.tank}/levels", entry(time.format(midnight + 1m * now), liters))
@@ -787,8 +821,12 @@ test "a truck that's written down as it comes or leaves is in the bounds, and bi
 test "a caretaker sees how each truck's bill is divided, and a resident sees their own share" {
   with_server(() => {
     (site, neighbor) = add_january("Durango 12", last_level: 15_000)
-    _ = site.deliver("2027-01-31T23:30:00-06:00", 5_000, "1000.01")
-    _ = site.deliver("2027-02-01T00:30:00-06:00", 5_000, "900")
+    for truck in [
+      TruckBody { at: "2027-01-31T23:30:00-06:00", liters: 5_000, bill: 1_000.01 },
+      TruckBody { at: "2027-02-01T00:30:00-06:00", liters: 5_000, bill: 900 },
+    ] {
+      _ = send_truck(site.caretaker, site.cistern, truck)
+    }
 
     shares = site.caretaker.get("{site.path}/shares?month=2027-01")
     expect shares.int_at("building_liters") == 35_000 and shares.int_at("trucks.size") == 2
@@ -822,7 +860,7 @@ fn june_site() -> Site {
   site = add_site()
   _ = site.fit(site.flat, start_of("06-01"), 0)
   site.end_june(site.flat, 10_000)
-  expect site.deliver("2026-06-10", 10_000, "1800").status() == 201
+  expect site.deliver("2026-06-10").status() == 201
   site
 }
 
@@ -1121,17 +1159,30 @@ test "a capped pipe carried only what its meter counted before, and nothing in l
 
 // ## A night with the valves shut
 
-const dusk: Str = "2026-06-10T22:00:00-06:00"
-const dawn: Str = "2026-06-11T06:00:00-06:00"
+// A night is from 22:00 on a day of 2026 to 06:00 on the next.
+fn dusk(day: Str = "06-10") -> Text { "2026-{day}T22:00:00-06:00" }
 
-fn add_night(cistern_at_dawn: Int = 14_400) -> Site {
+fn dawn(after: Str = "06-10") -> Text {
+  time.format((time.parse(dusk(after)) else panic("it's a day")) + 8h)
+}
+
+// Enters a tank's level at dusk, and again at dawn.
+fn Site.read_overnight(self, tank: Str, first: Figure, last: Figure, day: Str = "06-10") {
+  _ = add(@caretaker, "{tank}/levels", level_body(dusk(day), first))
+  _ = add(@caretaker, "{tank}/levels", level_body(dawn(day), last))
+}
+
+// Shuts every pipe but those in `open` from dusk to dawn, and returns the shutoff's path.
+fn Site.shut_overnight(self, day: Str = "06-10", open: [Text] = []) -> Text {
+  @shut(@every_pipe().filter(pipe => not open.has(pipe)), dusk(day), dawn(day))
+}
+
+// Both tanks fall in the night of June 10, and the cistern has a garden tap. Nothing is shut yet.
+fn add_falling_site(cistern_at_dawn: Int = 14_400) -> Site {
   site = add_site(has_depths: false)
   _ = site.add_garden(site.cistern_section_id)
-  for (at, cistern, roof) in [(dusk, 15_000, 2_000), (dawn, cistern_at_dawn, 1_980)] {
-    expect site.level(site.cistern, at, cistern).status() == 201
-    expect site.level(site.roof_tank, at, roof).status() == 201
-  }
-
+  site.read_overnight(site.cistern, :liters(15_000), :liters(cistern_at_dawn))
+  site.read_overnight(site.roof_tank, :liters(2_000), :liters(1_980))
   site
 }
 
@@ -1163,9 +1214,9 @@ fn Site.verdicts(self, shutoff: Str) -> List<Text> {
 
 test "a night with every pipe shut shows a leak, until the shutoff is removed" {
   with_server(() => {
-    site = add_night()
+    site = add_falling_site()
     expect site.leaks() == []
-    shutoff = site.shut(site.every_pipe(), dusk, dawn)
+    shutoff = site.shut_overnight()
     expect site.verdicts(shutoff)
       == [`{"least":400,"most":800} [] "leak"`, `{"least":-80,"most":120} [] "holds"`]
     reply = site.caretaker.get("{shutoff}/test")
@@ -1181,8 +1232,8 @@ test "a night with every pipe shut shows a leak, until the shutoff is removed" {
 test "a night's leak still shows in a year with three levels a day" {
   set_time_limit(2m)
   with_server(() => {
-    site = add_night()
-    _ = site.shut(site.every_pipe(), dusk, dawn)
+    site = add_falling_site()
+    _ = site.shut_overnight()
     for day in -365..0 {
       for hour in [8, 12, 16] {
         at = time.format(samples.hour(24 * day + hour).earliest)
@@ -1196,9 +1247,8 @@ test "a night's leak still shows in a year with three levels a day" {
 
 test "with the pump open, a night's leak is in the cistern and the roof together" {
   with_server(() => {
-    site = add_night()
-    all_but_pump = site.every_pipe().filter(pipe => pipe != site.pump)
-    expect site.verdicts(site.shut(all_but_pump, dusk, dawn)) == [
+    site = add_falling_site()
+    expect site.verdicts(site.shut_overnight(open: [site.pump])) == [
       `{"least":null,"most":800} [2] "cannot_tell"`,
       `{"least":-80,"most":null} [2] "cannot_tell"`,
     ]
@@ -1208,8 +1258,8 @@ test "with the pump open, a night's leak is in the cistern and the roof together
 
 test "a level that may have been read before the valves were shut shows no leak" {
   with_server(() => {
-    site = add_night()
-    shutoff = site.shut(site.every_pipe(), "{in_june("10T21:30")}/{in_june("10T22:30")}", dawn)
+    site = add_falling_site()
+    shutoff = site.shut(site.every_pipe(), "{in_june("10T21:30")}/{in_june("10T22:30")}", dawn())
     expect site.verdicts(shutoff) == [`null null "cannot_tell"`, `null null "cannot_tell"`]
     expect site.caretaker.get("{shutoff}/test").json_at("sections.0")
       == `{"id":1,"name":"Cistern","from":null,"to":null,"loss":null,"open_pipe_ids":null,"verdict":"cannot_tell"}`
@@ -1219,11 +1269,11 @@ test "a level that may have been read before the valves were shut shows no leak"
 
 test "two shutoffs that touch show a night's leak, and two that are a minute apart don't" {
   with_server(() => {
-    site = add_night()
-    _ = site.shut(site.every_pipe(), dusk, in_june("11T02:00"))
-    second = site.shut(site.every_pipe(), in_june("11T02:00"), dawn)
+    site = add_falling_site()
+    _ = site.shut(site.every_pipe(), dusk(), in_june("11T02:00"))
+    second = site.shut(site.every_pipe(), in_june("11T02:00"), dawn())
     expect site.leaks() == [("Cistern", 400, 1_200)]
-    later = shutoff_body(site.every_pipe(), in_june("11T02:01"), dawn)
+    later = shutoff_body(site.every_pipe(), in_june("11T02:01"), dawn())
     expect site.caretaker.put(second, later).status() == 204
     expect site.leaks() == []
   })
@@ -1236,12 +1286,10 @@ test "a truck that may have been unloading leaves a leak a leak, but nothing can
     (15_000, false, `{"least":-200,"most":200} [] "holds"`),
   )
   with_server(() => {
-    site = add_night(cistern_at_dawn: level)
-    if has_truck {
-      expect site.deliver(in_june("11T06:30"), 10_000, "1800").status() == 201
-    }
+    site = add_falling_site(cistern_at_dawn: level)
+    if has_truck { expect site.deliver(in_june("11T06:30")).status() == 201 }
 
-    expect site.verdicts(site.shut(site.every_pipe(), dusk, dawn))[0] == expected
+    expect site.verdicts(site.shut_overnight())[0] == expected
   })
 }
 
@@ -1249,9 +1297,9 @@ test "a test has both times, and at most seven days surely shut" {
   with_server(() => {
     site = add_site()
     for shutoff in [
-      site.shut(site.every_pipe(), dusk, none),
-      site.shut(site.every_pipe(), none, dawn),
-      site.shut(site.every_pipe(), dusk, in_june("17T22:01")),
+      site.shut(site.every_pipe(), dusk(), none),
+      site.shut(site.every_pipe(), none, dawn()),
+      site.shut(site.every_pipe(), dusk(), in_june("17T22:01")),
     ] {
       expect_conflict(site.caretaker.get("{shutoff}/test"), "not_a_test")
     }
@@ -1263,14 +1311,7 @@ test "a test has both times, and at most seven days surely shut" {
 // ## Levels in centimeters
 
 fn Site.correct_cistern(self, depth: Int?, capacity: Int = 20_000) -> Reply {
-  body = json.object()
-    .put("name", "Cistern")
-    .put("capacity_liters", capacity)
-    .put("tolerance_liters", 100)
-  installer().put(
-    @cistern,
-    if depth is some(cm) { body.put("depth_cm", cm).finish() } else { body.finish() },
-  )
+  correct_tank(@cistern, tank_body("Cistern", capacity, 100, depth))
 }
 
 fn Site.depth_of(self, tank_at: Int) -> Text {
@@ -1299,7 +1340,7 @@ test "a tank's depth is from 1 to 2,000 centimeters, and a correction that leave
 }
 
 fn Site.stick(self, tank: Str, at: Str, cm: Int) -> Reply {
-  @caretaker.post("{tank}/levels", stick_entry(at, cm))
+  @caretaker.post("{tank}/levels", level_body(at, :cm(cm)))
 }
 
 // Each level's centimeters and liters, the earliest first.
@@ -1340,7 +1381,7 @@ test "a level has either liters or whole centimeters, within a depth that its ta
       expect refused.status() == 400 and refused.text_at("field") == field
     }
 
-    spare = add_tank(site.path, "Spare", site.cistern_section_id, 900, 5)
+    spare = add_tank(site.path, site.cistern_section_id, tank_body("Spare", 900, 5))
     for cm in [10, 0] { expect site.stick(spare, "2026-06-01", cm).status() == 400 }
     expect site.figures(site.roof_tank) == [] and site.figures(spare) == []
   })
@@ -1364,22 +1405,15 @@ test "both kinds of level share a tank's times, and its hundred a month" {
   })
 }
 
-// Every pipe is shut from dusk to dawn, and the roof stays at 128 centimeters. Returns the shutoff.
-fn Site.shut_for_the_night(self) -> Text {
-  for at in [dusk, dawn] { expect @stick(@roof_tank, at, 128).status() == 201 }
-  @shut(@every_pipe(), dusk, dawn)
-}
-
 const roof_holds: Str = `{"least":-116,"most":116} [] "holds"`
 
 test "a night's fall of ten centimeters is a leak, whichever way its first level is entered" {
-  (first, least, most) =
-    each((stick_entry(dusk, 150), 700, 1_300), (entry(dusk, 15_000), 750, 1_250))
+  (first, least, most) = each((Figure.cm(150), 700, 1_300), (Figure.liters(15_000), 750, 1_250))
   with_server(() => {
     site = add_site()
-    shutoff = site.shut_for_the_night()
-    _ = add(site.caretaker, "{site.cistern}/levels", first)
-    _ = add(site.caretaker, "{site.cistern}/levels", stick_entry(dawn, 140))
+    shutoff = site.shut_overnight()
+    site.read_overnight(site.roof_tank, :cm(128), :cm(128))
+    site.read_overnight(site.cistern, first, :cm(140))
     expect site.verdicts(shutoff)
       == ["\{\"least\":{least},\"most\":{most}} [] \"leak\"", roof_holds]
     expect site.leaks() == [("Cistern", least, 3 * least)]
@@ -1389,14 +1423,15 @@ test "a night's fall of ten centimeters is a leak, whichever way its first level
 test "a stick that stays at its mark holds, and one that rises ten centimeters is a surplus" {
   with_server(() => {
     site = add_site()
-    shutoff = site.shut_for_the_night()
-    expect site.stick(site.cistern, dusk, 150).status() == 201
-    second = site.stick(site.cistern, dawn, 150).int_at("id")
+    shutoff = site.shut_overnight()
+    site.read_overnight(site.roof_tank, :cm(128), :cm(128))
+    expect site.stick(site.cistern, dusk(), 150).status() == 201
+    second = site.stick(site.cistern, dawn(), 150).int_at("id")
     expect site.verdicts(shutoff) == [`{"least":-300,"most":300} [] "holds"`, roof_holds]
     expect site.leaks() == []
 
     expect site.caretaker.delete("{site.path}/levels/{second}").status() == 204
-    expect site.stick(site.cistern, dawn, 160).status() == 201
+    expect site.stick(site.cistern, dawn(), 160).status() == 201
     expect site.verdicts(shutoff) == [`{"least":-1300,"most":-700} [] "surplus"`, roof_holds]
   })
 }
@@ -1404,10 +1439,9 @@ test "a stick that stays at its mark holds, and one that rises ten centimeters i
 test "a fall of one mark isn't a leak, though it's listed as more than the tolerances" {
   with_server(() => {
     site = add_site(cistern_tolerance: 10)
-    shutoff = site.shut_for_the_night()
-    for (at, cm) in [(dusk, 150), (dawn, 149)] {
-      expect site.stick(site.cistern, at, cm).status() == 201
-    }
+    shutoff = site.shut_overnight()
+    site.read_overnight(site.roof_tank, :cm(128), :cm(128))
+    site.read_overnight(site.cistern, :cm(150), :cm(149))
 
     expect site.figures(site.cistern) == ["150 15000", "149 14900"]
     expect site.verdicts(shutoff) == [`{"least":-20,"most":220} [] "holds"`, roof_holds]
@@ -1418,10 +1452,9 @@ test "a fall of one mark isn't a leak, though it's listed as more than the toler
 test "a past night's leak follows a corrected depth or capacity" {
   with_server(() => {
     site = add_site()
-    _ = site.shut_for_the_night()
-    for (at, cm) in [(dusk, 150), (dawn, 140)] {
-      expect site.stick(site.cistern, at, cm).status() == 201
-    }
+    _ = site.shut_overnight()
+    site.read_overnight(site.roof_tank, :cm(128), :cm(128))
+    site.read_overnight(site.cistern, :cm(150), :cm(140))
 
     expect site.correct_cistern(250).status() == 204 and site.leaks() == [("Cistern", 520, 1_560)]
     expect site.correct_cistern(250, capacity: 10_000).status() == 204
@@ -1511,35 +1544,18 @@ test "a tank and its levels from before there were centimeters are shown as they
 
 // ## Replacing a tank
 
-fn tank_body(name: Str, capacity: Int, depth: Int, from: Str?, until: Str?) -> json.Writer {
-  var body = json.object()
-    .put("name", name)
-    .put("capacity_liters", capacity)
-    .put("tolerance_liters", 50)
-    .put("depth_cm", depth)
-  if from is some(day) { body = body.put("from", day) }
-  if until is some(day) { body = body.put("until", day) }
-  body
-}
-
-fn Site.try_new_tank(self, section_id: Int, capacity: Int, from: Str?, until: Str?) -> Reply {
-  body = tank_body("New", capacity, 110, from, until).put("section_id", section_id)
-  installer().post("{@path}/tanks", body.finish())
-}
-
-// It's 110 centimeters deep. Returns its path.
-fn Site.add_new_tank(self, section_id: Int, capacity: Int, from: Str) -> Text {
-  "{@path}/tanks/{@try_new_tank(section_id, capacity, from, none).int_at("id")}"
+fn new_tank(capacity: Int, from: Str?, until: Str? = none) -> TankBody {
+  tank_body("New", capacity, 50, depth: 110).with_days(from, until)
 }
 
 fn Site.date_roof_tank(self, from: Str?, until: Str?) -> Reply {
-  installer().put(@roof_tank, tank_body("Roof", 2_500, 160, from, until).finish())
+  correct_tank(@roof_tank, tank_body("Roof", 2_500, 50, depth: 160).with_days(from, until))
 }
 
 // Returns the path of the new one, which holds 1,100 liters.
 fn Site.replace_roof_tank(self, on_day: Str) -> Text {
   expect @date_roof_tank(none, on_day).status() == 204
-  @add_new_tank(@roof_section_id, 1_100, on_day)
+  add_tank(@path, @roof_section_id, new_tank(1_100, from: on_day))
 }
 
 fn Site.days_of(self, tank_at: Int) -> Text {
@@ -1560,14 +1576,18 @@ test "a tank's days are in order and not after today, and a correction that leav
       ("", "2026-06-20", "from"),
     ] {
       for refused in [
-        site.try_new_tank(site.roof_section_id, 900, from, until),
+        try_to_add_tank(site.path, site.roof_section_id, new_tank(900, from, until)),
         site.date_roof_tank(from, until),
       ] {
         expect refused.status() == 400 and refused.text_at("field") == field
       }
     }
 
-    expect site.try_new_tank(site.roof_section_id, 900, "2026-06-20", "2026-06-20").status() == 201
+    expect try_to_add_tank(
+      site.path,
+      site.roof_section_id,
+      new_tank(900, "2026-06-20", "2026-06-20"),
+    ).status() == 201
     expect site.days_of(1) == "null null" and site.days_of(2) == `"2026-06-20" "2026-06-20"`
     expect site.date_roof_tank("1900-01-01", "2027-03-01").status() == 204
     expect site.days_of(1) == `"1900-01-01" "2027-03-01"`
@@ -1576,19 +1596,30 @@ test "a tank's days are in order and not after today, and a correction that leav
   })
 }
 
-fn Site.deliver_to(self, tank: Str, at: Str) -> Reply {
-  body = json.object().put("at", at).put("liters", 1_000).put("bill", 180).finish()
-  @caretaker.post("{tank}/deliveries", body)
+test "a tank's null depth or day is the same as one that's left out" {
+  with_server(() => {
+    site = add_site()
+    nulls = `"capacity_liters":900,"tolerance_liters":5,"depth_cm":null,"from":null,"until":null}`
+    expect site.date_roof_tank("2026-06-10", "2026-06-20").status() == 204
+    expect installer().put(site.roof_tank, `{"name":"Roof",` + nulls).status() == 204
+    _ = add(installer(), "{site.path}/tanks", `{"name":"Spare","section_id":1,` + nulls)
+    for at in [1, 2] {
+      expect site.depth_of(at) == "null" and site.days_of(at) == "null null"
+    }
+  })
 }
 
 test "a replaced tank takes no level or truck after its last day, nor the new one before its first" {
   with_server(() => {
     site = add_site()
-    expect site.stick(site.roof_tank, dawn, 128).status() == 201
+    expect site.stick(site.roof_tank, dawn(), 128).status() == 201
     new = site.replace_roof_tank("2026-06-20")
     expect site.stick(site.roof_tank, "2026-06-20", 100).status() == 201
     expect_conflict(site.stick(site.roof_tank, "2026-06-21", 100), "outside_days")
-    expect_conflict(site.deliver_to(site.roof_tank, "2026-06-21"), "outside_days")
+    expect_conflict(
+      send_truck(site.caretaker, site.roof_tank, TruckBody { at: "2026-06-21" }),
+      "outside_days",
+    )
     expect_conflict(site.stick(new, "2026-06-19", 100), "outside_days")
     expect_conflict(site.date_roof_tank(none, "2026-06-10"), "outside_days")
     expect site.days_of(1) == `null "2026-06-20"`
@@ -1609,10 +1640,7 @@ test "an entry has to be wholly within its tank's days, whichever of the two is 
       ("{in_june("20T08:00")}/{in_june("21T00:01")}", false),
       (in_june("21T00:00"), false),
     ] {
-      var body = json.object().put("at", at).put("liters", 1_000)
-      if kind == "deliveries" { body = body.put("bill", 180) }
-      sent = body.finish()
-
+      sent = if kind == "levels" { entry(at, 1_000) } else { json.encode(TruckBody { at }) }
       expect site.date_roof_tank(none, none).status() == 204
       id = add(site.caretaker, enter, sent)
       corrected = site.date_roof_tank("2026-06-10", "2026-06-20")
@@ -1637,7 +1665,7 @@ test "of an entry and a last day before it that race, one is refused" {
       if i == 0 {
         site.date_roof_tank(none, "2026-06-20").status()
       } else if is_truck {
-        site.deliver_to(site.roof_tank, "2026-06-21").status()
+        send_truck(site.caretaker, site.roof_tank, TruckBody { at: "2026-06-21" }).status()
       } else {
         site.stick(site.roof_tank, "2026-06-21", 100).status()
       }
@@ -1647,31 +1675,20 @@ test "of an entry and a last day before it that race, one is refused" {
   })
 }
 
-// Shuts the pipes from 22:00 on a day of 2026 to 06:00, when each tank goes from one mark to the
-// other. Returns the shutoff.
-fn Site.night(self, day: Str, pipes: [Text], marks: [(Str, Int, Int)]) -> Text {
-  evening = time.parse("2026-{day}T22:00:00-06:00") else panic("it's a day")
-  (from, until) = (time.format(evening), time.format(evening + 8h))
-  for (tank, first, last) in marks {
-    expect @stick(tank, from, first).status() == 201 and @stick(tank, until, last).status() == 201
-  }
-
-  @shut(pipes, from, until)
-}
-
 test "a tank that's added with its first day doesn't erase an earlier leak" {
   with_server(() => {
     site = add_site()
-    shutoff = site.night("06-10", site.every_pipe(), [(site.cistern, 150, 100)])
+    site.read_overnight(site.cistern, :cm(150), :cm(100))
+    shutoff = site.shut_overnight()
     expect site.leaks() == [("Cistern", 4_700, 14_100)]
     expect site.verdicts(shutoff)[0] == `{"least":4700,"most":5300} [] "leak"`
     before = (site.balance().body, site.verdicts(shutoff))
 
-    added = site.add_new_tank(site.cistern_section_id, 5_000, from: "2026-07-01")
+    added = add_tank(site.path, site.cistern_section_id, new_tank(5_000, from: "2026-07-01"))
     expect (site.balance().body, site.verdicts(shutoff)) == before
     expect site.leaks(to: "2026-07-31") == [("Cistern", 4_700, 14_100)]
 
-    expect installer().put(added, tank_body("New", 5_000, 110, none, none).finish()).status() == 204
+    expect correct_tank(added, new_tank(5_000, from: none)).status() == 204
     expect site.leaks() == [] and site.verdicts(shutoff)[0] == `null null "cannot_tell"`
   })
 }
@@ -1679,11 +1696,9 @@ test "a tank that's added with its first day doesn't erase an earlier leak" {
 test "a tank that's replaced by a smaller one invents no leak, and the new one can be tested" {
   with_server(() => {
     site = add_site()
-    _ = site.night(
-      "06-10",
-      [site.mains, site.flat],
-      [(site.cistern, 150, 140), (site.roof_tank, 64, 128)],
-    )
+    site.read_overnight(site.cistern, :cm(150), :cm(140))
+    site.read_overnight(site.roof_tank, :cm(64), :cm(128))
+    _ = site.shut_overnight(open: [site.pump])
     new = site.replace_roof_tank("2026-06-20")
 
     (from, until) = (in_june("19T22:00"), in_june("21T06:00"))
@@ -1692,7 +1707,8 @@ test "a tank that's replaced by a smaller one invents no leak, and the new one c
     expect site.verdicts(site.shut(site.every_pipe(), from, until))[1] == `null null "cannot_tell"`
     expect site.leaks() == []
 
-    in_july = site.night("07-20", site.every_pipe(), [(new, 110, 10)])
+    site.read_overnight(new, :cm(110), :cm(10), "07-20")
+    in_july = site.shut_overnight("07-20")
     expect site.verdicts(in_july)[1] == `{"least":890,"most":1055} [] "leak"`
     expect site.leaks(to: "2026-07-31") == [("Roof", 890, 2_670)]
   })
@@ -1703,12 +1719,11 @@ test "a tank that's replaced by a smaller one invents no leak, and the new one c
 test "June's leak on the roof doesn't hide July's, which can't be pinned on one section" {
   with_server(() => {
     site = add_site()
-    _ = site.night("06-10", site.every_pipe(), [(site.roof_tank, 128, 64)])
-    _ = site.night(
-      "07-20",
-      [site.mains, site.flat],
-      [(site.cistern, 150, 130), (site.roof_tank, 128, 128)],
-    )
+    site.read_overnight(site.roof_tank, :cm(128), :cm(64))
+    _ = site.shut_overnight()
+    site.read_overnight(site.cistern, :cm(150), :cm(130), "07-20")
+    site.read_overnight(site.roof_tank, :cm(128), :cm(128), "07-20")
+    _ = site.shut_overnight("07-20", open: [site.pump])
     expect site.leaks(to: "2026-07-31")
       == [("Cistern and Roof", 1_584, 4_752), ("Roof", 884, 2_652)]
     for at in [0, 1] {
@@ -1720,8 +1735,10 @@ test "June's leak on the roof doesn't hide July's, which can't be pinned on one 
 test "June's leak in the cistern doesn't hide a smaller one there in July" {
   with_server(() => {
     site = add_site()
-    _ = site.night("06-10", site.every_pipe(), [(site.cistern, 150, 100)])
-    _ = site.night("07-20", site.every_pipe(), [(site.cistern, 150, 140)])
+    site.read_overnight(site.cistern, :cm(150), :cm(100))
+    _ = site.shut_overnight()
+    site.read_overnight(site.cistern, :cm(150), :cm(140), "07-20")
+    _ = site.shut_overnight("07-20")
     expect site.leaks(to: "2026-07-31") == [("Cistern", 4_700, 14_100), ("Cistern", 700, 2_100)]
   })
 }
@@ -1775,7 +1792,7 @@ test "a flat that was shut has its use spread over the rest of the time" {
     site.fit_usual(site.flat, start_of("06-01"), 0)
     expect site.read(site.flat, start_of("08-01"), 6_100).status() == 201
     site.count_june(site.mains, 90_000)
-    expect site.deliver("2026-06-10", 10_000, "1800").status() == 201
+    expect site.deliver("2026-06-10").status() == 201
     expect site.drawn(["2026-06", "2026-07"]) == [3_000, 3_100]
     site.expect_june(100_000, "54.00", is_provisional: false, mains_uncounted: false)
 
@@ -1803,7 +1820,7 @@ test "mains that were shut all month aren't uncounted" {
     site = add_site()
     site.count_june(site.pump, 12_000)
     site.count_june(site.flat, 5_000)
-    expect site.deliver("2026-06-10", 10_000, "1800").status() == 201
+    expect site.deliver("2026-06-10").status() == 201
     site.expect_june(12_000, "750.00", is_provisional: false, mains_uncounted: true)
 
     _ = site.shut([site.mains], if has_from { "2026-05-20" } else { none }, "2026-07-05")
@@ -1819,7 +1836,7 @@ test "a reading with an extra digit doesn't go into a final bill" {
     site = add_site()
     site.count_june(site.add_neighbor().flat, 12_000)
     site.count_june(site.mains, 20_000)
-    expect site.deliver("2026-06-10", 10_000, "1800").status() == 201
+    expect site.deliver("2026-06-10").status() == 201
     site.fit_usual(site.flat, start_of("06-01"), 52_000)
     reading = "{site.path}/readings/{site.read(site.flat, start_of("07-01"), 640_000).int_at("id")}"
 
@@ -1845,12 +1862,10 @@ fn add_forgotten_shutoff() -> (Site, Text) {
     expect site.read(site.mains, start_of(day), 40_000).status() == 201
   }
 
-  for day in ["2026-06-10", "2026-07-10"] {
-    expect site.deliver(day, 10_000, "1800").status() == 201
-  }
+  for day in ["2026-06-10", "2026-07-10"] { expect site.deliver(day).status() == 201 }
 
   site.fit_usual(site.flat, start_of("06-01"), 0)
-  shutoff = site.shut([site.flat], dusk, none)
+  shutoff = site.shut([site.flat], dusk(), none)
   (site, shutoff)
 }
 
@@ -1871,7 +1886,7 @@ test "a shutoff that nobody ended leaves the bills provisional, until it's ended
     expect site.read(site.flat, start_of("08-01"), 24_400).status() == 201
     expect site.bills(["05", "06", "07", "09"]) == ["0.00", "1464.00?", "0.00?", "0.00?"]
     if is_ended {
-      expect site.caretaker.put(shutoff, shutoff_body([site.flat], dusk, dawn)).status() == 204
+      expect site.caretaker.put(shutoff, shutoff_body([site.flat], dusk(), dawn())).status() == 204
       expect site.bills(["06", "07"]) == ["715.86", "748.08"]
     } else {
       expect site.read(site.flat, start_of("08-02"), 24_400).status() == 201
@@ -1898,7 +1913,8 @@ test "a new meter doesn't settle a shutoff that nobody ended, until it's read to
 test "two shutoffs that touch began when the first did, whichever month is asked for" {
   with_server(() => {
     (site, shutoff) = add_forgotten_shutoff()
-    expect site.caretaker.put(shutoff, shutoff_body([site.flat], dusk, start_of("07-01"))).status()
+    expect site.caretaker.put(shutoff, shutoff_body([site.flat], dusk(), start_of("07-01")))
+        .status()
       == 204
     _ = site.shut([site.flat], start_of("07-01"), none)
     expect site.read(site.flat, "2026-07-01T08:00:00-06:00", 24_400).status() == 201
@@ -1924,15 +1940,9 @@ fn lay_out(plumbing: Plumbing) {
   for each in plumbing.apartments { _ = add_apartment(path, each.name) }
   for each in plumbing.sections { _ = add_section(path, each.name) }
   for tank in plumbing.tanks {
-    body = json.object()
-      .put("name", tank.name)
-      .put("section_id", tank.section_id)
-      .put("capacity_liters", tank.capacity_liters)
-      .put("tolerance_liters", tank.tolerance_liters)
-      .put("depth_cm", tank.depth_cm)
-      .put("from", tank.first_day)
-      .put("until", tank.last_day)
-    _ = add(installer(), "{path}/tanks", body.finish())
+    body = tank_body(tank.name, tank.capacity_liters, tank.tolerance_liters, tank.depth_cm)
+    (from, until) = (tank.first_day.map(day => "{day}"), tank.last_day.map(day => "{day}"))
+    _ = add_tank(path, tank.section_id, body.with_days(from, until))
   }
 
   for pipe in plumbing.pipes {
@@ -1942,7 +1952,7 @@ fn lay_out(plumbing: Plumbing) {
 
 fn written(at: Span) -> Text { "{time.format(at.earliest)}/{time.format(at.latest)}" }
 
-data ReadingBody is json.Json { at: Text, liters: Int, fitting: meters.Fitting?, rolled_over: Bool }
+data ReadingBody is Json { at: Text, liters: Int, fitting: meters.Fitting?, rolled_over: Bool }
 
 fn reading_body(reading: Reading, rolled_over: Bool) -> Text {
   at = written(reading.at)
@@ -1964,22 +1974,14 @@ fn enter_readings(pipe_id: Int, readings: [Reading]) {
 // The levels go in last first, so that their ids don't put them in order.
 fn enter_tanks(levels: [Level], deliveries: [Delivery]) {
   for level in reverse levels {
-    body = match level.figure {
-      :liters(liters) => entry(written(level.at), liters)
-      :cm(cm) => stick_entry(written(level.at), cm)
-    }
-
+    body = level_body(written(level.at), level.figure)
     _ = add(installer(), "/buildings/1/tanks/{level.tank_id}/levels", body)
   }
 
   for truck in deliveries {
-    body = json.object()
-      .put("at", written(truck.at))
-      .put("liters", truck.liters)
-      .put("tolerance_percent", truck.tolerance_percent)
-      .put("bill", truck.bill)
-      .finish()
-    _ = add(installer(), "/buildings/1/tanks/{truck.tank_id}/deliveries", body)
+    Delivery { liters, bill, tolerance_percent, .. } = truck
+    body = TruckBody { at: written(truck.at), liters, bill, tolerance_percent }
+    expect send_truck(installer(), "/buildings/1/tanks/{truck.tank_id}", body).status() == 201
   }
 }
 
@@ -2169,7 +2171,7 @@ fn Site.send(self, change: Change) -> Reply {
   }
 }
 
-data Listed is json.Json { items: List<Reading> }
+data Listed is Json { items: List<Reading> }
 
 test "the server accepts just the entries, corrections and removals that a plain model does" (
   seed: u32,
@@ -2266,7 +2268,7 @@ test "a resident can't tell what a neighbor drew, while no more went out than ca
   in_two_worlds(worlds => {
     site = add_site()
     neighbor = site.add_neighbor()
-    _ = site.deliver("2027-01-15", 10_000, "1800")
+    _ = site.deliver("2027-01-15")
     _ = site.count_january(site.mains, 20_000)
     _ = site.count_january(site.flat, 6_000)
     neighbors = site.count_january(neighbor.flat, 12_000)
@@ -2286,7 +2288,7 @@ test "when more went out, a resident can't tell how the rest of it was divided" 
     site = add_site()
     neighbor = site.add_neighbor()
     garden = site.add_garden(site.roof_section_id)
-    _ = site.deliver("2027-01-15", 10_000, "1800")
+    _ = site.deliver("2027-01-15")
     _ = site.count_january(site.flat, 6_000)
     readings = [neighbor.flat, garden].map(pipe => site.count_january(pipe, 0))
     _ = worlds.secretly_either(
@@ -2305,7 +2307,7 @@ test "when more went out, a resident can work out what the only other meter coun
   with_server(() => {
     site = add_site()
     neighbor = site.add_neighbor()
-    _ = site.deliver("2027-01-15", 10_000, "1800")
+    _ = site.deliver("2027-01-15")
     _ = site.count_january(site.flat, 6_000)
     _ = site.count_january(neighbor.flat, 12_000)
     own = site.resident.get(site.own_january())
@@ -2318,7 +2320,7 @@ test "nobody in another building can tell what a building's meters show" {
   set_time_limit(5m)
   in_two_worlds(worlds => {
     (durango, sonora) = (add_site("Durango 12"), add_site("Sonora 80"))
-    for site in [durango, sonora] { _ = site.deliver("2027-01-15", 10_000, "1800") }
+    for site in [durango, sonora] { _ = site.deliver("2027-01-15") }
     _ = sonora.count_january(sonora.flat, 6_000)
     reading = durango.count_january(durango.mains, 0)
     _ = worlds.secretly(
@@ -2349,7 +2351,7 @@ fn set_up_customer(name: Str) -> Customer {
   _ = site.correct_cistern(depth: 200)
   _ = site.level(site.cistern, "2027-02-20", 9_000)
   _ = site.stick(site.cistern, "2027-03-01", 90)
-  for on_day in ["2027-02-20", "2027-03-01"] { _ = site.deliver(on_day, 10_000, "1800") }
+  for on_day in ["2027-02-20", "2027-03-01"] { _ = site.deliver(on_day) }
 
   new_tap =
     json.object().put("name", "{name} tap").put("from_section_id", site.cistern_section_id).finish()
