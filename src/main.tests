@@ -11,16 +11,24 @@ import server/db { Schema }
 import server/scenarios { Reply, TestClient, anonymous, as_user }
 import server/test_db
 import server/two_worlds
-import ./balance { Kind }
 import ./changes { Change, Model }
-import ./entries { Delivery, Figure, Level, Pesos, Tolerance }
+import ./entries { Delivery, Figure, Level }
 import ./meters { Reading }
 import ./plumbing { Plumbing }
 import ./samples
+import ./shares
 import ./shutoffs { Shutoff }
 import ./spans { Span }
 import ./worlds { World }
-import ./shares
+import ./scenes/bodies {
+  TankBody, TruckBody, dawn, dusk, entry, fitting, id_of, in_june, level_body, named, reading_body,
+  shutoff_body, start_of, tank_body, written,
+}
+import ./scenes/sites {
+  LoneCistern, Neighbor, Site, add, add_apartment, add_building, add_lone_cistern, add_person,
+  add_pipe, add_section, add_site, add_tank, balance_of, correct_tank, expect_conflict, send_truck,
+  shares_of, try_to_add_tank,
+}
 
 with scenarios
 
@@ -30,39 +38,13 @@ const installer_token: Str = "the installer's token for tests"
 with Keys, KeyChecks =
   FakeKeys.with_keys([("DATABASE_URL", "".bytes), ("INSTALLER_TOKEN", installer_token.bytes)])
 
-fn with_server(scene: fn()) { test_db.run(main, database.Migrations.steps, scene) }
+pub fn with_server(scene: fn()) { test_db.run(main, database.Migrations.steps, scene) }
 
-fn with_token(name: Str, token: Str) -> TestClient {
+pub fn with_token(name: Str, token: Str) -> TestClient {
   as_user(name).with_header("authorization", "Bearer {token}")
 }
 
-fn installer() -> TestClient { with_token("installer", installer_token) }
-
-fn added_id(reply: Reply) -> Int {
-  expect reply.status() == 201
-  reply.int_at("id")
-}
-
-// Sends a request that has to add something, and returns its id.
-fn add(client: TestClient, path: Str, body: Str) -> Int { added_id(client.post(path, body)) }
-
-fn expect_conflict(reply: Reply, code: Str) {
-  expect reply.status() == 409 and reply.text_at("code") == code
-}
-
-fn named(name: Str) -> Text { json.object().put("name", name).finish() }
-
-// Returns the new building's path.
-fn add_building(name: Str) -> Text { "/buildings/{add(installer(), "/buildings", named(name))}" }
-
-// Adds a resident of the apartment, or a caretaker if there's none.
-fn add_person(building: Str, name: Str, apartment_id: Int? = none) -> TestClient {
-  role = if apartment_id is none { "caretaker" } else { "resident" }
-  body =
-    json.object().put("name", name).put("role", role).put("apartment_id", apartment_id).finish()
-  id = add(installer(), "{building}/people", body)
-  with_token(name, installer().post("{building}/people/{id}/token", "").text_at("token"))
-}
+pub fn installer() -> TestClient { with_token("installer", installer_token) }
 
 // ## Buildings and people
 
@@ -105,121 +87,6 @@ test "a resident lives in one of the building's own apartments" {
 }
 
 // ## Plumbing
-
-// The mains fill a cistern, and a pump lifts its water to a rooftop tank, which feeds one flat. The
-// fields that are Text are paths.
-data Site {
-  path: Text,
-  caretaker: TestClient,
-  resident: TestClient,
-  cistern_section_id: Int,
-  roof_section_id: Int,
-  cistern: Text,
-  roof_tank: Text,
-  mains: Text,
-  pump: Text,
-  flat: Text,
-}
-
-fn id_of(path: Str) -> Int {
-  path.cut_last('/').1?.to_int() else panic("a path ends in its id")
-}
-
-fn add_section(building: Str, name: Str) -> Int {
-  add(installer(), "{building}/sections", named(name))
-}
-
-fn add_apartment(building: Str, name: Str) -> Int {
-  add(installer(), "{building}/apartments", named(name))
-}
-
-// A field that's none is left out. Only a new tank has a section.
-data TankBody is Json {
-  name: Text,
-  section_id: Int? = none,
-  capacity_liters: Int,
-  tolerance_liters: Int,
-  depth_cm: Int? = none,
-  from: Text? = none,
-  until: Text? = none,
-}
-
-fn tank_body(name: Str, capacity: Int, tolerance: Int, depth: Int? = none) -> TankBody {
-  TankBody { name, capacity_liters: capacity, tolerance_liters: tolerance, depth_cm: depth }
-}
-
-fn TankBody.with_days(take self, from: Str?, until: Str?) -> TankBody {
-  TankBody { ..self, from, until }
-}
-
-fn try_to_add_tank(building: Str, section_id: Int, take body: TankBody) -> Reply {
-  installer().post("{building}/tanks", json.encode(TankBody { ..body, section_id }))
-}
-
-fn add_tank(building: Str, section_id: Int, take body: TankBody) -> Text {
-  "{building}/tanks/{added_id(try_to_add_tank(building, section_id, body))}"
-}
-
-fn correct_tank(path: Str, body: TankBody) -> Reply { installer().put(path, json.encode(body)) }
-
-fn add_pipe(building: Str, name: Str, from: Int?, to: Int?, apartment: Int? = none) -> Text {
-  body = json.object()
-    .put("name", name)
-    .put("from_section_id", from)
-    .put("to_section_id", to)
-    .put("to_apartment_id", apartment)
-    .finish()
-  "{building}/pipes/{add(installer(), "{building}/pipes", body)}"
-}
-
-// With depths, a centimeter is 100 liters in the cistern, and 15.625 on the roof. `prefix` begins
-// the name of each of its parts.
-fn add_site(
-  name: Str = "Durango 12",
-  cistern_tolerance: Int = 100,
-  has_depths: Bool = true,
-  prefix: Str = "",
-) -> Site {
-  path = add_building(name)
-  (below, above) = (add_section(path, "{prefix}Cistern"), add_section(path, "{prefix}Roof"))
-  apartment = add_apartment(path, "{prefix}A")
-  cistern_depth: Int? = if has_depths { 200 } else { none }
-  roof_depth: Int? = if has_depths { 160 } else { none }
-  Site {
-    caretaker: add_person(path, "{name} caretaker"),
-    resident: add_person(path, "{name} resident", apartment),
-    cistern_section_id: below,
-    roof_section_id: above,
-    cistern: add_tank(
-      path,
-      below,
-      tank_body("{prefix}Cistern", 20_000, cistern_tolerance, cistern_depth),
-    ),
-    roof_tank: add_tank(path, above, tank_body("{prefix}Roof", 2_500, 50, roof_depth)),
-    mains: add_pipe(path, "{prefix}Mains", none, below),
-    pump: add_pipe(path, "{prefix}Pump", below, above),
-    flat: add_pipe(path, "{prefix}Flat", above, none, apartment),
-    path,
-  }
-}
-
-// A second flat, which the roof feeds too.
-data Neighbor { resident: TestClient, flat: Text }
-
-fn Site.add_neighbor(self, name: Str = "B") -> Neighbor {
-  apartment = add_apartment(@path, name)
-  Neighbor {
-    resident: add_person(@path, "{name} resident {apartment}", apartment),
-    flat: add_pipe(@path, name, @roof_section_id, none, apartment),
-  }
-}
-
-// Adds a common tap, and returns its path.
-fn Site.add_garden(self, section_id: Int) -> Text { add_pipe(@path, "Garden", section_id, none) }
-
-fn Site.every_pipe(self) -> List<Text> {
-  json.decode<Plumbing>(@caretaker.get(@path).body).pipes.map(pipe => "{@path}/pipes/{pipe.id}")
-}
 
 test "the installer lays out the plumbing, a caretaker sees it, and a resident doesn't" {
   with_server(() => {
@@ -264,40 +131,6 @@ test "a building has a quota of sections" {
 }
 
 // ## Levels and deliveries
-
-// A reading, or a level in liters.
-fn entry(at: Str, liters: Int) -> Text {
-  json.object().put("at", at).put("liters", liters).finish()
-}
-
-fn level_body(at: Str, figure: Figure) -> Text {
-  match figure {
-    :liters(liters) => entry(at, liters)
-    :cm(cm) => json.object().put("at", at).put("cm", cm).finish()
-  }
-}
-
-fn Site.level(self, tank: Str, at: Str, liters: Int) -> Reply {
-  @caretaker.post("{tank}/levels", entry(at, liters))
-}
-
-// A field that's none is left out.
-data TruckBody is Json {
-  at: Text,
-  liters: Int = 10_000,
-  bill: Pesos = 1_800,
-  tolerance_percent: Tolerance? = none,
-  receipt: Text? = none,
-}
-
-fn send_truck(client: TestClient, tank: Str, body: TruckBody) -> Reply {
-  client.post("{tank}/deliveries", json.encode(body))
-}
-
-// Sends the usual truck to the cistern.
-fn Site.deliver(self, at: Str, receipt: Str? = none) -> Reply {
-  send_truck(@caretaker, @cistern, TruckBody { at, receipt })
-}
 
 test "a caretaker enters levels in any order, and takes a wrong one back" {
   with_server(() => {
@@ -403,28 +236,6 @@ test "a retry doesn't enter a truck twice, even if a reply is lost" {
 }
 
 // ## Meters
-
-// The meter is good to 2%, and its dial holds 10,000 cubic meters.
-fn fitting(at: Str, liters: Int, old_liters: Int? = none) -> Text {
-  meter = json.object()
-    .put("serial", "M-1")
-    .put("rolls_over_at_liters", 10_000_000)
-    .put("resolution_liters", 1)
-    .put("tolerance_percent", 2)
-  json.object()
-    .put("at", at)
-    .put("liters", liters)
-    .object("fitting", json.object().object("meter", meter).put("old_meter_liters", old_liters))
-    .finish()
-}
-
-fn Site.fit(self, pipe: Str, at: Str, liters: Int, old_liters: Int? = none) -> Int {
-  add(@caretaker, "{pipe}/readings", fitting(at, liters, old_liters))
-}
-
-fn Site.read(self, pipe: Str, at: Str, liters: Int) -> Reply {
-  @caretaker.post("{pipe}/readings", entry(at, liters))
-}
 
 test "a lower reading is refused unless the dial rolled over or the meter was replaced" {
   with_server(() => {
@@ -630,32 +441,6 @@ test "a period runs forward, for up to 366 days" {
 
 // ## Removing a pipe or a tank
 
-// A building of one section, with a 20,000 liter tank and no pipes. The fields that are Text are
-// paths.
-data LoneCistern { path: Text, section_id: Int, tank: Text }
-
-fn add_lone_cistern() -> LoneCistern {
-  path = add_building("Durango 12")
-  section_id = add_section(path, "Cistern")
-  LoneCistern {
-    tank: add_tank(path, section_id, tank_body("Large", 20_000, 100)),
-    section_id,
-    path,
-  }
-}
-
-fn in_june(day_and_time: Str) -> Text { "2026-06-{day_and_time}:00-06:00" }
-
-fn LoneCistern.level(self, day_and_time: Str, liters: Int) {
-  _ = add(installer(), "{@tank}/levels", entry(in_june(day_and_time), liters))
-}
-
-// The kind and the least liters of each of June's findings.
-fn LoneCistern.findings(self) -> List<(Kind, Int)> {
-  reply = installer().get("{@path}/balance?from=2026-06-01&to=2026-06-30")
-  json.decode<reports.Report>(reply.body).findings.map(each => (each.kind, each.least_liters))
-}
-
 test "a capped tap stays, so that its water isn't listed as a leak, unless it never existed" {
   with_server(() => {
     site = add_lone_cistern()
@@ -853,8 +638,6 @@ test "a caretaker sees how each truck's bill is divided, and a resident sees the
 
 // ## Months whose mains are uncounted
 
-fn start_of(day: Str) -> Text { "2026-{day}T00:00:00-06:00" }
-
 // In June the first apartment draws 10,000 liters, and a truck brings as many for 1,800 pesos.
 fn june_site() -> Site {
   site = add_site()
@@ -867,8 +650,6 @@ fn june_site() -> Site {
 fn Site.end_june(self, pipe: Str, liters: Int) {
   expect @read(pipe, start_of("07-01"), liters).status() == 201
 }
-
-fn Site.shares(self, month: Str) -> Reply { @caretaker.get("{@path}/shares?month={month}") }
 
 // The caretaker and the first apartment's resident have to be shown the same.
 fn Site.expect_june(self, liters: Int, pesos: Str, is_provisional: Bool, mains_uncounted: Bool) {
@@ -922,23 +703,6 @@ test "a meter on the mains that's replaced unread leaves that month uncounted, a
 }
 
 // ## Shutoffs
-
-fn shutoff_body(pipes: [Text], from: Str?, until: Str?) -> Text {
-  json.object()
-    .put("pipe_ids", pipes.map(pipe => id_of(pipe)))
-    .put("from", from)
-    .put("until", until)
-    .finish()
-}
-
-fn Site.try_to_shut(self, pipes: [Text], from: Str?, until: Str?) -> Reply {
-  @caretaker.post("{@path}/shutoffs", shutoff_body(pipes, from, until))
-}
-
-// Returns the new shutoff's path.
-fn Site.shut(self, pipes: [Text], from: Str?, until: Str?) -> Text {
-  "{@path}/shutoffs/{add(@caretaker, "{@path}/shutoffs", shutoff_body(pipes, from, until))}"
-}
 
 fn Site.shutoffs(self) -> Reply { @caretaker.get("{@path}/shutoffs") }
 
@@ -1025,19 +789,6 @@ test "a pipe that's in a shutoff can't be removed, even if it never existed" {
 }
 
 // ## Meters on shut pipes
-
-// The meter has the usual tolerance.
-fn Site.fit_usual(self, pipe: Str, at: Str, liters: Int, resolution: Int = 1) {
-  meter = json.object()
-    .put("serial", "M-1")
-    .put("rolls_over_at_liters", 10_000_000)
-    .put("resolution_liters", resolution)
-  body = json.object()
-    .put("at", at)
-    .put("liters", liters)
-    .object("fitting", json.object().object("meter", meter))
-  _ = add(@caretaker, "{pipe}/readings", body.finish())
-}
 
 test "a meter may count its resolution while its pipe is shut, and no more" {
   with_server(() => {
@@ -1131,10 +882,6 @@ test "a reading and a shutoff that are entered at once can't have a shut pipe ru
 
 // ## What shut pipes carried
 
-fn Site.balance(self, from: Str = "2026-06-01", to: Str = "2026-06-30") -> Reply {
-  @caretaker.get("{@path}/balance?from={from}&to={to}")
-}
-
 test "a capped pipe carried only what its meter counted before, and nothing in later months" {
   with_server(() => {
     site = add_site()
@@ -1159,24 +906,6 @@ test "a capped pipe carried only what its meter counted before, and nothing in l
 
 // ## A night with the valves shut
 
-// A night is from 22:00 on a day of 2026 to 06:00 on the next.
-fn dusk(day: Str = "06-10") -> Text { "2026-{day}T22:00:00-06:00" }
-
-fn dawn(after: Str = "06-10") -> Text {
-  time.format((time.parse(dusk(after)) else panic("it's a day")) + 8h)
-}
-
-// Enters a tank's level at dusk, and again at dawn.
-fn Site.read_overnight(self, tank: Str, first: Figure, last: Figure, day: Str = "06-10") {
-  _ = add(@caretaker, "{tank}/levels", level_body(dusk(day), first))
-  _ = add(@caretaker, "{tank}/levels", level_body(dawn(day), last))
-}
-
-// Shuts every pipe but those in `open` from dusk to dawn, and returns the shutoff's path.
-fn Site.shut_overnight(self, day: Str = "06-10", open: [Text] = []) -> Text {
-  @shut(@every_pipe().filter(pipe => not open.has(pipe)), dusk(day), dawn(day))
-}
-
 // Both tanks fall in the night of June 10, and the cistern has a garden tap. Nothing is shut yet.
 fn add_falling_site(cistern_at_dawn: Int = 14_400) -> Site {
   site = add_site(has_depths: false)
@@ -1184,32 +913,6 @@ fn add_falling_site(cistern_at_dawn: Int = 14_400) -> Site {
   site.read_overnight(site.cistern, :liters(15_000), :liters(cistern_at_dawn))
   site.read_overnight(site.roof_tank, :liters(2_000), :liters(1_980))
   site
-}
-
-// Each finding's sections, least liters and least liters a day. They have to be leaks, and the same
-// in the balance as in the installer's list.
-fn Site.leaks(self, from: Str = "2026-06-01", to: Str = "2026-06-30") -> List<(Text, Int, Int)> {
-  found = json.decode<reports.Report>(@balance(from, to).body).findings
-  listed = installer().get("/leaks?from={from}&to={to}")
-  expect listed.int_at("items.size") == found.size
-  for at, finding in found {
-    expect listed.json_at("items.{at}.finding") == json.encode(finding)
-  }
-
-  found.map(finding => {
-    names = finding.sections.map(section => section.name).join(" and ")
-    (names, finding.least_liters, finding.least_liters_per_day)
-  })
-}
-
-// Each section's loss, open pipes and verdict.
-fn Site.verdicts(self, shutoff: Str) -> List<Text> {
-  reply = @caretaker.get("{shutoff}/test")
-  List.filled_by(reply.int_at("sections.size"), at => {
-    ["loss", "open_pipe_ids", "verdict"]
-      .map(field => reply.json_at("sections.{at}.{field}"))
-      .join(" ")
-  })
 }
 
 test "a night with every pipe shut shows a leak, until the shutoff is removed" {
@@ -1310,10 +1013,6 @@ test "a test has both times, and at most seven days surely shut" {
 
 // ## Levels in centimeters
 
-fn Site.correct_cistern(self, depth: Int?, capacity: Int = 20_000) -> Reply {
-  correct_tank(@cistern, tank_body("Cistern", capacity, 100, depth))
-}
-
 fn Site.depth_of(self, tank_at: Int) -> Text {
   @caretaker.get(@path).json_at("tanks.{tank_at}.depth_cm")
 }
@@ -1337,20 +1036,6 @@ test "a tank's depth is from 1 to 2,000 centimeters, and a correction that leave
 
     expect site.correct_cistern(none).status() == 204 and site.depth_of(0) == "null"
   })
-}
-
-fn Site.stick(self, tank: Str, at: Str, cm: Int) -> Reply {
-  @caretaker.post("{tank}/levels", level_body(at, :cm(cm)))
-}
-
-// Each level's centimeters and liters, the earliest first.
-fn Site.figures(self, tank: Str) -> List<Text> {
-  reply = @caretaker.get("{tank}/levels")
-  List
-    .filled_by(reply.int_at("items.size"), at => {
-      "{reply.json_at("items.{at}.cm")} {reply.json_at("items.{at}.liters")}"
-    })
-    .reversed()
 }
 
 test "a level is listed as it was entered, and centimeters with the nearest liters too" {
@@ -1950,15 +1635,6 @@ fn lay_out(plumbing: Plumbing) {
   }
 }
 
-fn written(at: Span) -> Text { "{time.format(at.earliest)}/{time.format(at.latest)}" }
-
-data ReadingBody is Json { at: Text, liters: Int, fitting: meters.Fitting?, rolled_over: Bool }
-
-fn reading_body(reading: Reading, rolled_over: Bool) -> Text {
-  at = written(reading.at)
-  json.encode(ReadingBody { at, liters: reading.liters, fitting: reading.fitting, rolled_over })
-}
-
 fn enter_readings(pipe_id: Int, readings: [Reading]) {
   for at, reading in readings {
     dial = if reading.fitting is some(new) { new.old_meter_liters } else { some(reading.liters) }
@@ -1993,15 +1669,6 @@ fn enter_shutoffs(shutoffs: [Shutoff]) {
       .put("until", shutoff.until.map(at => written(at)))
     _ = add(installer(), "/buildings/1/shutoffs", body.finish())
   }
-}
-
-fn balance_of(period: Span) -> reports.Report {
-  (first, last) = (spans.date_at(period.earliest), spans.date_at(period.latest - 1h))
-  json.decode<reports.Report>(installer().get("/buildings/1/balance?from={first}&to={last}").body)
-}
-
-fn shares_of(month: Str) -> billing.MonthShares {
-  json.decode<billing.MonthShares>(installer().get("/buildings/1/shares?month={month}").body)
 }
 
 test "a simulated building's true flows are within the bounds that the server shows" (seed: u32) {
