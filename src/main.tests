@@ -21,219 +21,15 @@ import ./shutoffs { Shutoff }
 import ./spans { Span }
 import ./worlds { World }
 import ./scenes/bodies {
-  TankBody, TruckBody, dawn, dusk, entry, fitting, id_of, in_june, level_body, named, reading_body,
-  shutoff_body, start_of, tank_body, written,
+  TruckBody, dawn, dusk, entry, fitting, in_june, level_body, reading_body, shutoff_body, start_of,
+  tank_body, written,
 }
 import ./scenes/sites {
-  LoneCistern, Neighbor, Site, add, add_apartment, add_building, add_lone_cistern, add_person,
-  add_pipe, add_section, add_site, add_tank, balance_of, correct_tank, expect_conflict, send_truck,
-  shares_of, try_to_add_tank,
+  Neighbor, Site, add, add_apartment, add_building, add_pipe, add_section, add_site, add_tank,
+  balance_of, expect_conflict, send_truck, shares_of,
 }
 
-with scenarios
-
-const installer_token: Str = "the installer's token for tests"
-
-// The test database accepts any client, so its password is empty.
-with Keys, KeyChecks =
-  FakeKeys.with_keys([("DATABASE_URL", "".bytes), ("INSTALLER_TOKEN", installer_token.bytes)])
-
-pub fn with_server(scene: fn()) { test_db.run(main, database.Migrations.steps, scene) }
-
-pub fn with_token(name: Str, token: Str) -> TestClient {
-  as_user(name).with_header("authorization", "Bearer {token}")
-}
-
-pub fn installer() -> TestClient { with_token("installer", installer_token) }
-
-// ## Buildings and people
-
-test "only the installer adds a building, and each has its own name" {
-  with_server(() => {
-    body = `{"name":"Durango 12"}`
-    expect anonymous().post("/buildings", body).status() == 401
-    expect with_token("stranger", "a guess at the token").post("/buildings", body).status() == 401
-    expect installer().post("/buildings", body).status() == 201
-    expect installer().post("/buildings", body).status() == 409
-  })
-}
-
-test "a person sees only their own building, until their token is replaced or they're removed" {
-  with_server(() => {
-    (durango, _) = (add_building("Durango 12"), add_building("Sonora 80"))
-    (chuy, lupe) = (add_person(durango, "Chuy"), add_person(durango, "Lupe"))
-    expect installer().get("/buildings").int_at("items.size") == 2
-    expect chuy.get("/buildings").json_at("items") == `[{"id":1,"name":"Durango 12"}]`
-    expect chuy.post("{durango}/people/2/token", "").status() == 403
-
-    expect installer().post("{durango}/people/1/token", "").status() == 201
-    expect installer().delete("{durango}/people/2").status() == 204
-    expect chuy.get("/buildings").status() == 401 and lupe.get("/buildings").status() == 401
-  })
-}
-
-test "a resident lives in one of the building's own apartments" {
-  with_server(() => {
-    (durango, sonora) = (add_building("Durango 12"), add_building("Sonora 80"))
-    apartment = add_apartment(durango, "101")
-    ana = `{"name":"Ana","role":"resident","apartment_id":1}`
-    expect installer().post("{durango}/people", `{"name":"Ana","role":"resident"}`).status() == 400
-    expect installer().post("{sonora}/people", ana).status() == 409
-    expect installer().post("/buildings/3/people", ana).status() == 404
-    expect installer().post("{durango}/people", ana).status() == 201
-    expect installer().get("{durango}/people").text_at("items.0.name") == "Ana"
-    expect installer().delete("{durango}/apartments/{apartment}").status() == 409
-  })
-}
-
-// ## Plumbing
-
-test "the installer lays out the plumbing, a caretaker sees it, and a resident doesn't" {
-  with_server(() => {
-    site = add_site()
-    _ = site.add_neighbor()
-    garden = site.add_garden(site.roof_section_id)
-    expect site.caretaker.get(site.path).int_at("pipes.size") == 5
-    expect site.caretaker.get(site.path).int_at("tanks.1.capacity_liters") == 2_500
-    expect site.resident.get(site.path).status() == 403
-    expect site.caretaker.get(add_building("Sonora 80")).status() == 404
-
-    expect site.caretaker.delete(garden).status() == 403
-    expect installer().delete(garden).status() == 204
-    expect installer().delete(site.roof_tank).status() == 204
-    expect installer().delete("{site.path}/sections/2").status() == 409
-    expect installer().get(site.path).int_at("pipes.size") == 4
-  })
-}
-
-test "a pipe has two different ends, at least one of which is a section of its building" {
-  with_server(() => {
-    pipes = "{add_site().path}/pipes"
-    for body in [
-      `{"name":"a","to_apartment_id":1}`,
-      `{"name":"a","from_section_id":1,"to_section_id":1}`,
-      `{"name":"a","from_section_id":1,"to_section_id":2,"to_apartment_id":1}`,
-    ] {
-      expect installer().post(pipes, body).status() == 400
-    }
-
-    sonora = add_building("Sonora 80")
-    expect installer().post("{sonora}/pipes", `{"name":"a","to_section_id":1}`).status() == 409
-  })
-}
-
-test "a building has a quota of sections" {
-  with_server(() => {
-    sections = "{add_building("Durango 12")}/sections"
-    for n in 0..50 { _ = add(installer(), sections, named("Riser {n}")) }
-    expect installer().post(sections, named("One more")).text_at("code") == "over_quota"
-  })
-}
-
-// ## Levels and deliveries
-
-test "a caretaker enters levels in any order, and takes a wrong one back" {
-  with_server(() => {
-    site = add_site(has_depths: false)
-    expect site.level(site.cistern, "2027-03-01", 9_000).status() == 201
-    id = site.level(site.cistern, "2027-02-03T08:30:00-06:00", 20_000).int_at("id")
-    levels = site.caretaker.get("{site.cistern}/levels")
-    expect levels.int_at("items.0.liters") == 9_000
-    expect levels.text_at("items.1.at.earliest") == "2027-02-03T14:30:00.000Z"
-
-    expect site.resident.delete("{site.path}/levels/{id}").status() == 403
-    expect site.caretaker.delete("{site.path}/levels/{id}").status() == 204
-    expect site.caretaker.get("{site.cistern}/levels").int_at("items.size") == 1
-    expect installer().delete(site.cistern).status() == 409
-  })
-}
-
-test "a level is refused if it's over the brim, in the future or entered twice" {
-  with_server(() => {
-    site = add_site(has_depths: false)
-    expect site.level(site.cistern, "2027-02-03", 20_001).text_at("field") == "liters"
-    expect site.level(site.cistern, "2027-03-02", 100).text_at("field") == "at"
-    expect site.level(site.cistern, "yesterday", 100).text_at("field") == "at"
-    expect site.level(site.cistern, "2027-02-03", 100).status() == 201
-    expect site.level(site.cistern, "2027-02-03", 200).status() == 409
-  })
-}
-
-test "a tank's capacity can be corrected, but never to below one of its levels" {
-  with_server(() => {
-    site = add_site(cistern_tolerance: 200, has_depths: false)
-    smaller = `{"name":"Cistern","capacity_liters":15000,"tolerance_liters":500}`
-    statuses = simulate(only: [], () => tasks.map_index(2, i => {
-      if i == 0 {
-        installer().put(site.cistern, smaller).status()
-      } else {
-        site.level(site.cistern, "2027-02-03", 16_000).status()
-      }
-    }))
-
-    expect statuses == [204, 400] or statuses == [409, 201]
-    expect site.caretaker.get(site.path).int_at("tanks.0.tolerance_liters")
-      == if statuses[0] == 204 { 500 } else { 200 }
-  })
-}
-
-test "a truck's bill is whole centavos, and its receipt is entered once" {
-  with_server(() => {
-    site = add_site()
-    path = "{site.cistern}/deliveries"
-    for refused in [
-      `{"at":"2027-02-03","liters":10000,"bill":1800.005}`,
-      `{"at":"2027-02-03","liters":10000,"bill":-1}`,
-      `{"at":"2027-02-03","liters":0,"bill":1800}`,
-    ] {
-      expect site.caretaker.post(path, refused).status() == 400
-    }
-
-    body = `{"at":"2027-02-03","liters":10000,"bill":1800.50,"receipt":"A-17"}`
-    clients = [site.caretaker, installer()]
-    expect tasks.map_index(2, i => clients[i].post(path, body).status()).sorted() == [201, 409]
-    listed = site.caretaker.get(path)
-    expect listed.json_at("items.0.bill") == "1800.50"
-    expect site.caretaker.delete("{site.path}/deliveries/{listed.int_at("items.0.id")}").status()
-      == 204
-  })
-}
-
-test "a receipt that's typed again in lower case or with a stray space isn't billed twice" {
-  with_server(() => {
-    site = add_site()
-    expect site.deliver("2027-02-03", receipt: "A-17").status() == 201
-    for again in ["a-17", "A-17 "] {
-      expect site.deliver("2027-02-03", receipt: again).status() == 409
-    }
-
-    expect shares_of("2027-02").trucks.size == 1
-  })
-}
-
-test "two spellings of a receipt that are entered at once count once, and only in their building" {
-  with_server(() => {
-    (durango, sonora) = (add_site("Durango 12"), add_site("Sonora 80"))
-    spellings = ["Ñ-17", " ñ-17"]
-    statuses = simulate(only: [], () => {
-      tasks.map_index(2, i => durango.deliver("2027-02-03", receipt: spellings[i]).status())
-    })
-
-    expect statuses.sorted() == [201, 409]
-    expect durango.deliver("2027-02-03", receipt: "N-17").status() == 201
-    expect sonora.deliver("2027-02-03", receipt: "Ñ-17").status() == 201
-  })
-}
-
-test "a retry doesn't enter a truck twice, even if a reply is lost" {
-  with_server(() => {
-    var site = add_site()
-    site.caretaker = site.caretaker.with_header("idempotency-key", "k")
-    _ = simulate(only: [:lost_reply], () => site.deliver("2027-02-03"))
-    expect site.deliver("2027-02-03").status() == 201
-    expect site.caretaker.get("{site.cistern}/deliveries").int_at("items.size") == 1
-  })
-}
+with main
 
 // ## Meters
 
@@ -439,168 +235,6 @@ test "a period runs forward, for up to 366 days" {
   })
 }
 
-// ## Removing a pipe or a tank
-
-test "a capped tap stays, so that its water isn't listed as a leak, unless it never existed" {
-  with_server(() => {
-    site = add_lone_cistern()
-    tap = add_pipe(site.path, "Garden", site.section_id, none)
-    site.level("02T08:00", 15_000)
-    site.level("20T08:00", 5_000)
-    expect_conflict(installer().delete(tap), "may_have_had_water")
-    expect site.findings() == []
-    expect installer().delete("{tap}?never_existed=true").status() == 204
-    expect site.findings() == [(:leak, 9_800)]
-  })
-}
-
-test "a tank with no levels stays once the building has an entry, unless it never existed" {
-  with_server(() => {
-    site = add_lone_cistern()
-    early = add_tank(site.path, site.section_id, tank_body("Spare", 5_000, 100))
-    expect installer().delete(early).status() == 204
-
-    spare = add_tank(site.path, site.section_id, tank_body("Spare", 5_000, 100))
-    site.level("02T08:00", 15_000)
-    site.level("20T08:00", 12_000)
-    expect_conflict(installer().delete(spare), "may_have_had_water")
-    expect site.findings() == []
-    expect installer().delete("{spare}?never_existed=true").status() == 204
-    expect site.findings() == [(:leak, 2_800)]
-  })
-}
-
-test "after any one entry, no removal of any part changes a building's balance" {
-  kind = each("level", "truck", "reading")
-  with_server(() => {
-    (site, other) = (add_site("Durango 12"), add_site("Sonora 80"))
-    _ = site.add_neighbor()
-    _ = site.add_garden(site.roof_section_id)
-    other_garden = other.add_garden(other.roof_section_id)
-    match kind {
-      "level" => expect site.level(site.roof_tank, "2027-01-10", 900).status() == 201
-      "truck" => expect site.deliver("2027-01-10").status() == 201
-      else => _ = site.fit(site.mains, "2027-01-10", 0)
-    }
-
-    before = balance_of(samples.days(0, 31))
-    plumbing = installer().get(site.path)
-    for parts in ["pipes", "tanks", "sections", "apartments"] {
-      for at in 0..plumbing.int_at("{parts}.size") {
-        _ = installer().delete("{site.path}/{parts}/{plumbing.int_at("{parts}.{at}.id")}")
-        expect balance_of(samples.days(0, 31)) == before
-      }
-    }
-
-    for part in [other_garden, other.cistern] { expect installer().delete(part).status() == 204 }
-  })
-}
-
-test "a part that's missing or has entries of its own is refused as such, whatever is said of it" {
-  query = each("", "?never_existed=false", "?never_existed=true")
-  with_server(() => {
-    (site, other) = (add_site("Durango 12"), add_site("Sonora 80"))
-    garden = site.add_garden(site.roof_section_id)
-    _ = site.level(site.roof_tank, "2027-01-10", 900)
-    _ = site.deliver("2027-01-10")
-    _ = site.fit(site.mains, "2027-01-10", 0)
-    for part in [site.roof_tank, site.cistern, site.mains] {
-      reply = installer().delete("{part}{query}")
-      expect reply.status() == 409 and not reply.contains("may_have_had_water")
-    }
-
-    for of_other_building in ["tanks/{id_of(other.cistern)}", "pipes/{id_of(other.mains)}"] {
-      expect installer().delete("{site.path}/{of_other_building}{query}").status() == 404
-    }
-
-    expect site.caretaker.delete("{garden}{query}").status() == 403
-  })
-}
-
-test "a pipe that's removed as the first entry is made is either gone or refused" {
-  with_server(() => {
-    site = add_lone_cistern()
-    tap = add_pipe(site.path, "Garden", site.section_id, none)
-    caretaker = add_person(site.path, "Chuy")
-    statuses = simulate(only: [], () => tasks.map_index(2, i => {
-      if i == 0 {
-        installer().delete(tap).status()
-      } else {
-        caretaker.post("{site.tank}/levels", entry("2026-06-02", 15_000)).status()
-      }
-    }))
-
-    expect statuses == [204, 201] or statuses == [409, 201]
-    expect installer().get(site.path).int_at("pipes.size") == if statuses[0] == 204 { 0 } else { 1 }
-  })
-}
-
-// ## Trucks that take time to unload
-
-fn morning_with_truck(at: Str, noon_level: Int) -> LoneCistern {
-  site = add_lone_cistern()
-  site.level("10T08:00", 2_000)
-  site.level("10T10:05", 4_000)
-  site.level("10T12:00", noon_level)
-  expect send_truck(installer(), site.tank, TruckBody { at }).status() == 201
-  site
-}
-
-test "a truck that was still unloading isn't a leak, and is listed at the time that was entered" {
-  with_server(() => {
-    site = morning_with_truck(in_june("10T10:00"), noon_level: 12_000)
-    expect site.findings() == []
-    expect installer().get("{site.tank}/deliveries").json_at("items.0.at")
-      == `{"earliest":"2026-06-10T16:00:00.000Z","latest":"2026-06-10T16:00:00.000Z"}`
-  })
-}
-
-test "a load that's still missing after its hour is a leak" {
-  with_server(() => {
-    expect morning_with_truck(in_june("10T10:00"), noon_level: 4_000).findings() == [(:leak, 7_323)]
-  })
-}
-
-test "a truck's range is taken as given, so the levels just around it check its load" {
-  with_server(() => {
-    site = morning_with_truck("{in_june("10T10:00")}/{in_june("10T10:04")}", noon_level: 12_000)
-    expect site.findings() == [(:surplus, 7_800), (:leak, 7_323)]
-  })
-}
-
-type NearMidnight = Int where -130 <= it <= 70
-type UnloadingMinutes = Int where 1 <= it <= 60
-
-// Times are in minutes from the midnight that ends January. The truck pumps 200 liters a minute.
-test "a truck that's written down as it comes or leaves is in the bounds, and billed by that time" (
-  came: NearMidnight,
-  minutes: UnloadingMinutes,
-  is_written_as_it_leaves: Bool,
-) {
-  midnight = samples.day(31).earliest
-  written_at = if is_written_as_it_leaves { came + minutes } else { came }
-  with_server(() => {
-    site = add_lone_cistern()
-    truck = TruckBody { at: time.format(midnight + 1m * written_at), liters: 200 * minutes }
-    expect send_truck(installer(), site.tank, truck).status() == 201
-    for now in -150..=150 by 25 {
-      liters = 2_000 + 200 * (now - came).clamp(0, minutes)
-      _ = add(installer(), "{site.tank}/levels", entry(time.format(midnight + 1m * now), liters))
-    }
-
-    in_january = 200 * (-came).clamp(0, minutes)
-    for (day, liters) in [(30, in_january), (31, 200 * minutes - in_january)] {
-      report = balance_of(samples.day(day))
-      water_in = report.sections[0].water_in
-      expect water_in.most is some(most) and water_in.least <= liters <= most
-      expect report.findings == []
-    }
-
-    billed = ["2027-01", "2027-02"].map(month => shares_of(month).trucks.size)
-    expect billed == if written_at < 0 { [1, 0] } else { [0, 1] }
-  })
-}
-
 // ## Shares
 
 test "a caretaker sees how each truck's bill is divided, and a resident sees their own share" {
@@ -771,20 +405,6 @@ test "a building may have 100 shutoffs a month, even if two race for the last or
     body = shutoff_body([site.pump], "2026-06-15", none)
     expect_conflict(site.caretaker.put(in_july, body), "over_quota")
     expect site.caretaker.put(paths[0], body).status() == 204
-  })
-}
-
-test "a pipe that's in a shutoff can't be removed, even if it never existed" {
-  with_server(() => {
-    site = add_site()
-    garden = site.add_garden(site.cistern_section_id)
-    capped = site.shut([garden], "2026-06-10", none)
-    for query in ["", "?never_existed=true"] {
-      expect installer().delete("{garden}{query}").status() == 409
-    }
-
-    expect site.caretaker.delete(capped).status() == 204
-    expect installer().delete(garden).status() == 204
   })
 }
 
@@ -1013,83 +633,6 @@ test "a test has both times, and at most seven days surely shut" {
 
 // ## Levels in centimeters
 
-fn Site.depth_of(self, tank_at: Int) -> Text {
-  @caretaker.get(@path).json_at("tanks.{tank_at}.depth_cm")
-}
-
-test "a tank's depth is from 1 to 2,000 centimeters, and a correction that leaves it out removes it" {
-  with_server(() => {
-    site = add_site()
-    spare = `{"name":"Spare","section_id":1,"capacity_liters":900,"tolerance_liters":5`
-    for depth in ["0", "2001", "80.5"] {
-      refused = installer().post("{site.path}/tanks", spare + ",\"depth_cm\":{depth}}")
-      expect refused.status() == 400 and refused.text_at("field") == "depth_cm"
-    }
-
-    _ = add(installer(), "{site.path}/tanks", spare + "}")
-    expect [0, 1, 2].map(at => site.depth_of(at)) == ["200", "160", "null"]
-
-    for depth in [0, 2_001] { expect site.correct_cistern(depth).status() == 400 }
-    for depth in [1, 2_000] {
-      expect site.correct_cistern(depth).status() == 204 and site.depth_of(0) == "{depth}"
-    }
-
-    expect site.correct_cistern(none).status() == 204 and site.depth_of(0) == "null"
-  })
-}
-
-test "a level is listed as it was entered, and centimeters with the nearest liters too" {
-  with_server(() => {
-    site = add_site()
-    for at, cm in [0, 2, 4, 128, 160] {
-      expect site.stick(site.roof_tank, "2026-06-0{at + 1}", cm).status() == 201
-    }
-
-    expect site.level(site.roof_tank, "2026-06-06", 1_000).status() == 201
-    expect site.figures(site.roof_tank)
-      == ["0 0", "2 31", "4 63", "128 2000", "160 2500", "null 1000"]
-  })
-}
-
-test "a level has either liters or whole centimeters, within a depth that its tank has" {
-  with_server(() => {
-    site = add_site()
-    for (figures, field) in [
-      (`,"cm":161`, "cm"),
-      (`,"cm":-1`, "cm"),
-      (`,"cm":80.5`, "cm"),
-      (`,"cm":80,"liters":1250`, "liters"),
-      (`,"cm":null,"liters":null`, "liters"),
-      ("", "liters"),
-    ] {
-      refused = site.caretaker.post("{site.roof_tank}/levels", "\{\"at\":\"2026-06-01\"{figures}}")
-      expect refused.status() == 400 and refused.text_at("field") == field
-    }
-
-    spare = add_tank(site.path, site.cistern_section_id, tank_body("Spare", 900, 5))
-    for cm in [10, 0] { expect site.stick(spare, "2026-06-01", cm).status() == 400 }
-    expect site.figures(site.roof_tank) == [] and site.figures(spare) == []
-  })
-}
-
-test "both kinds of level share a tank's times, and its hundred a month" {
-  with_server(() => {
-    site = add_site()
-    expect site.stick(site.cistern, "2027-03-02", 10).text_at("field") == "at"
-    for n in 0..50 {
-      (first, second) = (written(samples.hour(2 * n)), written(samples.hour(2 * n + 1)))
-      expect site.stick(site.cistern, first, n).status() == 201
-      expect site.level(site.cistern, first, n).status() == 409
-      expect site.level(site.cistern, second, n).status() == 201
-      expect site.stick(site.cistern, second, n).status() == 409
-    }
-
-    expect_conflict(site.stick(site.cistern, "2027-01-20", 10), "over_quota")
-    expect_conflict(site.level(site.cistern, "2027-01-20", 10), "over_quota")
-    expect site.stick(site.cistern, "2027-02-20", 10).status() == 201
-  })
-}
-
 const roof_holds: Str = `{"least":-116,"most":116} [] "holds"`
 
 test "a night's fall of ten centimeters is a leak, whichever way its first level is entered" {
@@ -1134,70 +677,6 @@ test "a fall of one mark isn't a leak, though it's listed as more than the toler
   })
 }
 
-test "a past night's leak follows a corrected depth or capacity" {
-  with_server(() => {
-    site = add_site()
-    _ = site.shut_overnight()
-    site.read_overnight(site.roof_tank, :cm(128), :cm(128))
-    site.read_overnight(site.cistern, :cm(150), :cm(140))
-
-    expect site.correct_cistern(250).status() == 204 and site.leaks() == [("Cistern", 520, 1_560)]
-    expect site.correct_cistern(250, capacity: 10_000).status() == 204
-    expect site.leaks() == [("Cistern", 160, 480)]
-  })
-}
-
-test "centimeters follow a corrected depth or capacity, and liters stay as they are" {
-  with_server(() => {
-    site = add_site()
-    expect site.stick(site.cistern, "2026-06-01", 150).status() == 201
-    expect site.level(site.cistern, "2026-06-02", 9_000).status() == 201
-    expect site.correct_cistern(250).status() == 204
-    expect site.figures(site.cistern) == ["150 12000", "null 9000"]
-    expect site.correct_cistern(250, capacity: 10_000).status() == 204
-    expect site.figures(site.cistern) == ["150 6000", "null 9000"]
-    expect_conflict(site.correct_cistern(300, capacity: 8_999), "level_too_high")
-    expect site.figures(site.cistern) == ["150 6000", "null 9000"]
-  })
-}
-
-test "a correction can't leave a level deeper than its tank, or in one with no depth" {
-  with_server(() => {
-    site = add_site()
-    expect site.stick(site.roof_tank, "2026-06-01", 160).status() == 201
-    level = site.stick(site.cistern, "2026-06-01", 150).int_at("id")
-    empty = site.stick(site.cistern, "2026-06-02", 0).int_at("id")
-    before = site.caretaker.get(site.path).body
-    expect_conflict(site.correct_cistern(149, capacity: 30_000), "level_too_high")
-    expect_conflict(site.correct_cistern(none, capacity: 30_000), "depth_needed")
-    expect site.depth_of(0) == "200" and site.caretaker.get(site.path).body == before
-
-    expect site.correct_cistern(150).status() == 204
-    expect site.figures(site.cistern) == ["150 20000", "0 0"]
-    expect site.caretaker.delete("{site.path}/levels/{level}").status() == 204
-    expect_conflict(site.correct_cistern(none), "depth_needed")
-    expect site.caretaker.delete("{site.path}/levels/{empty}").status() == 204
-    expect site.correct_cistern(none).status() == 204 and site.depth_of(0) == "null"
-  })
-}
-
-test "of a level and a correction that race, and that don't fit together, one is refused" {
-  depth = each(some(149), none)
-  with_server(() => {
-    site = add_site()
-    statuses = simulate(only: [], () => tasks.map_index(2, i => {
-      if i == 0 {
-        site.correct_cistern(depth).status()
-      } else {
-        site.stick(site.cistern, "2026-06-01", 150).status()
-      }
-    }))
-
-    expect statuses == [204, 400] or statuses == [409, 201]
-    expect site.figures(site.cistern) == if statuses[0] == 204 { [] } else { ["150 15000"] }
-  })
-}
-
 test "a tank and its levels from before there were centimeters are shown as they were" {
   old = database.Migrations.steps[..8]  // Up to "create_shutoff".
   rows: List<sql.Sql> = [
@@ -1224,178 +703,6 @@ test "a tank and its levels from before there were centimeters are shown as they
     expect levels.int_at("items.0.liters") == 14_000 and levels.json_at("items.0.cm") == "null"
     june = installer().get("/buildings/1/balance?from=2026-06-01&to=2026-06-30")
     expect june.json_at("sections.0.loss") == `{"least":800,"most":1200}`
-  })
-}
-
-// ## Replacing a tank
-
-fn new_tank(capacity: Int, from: Str?, until: Str? = none) -> TankBody {
-  tank_body("New", capacity, 50, depth: 110).with_days(from, until)
-}
-
-fn Site.date_roof_tank(self, from: Str?, until: Str?) -> Reply {
-  correct_tank(@roof_tank, tank_body("Roof", 2_500, 50, depth: 160).with_days(from, until))
-}
-
-// Returns the path of the new one, which holds 1,100 liters.
-fn Site.replace_roof_tank(self, on_day: Str) -> Text {
-  expect @date_roof_tank(none, on_day).status() == 204
-  add_tank(@path, @roof_section_id, new_tank(1_100, from: on_day))
-}
-
-fn Site.days_of(self, tank_at: Int) -> Text {
-  plumbing = @caretaker.get(@path)
-  ["from", "until"].map(field => plumbing.json_at("tanks.{tank_at}.{field}")).join(" ")
-}
-
-test "a tank's days are in order and not after today, and a correction that leaves one out removes it" {
-  with_server(() => {
-    site = add_site()
-    for (from, until, field) in [
-      ("2026-06-20", "2026-06-19", "until"),
-      ("2026-06-20", "2027-03-02", "until"),
-      ("2027-03-02", "2027-03-02", "from"),
-      ("2026-06-20T00:00:00-06:00", "2026-06-21", "from"),
-      ("2026-06-20", "2026-06-31", "until"),
-      ("1899-12-31", "2026-06-20", "from"),
-      ("", "2026-06-20", "from"),
-    ] {
-      for refused in [
-        try_to_add_tank(site.path, site.roof_section_id, new_tank(900, from, until)),
-        site.date_roof_tank(from, until),
-      ] {
-        expect refused.status() == 400 and refused.text_at("field") == field
-      }
-    }
-
-    expect try_to_add_tank(
-      site.path,
-      site.roof_section_id,
-      new_tank(900, "2026-06-20", "2026-06-20"),
-    ).status() == 201
-    expect site.days_of(1) == "null null" and site.days_of(2) == `"2026-06-20" "2026-06-20"`
-    expect site.date_roof_tank("1900-01-01", "2027-03-01").status() == 204
-    expect site.days_of(1) == `"1900-01-01" "2027-03-01"`
-    expect site.date_roof_tank("2027-03-01", none).status() == 204
-    expect site.days_of(1) == `"2027-03-01" null`
-  })
-}
-
-test "a tank's null depth or day is the same as one that's left out" {
-  with_server(() => {
-    site = add_site()
-    nulls = `"capacity_liters":900,"tolerance_liters":5,"depth_cm":null,"from":null,"until":null}`
-    expect site.date_roof_tank("2026-06-10", "2026-06-20").status() == 204
-    expect installer().put(site.roof_tank, `{"name":"Roof",` + nulls).status() == 204
-    _ = add(installer(), "{site.path}/tanks", `{"name":"Spare","section_id":1,` + nulls)
-    for at in [1, 2] {
-      expect site.depth_of(at) == "null" and site.days_of(at) == "null null"
-    }
-  })
-}
-
-test "a replaced tank takes no level or truck after its last day, nor the new one before its first" {
-  with_server(() => {
-    site = add_site()
-    expect site.stick(site.roof_tank, dawn(), 128).status() == 201
-    new = site.replace_roof_tank("2026-06-20")
-    expect site.stick(site.roof_tank, "2026-06-20", 100).status() == 201
-    expect_conflict(site.stick(site.roof_tank, "2026-06-21", 100), "outside_days")
-    expect_conflict(
-      send_truck(site.caretaker, site.roof_tank, TruckBody { at: "2026-06-21" }),
-      "outside_days",
-    )
-    expect_conflict(site.stick(new, "2026-06-19", 100), "outside_days")
-    expect_conflict(site.date_roof_tank(none, "2026-06-10"), "outside_days")
-    expect site.days_of(1) == `null "2026-06-20"`
-  })
-}
-
-test "an entry has to be wholly within its tank's days, whichever of the two is given first" {
-  kind = each("levels", "deliveries")
-  with_server(() => {
-    site = add_site()
-    enter = "{site.roof_tank}/{kind}"
-    for (at, is_within) in [
-      (in_june("09T23:59"), false),
-      ("{in_june("09T23:59")}/{in_june("10T08:00")}", false),
-      (in_june("10T00:00"), true),
-      ("{in_june("10T00:00")}/{in_june("21T00:00")}", true),
-      (in_june("20T23:59"), true),
-      ("{in_june("20T08:00")}/{in_june("21T00:01")}", false),
-      (in_june("21T00:00"), false),
-    ] {
-      sent = if kind == "levels" { entry(at, 1_000) } else { json.encode(TruckBody { at }) }
-      expect site.date_roof_tank(none, none).status() == 204
-      id = add(site.caretaker, enter, sent)
-      corrected = site.date_roof_tank("2026-06-10", "2026-06-20")
-      expect corrected.status() == if is_within { 204 } else { 409 }
-
-      expect site.caretaker.delete("{site.path}/{kind}/{id}").status() == 204
-      expect site.date_roof_tank("2026-06-10", "2026-06-20").status() == 204
-      entered = site.caretaker.post(enter, sent)
-      expect entered.status() == if is_within { 201 } else { 409 }
-      if is_within {
-        _ = site.caretaker.delete("{site.path}/{kind}/{entered.int_at("id")}")
-      }
-    }
-  })
-}
-
-test "of an entry and a last day before it that race, one is refused" {
-  is_truck = each(true, false)
-  with_server(() => {
-    site = add_site()
-    statuses = simulate(only: [], () => tasks.map_index(2, i => {
-      if i == 0 {
-        site.date_roof_tank(none, "2026-06-20").status()
-      } else if is_truck {
-        send_truck(site.caretaker, site.roof_tank, TruckBody { at: "2026-06-21" }).status()
-      } else {
-        site.stick(site.roof_tank, "2026-06-21", 100).status()
-      }
-    }))
-
-    expect statuses == [204, 409] or statuses == [409, 201]
-  })
-}
-
-test "a tank that's added with its first day doesn't erase an earlier leak" {
-  with_server(() => {
-    site = add_site()
-    site.read_overnight(site.cistern, :cm(150), :cm(100))
-    shutoff = site.shut_overnight()
-    expect site.leaks() == [("Cistern", 4_700, 14_100)]
-    expect site.verdicts(shutoff)[0] == `{"least":4700,"most":5300} [] "leak"`
-    before = (site.balance().body, site.verdicts(shutoff))
-
-    added = add_tank(site.path, site.cistern_section_id, new_tank(5_000, from: "2026-07-01"))
-    expect (site.balance().body, site.verdicts(shutoff)) == before
-    expect site.leaks(to: "2026-07-31") == [("Cistern", 4_700, 14_100)]
-
-    expect correct_tank(added, new_tank(5_000, from: none)).status() == 204
-    expect site.leaks() == [] and site.verdicts(shutoff)[0] == `null null "cannot_tell"`
-  })
-}
-
-test "a tank that's replaced by a smaller one invents no leak, and the new one can be tested" {
-  with_server(() => {
-    site = add_site()
-    site.read_overnight(site.cistern, :cm(150), :cm(140))
-    site.read_overnight(site.roof_tank, :cm(64), :cm(128))
-    _ = site.shut_overnight(open: [site.pump])
-    new = site.replace_roof_tank("2026-06-20")
-
-    (from, until) = (in_june("19T22:00"), in_june("21T06:00"))
-    expect site.stick(site.roof_tank, from, 128).status() == 201
-    expect site.stick(new, until, 0).status() == 201
-    expect site.verdicts(site.shut(site.every_pipe(), from, until))[1] == `null null "cannot_tell"`
-    expect site.leaks() == []
-
-    site.read_overnight(new, :cm(110), :cm(10), "07-20")
-    in_july = site.shut_overnight("07-20")
-    expect site.verdicts(in_july)[1] == `{"least":890,"most":1055} [] "leak"`
-    expect site.leaks(to: "2026-07-31") == [("Roof", 890, 2_670)]
   })
 }
 
