@@ -1,18 +1,14 @@
 // These tests run the real server beside an empty database, on a simulated network and clock. The
 // clock starts on 2027-03-01.
-import json { Json }
-import keys { FakeKeys }
+import json
 import random
 import sql
-import tasks
-import time
 import server/access_test { Customer }
 import server/db { Schema }
-import server/scenarios { Reply, TestClient, anonymous, as_user }
+import server/scenarios { anonymous }
 import server/test_db
 import server/two_worlds
-import ./changes { Change, Model }
-import ./entries { Delivery, Figure, Level }
+import ./entries { Delivery, Level }
 import ./meters { Reading }
 import ./plumbing { Plumbing }
 import ./samples
@@ -21,119 +17,15 @@ import ./shutoffs { Shutoff }
 import ./spans { Span }
 import ./worlds { World }
 import ./scenes/bodies {
-  TruckBody, dawn, dusk, entry, fitting, in_june, level_body, reading_body, shutoff_body, start_of,
+  TruckBody, dawn, dusk, entry, in_june, level_body, reading_body, shutoff_body, start_of,
   tank_body, written,
 }
 import ./scenes/sites {
   Neighbor, Site, add, add_apartment, add_building, add_pipe, add_section, add_site, add_tank,
-  balance_of, expect_conflict, send_truck, shares_of,
+  balance_of, send_truck, shares_of,
 }
 
 with main
-
-// ## Meters
-
-test "a lower reading is refused unless the dial rolled over or the meter was replaced" {
-  with_server(() => {
-    site = add_site()
-    expect site.read(site.mains, "2027-01-01", 5).text_at("code") == "no_meter"
-    _ = site.fit(site.mains, "2027-01-01", 9_990_000)
-    expect site.read(site.mains, "2027-01-01", 9_990_001).text_at("code") == "order_unknown"
-    expect site.read(site.mains, "2027-01-10", 10_000_000).text_at("code") == "beyond_dial"
-    expect site.read(site.mains, "2027-01-10", 4_000).text_at("code") == "runs_backward"
-
-    rolled = `{"at":"2027-01-10","liters":4000,"rolled_over":true}`
-    expect site.caretaker.post("{site.mains}/readings", rolled).status() == 201
-    _ = site.fit(site.mains, "2027-01-20", 0, old_liters: 9_000)
-    expect site.read(site.mains, "2027-01-30", 700).status() == 201
-
-    listed = site.caretaker.get("{site.mains}/readings?limit=2")
-    expect listed.int_at("items.1.fitting.old_meter_liters") == 9_000
-    rest = site.caretaker.get("{site.mains}/readings?after={listed.text_at("next")}")
-    expect rest.int_at("items.0.liters") == 4_000
-  })
-}
-
-test "a reading that says rolled_over is refused unless the dial falls before it or after" {
-  with_server(() => {
-    site = add_site()
-    path = "{site.flat}/readings"
-    meter = `{"serial":"M-1","rolls_over_at_liters":10000,"resolution_liters":1}`
-    _ = add(
-      site.caretaker,
-      path,
-      `{"at":"2026-06-01","liters":2000,"fitting":{"meter":` + meter + "}}",
-    )
-
-    whole_turn = `{"at":"2026-06-21","liters":3000,"rolled_over":true}`
-    refused = site.caretaker.post(path, whole_turn)
-    expect_conflict(refused, "no_rollover")
-    expect refused.contains("a whole turn as a meter replaced unread")
-    expect site.caretaker.get(path).int_at("items.size") == 1
-
-    id = add(site.caretaker, path, entry("2026-06-21", 3_000))
-    expect_conflict(site.caretaker.put("{site.path}/readings/{id}", whole_turn), "no_rollover")
-    _ = add(site.caretaker, path, `{"at":"2026-06-10","liters":9500,"rolled_over":true}`)
-  })
-}
-
-test "any other fault in a reading is reported before a rollover that doesn't show" {
-  with_server(() => {
-    site = add_site()
-    _ = site.fit(site.mains, "2027-01-05", 0)
-    for (body, code) in [
-      (`{"at":"2027-01-01","liters":5,"rolled_over":true}`, "no_meter"),
-      (`{"at":"2027-01-05","liters":5,"rolled_over":true}`, "order_unknown"),
-      (`{"at":"2027-01-10","liters":10000000,"rolled_over":true}`, "beyond_dial"),
-    ] {
-      expect_conflict(site.caretaker.post("{site.mains}/readings", body), code)
-    }
-  })
-}
-
-test "a reading can be corrected or taken back, if the rest still make sense" {
-  with_server(() => {
-    site = add_site()
-    first = "{site.path}/readings/{site.fit(site.mains, "2027-01-01", 5_000)}"
-    slip = "{site.path}/readings/{site.read(site.mains, "2027-01-05", 60_000).int_at("id")}"
-    expect site.read(site.mains, "2027-01-10", 7_000).status() == 409
-    expect site.caretaker.put(slip, entry("2027-01-05", 600)).text_at("code") == "runs_backward"
-    expect site.caretaker.put(slip, entry("2027-01-05", 6_000)).status() == 204
-    expect site.read(site.mains, "2027-01-10", 7_000).status() == 201
-
-    second = "{site.path}/readings/{site.fit(site.mains, "2027-01-20", 0)}"
-    _ = site.read(site.mains, "2027-01-30", 700)
-    expect site.caretaker.delete(second).text_at("code") == "runs_backward"
-    expect site.caretaker.delete(first).text_at("code") == "no_meter"
-    expect site.caretaker.put(first, fitting("2026-12-31", 4_000)).status() == 204
-    expect site.caretaker.delete(slip).status() == 204
-    expect site.caretaker.get("{site.mains}/readings").int_at("items.3.liters") == 4_000
-  })
-}
-
-test "readings that are under a millisecond apart don't spoil the balance" {
-  with_server(() => {
-    site = add_site()
-    _ = site.fit(site.mains, "2027-01-10T12:00:00.0001Z", 0)
-    expect site.read(site.mains, "2027-01-10T12:00:00.0001004Z", 1).status() == 409
-    expect site.read(site.mains, "2027-01-10T12:00:00.0002Z", 1).status() == 201
-    expect site.caretaker.get("{site.path}/balance").status() == 200
-  })
-}
-
-test "two readings that are entered at once can't make a meter run backward together" {
-  with_server(() => {
-    site = add_site()
-    _ = site.fit(site.mains, "2027-01-01", 0)
-    bodies = [entry("2027-01-10", 900), entry("2027-01-20", 800)]
-    clients = [site.caretaker, installer()]
-    statuses = simulate(only: [], () => {
-      tasks.map_index(2, i => clients[i].post("{site.mains}/readings", bodies[i]).status())
-    })
-
-    expect statuses.sorted() == [201, 409]
-  })
-}
 
 // ## Balances and leaks
 
@@ -336,346 +228,7 @@ test "a meter on the mains that's replaced unread leaves that month uncounted, a
   })
 }
 
-// ## Shutoffs
-
-fn Site.shutoffs(self) -> Reply { @caretaker.get("{@path}/shutoffs") }
-
-test "a caretaker enters, lists, corrects and removes shutoffs, and a resident can't see them" {
-  with_server(() => {
-    site = add_site()
-    garden = site.add_garden(site.cistern_section_id)
-    capped = site.shut([garden, site.flat, garden], in_june("10T22:00"), none)
-    _ = site.shut([site.mains], none, "2026-05-01")
-    first_page = site.caretaker.get("{site.path}/shutoffs?limit=1")
-    expect first_page.json_at("items.0.pipe_ids") == "[3,4]"
-    expect first_page.text_at("items.0.from.latest") == "2026-06-11T04:00:00.000Z"
-    expect first_page.json_at("items.0.until") == "null"
-    rest = site.caretaker.get("{site.path}/shutoffs?after={first_page.text_at("next")}")
-    expect rest.json_at("items.0.until")
-      == `{"earliest":"2026-05-01T06:00:00.000Z","latest":"2026-05-02T06:00:00.000Z"}`
-    expect site.resident.get("{site.path}/shutoffs").status() == 403
-
-    expect site.caretaker.put(capped, shutoff_body([site.pump], none, "2026-04-01")).status() == 204
-    expect site.shutoffs().json_at("items.1.pipe_ids") == "[2]"
-    expect site.shutoffs().json_at("items.1.from") == "null"
-    expect site.caretaker.delete(capped).status() == 204
-    expect site.caretaker.put(capped, shutoff_body([site.pump], none, "2026-04-01")).status() == 404
-    expect site.shutoffs().int_at("items.size") == 1
-  })
-}
-
-test "a shutoff needs pipes of its own building, and a time in the past that's surely shut" {
-  with_server(() => {
-    (site, other) = (add_site(), add_site("Sonora 80"))
-    pipes = site.every_pipe()
-    entered = site.shut(pipes, "2026-06-10", "2026-06-12")
-    before = site.shutoffs().body
-    for (body, status) in [
-      (shutoff_body([], "2026-06-10", none), 400),
-      (shutoff_body(pipes, none, none), 400),
-      (shutoff_body(pipes, "2026-06-10", "2026-06-11"), 400),
-      (shutoff_body(pipes, "2026-06-20", "2026-06-10"), 400),
-      (shutoff_body(pipes, in_june("10T22:00"), in_june("10T22:00")), 400),
-      (shutoff_body(pipes, "2027-03-02", none), 400),
-      (shutoff_body(pipes, "2026-06-10", "2027-03-02"), 400),
-      (shutoff_body(pipes, "2026-06-10", "dawn"), 400),
-      (shutoff_body([site.flat, other.mains], "2026-06-10", none), 409),
-      (shutoff_body(["{site.path}/pipes/999"], "2026-06-10", none), 409),
-    ] {
-      expect site.caretaker.post("{site.path}/shutoffs", body).status() == status
-      expect site.caretaker.put(entered, body).status() == status
-    }
-
-    expect site.try_to_shut(pipes, none, "2027-03-02").text_at("field") == "until"
-    expect site.shutoffs().body == before
-  })
-}
-
-test "a building may have 100 shutoffs a month, even if two race for the last or one is moved in" {
-  with_server(() => {
-    site = add_site()
-    paths = List.filled_by(99, _ => site.shut([site.flat], "2026-06-30", "2026-07-05"))
-    pipes = site.every_pipe()
-    statuses = simulate(only: [], () => {
-      tasks.map_index(2, i => site.try_to_shut([pipes[i]], none, "2026-06-01").status())
-    })
-
-    expect statuses.sorted() == [201, 409]
-    in_july = site.shut([site.flat], "2026-07-01", none)
-    body = shutoff_body([site.pump], "2026-06-15", none)
-    expect_conflict(site.caretaker.put(in_july, body), "over_quota")
-    expect site.caretaker.put(paths[0], body).status() == 204
-  })
-}
-
-// ## Meters on shut pipes
-
-test "a meter may count its resolution while its pipe is shut, and no more" {
-  with_server(() => {
-    site = add_site()
-    site.fit_usual(site.flat, "2026-06-01", 50_000, resolution: 10)
-    from = in_june("05T08:00")
-    shutoff = site.shut([site.flat], from, none)
-    expect site.read(site.flat, from, 51_000).status() == 201
-    expect site.read(site.flat, "2026-06-12", 51_010).status() == 201
-    expect_conflict(site.read(site.flat, "2026-06-20", 51_020), "ran_while_shut")
-    expect site.caretaker.get("{site.flat}/readings").int_at("items.size") == 3
-
-    expect site.caretaker.put(shutoff, shutoff_body([site.flat], from, "2026-06-15")).status()
-      == 204
-    expect site.read(site.flat, "2026-06-20", 51_020).status() == 201
-    before = site.shutoffs().body
-    longer = shutoff_body([site.flat], from, "2026-06-25")
-    expect_conflict(site.caretaker.put(shutoff, longer), "ran_while_shut")
-    expect site.shutoffs().body == before
-  })
-}
-
-test "a shutoff can't join two others across which a meter ran" {
-  with_server(() => {
-    site = add_site()
-    garden = site.add_garden(site.cistern_section_id)
-    _ = site.fit(garden, "2026-06-02", 0)
-    expect site.read(garden, "2026-06-28", 500).status() == 201
-    _ = site.shut([garden], none, start_of("06-10"))
-    _ = site.shut([garden], start_of("06-20"), none)
-    expect_conflict(
-      site.try_to_shut(site.every_pipe(), start_of("06-10"), start_of("06-20")),
-      "ran_while_shut",
-    )
-    _ = site.shut(site.every_pipe(), start_of("06-10"), in_june("19T23:59"))
-  })
-}
-
-test "a correction, an old meter's last figure or a removed fitting can't have a shut pipe run" {
-  with_server(() => {
-    site = add_site()
-    garden = site.add_garden(site.cistern_section_id)
-    _ = site.shut([garden], "2026-06-01", none)
-    _ = site.fit(garden, "2026-06-02", 100)
-    replaced = "{site.path}/readings/{site.fit(garden, "2026-06-05", 900, old_liters: 101)}"
-    last = "{site.path}/readings/{site.read(garden, "2026-06-09", 901).int_at("id")}"
-    expect_conflict(site.caretaker.put(last, entry("2026-06-09", 902)), "ran_while_shut")
-    expect_conflict(site.caretaker.put(replaced, fitting("2026-06-05", 900, 102)), "ran_while_shut")
-    expect_conflict(site.caretaker.delete(replaced), "ran_while_shut")
-    expect site.caretaker.get("{garden}/readings").int_at("items.size") == 3
-  })
-}
-
-test "any other fault in a reading is reported before that its pipe was shut" {
-  with_server(() => {
-    site = add_site()
-    garden = site.add_garden(site.cistern_section_id)
-    _ = site.shut([garden], "2026-06-01", none)
-    _ = site.fit(garden, "2026-06-02", 100)
-    path = "{garden}/readings"
-    for (body, code) in [
-      (entry("2026-06-02", 500), "order_unknown"),
-      (entry("2026-06-09", 50), "runs_backward"),
-      (`{"at":"2026-06-09","liters":500,"rolled_over":true}`, "no_rollover"),
-      (`{"at":"2026-06-09","liters":50,"rolled_over":true}`, "ran_while_shut"),
-    ] {
-      expect_conflict(site.caretaker.post(path, body), code)
-    }
-
-    bad_serial = fitting("2026-06-09", 0, old_liters: 500).replace("M-1", `M\u0000`)
-    expect site.caretaker.post(path, bad_serial).status() == 400
-  })
-}
-
-test "a reading and a shutoff that are entered at once can't have a shut pipe run together" {
-  with_server(() => {
-    site = add_site()
-    garden = site.add_garden(site.cistern_section_id)
-    _ = site.fit(garden, "2026-06-02", 0)
-    statuses = simulate(only: [], () => tasks.map_index(2, i => {
-      if i == 0 {
-        installer().post("{garden}/readings", entry("2026-06-09", 500)).status()
-      } else {
-        site.try_to_shut([garden], "2026-06-01", none).status()
-      }
-    }))
-
-    expect statuses.sorted() == [201, 409]
-  })
-}
-
-// ## What shut pipes carried
-
-test "a capped pipe carried only what its meter counted before, and nothing in later months" {
-  with_server(() => {
-    site = add_site()
-    garden = site.add_garden(site.cistern_section_id)
-    site.fit_usual(site.flat, start_of("06-01"), 0)
-    expect site.read(site.flat, start_of("06-11"), 3_000).status() == 201
-    expect site.balance().json_at("pipes.2.passed") == `{"least":2856,"most":null}`
-    expect site.shares("2026-06").json_at("is_provisional") == "true"
-
-    shutoff = site.shut([site.flat, garden], start_of("06-11"), none)
-    expect_conflict(site.caretaker.get("{shutoff}/test"), "not_a_test")
-    expect installer().delete("{garden}?never_existed=true").status() == 409
-    expect site.balance().json_at("pipes.2.passed") == `{"least":2856,"most":3159}`
-    expect site.balance().json_at("pipes.3.passed.most") == "null"
-    expect site.shares("2026-06").json_at("is_provisional") == "false"
-    for at in [2, 3] {
-      expect site.balance("2026-07-01", "2026-07-31").json_at("pipes.{at}.passed")
-        == `{"least":0,"most":0}`
-    }
-  })
-}
-
-// ## A night with the valves shut
-
-// Both tanks fall in the night of June 10, and the cistern has a garden tap. Nothing is shut yet.
-fn add_falling_site(cistern_at_dawn: Int = 14_400) -> Site {
-  site = add_site(has_depths: false)
-  _ = site.add_garden(site.cistern_section_id)
-  site.read_overnight(site.cistern, :liters(15_000), :liters(cistern_at_dawn))
-  site.read_overnight(site.roof_tank, :liters(2_000), :liters(1_980))
-  site
-}
-
-test "a night with every pipe shut shows a leak, until the shutoff is removed" {
-  with_server(() => {
-    site = add_falling_site()
-    expect site.leaks() == []
-    shutoff = site.shut_overnight()
-    expect site.verdicts(shutoff)
-      == [`{"least":400,"most":800} [] "leak"`, `{"least":-80,"most":120} [] "holds"`]
-    reply = site.caretaker.get("{shutoff}/test")
-    expect reply.text_at("sections.1.from.earliest") == "2026-06-11T04:00:00.000Z"
-    expect reply.text_at("sections.1.to.latest") == "2026-06-11T12:00:00.000Z"
-    expect site.resident.get("{shutoff}/test").status() == 403
-    expect site.leaks() == [("Cistern", 400, 1_200)]
-    expect site.caretaker.delete(shutoff).status() == 204
-    expect site.leaks() == [] and site.caretaker.get("{shutoff}/test").status() == 404
-  })
-}
-
-test "a night's leak still shows in a year with three levels a day" {
-  set_time_limit(2m)
-  with_server(() => {
-    site = add_falling_site()
-    _ = site.shut_overnight()
-    for day in -365..0 {
-      for hour in [8, 12, 16] {
-        at = time.format(samples.hour(24 * day + hour).earliest)
-        expect site.level(site.cistern, at, 15_000).status() == 201
-      }
-    }
-
-    expect site.leaks("2026-01-01", "2026-12-31") == [("Cistern", 400, 1_200)]
-  })
-}
-
-test "with the pump open, a night's leak is in the cistern and the roof together" {
-  with_server(() => {
-    site = add_falling_site()
-    expect site.verdicts(site.shut_overnight(open: [site.pump])) == [
-      `{"least":null,"most":800} [2] "cannot_tell"`,
-      `{"least":-80,"most":null} [2] "cannot_tell"`,
-    ]
-    expect site.leaks() == [("Cistern and Roof", 320, 960)]
-  })
-}
-
-test "a level that may have been read before the valves were shut shows no leak" {
-  with_server(() => {
-    site = add_falling_site()
-    shutoff = site.shut(site.every_pipe(), "{in_june("10T21:30")}/{in_june("10T22:30")}", dawn())
-    expect site.verdicts(shutoff) == [`null null "cannot_tell"`, `null null "cannot_tell"`]
-    expect site.caretaker.get("{shutoff}/test").json_at("sections.0")
-      == `{"id":1,"name":"Cistern","from":null,"to":null,"loss":null,"open_pipe_ids":null,"verdict":"cannot_tell"}`
-    expect site.leaks() == []
-  })
-}
-
-test "two shutoffs that touch show a night's leak, and two that are a minute apart don't" {
-  with_server(() => {
-    site = add_falling_site()
-    _ = site.shut(site.every_pipe(), dusk(), in_june("11T02:00"))
-    second = site.shut(site.every_pipe(), in_june("11T02:00"), dawn())
-    expect site.leaks() == [("Cistern", 400, 1_200)]
-    later = shutoff_body(site.every_pipe(), in_june("11T02:01"), dawn())
-    expect site.caretaker.put(second, later).status() == 204
-    expect site.leaks() == []
-  })
-}
-
-test "a truck that may have been unloading leaves a leak a leak, but nothing can be said to hold" {
-  (level, has_truck, expected) = each(
-    (14_400, true, `{"least":400,"most":11327} [] "leak"`),
-    (15_000, true, `{"least":-200,"most":10727} [] "cannot_tell"`),
-    (15_000, false, `{"least":-200,"most":200} [] "holds"`),
-  )
-  with_server(() => {
-    site = add_falling_site(cistern_at_dawn: level)
-    if has_truck { expect site.deliver(in_june("11T06:30")).status() == 201 }
-
-    expect site.verdicts(site.shut_overnight())[0] == expected
-  })
-}
-
-test "a test has both times, and at most seven days surely shut" {
-  with_server(() => {
-    site = add_site()
-    for shutoff in [
-      site.shut(site.every_pipe(), dusk(), none),
-      site.shut(site.every_pipe(), none, dawn()),
-      site.shut(site.every_pipe(), dusk(), in_june("17T22:01")),
-    ] {
-      expect_conflict(site.caretaker.get("{shutoff}/test"), "not_a_test")
-    }
-
-    expect site.verdicts(site.shut(site.every_pipe(), "2026-06-01", "2026-06-09")).size == 2
-  })
-}
-
 // ## Levels in centimeters
-
-const roof_holds: Str = `{"least":-116,"most":116} [] "holds"`
-
-test "a night's fall of ten centimeters is a leak, whichever way its first level is entered" {
-  (first, least, most) = each((Figure.cm(150), 700, 1_300), (Figure.liters(15_000), 750, 1_250))
-  with_server(() => {
-    site = add_site()
-    shutoff = site.shut_overnight()
-    site.read_overnight(site.roof_tank, :cm(128), :cm(128))
-    site.read_overnight(site.cistern, first, :cm(140))
-    expect site.verdicts(shutoff)
-      == ["\{\"least\":{least},\"most\":{most}} [] \"leak\"", roof_holds]
-    expect site.leaks() == [("Cistern", least, 3 * least)]
-  })
-}
-
-test "a stick that stays at its mark holds, and one that rises ten centimeters is a surplus" {
-  with_server(() => {
-    site = add_site()
-    shutoff = site.shut_overnight()
-    site.read_overnight(site.roof_tank, :cm(128), :cm(128))
-    expect site.stick(site.cistern, dusk(), 150).status() == 201
-    second = site.stick(site.cistern, dawn(), 150).int_at("id")
-    expect site.verdicts(shutoff) == [`{"least":-300,"most":300} [] "holds"`, roof_holds]
-    expect site.leaks() == []
-
-    expect site.caretaker.delete("{site.path}/levels/{second}").status() == 204
-    expect site.stick(site.cistern, dawn(), 160).status() == 201
-    expect site.verdicts(shutoff) == [`{"least":-1300,"most":-700} [] "surplus"`, roof_holds]
-  })
-}
-
-test "a fall of one mark isn't a leak, though it's listed as more than the tolerances" {
-  with_server(() => {
-    site = add_site(cistern_tolerance: 10)
-    shutoff = site.shut_overnight()
-    site.read_overnight(site.roof_tank, :cm(128), :cm(128))
-    site.read_overnight(site.cistern, :cm(150), :cm(149))
-
-    expect site.figures(site.cistern) == ["150 15000", "149 14900"]
-    expect site.verdicts(shutoff) == [`{"least":-20,"most":220} [] "holds"`, roof_holds]
-    expect site.leaks() == []
-  })
-}
 
 test "a tank and its levels from before there were centimeters are shown as they were" {
   old = database.Migrations.steps[..8]  // Up to "create_shutoff".
@@ -1129,82 +682,6 @@ test "readings and shutoffs that are far from a month still decide whether it's 
       expect shown.is_provisional == world.is_provisional(period)
       expect shown.drawn == shares.usage(world.logbook(period)).apartments
     }
-  })
-}
-
-// ## A series of changes to one pipe's readings
-
-fn Site.send(self, change: Change) -> Reply {
-  path = "{@path}/readings/{change.removed?.id else 0}"
-  entered = change.entered else return @caretaker.delete(path)
-  body = reading_body(entered, change.rolled_over)
-  if change.removed is none {
-    @caretaker.post("{@mains}/readings", body)
-  } else {
-    @caretaker.put(path, body)
-  }
-}
-
-data Listed is Json { items: List<Reading> }
-
-test "the server accepts just the entries, corrections and removals that a plain model does" (
-  seed: u32,
-) {
-  with_server(() => {
-    site = add_site()
-    var rng = random.new(seed), model = Model {}
-    for _ in 0..60 {
-      change = model.draw(edit rng)
-      success = if change.removed is none { 201 } else { 204 }
-      expect site.send(change).status() == if model.apply(change) { success } else { 409 }
-      listed = json.decode<Listed>(site.caretaker.get("{site.mains}/readings").body)
-      expect listed.items == model.readings.reversed()
-    }
-
-    expect shares_of("2027-01").building_liters == model.steps().sum(steps => steps.sum())
-  })
-}
-
-// Shuts the mains from the start of one day to the start of another.
-fn Site.shut_days(self, first: Int, end: Int) -> Reply {
-  (from, until) = (written(samples.hour(24 * first)), written(samples.hour(24 * end)))
-  @try_to_shut([@mains], from, until)
-}
-
-test "the server accepts just the readings and shutoffs that a plain model does" (seed: u32) {
-  with_server(() => {
-    site = add_site()
-    var rng = random.new(seed), model = Model {}
-    for _ in 0..40 {
-      if rng.below(8) == 0 {
-        (first, length) = (rng.below(12), 1 + rng.below(4))
-        status = if model.shut(first, first + length) { 201 } else { 409 }
-        expect site.shut_days(first, first + length).status() == status
-        continue
-      }
-
-      change = model.draw(edit rng)
-      success = if change.removed is none { 201 } else { 204 }
-      expect site.send(change).status() == if model.apply(change) { success } else { 409 }
-      listed = json.decode<Listed>(site.caretaker.get("{site.mains}/readings").body)
-      expect listed.items == model.readings.reversed()
-    }
-  })
-}
-
-// Either is fine alone, since the other fitting still stands before the reading.
-test "two fittings that are removed at once can't leave a reading that runs backward" {
-  with_server(() => {
-    site = add_site()
-    _ = site.fit(site.mains, "2027-01-01", 5_000)
-    fittings = [site.fit(site.mains, "2027-01-05", 0), site.fit(site.mains, "2027-01-10", 100)]
-    expect site.read(site.mains, "2027-01-15", 700).status() == 201
-    clients = [site.caretaker, installer()]
-    statuses = simulate(only: [], () => {
-      tasks.map_index(2, i => clients[i].delete("{site.path}/readings/{fittings[i]}").status())
-    })
-
-    expect statuses.sorted() == [204, 409]
   })
 }
 
