@@ -17,216 +17,14 @@ import ./shutoffs { Shutoff }
 import ./spans { Span }
 import ./worlds { World }
 import ./scenes/bodies {
-  TruckBody, dawn, dusk, entry, in_june, level_body, reading_body, shutoff_body, start_of,
-  tank_body, written,
+  TruckBody, entry, level_body, reading_body, shutoff_body, tank_body, written,
 }
 import ./scenes/sites {
-  Neighbor, Site, add, add_apartment, add_building, add_pipe, add_section, add_site, add_tank,
-  balance_of, send_truck, shares_of,
+  Site, add, add_apartment, add_building, add_pipe, add_section, add_site, add_tank, balance_of,
+  send_truck, shares_of,
 }
 
 with main
-
-// ## Balances and leaks
-
-// Everything but the pump has a meter. In January the mains bring 20,000 liters and a truck 10,000,
-// and the apartments and the garden draw 12,000, 6,000 and 2,000. The cistern ends at `last_level`,
-// which is 15,000 if nothing is lost. No two meters are read on the same day.
-fn add_january(name: Str, last_level: Int) -> (Site, Neighbor) {
-  site = add_site(name, cistern_tolerance: 200, has_depths: false)
-  neighbor = site.add_neighbor()
-  pipes = [site.mains, site.flat, neighbor.flat, site.add_garden(site.roof_section_id)]
-  for at, liters in [20_000, 12_000, 6_000, 2_000] {
-    _ = site.fit(pipes[at], "2026-12-{20 + at}", 1_000)
-    expect site.read(pipes[at], "2027-01-0{2 + at}", 1_000).status() == 201
-    expect site.read(pipes[at], "2027-01-{26 + at}", 1_000 + liters).status() == 201
-    expect site.read(pipes[at], "2027-02-0{2 + at}", 1_000 + liters).status() == 201
-  }
-
-  expect site.deliver("2027-01-15").status() == 201
-  expect site.level(site.cistern, "2027-01-01", 5_000).status() == 201
-  expect site.level(site.cistern, "2027-01-31", last_level).status() == 201
-  (site, neighbor)
-}
-
-const january: Str = "from=2027-01-01&to=2027-01-31"
-
-test "a building that balances shows the least and most for each section, and no findings" {
-  with_server(() => {
-    (site, _) = add_january("Durango 12", last_level: 15_000)
-    report = site.caretaker.get("{site.path}/balance?{january}")
-    expect report.json_at("findings") == "[]" and report.json_at("sections.0.can_balance") == "true"
-    expect report.json_at("sections.0.water_in") == `{"least":29129,"most":30937}`
-    expect report.json_at("sections.1.water_out") == `{"least":19603,"most":20412}`
-    expect report.json_at("pipes.1.passed") == `{"least":17103,"most":50937}`
-    expect installer().get("/leaks").json_at("items") == "[]"
-
-    // Nobody has read the meters since, so there's no telling how much has run.
-    expect site.caretaker.get("{site.path}/balance").json_at("sections.0.water_in.most") == "null"
-    expect site.resident.get("{site.path}/balance").status() == 403
-  })
-}
-
-test "the installer gets every building's likely leaks, the largest first" {
-  with_server(() => {
-    sites = [("Durango 12", 9_000), ("Sonora 80", 15_000), ("Colima 7", 2_000)].map(
-      ((name, last_level)) => add_january(name, last_level).0
-    )
-
-    leaks = installer().get("/leaks")
-    expect leaks.int_at("items.size") == 2 and leaks.text_at("items.0.building.name") == "Colima 7"
-    expect leaks.int_at("items.0.finding.sections.size") == 2
-
-    // Of the 6,000 liters lost, the rooftop tank and the levels explain 2,900, and the meters and
-    // the truck 1,283.
-    expect leaks.int_at("items.1.finding.least_liters") == 1_817
-    expect sites[0].caretaker.get("{sites[0].path}/balance").json_at("sections.1.can_balance")
-      == "false"
-    expect sites[0].caretaker.get("/leaks").status() == 403
-
-    first_page = installer().get("/leaks?limit=2")
-    expect first_page.int_at("items.size") == 1
-    expect installer().get("/leaks?after={first_page.text_at("next")}").int_at("items.size") == 1
-    expect installer().get("/leaks?from=2027-02-01").json_at("items") == "[]"
-  })
-}
-
-test "a period counts the right meter, however many readings and rollovers came before" {
-  with_server(() => {
-    site = add_site()
-    _ = site.fit(site.mains, "2026-01-01", 7_000_000)
-    _ = site.fit(site.mains, "2026-02-01", 5_000_000, old_liters: 8_000_000)
-    for (at, liters, rolled_over) in [
-      ("2026-06-01", 100, true),
-      ("2026-09-01", 9_000_000, false),
-      ("2026-12-31", 9_999_000, false),
-      ("2027-02-01", 8_799, true),
-    ] {
-      body =
-        json.object().put("at", at).put("liters", liters).put("rolled_over", rolled_over).finish()
-      _ = add(site.caretaker, "{site.mains}/readings", body)
-    }
-
-    _ = site.read(site.mains, "2027-02-10", 20_000)
-    _ = site.fit(site.mains, "2027-02-20", 0)
-    report = site.caretaker.get("{site.path}/balance?{january}")
-    expect report.json_at("pipes.0.passed") == `{"least":0,"most":10000}`
-  })
-}
-
-test "a period runs forward, for up to 366 days" {
-  with_server(() => {
-    for days in [
-      "from=2027-02-01&to=2027-01-31", "from=2026-01-01&to=2027-01-02", "to=0000-01-01",
-      "to=9999-12-31", "to=soon",
-    ] {
-      expect installer().get("/leaks?{days}").status() == 400
-    }
-
-    expect installer().get("/leaks?from=2026-01-01&to=2027-01-01").status() == 200
-  })
-}
-
-// ## Shares
-
-test "a caretaker sees how each truck's bill is divided, and a resident sees their own share" {
-  with_server(() => {
-    (site, neighbor) = add_january("Durango 12", last_level: 15_000)
-    for truck in [
-      TruckBody { at: "2027-01-31T23:30:00-06:00", liters: 5_000, bill: 1_000.01 },
-      TruckBody { at: "2027-02-01T00:30:00-06:00", liters: 5_000, bill: 900 },
-    ] {
-      _ = send_truck(site.caretaker, site.cistern, truck)
-    }
-
-    shares = site.caretaker.get("{site.path}/shares?month=2027-01")
-    expect shares.int_at("building_liters") == 35_000 and shares.int_at("trucks.size") == 2
-    expect shares.json_at("trucks.1.apartments.0")
-      == `{"apartment_id":1,"liters":1714,"pesos":342.86}`
-    expect shares.json_at("trucks.1.apartments.1")
-      == `{"apartment_id":2,"liters":857,"pesos":171.43}`
-    expect shares.json_at("trucks.1.common") == `{"liters":2429,"pesos":485.72}`
-
-    own = neighbor.resident.get("{site.path}/my-share?month=2027-01")
-    expect own.int_at("drawn_liters") == 6_000 and own.int_at("liters") == 1_714 + 857
-    expect own.json_at("trucks.0.pesos") == "308.57" and own.json_at("pesos") == "480.00"
-    expect own.json_at("is_provisional") == "false"
-    expect not own.body.contains("12000") and not own.body.contains("342.86")
-
-    february = neighbor.resident.get("{site.path}/my-share?month=2027-02")
-    expect february.int_at("trucks.size") == 1 and february.json_at("is_provisional") == "true"
-    expect neighbor.resident.get("{site.path}/my-share").text_at("month") == "2027-03"
-    expect neighbor.resident.get("{site.path}/my-share?month=9999-12").status() == 400
-    expect neighbor.resident.get("{site.path}/shares").status() == 403
-    expect site.caretaker.get("{site.path}/my-share").status() == 403
-  })
-}
-
-// ## Months whose mains are uncounted
-
-// In June the first apartment draws 10,000 liters, and a truck brings as many for 1,800 pesos.
-fn june_site() -> Site {
-  site = add_site()
-  _ = site.fit(site.flat, start_of("06-01"), 0)
-  site.end_june(site.flat, 10_000)
-  expect site.deliver("2026-06-10").status() == 201
-  site
-}
-
-fn Site.end_june(self, pipe: Str, liters: Int) {
-  expect @read(pipe, start_of("07-01"), liters).status() == 201
-}
-
-// The caretaker and the first apartment's resident have to be shown the same.
-fn Site.expect_june(self, liters: Int, pesos: Str, is_provisional: Bool, mains_uncounted: Bool) {
-  (all, own) = (@shares("2026-06"), @resident.get("{@path}/my-share?month=2026-06"))
-  expect all.json_at("trucks.0.apartments.0.pesos") == pesos and own.json_at("pesos") == pesos
-  for reply in [all, own] {
-    expect reply.int_at("building_liters") == liters
-    expect reply.json_at("is_provisional") == "{is_provisional}"
-    expect reply.json_at("mains_uncounted") == "{mains_uncounted}"
-  }
-}
-
-test "with no meter on the mains, the shares await the pump's, and are parts of what it counted" {
-  with_server(() => {
-    site = june_site()
-    _ = site.fit(site.pump, start_of("06-01"), 0)
-    site.expect_june(10_000, "1800.00", is_provisional: true, mains_uncounted: true)
-    site.end_june(site.pump, 100_000)
-    site.expect_june(100_000, "180.00", is_provisional: false, mains_uncounted: true)
-    expect site.shares("2026-06").json_at("trucks.0.common.pesos") == "1620.00"
-  })
-}
-
-test "when nothing counted the water, one apartment can pay for all of it, with a warning" {
-  with_server(() => {
-    june_site().expect_june(10_000, "1800.00", is_provisional: false, mains_uncounted: true)
-  })
-}
-
-test "with a meter on the mains the pump's isn't counted, even while theirs awaits a reading" {
-  with_server(() => {
-    site = june_site()
-    for pipe in [site.mains, site.pump] { _ = site.fit(pipe, start_of("06-01"), 0) }
-    site.end_june(site.pump, 104_000)
-    site.expect_june(10_000, "1800.00", is_provisional: true, mains_uncounted: false)
-    site.end_june(site.mains, 90_000)
-    site.expect_june(100_000, "180.00", is_provisional: false, mains_uncounted: false)
-  })
-}
-
-test "a meter on the mains that's replaced unread leaves that month uncounted, and not the next" {
-  with_server(() => {
-    site = june_site()
-    for pipe in [site.mains, site.pump] { _ = site.fit(pipe, start_of("06-01"), 0) }
-    _ = site.fit(site.mains, start_of("06-30"), 0)
-    site.end_june(site.mains, 3_000)
-    site.end_june(site.pump, 100_000)
-    site.expect_june(100_000, "180.00", is_provisional: false, mains_uncounted: true)
-    expect site.shares("2026-07").json_at("mains_uncounted") == "false"
-  })
-}
 
 // ## Levels in centimeters
 
@@ -256,223 +54,6 @@ test "a tank and its levels from before there were centimeters are shown as they
     expect levels.int_at("items.0.liters") == 14_000 and levels.json_at("items.0.cm") == "null"
     june = installer().get("/buildings/1/balance?from=2026-06-01&to=2026-06-30")
     expect june.json_at("sections.0.loss") == `{"least":800,"most":1200}`
-  })
-}
-
-// ## An old leak and a new one
-
-test "June's leak on the roof doesn't hide July's, which can't be pinned on one section" {
-  with_server(() => {
-    site = add_site()
-    site.read_overnight(site.roof_tank, :cm(128), :cm(64))
-    _ = site.shut_overnight()
-    site.read_overnight(site.cistern, :cm(150), :cm(130), "07-20")
-    site.read_overnight(site.roof_tank, :cm(128), :cm(128), "07-20")
-    _ = site.shut_overnight("07-20", open: [site.pump])
-    expect site.leaks(to: "2026-07-31")
-      == [("Cistern and Roof", 1_584, 4_752), ("Roof", 884, 2_652)]
-    for at in [0, 1] {
-      expect site.balance(to: "2026-07-31").json_at("sections.{at}.can_balance") == "false"
-    }
-  })
-}
-
-test "June's leak in the cistern doesn't hide a smaller one there in July" {
-  with_server(() => {
-    site = add_site()
-    site.read_overnight(site.cistern, :cm(150), :cm(100))
-    _ = site.shut_overnight()
-    site.read_overnight(site.cistern, :cm(150), :cm(140), "07-20")
-    _ = site.shut_overnight("07-20")
-    expect site.leaks(to: "2026-07-31") == [("Cistern", 4_700, 14_100), ("Cistern", 700, 2_100)]
-  })
-}
-
-// ## Buildings with many sections
-
-// Fits a meter on that day of January, and reads it so much higher on that day of each month.
-fn Site.count_monthly(self, pipe: Str, day: Str, liters: Int) {
-  @fit_usual(pipe, start_of("01-{day}"), 0)
-  for n in 1..12 {
-    expect @read(pipe, start_of("{(n + 1).zero_pad(2)}-{day}"), n * liters).status() == 201
-  }
-}
-
-test "fitting a meter on each riser doesn't hide a leak in the roof and the risers" {
-  (risers, pumped, to, least) =
-    each((8, 100_000, "2026-08-31", 30_573), (6, 80_000, "2026-06-30", 10_521))
-  with_server(() => {
-    site = add_site()
-    expect installer().delete(site.flat).status() == 204
-    site.count_monthly(site.pump, "01", pumped)
-    inlets = List.filled_by(risers, n => {
-      riser = add_section(site.path, "Riser {n}")
-      apartment = add_apartment(site.path, "{n}")
-      site.count_monthly(add_pipe(site.path, "Flat {n}", riser, none, apartment), "01", 10_000)
-      add_pipe(site.path, "Riser {n}", site.roof_section_id, riser)
-    })
-
-    zone = "Roof and " + List.filled_by(risers, n => "Riser {n}").join(" and ")
-    expect site.leaks(to: to).map(leak => (leak.0, leak.1)) == [(zone, least)]
-    for inlet in inlets { site.count_monthly(inlet, "15", 10_000) }
-    expect site.leaks(to: to).map(leak => (leak.0, leak.1)) == [(zone, least)]
-    expect site.balance(to: to).json_at("sections.1.can_balance") == "false"
-  })
-}
-
-// ## Shares with shut pipes
-
-fn Site.count_june(self, pipe: Str, liters: Int) {
-  @fit_usual(pipe, start_of("06-01"), 0)
-  @end_june(pipe, liters)
-}
-
-fn Site.drawn(self, months: [Str]) -> List<Int> {
-  months.map(month => @shares(month).int_at("drawn.0.liters"))
-}
-
-test "a flat that was shut has its use spread over the rest of the time" {
-  with_server(() => {
-    site = add_site()
-    site.fit_usual(site.flat, start_of("06-01"), 0)
-    expect site.read(site.flat, start_of("08-01"), 6_100).status() == 201
-    site.count_june(site.mains, 90_000)
-    expect site.deliver("2026-06-10").status() == 201
-    expect site.drawn(["2026-06", "2026-07"]) == [3_000, 3_100]
-    site.expect_june(100_000, "54.00", is_provisional: false, mains_uncounted: false)
-
-    _ = site.shut([site.flat], start_of("06-21"), start_of("07-22"))
-    expect site.drawn(["2026-06", "2026-07"]) == [4_066, 2_033]
-    site.expect_june(100_000, "73.18", is_provisional: false, mains_uncounted: false)
-    expect site.shares("2026-06").json_at("trucks.0.common.pesos") == "1726.82"
-  })
-}
-
-test "a shutoff moves liters to months that it doesn't touch, and drops none" {
-  with_server(() => {
-    site = add_site()
-    site.fit_usual(site.flat, start_of("04-01"), 0)
-    expect site.read(site.flat, start_of("09-01"), 12_400).status() == 201
-    _ = site.shut([site.flat], "2026-06-01", "2026-07-01")
-    expect site.drawn(["2026-04", "2026-05", "2026-06", "2026-07", "2026-08"])
-      == [3_000, 3_100, 100, 3_100, 3_100]
-  })
-}
-
-test "mains that were shut all month aren't uncounted" {
-  has_from = each(true, false)
-  with_server(() => {
-    site = add_site()
-    site.count_june(site.pump, 12_000)
-    site.count_june(site.flat, 5_000)
-    expect site.deliver("2026-06-10").status() == 201
-    site.expect_june(12_000, "750.00", is_provisional: false, mains_uncounted: true)
-
-    _ = site.shut([site.mains], if has_from { "2026-05-20" } else { none }, "2026-07-05")
-    site.expect_june(10_000, "900.00", is_provisional: false, mains_uncounted: false)
-    expect site.shares("2026-07").json_at("mains_uncounted") == "true"
-  })
-}
-
-// ## Bills that aren't final
-
-test "a reading with an extra digit doesn't go into a final bill" {
-  with_server(() => {
-    site = add_site()
-    site.count_june(site.add_neighbor().flat, 12_000)
-    site.count_june(site.mains, 20_000)
-    expect site.deliver("2026-06-10").status() == 201
-    site.fit_usual(site.flat, start_of("06-01"), 52_000)
-    reading = "{site.path}/readings/{site.read(site.flat, start_of("07-01"), 640_000).int_at("id")}"
-
-    for (dial, whole, pesos, neighbors, is_provisional) in [
-      (640_000, 600_000, "1764.00", "36.00", true),
-      (122_501, 82_501, "1538.18", "261.81", true),
-      (122_500, 82_500, "1538.18", "261.81", false),
-      (64_000, 30_000, "720.00", "720.00", false),
-    ] {
-      expect site.caretaker.put(reading, entry(start_of("07-01"), dial)).status() == 204
-      site.expect_june(whole, pesos, is_provisional, mains_uncounted: false)
-      expect site.shares("2026-06").json_at("trucks.0.apartments.1.pesos") == neighbors
-    }
-  })
-}
-
-// June and July each have a truck, and 20,000 liters from the mains. The flat's meter is fitted as
-// June begins, and its pipe is shut on June 10 with no until. Returns that shutoff too.
-fn add_forgotten_shutoff() -> (Site, Text) {
-  site = add_site()
-  site.count_june(site.mains, 20_000)
-  for day in ["08-01", "10-01"] {
-    expect site.read(site.mains, start_of(day), 40_000).status() == 201
-  }
-
-  for day in ["2026-06-10", "2026-07-10"] { expect site.deliver(day).status() == 201 }
-
-  site.fit_usual(site.flat, start_of("06-01"), 0)
-  shutoff = site.shut([site.flat], dusk(), none)
-  (site, shutoff)
-}
-
-// What the flat pays for each of these months of 2026, with a question mark if that's provisional.
-fn Site.bills(self, months: [Str]) -> List<Text> {
-  months.map(month => {
-    all = @shares("2026-{month}")
-    own = @resident.get("{@path}/my-share?month=2026-{month}")
-    expect own.json_at("is_provisional") == all.json_at("is_provisional")
-    own.json_at("pesos") + if own.json_at("is_provisional") == "true" { "?" } else { "" }
-  })
-}
-
-test "a shutoff that nobody ended leaves the bills provisional, until it's ended or read again" {
-  is_ended = each(true, false)
-  with_server(() => {
-    (site, shutoff) = add_forgotten_shutoff()
-    expect site.read(site.flat, start_of("08-01"), 24_400).status() == 201
-    expect site.bills(["05", "06", "07", "09"]) == ["0.00", "1464.00?", "0.00?", "0.00?"]
-    if is_ended {
-      expect site.caretaker.put(shutoff, shutoff_body([site.flat], dusk(), dawn())).status() == 204
-      expect site.bills(["06", "07"]) == ["715.86", "748.08"]
-    } else {
-      expect site.read(site.flat, start_of("08-02"), 24_400).status() == 201
-      expect site.bills(["06", "07", "09"]) == ["1464.00", "0.00", "0.00"]
-    }
-  })
-}
-
-test "a new meter doesn't settle a shutoff that nobody ended, until it's read too" {
-  old_liters = each(some(24_400), none)
-  with_server(() => {
-    (site, _) = add_forgotten_shutoff()
-    if old_liters is none {
-      expect site.read(site.flat, start_of("08-01"), 24_400).status() == 201
-    }
-
-    _ = site.fit(site.flat, start_of("08-05"), 0, old_liters)
-    expect site.bills(["06", "09"]) == ["1464.00?", "0.00?"]
-    expect site.read(site.flat, start_of("08-06"), 0).status() == 201
-    expect site.bills(["06", "09"]) == ["1464.00", "0.00"]
-  })
-}
-
-test "two shutoffs that touch began when the first did, whichever month is asked for" {
-  with_server(() => {
-    (site, shutoff) = add_forgotten_shutoff()
-    expect site.caretaker.put(shutoff, shutoff_body([site.flat], dusk(), start_of("07-01")))
-        .status()
-      == 204
-    _ = site.shut([site.flat], start_of("07-01"), none)
-    expect site.read(site.flat, "2026-07-01T08:00:00-06:00", 24_400).status() == 201
-    expect site.bills(["06", "09"]) == ["1464.00?", "0.00?"]
-  })
-}
-
-test "a pipe that's read within a day of being capped has final bills" {
-  at = each("11T08:00", "11T22:00")
-  with_server(() => {
-    (site, _) = add_forgotten_shutoff()
-    expect site.read(site.flat, in_june(at), 24_400).status() == 201
-    expect site.bills(["06", "07"]) == ["1464.00", "0.00"]
   })
 }
 

@@ -203,6 +203,26 @@ pub fn Site.shut_overnight(self, day: Str = "06-10", open: [Text] = []) -> Text 
   @shut(@every_pipe().filter(pipe => not open.has(pipe)), dusk(day), dawn(day))
 }
 
+// Everything but the pump has a meter. In January the mains bring 20,000 liters and a truck 10,000,
+// and the apartments and the garden draw 12,000, 6,000 and 2,000. The cistern ends at `last_level`,
+// which is 15,000 if nothing is lost. No two meters are read on the same day.
+pub fn add_january(name: Str, last_level: Int) -> (Site, Neighbor) {
+  site = add_site(name, cistern_tolerance: 200, has_depths: false)
+  neighbor = site.add_neighbor()
+  pipes = [site.mains, site.flat, neighbor.flat, site.add_garden(site.roof_section_id)]
+  for at, liters in [20_000, 12_000, 6_000, 2_000] {
+    _ = site.fit(pipes[at], "2026-12-{20 + at}", 1_000)
+    expect site.read(pipes[at], "2027-01-0{2 + at}", 1_000).status() == 201
+    expect site.read(pipes[at], "2027-01-{26 + at}", 1_000 + liters).status() == 201
+    expect site.read(pipes[at], "2027-02-0{2 + at}", 1_000 + liters).status() == 201
+  }
+
+  expect site.deliver("2027-01-15").status() == 201
+  expect site.level(site.cistern, "2027-01-01", 5_000).status() == 201
+  expect site.level(site.cistern, "2027-01-31", last_level).status() == 201
+  (site, neighbor)
+}
+
 // ## What its caretaker is shown
 
 // Each level's centimeters and liters, the earliest first.
