@@ -2,7 +2,6 @@
 import tasks
 import server/scenarios { anonymous }
 import /src/main { installer, with_server, with_token }
-import /src/plumbing
 import /src/samples
 import ./bodies { entry, id_of, named, tank_body }
 import ./sites {

@@ -2,7 +2,6 @@
 // into an empty database, which numbers each kind of row from 1.
 import json
 import random
-import time
 import /src/entries { Delivery, Level }
 import /src/main { installer, with_server }
 import /src/meters { Reading }

@@ -1,10 +1,13 @@
 // A night with the valves shut: the shutoff's test, and the leak that it shows.
+import json
 import time
+import /src/balance { Kind }
 import /src/entries { Figure }
-import /src/main { with_server }
+import /src/main { installer, with_server }
+import /src/reports
 import /src/samples
-import ./bodies { dawn, dusk, in_june, shutoff_body }
-import ./sites { Site, add_site, expect_conflict }
+import ./bodies { dawn, dusk, in_june, shutoff_body, tank_body }
+import ./sites { Site, add_site, add_tank, expect_conflict }
 
 with main
 
@@ -156,5 +159,75 @@ test "a fall of one mark isn't a leak, though it's listed as more than the toler
     expect site.figures(site.cistern) == ["150 15000", "149 14900"]
     expect site.verdicts(shutoff) == [`{"least":-20,"most":220} [] "holds"`, roof_holds]
     expect site.leaks() == []
+  })
+}
+
+// ## Where a night can mislead
+// README.md warns of each of these.
+
+// The kind, the one section and the least liters of each of June's findings.
+fn Site.findings(self) -> List<(Kind, Text, Int)> {
+  json.decode<reports.Report>(@balance().body).findings.map(finding => {
+    expect finding.sections.size == 1
+    (finding.kind, finding.sections[0].name, finding.least_liters)
+  })
+}
+
+test "water that runs back down the pump's pipe is a leak above, and a surplus that isn't listed" {
+  with_server(() => {
+    site = add_site()
+    _ = site.shut_overnight(open: [site.pump])
+    site.read_overnight(site.cistern, :cm(140), :cm(150))
+    site.read_overnight(site.roof_tank, :cm(128), :cm(64))
+    expect site.findings() == [(:leak, "Roof", 884), (:surplus, "Cistern", 700)]
+    listed = installer().get("/leaks?from=2026-06-01&to=2026-06-30")
+    expect listed.int_at("items.size") == 1
+    expect listed.json_at("items.0.finding") == site.balance().json_at("findings.0")
+  })
+}
+
+test "a night's leak at the turn of a month is in neither month, but in the two together" {
+  with_server(() => {
+    site = add_site()
+    shutoff = site.shut_overnight("06-30")
+    site.read_overnight(site.cistern, :cm(150), :cm(100), "06-30")
+    expect site.verdicts(shutoff)[0] == `{"least":4700,"most":5300} [] "leak"`
+    expect site.leaks() == [] and site.leaks("2026-07-01", "2026-07-31") == []
+    expect site.leaks(to: "2026-07-31") == [("Cistern", 4_700, 14_100)]
+  })
+}
+
+test "a section holds for ten minutes, if its last level is read a minute after the shutoff" {
+  with_server(() => {
+    site = add_site()
+    shutoff = site.shut_overnight()
+    for (at, cm) in [("10T22:00", 150), ("10T22:10", 150), ("11T06:01", 100)] {
+      expect site.stick(site.cistern, in_june(at), cm).status() == 201
+    }
+
+    expect site.verdicts(shutoff)[0] == `{"least":-300,"most":300} [] "holds"`
+    reply = site.caretaker.get("{shutoff}/test")
+    expect reply.text_at("sections.0.from.earliest") == "2026-06-11T04:00:00.000Z"
+    expect reply.text_at("sections.0.to.latest") == "2026-06-11T04:10:00.000Z"
+    expect site.findings() == []
+  })
+}
+
+test "two tanks show a night's leak if they're read at once, and nothing if a minute apart" {
+  is_at_once = each(true, false)
+  with_server(() => {
+    site = add_site()
+    second = add_tank(site.path, site.roof_section_id, tank_body("Second", 2_500, 50, depth: 160))
+    shutoff = site.shut_overnight()
+    site.read_overnight(site.roof_tank, :cm(150), :cm(10))
+    if is_at_once {
+      site.read_overnight(second, :cm(150), :cm(10))
+      expect site.verdicts(shutoff)[1] == `{"least":4140,"most":4608} [] "leak"`
+      expect site.findings() == [(:leak, "Roof", 4_140)]
+    } else {
+      expect site.stick(second, in_june("10T22:01"), 150).status() == 201
+      expect site.stick(second, in_june("11T05:59"), 10).status() == 201
+      expect site.verdicts(shutoff)[1] == `null null "cannot_tell"` and site.findings() == []
+    }
   })
 }

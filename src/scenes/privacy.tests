@@ -4,7 +4,6 @@ import server/access_test { Customer }
 import server/scenarios { anonymous }
 import server/two_worlds
 import /src/main { installer, with_server }
-import /src/worlds
 import ./bodies { entry, shutoff_body }
 import ./sites { Site, add, add_pipe, add_site }
 

@@ -1,8 +1,7 @@
 // Who pays what for a month's trucks, and whether that's final.
 import /src/main { with_server }
-import /src/shares
-import ./bodies { TruckBody, dawn, dusk, entry, in_june, shutoff_body, start_of }
-import ./sites { Site, add_january, add_site, send_truck }
+import ./bodies { TruckBody, dawn, dusk, entry, in_june, shutoff_body, start_of, tank_body }
+import ./sites { Site, add_january, add_site, add_tank, send_truck }
 
 with main
 
@@ -260,5 +259,55 @@ test "a pipe that's read within a day of being capped has final bills" {
     (site, _) = add_forgotten_shutoff()
     expect site.read(site.flat, in_june(at), 24_400).status() == 201
     expect site.bills(["06", "07"]) == ["1464.00", "0.00"]
+  })
+}
+
+// ## Final bills that can mislead
+// README.md warns of each of these.
+
+test "a truck that's sent twice, with no receipt and no idempotency key, is billed twice" {
+  with_server(() => {
+    site = add_site()
+    site.count_june(site.mains, 20_000)
+    site.count_june(site.flat, 12_000)
+    expect site.deliver(in_june("10T10:00")).status() == 201
+    site.expect_june(30_000, "720.00", is_provisional: false, mains_uncounted: false)
+
+    expect site.deliver(in_june("10T10:00")).status() == 201
+    june = site.shares("2026-06")
+    expect june.int_at("building_liters") == 40_000 and june.int_at("trucks.size") == 2
+    for at in [0, 1] {
+      expect june.json_at("trucks.{at}.apartments.0.pesos") == "540.00"
+      expect june.json_at("trucks.{at}.common.pesos") == "1260.00"
+    }
+
+    expect site.bills(["06"]) == ["1080.00"]
+  })
+}
+
+test "a flat whose meter is replaced unread pays only for what the new one counted" {
+  with_server(() => {
+    site = add_site()
+    expect site.deliver("2026-06-10").status() == 201
+    site.count_june(site.mains, 20_000)
+    for day in ["06-01", "06-29"] { site.fit_usual(site.flat, start_of(day), 0) }
+    site.end_june(site.flat, 800)
+    site.expect_june(30_000, "48.00", is_provisional: false, mains_uncounted: false)
+    expect site.drawn(["2026-06"]) == [800]
+    expect site.shares("2026-06").json_at("trucks.0.common.pesos") == "1752.00"
+  })
+}
+
+test "a tank that's added in July counts toward June's rule for an extra digit" {
+  with_server(() => {
+    site = add_site()
+    expect site.deliver("2026-06-10").status() == 201
+    site.count_june(site.mains, 20_000)
+    site.count_june(site.flat, 85_000)
+    site.expect_june(85_000, "1800.00", is_provisional: true, mains_uncounted: false)
+
+    new = tank_body("New", 2_500, 50).with_days("2026-07-01", none)
+    _ = add_tank(site.path, site.cistern_section_id, new)
+    site.expect_june(85_000, "1800.00", is_provisional: false, mains_uncounted: false)
   })
 }

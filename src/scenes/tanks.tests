@@ -3,7 +3,6 @@ import json
 import tasks
 import server/scenarios { Reply }
 import /src/main { installer, with_server }
-import /src/plumbing
 import ./bodies { TankBody, TruckBody, dawn, entry, in_june, tank_body }
 import ./sites {
   Site, add, add_site, add_tank, correct_tank, expect_conflict, send_truck, try_to_add_tank,
@@ -250,6 +249,23 @@ test "of an entry and a last day before it that race, one is refused" {
     }))
 
     expect statuses == [204, 409] or statuses == [409, 201]
+  })
+}
+
+test "a tank that has a last day keeps its name, and its place among the building's fifty" {
+  with_server(() => {
+    site = add_site()
+    roof = site.roof_section_id
+    expect site.date_roof_tank(none, "2026-06-20").status() == 204
+    namesake = tank_body("Roof", 2_500, 50).with_days("2026-06-21", none)
+    expect try_to_add_tank(site.path, roof, namesake).status() == 409
+
+    for n in 0..48 {
+      _ = add_tank(site.path, roof, tank_body("Spare {n}", 2_500, 50))
+    }
+
+    one_more = try_to_add_tank(site.path, roof, tank_body("One more", 2_500, 50))
+    expect_conflict(one_more, "over_quota")
   })
 }
 
