@@ -1,5 +1,6 @@
-// Searches a period for the zones that can't balance. This only chooses which zones and windows to
-// try. `Balance.imbalance` decides each, so a poor choice can miss a leak but can't invent one.
+// Searches a period for the zones that can't balance, and decides which findings are listed.
+// candidates.stet chooses the zones to try, and windows.stet the times. `Balance.imbalance` judges
+// each, so a poor choice can miss a leak but can't invent one.
 import json { Json }
 import ./balance { Balance, Imbalance, Kind }
 import ./candidates { Candidate }
@@ -8,6 +9,7 @@ import ./logbook { Logbook }
 import ./plumbing { Section }
 import ./spans { Span }
 import ./truth { Water }
+import ./windows
 import ./zones { Edge, Zone }
 
 part proofs/findings
@@ -48,22 +50,20 @@ spec fn Finding.holds_between(self, book: Logbook, first: [Level], last: [Level]
   }
 }
 
-// What a zone's windows show: the largest finding of each kind, and when the last leak begins.
-data Survey { worst: Map<Kind, Finding> = Map(), last_leak_from: Moment? = none }
-
-spec fn Survey.is_true(self, book: Logbook) -> Bool {
-  every _, finding in @worst { finding.is_true(book) }
-}
+// ## Which findings are listed
 
 // Returns the largest first.
 pub fn search(book: Logbook) -> List<Finding> {
   claim every finding in result { finding.is_true(book) }
 
-  var tried = Map<Candidate, Survey>()
-  leaks = largest_of(book, :leak, edit tried)
-  later = later_leaks(book, leaks, tried)
+  var tried_for_leaks = Map<Candidate, Survey>()
+  largest_leaks = largest_of(book, :leak, edit tried_for_leaks)
+  leaks = with_later_leaks(book, largest_leaks, tried_for_leaks)
+
+  // The surpluses reuse those surveys. The zones that they add aren't searched for later leaks.
+  var tried = tried_for_leaks
   surpluses = largest_of(book, :surplus, edit tried)
-  (leaks + later + surpluses).sorted_by(finding => -finding.least_liters)
+  (leaks + surpluses).sorted_by(finding => -finding.least_liters)
 }
 
 // Narrow zones are tried before wide ones. A zone whose sections are already in findings is only
@@ -90,36 +90,42 @@ fn largest_of(book: Logbook, kind: Kind, edit tried: Map<Candidate, Survey>) -> 
   found
 }
 
-// Returns each zone's last leak, if it begins after the listed ones that it overlaps have ended.
-// Among themselves these are weighed as those were, so a small one doesn't hide a wider, large one.
-fn later_leaks(book: Logbook, listed: [Finding], tried: Map<Candidate, Survey>) -> List<Finding> {
+// Adds the last leak of each zone in `tried`, if it begins after the `largest` in its sections have
+// ended. If one that was added here hadn't ended by then, it has to outweigh the added ones.
+fn with_later_leaks(
+  book: Logbook,
+  largest: [Finding],
+  tried: Map<Candidate, Survey>,
+) -> List<Finding> {
+  proved require every finding in largest { finding.is_true(book) }
   claim every finding in result { finding.is_true(book) }
 
-  var later = List<Finding>()
+  var listed = copy largest
   for zone in tried.keys().sorted_by(each => each.section_ids.size) {
     last_from = tried[zone].last_leak_from else continue
-    since = end_of(listed, zone) else book.period.earliest
-    since_all = max(since, end_of(later, zone) else since)
-    if since_all <= last_from {
-      later.push(last_leak(book, zone, since_all, last_from))
-    } else if since <= last_from {
-      leak = last_leak(book, zone, since, last_from)
-      if outweighs(leak, later) { later.push(leak) }
+    if last_leak_after(listed, book, zone, last_from) is some(leak) {
+      listed.push(leak)
+    } else if last_leak_after(largest, book, zone, last_from) is some(leak) {
+      if outweighs(leak, listed[largest.size..]) { listed.push(leak) }
     }
   }
 
-  later
+  listed
 }
 
-// When all of these that share a section with the zone have surely ended.
-fn end_of(leaks: [Finding], zone: Candidate) -> Moment? {
-  leaks.filter(leak => leak.names_any(zone.section_ids)).map(leak => leak.to.latest).max()
-}
+// Returns the zone's largest leak that begins once the `earlier` ones in its sections have surely
+// ended, and after which no other begins. `last_from` is when its very last one begins.
+fn last_leak_after(
+  earlier: [Finding],
+  book: Logbook,
+  zone: Candidate,
+  last_from: Moment,
+) -> Finding? {
+  claim if result is some(leak) { leak.is_true(book) }
 
-// Of the zone's leaks from `since` on, returns the largest after which no other begins.
-fn last_leak(book: Logbook, zone: Candidate, since: Moment, last_from: Moment) -> Finding {
-  require since <= last_from
-  claim result.is_true(book)
+  ends = earlier.filter(leak => leak.names_any(zone.section_ids)).map(leak => leak.to.latest)
+  since = ends.max() else book.period.earliest
+  if last_from < since { return none }
 
   shown = survey(book, zone, (from, to) => since <= from.earliest and last_from < to.latest)
   shown.worst.get(:leak) else panic("the window that begins at last_from showed a leak before")
@@ -136,30 +142,31 @@ fn outweighs(finding: Finding, others: [Finding]) -> Bool {
     > 2 * others.sum(each => if each.names_any(ids) { each.least_liters } else { 0 })
 }
 
-// A leak can hide in the whole period's slack and still stand out between two good readings, so
-// this tries every pair of edges whose times are wanted.
+// ## What one zone shows
+
+// What a zone's windows show: the largest finding of each kind, and when the last leak begins.
+data Survey { worst: Map<Kind, Finding> = Map(), last_leak_from: Moment? = none }
+
+spec fn Survey.is_true(self, book: Logbook) -> Bool {
+  every _, finding in @worst { finding.is_true(book) }
+}
+
+// Tries those of the zone's windows whose times are wanted.
 fn survey(book: Logbook, candidate: Candidate, is_wanted: fn(Span, Span) -> Bool) -> Survey {
   claim result.is_true(book)
 
   sections = book.plumbing.sections.filter(section => candidate.section_ids.has(section.id))
   zone = Zone(book, sections.map(section => section.id))
-  limit = max_edges(book, zone, candidate.visits)
-  levels = zone.level_edges()
-  sharp = sharp_windows(book, zone, levels)
-  edges = thinned(levels, limit)
-    + thinned(inflow_edges(book, zone), limit)
-    + thinned(sharp.flat_map(((start, end)) => [start, end]), limit / 2)
+  chosen = windows.choose(book, zone, candidate.visits)
 
   var shown = Survey {}
-  for start in edges {
-    for end in edges {
+  for start in chosen.edges {
+    for end in chosen.edges {
       if is_wanted(start.at, end.at) { try_window(edit shown, book, sections, zone, start, end) }
     }
   }
 
-  // A section alone skips none of these, so that its test's leak always shows.
-  kept = if sections.size == 1 { sharp } else { best_known(sharp, limit * limit / 2) }
-  for (start, end) in kept {
+  for (start, end) in chosen.pairs {
     if is_wanted(start.at, end.at) { try_window(edit shown, book, sections, zone, start, end) }
   }
 
@@ -210,86 +217,3 @@ fn per_day(liters: Int, from: Span, to: Span) -> Int {
 
   liters.mul_div(24h.micros(), (to.latest - from.earliest).micros(), :floor) else Int.max_value()
 }
-
-// The moments at which the water that came in is best known, which serve if levels are scarce, and
-// those at which a tank begins or ceases to count.
-fn inflow_edges(book: Logbook, zone: Zone) -> List<Edge> {
-  claim every edge in result { zone.has_edge(edge) }
-
-  var moments: List<Moment> = [book.period.earliest, book.period.latest]
-  for days in zone.days { moments.extend([days.earliest, days.latest]) }
-  for delivery in zone.deliveries {
-    unloading = delivery.unloading()
-    moments.extend([unloading.earliest, unloading.latest])
-  }
-
-  for pipe in zone.inlets {
-    for run in book.histories[pipe].runs {
-      for mark in run.marks { moments.extend([mark.at.earliest, mark.at.latest]) }
-    }
-  }
-
-  moments.retain(at => book.period.earliest <= at <= book.period.latest)
-  moments.sort()
-  moments.dedup()
-  moments.map(at => zone.edge_at(at))
-}
-
-// For each shutoff of the zone's inlets or outlets: all of its time, and the part between its first
-// and last levels of every tank. If its tanks changed, the same for each era, since a window that
-// reaches into the next has an unread tank to explain its loss.
-fn sharp_windows(book: Logbook, zone: Zone, levels: [Edge]) -> List<(Edge, Edge)> {
-  proved require every edge in levels { zone.has_edge(edge) }
-  claim every (start, end) in result { zone.has_edge(start) and zone.has_edge(end) }
-
-  pipe_ids = Set.of(zone.pipes().map(pipe => book.plumbing.pipes[pipe].id))
-  rounds = zone.eras(book.period).map(era => zone.rounds(levels, era))
-  var windows = List<(Edge, Edge)>()
-  if rounds.size > 1 {
-    for of_era in rounds {
-      windows.push(zones.outermost(of_era, book.period) else continue)
-    }
-  }
-
-  for shutoff in book.shutoffs {
-    shut = shutoff.surely_shut()
-    if not shut.overlaps(book.period) or not shutoff.pipe_ids.any(id => pipe_ids.has(id)) {
-      continue
-    }
-
-    (from, to) = (max(shut.earliest, book.period.earliest), min(shut.latest, book.period.latest))
-    windows.push((zone.edge_at(from), zone.edge_at(to)))
-    for of_era in rounds { windows.push(zones.outermost(of_era, shut) else continue) }
-  }
-
-  windows
-}
-
-// Returns how many edges of each sort to try. Each pair of edges visits all of the zone's meters
-// and trucks, so a large zone gets fewer, to keep its search to about that many visits.
-fn max_edges(book: Logbook, zone: Zone, visits: Int) -> Int {
-  meters = zone.pipes().sum(pipe => max(book.histories[pipe].runs.size, 1))
-  (visits / 2 / (1 + meters + zone.deliveries.size)).isqrt().clamp(10, 200)
-}
-
-// Keeps the first and the last, and of each stretch between them, the one whose tanks are best
-// known.
-fn thinned(take edges: List<Edge>, limit: Int) -> List<Edge> {
-  claim every edge in result { edges.has(edge) }
-
-  if edges.size <= limit { return edges }
-  inner = edges[1..edges.size - 1]
-  kept = inner.chunks(inner.size.ceil_div(limit - 2))
-    .filter_map(stretch => stretch.min_by(edge => slack(edge)))
-  kept + [edges[0], edges[edges.size - 1]]
-}
-
-// Keeps the window of each stretch whose tanks are best known.
-fn best_known(windows: [(Edge, Edge)], limit: Int) -> List<(Edge, Edge)> {
-  claim every window in result { windows.has(window) }
-
-  windows.chunks(1 + windows.size / limit)
-    .filter_map(stretch => stretch.min_by(((start, end)) => slack(start) + slack(end)))
-}
-
-fn slack(edge: Edge) -> Int { edge.tanks.sum(tank => tank.liters.most - tank.liters.least) }
