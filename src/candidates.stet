@@ -11,7 +11,11 @@ const max_combined = 64
 // `visits` is about how many times its search may look at a meter or a truck, as a limit on work.
 pub data Candidate { section_ids: List<Int>, visits: Int }
 
-// Returns the narrowest first. The combined zones are many, so each gets less of the work.
+// The combined zones are many, so each gets a tenth of the work that any other does.
+const usual_visits = 1_000_000
+const visits_if_combined = usual_visits / 10
+
+// Returns the narrowest first.
 pub fn choose(book: Logbook, kind: Kind) -> List<Candidate> {
   var visits = Map<List<Int>, Int>()
   add_zones(edit visits, book, kind, skips_shut: false)
@@ -29,21 +33,27 @@ fn add_zones(edit visits: Map<List<Int>, Int>, book: Logbook, kind: Kind, skips_
   open = open_pipes(book, kind, skips_shut)
   var narrowest = Set<List<Int>>(), usable = Set<Int>()
   for section in book.plumbing.sections {
-    narrowest.add(enclosing(open, [section.id]) else continue)
+    narrowest.add(reachable(open, [section.id]) else continue)
     usable.add(section.id)
   }
 
-  for zone in narrowest.keys() + widening(book, usable) { visits[zone] = 1_000_000 }
-  for zone in combined(book, open, narrowest.keys()) { _ = visits.get_or_insert(zone, 100_000) }
+  for zone in narrowest.keys() + widening(book, usable) { visits[zone] = usual_visits }
+  for zone in combined(book, open, narrowest.keys()) {
+    _ = visits.get_or_insert(zone, visits_if_combined)
+  }
+
   if kind is :leak {
-    for zone in downstream(book, usable) { _ = visits.get_or_insert(zone, 1_000_000) }
+    for zone in downstream(book, usable) { _ = visits.get_or_insert(zone, usual_visits) }
   }
 }
 
-// For each section, the other ends of the unmetered pipes that would explain any imbalance of this
-// kind in it. An end is none if it's outside the building's sections.
-fn open_pipes(book: Logbook, kind: Kind, skips_shut: Bool) -> Map<Int, List<Int?>> {
-  var open = Map<Int, List<Int?>>()
+// For each section, the far ends of some of its pipes. An end is none if it's outside the
+// building's sections.
+type Links = Map<Int, List<Int?>>
+
+// The unmetered pipes that would explain any imbalance of this kind in their section.
+fn open_pipes(book: Logbook, kind: Kind, skips_shut: Bool) -> Links {
+  var open = Links()
   for at, pipe in book.plumbing.pipes {
     history = book.histories[at]
     if is_ever_metered(history, book.period) { continue }
@@ -65,12 +75,11 @@ fn is_ever_metered(history: History, period: Span) -> Bool {
   max(first.marks[0].at.latest, period.earliest) < min(last.last().at.earliest, period.latest)
 }
 
-// Returns the smallest zone that has these sections and both ends of all its open pipes, if any
-// does.
-fn enclosing(open: Map<Int, List<Int?>>, section_ids: [Int]) -> List<Int>? {
+// Returns these sections and all that the links lead on to, or none if one leads outside.
+fn reachable(links: Links, section_ids: [Int]) -> List<Int>? {
   var zone = Set.of(section_ids), unvisited = copy section_ids
   while unvisited.pop() is some(id) {
-    for end in open.get(id) else [] {
+    for end in links.get(id) else [] {
       far = try end
       if zone.add(far) { unvisited.push(far) }
     }
@@ -80,11 +89,7 @@ fn enclosing(open: Map<Int, List<Int?>>, section_ids: [Int]) -> List<Int>? {
 }
 
 // Returns the given zones, and those that come of adding one neighbor after another to them.
-fn combined(
-  book: Logbook,
-  open: Map<Int, List<Int?>>,
-  take zones: List<List<Int>>,
-) -> List<List<Int>> {
+fn combined(book: Logbook, open: Links, take zones: List<List<Int>>) -> List<List<Int>> {
   limit = zones.size + max_combined
   var next = 0
   while next < zones.size {
@@ -95,7 +100,7 @@ fn combined(
       if zone.has(from) == zone.has(to) { continue }
       var wider = copy zone
       wider.push(if zone.has(from) { to } else { from })
-      zones.push_unique(enclosing(open, wider) else continue)
+      zones.push_unique(reachable(open, wider) else continue)
       if zones.size == limit { return zones }
     }
   }
@@ -106,13 +111,13 @@ fn combined(
 // Returns each usable section with all the usable ones to which its water can run. No meter between
 // those can hide a leak in them, however seldom it's read.
 fn downstream(book: Logbook, usable: Set<Int>) -> List<List<Int>> {
-  var outlets = Map<Int, List<Int?>>()
+  var outlets = Links()
   for pipe in book.plumbing.pipes {
     (from, to) = (pipe.from_section_id else continue, pipe.to_section_id else continue)
     if usable.has(to) { outlets.get_or_insert(from, []).push(to) }
   }
 
-  usable.filter_map(id => enclosing(outlets, [id]))
+  usable.filter_map(id => reachable(outlets, [id]))
 }
 
 // Returns ever wider zones of the usable sections, for a building that has too many to combine.
