@@ -8,9 +8,11 @@ import ./access { Caretaker, Records, Resident }
 import ./api
 import ./entries { Delivery, Pesos }
 import ./loading
-import ./logbook { Logbook }
-import ./shares { Drawn, Share, Split }
+import ./provisional { Month }
+import ./share_terms
+import ./shares { Share, Split }
 import ./spans { Span }
+import ./water_use { Drawn }
 
 pub fn add_routes(edit router: http.Router<Text>) {
   router.with(loading.limits, group => {
@@ -22,26 +24,12 @@ pub fn add_routes(edit router: http.Router<Text>) {
 // It's this month unless another is given.
 data InMonth is http.Query { month: YearMonth? }
 
-data Month { which: YearMonth, is_over: Bool, book: Logbook }
-
 fn InMonth.load(self, records: Records) -> Month {
   now = Clock.now()
   which = @month else spans.date_at(now).year_month()
   period = spans.month(which) else fail api.invalid("month", "is out of range")
   book = db.snapshot(tx => loading.logbook(edit tx, records, period, with_last_steps: true))
   Month { which, is_over: now >= period.latest, book }
-}
-
-fn Month.is_provisional(self) -> Bool {
-  // No final bill rests on far more water than the building could have had.
-  claim result
-    or shares.are_mains_uncounted(@book)
-    or shares.usage(@book).whole_liters <= shares.most_believable(@book)
-
-  not @is_over
-    or shares.awaits_readings(@book)
-    or shares.is_overdrawn(@book)
-    or shares.doubts_a_shutoff(@book)
 }
 
 pub data MonthShares is Json {
@@ -56,14 +44,14 @@ pub data MonthShares is Json {
 fn show_shares(caretaker: Caretaker, request: http.Request, wanted: InMonth) -> MonthShares {
   month = wanted.load(caretaker.records())
   request.compute(() => {
-    usage = shares.usage(month.book)
+    usage = water_use.usage(month.book)
     MonthShares {
       month: month.which,
       is_provisional: month.is_provisional(),
-      mains_uncounted: shares.are_mains_uncounted(month.book),
+      mains_uncounted: water_use.are_mains_uncounted(month.book),
       building_liters: usage.whole_liters,
       drawn: usage.apartments,
-      trucks: shares.trucks(month.book).map(truck => shares.split(truck, usage)),
+      trucks: water_use.trucks(month.book).map(truck => shares.split(truck, usage)),
     }
   })
 }
@@ -91,26 +79,26 @@ fn show_own_share(resident: Resident, request: http.Request, wanted: InMonth) ->
 fn own_share(month: Month, apartment_id: Int) -> OwnShare {
   // It's their own use, and their part of each of the month's trucks, by the rule that `split`
   // keeps.
-  claim any drawn in shares.usage(month.book).apartments {
+  claim any drawn in water_use.usage(month.book).apartments {
     drawn.apartment_id == apartment_id and drawn.liters == result.drawn_liters
   }
 
-  claim result.building_liters == shares.usage(month.book).whole_liters
-  claim result.trucks.size == shares.trucks(month.book).size
+  claim result.building_liters == water_use.usage(month.book).whole_liters
+  claim result.trucks.size == water_use.trucks(month.book).size
   claim every at, truck in result.trucks {
-    truck.bill == shares.trucks(month.book)[at].bill
-      and shares.is_part(
+    truck.bill == water_use.trucks(month.book)[at].bill
+      and share_terms.is_part(
         truck.pesos.units, truck.bill.units, result.drawn_liters, result.building_liters,
       )
   }
 
-  usage = shares.usage(month.book)
+  usage = water_use.usage(month.book)
   own = usage.of(apartment_id) else panic("a foreign key keeps a resident's apartment")
-  trucks = own_trucks(shares.trucks(month.book), own, usage.whole_liters)
+  trucks = own_trucks(water_use.trucks(month.book), own, usage.whole_liters)
   OwnShare {
     month: month.which,
     is_provisional: month.is_provisional(),
-    mains_uncounted: shares.are_mains_uncounted(month.book),
+    mains_uncounted: water_use.are_mains_uncounted(month.book),
     apartment: own.name,
     building_liters: usage.whole_liters,
     drawn_liters: own.liters,
@@ -131,10 +119,10 @@ fn own_trucks(trucks: [Delivery], own: Drawn, whole_liters: Int) -> List<OwnTruc
 // building's total, and through whether any are awaited or in doubt.
 pub proof fn shows_no_neighbor(a: Month, b: Month, apartment_id: Int) {
   require a.which == b.which and a.is_provisional() == b.is_provisional()
-  require shares.are_mains_uncounted(a.book) == shares.are_mains_uncounted(b.book)
-  require shares.trucks(a.book) == shares.trucks(b.book)
-  require shares.usage(a.book).of(apartment_id) == shares.usage(b.book).of(apartment_id)
-  require shares.usage(a.book).whole_liters == shares.usage(b.book).whole_liters
+  require water_use.are_mains_uncounted(a.book) == water_use.are_mains_uncounted(b.book)
+  require water_use.trucks(a.book) == water_use.trucks(b.book)
+  require water_use.usage(a.book).of(apartment_id) == water_use.usage(b.book).of(apartment_id)
+  require water_use.usage(a.book).whole_liters == water_use.usage(b.book).whole_liters
   claim if own_share(a, apartment_id) returns first {
     if own_share(b, apartment_id) returns second { first == second }
   }

@@ -134,3 +134,17 @@ pub fn stick(tank_id: Int, at: Span, cm: Centimeters) -> Level {
 pub fn truck(at: Span, liters: Liters) -> Delivery {
   Delivery { id: 0, tank_id: cistern, at, liters, tolerance_percent: 0, bill: 1_000, receipt: none }
 }
+
+pub const end_of_january = 31 * 24
+
+// The sample building with one truck, and a meter on each of these pipes that counts so many
+// liters.
+pub fn january(amounts: [(Int, Int)]) -> Logbook {
+  var book = building()
+  book.deliveries = [truck(day(14), 10_000)]
+  for (pipe, liters) in amounts {
+    set_readings(edit book, pipe, [(hour(end_of_january), liters)])
+  }
+
+  book
+}

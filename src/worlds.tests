@@ -9,10 +9,11 @@ import ./meters { Meter, Reading }
 import ./plumbing { Apartment, Pipe, Plumbing, Section, Tank }
 import ./reports { Report }
 import ./samples { day, hour }
-import ./shares { Drawn, Split }
+import ./shares { Split }
 import ./shutoffs { Shutoff }
 import ./spans { Span }
 import ./verdicts { SectionTest }
+import ./water_use { Drawn }
 
 const hours = 30 * 24
 

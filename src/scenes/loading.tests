@@ -6,11 +6,13 @@ import /src/entries { Delivery, Level }
 import /src/main { installer, with_server }
 import /src/meters { Reading }
 import /src/plumbing { Plumbing }
+import /src/provisional
 import /src/reports
 import /src/samples
 import /src/shares
 import /src/shutoffs { Shutoff }
 import /src/spans { Span }
+import /src/water_use
 import /src/worlds { World }
 import ./bodies { TruckBody, level_body, reading_body, tank_body, written }
 import ./sites {
@@ -197,12 +199,12 @@ test "entries at a period's very edges give the same replies as the whole logboo
 
     for (month, period) in [("2027-01", samples.days(0, 31)), ("2027-02", samples.days(31, 59))] {
       (shown, book) = (shares_of(month), world.logbook(period))
-      usage = shares.usage(book)
+      usage = water_use.usage(book)
       expect shown.drawn == usage.apartments and shown.building_liters == usage.whole_liters
-      expect shown.trucks == shares.trucks(book).map(truck => shares.split(truck, usage))
+      expect shown.trucks == water_use.trucks(book).map(truck => shares.split(truck, usage))
       expect shown.is_provisional
-        == (shares.awaits_readings(book)
-          or shares.is_overdrawn(book)
+        == (provisional.awaits_readings(book)
+          or provisional.is_overdrawn(book)
           or world.doubts_a_shutoff(period))
       expect shown.mains_uncounted == world.are_mains_uncounted(period)
     }
@@ -220,7 +222,7 @@ test "readings and shutoffs that are far from a month still decide whether it's 
     for (month, period) in worlds.winter() {
       shown = shares_of("{month}")
       expect shown.is_provisional == world.is_provisional(period)
-      expect shown.drawn == shares.usage(world.logbook(period)).apartments
+      expect shown.drawn == water_use.usage(world.logbook(period)).apartments
     }
   })
 }

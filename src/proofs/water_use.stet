@@ -1,6 +1,36 @@
 // Why two periods' parts of a meter's count add up to no more than all of it, and every month's to
 // nearly all.
-part of shares
+part of water_use
+
+// Two periods that don't overlap are never charged, between them, for more than a meter counted.
+pub proof fn no_liter_is_billed_twice(run: Run, shut: ShutTimes, first: Span, second: Span) {
+  require first.latest <= second.earliest
+  claim recorded([run], shut, first) + recorded([run], shut, second)
+    <= run.last().total - run.marks[0].total
+
+  steps_add_up(run, shut, first, second, run.marks.size)
+}
+
+// However its pipe was shut, the months between two readings get all that the meter counted, but
+// for less than a liter each, and no more.
+pub proof fn shutoffs_only_move_liters(run: Run, shut: ShutTimes, step: Int, months: [Span]) {
+  require 0 < step < run.marks.size and months.size > 0
+  require every i in 1..months.size { months[i - 1].latest == months[i].earliest }
+  require months[0].earliest.micros()
+    <= midpoint(run.marks[step - 1].at)
+    < midpoint(run.marks[step].at)
+    <= months[months.size - 1].latest.micros()
+  claim 0
+    <= run.marks[step].total
+      - run.marks[step - 1].total
+      - months.sum(month => recorded_in_step(run, step, shut, month))
+    < months.size
+
+  (before, after) = (run.marks[step - 1], run.marks[step])
+  months_add_up(after.total - before.total, midpoint(before.at), midpoint(after.at), shut, months)
+}
+
+// ## Lemmas
 
 proof fn steps_add_up(run: Run, shut: ShutTimes, first: Span, second: Span, marks: Int) {
   require first.latest <= second.earliest and 1 <= marks <= run.marks.size
