@@ -28,7 +28,7 @@ fn InMonth.load(self, records: Records) -> Month {
   now = Clock.now()
   which = @month else spans.date_at(now).year_month()
   period = spans.month(which) else fail api.invalid("month", "is out of range")
-  book = db.snapshot(tx => loading.logbook(edit tx, records, period, with_last_steps: true))
+  book = db.snapshot(tx => loading.logbook_for_shares(edit tx, records, period))
   Month { which, is_over: now >= period.latest, book }
 }
 

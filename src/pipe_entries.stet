@@ -1,16 +1,15 @@
 // The routes by which caretakers enter meter readings, and fit or replace meters.
 import error
 import json { Json }
-import sql { Row }
 import server/db { Page, Tx }
 import server/http { Created }
 import server/verbs { Verbs }
 import ./access { Caretaker, Records }
 import ./api { Added, Paging }
-import ./entries { Tolerance }
-import ./meters { Dial, DialStep, Fault, Fitting, Meter, Reading, Serial }
+import ./meters { Dial, Fault, Fitting, Reading }
 import ./plumbing { Pipe }
-import ./shutoff_entries
+import ./reading_rows { Columns, ReadingRow }
+import ./shutoff_rows
 import ./spans { Span }
 
 const max_meters_a_pipe = 20
@@ -22,79 +21,12 @@ pub fn add_routes(edit router: http.Router<Text>) {
   router.change("DELETE /buildings/:building/readings/:id", remove_reading)
 }
 
-// A reading's columns. Those of a fitting are null unless a meter was fitted then.
-data Columns is Row {
-  pipe_id: Int,
-  at: Span,
-  liters: Dial,
-  serial: Serial?,
-  rolls_over_at_liters: DialStep?,
-  resolution_liters: DialStep?,
-  tolerance_percent: Tolerance?,
-  old_meter_liters: Dial?,
-}
-
-data Stored is Row { id: Int, columns: Columns }
-
-fn Columns.fitting(self) -> Fitting? {
-  meter = Meter {
-    serial: try @serial,
-    rolls_over_at_liters: try @rolls_over_at_liters,
-    resolution_liters: try @resolution_liters,
-    tolerance_percent: try @tolerance_percent,
-  }
-
-  Fitting { meter, old_meter_liters: @old_meter_liters }
-}
-
-fn Stored.reading(self) -> Reading {
-  Reading { id: @id, at: @columns.at, liters: @columns.liters, fitting: @columns.fitting() }
-}
-
-// Returns each pipe's readings in order, from the last before the period to the first after it. Its
-// other fittings come too, since they say which meter those are of. With those, its last two other
-// readings are enough for its last step.
-pub fn load(
-  edit tx: Tx,
-  records: Records,
-  period: Span,
-  with_last_step: Bool,
-) -> Map<Int, List<Reading>> {
-  (readings, latest) = (records.readings(), if with_last_step { 2 } else { 0 })
-  rows = tx.all<Stored>("""
-    with reach as materialized (
-      select pipe.id,
-        coalesce((select max(r.earliest) from {readings} r where r.pipe_id = pipe.id
-          and r.earliest <= {period.earliest} and r.latest <= {period.earliest}), '-infinity') as first,
-        coalesce((select min(r.earliest) from {readings} r where r.pipe_id = pipe.id
-          and r.earliest >= {period.latest}), 'infinity') as last
-      from {records.pipes()})
-    select r.* from reach join {readings} r on r.pipe_id = reach.id
-    where r.earliest between reach.first and reach.last and r.serial is null
-    union all
-    select r.* from reach cross join lateral (
-      select * from {readings} r where r.pipe_id = reach.id and r.serial is null
-      order by r.earliest desc, r.latest desc limit {latest}) r
-    where r.earliest not between reach.first and reach.last
-    union all
-    select r.* from {readings} r where r.serial is not null
-    order by pipe_id, earliest, latest
-    """)
-
-  var by_pipe = Map<Int, List<Reading>>()
-  for row in rows {
-    by_pipe.get_or_insert(row.columns.pipe_id, []).push(row.reading())
-  }
-
-  by_pipe
-}
-
 data Readings is Json { items: List<Reading>, next: Text? }
 
 fn list_readings(caretaker: Caretaker, edit tx: Tx, id: Int, paging: Paging) -> Readings {
   pipe = error.found(tx.find<Pipe>(caretaker.records().pipes(), id))
   rows = caretaker.records().readings().where("pipe_id = {pipe.id}")
-  page = tx.page<Stored>(rows, "earliest desc, id desc", paging.page())
+  page = tx.page<ReadingRow>(rows, "earliest desc, id desc", paging.page())
   Readings { items: page.items.map(row => row.reading()), next: page.next }
 }
 
@@ -116,7 +48,14 @@ fn NewReading.columns(self, pipe_id: Int) -> Columns {
 fn add_reading(caretaker: Caretaker, edit tx: Tx, id: Int, new: NewReading) -> Created<Added> {
   pipe = error.found(tx.find<Pipe>(caretaker.records().pipes(), id))
   row = new.columns(pipe.id)
-  check_change(caretaker, edit tx, pipe.id, none, Stored { id: 0, columns: row }, new.rolled_over)
+  check_change(
+    caretaker,
+    edit tx,
+    pipe.id,
+    none,
+    ReadingRow { id: 0, columns: row },
+    new.rolled_over,
+  )
   added = api.insert(edit tx, """
     insert into {caretaker.readings()} (pipe_id, earliest, latest, liters, serial,
       rolls_over_at_liters, resolution_liters, tolerance_percent, old_meter_liters)
@@ -130,15 +69,15 @@ fn add_reading(caretaker: Caretaker, edit tx: Tx, id: Int, new: NewReading) -> C
 }
 
 fn correct_reading(caretaker: Caretaker, edit tx: Tx, id: Int, new: NewReading) {
-  before = error.found(tx.find<Stored>(caretaker.readings(), id))
-  after = Stored { id, columns: new.columns(before.columns.pipe_id) }
+  before = error.found(tx.find<ReadingRow>(caretaker.readings(), id))
+  after = ReadingRow { id, columns: new.columns(before.columns.pipe_id) }
   check_change(caretaker, edit tx, before.columns.pipe_id, id, after, new.rolled_over)
   tx.save(caretaker.readings(), before, after)
   check_stood_still(edit tx, caretaker.records(), before.columns.pipe_id)
 }
 
 fn remove_reading(caretaker: Caretaker, edit tx: Tx, id: Int) {
-  removed = error.found(tx.find<Stored>(caretaker.readings(), id))
+  removed = error.found(tx.find<ReadingRow>(caretaker.readings(), id))
   check_change(caretaker, edit tx, removed.columns.pipe_id, id, none, rolled_over: false)
   tx.delete(caretaker.readings(), removed)
   check_stood_still(edit tx, caretaker.records(), removed.columns.pipe_id)
@@ -150,10 +89,10 @@ fn check_change(
   edit tx: Tx,
   pipe_id: Int,
   removed_id: Int?,
-  added: Stored?,
+  added: ReadingRow?,
   rolled_over: Bool,
 ) {
-  before = tx.all<Stored>(
+  before = tx.all<ReadingRow>(
     "select * from {caretaker.readings()} where pipe_id = {pipe_id} order by earliest, latest"
   ).map(row => row.reading())
 
@@ -178,22 +117,12 @@ pub fn check_stood_still(
   pipe_id: Int,
   changed: Span = spans.all_time,
 ) {
-  shut = shutoff_entries.shut_times(edit tx, records, pipe_id)
+  shut = shutoff_rows.shut_times(edit tx, records, pipe_id)
   times = shut.times.filter(time => time.overlaps(changed))
   (first, last) = (times.first() else return, times.last() else return)
 
-  // The other fittings come too, since they say which meter those readings are of.
-  readings = tx.all<Stored>("""
-    select * from {records.readings()}
-    where pipe_id = {pipe_id}
-      and (serial is not null or earliest between {first.earliest} and {last.latest})
-    order by earliest, latest
-    """)
-    .map(row => row.reading())
-  history = meters.history(readings) catch _ {
-    panic("each change to a pipe's readings is checked")
-  }
-
+  during = Span { earliest: first.earliest, latest: last.latest }
+  history = reading_rows.history_of(reading_rows.load_within(edit tx, records, pipe_id, during))
   if history.runs.any(run => run.ran_while(shut)) {
     fail error.conflict("A meter would have run while its pipe was shut.", "ran_while_shut")
   }

@@ -14,7 +14,7 @@ import ./findings { Finding }
 import ./loading
 import ./logbook { Logbook }
 import ./plumbing { Section }
-import ./shutoff_entries
+import ./shutoff_rows
 import ./spans { Span }
 import ./traced { SectionWindow }
 import ./truth { Water }
@@ -165,7 +165,7 @@ data ShutoffTest is Json { sections: List<SectionTest> }
 
 fn show_test(caretaker: Caretaker, request: http.Request, id: Int) -> ShutoffTest {
   (shutoff, book) = db.snapshot(tx => {
-    found = shutoff_entries.find(edit tx, caretaker.records(), id)
+    found = shutoff_rows.find(edit tx, caretaker.records(), id)
     if not verdicts.is_test(found) {
       fail error.conflict(
         "A test has both times, and is shut for at most seven days.",

@@ -1,5 +1,4 @@
 // The routes by which caretakers say that pipes were shut.
-import error
 import json { Json }
 import sql { Row }
 import server/db { Tx }
@@ -10,8 +9,8 @@ import ./access { Caretaker, Records }
 import ./api { Added, Paging }
 import ./loading
 import ./pipe_entries
-import ./shutoffs { ShutTimes, Shutoff }
-import ./spans { Span }
+import ./shutoff_rows { ShutoffRow }
+import ./shutoffs { Shutoff }
 
 pub fn add_routes(edit router: http.Router<Text>) {
   router.query("GET /buildings/:building/shutoffs", list_shutoffs)
@@ -24,60 +23,11 @@ pub fn add_routes(edit router: http.Router<Text>) {
   })
 }
 
-// A shutoff's columns, with its pipes. It's listed, and put in its month, by `dated`.
-data Stored is Row {
-  id: Int,
-  pipe_ids: List<Int>,
-  from_earliest: Moment?,
-  from_latest: Moment?,
-  until_earliest: Moment?,
-  until_latest: Moment?,
-  dated: Moment,
-}
-
-fn Stored.shutoff(self) -> Shutoff {
-  Shutoff {
-    id: @id,
-    pipe_ids: @pipe_ids,
-    from: span_of(@from_earliest, @from_latest),
-    until: span_of(@until_earliest, @until_latest),
-  }
-}
-
-fn span_of(earliest: Moment?, latest: Moment?) -> Span? {
-  Span { earliest: try earliest, latest: try latest }
-}
-
-fn stored(records: Records) -> sql.Rows<Stored> {
-  """
-    select s.*,
-      array(select p.pipe_id from {records.shut_pipes()} p where p.shutoff_id = s.id order by 1) as pipe_ids
-    from {records.shutoffs()} s
-    """
-}
-
-// Returns those that were surely shut at some moment in `during`, in order of time.
-pub fn load(edit tx: Tx, records: Records, during: Span) -> List<Shutoff> {
-  rows = stored(records).where("""
-    (from_latest is null or from_latest <= {during.latest})
-      and (until_earliest is null or until_earliest >= {during.earliest})
-    """)
-  tx.all<Stored>("select * from {rows} order by dated, id").map(each => each.shutoff())
-}
-
-pub fn shut_times(edit tx: Tx, records: Records, pipe_id: Int) -> ShutTimes {
-  rows = tx.all<Stored>("""
-    select s.*, array[p.pipe_id] as pipe_ids
-    from {records.shut_pipes()} p join {records.shutoffs()} s on s.id = p.shutoff_id
-    where p.pipe_id = {pipe_id}
-    """)
-  ShutTimes(rows.map(each => each.shutoff().surely_shut()))
-}
-
 pub data Shutoffs is Json { items: List<Shutoff>, next: Text? }
 
 fn list_shutoffs(caretaker: Caretaker, edit tx: Tx, paging: Paging) -> Shutoffs {
-  page = tx.page<Stored>(stored(caretaker.records()), "dated desc, id desc", paging.page())
+  page =
+    tx.page<ShutoffRow>(shutoff_rows.all(caretaker.records()), "dated desc, id desc", paging.page())
   Shutoffs { items: page.items.map(each => each.shutoff()), next: page.next }
 }
 
@@ -108,7 +58,7 @@ fn add_shutoff(caretaker: Caretaker, edit tx: Tx, new: NewShutoff) -> Created<Ad
 }
 
 fn correct_shutoff(caretaker: Caretaker, edit tx: Tx, id: Int, new: NewShutoff) {
-  _ = find(edit tx, caretaker.records(), id)
+  _ = shutoff_rows.find(edit tx, caretaker.records(), id)
   shutoff = new.shutoff(id)
   check_room(caretaker, edit tx, shutoff)
   Shutoff { from, until, .. } = shutoff
@@ -124,10 +74,6 @@ fn correct_shutoff(caretaker: Caretaker, edit tx: Tx, id: Int, new: NewShutoff) 
 
 fn remove_shutoff(caretaker: Caretaker, edit tx: Tx, id: Int) {
   tx.must_change("delete from {caretaker.shutoffs()} where id = {id}")
-}
-
-pub fn find(edit tx: Tx, records: Records, id: Int) -> Shutoff {
-  error.found(tx.find<Stored>(stored(records), id)).shutoff()
 }
 
 fn check_room(caretaker: Caretaker, edit tx: Tx, shutoff: Shutoff) {
