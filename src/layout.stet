@@ -9,8 +9,7 @@ import server/verbs { Verbs }
 import ./access { Caretaker, Installer, Records }
 import ./api { Added, Name }
 import ./plumbing { Apartment, Depth, Liters, Pipe, Plumbing, Section, Tank }
-import ./spans
-import ./tank_entries
+import ./tank_rules
 
 const max_sections = 50
 const max_tanks = 50
@@ -55,6 +54,17 @@ fn remove_section(installer: Installer, edit tx: Tx, id: Int) {
 
 type Capacity = Liters where it >= 1
 
+data TankDetails is Json {
+  name: Name,
+  capacity_liters: Capacity,
+  tolerance_liters: Liters,
+  depth_cm: Depth?,
+  from: Date?,
+  until: Date?,
+}
+
+// The details, and a section. They're repeated because a `format.Flat<TankDetails>` is read in
+// another order, so a body with two faults would be refused for the other one.
 data NewTank is Json {
   name: Name,
   section_id: Int,
@@ -66,7 +76,7 @@ data NewTank is Json {
 }
 
 fn add_tank(installer: Installer, edit tx: Tx, new: NewTank) -> Created<Added> {
-  check_days(new.from, new.until)
+  tank_rules.check_days(new.from, new.until)
   tanks = installer.tanks()
   api.check_room(edit tx, "select count(*) from {tanks}", max_tanks)
   api.insert(edit tx, """
@@ -78,39 +88,9 @@ fn add_tank(installer: Installer, edit tx: Tx, new: NewTank) -> Created<Added> {
     """)
 }
 
-fn check_days(from: Date?, until: Date?) {
-  if from is some(first) { check_day(first, "from") }
-  if until is some(last) {
-    check_day(last, "until")
-    if last < (from else last) { fail api.invalid("until", "is before from") }
-  }
-}
-
-fn check_day(day: Date, field: Str) {
-  if day > spans.date_at(Clock.now()) { fail api.invalid(field, "is in the future") }
-  if spans.days(day, day) is none { fail api.invalid(field, "is out of range") }
-}
-
-data TankDetails is Json {
-  name: Name,
-  capacity_liters: Capacity,
-  tolerance_liters: Liters,
-  depth_cm: Depth?,
-  from: Date?,
-  until: Date?,
-}
-
-// This holds for the tank's past too, so it has to have room for every level that was entered. One
-// in centimeters only needs the depth, since its liters follow the capacity.
 fn correct_tank(installer: Installer, edit tx: Tx, id: Int, new: TankDetails) {
   tank = error.found(tx.find<Tank>(installer.tanks(), id))
-  check_days(new.from, new.until)
-  overfull = installer.records().levels().where("tank_id = {id} and liters > {new.capacity_liters}")
-  if tx.one<Int>("select id from {overfull} limit 1") is not none {
-    fail error.conflict("The tank has had a higher level than that.", "level_too_high")
-  }
-
-  check_depth(edit tx, installer.records(), id, new.depth_cm)
+  tank_rules.check_days(new.from, new.until)
   corrected = Tank {
     ..copy tank,
     name: new.name,
@@ -121,22 +101,8 @@ fn correct_tank(installer: Installer, edit tx: Tx, id: Int, new: TankDetails) {
     last_day: new.until,
   }
 
-  tank_entries.check_all_within_days(edit tx, installer.records(), corrected)
+  tank_rules.check_stored_entries(edit tx, installer.records(), corrected)
   tx.save(installer.tanks(), tank, corrected)
-}
-
-fn check_depth(edit tx: Tx, records: Records, tank_id: Int, depth_cm: Depth?) {
-  deepest = tx.one<Int>("""
-    select cm from {records.levels()}
-    where tank_id = {tank_id} and cm is not null order by cm desc limit 1
-    """)
-    else return
-
-  depth = depth_cm
-    else fail error.conflict("The tank's levels in centimeters need a depth_cm.", "depth_needed")
-  if deepest > depth {
-    fail error.conflict("The tank has had a deeper level than that.", "level_too_high")
-  }
 }
 
 fn remove_tank(installer: Installer, edit tx: Tx, id: Int, removal: Removal) {

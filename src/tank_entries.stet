@@ -11,6 +11,7 @@ import ./api { Added, Name, Paging }
 import ./entries { Bill, Centimeters, Delivery, Figure, Level, Tolerance }
 import ./plumbing { Liters, Tank }
 import ./spans { Span }
+import ./tank_rules
 
 pub fn add_routes(edit router: http.Router<Text>) {
   router.query("GET /buildings/:building/tanks/:id/levels", list_levels)
@@ -25,34 +26,10 @@ fn find_tank(caretaker: Caretaker, edit tx: Tx, id: Int) -> Tank {
   error.found(tx.find<Tank>(caretaker.records().tanks(), id))
 }
 
-// The midnight that ends a tank's last day is in the next, so only a range may reach it.
-fn check_within_days(at: Span, tank: Tank) {
-  days = tank.days()
-  if not (days.has(at.earliest) and days.contains(at)) {
-    fail error.conflict("The tank wasn't in use for all of that time.", "outside_days")
-  }
-}
+// It has only the figure that was entered.
+data LevelRow is Row { id: Int, tank_id: Int, at: Span, liters: Liters?, cm: Centimeters? }
 
-// Holds the levels and trucks that were already entered to the same rule.
-pub fn check_all_within_days(edit tx: Tx, records: Records, tank: Tank) {
-  days = tank.days()
-  outside = tx.one<Int>("""
-    select id from (
-      select id, tank_id, earliest, latest from {records.levels()}
-      union all select id, tank_id, earliest, latest from {records.deliveries()}) entry
-    where tank_id = {tank.id}
-      and (earliest < {days.earliest} or earliest >= {days.latest} or latest > {days.latest})
-    limit 1
-    """)
-  if outside is not none {
-    fail error.conflict("The tank has a level or a truck outside those days.", "outside_days")
-  }
-}
-
-// A level's row. It has only the figure that was entered.
-data Stored is Row { id: Int, tank_id: Int, at: Span, liters: Liters?, cm: Centimeters? }
-
-fn Stored.level(self) -> Level {
+fn LevelRow.level(self) -> Level {
   figure = one_figure(@liters, @cm) else panic("the table checks that a level has one figure")
   Level { id: @id, tank_id: @tank_id, at: @at, figure }
 }
@@ -67,7 +44,7 @@ fn one_figure(liters: Liters?, cm: Centimeters?) -> Figure? {
 
 // Returns the levels that are surely within the period, in order of time.
 pub fn load_levels(edit tx: Tx, records: Records, period: Span) -> List<Level> {
-  tx.all<Stored>("""
+  tx.all<LevelRow>("""
     select * from {records.levels()}
     where earliest between {period.earliest} and {period.latest} and latest <= {period.latest}
     order by earliest, latest
@@ -78,7 +55,7 @@ pub fn load_levels(edit tx: Tx, records: Records, period: Span) -> List<Level> {
 data Listed { id: Int, tank_id: Int, at: Span, liters: Int, cm: Centimeters? }
 Listed is Json { writes_null = true }
 
-fn listed(row: Stored, tank: Tank) -> Listed {
+fn listed(row: LevelRow, tank: Tank) -> Listed {
   claim result.cm == row.cm and if row.liters is some(liters) { result.liters == liters }
 
   // Centimeters are the nearest whole liters, and a half goes up.
@@ -98,7 +75,7 @@ fn listed(row: Stored, tank: Tank) -> Listed {
 fn list_levels(caretaker: Caretaker, edit tx: Tx, id: Int, paging: Paging) -> Page<Listed> {
   tank = find_tank(caretaker, edit tx, id)
   levels = caretaker.records().levels().where("tank_id = {tank.id}")
-  page = tx.page<Stored>(levels, "earliest desc, id desc", paging.page())
+  page = tx.page<LevelRow>(levels, "earliest desc, id desc", paging.page())
   Page { items: page.items.map(row => listed(row, tank)), next: page.next }
 }
 
@@ -109,8 +86,8 @@ fn add_level(caretaker: Caretaker, edit tx: Tx, id: Int, new: NewLevel) -> Creat
     else fail api.invalid("liters", "give either this or cm, and not both")
   tank = find_tank(caretaker, edit tx, id)
   at = api.entry_time(new.at)
-  check_fits(figure, tank)
-  check_within_days(at, tank)
+  tank_rules.check_fits(figure, tank)
+  tank_rules.check_within_days(at, tank)
 
   (levels, month) = (caretaker.levels(), api.month_of(at))
   api.check_room(
@@ -125,18 +102,6 @@ fn add_level(caretaker: Caretaker, edit tx: Tx, id: Int, new: NewLevel) -> Creat
     insert into {levels} (tank_id, earliest, latest, liters, cm)
     values ({tank.id}, {at.earliest}, {at.latest}, {new.liters}, {new.cm}) returning id
     """)
-}
-
-fn check_fits(figure: Figure, tank: Tank) {
-  match figure {
-    :liters(liters) => {
-      if liters > tank.capacity_liters { fail api.invalid("liters", "is more than the tank holds") }
-    }
-    :cm(cm) => {
-      depth = tank.depth_cm else fail api.invalid("cm", "is only for a tank that has a depth_cm")
-      if cm > depth { fail api.invalid("cm", "is deeper than the tank") }
-    }
-  }
 }
 
 fn remove_level(caretaker: Caretaker, edit tx: Tx, id: Int) {
@@ -161,7 +126,7 @@ fn add_delivery(caretaker: Caretaker, edit tx: Tx, id: Int, new: NewDelivery) ->
   tank = find_tank(caretaker, edit tx, id)
   at = api.entry_time(new.at)
   if new.liters == 0 { fail api.invalid("liters", "must be at least 1") }
-  check_within_days(at, tank)
+  tank_rules.check_within_days(at, tank)
   if new.receipt is some(receipt) { check_receipt_is_new(caretaker, edit tx, receipt) }
 
   (deliveries, month) = (caretaker.deliveries(), api.month_of(at))

@@ -72,8 +72,8 @@ fn crosses(section_ids: [Int], inner_end: Int?, outer_end: Int?) -> Bool {
 fn is_among(section_ids: [Int], end: Int?) -> Bool { end is some(id) and section_ids.has(id) }
 
 // One end of a window: a moment somewhere in `at`, and what each of the zone's tanks held then.
-pub data Edge { at: Span, tanks: List<Stored>, read: ProofOnly<List<Level>> }
-pub data Stored { liters: Range, was_read: Bool }
+pub data Edge { at: Span, tanks: List<TankWater>, read: ProofOnly<List<Level>> }
+pub data TankWater { liters: Range, was_read: Bool }
 
 // Whether it bounds what each tank really held at the moment when the edge's levels were read.
 pub spec fn Zone.has_edge(self, edge: Edge) -> Bool {
@@ -161,7 +161,7 @@ fn Zone.edge_with(self, at: Span, levels: [Level]) -> Edge {
 
   tanks = @tanks.map(tank => {
     figure = levels.first_where(level => level.tank_id == tank.id)?.figure
-    Stored { liters: held_by(tank, figure), was_read: figure is not none }
+    TankWater { liters: held_by(tank, figure), was_read: figure is not none }
   })
 
   Edge { at, tanks, read: proof_only(levels) }
@@ -253,9 +253,10 @@ fn Zone.stored_change(self, start: Edge, end: Edge) -> Range {
     }
   }
 
+  window = Span { earliest: start.at.earliest, latest: end.at.latest }
   var least = 0, most = 0
   for at, days in @days {
-    if end.at.latest <= days.earliest or days.latest <= start.at.earliest { continue }
+    if not days.overlaps(window) { continue }
     (before, after) = (start.tanks[at].liters, end.tanks[at].liters)
     least += after.least - before.most
     most += after.most - before.least

@@ -30,6 +30,22 @@ test "a tank's capacity can be corrected, but never to below one of its levels" 
   })
 }
 
+test "a tank with two faults is refused for the first" {
+  with_server(() => {
+    site = add_site()
+    for (body, field) in [
+      (`{"tolerance_liters":5}`, "name"),
+      (
+        `{"name":"Spare","capacity_liters":0,"tolerance_liters":5,"color":"black"}`,
+        "capacity_liters",
+      ),
+    ] {
+      expect installer().post("{site.path}/tanks", body).text_at("field") == field
+      expect installer().put(site.cistern, body).text_at("field") == field
+    }
+  })
+}
+
 fn Site.depth_of(self, tank_at: Int) -> Text {
   @caretaker.get(@path).json_at("tanks.{tank_at}.depth_cm")
 }
