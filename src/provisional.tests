@@ -1,5 +1,6 @@
+import ./drawn_worlds
 import ./samples { day, first_apartment, garden, hour, january, mains, set_readings, shut }
-import ./worlds
+import ./share_model
 
 test "shares await every meter's first reading after the month" {
   var book = january([(mains, 100)])
@@ -32,9 +33,9 @@ test "a tank counts toward what could have been drawn whatever its days" {
 }
 
 test "a month is provisional just when a plain reading of the rules says so" (seed: u32) {
-  world = worlds.with_one_shutoff(seed)
-  for (which, period) in worlds.winter() {
+  world = drawn_worlds.with_one_shutoff(seed)
+  for (which, period) in drawn_worlds.winter() {
     month = Month { which, is_over: true, book: world.logbook(period) }
-    expect month.is_provisional() == world.is_provisional(period)
+    expect month.is_provisional() == share_model.is_provisional(world, period)
   }
 }

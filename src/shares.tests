@@ -2,6 +2,7 @@ import random
 import ./logbook { Logbook }
 import ./provisional { awaits_readings, is_overdrawn }
 import ./samples { days, first_apartment, garden, january, mains, second_apartment }
+import ./share_model
 import ./water_use { are_mains_uncounted, trucks, usage }
 import ./worlds { World }
 
@@ -52,15 +53,16 @@ test "each apartment pays for what its meters counted, out of all that was recor
   world = simulated(seed, closings: each(0, 8))
   book = world.logbook(days(min(a, b), max(a, b) + 1))
   used = usage(book)
-  world.expect_fair(
+  share_model.expect_fair(
+    world,
     book.period,
     used.whole_liters,
     used.apartments,
     trucks(book).map(truck => split(truck, used)),
   )
-  expect are_mains_uncounted(book) == world.are_mains_uncounted(book.period)
-  expect awaits_readings(book) == world.awaits_readings(book.period)
-  expect is_overdrawn(book) == world.is_overdrawn(book.period)
+  expect are_mains_uncounted(book) == share_model.are_mains_uncounted(world, book.period)
+  expect awaits_readings(book) == share_model.awaits_readings(world, book.period)
+  expect is_overdrawn(book) == share_model.is_overdrawn(world, book.period)
 }
 
 test "wherever a month ends, no truck or liter is billed twice, and hardly any is missed" (

@@ -1,24 +1,22 @@
 // Runs water through made-up buildings an hour at a time, so that the truth is known, and has a
 // careless caretaker write it down. A report is then held to that truth. The simulation counts in
-// milliliters, and shares no arithmetic with the code that it checks.
+// milliliters, and shares no arithmetic with the code that it checks. Only `World.logbook` calls
+// that code, to give it what was written down.
 import random { Rng }
-import time { YearMonth }
 import ./entries { Delivery, Level, Tolerance }
 import ./logbook { Logbook }
 import ./meters { Meter, Reading }
 import ./plumbing { Apartment, Pipe, Plumbing, Section, Tank }
 import ./reports { Report }
 import ./samples { day, hour }
-import ./shares { Split }
 import ./shutoffs { Shutoff }
 import ./spans { Span }
 import ./verdicts { SectionTest }
-import ./water_use { Drawn }
 
 const hours = 30 * 24
 
 // Each may have any number of pipes, with or without meters.
-const apartment_ids = [1, 2, 3]
+pub const apartment_ids = [1, 2, 3]
 
 data FakeMeter { meter: Meter, error_per_mille: Int, register: Int }
 
@@ -44,7 +42,7 @@ fn FakeMeter.count(self) -> Int {
 fn FakeMeter.dial(self) -> Int { @count() % 100_000 }
 
 // What a meter counted between two of its readings.
-data Step { from: Span, to: Span, liters: Int }
+pub data Step { from: Span, to: Span, liters: Int }
 
 pub data FakePipe {
   pipe: Pipe,
@@ -135,7 +133,7 @@ fn World.next_tank(self, section_id: Int, capacity_liters: Int) -> Tank {
   Tank { id, name: "{id}", section_id, capacity_liters, tolerance_liters: 50 }
 }
 
-fn World.every_tank(self) -> List<Tank> {
+pub fn World.every_tank(self) -> List<Tank> {
   @sections.flat_map(section => section.tanks + section.removed_tanks).sorted_by(tank => tank.id)
 }
 
@@ -457,203 +455,4 @@ pub fn World.expect_true_test(self, section: SectionTest) {
 fn doubt(tank: Tank) -> Int {
   depth = tank.depth_cm else return tank.tolerance_liters * 1_000
   (tank.tolerance_liters + 1) * 1_000 + tank.capacity_liters * 500 / depth
-}
-
-// ## Holding the shares to what the meters counted
-
-// Every time that's written down has its middle on a half hour.
-fn half_hours(at: Span) -> Int {
-  ((at.earliest - hour(0).earliest) + (at.latest - hour(0).earliest)).seconds() / 3_600
-}
-
-fn World.is_shut(self, fake: FakePipe, now: Moment) -> Bool {
-  @shutoffs.any(shutoff => {
-    shutoff.pipe_ids.has(fake.pipe.id)
-      and not (shutoff.from is some(from) and now < from.latest)
-      and not (shutoff.until is some(until) and now > until.earliest)
-  })
-}
-
-// Every time that's written down begins and ends on the hour, so this has a moment within each in
-// which the pipe may have been open.
-fn World.open_hours(self, fake: FakePipe, period: Span) -> List<Moment> {
-  List
-    .filled_by((period.latest - period.earliest) / 1h, n => period.earliest + 1h * n + 30m)
-    .filter(now => not @is_shut(fake, now))
-}
-
-fn World.recorded_by(self, fake: FakePipe, period: Span) -> Int {
-  (first, end) =
-    (half_hours(spans.instant(period.earliest)), half_hours(spans.instant(period.latest)))
-  var liters = 0
-  for step in fake.steps {
-    all = List.filled_by(
-      half_hours(step.to) - half_hours(step.from),
-      n => half_hours(step.from) + n,
-    )
-    open = all.filter(at => not @is_shut(fake, hour(0).earliest + 30m * at + 15m))
-    spread_over = if open.is_empty() { all } else { open }
-    liters += step.liters * spread_over.count(at => first <= at < end) / spread_over.size
-  }
-
-  liters
-}
-
-fn World.recorded(self, period: Span, counts: fn(Pipe) -> Bool) -> Int {
-  @pipes.sum(fake => if counts(fake.pipe) { @recorded_by(fake, period) } else { 0 })
-}
-
-// Whether the pipe may have had no meter, or one that was never read again, at this moment.
-fn FakePipe.is_uncounted(self, now: Moment) -> Bool {
-  begun = @readings.count(reading => reading.at.earliest < now)
-  done = @readings.count(reading => reading.at.latest < now)
-  done == 0 or [done, begun].any(next => {
-    @readings.get(next)?.fitting is some(fitting) and fitting.old_meter_liters is none
-  })
-}
-
-pub fn World.are_mains_uncounted(self, period: Span) -> Bool {
-  mains = @pipes.filter(fake => fake.pipe.from_section_id is none)
-  mains.any(fake => @open_hours(fake, period).any(now => fake.is_uncounted(now)))
-}
-
-pub fn World.awaits_readings(self, period: Span) -> Bool {
-  unread = @pipes.filter(fake => {
-    fake.readings.last() is some(last)
-      and @open_hours(fake, period).any(now => last.at.earliest < now)
-  })
-
-  if @are_mains_uncounted(period) { return not unread.is_empty() }
-  unread.any(fake => fake.pipe.from_section_id is none or fake.pipe.to_section_id is none)
-}
-
-// Whether the pipe is entered as shut from this moment on, for ever.
-fn World.stays_shut(self, fake: FakePipe, from: Moment) -> Bool {
-  @shutoffs.any(shutoff => {
-    if shutoff.until is not none or not shutoff.pipe_ids.has(fake.pipe.id) { return false }
-    began = (shutoff.from else panic("it has one of its times")).latest
-    @open_hours(fake, Span { earliest: min(from, began), latest: began }).is_empty()
-  })
-}
-
-// Whether a meter that the shares wait for has last been read over a day into an unended shutoff,
-// with more than its resolution counted since a reading that wasn't after the period.
-pub fn World.doubts_a_shutoff(self, period: Span) -> Bool {
-  needs_all = @are_mains_uncounted(period)
-  @pipes.any(fake => {
-    is_inner = fake.pipe.from_section_id is not none and fake.pipe.to_section_id is not none
-    var is_doubted = false, resolution = 0
-    for at, reading in fake.readings {
-      dial = if reading.fitting is some(new) { new.old_meter_liters } else { some(reading.liters) }
-      if dial is some(liters) {
-        before = fake.readings[at - 1]
-        is_doubted = (liters - before.liters).floor_mod(100_000) > resolution
-          and before.at.earliest < period.latest
-          and @stays_shut(fake, reading.at.earliest - 25h)
-      }
-
-      resolution = reading.fitting?.meter.resolution_liters else resolution
-    }
-
-    is_doubted and (needs_all or not is_inner)
-  })
-}
-
-pub fn World.is_provisional(self, period: Span) -> Bool {
-  @awaits_readings(period) or @is_overdrawn(period) or @doubts_a_shutoff(period)
-}
-
-pub fn World.is_overdrawn(self, period: Span) -> Bool {
-  trucks = @deliveries.count(truck => period.earliest <= truck.at.earliest < period.latest)
-  came_in = @recorded(period, pipe => pipe.from_section_id is none) + 5_000 * trucks
-  capacity = @every_tank().sum(tank => Int(tank.capacity_liters))
-  not @are_mains_uncounted(period)
-    and @recorded(period, pipe => pipe.to_section_id is none) > capacity + 2 * came_in
-}
-
-pub fn World.expect_fair(self, period: Span, whole_liters: Int, drawn: [Drawn], trucks: [Split]) {
-  billed = @deliveries.filter(truck => period.earliest <= truck.at.earliest < period.latest)
-  expect trucks.map(truck => truck.delivery).sorted_by(truck => truck.id) == billed
-
-  came_in = @recorded(period, pipe => pipe.from_section_id is none) + 5_000 * billed.size
-  var whole = max(came_in, @recorded(period, pipe => pipe.to_section_id is none))
-  if @are_mains_uncounted(period) {
-    for id in 1..=@sections.size {
-      whole = max(whole, @recorded(period, pipe => pipe.from_section_id == some(id)))
-    }
-  }
-
-  expect whole_liters == whole
-
-  for at, id in apartment_ids {
-    liters = @recorded(period, pipe => pipe.to_apartment_id == some(id))
-    expect drawn[at] == Drawn { apartment_id: id, name: "{id}", liters }
-    for truck in trucks {
-      expect truck.apartments[at].apartment_id == id
-      expect truck.apartments[at].pesos.units == truck.delivery.bill.units * liters / whole
-    }
-  }
-
-  for truck in trucks {
-    expect truck.apartments.sum(share => share.pesos.units) + truck.common.pesos.units
-      == truck.delivery.bill.units
-  }
-}
-
-// ## A shutoff that may never have been ended
-
-// The months from October 2026 to February 2027.
-pub fn winter() -> List<(YearMonth, Span)> {
-  [-92, -61, -31, 0, 31].map(first => {
-    month = samples.date(first).year_month()
-    (month, spans.month(month) else panic("it's in the calendar"))
-  })
-}
-
-// The mains, a pump and a tap, one of which is shut in November or December, and read before and
-// after. No other has a meter, but the mains may be shut all winter. No water is run.
-pub fn with_one_shutoff(seed: u32) -> World {
-  var rng = random.new(seed), world = World { resolutions: [1] }
-  for _ in 0..2 { world.add_section() }
-  world.add_tank(1, 20_000)
-  for (from, to) in [(none, some(1)), (some(1), some(2)), (some(2), none)] {
-    world.add_pipe(edit rng, from, to, has_meter: false)
-  }
-
-  (id, began) = (1 + rng.below(3), 24 * [-61, -50, -32, -31][rng.below(4)])
-  if id != 1 and rng.below(2) == 0 { world.shut(1, none, hour(24 * 59)) }
-  if rng.below(3) == 0 { world.shut(id, hour(began - 48), hour(began - rng.below(2))) }
-  until: Span? = if rng.below(6) == 0 { hour(began + 1_000) } else { none }
-  world.shut(id, samples.hours(began - rng.below(2), began), until)
-
-  var dial = 0
-  for hours_after in [-900, -300, -60, -1, 8, 24, 25, 300, 900, 1_500] {
-    if rng.below(3) != 0 { continue }
-    at = samples.hours(began + hours_after, began + hours_after + rng.below(2))
-    shown = dial + [0, 1, 2, 500][rng.below(4)]
-    edit readings = world.pipes[id - 1].readings
-    readings.push(
-      if readings.is_empty() or rng.below(8) == 0 {
-        samples.fitted(at, shown)
-      } else if rng.below(8) == 0 {
-        samples.fitted(at, shown, old_liters: shown)
-      } else {
-        samples.shown(at, shown)
-      }
-    )
-
-    if world.is_refused(id) { _ = world.pipes[id - 1].readings.pop() } else { dial = shown }
-  }
-
-  world
-}
-
-fn World.shut(edit self, pipe_id: Int, from: Span?, until: Span?) {
-  @shutoffs.push(Shutoff { id: @shutoffs.size + 1, pipe_ids: [pipe_id], from, until })
-}
-
-// Whether the routes would refuse the pipe's readings, since its meter ran while it was shut.
-pub fn World.is_refused(self, pipe_id: Int) -> Bool {
-  history = @logbook(day(0)).histories[pipe_id - 1]
-  history.runs.any(run => run.ran_while(history.shut))
 }

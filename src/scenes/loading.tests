@@ -2,6 +2,7 @@
 // into an empty database, which numbers each kind of row from 1.
 import json
 import random
+import /src/drawn_worlds
 import /src/entries { Delivery, Level }
 import /src/main { installer, with_server }
 import /src/meters { Reading }
@@ -9,6 +10,7 @@ import /src/plumbing { Plumbing }
 import /src/provisional
 import /src/reports
 import /src/samples
+import /src/share_model
 import /src/shares
 import /src/shutoffs { Shutoff }
 import /src/spans { Span }
@@ -73,6 +75,13 @@ fn enter_shutoffs(shutoffs: [Shutoff]) {
   }
 }
 
+fn enter(world: World) {
+  lay_out(world.logbook(samples.day(0)).plumbing)
+  for fake in world.pipes { enter_readings(fake.pipe.id, fake.readings) }
+  enter_tanks(world.levels, world.deliveries)
+  enter_shutoffs(world.shutoffs)
+}
+
 test "a simulated building's true flows are within the bounds that the server shows" (seed: u32) {
   set_time_limit(2m)
   var rng = random.new(seed)
@@ -87,11 +96,7 @@ test "a simulated building's true flows are within the bounds that the server sh
   periods = firsts.map(first => samples.days(first, first + 1 + rng.below(30 - first)))
 
   with_server(() => {
-    lay_out(world.logbook(periods[0]).plumbing)
-    for fake in world.pipes { enter_readings(fake.pipe.id, fake.readings) }
-    enter_tanks(world.levels, world.deliveries)
-    enter_shutoffs(world.shutoffs)
-
+    enter(world)
     for period in periods {
       (shown, from_all) = (balance_of(period), reports.report(world.logbook(period)))
       world.expect_true(shown)
@@ -100,99 +105,23 @@ test "a simulated building's true flows are within the bounds that the server sh
     }
 
     month = shares_of("2027-01")
-    world.expect_fair(samples.days(0, 31), month.building_liters, month.drawn, month.trucks)
-    expect month.mains_uncounted == world.are_mains_uncounted(samples.days(0, 31))
-  })
-}
-
-// The hours around the midnights that begin January 31 and February 1.
-const crowded_hours = [-30, -2, -1, 0, 1, 2, 23, 24, 25, 26, 60]
-
-// Returns times that don't overlap, but that often touch each other and those midnights.
-fn crowded_times(edit rng: random.Rng) -> List<Span> {
-  var times = List<Span>(), at = rng.below(5)
-  loop {
-    until = at + [0, 0, 1, 1, 2][rng.below(5)]
-    if until >= crowded_hours.size { return times }
-    times.push_unique(Span {
-      earliest: samples.hour(30 * 24 + crowded_hours[at]).earliest,
-      latest: samples.hour(30 * 24 + crowded_hours[until]).latest,
-    })
-
-    at = until + [0, 0, 1, 2][rng.below(4)]
-  }
-}
-
-fn crowded_readings(edit rng: random.Rng) -> List<Reading> {
-  var readings = List<Reading>()
-  for at in crowded_times(edit rng) {
-    (dial, old_dial) = (rng.below(100_000), rng.below(100_000))
-    readings.push(
-      if readings.is_empty() or rng.below(8) == 0 {
-        samples.fitted(at, dial)
-      } else if rng.below(8) == 0 {
-        samples.fitted(at, dial, samples.meter(tolerance: 5), old_dial)
-      } else {
-        samples.shown(at, dial)
-      }
+    share_model.expect_fair(
+      world,
+      samples.days(0, 31),
+      month.building_liters,
+      month.drawn,
+      month.trucks,
     )
-  }
-
-  readings
-}
-
-// A cistern with the mains, an apartment and a common tap. Its entries needn't balance.
-fn crowded_world(seed: u32, has_shutoffs: Bool) -> World {
-  var rng = random.new(seed)
-  var world = World { resolutions: [1] }
-  world.add_section()
-  for _ in 0..2 { world.add_tank(1, 2_500) }
-  world.add_pipe(edit rng, none, 1, has_meter: false)
-  for _ in 0..2 { world.add_pipe(edit rng, 1, none, has_meter: false) }
-
-  for edit fake in world.pipes { fake.readings = crowded_readings(edit rng) }
-  for tank_id in [1, 2] {
-    for at in crowded_times(edit rng) {
-      world.levels.push(samples.level(tank_id, at, rng.below(2_500)))
-    }
-  }
-
-  for index, at in crowded_times(edit rng) {
-    world.deliveries.push(Delivery { ..samples.truck(at, 1 + rng.below(9_000)), id: index + 1 })
-  }
-
-  if has_shutoffs {
-    for id in 1..=3 { shut_crowded(edit world, edit rng, id) }
-  }
-
-  world
-}
-
-// This leaves out any shutoff in which the pipe's meter ran, since the routes refuse those.
-fn shut_crowded(edit world: World, edit rng: random.Rng, pipe_id: Int) {
-  for time in crowded_times(edit rng).filter(each => not each.is_instant()) {
-    from: Span? = if rng.below(8) == 0 { none } else { spans.instant(time.earliest) }
-    until: Span? = if from is not none and rng.below(8) == 0 {
-      none
-    } else {
-      spans.instant(time.latest)
-    }
-
-    world.shutoffs.push(Shutoff { id: world.shutoffs.size + 1, pipe_ids: [pipe_id], from, until })
-    if world.is_refused(pipe_id) { _ = world.shutoffs.pop() }
-  }
+    expect month.mains_uncounted == share_model.are_mains_uncounted(world, samples.days(0, 31))
+  })
 }
 
 test "entries at a period's very edges give the same replies as the whole logbook would" (
   seed: u32,
 ) {
-  world = crowded_world(seed, has_shutoffs: each(false, true))
+  world = drawn_worlds.crowded(seed, has_shutoffs: each(false, true))
   with_server(() => {
-    lay_out(world.logbook(samples.day(30)).plumbing)
-    for fake in world.pipes { enter_readings(fake.pipe.id, fake.readings) }
-    enter_tanks(world.levels, world.deliveries)
-    enter_shutoffs(world.shutoffs)
-
+    enter(world)
     for period in [samples.day(29), samples.day(30), samples.day(31), samples.days(29, 33)] {
       expect balance_of(period) == reports.report(world.logbook(period))
     }
@@ -205,8 +134,8 @@ test "entries at a period's very edges give the same replies as the whole logboo
       expect shown.is_provisional
         == (provisional.awaits_readings(book)
           or provisional.is_overdrawn(book)
-          or world.doubts_a_shutoff(period))
-      expect shown.mains_uncounted == world.are_mains_uncounted(period)
+          or share_model.doubts_a_shutoff(world, period))
+      expect shown.mains_uncounted == share_model.are_mains_uncounted(world, period)
     }
   })
 }
@@ -214,14 +143,12 @@ test "entries at a period's very edges give the same replies as the whole logboo
 test "readings and shutoffs that are far from a month still decide whether it's provisional" (
   seed: u32,
 ) {
-  world = worlds.with_one_shutoff(seed)
+  world = drawn_worlds.with_one_shutoff(seed)
   with_server(() => {
-    lay_out(world.logbook(samples.day(0)).plumbing)
-    for fake in world.pipes { enter_readings(fake.pipe.id, fake.readings) }
-    enter_shutoffs(world.shutoffs)
-    for (month, period) in worlds.winter() {
+    enter(world)
+    for (month, period) in drawn_worlds.winter() {
       shown = shares_of("{month}")
-      expect shown.is_provisional == world.is_provisional(period)
+      expect shown.is_provisional == share_model.is_provisional(world, period)
       expect shown.drawn == water_use.usage(world.logbook(period)).apartments
     }
   })
