@@ -1,3 +1,4 @@
+import ./drawn_logbooks
 import ./exhaustive
 import ./samples {
   add_pipe, building, cistern, day, first_apartment, fitted, garden, hour, level, mains, pump, roof,
@@ -339,7 +340,7 @@ test "a leak just before a tank is added is found among more levels than the sea
 // ## Against trying everything
 
 test "a section's finding is the largest that any window shows" (seed: u32) {
-  book = exhaustive.drawn_logbook(seed, sections: 3, shutoffs: each(0, 3), refits: each(0, 3))
+  book = drawn_logbooks.mixed(seed, sections: 3, shutoffs: each(0, 3), refits: each(0, 3))
   for kind in Kind.all {
     found = summary(book, kind)
     for id in 1..=3 {
@@ -351,7 +352,7 @@ test "a section's finding is the largest that any window shows" (seed: u32) {
 }
 
 test "the findings show at least half of what the whole building lost or gained" (seed: u32) {
-  book = exhaustive.drawn_logbook(seed, sections: 3, shutoffs: each(0, 3))
+  book = drawn_logbooks.mixed(seed, sections: 3, shutoffs: each(0, 3))
   for kind in Kind.all {
     shown_liters = summary(book, kind).sum(((_, liters)) => liters)
     expect 2 * shown_liters >= exhaustive.largest(book, [1, 2, 3], kind)
@@ -371,7 +372,7 @@ test "findings that are no wider than a zone show at least half of what it lost 
   seed: u32,
   sections: FewSections,
 ) {
-  book = exhaustive.drawn_logbook(seed, sections, shutoffs: each(0, 3))
+  book = drawn_logbooks.mixed(seed, sections, shutoffs: each(0, 3))
   for kind in Kind.all {
     found = summary(book, kind)
     for zone in exhaustive.every_zone(book) {
@@ -387,9 +388,9 @@ test "in a building of any size, that holds for a leak in a section and all that
   sections: ManySections,
 ) {
   book = if each(true, false) {
-    exhaustive.drawn_tower(seed, sections)
+    drawn_logbooks.tower(seed, sections)
   } else {
-    exhaustive.drawn_logbook(seed, sections, shutoffs: 3)
+    drawn_logbooks.mixed(seed, sections, shutoffs: 3)
   }
 
   found = summary(book)
@@ -404,9 +405,9 @@ test "no window shows a leak that begins after all the listed ones in its sectio
   sections: FewSections,
 ) {
   book = if each(true, false) {
-    exhaustive.drawn_nights(seed, sections)
+    drawn_logbooks.nights(seed, sections)
   } else {
-    exhaustive.drawn_logbook(seed, sections, shutoffs: 3, refits: each(0, 2))
+    drawn_logbooks.mixed(seed, sections, shutoffs: 3, refits: each(0, 2))
   }
 
   leaks = search(book).filter(finding => finding.kind == :leak)

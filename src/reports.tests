@@ -90,10 +90,7 @@ test "a period's report and its tests are as if the tanks that weren't there the
     last = first + rng.below(6)
     book = world.logbook(days(first, last + 1))
     var without = copy book
-    without.plumbing.tanks.retain(tank => {
-      (tank.first_day else date(last)) <= date(last)
-        and date(first) <= (tank.last_day else date(first))
-    })
+    without.plumbing.tanks.retain(tank => samples.was_in_use(tank, date(first), date(last)))
 
     expect report(book) == report(without)
     for shutoff in book.shutoffs {

@@ -148,3 +148,9 @@ pub fn january(amounts: [(Int, Int)]) -> Logbook {
 
   book
 }
+
+// Whether any day from `first` to `last` is one of the tank's. The code goes by moments, and the
+// models by this.
+pub fn was_in_use(given: Tank, first: Date, last: Date) -> Bool {
+  (given.first_day else last) <= last and first <= (given.last_day else first)
+}

@@ -1,4 +1,5 @@
 import ./balance { Kind }
+import ./drawn_logbooks
 import ./entries { Level }
 import ./exhaustive
 import ./findings
@@ -58,7 +59,7 @@ test "if a tank is added while the pipes are shut, the test is of the last tanks
 }
 
 test "a test has a window whenever the tanks that were in use were read twice" (seed: u32) {
-  book = exhaustive.drawn_logbook(seed, sections: 2, shutoffs: 8, refits: each(0, 1, 3))
+  book = drawn_logbooks.mixed(seed, sections: 2, shutoffs: 8, refits: each(0, 1, 3))
   for shutoff in book.shutoffs {
     for section in of_sections(book, shutoff) {
       expect (section.from is not none)
@@ -124,7 +125,7 @@ test "a fall of one mark is never a leak, however wide the tank" (depth: Depth, 
 }
 
 test "a test's leak is always a finding of its section alone, of at least as much" (seed: u32) {
-  book = exhaustive.drawn_logbook(seed, sections: each(2, 12), shutoffs: 8, refits: each(0, 4))
+  book = drawn_logbooks.mixed(seed, sections: each(2, 12), shutoffs: 8, refits: each(0, 4))
   leaks = findings.search(book).filter(finding => finding.kind == Kind.leak)
   for shutoff in book.shutoffs {
     for section in of_sections(book, shutoff).filter(each => each.verdict == :leak) {

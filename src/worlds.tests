@@ -442,10 +442,8 @@ pub fn World.expect_true_test(self, section: SectionTest) {
   expect is_within(none, section.loss?.most, lost)
   if section.verdict == :holds {
     today = spans.date_at(from.earliest)
-    in_use = @every_tank().filter(tank => {
-      tank.section_id == section.id
-        and (tank.first_day else today) <= today <= (tank.last_day else today)
-    })
+    in_use = @every_tank()
+      .filter(tank => tank.section_id == section.id and samples.was_in_use(tank, today, today))
 
     expect lost <= 4 * in_use.sum(tank => doubt(tank))
   }
