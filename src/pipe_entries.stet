@@ -1,7 +1,7 @@
 // The routes by which caretakers enter meter readings, and fit or replace meters.
 import error
 import json { Json }
-import server/db { Page, Tx }
+import server/db { Tx }
 import server/http { Created }
 import server/verbs { Verbs }
 import ./access { Caretaker, Records }

@@ -5,7 +5,7 @@ import server/db { Tx }
 import server/http { Created }
 import server/row
 import server/verbs { Verbs }
-import ./access { Caretaker, Records }
+import ./access { Caretaker }
 import ./api { Added, Paging }
 import ./loading
 import ./pipe_entries

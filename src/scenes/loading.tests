@@ -13,7 +13,6 @@ import /src/samples
 import /src/share_model
 import /src/shares
 import /src/shutoffs { Shutoff }
-import /src/spans { Span }
 import /src/water_use
 import /src/worlds { World }
 import ./bodies { TruckBody, level_body, reading_body, tank_body, written }
