@@ -22,7 +22,7 @@ These are the ones that neither SPEC.md nor README.md gives.
 ### Buildings
 - There's one installer, who sees every building. A caretaker or a resident belongs to one.
 - A building may have 50 sections, 50 tanks, 500 pipes, 500 apartments, and 300 trucks and 100 shutoffs a month. A tank or a pipe may have 100 entries a month, and a pipe 20 meters. A tank that has an `until` still has its name, and counts toward the 50.
-- Only tanks have dates. A pipe that's added, or a tank with no `from`, counts as unread before its first entry, which only widens past bounds. But a mains pipe that's added makes every earlier month uncounted, unless it's given a shutoff with no `from`.
+- Only tanks have dates. A pipe that's added, or a tank with no `from`, counts as unread before its first entry, which widens past bounds.
 - A tank's days can't be before 1900. The midnight that ends its last day is in the next day, so a level or a truck at just that instant is refused, though a range may end there. A window that only touches its days, at a midnight, is wholly outside them. A truck with a single time may still have unloaded in the hour beyond them.
 - A shutoff alone doesn't stop other pipes and tanks from being removed, as a level, a truck or a reading does.
 
@@ -37,9 +37,7 @@ These are the ones that neither SPEC.md nor README.md gives.
 
 ### Balances, findings and tests
 - A period is up to 366 days.
-- A balance or a page of `/leaks` is given up after two minutes. A page of many large buildings may need a shorter period or a lower `limit`.
 - The bounds are safe, but not always the tightest possible. They take a level in centimeters from its depth, and not from the rounded liters that it's listed with, and they're rounded outward to whole liters.
-- Two tanks' levels count together only if they have the same exact time.
 - A level that's read exactly an hour before a truck's single time is before all of its load, and one exactly an hour after is after it, as at the ends of a range.
 - A section's row only uses levels for the very midnights at the period's ends. So even with daily levels, its `stored_change` can be plus or minus its tanks' capacity, and its `loss` as wide. Findings use any level, and give their own balance.
 - `can_balance` is true unless the section is in a finding, so it's true of a section that has no readings.
@@ -49,10 +47,7 @@ These are the ones that neither SPEC.md nor README.md gives.
 - A test only takes levels within its own shutoff, but any shutoff counts toward which pipes were open. If a tank's levels overlap in time, it ends at the one that begins last, and starts at the first that's surely before that. If a section's tanks change during the shutoff, it's of the last ones to be read twice, though the balance tries the earlier ones too.
 
 ### Shares
-- Mains water and trucked water mix, so a bill is divided by the month's water. An apartment that drew 4% of that pays 4% of each of the month's trucks. The rest is the common share: common taps, leaks, apartments with no meter, and water still in the tanks.
 - A share never closes. It's worked out from the entries as they stand, so a late or corrected reading changes it. The service doesn't collect money.
-- A share is the apartment's. All of its residents see it, for months before they moved in too.
-- A truck is billed in the month in which its time begins. Odd centavos go to the common share.
 - Where a reading's time is a day or a range, use is spread from and to its middle, but its meter only counts as read since the month ended if all of that time is. What no meter counted is left out.
 - A mains meter that's first fitted on the 1st, with only the day given, leaves that month uncounted, since water could have run earlier that day, unless the pipe was shut throughout it.
 - In the rule for a shutoff that nobody ended, a pipe's shutoffs that touch or overlap began when the first did. An old meter's last figure is a reading of it, and a new meter's first figure doesn't read the pipe again, but its second does.
