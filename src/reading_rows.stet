@@ -60,11 +60,11 @@ pub type ByPipe = Map<Int, List<Reading>>
 
 // Returns each pipe's readings from the last before the period to the first after it.
 pub fn load_around(edit tx: Tx, records: Records, period: Span) -> ByPipe {
-  by_pipe(
-    tx.all<ReadingRow>(
-      "select * from {around(records, period)} r order by pipe_id, earliest, latest"
-    )
-  )
+  by_pipe(tx.all<ReadingRow>("""
+    select * from {around(records, period)} r
+    union all select * from {fittings(records)} r
+    order by pipe_id, earliest, latest
+    """))
 }
 
 // Adds each pipe's last two ordinary readings. With its fittings, those are enough for its last
@@ -72,8 +72,8 @@ pub fn load_around(edit tx: Tx, records: Records, period: Span) -> ByPipe {
 pub fn load_around_and_last(edit tx: Tx, records: Records, period: Span) -> ByPipe {
   var rows = tx.all<ReadingRow>("""
     select * from {around(records, period)} r
-    union all
-    select * from {last_two(records)} r
+    union all select * from {last_two(records)} r
+    union all select * from {fittings(records)} r
     order by pipe_id, earliest, latest
     """)
   rows.dedup_by(row => row.id)
@@ -92,8 +92,6 @@ fn around(records: Records, period: Span) -> sql.Rows<ReadingRow> {
       from {records.pipes()})
     select r.* from reach join {readings} r on r.pipe_id = reach.id
     where r.earliest between reach.first and reach.last and r.serial is null
-    union all
-    select r.* from {readings} r where r.serial is not null
     """
 }
 
@@ -103,6 +101,10 @@ fn last_two(records: Records) -> sql.Rows<ReadingRow> {
       select * from {records.readings()} r where r.pipe_id = pipe.id and r.serial is null
       order by r.earliest desc, r.latest desc limit 2) r
     """
+}
+
+fn fittings(records: Records) -> sql.Rows<ReadingRow> {
+  "select * from {records.readings()} where serial is not null"
 }
 
 fn by_pipe(rows: [ReadingRow]) -> ByPipe {
