@@ -4,7 +4,6 @@ import error
 import sql { Row }
 import time { Date }
 import server/db { Tx }
-import server/row
 import ./access { Records }
 import ./api
 import ./entries { Figure }
@@ -50,36 +49,41 @@ pub fn check_within_days(at: Span, tank: Tank) {
 
 // ## A corrected tank
 
-// The highest of a tank's levels of each kind, and how many of its entries are outside its days.
-data Entered is Row { most_liters: Int?, most_cm: Int?, outside_days: Int }
-
 // A correction holds for the past too. A level in centimeters only needs the depth, since its
 // liters follow the capacity.
 pub fn check_stored_entries(edit tx: Tx, records: Records, tank: Tank) {
-  days = tank.days()
-  entered = row.required(tx.one<Entered>("""
-    select max(liters) as most_liters, max(cm) as most_cm,
-      count(*) filter (where earliest < {days.earliest} or earliest >= {days.latest}
-        or latest > {days.latest}) as outside_days
-    from (
-      select tank_id, earliest, latest, liters, cm from {records.levels()}
-      union all select tank_id, earliest, latest, null, null from {records.deliveries()}) entry
-    where tank_id = {tank.id}
-    """))
-
-  if entered.most_liters is some(liters) and liters > tank.capacity_liters {
+  levels = records.levels().where("tank_id = {tank.id}")
+  if has_any(edit tx, levels.where("liters > {tank.capacity_liters}")) {
     fail error.conflict("The tank has had a higher level than that.", "level_too_high")
   }
 
-  if entered.most_cm is some(cm) {
-    depth = tank.depth_cm
-      else fail error.conflict("The tank's levels in centimeters need a depth_cm.", "depth_needed")
-    if cm > depth {
-      fail error.conflict("The tank has had a deeper level than that.", "level_too_high")
-    }
+  if tank.depth_cm is none and has_any(edit tx, levels.where("cm is not null")) {
+    fail error.conflict("The tank's levels in centimeters need a depth_cm.", "depth_needed")
   }
 
-  if entered.outside_days > 0 {
+  if tank.depth_cm is some(depth) and has_any(edit tx, levels.where("cm > {depth}")) {
+    fail error.conflict("The tank has had a deeper level than that.", "level_too_high")
+  }
+
+  if has_any(edit tx, outside_days(records, tank)) {
     fail error.conflict("The tank has a level or a truck outside those days.", "outside_days")
   }
+}
+
+data EntryId is Row { id: Int }
+
+// The tank's levels and trucks that `check_within_days` would refuse.
+fn outside_days(records: Records, tank: Tank) -> sql.Rows<EntryId> {
+  days = tank.days()
+  """
+    select id from (
+      select id, tank_id, earliest, latest from {records.levels()}
+      union all select id, tank_id, earliest, latest from {records.deliveries()}) entry
+    where tank_id = {tank.id}
+      and (earliest < {days.earliest} or earliest >= {days.latest} or latest > {days.latest})
+    """
+}
+
+fn has_any<T: sql.Named>(edit tx: Tx, rows: sql.Rows<T>) -> Bool {
+  tx.one<Int>("select id from {rows} limit 1") is not none
 }
